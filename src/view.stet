@@ -1,0 +1,100 @@
+// Array descriptors. Nothing here can see the memory that they describe.
+
+import ./trap { Trap }
+
+pub const max_rank = 8
+
+// The most that a List can hold. A view that repeats cells could otherwise have more elements than
+// an Int can count.
+const max_elements = 1 << 48
+
+pub type Rank = Int where 0 <= it <= max_rank
+
+// One dimension: how many elements it has, and how many cells lie from each to the next.
+pub data Axis { count: Int, stride: Int }
+
+// What fills a descriptor's spare slots. It adds nothing to a size or to an address.
+const unused = Axis { count: 1, stride: 0 }
+
+// An array descriptor. Element [i, j] is in the cell at start + i * first stride + j * second
+// stride.
+pub type View { pub readonly start: Int, pub readonly rank: Rank, slots: [Axis; max_rank] }
+  claim every k in 0..max_rank { @slots[k].count >= 0 }
+  claim every k in @rank..max_rank { @slots[k] == unused }
+
+// Checks a descriptor that comes from outside, against a memory of the given number of cells.
+pub fn describe(start: Int, axes: [Axis], memory_size: Size) -> View fails Trap {
+  if axes.size > max_rank { fail :too_many_axes }
+  var slots = [unused; max_rank]
+  for k, axis in axes { slots[k] = axis }
+  check_counts(slots)
+
+  // A stride that's never followed could be any number, so it's set to 0 to keep later arithmetic
+  // in range. The same goes for the start of an empty view.
+  is_empty = axes.any(axis => axis.count == 0)
+  for edit slot in slots {
+    if is_empty or slot.count == 1 { slot.stride = 0 }
+  }
+
+  if is_empty { return View { start: 0, rank: axes.size, slots } }
+
+  var lowest = i128(start), highest = i128(start)
+  for slot in slots {
+    reach = i128(slot.count - 1) * i128(slot.stride)
+    if reach < 0 { lowest += reach } else { highest += reach }
+  }
+
+  if lowest < 0 or highest >= memory_size { fail :outside_memory }
+  View { start, rank: axes.size, slots }
+}
+
+// Describes consecutive cells, in which the last index changes fastest.
+pub fn packed(start: Size, shape: [Int]) -> View fails Trap {
+  if shape.size > max_rank { fail :too_many_axes }
+  var slots = [unused; max_rank]
+  for k, count in shape { slots[k].count = count }
+  check_counts(slots)
+
+  var stride = 1
+  for k in reverse 0..shape.size {
+    slots[k].stride = stride
+    stride *= slots[k].count
+  }
+
+  describe(start, slots[..shape.size], start + stride)
+}
+
+fn check_counts(slots: [Axis; max_rank]) fails Trap {
+  claim if succeeds {
+    every k in 0..max_rank { slots[k].count >= 0 }
+  }
+
+  if slots.any(slot => slot.count < 0) { fail :negative_count }
+
+  // An empty axis doesn't excuse the others, since a reduction can take it away.
+  var size = 1
+  for slot in slots {
+    if slot.count > max_elements / size { fail :too_many_elements }
+    size *= max(slot.count, 1)
+  }
+}
+
+pub fn View.axes(self) -> [Axis] { @slots[..@rank] }
+
+pub fn View.shape(self) -> List<Int> { @axes().map(axis => axis.count) }
+
+// The number of elements. A view with no axes has one.
+pub fn View.size(self) -> Size {
+  var size = 1
+  for axis in @axes() { size *= axis.count }
+  size
+}
+
+// The lowest address of any element, if there is one.
+pub fn View.lowest(self) -> Int { @start + @slots.sum(axis => min(axis.reach(), 0)) }
+
+// The highest address of any element, if there is one.
+pub fn View.highest(self) -> Int { @start + @slots.sum(axis => max(axis.reach(), 0)) }
+
+// How far the last element is from the first.
+fn Axis.reach(self) -> Int { max(@count - 1, 0) * @stride }

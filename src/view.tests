@@ -1,0 +1,43 @@
+fn axis(count: Int, stride: Int) -> Axis { Axis { count, stride } }
+
+test "a packed grid has one row after another" {
+  grid = packed(10, [3, 4])
+  expect grid.axes() == [axis(3, 4), axis(4, 1)]
+  expect grid.size() == 12 and grid.lowest() == 10 and grid.highest() == 21
+}
+
+test "a view with no axes is one cell" {
+  expect describe(4, [], 5).size() == 1
+  expect describe(each(-1, 5), [], 5) fails :outside_memory
+}
+
+test "a view may touch both ends of memory, and go no further" {
+  axes = [axis(3, -4), axis(4, 1)]
+  view = describe(8, axes, 12)
+  expect view.lowest() == 0 and view.highest() == 11
+  expect describe(each(7, 9), axes, 12) fails :outside_memory
+}
+
+test "an empty view is in bounds wherever it starts" {
+  expect describe(-99, [axis(0, 1), axis(5, Int.max_value())], 0).shape() == [0, 5]
+}
+
+test "a reach that would wrap around to a good address is refused" {
+  expect describe(0, [axis(5, 1 << 62)], 10) fails :outside_memory
+  expect describe(0, [axis(2, Int.min_value()), axis(2, Int.min_value())], 10) fails :outside_memory
+}
+
+test "the limits on a shape" {
+  expect packed(0, [1; 8]).rank == 8
+  expect packed(0, [1; 9]) fails :too_many_axes
+  expect describe(0, [axis(1, 0); 9], 1) fails :too_many_axes
+  expect packed(0, [-2, -2]) fails :negative_count
+  expect describe(0, [axis(1 << 24, 0), axis(1 << 24, 0)], 1).size() == 1 << 48
+  expect describe(0, [axis(1 << 24, 0), axis((1 << 24) + 1, 0)], 1) fails :too_many_elements
+  expect packed(0, [0, 1 << 40, 1 << 40]) fails :too_many_elements
+}
+
+test "any descriptor is refused or is inside memory" (start: Int, axes: List<Axis>, size: u16) {
+  view = describe(start, axes, size) catch _ { return }
+  expect view.size() == 0 or 0 <= view.lowest() <= view.highest() < size
+}
