@@ -98,3 +98,101 @@ pub fn View.highest(self) -> Int { @start + @slots.sum(axis => max(axis.reach(),
 
 // How far the last element is from the first.
 fn Axis.reach(self) -> Int { max(@count - 1, 0) * @stride }
+
+// Keeps `count` elements of an axis: the one at `first`, and then every `step`th.
+pub fn View.slice(self, axis: u8, first: Int, count: Int, step: Int) -> View fails Trap {
+  claim succeeds == (axis < @rank and is_in_range(first, count, step, @counts()[axis]))
+  claim if succeeds {
+    result.rank == @rank and result.counts() == @counts().with_item_at(axis, count)
+  }
+
+  claim if succeeds {
+    every index: Index {
+      if 0 <= index[axis] < count {
+        result.address(index) == @address(index.with_item_at(axis, first + index[axis] * step))
+      }
+    }
+  }
+
+  whole = @axis(axis)
+  if count < 0 or step < 1 or first < 0 or first > whole.count { fail :out_of_range }
+  if count > 0 and i128(first) + i128(count - 1) * i128(step) >= whole.count { fail :out_of_range }
+
+  var view = self
+  if count > 0 { view.start += first * whole.stride }
+  view.slots[axis] = Axis { count, stride: if count > 1 { whole.stride * step } else { 0 } }
+  view
+}
+
+// Exchanges two axes.
+pub fn View.transpose(self, axis: u8, other: u8) -> View fails Trap {
+  claim succeeds == (axis < @rank and other < @rank)
+  claim if succeeds {
+    result.rank == @rank and result.counts() == swapped(@counts(), axis, other)
+  }
+
+  claim if succeeds {
+    every index: Index {
+      result.address(index) == @address(swapped(index, axis, other))
+    }
+  }
+
+  var view = self
+  (first, second) = (@axis(axis), @axis(other))
+  view.slots[axis] = second
+  view.slots[other] = first
+  view
+}
+
+// Runs an axis from its last element to its first.
+pub fn View.reverse(self, axis: u8) -> View fails Trap {
+  claim succeeds == (axis < @rank)
+  claim if succeeds { result.rank == @rank and result.counts() == @counts() }
+  claim if succeeds {
+    every index: Index {
+      if 0 <= index[axis] < @counts()[axis] {
+        result.address(index)
+          == @address(index.with_item_at(axis, @counts()[axis] - 1 - index[axis]))
+      }
+    }
+  }
+
+  whole = @axis(axis)
+  var view = self
+  view.start += whole.reach()
+  view.slots[axis].stride = -whole.stride
+  view
+}
+
+fn View.axis(self, axis: u8) -> Axis fails Trap {
+  if axis >= @rank { fail :no_such_axis }
+  @slots[axis]
+}
+
+// The claims above are written in these terms.
+
+// An element's position on each axis. Numbers past a view's rank make no difference.
+type Index = [Int; max_rank]
+
+spec fn View.address(self, index: [Int]) -> Int {
+  require index.size == max_rank
+
+  var address = @start
+  for k in 0..max_rank { address += index[k] * @slots[k].stride }
+  address
+}
+
+// The shape, padded with ones.
+pub spec fn View.counts(self) -> [Int] { @slots.map(slot => slot.count) }
+
+// Whether a slice asks only for elements that an axis has. An empty one may start at its very end.
+pub spec fn is_in_range(first: Int, count: Int, step: Int, available: Int) -> Bool {
+  end = if count == 0 { first } else { first + (count - 1) * step + 1 }
+  count >= 0 and step >= 1 and first >= 0 and end <= available
+}
+
+spec fn swapped(items: [Int], a: Int, b: Int) -> [Int] {
+  require 0 <= a < items.size, 0 <= b < items.size
+
+  items.with_item_at(a, items[b]).with_item_at(b, items[a])
+}

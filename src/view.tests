@@ -41,3 +41,37 @@ test "any descriptor is refused or is inside memory" (start: Int, axes: List<Axi
   view = describe(start, axes, size) catch _ { return }
   expect view.size() == 0 or 0 <= view.lowest() <= view.highest() < size
 }
+
+test "slicing, transposing and reversing, worked by hand" {
+  grid = packed(100, [4, 6])
+  columns = grid.slice(axis: 1, first: 1, count: 3, step: 2)
+  expect columns.start == 101 and columns.axes() == [axis(4, 6), axis(3, 2)]
+  turned = columns.transpose(0, 1)
+  expect turned.start == 101 and turned.axes() == [axis(3, 2), axis(4, 6)]
+  flipped = turned.reverse(1)
+  expect flipped.start == 119 and flipped.axes() == [axis(3, 2), axis(4, -6)]
+}
+
+test "a slice may reach the last element, and go no further" {
+  line = packed(0, [7])
+  expect line.slice(0, 0, 3, 3).highest() == 6
+  expect line.slice(0, 1, 3, 3) fails :out_of_range
+  expect line.slice(0, 7, 0, 1).size() == 0
+  expect line.slice(0, each(-1, 8), 0, 1) fails :out_of_range
+  expect line.slice(0, 0, -1, 1) fails :out_of_range
+  expect line.slice(0, 3, 2, each(0, -1)) fails :out_of_range
+}
+
+test "a huge step is harmless if it's never taken, and can't wrap around if it is" {
+  grid = packed(0, [7, 7])
+  expect grid.slice(0, 2, 1, Int.max_value()).reverse(0).start == 14
+  expect grid.slice(0, 0, 5, 1 << 62) fails :out_of_range
+}
+
+test "an axis has to exist" {
+  grid = packed(0, [2, 2])
+  missing: u8 = each(2, 8, 255)
+  expect grid.slice(missing, 0, 1, 1) fails :no_such_axis
+  expect grid.transpose(0, missing) fails :no_such_axis
+  expect grid.reverse(missing) fails :no_such_axis
+}
