@@ -164,6 +164,88 @@ pub fn View.reverse(self, axis: u8) -> View fails Trap {
   view
 }
 
+// Keeps one position of an axis and drops the axis, as when taking a row from a grid.
+pub fn View.pick(self, axis: u8, position: Int) -> View fails Trap {
+  claim succeeds == (axis < @rank and 0 <= position < @counts()[axis])
+  claim if succeeds {
+    result.rank == @rank - 1 and result.counts() == @counts().without(axis) + [1]
+  }
+
+  claim if succeeds {
+    every index: Index {
+      if index[axis] == position { result.address(index.without(axis) + [0]) == @address(index) }
+    }
+  } by {
+    cases axis
+  }
+
+  dropped = @axis(axis)
+  if not (0 <= position < dropped.count) { fail :out_of_range }
+
+  var slots = [unused; max_rank]
+  for k in 0..max_rank - 1 {
+    slots[k] = if k < axis { @slots[k] } else { @slots[k + 1] }
+  }
+
+  View { start: @start + position * dropped.stride, rank: @rank - 1, slots }
+}
+
+// Inserts an axis along which the whole view repeats.
+pub fn View.broadcast(self, axis: u8, count: Int) -> View fails Trap {
+  claim if succeeds {
+    result.rank == @rank + 1
+      and result.counts()[axis] == count
+      and result.counts().without(axis) + [1] == @counts()
+  }
+
+  claim if succeeds {
+    every index: Index { result.address(index) == @address(index.without(axis) + [0]) }
+  } by {
+    cases axis
+  }
+
+  if axis > @rank { fail :no_such_axis }
+  if @rank == max_rank { fail :too_many_axes }
+
+  var slots = @slots
+  for k in 1..max_rank {
+    if k > axis { slots[k] = @slots[k - 1] }
+  }
+
+  slots[axis] = Axis { count, stride: 0 }
+  check_counts(slots)
+  View { start: @start, rank: @rank + 1, slots }
+}
+
+// Slides a window along an axis. That axis then chooses a window, and a new last one runs across
+// it.
+pub fn View.window(self, axis: u8, width: Int) -> View fails Trap {
+  claim if succeeds {
+    axis < @rank and 1 <= width <= @counts()[axis] and result.rank == @rank + 1
+  }
+
+  claim if succeeds {
+    result.counts()
+      == @counts().with_item_at(axis, @counts()[axis] - width + 1).with_item_at(@rank, width)
+  }
+
+  claim if succeeds {
+    every index: Index {
+      result.address(index) == @address(index.with_item_at(axis, index[axis] + index[@rank]))
+    }
+  }
+
+  whole = @axis(axis)
+  if not (1 <= width <= whole.count) { fail :out_of_range }
+  if @rank == max_rank { fail :too_many_axes }
+
+  var slots = @slots
+  slots[axis].count = whole.count - width + 1
+  slots[@rank] = Axis { count: width, stride: whole.stride }
+  check_counts(slots)
+  View { start: @start, rank: @rank + 1, slots }
+}
+
 fn View.axis(self, axis: u8) -> Axis fails Trap {
   if axis >= @rank { fail :no_such_axis }
   @slots[axis]

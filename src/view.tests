@@ -74,4 +74,38 @@ test "an axis has to exist" {
   expect grid.slice(missing, 0, 1, 1) fails :no_such_axis
   expect grid.transpose(0, missing) fails :no_such_axis
   expect grid.reverse(missing) fails :no_such_axis
+  expect grid.pick(missing, 0) fails :no_such_axis
+  expect grid.window(missing, 1) fails :no_such_axis
+}
+
+test "picking a row or a column" {
+  grid = packed(100, [4, 6])
+  expect grid.pick(0, 3) == packed(118, [6])
+  column = grid.pick(1, 5)
+  expect column.start == 105 and column.axes() == [axis(4, 6)]
+  expect grid.pick(0, each(-1, 4)) fails :out_of_range
+}
+
+test "a broadcast can go before or after the other axes" {
+  line = packed(0, [3])
+  expect line.broadcast(0, 5).axes() == [axis(5, 0), axis(3, 1)]
+  expect line.broadcast(1, 5).axes() == [axis(3, 1), axis(5, 0)]
+  expect line.broadcast(2, 5) fails :no_such_axis
+  expect line.broadcast(0, -1) fails :negative_count
+}
+
+test "windows stay inside their axis" {
+  grid = packed(0, [4, 6])
+  expect grid.window(0, 3).axes() == [axis(2, 6), axis(6, 1), axis(3, 6)]
+  expect grid.window(0, 4).shape() == [1, 6, 4]
+  expect grid.window(0, each(0, 5)) fails :out_of_range
+}
+
+test "a new axis can't take a view past the limits" {
+  full = packed(0, [1; 8])
+  expect full.broadcast(8, 2) fails :too_many_axes
+  expect full.window(0, 1) fails :too_many_axes
+  long = packed(0, [1 << 40])
+  expect long.broadcast(0, 1 << 40) fails :too_many_elements
+  expect long.window(0, 1 << 39) fails :too_many_elements
 }
