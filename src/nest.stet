@@ -1,0 +1,89 @@
+// Plans the loops that walk several views of one shape together.
+
+import arrays
+import ./view { View, max_rank }
+
+// One loop, and how far each of n operands moves on each pass.
+pub data Loop<n> { count: Int, strides: [Int; n] }
+
+// Nested loops, outermost first, and each operand's first address. The methods that edit a nest
+// may change the order of its visits, but never which cells are visited together.
+pub type Nest<n> { pub readonly starts: [Int; n], pub readonly loops: List<Loop<n>> }
+
+// Walks the views in the order of their indexes. They must have one shape, which isn't empty.
+fn over<n>(views: [View; n]) -> Nest<n> {
+  require views[0].size() > 0
+
+  var loops = List<Loop<n>>()
+  for k, axis in views[0].axes() {
+    if axis.count == 1 { continue }
+    loops.push(Loop {
+      count: axis.count,
+      strides: arrays.map(views, view => view.axes()[k].stride),
+    })
+  }
+
+  Nest { starts: arrays.map(views, view => view.start), loops }
+}
+
+// Walks the views in the order that suits the first one's place in memory, with as few loops as
+// possible. Each loop takes that view upward, and the one with its smallest stride is innermost.
+pub fn in_memory_order<n>(views: [View; n]) -> Nest<n> {
+  var nest = over(views)
+  for k in 0..nest.loops.size {
+    if nest.loops[k].strides[0] < 0 { nest.reverse_loop(k) }
+  }
+
+  nest.loops.sort_by(level => (-level.strides[0], level.count))
+  nest.merge()
+  nest
+}
+
+// Makes the same visits from the last to the first.
+pub fn Nest.reverse(edit self) {
+  for k in 0..@loops.size { @reverse_loop(k) }
+}
+
+fn Nest.reverse_loop(edit self, k: Size) {
+  edit level = @loops[k]
+  for operand in 0..n {
+    @starts[operand] += (level.count - 1) * level.strides[operand]
+    level.strides[operand] = -level.strides[operand]
+  }
+}
+
+// Joins each pair of loops in which, for every operand, the outer picks up where the inner ends.
+fn Nest.merge(edit self) {
+  for k in reverse 1..@loops.size {
+    (outer, inner) = (@loops[k - 1], @loops[k])
+    if outer.strides == arrays.map(inner.strides, stride => stride * inner.count) {
+      @loops[k].count *= outer.count
+      _ = @loops.remove(k - 1)
+    }
+  }
+}
+
+// The innermost loop. One whole pass through it is called a run.
+pub fn Nest.inner(self) -> Loop<n> { @loops.last() else Loop { count: 1, strides: [0; n] } }
+
+// Calls visit with the operands' addresses at the start of each run.
+pub inline fn Nest.each_run(self, visit: fn([Int; n])) {
+  outer = @loops[..max(@loops.size - 1, 0)]
+  var at = @starts, passes = [0; max_rank]
+  loop {
+    visit(at)
+
+    // As in an odometer, the loops that have finished go back to their starts, and the next moves
+    // on.
+    var k = outer.size - 1
+    while k >= 0 and passes[k] == outer[k].count - 1 {
+      for operand in 0..n { at[operand] -= passes[k] * outer[k].strides[operand] }
+      passes[k] = 0
+      k -= 1
+    }
+
+    if k < 0 { break }
+    passes[k] += 1
+    for operand in 0..n { at[operand] += outer[k].strides[operand] }
+  }
+}

@@ -1,0 +1,49 @@
+import arrays
+import random
+import ./samples { addresses, random_shape, strided, tangled_view, tidy_view }
+
+fn visits(nest: Nest<2>) -> List<(Int, Int)> {
+  var found = List<(Int, Int)>()
+  run = nest.inner()
+  nest.each_run(at => {
+    for i in 0..run.count {
+      found.push((at[0] + i * run.strides[0], at[1] + i * run.strides[1]))
+    }
+  })
+
+  found
+}
+
+fn pairs(a: View, b: View) -> List<(Int, Int)> {
+  (first, second) = (addresses(a), addresses(b))
+  List.filled_by(first.size, i => (first[i], second[i]))
+}
+
+test "whole grids take one loop, even when they're transposed and reversed alike" {
+  grids = arrays.map([0, 100], start => view.packed(start, [3, 4, 5]).transpose(0, 2).reverse(1))
+  nest = in_memory_order(grids)
+  expect nest.starts == [0, 100] and nest.loops == [Loop { count: 60, strides: [1, 1] }]
+}
+
+test "a gap in any operand keeps two loops apart" {
+  nest = in_memory_order([view.packed(0, [2, 3, 4]), strided(50, [(2, 15), (3, 5), (4, 1)])])
+  expect nest.loops == [Loop { count: 6, strides: [4, 5] }, Loop { count: 4, strides: [1, 1] }]
+}
+
+test "a single element is one run" {
+  expect visits(in_memory_order([view.packed(3, [1, 1]), view.packed(8, [1, 1])])) == [(3, 8)]
+}
+
+test "reordering and merging keep each element with its partner" (seed: u64) {
+  var rng = random.new(seed)
+  shape = random_shape(edit rng)
+  a = if rng.below(2) == 0 { tidy_view(edit rng, shape) } else { tangled_view(edit rng, shape) }
+  b = tidy_view(edit rng, shape)
+  expect visits(over([a, b])) == pairs(a, b)
+
+  var nest = in_memory_order([a, b])
+  forward = visits(nest)
+  expect forward.sorted() == pairs(a, b).sorted()
+  nest.reverse()
+  expect visits(nest) == forward.reversed()
+}
