@@ -1,12 +1,82 @@
 // An emulator for a processor whose operands are array descriptors.
+//
+// Memory is a row of cells, each of which holds an Int. A register holds a View, which says where
+// an array starts, and the count and the stride of each of its axes.
 
 pub module
 
+import ./src/instruction
+import ./src/memory { Memory }
 import ./src/trap
 import ./src/view
 
-pub type Rank = view.Rank
-
 pub type Axis = view.Axis
+pub type Instruction = instruction.Instruction
+pub type Rank = view.Rank
+pub type Register = instruction.Register
 pub type Trap = trap.Trap
 pub type View = view.View
+
+const register_count = 256
+
+// An array outside the machine. The last index changes fastest, so a grid's values go row by row.
+pub data Array { shape: List<Int>, values: List<Int> }
+
+pub type Machine { memory: Memory, registers: List<View?> } where registers.size == register_count
+
+// Makes a machine whose registers are empty, and whose memory is the given cells.
+pub fn Machine.new(take cells: List<Int> = []) -> Machine {
+  Machine { memory: Memory.new(cells), registers: List.filled(register_count, none) }
+}
+
+// Adds an array to the end of memory, and puts a view of it in a register.
+pub fn Machine.load(edit self, to: Register, array: Array) fails Trap {
+  claim if fails { identical(self, old self) }
+
+  placed = view.packed(@cells().size, array.shape)
+  if placed.size() != array.values.size { fail :shape_mismatch }
+  @memory.append(array.values)
+  @registers[to] = placed
+}
+
+// Adds an array of zeros to the end of memory, and puts a view of it in a register.
+pub fn Machine.allocate(edit self, to: Register, shape: [Int]) fails Trap {
+  claim if fails { identical(self, old self) }
+
+  placed = view.packed(@cells().size, shape)
+  @memory.append_zeros(placed.size())
+  @registers[to] = placed
+}
+
+// Copies out the array that a register describes. One that repeats cells can be far larger than
+// memory, so look at its view's size first if you don't trust the program that made it.
+pub fn Machine.read(self, from: Register) -> Array fails Trap {
+  source = @view(from)
+  Array { shape: source.shape(), values: @memory.gather(source) }
+}
+
+// The descriptor in a register.
+pub fn Machine.view(self, register: Register) -> View fails Trap {
+  @registers[register] else fail :empty_register
+}
+
+// All of memory.
+pub fn Machine.cells(self) -> [Int] { @memory.contents() }
+
+// Carries out one instruction.
+pub fn Machine.execute(edit self, instruction: Instruction) fails Trap {
+  claim if fails { identical(self, old self) }
+  claim identical(@memory, old @memory)
+
+  match instruction {
+    :describe(to, start, axes) => @registers[to] = view.describe(start, axes, @cells().size)
+    :slice(to, from, axis, first, count, step) => {
+      @registers[to] = @view(from).slice(axis, first, count, step)
+    }
+    :transpose(to, from, axis, other) => @registers[to] = @view(from).transpose(axis, other)
+    :reverse(to, from, axis) => @registers[to] = @view(from).reverse(axis)
+    :pick(to, from, axis, position) => @registers[to] = @view(from).pick(axis, position)
+    :broadcast(to, from, axis, count) => @registers[to] = @view(from).broadcast(axis, count)
+    :window(to, from, axis, width) => @registers[to] = @view(from).window(axis, width)
+  }
+}

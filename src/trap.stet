@@ -1,21 +1,25 @@
 // Why the processor refused an instruction.
 pub type Trap =
+  | empty_register
   | no_such_axis
   | too_many_axes
   | negative_count
   | too_many_elements
   | outside_memory
   | out_of_range
+  | shape_mismatch
 
 Trap is Shown {
   fn text(self) -> Text {
     match self {
+      :empty_register => "the register holds no view"
       :no_such_axis => "the view has no such axis"
       :too_many_axes => "a view can't have more than 8 axes"
       :negative_count => "an axis can't have a negative count"
       :too_many_elements => "a view can't have more than 2^48 elements"
       :outside_memory => "the view reaches outside memory"
       :out_of_range => "the slice, index or window is out of range"
+      :shape_mismatch => "the shapes don't match"
     }
   }
 }

@@ -50,18 +50,18 @@ pub fn describe(start: Int, axes: [Axis], memory_size: Size) -> View fails Trap 
 
 // Describes consecutive cells, in which the last index changes fastest.
 pub fn packed(start: Size, shape: [Int]) -> View fails Trap {
-  if shape.size > max_rank { fail :too_many_axes }
-  var slots = [unused; max_rank]
-  for k, count in shape { slots[k].count = count }
-  check_counts(slots)
+  describe(0, shape.map(count => Axis { count, stride: 0 }), 1).packed_at(start)
+}
 
-  var stride = 1
-  for k in reverse 0..shape.size {
+// The same shape, in consecutive cells.
+pub fn View.packed_at(self, start: Size) -> View {
+  var slots = @slots, stride = 1
+  for k in reverse 0..@rank {
     slots[k].stride = stride
     stride *= slots[k].count
   }
 
-  describe(start, slots[..shape.size], start + stride)
+  View { start, rank: @rank, slots }
 }
 
 fn check_counts(slots: [Axis; max_rank]) fails Trap {

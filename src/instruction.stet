@@ -1,0 +1,15 @@
+// The instruction set.
+
+import ./view { Axis }
+
+pub type Register = u8
+
+pub type Instruction =
+  // These put a view in the register `to`, and touch no memory.
+  | describe(to: Register, start: Int, axes: List<Axis>)
+  | slice(to: Register, from: Register, axis: u8, first: Int, count: Int, step: Int)
+  | transpose(to: Register, from: Register, axis: u8, other: u8)
+  | reverse(to: Register, from: Register, axis: u8)
+  | pick(to: Register, from: Register, axis: u8, position: Int)
+  | broadcast(to: Register, from: Register, axis: u8, count: Int)
+  | window(to: Register, from: Register, axis: u8, width: Int)
