@@ -96,6 +96,9 @@ pub fn View.lowest(self) -> Int { @start + @slots.sum(axis => min(axis.reach(), 
 // The highest address of any element, if there is one.
 pub fn View.highest(self) -> Int { @start + @slots.sum(axis => max(axis.reach(), 0)) }
 
+// The number of cells from the lowest element to the highest, with both included.
+pub fn View.span(self) -> Size { @highest() - @lowest() + 1 }
+
 // How far the last element is from the first.
 fn Axis.reach(self) -> Int { max(@count - 1, 0) * @stride }
 
