@@ -6,7 +6,9 @@
 pub module
 
 import ./src/instruction
+import ./src/kernel
 import ./src/memory { Memory }
+import ./src/overlap
 import ./src/trap
 import ./src/view
 
@@ -14,6 +16,7 @@ pub type Axis = view.Axis
 pub type Instruction = instruction.Instruction
 pub type Rank = view.Rank
 pub type Register = instruction.Register
+pub type Traffic = kernel.Traffic
 pub type Trap = trap.Trap
 pub type View = view.View
 
@@ -22,7 +25,12 @@ const register_count = 256
 // An array outside the machine. The last index changes fastest, so a grid's values go row by row.
 pub data Array { shape: List<Int>, values: List<Int> }
 
-pub type Machine { memory: Memory, registers: List<View?> } where registers.size == register_count
+pub type Machine {
+  memory: Memory,
+  registers: List<View?>,
+  // The total for the instructions since the last call of take_traffic.
+  pub readonly traffic: Traffic = Traffic {},
+} where registers.size == register_count
 
 // Makes a machine whose registers are empty, and whose memory is the given cells.
 pub fn Machine.new(take cells: List<Int> = []) -> Machine {
@@ -63,20 +71,52 @@ pub fn Machine.view(self, register: Register) -> View fails Trap {
 // All of memory.
 pub fn Machine.cells(self) -> [Int] { @memory.contents() }
 
-// Carries out one instruction.
+// Returns the traffic so far, and starts counting again from zero.
+pub fn Machine.take_traffic(edit self) -> Traffic { replace(edit @traffic, Traffic {}) }
+
+// Carries out one instruction. If it traps, nothing has changed.
 pub fn Machine.execute(edit self, instruction: Instruction) fails Trap {
   claim if fails { identical(self, old self) }
-  claim identical(@memory, old @memory)
+  claim if only_reshapes(instruction) {
+    identical(@memory, old @memory) and @traffic == old @traffic
+  } else {
+    @registers == old @registers
+  }
 
   match instruction {
     :describe(to, start, axes) => @registers[to] = view.describe(start, axes, @cells().size)
-    :slice(to, from, axis, first, count, step) => {
+    :slice(to, from, axis, first, count, step) =>
       @registers[to] = @view(from).slice(axis, first, count, step)
-    }
     :transpose(to, from, axis, other) => @registers[to] = @view(from).transpose(axis, other)
     :reverse(to, from, axis) => @registers[to] = @view(from).reverse(axis)
     :pick(to, from, axis, position) => @registers[to] = @view(from).pick(axis, position)
     :broadcast(to, from, axis, count) => @registers[to] = @view(from).broadcast(axis, count)
     :window(to, from, axis, width) => @registers[to] = @view(from).window(axis, width)
+    :fill(to, value) => @traffic.add(@memory.fill(@destination(to), value))
+    :move(to, from) => @traffic.add(@memory.move(@destination(to), @source(from, to)))
   }
+}
+
+fn Machine.destination(self, register: Register) -> View fails Trap {
+  destination = @view(register)
+
+  // Of two results for the same cell, one would be lost without a word.
+  if overlap.repeats_a_cell(destination) { fail :repeated_destination }
+  destination
+}
+
+fn Machine.source(self, register: Register, destination: Register) -> View fails Trap {
+  source = @view(register)
+  if not source.has_shape_of(@view(destination)) { fail :shape_mismatch }
+  source
+}
+
+pub spec fn only_reshapes(instruction: Instruction) -> Bool {
+  instruction is :describe(..)
+    | :slice(..)
+    | :transpose(..)
+    | :reverse(..)
+    | :pick(..)
+    | :broadcast(..)
+    | :window(..)
 }

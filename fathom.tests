@@ -41,3 +41,54 @@ test "arrays are loaded one after another, if their values fill their shapes" {
   expect machine.cells() == [1, 2, 3, 4, 5, 6, 0, 0, 9]
   expect machine.read(1).values == [0, 0] and machine.read(255).values == [9]
 }
+
+test "a whole grid is filled in one inner loop" {
+  var machine = with_grid()
+  machine.execute(:transpose(0, 0, 0, 1))
+  machine.execute(:fill(0, 7))
+  expect machine.traffic == Traffic { writes: 6, inner_loops: 1 }
+  expect machine.cells() == [7; 6]
+}
+
+test "shifting a line either way needs no copy" {
+  (size, distance) = (each(1, 7, 8, 9, 40), each(1, 7, 8, 9))
+  (to, from) = each((0, distance), (distance, 0))
+  var expected = List.filled_by(size + distance, i => i)
+  var machine = Machine.new(expected)
+  machine.execute(:describe(0, to, [Axis { count: size, stride: 1 }]))
+  machine.execute(:describe(1, from, [Axis { count: size, stride: 1 }]))
+  machine.execute(:move(0, 1))
+  expect machine.traffic == Traffic { reads: size, writes: size, inner_loops: 1 }
+  expected.copy_items(from, to, size)
+  expect machine.cells() == expected
+}
+
+test "mirroring in place goes through a copy, which can't be seen afterward" {
+  var machine = with_grid()
+  machine.execute(:reverse(1, 0, axis: 1))
+  machine.execute(:move(0, 1))
+  expect machine.take_traffic()
+    == Traffic { reads: 12, writes: 12, temporary_writes: 6, inner_loops: 3 }
+  expect machine.execute(:describe(2, start: 6, axes: [])) fails :outside_memory
+  machine.allocate(2, [1])
+  expect machine.cells() == [3, 2, 1, 6, 5, 4, 0] and machine.traffic == Traffic {}
+}
+
+test "a broadcast source is copied without its repeats" {
+  var machine = with_grid()
+  machine.execute(:pick(1, 0, axis: 1, position: 1))
+  machine.execute(:broadcast(1, 1, axis: 1, count: 3))
+  machine.execute(:move(0, 1))
+  expect machine.traffic.temporary_writes == 2
+  expect machine.cells() == [2, 2, 2, 5, 5, 5]
+}
+
+test "shapes have to match axis for axis, and a destination can't repeat a cell" {
+  var machine = with_grid()
+  machine.execute(:transpose(1, 0, 0, 1))
+  machine.execute(:broadcast(2, 0, axis: 2, count: 1))
+  machine.execute(:window(3, 0, axis: 1, width: 2))
+  expect machine.execute(:move(0, each(1, 2))) fails :shape_mismatch
+  expect machine.execute(:fill(3, 0)) fails :repeated_destination
+  expect machine.cells() == [1, 2, 3, 4, 5, 6]
+}

@@ -13,3 +13,6 @@ pub type Instruction =
   | pick(to: Register, from: Register, axis: u8, position: Int)
   | broadcast(to: Register, from: Register, axis: u8, count: Int)
   | window(to: Register, from: Register, axis: u8, width: Int)
+  // These write the elements of the view that's in `to`, and change no register.
+  | fill(to: Register, value: Int)
+  | move(to: Register, from: Register)

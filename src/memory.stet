@@ -1,17 +1,29 @@
-// The cells, and the operations on them. Nothing here can trap, so the machine checks first.
+// The cells, and the operations on them. Nothing here can trap, so the machine checks first that
+// the shapes match and that the destination repeats no cell.
 
-import ./nest
+import ./kernel { Traffic }
+import ./nest { Nest }
+import ./overlap { Order }
 import ./view { View }
 
-pub type Memory { cells: List<Int> }
+// The cells from `size` on are room for temporary arrays, which is kept for the next instruction.
+pub type Memory { cells: List<Int>, size: Size }
 
-pub fn Memory.new(take cells: List<Int>) -> Memory { Memory { cells } }
+pub fn Memory.new(take cells: List<Int>) -> Memory { Memory { size: cells.size, cells } }
 
-pub fn Memory.contents(self) -> [Int] { @cells }
+pub fn Memory.contents(self) -> [Int] { @cells[..@size] }
 
-pub fn Memory.append(edit self, values: [Int]) { @cells.extend(values) }
+pub fn Memory.append(edit self, values: [Int]) {
+  @cells.truncate(@size)
+  @cells.extend(values)
+  @size = @cells.size
+}
 
-pub fn Memory.append_zeros(edit self, count: Size) { @cells.grow_by(count, 0) }
+pub fn Memory.append_zeros(edit self, count: Size) {
+  @cells.truncate(@size)
+  @cells.grow_by(count, 0)
+  @size = @cells.size
+}
 
 // Returns a view's elements in the order of their indexes.
 pub fn Memory.gather(self, from: View) -> List<Int> {
@@ -25,4 +37,56 @@ pub fn Memory.gather(self, from: View) -> List<Int> {
   })
 
   values
+}
+
+pub fn Memory.fill(edit self, to: View, value: Int) -> Traffic {
+  @write([to], (edit cells, walk) => kernel.fill(edit cells, walk, value))
+}
+
+pub fn Memory.move(edit self, to: View, from: View) -> Traffic {
+  @write([to, from], (edit cells, walk) => kernel.move(edit cells, walk))
+}
+
+// Runs a kernel on a destination and its sources, with the result of reading every source first.
+fn Memory.write<n>(
+  edit self,
+  views: [View; n],
+  run_kernel: fn(edit [Int], Nest<n>) -> Traffic,
+) -> Traffic {
+  var traffic = Traffic {}
+  if views[0].size() == 0 { return traffic }
+
+  var operands = views, order = Order.any_order, free = @size
+  for k in 1..n {
+    match overlap.safe_order(views[0], views[k]) {
+      some(:any_order) => {}
+      some(needed) if order is :any_order or order == needed => order = needed
+      else => operands[k] = @copy_aside(views[k], edit free, edit traffic)
+    }
+  }
+
+  var walk = nest.in_memory_order(operands)
+  if order is :downward { walk.reverse() }
+  traffic.add(run_kernel(edit @cells, walk))
+  traffic
+}
+
+// Copies a source to the temporary cells that start at `free`, and returns the view to read
+// instead.
+fn Memory.copy_aside(edit self, source: View, edit free: Size, edit traffic: Traffic) -> View {
+  var from = source.without_broadcasts(), to = from.packed_at(free)
+  var replacement = to.broadcast_like(source)
+
+  // Windows share their cells and a whole grid has no gaps, so those are cheaper to copy as a line.
+  if source.span() <= from.size() {
+    from = source.spanned()
+    to = from.packed_at(free)
+    replacement = source.shifted(free - from.start)
+  }
+
+  free += to.size()
+  @cells.grow_to(free, 0)
+  copying = kernel.move(edit @cells, nest.in_memory_order([to, from]))
+  traffic.add(Traffic { ..copying, temporary_writes: copying.writes })
+  replacement
 }

@@ -8,6 +8,7 @@ pub type Trap =
   | outside_memory
   | out_of_range
   | shape_mismatch
+  | repeated_destination
 
 Trap is Shown {
   fn text(self) -> Text {
@@ -20,6 +21,7 @@ Trap is Shown {
       :outside_memory => "the view reaches outside memory"
       :out_of_range => "the slice, index or window is out of range"
       :shape_mismatch => "the shapes don't match"
+      :repeated_destination => "two elements of the destination are in the same cell"
     }
   }
 }

@@ -1,5 +1,6 @@
 // Array descriptors. Nothing here can see the memory that they describe.
 
+import arrays
 import ./trap { Trap }
 
 pub const max_rank = 8
@@ -82,6 +83,12 @@ fn check_counts(slots: [Axis; max_rank]) fails Trap {
 pub fn View.axes(self) -> [Axis] { @slots[..@rank] }
 
 pub fn View.shape(self) -> List<Int> { @axes().map(axis => axis.count) }
+
+pub fn View.has_shape_of(self, other: View) -> Bool {
+  claim result == (@shape() == other.shape())
+
+  @rank == other.rank and @rank.all_below(k => @slots[k].count == other.slots[k].count)
+}
 
 // The number of elements. A view with no axes has one.
 pub fn View.size(self) -> Size {
@@ -248,6 +255,30 @@ pub fn View.window(self, axis: u8, width: Int) -> View fails Trap {
   check_counts(slots)
   View { start: @start, rank: @rank + 1, slots }
 }
+
+// Shortens each axis along which the view only repeats to one element.
+pub fn View.without_broadcasts(self) -> View {
+  View { ..self, slots: arrays.map(@slots, slot => if slot.stride == 0 { unused } else { slot }) }
+}
+
+// Repeats each axis that has one element, until it's as long as the other view's.
+pub fn View.broadcast_like(self, other: View) -> View {
+  var slots = @slots
+  for k in 0..@rank {
+    if slots[k].count == 1 { slots[k] = Axis { count: other.slots[k].count, stride: 0 } }
+  }
+
+  View { ..self, slots }
+}
+
+// A line of all the cells from the lowest element to the highest.
+pub fn View.spanned(self) -> View {
+  var slots = [unused; max_rank]
+  slots[0] = Axis { count: @span(), stride: 1 }
+  View { start: @lowest(), rank: 1, slots }
+}
+
+pub fn View.shifted(self, distance: Int) -> View { View { ..self, start: @start + distance } }
 
 fn View.axis(self, axis: u8) -> Axis fails Trap {
   if axis >= @rank { fail :no_such_axis }

@@ -1,0 +1,97 @@
+// The loops that read and write cells. In each nest, the first operand is the destination.
+
+import arrays
+import ./nest { Nest }
+
+// The work that instructions did, counted in elements.
+pub data Traffic {
+  reads: Int = 0,
+  writes: Int = 0,
+  // How many of the writes went to a temporary array, because operands overlapped.
+  temporary_writes: Int = 0,
+  // How many times an inner loop was started. Merging axes makes this smaller.
+  inner_loops: Int = 0,
+}
+
+pub fn Traffic.add(edit self, more: Traffic) {
+  @reads += more.reads
+  @writes += more.writes
+  @temporary_writes += more.temporary_writes
+  @inner_loops += more.inner_loops
+}
+
+const lanes = 8
+
+// Some elements of a run, which the host keeps in vector registers.
+type Block = [Int; lanes]
+
+pub simd fn fill(edit cells: [Int], walk: Nest<1>, value: Int) -> Traffic {
+  elementwise(edit cells, walk, _ => value)
+}
+
+pub simd fn move(edit cells: [Int], walk: Nest<2>) -> Traffic {
+  elementwise(edit cells, walk, inputs => inputs[0])
+}
+
+// Computes each element of the destination from the other operands' elements, in the nest's order.
+// A whole block is read before any of it is written. That keeps a safe order safe, since it only
+// makes reads earlier.
+inline fn elementwise<n>(
+  edit cells: [Int],
+  walk: Nest<n>,
+  compute: fn([Int; n - 1]) -> Int,
+) -> Traffic {
+  run = walk.inner()
+  var traffic = Traffic {}
+  walk.each_run(starts => {
+    var at = starts
+    for _ in 0..run.count / lanes {
+      var inputs = [[0; lanes]; n - 1], outputs = [0; lanes]
+      for k in 1..n { inputs[k - 1] = load(cells, at[k], run.strides[k]) }
+      for lane in 0..lanes {
+        outputs[lane] = compute(arrays.map(inputs, block => block[lane]))
+      }
+
+      store(edit cells, at[0], run.strides[0], outputs)
+      for k in 0..n { at[k] += lanes * run.strides[k] }
+    }
+
+    for _ in 0..run.count % lanes {
+      var inputs = [0; n - 1]
+      for k in 1..n { inputs[k - 1] = cells[at[k]] }
+      cells[at[0]] = compute(inputs)
+      for k in 0..n { at[k] += run.strides[k] }
+    }
+
+    traffic.add(Traffic { reads: run.count * (n - 1), writes: run.count, inner_loops: 1 })
+  })
+
+  traffic
+}
+
+// The first three cases do what the last would, but compile to vector instructions.
+inline fn load(cells: [Int], at: Int, stride: Int) -> Block {
+  var block = [0; lanes]
+  match stride {
+    1 => block.copy_from(cells[at..at + lanes])
+    0 => block = [cells[at]; lanes]
+    -1 => {
+      backward = cells[at + 1 - lanes..at + 1]
+      for lane in 0..lanes { block[lane] = backward[lanes - 1 - lane] }
+    }
+    else => for lane in 0..lanes { block[lane] = cells[at + lane * stride] }
+  }
+
+  block
+}
+
+inline fn store(edit cells: [Int], at: Int, stride: Int, block: Block) {
+  match stride {
+    1 => cells[at..at + lanes].copy_from(block)
+    -1 => {
+      edit backward = cells[at + 1 - lanes..at + 1]
+      for lane in 0..lanes { backward[lane] = block[lanes - 1 - lane] }
+    }
+    else => for lane in 0..lanes { cells[at + lane * stride] = block[lane] }
+  }
+}
