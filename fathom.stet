@@ -14,6 +14,7 @@ import ./src/view
 
 pub type Axis = view.Axis
 pub type Instruction = instruction.Instruction
+pub type Operator = instruction.Operator
 pub type Rank = view.Rank
 pub type Register = instruction.Register
 pub type Traffic = kernel.Traffic
@@ -94,6 +95,19 @@ pub fn Machine.execute(edit self, instruction: Instruction) fails Trap {
     :window(to, from, axis, width) => @registers[to] = @view(from).window(axis, width)
     :fill(to, value) => @traffic.add(@memory.fill(@destination(to), value))
     :move(to, from) => @traffic.add(@memory.move(@destination(to), @source(from, to)))
+    :combine(operator, to, left, right) => {
+      (destination, first, second) = (@destination(to), @source(left, to), @source(right, to))
+      if operator is :divide {
+        @traffic.add(@memory.check_nonzero(second) else fail :division_by_zero)
+      }
+
+      @traffic.add(@memory.combine(operator, destination, first, second))
+    }
+    :combine_value(operator, to, left, value) => {
+      (destination, first) = (@destination(to), @source(left, to))
+      if operator is :divide and value == 0 { fail :division_by_zero }
+      @traffic.add(@memory.combine_value(operator, destination, first, value))
+    }
   }
 }
 

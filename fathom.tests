@@ -92,3 +92,57 @@ test "shapes have to match axis for axis, and a destination can't repeat a cell"
   expect machine.execute(:fill(3, 0)) fails :repeated_destination
   expect machine.cells() == [1, 2, 3, 4, 5, 6]
 }
+
+test "each operator, worked by hand" {
+  cases: List<(Operator, List<Int>)> = [
+    (:add, [9, -5, 4]),
+    (:subtract, [5, -9, 0]),
+    (:multiply, [14, -14, 4]),
+    (:divide, [3, -3, 1]),
+    (:min, [2, -7, 2]),
+    (:max, [7, 2, 2]),
+    (:less, [0, 1, 0]),
+    (:equal, [0, 0, 1]),
+  ]
+
+  for (operator, expected) in cases {
+    var machine = Machine.new()
+    machine.load(0, Array { shape: [3], values: [7, -7, 2] })
+    machine.load(1, Array { shape: [3], values: [2, 2, 2] })
+    machine.execute(:combine(operator, to: 1, left: 0, right: 1))
+    machine.execute(:combine_value(operator, to: 0, left: 0, value: 2))
+    expect machine.cells() == expected + expected
+  }
+}
+
+test "arithmetic wraps at 64 bits" {
+  var machine = Machine.new()
+  machine.load(0, Array { shape: [9], values: List.filled(9, Int.max_value()) })
+  machine.execute(:combine_value(:add, 0, 0, 1))
+  machine.execute(:combine_value(each(:multiply, :divide), 0, 0, -1))
+  expect machine.cells() == [Int.min_value(); 9]
+}
+
+test "if two sources need opposite directions, only one is copied" {
+  var machine = Machine.new([1, 10, 100, 1000, 10000])
+  for start in 0..3 {
+    machine.execute(:describe(u8(start), start, [Axis { count: 3, stride: 1 }]))
+  }
+
+  machine.execute(:combine(:add, to: 1, left: 0, right: 2))
+  expect machine.cells() == [1, 101, 1010, 10100, 10000]
+  expect machine.traffic == Traffic { reads: 9, writes: 6, temporary_writes: 3, inner_loops: 2 }
+}
+
+test "a zero in the last divisor traps before the first quotient is written" {
+  var machine = with_grid()
+  machine.load(1, Array { shape: [2, 3], values: [2, 2, 2, 2, 2, 0] })
+  before = machine
+  expect machine.execute(:combine(:divide, 0, 0, 1)) fails :division_by_zero
+  expect machine.execute(:combine_value(:divide, 0, 0, 0)) fails :division_by_zero
+  expect machine == before
+
+  // The search for a zero reads the divisor once more.
+  machine.execute(:combine(:divide, 1, 1, 0))
+  expect machine.traffic == Traffic { reads: 18, writes: 6, inner_loops: 2 }
+}

@@ -4,6 +4,9 @@ import ./view { Axis }
 
 pub type Register = u8
 
+// Arithmetic wraps at 64 bits, division rounds toward zero, and a comparison gives 1 or 0.
+pub type Operator = add | subtract | multiply | divide | min | max | less | equal
+
 pub type Instruction =
   // These put a view in the register `to`, and touch no memory.
   | describe(to: Register, start: Int, axes: List<Axis>)
@@ -16,3 +19,5 @@ pub type Instruction =
   // These write the elements of the view that's in `to`, and change no register.
   | fill(to: Register, value: Int)
   | move(to: Register, from: Register)
+  | combine(operator: Operator, to: Register, left: Register, right: Register)
+  | combine_value(operator: Operator, to: Register, left: Register, value: Int)

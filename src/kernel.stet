@@ -1,6 +1,7 @@
 // The loops that read and write cells. In each nest, the first operand is the destination.
 
 import arrays
+import ./instruction { Operator }
 import ./nest { Nest }
 
 // The work that instructions did, counted in elements.
@@ -31,6 +32,58 @@ pub simd fn fill(edit cells: [Int], walk: Nest<1>, value: Int) -> Traffic {
 
 pub simd fn move(edit cells: [Int], walk: Nest<2>) -> Traffic {
   elementwise(edit cells, walk, inputs => inputs[0])
+}
+
+pub simd fn combine(edit cells: [Int], walk: Nest<3>, operator: Operator) -> Traffic {
+  arithmetic(edit cells, walk, operator, inputs => inputs[1])
+}
+
+pub simd fn combine_value(
+  edit cells: [Int],
+  walk: Nest<2>,
+  operator: Operator,
+  value: Int,
+) -> Traffic {
+  arithmetic(edit cells, walk, operator, _ => value)
+}
+
+// Chooses the operator outside the loops, so that each gets loops of its own.
+inline fn arithmetic<n>(
+  edit cells: [Int],
+  walk: Nest<n>,
+  operator: Operator,
+  right: fn([Int; n - 1]) -> Int,
+) -> Traffic {
+  match operator {
+    :add => elementwise(edit cells, walk, x => x[0] +% right(x))
+    :subtract => elementwise(edit cells, walk, x => x[0] -% right(x))
+    :multiply => elementwise(edit cells, walk, x => x[0] *% right(x))
+    :divide => elementwise(edit cells, walk, x => wrapping_divide(x[0], right(x)))
+    :min => elementwise(edit cells, walk, x => min(x[0], right(x)))
+    :max => elementwise(edit cells, walk, x => max(x[0], right(x)))
+    :less => elementwise(edit cells, walk, x => Int(x[0] < right(x)))
+    :equal => elementwise(edit cells, walk, x => Int(x[0] == right(x)))
+  }
+}
+
+// The only quotient that overflows is the least Int over -1.
+inline fn wrapping_divide(dividend: Int, divisor: Int) -> Int {
+  if divisor == -1 { 0 -% dividend } else { dividend / divisor }
+}
+
+// Returns the traffic of reading every element, or none if one of them is zero.
+pub fn check_nonzero(cells: [Int], walk: Nest<1>) -> Traffic? {
+  run = walk.inner()
+  var traffic = Traffic {}, has_zero = false
+  walk.each_run(at => {
+    for i in 0..run.count {
+      if cells[at[0] + i * run.strides[0]] == 0 { has_zero = true }
+    }
+
+    traffic.add(Traffic { reads: run.count, inner_loops: 1 })
+  })
+
+  if has_zero { none } else { traffic }
 }
 
 // Computes each element of the destination from the other operands' elements, in the nest's order.

@@ -1,6 +1,7 @@
 // The cells, and the operations on them. Nothing here can trap, so the machine checks first that
-// the shapes match and that the destination repeats no cell.
+// the shapes match, that the destination repeats no cell and that no divisor is zero.
 
+import ./instruction { Operator }
 import ./kernel { Traffic }
 import ./nest { Nest }
 import ./overlap { Order }
@@ -45,6 +46,26 @@ pub fn Memory.fill(edit self, to: View, value: Int) -> Traffic {
 
 pub fn Memory.move(edit self, to: View, from: View) -> Traffic {
   @write([to, from], (edit cells, walk) => kernel.move(edit cells, walk))
+}
+
+pub fn Memory.combine(edit self, operator: Operator, to: View, left: View, right: View) -> Traffic {
+  @write([to, left, right], (edit cells, walk) => kernel.combine(edit cells, walk, operator))
+}
+
+pub fn Memory.combine_value(
+  edit self,
+  operator: Operator,
+  to: View,
+  left: View,
+  value: Int,
+) -> Traffic {
+  @write([to, left], (edit cells, walk) => kernel.combine_value(edit cells, walk, operator, value))
+}
+
+// Returns the traffic of reading a whole view, or none if it has a zero.
+pub fn Memory.check_nonzero(self, from: View) -> Traffic? {
+  if from.size() == 0 { return Traffic {} }
+  kernel.check_nonzero(@cells, nest.in_memory_order([from]))
 }
 
 // Runs a kernel on a destination and its sources, with the result of reading every source first.

@@ -9,6 +9,7 @@ pub type Trap =
   | out_of_range
   | shape_mismatch
   | repeated_destination
+  | division_by_zero
 
 Trap is Shown {
   fn text(self) -> Text {
@@ -22,6 +23,7 @@ Trap is Shown {
       :out_of_range => "the slice, index or window is out of range"
       :shape_mismatch => "the shapes don't match"
       :repeated_destination => "two elements of the destination are in the same cell"
+      :division_by_zero => "a divisor is zero"
     }
   }
 }
