@@ -16,6 +16,7 @@ pub type Axis = view.Axis
 pub type Instruction = instruction.Instruction
 pub type Operator = instruction.Operator
 pub type Rank = view.Rank
+pub type Reduction = instruction.Reduction
 pub type Register = instruction.Register
 pub type Traffic = kernel.Traffic
 pub type Trap = trap.Trap
@@ -108,6 +109,15 @@ pub fn Machine.execute(edit self, instruction: Instruction) fails Trap {
       if operator is :divide and value == 0 { fail :division_by_zero }
       @traffic.add(@memory.combine_value(operator, destination, first, value))
     }
+    :reduce(reduction, to, from, axes) => {
+      (destination, source) = (@destination(to), @view(from))
+      totals = lined_up(destination, source, axes)
+      if reduction is not :sum and source.size() == 0 and totals.size() > 0 {
+        fail :nothing_to_reduce
+      }
+
+      @traffic.add(@memory.reduce(reduction, totals, source))
+    }
   }
 }
 
@@ -123,6 +133,22 @@ fn Machine.source(self, register: Register, destination: Register) -> View fails
   source = @view(register)
   if not source.has_shape_of(@view(destination)) { fail :shape_mismatch }
   source
+}
+
+// Checks a reduction's shapes, and gives its destination an axis of 1 for each that's reduced.
+fn lined_up(destination: View, source: View, axes: [u8]) -> View fails Trap {
+  if axes.any(axis => axis >= source.rank) { fail :no_such_axis }
+  var kept = List<Int>()
+  for k, count in source.shape() {
+    if not axes.has(u8(k)) { kept.push(count) }
+  }
+
+  if kept.size + axes.size != source.rank { fail :repeated_axis }
+  if kept != destination.shape() { fail :shape_mismatch }
+
+  var totals = destination
+  for axis in axes.sorted() { totals = totals.broadcast(axis, 1) }
+  totals
 }
 
 pub spec fn only_reshapes(instruction: Instruction) -> Bool {

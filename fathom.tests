@@ -146,3 +146,53 @@ test "a zero in the last divisor traps before the first quotient is written" {
   machine.execute(:combine(:divide, 1, 1, 0))
   expect machine.traffic == Traffic { reads: 18, writes: 6, inner_loops: 2 }
 }
+
+test "reducing the rows, the columns or the whole of a grid" {
+  cases: List<(Reduction, List<u8>, Array)> = [
+    (:sum, [0], Array { shape: [3], values: [5, 7, 9] }),
+    (:sum, [1], Array { shape: [2], values: [6, 15] }),
+    (:min, [1], Array { shape: [2], values: [1, 4] }),
+    (:max, [1, 0], Array { shape: [], values: [6] }),
+  ]
+
+  for (reduction, axes, expected) in cases {
+    var machine = with_grid()
+    machine.allocate(1, expected.shape)
+    machine.execute(:fill(1, 99))
+    machine.execute(:reduce(reduction, 1, 0, axes))
+    expect machine.read(1) == expected
+  }
+}
+
+test "a whole grid is totaled in one inner loop, after one that clears the total" {
+  var machine = with_grid()
+  machine.allocate(1, [])
+  machine.execute(:reduce(:sum, 1, 0, [0, 1]))
+  expect machine.traffic == Traffic { reads: 7, writes: 2, inner_loops: 2 }
+}
+
+test "the rows' totals can replace one of the columns" {
+  var machine = with_grid()
+  machine.execute(:pick(1, 0, axis: 1, position: 0))
+  machine.execute(:reduce(:sum, 1, 0, [1]))
+  expect machine.cells() == [6, 2, 3, 15, 5, 6]
+  expect machine.traffic == Traffic { reads: 10, writes: 6, temporary_writes: 4, inner_loops: 4 }
+}
+
+test "a reduction with the wrong axes traps" {
+  var machine = with_grid()
+  machine.allocate(1, [3])
+  before = machine
+  expect machine.execute(:reduce(:min, 1, 0, [1])) fails :shape_mismatch
+  expect machine.execute(:reduce(:min, 1, 0, [0, 0])) fails :repeated_axis
+  expect machine.execute(:reduce(:min, 1, 0, [0, 2])) fails :no_such_axis
+  expect machine == before
+}
+
+test "no elements have a sum of zero, and no minimum or maximum" {
+  var machine = with_grid()
+  machine.allocate(1, [2, 0, 3])
+  expect machine.execute(:reduce(each(:min, :max), 0, 1, [1])) fails :nothing_to_reduce
+  machine.execute(:reduce(:sum, 0, 1, [1]))
+  expect machine.cells() == [0; 6]
+}

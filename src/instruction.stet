@@ -7,6 +7,8 @@ pub type Register = u8
 // Arithmetic wraps at 64 bits, division rounds toward zero, and a comparison gives 1 or 0.
 pub type Operator = add | subtract | multiply | divide | min | max | less | equal
 
+pub type Reduction = sum | min | max
+
 pub type Instruction =
   // These put a view in the register `to`, and touch no memory.
   | describe(to: Register, start: Int, axes: List<Axis>)
@@ -21,3 +23,5 @@ pub type Instruction =
   | move(to: Register, from: Register)
   | combine(operator: Operator, to: Register, left: Register, right: Register)
   | combine_value(operator: Operator, to: Register, left: Register, value: Int)
+  // The view in `to` has the shape of the one in `from`, without the listed axes.
+  | reduce(reduction: Reduction, to: Register, from: Register, axes: List<u8>)

@@ -1,7 +1,7 @@
 // The loops that read and write cells. In each nest, the first operand is the destination.
 
 import arrays
-import ./instruction { Operator }
+import ./instruction { Operator, Reduction }
 import ./nest { Nest }
 
 // The work that instructions did, counted in elements.
@@ -69,6 +69,38 @@ inline fn arithmetic<n>(
 // The only quotient that overflows is the least Int over -1.
 inline fn wrapping_divide(dividend: Int, divisor: Int) -> Int {
   if divisor == -1 { 0 -% dividend } else { dividend / divisor }
+}
+
+// Folds each element of the second operand into the first, which repeats along the reduced axes.
+pub simd fn accumulate(edit cells: [Int], walk: Nest<2>, reduction: Reduction) -> Traffic {
+  match reduction {
+    :sum => fold(edit cells, walk, (a, b) => a +% b)
+    :min => fold(edit cells, walk, (a, b) => min(a, b))
+    :max => fold(edit cells, walk, (a, b) => max(a, b))
+  }
+}
+
+inline fn fold(edit cells: [Int], walk: Nest<2>, join: fn(Int, Int) -> Int) -> Traffic {
+  run = walk.inner()
+  if run.strides[0] != 0 {
+    return elementwise(edit cells, walk.with_operands([0, 0, 1]), x => join(x[0], x[1]))
+  }
+
+  // A whole run goes into one cell, so its total stays in the host's registers.
+  var traffic = Traffic {}
+  walk.each_run(at => {
+    var total = cells[at[0]]
+    if run.strides[1] == 1 {
+      for value in cells[at[1]..at[1] + run.count] { total = join(total, value) }
+    } else {
+      for i in 0..run.count { total = join(total, cells[at[1] + i * run.strides[1]]) }
+    }
+
+    cells[at[0]] = total
+    traffic.add(Traffic { reads: run.count + 1, writes: 1, inner_loops: 1 })
+  })
+
+  traffic
 }
 
 // Returns the traffic of reading every element, or none if one of them is zero.

@@ -1,7 +1,7 @@
 // The cells, and the operations on them. Nothing here can trap, so the machine checks first that
 // the shapes match, that the destination repeats no cell and that no divisor is zero.
 
-import ./instruction { Operator }
+import ./instruction { Operator, Reduction }
 import ./kernel { Traffic }
 import ./nest { Nest }
 import ./overlap { Order }
@@ -60,6 +60,33 @@ pub fn Memory.combine_value(
   value: Int,
 ) -> Traffic {
   @write([to, left], (edit cells, walk) => kernel.combine_value(edit cells, walk, operator, value))
+}
+
+// The views have one shape, except that `to` has a count of 1 on each axis that's reduced.
+pub fn Memory.reduce(edit self, reduction: Reduction, to: View, from: View) -> Traffic {
+  identity = match reduction {
+    :sum => 0
+    :min => Int.max_value()
+    :max => Int.min_value()
+  }
+
+  if from.size() == 0 { return @fill(to, identity) }
+
+  // Each total is written before its inputs are read, so no direction is safe if they overlap.
+  is_direct = overlap.are_apart(to, from)
+  totals = if is_direct { to } else { to.packed_at(@size) }
+  @cells.grow_to(totals.highest() + 1, 0)
+
+  // The source is the larger, so it chooses the order.
+  walk = nest.in_memory_order([from, totals.broadcast_like(from)]).with_operands([1, 0])
+  var traffic = @fill(totals, identity)
+  traffic.add(kernel.accumulate(edit @cells, walk, reduction))
+  if not is_direct {
+    traffic.temporary_writes = traffic.writes
+    traffic.add(@move(to, totals))
+  }
+
+  traffic
 }
 
 // Returns the traffic of reading a whole view, or none if it has a zero.

@@ -63,6 +63,17 @@ fn Nest.merge(edit self) {
   }
 }
 
+// The same loops for the operands at the given positions, which may be repeated.
+pub fn Nest.with_operands<n, m>(self, positions: [Int; m]) -> Nest<m> {
+  Nest {
+    starts: arrays.map(positions, k => @starts[k]),
+    loops: @loops.map(level => Loop {
+      count: level.count,
+      strides: arrays.map(positions, k => level.strides[k]),
+    }),
+  }
+}
+
 // The innermost loop. One whole pass through it is called a run.
 pub fn Nest.inner(self) -> Loop<n> { @loops.last() else Loop { count: 1, strides: [0; n] } }
 

@@ -10,6 +10,8 @@ pub type Trap =
   | shape_mismatch
   | repeated_destination
   | division_by_zero
+  | repeated_axis
+  | nothing_to_reduce
 
 Trap is Shown {
   fn text(self) -> Text {
@@ -24,6 +26,8 @@ Trap is Shown {
       :shape_mismatch => "the shapes don't match"
       :repeated_destination => "two elements of the destination are in the same cell"
       :division_by_zero => "a divisor is zero"
+      :repeated_axis => "an axis is listed twice"
+      :nothing_to_reduce => "there's no minimum or maximum of no elements"
     }
   }
 }
