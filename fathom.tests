@@ -50,6 +50,13 @@ test "a whole grid is filled in one inner loop" {
   expect machine.cells() == [7; 6]
 }
 
+test "a fill that's long enough for vector code" {
+  var machine = Machine.new()
+  machine.allocate(0, [35])
+  machine.execute(:fill(0, 7))
+  expect machine.cells() == [7; 35]
+}
+
 test "shifting a line either way needs no copy" {
   (size, distance) = (each(1, 7, 8, 9, 40), each(1, 7, 8, 9))
   (to, from) = each((0, distance), (distance, 0))

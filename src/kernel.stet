@@ -1,6 +1,5 @@
 // The loops that read and write cells. In each nest, the first operand is the destination.
 
-import arrays
 import ./instruction { Operator, Reduction }
 import ./nest { Nest }
 
@@ -131,10 +130,12 @@ inline fn elementwise<n>(
   walk.each_run(starts => {
     var at = starts
     for _ in 0..run.count / lanes {
-      var inputs = [[0; lanes]; n - 1], outputs = [0; lanes]
-      for k in 1..n { inputs[k - 1] = load(cells, at[k], run.strides[k]) }
+      var blocks = [[0; lanes]; n - 1], outputs = [0; lanes]
+      for k in 1..n { blocks[k - 1] = load(cells, at[k], run.strides[k]) }
       for lane in 0..lanes {
-        outputs[lane] = compute(arrays.map(inputs, block => block[lane]))
+        var inputs = [0; n - 1]
+        for k in 0..n - 1 { inputs[k] = blocks[k][lane] }
+        outputs[lane] = compute(inputs)
       }
 
       store(edit cells, at[0], run.strides[0], outputs)

@@ -1,0 +1,104 @@
+// Runs the same instructions on the real processor and on the plain one.
+
+import fathom { Instruction, Machine, Operator, Reduction, Trap, View }
+import random { Rng }
+import ../src/samples { random_shape, tangled_view, tidy_view }
+import ./plain { PlainMachine }
+
+type Pair { real: Machine, plain: PlainMachine }
+
+// Both machines, with the views in their first registers, and random numbers in memory.
+fn Pair.new(edit rng: Rng, views: [View]) -> Pair {
+  scale = if rng.below(4) == 0 { 0x1234_5678_9abc_def1 } else { 1 }
+  spread = if rng.below(4) == 0 { 3 } else { 1_000_000 }
+  size = (views.map(each => each.highest()).max() else 0) + 1 + rng.below(3)
+  cells = List.filled_by(size, _ => (rng.below(2 * spread) - spread) *% scale)
+  var pair = Pair { real: Machine.new(cells), plain: PlainMachine { cells } }
+  for k, each in views { pair.execute(:describe(u8(k), each.start, each.axes())) }
+  pair
+}
+
+fn Pair.execute(edit self, instruction: Instruction) {
+  expected = trap_of(() => @plain.execute(instruction))
+  expect trap_of(() => @real.execute(instruction)) == expected
+  expect @real.cells() == @plain.cells
+}
+
+fn Pair.compare_registers(self) {
+  for register, listed in @plain.registers {
+    array = @real.read(register)
+    expect array.shape == listed.shape
+    expect array.values == listed.addresses.map(address => @plain.cells[address])
+  }
+}
+
+fn trap_of(action: fn() fails Trap) -> Trap? {
+  action() catch trap { return trap }
+  none
+}
+
+fn random_view(edit rng: Rng, shape: [Int]) -> View {
+  if rng.below(4) == 0 { tangled_view(edit rng, shape) } else { tidy_view(edit rng, shape) }
+}
+
+fn random_operator(edit rng: Rng) -> Operator { Operator.all[rng.below(Operator.all.size)] }
+
+// Its numbers are small, and often just out of range.
+fn random_instruction(edit rng: Rng) -> Instruction {
+  (to, from, axis) = (u8(rng.below(4)), u8(rng.below(4)), u8(rng.below(3)))
+  number = rng.below(5) - 1
+  match rng.below(11) {
+    0 => :slice(to, from, axis, number, rng.below(4) - 1, rng.below(3))
+    1 => :transpose(to, from, axis, u8(rng.below(3)))
+    2 => :reverse(to, from, axis)
+    3 => :pick(to, from, axis, number)
+    4 => :broadcast(to, from, axis, number)
+    5 => :window(to, from, axis, number)
+    6 => :fill(to, number)
+    7 => :move(to, from)
+    8 => :combine(random_operator(edit rng), to, from, u8(rng.below(4)))
+    9 => :combine_value(random_operator(edit rng), to, from, number)
+    else =>
+      :reduce(Reduction.all[rng.below(3)], to, from, List.filled_by(axis, _ => u8(rng.below(3))))
+  }
+}
+
+test "arithmetic on views that overlap is as if every input was read first" (seed: u64) {
+  var rng = random.new(seed)
+  shape = random_shape(edit rng)
+  views = List.filled_by(3, _ => random_view(edit rng, shape))
+  var pair = Pair.new(edit rng, views)
+  pair.execute(:combine(random_operator(edit rng), 0, 1, 2))
+  pair.execute(:move(2, 1))
+  pair.execute(:combine(random_operator(edit rng), 1, 1, 0))
+  pair.execute(:combine_value(random_operator(edit rng), 2, 0, rng.below(9) - 4))
+  pair.compare_registers()
+}
+
+test "a reduction into its own source is as if every input was read first" (
+  seed: u64,
+  reduction: Reduction,
+) {
+  var rng = random.new(seed)
+  shape = random_shape(edit rng)
+  var axes = List<u8>(), kept = List<Int>()
+  for k, count in shape {
+    if rng.below(2) == 0 { axes.push(u8(k)) } else { kept.push(count) }
+  }
+
+  rng.shuffle(edit axes)
+  views = [random_view(edit rng, kept), random_view(edit rng, shape)]
+  var pair = Pair.new(edit rng, views)
+  pair.execute(:reduce(reduction, 0, 1, axes))
+}
+
+test "a random program has the same traps, memory and views" (seed: u64) {
+  var rng = random.new(seed)
+  shape = List.filled(rng.below(4), 2 + rng.below(2))
+  views = List.filled_by(3, _ => random_view(edit rng, shape))
+  var pair = Pair.new(edit rng, views)
+  for _ in 0..20 {
+    pair.execute(random_instruction(edit rng))
+    pair.compare_registers()
+  }
+}

@@ -1,0 +1,166 @@
+// A plain version of the processor, which calls none of the real one's code. A register lists the
+// address of every element, and an instruction works out all of its results before it writes any.
+
+import fathom { Instruction, Operator, Reduction, Trap }
+
+pub data Listed { shape: List<Int>, addresses: List<Int> }
+
+pub data PlainMachine { cells: List<Int>, registers: Map<u8, Listed> = Map() }
+
+// Every index of a shape, with the last number changing fastest.
+fn indexes(shape: [Int]) -> List<List<Int>> {
+  var found: List<List<Int>> = [[]]
+  for count in shape {
+    found = found.flat_map(index => List.filled_by(count, i => index + [i]))
+  }
+
+  found
+}
+
+fn position(shape: [Int], index: [Int]) -> Int {
+  var at = 0
+  for k, count in shape { at = at * count + index[k] }
+  at
+}
+
+fn replaced(items: [Int], at: Int, by: [Int]) -> List<Int> { items[..at] + by + items[at + 1..] }
+
+fn inserted(items: [Int], at: Int, item: Int) -> List<Int> { items[..at] + [item] + items[at..] }
+
+fn exchanged(items: [Int], a: Int, b: Int) -> List<Int> {
+  replaced(replaced(items, a, [items[b]]), b, [items[a]])
+}
+
+fn Listed.count(self, axis: u8) -> Int fails Trap { @shape.get(axis) else fail :no_such_axis }
+
+// A view of the given shape, where `origin` says which of this one's elements is at each index.
+fn Listed.reshaped(self, shape: [Int], origin: fn([Int]) -> List<Int>) -> Listed fails Trap {
+  if shape.size > 8 { fail :too_many_axes }
+  if shape.any(count => count < 0) { fail :negative_count }
+  Listed { shape, addresses: indexes(shape).map(i => @addresses[position(@shape, origin(i))]) }
+}
+
+fn apply(operator: Operator, a: i128, b: i128) -> Int {
+  Int.wrap(match operator {
+    :add => a + b
+    :subtract => a - b
+    :multiply => a * b
+    :divide => a / b
+    :min => if a < b { a } else { b }
+    :max => if a > b { a } else { b }
+    :less => if a < b { 1 } else { 0 }
+    :equal => if a == b { 1 } else { 0 }
+  })
+}
+
+fn total(reduction: Reduction, values: [Int]) -> Int fails Trap {
+  match reduction {
+    :sum => {
+      var sum = i128(0)
+      for value in values { sum += value }
+      Int.wrap(sum)
+    }
+    :min => values.min() else fail :nothing_to_reduce
+    :max => values.max() else fail :nothing_to_reduce
+  }
+}
+
+fn PlainMachine.view(self, register: u8) -> read Listed fails Trap {
+  @registers.get(register) else fail :empty_register
+}
+
+fn PlainMachine.target(self, register: u8) -> Listed fails Trap {
+  target = @view(register)
+  if Set.of(target.addresses).size < target.addresses.size { fail :repeated_destination }
+  target
+}
+
+fn PlainMachine.inputs(self, register: u8, shape: [Int]) -> List<Int> fails Trap {
+  if @view(register).shape != shape { fail :shape_mismatch }
+  @view(register).addresses.map(address => @cells[address])
+}
+
+fn PlainMachine.store(edit self, target: Listed, value_at: fn(Int) -> Int) {
+  for i, address in target.addresses { @cells[address] = value_at(i) }
+}
+
+pub fn PlainMachine.execute(edit self, instruction: Instruction) fails Trap {
+  match instruction {
+    :describe(to, start, axes) => {
+      shape = axes.map(axis => axis.count)
+      addresses =
+        indexes(shape).map(i => start + List.filled_by(i.size, k => i[k] * axes[k].stride).sum())
+      if addresses.any(address => @cells.get(address) is none) { fail :outside_memory }
+      @registers[to] = Listed { shape, addresses }
+    }
+    :slice(to, from, axis, first, count, step) => {
+      source = @view(from)
+      available = source.count(axis)
+      if count < 0 or step < 1 or not (0 <= first <= available) { fail :out_of_range }
+      if count.any_below(i => first + i * step >= available) { fail :out_of_range }
+      shape = replaced(source.shape, axis, [count])
+      @registers[to] = source.reshaped(shape, i => replaced(i, axis, [first + i[axis] * step]))
+    }
+    :transpose(to, from, a, b) => {
+      source = @view(from)
+      if max(a, b) >= source.shape.size { fail :no_such_axis }
+      @registers[to] = source.reshaped(exchanged(source.shape, a, b), i => exchanged(i, a, b))
+    }
+    :reverse(to, from, axis) => {
+      source = @view(from)
+      last = source.count(axis) - 1
+      @registers[to] = source.reshaped(source.shape, i => replaced(i, axis, [last - i[axis]]))
+    }
+    :pick(to, from, axis, at) => {
+      source = @view(from)
+      if at >= source.count(axis) or at < 0 { fail :out_of_range }
+      @registers[to] = source.reshaped(replaced(source.shape, axis, []), i => inserted(i, axis, at))
+    }
+    :broadcast(to, from, axis, count) => {
+      source = @view(from)
+      if axis > source.shape.size { fail :no_such_axis }
+      shape = inserted(source.shape, axis, count)
+      @registers[to] = source.reshaped(shape, i => replaced(i, axis, []))
+    }
+    :window(to, from, axis, width) => {
+      source = @view(from)
+      if width > source.count(axis) or width < 1 { fail :out_of_range }
+      rank = source.shape.size
+      shape = replaced(source.shape, axis, [source.count(axis) - width + 1]) + [width]
+      @registers[to] = source.reshaped(shape, i => replaced(i[..rank], axis, [i[axis] + i[rank]]))
+    }
+    :fill(to, value) => @store(@target(to), _ => value)
+    :move(to, from) => {
+      target = @target(to)
+      values = @inputs(from, target.shape)
+      @store(target, i => values[i])
+    }
+    :combine(operator, to, left, right) => {
+      target = @target(to)
+      (a, b) = (@inputs(left, target.shape), @inputs(right, target.shape))
+      if operator is :divide and b.has(0) { fail :division_by_zero }
+      @store(target, i => apply(operator, a[i], b[i]))
+    }
+    :combine_value(operator, to, left, value) => {
+      target = @target(to)
+      a = @inputs(left, target.shape)
+      if operator is :divide and value == 0 { fail :division_by_zero }
+      @store(target, i => apply(operator, a[i], value))
+    }
+    :reduce(reduction, to, from, axes) => {
+      (target, source) = (@target(to), copy @view(from))
+      if axes.any(axis => axis >= source.shape.size) { fail :no_such_axis }
+      if Set.of(axes).size < axes.size { fail :repeated_axis }
+      kept = List.filled_by(source.shape.size, k => u8(k)).filter(k => not axes.has(k))
+      if kept.map(k => source.shape[k]) != target.shape { fail :shape_mismatch }
+
+      var groups = target.addresses.map(_ => List<Int>())
+      for at, index in indexes(source.shape) {
+        groups[position(target.shape, kept.map(k => index[k]))].push(@cells[source.addresses[at]])
+      }
+
+      totals = groups.map(group => total(reduction, group))
+      @store(target, i => totals[i])
+    }
+  }
+}
