@@ -5,6 +5,7 @@
 
 pub module
 
+import ./src/encoding
 import ./src/instruction
 import ./src/kernel
 import ./src/memory { Memory }
@@ -14,6 +15,7 @@ import ./src/view
 
 pub type Axis = view.Axis
 pub type Instruction = instruction.Instruction
+pub type Malformed = encoding.Malformed
 pub type Operator = instruction.Operator
 pub type Rank = view.Rank
 pub type Reduction = instruction.Reduction
@@ -26,6 +28,19 @@ const register_count = 256
 
 // An array outside the machine. The last index changes fastest, so a grid's values go row by row.
 pub data Array { shape: List<Int>, values: List<Int> }
+
+// A trap, and the position in its program of the instruction that caused it, counting from 0.
+pub data Trapped { position: Size, trap: Trap }
+
+Trapped is Shown {
+  fn text(self) -> Text { "instruction {@position} trapped: {@trap}" }
+}
+
+// Turns a program into the binary code that Machine.run takes.
+pub fn encode(program: [Instruction]) -> List<u8> { encoding.encode(program) }
+
+// Turns binary code back into instructions, to list them or to execute them one at a time.
+pub fn decode(code: [u8]) -> List<Instruction> fails Malformed { encoding.decode(code) }
 
 pub type Machine {
   memory: Memory,
@@ -75,6 +90,16 @@ pub fn Machine.cells(self) -> [Int] { @memory.contents() }
 
 // Returns the traffic so far, and starts counting again from zero.
 pub fn Machine.take_traffic(edit self) -> Traffic { replace(edit @traffic, Traffic {}) }
+
+// Runs binary code. If any of it is malformed, none of it runs. If an instruction traps, those
+// before it stay done.
+pub fn Machine.run(edit self, code: [u8]) fails Malformed | Trapped {
+  claim if fails Malformed(_) { identical(self, old self) }
+
+  for position, instruction in decode(code) {
+    @execute(instruction) catch trap { fail Trapped { position, trap } }
+  }
+}
 
 // Carries out one instruction. If it traps, nothing has changed.
 pub fn Machine.execute(edit self, instruction: Instruction) fails Trap {

@@ -203,3 +203,52 @@ test "no elements have a sum of zero, and no minimum or maximum" {
   machine.execute(:reduce(:sum, 0, 1, [1]))
   expect machine.cells() == [0; 6]
 }
+
+test "a program stops at its first trap" {
+  var machine = with_grid()
+  code = encode([:fill(0, 7), :pick(1, 0, axis: 0, position: 2), :fill(0, 8)])
+  expect machine.run(code) fails Trapped { position: 1, trap: :out_of_range }
+  expect machine.cells() == [7; 6] and machine.traffic.writes == 6
+}
+
+test "none of a damaged program runs" {
+  var machine = with_grid()
+  expect machine.run(encode([:fill(0, 7)]) + [0xff]) fails Malformed.unknown_code(3)
+  expect machine == with_grid()
+}
+
+// Each reshapes register 0 in place, so that generated numbers of any size pile up in one view.
+type Reshape =
+  | describe(Int, [Axis; 2])
+  | slice(Int, Int, Int)
+  | transpose
+  | reverse
+  | pick(Int)
+  | broadcast(Int)
+  | window(Int)
+
+test "no numbers make the machine panic, or take a view outside memory" (
+  steps: List<(Reshape, Bool)>,
+) {
+  var machine = with_grid()
+  for (reshape, is_second) in steps {
+    axis = u8(Int(is_second))
+    instruction: Instruction = match reshape {
+      :describe(start, axes) => :describe(0, start, axes[..])
+      :slice(first, count, step) => :slice(0, 0, axis, first, count, step)
+      :transpose => :transpose(0, 0, axis, axis + 1)
+      :reverse => :reverse(0, 0, axis)
+      :pick(position) => :pick(0, 0, axis, position)
+      :broadcast(count) => :broadcast(0, 0, axis, count)
+      :window(width) => :window(0, 0, axis, width)
+    }
+
+    machine.run(encode([
+      instruction,
+      :reverse(1, 0, 0),
+      :combine(:add, 0, 0, 1),
+    ])) catch Trapped(_) {}
+    shown = machine.view(0)
+    expect shown.size() == 0 or 0 <= shown.lowest() <= shown.highest() < 6
+  }
+}

@@ -1,0 +1,123 @@
+// The binary form of a program, which is its instructions one after another.
+//
+// An instruction is an opcode byte, and then its fields in the order that Instruction declares
+// them. A register, an axis's number, an operator and a reduction each take a byte. An Int is in
+// signed LEB128, and a list is its length in unsigned LEB128 and then its items.
+
+import cursor { Cursor }
+import leb128
+import ./instruction { Instruction, Operator, Reduction }
+import ./view { Axis }
+
+// Each case has the offset of the instruction that couldn't be decoded.
+pub type Malformed = truncated(Size) | unknown_code(Size) | number_too_large(Size)
+
+Malformed is Shown {
+  fn text(self) -> Text {
+    match self {
+      :truncated(offset) => "the instruction at byte {offset} is incomplete"
+      :unknown_code(offset) => "the instruction at byte {offset} has an unknown operation"
+      :number_too_large(offset) => "the instruction at byte {offset} has a number of over 64 bits"
+    }
+  }
+}
+
+pub fn encode(program: [Instruction]) -> List<u8> {
+  var code = List<u8>()
+  for instruction in program { put_instruction(edit code, instruction) }
+  code
+}
+
+fn put_instruction(edit code: List<u8>, instruction: Instruction) {
+  match instruction {
+    :describe(to, start, axes) => {
+      put(edit code, [0x01, to], [start])
+      leb128.put(edit code, u64(axes.size))
+      for axis in axes { put(edit code, [], [axis.count, axis.stride]) }
+    }
+    :slice(to, from, axis, first, count, step) =>
+      put(edit code, [0x02, to, from, axis], [first, count, step])
+    :transpose(to, from, axis, other) => put(edit code, [0x03, to, from, axis, other], [])
+    :reverse(to, from, axis) => put(edit code, [0x04, to, from, axis], [])
+    :pick(to, from, axis, position) => put(edit code, [0x05, to, from, axis], [position])
+    :broadcast(to, from, axis, count) => put(edit code, [0x06, to, from, axis], [count])
+    :window(to, from, axis, width) => put(edit code, [0x07, to, from, axis], [width])
+    :fill(to, value) => put(edit code, [0x10, to], [value])
+    :move(to, from) => put(edit code, [0x11, to, from], [])
+    :combine(operator, to, left, right) =>
+      put(edit code, [0x12, u8(Int(operator)), to, left, right], [])
+    :combine_value(operator, to, left, value) =>
+      put(edit code, [0x13, u8(Int(operator)), to, left], [value])
+    :reduce(reduction, to, from, axes) => {
+      put(edit code, [0x14, u8(Int(reduction)), to, from], [])
+      cursor.put_length_prefixed(edit code, axes)
+    }
+  }
+}
+
+fn put(edit code: List<u8>, bytes: [u8], numbers: [Int]) {
+  code.extend(bytes)
+  for number in numbers { leb128.put_signed(edit code, number) }
+}
+
+pub fn decode(code: [u8]) -> List<Instruction> fails Malformed {
+  claim never panics
+
+  var input = cursor.new(code), program = List<Instruction>()
+  while not input.is_at_end() {
+    offset = input.position()
+    next = next_instruction(edit input) catch error {
+      fail match error.kind {
+        :truncated => Malformed.truncated(offset)
+        :too_large => Malformed.number_too_large(offset)
+      }
+    }
+
+    program.push(next else fail :unknown_code(offset))
+  }
+
+  program
+}
+
+// Returns none for an unknown opcode, operator or reduction.
+fn next_instruction(edit input: Cursor) -> Instruction? {
+  match input.u8() {
+    0x01 => :describe(input.u8(), input.signed_varint(), next_axes(edit input))
+    0x02 => :slice(
+      input.u8(),
+      input.u8(),
+      input.u8(),
+      input.signed_varint(),
+      input.signed_varint(),
+      input.signed_varint(),
+    )
+    0x03 => :transpose(input.u8(), input.u8(), input.u8(), input.u8())
+    0x04 => :reverse(input.u8(), input.u8(), input.u8())
+    0x05 => :pick(input.u8(), input.u8(), input.u8(), input.signed_varint())
+    0x06 => :broadcast(input.u8(), input.u8(), input.u8(), input.signed_varint())
+    0x07 => :window(input.u8(), input.u8(), input.u8(), input.signed_varint())
+    0x10 => :fill(input.u8(), input.signed_varint())
+    0x11 => :move(input.u8(), input.u8())
+    0x12 => :combine(try Operator.all.get(input.u8()), input.u8(), input.u8(), input.u8())
+    0x13 => :combine_value(
+      try Operator.all.get(input.u8()),
+      input.u8(),
+      input.u8(),
+      input.signed_varint(),
+    )
+    0x14 =>
+      :reduce(try Reduction.all.get(input.u8()), input.u8(), input.u8(), input.length_prefixed())
+    else => none
+  }
+}
+
+// The list grows only as its items are read, so a false length can't fill the host's memory.
+fn next_axes(edit input: Cursor) -> List<Axis> {
+  var axes = List<Axis>()
+  length = input.varint()
+  while u64(axes.size) < length {
+    axes.push(Axis { count: input.signed_varint(), stride: input.signed_varint() })
+  }
+
+  axes
+}
