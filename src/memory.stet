@@ -31,11 +31,14 @@ pub fn Memory.gather(self, from: View) -> List<Int> {
   var values = List.filled(from.size(), 0)
   if values.is_empty() { return values }
 
-  loops = nest.in_memory_order([from.packed_at(0), from])
-  run = loops.inner()
-  loops.each_run(at => {
-    for i in 0..run.count { values[at[0] + i] = @cells[at[1] + i * run.strides[1]] }
-  })
+  for part in nest.in_memory_order([from.packed_at(0), from]).tiled() {
+    run = part.inner()
+    part.each_run(at => {
+      for i in 0..run.count {
+        values[at[0] + i * run.strides[0]] = @cells[at[1] + i * run.strides[1]]
+      }
+    })
+  }
 
   values
 }
@@ -115,7 +118,8 @@ fn Memory.write<n>(
 
   var walk = nest.in_memory_order(operands)
   if order is :downward { walk.reverse() }
-  traffic.add(run_kernel(edit @cells, walk))
+  parts: List<Nest<n>> = if order is :any_order { walk.tiled() } else { [walk] }
+  for part in parts { traffic.add(run_kernel(edit @cells, part)) }
   traffic
 }
 

@@ -3,6 +3,12 @@
 import arrays
 import ./view { View, max_rank }
 
+// A run across this many rows touches 16 KB of cache lines. Smaller tiles were mostly slower.
+const tile_side = 256
+
+// Tiling splits two of a view's axes.
+const max_loops = max_rank + 2
+
 // One loop, and how far each of n operands moves on each pass.
 pub data Loop<n> { count: Int, strides: [Int; n] }
 
@@ -34,6 +40,7 @@ pub fn in_memory_order<n>(views: [View; n]) -> Nest<n> {
     if nest.loops[k].strides[0] < 0 { nest.reverse_loop(k) }
   }
 
+  // Windows make strides tie, and then the longer loop makes the better run.
   nest.loops.sort_by(level => (-level.strides[0], level.count))
   nest.merge()
   nest
@@ -63,6 +70,55 @@ fn Nest.merge(edit self) {
   }
 }
 
+// Returns nests that together make the same visits. If the runs cut across a source's rows, as in a
+// transpose, they go a square at a time, so that each line of the host's cache is used while it's
+// there.
+pub fn Nest.tiled(take self, side: Int = tile_side) -> List<Nest<n>> {
+  require side >= 1
+
+  across = @loop_along_a_source() else return [self]
+  inner = @loops.size - 1
+  if @loops[inner].count <= side { return [self] }
+  @split(across, side).flat_map(part => part.split(inner, side))
+}
+
+// Finds an outer loop that moves some source in smaller steps than the runs do.
+fn Nest.loop_along_a_source(self) -> Size? {
+  for operand in 1..n {
+    var best: Size? = none, finest = @inner().strides[operand].abs()
+    for k, level in @loops {
+      step = level.strides[operand].abs()
+      if 0 < step < finest { (best, finest) = (k, step) }
+    }
+
+    if best is not none { return best }
+  }
+
+  none
+}
+
+// Has a loop take `side` steps at a time, and adds an innermost loop for the steps between. Any
+// that are left over get a nest of their own.
+fn Nest.split(self, k: Size, side: Int) -> List<Nest<n>> {
+  Loop { count, strides } = @loops[k]
+  left_over = count % side
+  var parts = List<Nest<n>>()
+  for (first, groups, group_size) in [(0, count / side, side), (count - left_over, 1, left_over)] {
+    if groups == 0 or group_size == 0 { continue }
+    var part = self
+    for operand in 0..n {
+      part.starts[operand] += first * strides[operand]
+      part.loops[k].strides[operand] *= side
+    }
+
+    part.loops[k].count = groups
+    part.loops.push(Loop { count: group_size, strides })
+    parts.push(part)
+  }
+
+  parts
+}
+
 // The same loops for the operands at the given positions, which may be repeated.
 pub fn Nest.with_operands<n, m>(self, positions: [Int; m]) -> Nest<m> {
   Nest {
@@ -80,7 +136,7 @@ pub fn Nest.inner(self) -> Loop<n> { @loops.last() else Loop { count: 1, strides
 // Calls visit with the operands' addresses at the start of each run.
 pub inline fn Nest.each_run(self, visit: fn([Int; n])) {
   outer = @loops[..max(@loops.size - 1, 0)]
-  var at = @starts, passes = [0; max_rank]
+  var at = @starts, passes = [0; max_loops]
   loop {
     visit(at)
 

@@ -34,7 +34,7 @@ test "a single element is one run" {
   expect visits(in_memory_order([view.packed(3, [1, 1]), view.packed(8, [1, 1])])) == [(3, 8)]
 }
 
-test "reordering and merging keep each element with its partner" (seed: u64) {
+test "reordering, merging and tiling keep each element with its partner" (seed: u64) {
   var rng = random.new(seed)
   shape = random_shape(edit rng)
   a = if rng.below(2) == 0 { tidy_view(edit rng, shape) } else { tangled_view(edit rng, shape) }
@@ -44,6 +44,22 @@ test "reordering and merging keep each element with its partner" (seed: u64) {
   var nest = in_memory_order([a, b])
   forward = visits(nest)
   expect forward.sorted() == pairs(a, b).sorted()
+  expect nest.tiled(side: 1 + rng.below(4)).flat_map(visits).sorted() == forward.sorted()
   nest.reverse()
   expect visits(nest) == forward.reversed()
+}
+
+test "only a walk that cuts across a source's rows is tiled" {
+  grid = view.packed(0, [4, 4])
+  straight = in_memory_order([grid, grid.reverse(0)])
+  expect straight.tiled(side: 2) == [straight]
+  tiles = in_memory_order([grid, grid.transpose(0, 1)]).tiled(side: 2)
+  expect tiles.flat_map(visits)[..5] == [(0, 0), (1, 4), (4, 1), (5, 5), (2, 8)]
+}
+
+test "a view with all eight axes can be tiled" {
+  views = [view.packed(0, [2; 8]), strided(0, List.filled_by(8, k => (2, 1 << k)))]
+  tiles = in_memory_order(views).tiled(side: 1)
+  expect tiles[0].loops.size == max_loops
+  expect tiles.flat_map(visits).sorted() == pairs(views[0], views[1])
 }

@@ -2,7 +2,7 @@
 
 import fathom { Instruction, Machine, Operator, Reduction, Trap, View }
 import random { Rng }
-import ../src/samples { random_shape, tangled_view, tidy_view }
+import ../src/samples { random_shape, strided, tangled_view, tidy_view }
 import ./plain { PlainMachine }
 
 type Pair { real: Machine, plain: PlainMachine }
@@ -101,4 +101,13 @@ test "a random program has the same traps, memory and views" (seed: u64) {
     pair.execute(random_instruction(edit rng))
     pair.compare_registers()
   }
+}
+
+test "transposes that are larger than a tile" {
+  var rng = random.new(1)
+  (rows, columns) = each((3, 512), (257, 259))
+  across = strided(each(1, 70_000), [(rows, 1), (columns, rows)])
+  var pair = Pair.new(edit rng, [strided(0, [(rows, columns), (columns, 1)]), across])
+  pair.execute(:combine(:subtract, 0, 0, 1))
+  pair.compare_registers()
 }
