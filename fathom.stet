@@ -110,6 +110,16 @@ pub fn Machine.execute(edit self, instruction: Instruction) fails Trap {
     @registers == old @registers
   }
 
+  claim if (old self).has_mismatch(instruction) { fails }
+  claim if instruction is :slice(_, from, axis, first, count, step) {
+    succeeds
+      == (old @registers[from] is some(source)
+        and axis < source.rank
+        and view.is_in_range(first, count, step, source.counts()[axis]))
+  }
+
+  claim if succeeds { @holds_result_of(instruction, old self) }
+
   match instruction {
     :describe(to, start, axes) => @registers[to] = view.describe(start, axes, @cells().size)
     :slice(to, from, axis, first, count, step) =>
@@ -184,4 +194,33 @@ pub spec fn only_reshapes(instruction: Instruction) -> Bool {
     | :pick(..)
     | :broadcast(..)
     | :window(..)
+}
+
+// Whether an instruction works element by element on views of different shapes.
+pub spec fn Machine.has_mismatch(self, instruction: Instruction) -> Bool {
+  match instruction {
+    :move(to, from) | :combine_value(_, to, from, _) => @shapes_differ(to, from)
+    :combine(_, to, left, right) => @shapes_differ(to, left) or @shapes_differ(to, right)
+    else => false
+  }
+}
+
+spec fn Machine.shapes_differ(self, a: Register, b: Register) -> Bool {
+  @registers[a] is some(first) and @registers[b] is some(second) and first.shape() != second.shape()
+}
+
+// Ties each reshaping instruction to the method of View whose claims say where its elements are.
+pub spec fn Machine.holds_result_of(self, instruction: Instruction, before: Machine) -> Bool {
+  (match instruction {
+    :slice(to, from, axis, first, count, step) =>
+      @view(to) == before.view(from).slice(axis, first, count, step)
+    :transpose(to, from, axis, other) => @view(to) == before.view(from).transpose(axis, other)
+    :reverse(to, from, axis) => @view(to) == before.view(from).reverse(axis)
+    :pick(to, from, axis, position) => @view(to) == before.view(from).pick(axis, position)
+    :broadcast(to, from, axis, count) => @view(to) == before.view(from).broadcast(axis, count)
+    :window(to, from, axis, width) => @view(to) == before.view(from).window(axis, width)
+    else => true
+  }) catch _ {
+    false
+  }
 }

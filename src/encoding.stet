@@ -62,9 +62,12 @@ fn put(edit code: List<u8>, bytes: [u8], numbers: [Int]) {
 
 pub fn decode(code: [u8]) -> List<Instruction> fails Malformed {
   claim never panics
+  claim terminates
 
   var input = cursor.new(code), program = List<Instruction>()
   while not input.is_at_end() {
+    decreases input.remaining()
+
     offset = input.position()
     next = next_instruction(edit input) catch error {
       fail match error.kind {

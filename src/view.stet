@@ -55,7 +55,7 @@ pub fn packed(start: Size, shape: [Int]) -> View fails Trap {
 }
 
 // The same shape, in consecutive cells.
-pub fn View.packed_at(self, start: Size) -> View {
+internal fn View.packed_at(self, start: Size) -> View {
   var slots = @slots, stride = 1
   for k in reverse 0..@rank {
     slots[k].stride = stride
@@ -257,12 +257,12 @@ pub fn View.window(self, axis: u8, width: Int) -> View fails Trap {
 }
 
 // Shortens each axis along which the view only repeats to one element.
-pub fn View.without_broadcasts(self) -> View {
+internal fn View.without_broadcasts(self) -> View {
   View { ..self, slots: arrays.map(@slots, slot => if slot.stride == 0 { unused } else { slot }) }
 }
 
 // Repeats each axis that has one element, until it's as long as the other view's.
-pub fn View.broadcast_like(self, other: View) -> View {
+internal fn View.broadcast_like(self, other: View) -> View {
   var slots = @slots
   for k in 0..@rank {
     if slots[k].count == 1 { slots[k] = Axis { count: other.slots[k].count, stride: 0 } }
@@ -272,13 +272,13 @@ pub fn View.broadcast_like(self, other: View) -> View {
 }
 
 // A line of all the cells from the lowest element to the highest.
-pub fn View.spanned(self) -> View {
+internal fn View.spanned(self) -> View {
   var slots = [unused; max_rank]
   slots[0] = Axis { count: @span(), stride: 1 }
   View { start: @lowest(), rank: 1, slots }
 }
 
-pub fn View.shifted(self, distance: Int) -> View { View { ..self, start: @start + distance } }
+internal fn View.shifted(self, distance: Int) -> View { View { ..self, start: @start + distance } }
 
 fn View.axis(self, axis: u8) -> Axis fails Trap {
   if axis >= @rank { fail :no_such_axis }
