@@ -1,6 +1,6 @@
 // Runs the same instructions on the real processor and on the plain one.
 
-import fathom { Instruction, Machine, Operator, Reduction, Trap, View }
+import fathom { Instruction, Machine, Operator, Reduction, Traffic, Trap, View }
 import random { Rng }
 import ../src/samples { random_shape, strided, tangled_view, tidy_view }
 import ./plain { PlainMachine }
@@ -22,7 +22,30 @@ fn Pair.execute(edit self, instruction: Instruction) {
   expected = trap_of(() => @plain.execute(instruction))
   expect trap_of(() => @real.execute(instruction)) == expected
   expect @real.cells() == @plain.cells
+  traffic = @real.take_traffic()
+  if expected is none { @check_traffic(instruction, traffic) } else { expect traffic == Traffic {} }
 }
+
+// Beyond its temporary arrays, an instruction reads each input and writes each result once.
+fn Pair.check_traffic(self, instruction: Instruction, traffic: Traffic) {
+  (to, passes) = match instruction {
+    :fill(to, _) => (to, 0)
+    :move(to, _) | :combine_value(_, to, _, _) => (to, 1)
+    :combine(operator, to, _, _) => (to, if operator is :divide { 3 } else { 2 })
+    :reduce(_, to, from, _) => {
+      // Apart from the one that clears it, each write of a total follows a read of it.
+      expect traffic.reads - @size(from) == traffic.writes - @size(to)
+      return
+    }
+    else => return
+  }
+
+  expect traffic.writes == @size(to) + traffic.temporary_writes
+  expect traffic.reads == passes * @size(to) + traffic.temporary_writes
+  expect traffic.temporary_writes <= min(passes, 2) * @size(to)
+}
+
+fn Pair.size(self, register: u8) -> Int { @plain.view(register).addresses.size }
 
 fn Pair.compare_registers(self) {
   for register, listed in @plain.registers {

@@ -65,7 +65,7 @@ fn total(reduction: Reduction, values: [Int]) -> Int fails Trap {
   }
 }
 
-fn PlainMachine.view(self, register: u8) -> read Listed fails Trap {
+pub fn PlainMachine.view(self, register: u8) -> read Listed fails Trap {
   @registers.get(register) else fail :empty_register
 }
 
