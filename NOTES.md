@@ -14,3 +14,18 @@
 5. No view reaches outside memory, and no instruction writes outside its destination.
 6. No program, however damaged, crashes the program that runs it.
 7. The traffic counts are the elements that were really read and written, temporary copies included.
+
+## Other rules
+- A register starts empty, and using an empty one traps.
+- Shapes have to match axis for axis. Nothing is broadcast unless the program says so.
+- A slice's step is at least 1, and no position counts from the end. An empty slice may start just past the last element.
+- A window's width is from 1 to the length of its axis.
+- A view with no axes has one element. An empty view touches no memory, so it may start anywhere.
+- `describe` stores 0 for a stride that's never followed, and for the start of an empty view.
+- A view has at most 2^48 elements, with its empty axes counted as 1.
+- A destination in which two elements share a cell traps, since one result would be lost.
+- Division by zero traps. To find that out before writing, `combine` reads its divisors twice, and counts both.
+- The sum of no elements is 0, and their minimum or maximum traps. So does an axis that's listed twice.
+- A reduction keeps its running totals in memory, so clearing and updating them is traffic. They're in a temporary array if the destination's range of addresses meets the source's.
+- A cell that a source repeats counts as a read each time. `load`, `allocate`, `read` and an instruction that traps count for nothing.
+- Temporary arrays can't be addressed, and their room is kept for later instructions. An instruction needs at most two, and neither is larger than memory.

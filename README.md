@@ -1,2 +1,87 @@
 # fathom
 An emulator, as a Stet package, for a processor whose operands are array descriptors.
+
+Memory is a row of 64-bit integer cells. Each of the 256 registers holds a *view*: a start address, and a count and a stride for each of up to 8 axes. Slicing, transposing and reversing change only those few words. Arithmetic walks whole views, and counts the memory traffic.
+
+Add the package with `stet add DIR harbor/fathom`, where DIR is this folder.
+
+```stet
+import harbor/fathom { Array, Machine }
+
+fn main() {
+  var machine = Machine.new()
+  machine.load(0, Array { shape: [2, 3], values: [510, 730, 640, 580, 690, 720] })
+  machine.allocate(1, [3])
+  machine.run(fathom.encode([
+    :reverse(to: 2, from: 0, axis: 1),
+    :reduce(:min, to: 1, from: 2, axes: [0]),
+  ]))
+
+  Console.print("{machine.read(1).values}")  // [640, 690, 510]
+  Console.print("{machine.traffic.reads} reads, {machine.traffic.writes} writes")  // 12 reads, 9 writes
+}
+```
+
+`run` takes binary code, and `execute` takes one instruction. `read` copies out a register's array, `view` returns its descriptor, and `cells` shows all of memory.
+
+demo/main.stet turns a boat's soundings into a chart: `stet build demo/main.stet -o tmp/demo && tmp/demo`.
+
+## Instructions
+| Opcode | Instruction | What it does |
+|-|-|-|
+| 0x01 | `describe(to, start, axes)` | Makes a view from a count and a stride for each axis. |
+| 0x02 | `slice(to, from, axis, first, count, step)` | Keeps `count` elements of an axis, `step` apart. |
+| 0x03 | `transpose(to, from, axis, other)` | Exchanges two axes. |
+| 0x04 | `reverse(to, from, axis)` | Runs an axis backward. |
+| 0x05 | `pick(to, from, axis, position)` | Keeps one position, such as a row, and drops the axis. |
+| 0x06 | `broadcast(to, from, axis, count)` | Inserts an axis along which the view repeats. |
+| 0x07 | `window(to, from, axis, width)` | Makes sliding windows, with a new last axis across each. |
+| 0x10 | `fill(to, value)` | Sets every element. |
+| 0x11 | `move(to, from)` | Copies every element. |
+| 0x12 | `combine(operator, to, left, right)` | Applies an operator to each pair of elements. |
+| 0x13 | `combine_value(operator, to, left, value)` | The same, with a number on the right. |
+| 0x14 | `reduce(reduction, to, from, axes)` | Folds the listed axes away. `to` has the shape of the rest. |
+
+The first seven set the register `to`. The others write the cells that it describes.
+
+The operators, numbered from 0, are `add`, `subtract`, `multiply`, `divide`, `min`, `max`, `less` and `equal`, and the reductions are `sum`, `min` and `max`. **Arithmetic wraps at 64 bits.** Division rounds toward zero, and a comparison gives 1 or 0.
+
+In binary, an instruction is its opcode and then its fields. A register, an axis's number, an operator or a reduction takes a byte. Other numbers are in signed LEB128, and a list begins with its length in unsigned LEB128.
+
+A trap, such as `:shape_mismatch` or `:out_of_range`, ends `run` with a `Trapped` that names the instruction. The ones before it stay done. src/trap.stet lists the traps.
+
+## The core
+The core sorts the axes by their place in memory, and merges those that continue each other, so a whole grid is one long inner loop. A large transpose goes in tiles. If a source overlaps the destination, the core walks upward or downward so as to read each cell before it's overwritten. If it can't show that either way is safe, it first copies that source aside.
+
+`machine.traffic` counts `reads` and `writes` in elements, the `temporary_writes` among those, and the `inner_loops` that were started. `take_traffic()` returns the counts and resets them.
+
+These times are from bench/main.stet, for grids of 4000 × 4000 on one core of an AMD EPYC:
+
+| Job | ms |
+|-|-:|
+| Sum a grid | 3 |
+| Shift a grid in place | 6 |
+| Add two grids | 10 |
+| Copy a transpose | 16 |
+| Mirror a grid in place | 18 |
+| Least depth in each 3 × 3 window | 56 |
+
+A broadcast can have far more elements than memory has cells. So code that you don't trust can take hours to reduce one, or leave a view that's too large to `read`. `view(register).size()` tells you first.
+
+## What's proved
+These are about calls that return, apart from the last.
+- An instruction that reshapes a view changes no cell and causes no traffic.
+- After a slice, transpose, reverse, pick, broadcast or window, the register's view has the right shape, and each element has the address of the one that was asked for.
+- An instruction that traps changes no cell, register or count. Nor does a malformed program.
+- A slice of a view traps exactly when its axis or its range is wrong.
+- `move`, `combine` and `combine_value` trap if their shapes differ.
+- Decoding any bytes ends, without a panic.
+
+## What's only tested
+Random instructions run on the processor and on a plain version that reads all its inputs first (tests/). That and hand-worked cases check:
+- the values that arithmetic and reductions write, with and without overlap, and that no other cell changes;
+- that `read` returns a view's elements;
+- the other traps, including a reduction's shapes, and that good instructions don't trap;
+- the traffic counts.
+
+Generated inputs also check that decoding undoes encoding, and that extreme numbers neither cause a panic nor take a view outside memory. At run time, `describe` checks its view against the size of memory.
