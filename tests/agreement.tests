@@ -134,3 +134,11 @@ test "transposes that are larger than a tile" {
   pair.execute(:combine(:subtract, 0, 0, 1))
   pair.compare_registers()
 }
+
+// The first tile would overwrite the cell that the first row reads last.
+test "a transpose that has to go upward isn't tiled" {
+  var rng = random.new(1)
+  views = [strided(0, [(3, 600), (257, 1)]), strided(1966, [(3, 1), (257, -2)])]
+  var pair = Pair.new(edit rng, views)
+  pair.execute(:move(0, 1))
+}
