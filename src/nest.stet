@@ -1,6 +1,5 @@
 // Plans the loops that walk several views of one shape together.
 
-import arrays
 import ./view { View, max_rank }
 
 // A run across this many rows touches 16 KB of cache lines. Smaller tiles were mostly slower.
@@ -25,11 +24,11 @@ fn over<n>(views: [View; n]) -> Nest<n> {
     if axis.count == 1 { continue }
     loops.push(Loop {
       count: axis.count,
-      strides: arrays.map(views, view => view.axes()[k].stride),
+      strides: per_operand(views, view => view.axes()[k].stride),
     })
   }
 
-  Nest { starts: arrays.map(views, view => view.start), loops }
+  Nest { starts: per_operand(views, view => view.start), loops }
 }
 
 // Walks the views in the order that suits the first one's place in memory, with as few loops as
@@ -63,7 +62,7 @@ fn Nest.reverse_loop(edit self, k: Size) {
 fn Nest.merge(edit self) {
   for k in reverse 1..@loops.size {
     (outer, inner) = (@loops[k - 1], @loops[k])
-    if outer.strides == arrays.map(inner.strides, stride => stride * inner.count) {
+    if outer.strides == per_operand(inner.strides, stride => stride * inner.count) {
       @loops[k].count *= outer.count
       _ = @loops.remove(k - 1)
     }
@@ -122,10 +121,10 @@ fn Nest.split(self, k: Size, side: Int) -> List<Nest<n>> {
 // The same loops for the operands at the given positions, which may be repeated.
 pub fn Nest.with_operands<n, m>(self, positions: [Int; m]) -> Nest<m> {
   Nest {
-    starts: arrays.map(positions, k => @starts[k]),
+    starts: per_operand(positions, k => @starts[k]),
     loops: @loops.map(level => Loop {
       count: level.count,
-      strides: arrays.map(positions, k => level.strides[k]),
+      strides: per_operand(positions, k => level.strides[k]),
     }),
   }
 }
@@ -153,4 +152,10 @@ pub inline fn Nest.each_run(self, visit: fn([Int; n])) {
     passes[k] += 1
     for operand in 0..n { at[operand] += outer[k].strides[operand] }
   }
+}
+
+fn per_operand<T, n>(items: [T; n], number_for: fn(T) -> Int) -> [Int; n] {
+  var numbers = [0; n]
+  for operand, item in items { numbers[operand] = number_for(item) }
+  numbers
 }

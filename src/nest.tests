@@ -1,4 +1,3 @@
-import arrays
 import random
 import ./samples { addresses, random_shape, strided, tangled_view, tidy_view }
 
@@ -20,8 +19,8 @@ fn pairs(a: View, b: View) -> List<(Int, Int)> {
 }
 
 test "whole grids take one loop, even when they're transposed and reversed alike" {
-  grids = arrays.map([0, 100], start => view.packed(start, [3, 4, 5]).transpose(0, 2).reverse(1))
-  nest = in_memory_order(grids)
+  grid = view.packed(0, [3, 4, 5]).transpose(0, 2).reverse(1)
+  nest = in_memory_order([grid, grid.shifted(100)])
   expect nest.starts == [0, 100] and nest.loops == [Loop { count: 60, strides: [1, 1] }]
 }
 

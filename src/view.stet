@@ -1,6 +1,5 @@
 // Array descriptors. Nothing here can see the memory that they describe.
 
-import arrays
 import ./trap { Trap }
 
 pub const max_rank = 8
@@ -258,7 +257,12 @@ pub fn View.window(self, axis: u8, width: Int) -> View fails Trap {
 
 // Shortens each axis along which the view only repeats to one element.
 internal fn View.without_broadcasts(self) -> View {
-  View { ..self, slots: arrays.map(@slots, slot => if slot.stride == 0 { unused } else { slot }) }
+  var slots = @slots
+  for edit slot in slots {
+    if slot.stride == 0 { slot.count = 1 }
+  }
+
+  View { ..self, slots }
 }
 
 // Repeats each axis that has one element, until it's as long as the other view's.
