@@ -55,7 +55,7 @@ The core sorts the axes by their place in memory, and merges those that continue
 
 `machine.traffic` counts `reads` and `writes` in elements, the `temporary_writes` among those, and the `inner_loops` that were started. `take_traffic()` returns the counts and resets them.
 
-These times are from bench/main.stet, for grids of 4000 × 4000 on one core of an AMD EPYC:
+These times are from bench/main.stet, for grids of 4000 × 4000 on one core of an AMD EPYC. They vary by about a fifth from run to run.
 
 | Job | ms |
 |-|-:|
