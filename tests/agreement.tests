@@ -32,17 +32,44 @@ fn Pair.check_traffic(self, instruction: Instruction, traffic: Traffic) {
     :fill(to, _) => (to, 0)
     :move(to, _) | :combine_value(_, to, _, _) => (to, 1)
     :combine(operator, to, _, _) => (to, if operator is :divide { 3 } else { 2 })
-    :reduce(_, to, from, _) => {
-      // Apart from the one that clears it, each write of a total follows a read of it.
-      expect traffic.reads - @size(from) == traffic.writes - @size(to)
-      return
-    }
+    :reduce(_, to, from, axes) => return @check_reduction_traffic(to, from, axes, traffic)
     else => return
   }
 
   expect traffic.writes == @size(to) + traffic.temporary_writes
   expect traffic.reads == passes * @size(to) + traffic.temporary_writes
   expect traffic.temporary_writes <= min(passes, 2) * @size(to)
+}
+
+// Each total is cleared, and then read and written once for each update. If the two ranges of
+// addresses meet, all of that is in a temporary array, which is then copied to the destination.
+fn Pair.check_reduction_traffic(self, to: u8, from: u8, axes: [u8], traffic: Traffic) {
+  updates = @size(from) / folded_at_once(@real.view(from), axes)
+  is_temporary = ranges_meet(@plain.view(to).addresses, @plain.view(from).addresses)
+  copies = if is_temporary { @size(to) } else { 0 }
+  expect traffic.reads == @size(from) + updates + copies
+  expect traffic.writes == @size(to) + updates + copies
+  expect traffic.temporary_writes == if is_temporary { @size(to) + updates } else { 0 }
+}
+
+// How many elements go into one update of a total. It takes in the source's finest axis if that's
+// reduced, and each reduced axis that continues it.
+fn folded_at_once(source: View, axes: [u8]) -> Int {
+  var finest_first = List.filled_by(source.rank, k => k).filter(k => source.axes()[k].count > 1)
+  finest_first.sort_by(k => (source.axes()[k].stride.abs(), -source.axes()[k].count, -k))
+  var elements = 1
+  for k in finest_first {
+    (axis, finest) = (source.axes()[k], source.axes()[finest_first[0]])
+    if not axes.has(u8(k)) or axis.stride.abs() != finest.stride.abs() * elements { break }
+    elements *= axis.count
+  }
+
+  elements
+}
+
+fn ranges_meet(a: [Int], b: [Int]) -> Bool {
+  (lowest, highest) = (b.min() else return false, b.max() else return false)
+  a.any(address => lowest <= address) and a.any(address => address <= highest)
 }
 
 fn Pair.size(self, register: u8) -> Int { @plain.view(register).addresses.size }
