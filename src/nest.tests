@@ -1,5 +1,5 @@
 import random
-import ./samples { addresses, random_shape, strided, tangled_view, tidy_view }
+import ./samples { addresses, crossing_views, random_shape, strided, tangled_view, tidy_view }
 
 fn visits(nest: Nest<2>) -> List<(Int, Int)> {
   var found = List<(Int, Int)>()
@@ -61,4 +61,12 @@ test "a view with all eight axes can be tiled" {
   tiles = in_memory_order(views).tiled(side: 1)
   expect tiles[0].loops.size == max_loops
   expect tiles.flat_map(visits).sorted() == pairs(views[0], views[1])
+}
+
+// tests/agreement.tests relies on this to take whole instructions through the tiles.
+test "views that cross are always tiled" (seed: u64) {
+  var rng = random.new(seed)
+  (along, across) = crossing_views(edit rng)
+  nest = in_memory_order([along, across])
+  expect nest.tiled().all(part => part.loops.size == nest.loops.size + 2)
 }

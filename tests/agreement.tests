@@ -2,7 +2,7 @@
 
 import fathom { Instruction, Machine, Operator, Reduction, Traffic, Trap, View }
 import random { Rng }
-import ../src/samples { random_shape, strided, tangled_view, tidy_view }
+import ../src/samples { crossing_views, maybe_empty_shape, strided, tangled_view, tidy_view }
 import ./plain { PlainMachine }
 
 type Pair { real: Machine, plain: PlainMachine }
@@ -93,13 +93,13 @@ fn random_view(edit rng: Rng, shape: [Int]) -> View {
 
 fn random_operator(edit rng: Rng) -> Operator { Operator.all[rng.below(Operator.all.size)] }
 
-// Its numbers are small, and often just out of range.
-fn random_instruction(edit rng: Rng) -> Instruction {
-  (to, from, axis) = (u8(rng.below(4)), u8(rng.below(4)), u8(rng.below(3)))
+// Its numbers are small, and often just out of range. The axes that it names are below `rank`.
+fn random_instruction(edit rng: Rng, rank: Int) -> Instruction {
+  (to, from, axis) = (u8(rng.below(4)), u8(rng.below(4)), u8(rng.below(rank)))
   number = rng.below(5) - 1
   match rng.below(11) {
     0 => :slice(to, from, axis, number, rng.below(4) - 1, rng.below(3))
-    1 => :transpose(to, from, axis, u8(rng.below(3)))
+    1 => :transpose(to, from, axis, u8(rng.below(rank)))
     2 => :reverse(to, from, axis)
     3 => :pick(to, from, axis, number)
     4 => :broadcast(to, from, axis, number)
@@ -108,14 +108,18 @@ fn random_instruction(edit rng: Rng) -> Instruction {
     7 => :move(to, from)
     8 => :combine(random_operator(edit rng), to, from, u8(rng.below(4)))
     9 => :combine_value(random_operator(edit rng), to, from, number)
-    else =>
-      :reduce(Reduction.all[rng.below(3)], to, from, List.filled_by(axis, _ => u8(rng.below(3))))
+    else => :reduce(
+      Reduction.all[rng.below(3)],
+      to,
+      from,
+      List.filled_by(axis % 3, _ => u8(rng.below(rank))),
+    )
   }
 }
 
 test "arithmetic on views that overlap is as if every input was read first" (seed: u64) {
   var rng = random.new(seed)
-  shape = random_shape(edit rng)
+  shape = maybe_empty_shape(edit rng)
   views = List.filled_by(3, _ => random_view(edit rng, shape))
   var pair = Pair.new(edit rng, views)
   pair.execute(:combine(random_operator(edit rng), 0, 1, 2))
@@ -130,7 +134,7 @@ test "a reduction into its own source is as if every input was read first" (
   reduction: Reduction,
 ) {
   var rng = random.new(seed)
-  shape = random_shape(edit rng)
+  shape = maybe_empty_shape(edit rng)
   var axes = List<u8>(), kept = List<Int>()
   for k, count in shape {
     if rng.below(2) == 0 { axes.push(u8(k)) } else { kept.push(count) }
@@ -148,9 +152,34 @@ test "a random program has the same traps, memory and views" (seed: u64) {
   views = List.filled_by(3, _ => random_view(edit rng, shape))
   var pair = Pair.new(edit rng, views)
   for _ in 0..20 {
-    pair.execute(random_instruction(edit rng))
+    pair.execute(random_instruction(edit rng, rank: 3))
     pair.compare_registers()
   }
+}
+
+test "so does one that starts from any shape" (seed: u64) {
+  var rng = random.new(seed)
+  shape = maybe_empty_shape(edit rng)
+  views = List.filled_by(3, _ => random_view(edit rng, shape))
+  var pair = Pair.new(edit rng, views)
+  for _ in 0..8 { pair.execute(random_instruction(edit rng, shape.size + 1)) }
+  pair.compare_registers()
+}
+
+test "instructions that go through the tiles" (seed: u64, reduction: Reduction) {
+  var rng = random.new(seed)
+  (along, across) = crossing_views(edit rng)
+  totals = random_view(edit rng, along.shape()[1..])
+  var pair = Pair.new(edit rng, [along, across, random_view(edit rng, along.shape()), totals])
+  pair.execute(match rng.below(4) {
+    0 => :move(0, 1)
+    1 => :combine_value(random_operator(edit rng), 0, 1, rng.below(9) - 4)
+    2 => :combine(random_operator(edit rng), 0, 1, u8(rng.below(3)))
+    else => :combine(random_operator(edit rng), 0, u8(rng.below(3)), 1)
+  })
+
+  pair.execute(:reduce(reduction, 3, 1, [0]))
+  pair.compare_registers()
 }
 
 test "transposes that are larger than a tile" {
