@@ -11,7 +11,7 @@ import ./src/kernel
 import ./src/memory { Memory }
 import ./src/overlap
 import ./src/trap
-import ./src/view
+import ./src/view { Index }
 
 pub type Axis = view.Axis
 pub type Instruction = instruction.Instruction
@@ -48,6 +48,10 @@ pub type Machine {
   // The total for the instructions since the last call of take_traffic.
   pub readonly traffic: Traffic = Traffic {},
 } where registers.size == register_count
+  // No view reaches outside memory.
+  claim every register in @registers {
+    if register is some(held) { held.is_inside(@memory.size) }
+  }
 
 // Makes a machine whose registers are empty, and whose memory is the given cells.
 pub fn Machine.new(take cells: List<Int> = []) -> Machine {
@@ -82,7 +86,21 @@ pub fn Machine.read(self, from: Register) -> Array fails Trap {
 
 // The descriptor in a register.
 pub fn Machine.view(self, register: Register) -> View fails Trap {
-  @registers[register] else fail :empty_register
+  // Every element of a view is in memory.
+  claim if succeeds {
+    every index: Index {
+      if result.has(index) { 0 <= result.address(index) < @cells().size }
+    }
+  }
+
+  held = @registers[register] else fail :empty_register
+  prove every index: Index {
+    if held.has(index) { held.bottom() <= held.address(index) <= held.top() }
+  } by {
+    view.elements_are_between_corners(held, index)
+  }
+
+  held
 }
 
 // All of memory.

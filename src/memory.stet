@@ -8,7 +8,8 @@ import ./overlap { Order }
 import ./view { View }
 
 // The cells from `size` on are room for temporary arrays, which is kept for the next instruction.
-pub type Memory { cells: List<Int>, size: Size }
+pub type Memory { cells: List<Int>, pub readonly size: Size }
+  claim @size <= @cells.size
 
 pub fn Memory.new(take cells: List<Int>) -> Memory { Memory { size: cells.size, cells } }
 

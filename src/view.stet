@@ -1,5 +1,7 @@
 // Array descriptors. Nothing here can see the memory that they describe.
 
+part proofs/view
+
 import ./trap { Trap }
 
 pub const max_rank = 8
@@ -24,6 +26,8 @@ pub type View { pub readonly start: Int, pub readonly rank: Rank, slots: [Axis; 
 
 // Checks a descriptor that comes from outside, against a memory of the given number of cells.
 pub fn describe(start: Int, axes: [Axis], memory_size: Size) -> View fails Trap {
+  claim if succeeds { result.is_inside(memory_size) }
+
   if axes.size > max_rank { fail :too_many_axes }
   var slots = [unused; max_rank]
   for k, axis in axes { slots[k] = axis }
@@ -39,7 +43,12 @@ pub fn describe(start: Int, axes: [Axis], memory_size: Size) -> View fails Trap 
   if is_empty { return View { start: 0, rank: axes.size, slots } }
 
   var lowest = i128(start), highest = i128(start)
-  for slot in slots {
+  for k, slot in slots {
+    invariant lowest == start + total_below(slots[..k]), highest == start + total_above(slots[..k])
+
+    prove slot.count >= 1
+    prove slot.below() == min((slot.count - 1) * slot.stride, 0)
+    prove slot.above() == max((slot.count - 1) * slot.stride, 0)
     reach = i128(slot.count - 1) * i128(slot.stride)
     if reach < 0 { lowest += reach } else { highest += reach }
   }
@@ -50,18 +59,31 @@ pub fn describe(start: Int, axes: [Axis], memory_size: Size) -> View fails Trap 
 
 // Describes consecutive cells, in which the last index changes fastest.
 pub fn packed(start: Size, shape: [Int]) -> View fails Trap {
+  claim if succeeds { result.is_packed_at(start) }
+
   describe(0, shape.map(count => Axis { count, stride: 0 }), 1).packed_at(start)
 }
 
 // The same shape, in consecutive cells.
 internal fn View.packed_at(self, start: Size) -> View {
+  claim result.has_shape_of(self) and result.is_packed_at(start)
+
   var slots = @slots, stride = 1
   for k in reverse 0..@rank {
+    invariant every j in 0..max_rank { slots[j].count == @slots[j].count }
+    invariant every j in @rank..max_rank { slots[j] == unused }
+    invariant stride == product(@counts()[k..])
+    invariant every j in k..@rank { slots[j].stride == product(@counts()[j + 1..]) }
+
+    proof product_from(@counts(), k)
     slots[k].stride = stride
     stride *= slots[k].count
   }
 
-  View { start, rank: @rank, slots }
+  view = View { start, rank: @rank, slots }
+  prove view.counts() == @counts()
+  proof if not view.is_empty() { packed_corners(view, max_rank) }
+  view
 }
 
 fn check_counts(slots: [Axis; max_rank]) fails Trap {
@@ -91,16 +113,27 @@ pub fn View.has_shape_of(self, other: View) -> Bool {
 
 // The number of elements. A view with no axes has one.
 pub fn View.size(self) -> Size {
+  claim result == product(@counts())
+  claim (result == 0) == @is_empty()
+
   var size = 1
   for axis in @axes() { size *= axis.count }
   size
 }
 
 // The lowest address of any element, if there is one.
-pub fn View.lowest(self) -> Int { @start + @slots.sum(axis => min(axis.reach(), 0)) }
+pub fn View.lowest(self) -> Int {
+  claim result == @bottom()
+
+  @start + @slots.sum(axis => min(axis.reach(), 0))
+}
 
 // The highest address of any element, if there is one.
-pub fn View.highest(self) -> Int { @start + @slots.sum(axis => max(axis.reach(), 0)) }
+pub fn View.highest(self) -> Int {
+  claim result == @top()
+
+  @start + @slots.sum(axis => max(axis.reach(), 0))
+}
 
 // The number of cells from the lowest element to the highest, with both included.
 pub fn View.span(self) -> Size { @highest() - @lowest() + 1 }
@@ -123,6 +156,8 @@ pub fn View.slice(self, axis: u8, first: Int, count: Int, step: Int) -> View fai
     }
   }
 
+  claim if succeeds { result.lies_within(self) }
+
   whole = @axis(axis)
   if count < 0 or step < 1 or first < 0 or first > whole.count { fail :out_of_range }
   if count > 0 and i128(first) + i128(count - 1) * i128(step) >= whole.count { fail :out_of_range }
@@ -130,6 +165,11 @@ pub fn View.slice(self, axis: u8, first: Int, count: Int, step: Int) -> View fai
   var view = self
   if count > 0 { view.start += first * whole.stride }
   view.slots[axis] = Axis { count, stride: if count > 1 { whole.stride * step } else { 0 } }
+  proof {
+    totals_after_change(@slots, axis, view.slots[axis])
+    if count > 0 { part_is_bounded(whole, first, view.slots[axis], step) }
+  }
+
   view
 }
 
@@ -146,10 +186,17 @@ pub fn View.transpose(self, axis: u8, other: u8) -> View fails Trap {
     }
   }
 
+  claim if succeeds { result.lies_within(self) }
+
   var view = self
   (first, second) = (@axis(axis), @axis(other))
   view.slots[axis] = second
   view.slots[other] = first
+  proof {
+    totals_after_change(@slots, axis, second)
+    totals_after_change(@slots.with_item_at(axis, second), other, first)
+  }
+
   view
 }
 
@@ -166,10 +213,13 @@ pub fn View.reverse(self, axis: u8) -> View fails Trap {
     }
   }
 
+  claim if succeeds { result.lies_within(self) }
+
   whole = @axis(axis)
   var view = self
   view.start += whole.reach()
   view.slots[axis].stride = -whole.stride
+  proof totals_after_change(@slots, axis, view.slots[axis])
   view
 }
 
@@ -188,12 +238,20 @@ pub fn View.pick(self, axis: u8, position: Int) -> View fails Trap {
     cases axis
   }
 
+  claim if succeeds { result.lies_within(self) }
+
   dropped = @axis(axis)
   if not (0 <= position < dropped.count) { fail :out_of_range }
 
   var slots = [unused; max_rank]
   for k in 0..max_rank - 1 {
     slots[k] = if k < axis { @slots[k] } else { @slots[k + 1] }
+  }
+
+  proof {
+    prove slots[..] == @slots.without(axis) + [unused]
+    totals_without(@slots, axis)
+    step_is_bounded(dropped, position)
   }
 
   View { start: @start + position * dropped.stride, rank: @rank - 1, slots }
@@ -213,6 +271,8 @@ pub fn View.broadcast(self, axis: u8, count: Int) -> View fails Trap {
     cases axis
   }
 
+  claim if succeeds { result.lies_within(self) }
+
   if axis > @rank { fail :no_such_axis }
   if @rank == max_rank { fail :too_many_axes }
 
@@ -223,6 +283,12 @@ pub fn View.broadcast(self, axis: u8, count: Int) -> View fails Trap {
 
   slots[axis] = Axis { count, stride: 0 }
   check_counts(slots)
+  proof {
+    prove @slots[..] == slots.without(axis) + [unused]
+    totals_without(slots, axis)
+    prove slots[axis].below() == 0 and slots[axis].above() == 0
+  }
+
   View { start: @start, rank: @rank + 1, slots }
 }
 
@@ -244,6 +310,8 @@ pub fn View.window(self, axis: u8, width: Int) -> View fails Trap {
     }
   }
 
+  claim if succeeds { result.lies_within(self) }
+
   whole = @axis(axis)
   if not (1 <= width <= whole.count) { fail :out_of_range }
   if @rank == max_rank { fail :too_many_axes }
@@ -252,6 +320,12 @@ pub fn View.window(self, axis: u8, width: Int) -> View fails Trap {
   slots[axis].count = whole.count - width + 1
   slots[@rank] = Axis { count: width, stride: whole.stride }
   check_counts(slots)
+  proof {
+    totals_after_change(@slots, axis, slots[axis])
+    totals_after_change(@slots.with_item_at(axis, slots[axis]), @rank, slots[@rank])
+    windows_cover(whole, slots[axis], slots[@rank])
+  }
+
   View { start: @start, rank: @rank + 1, slots }
 }
 
@@ -292,9 +366,9 @@ fn View.axis(self, axis: u8) -> Axis fails Trap {
 // The claims above are written in these terms.
 
 // An element's position on each axis. Numbers past a view's rank make no difference.
-type Index = [Int; max_rank]
+pub type Index = [Int; max_rank]
 
-spec fn View.address(self, index: [Int]) -> Int {
+pub spec fn View.address(self, index: [Int]) -> Int {
   require index.size == max_rank
 
   var address = @start
@@ -304,6 +378,81 @@ spec fn View.address(self, index: [Int]) -> Int {
 
 // The shape, padded with ones.
 pub spec fn View.counts(self) -> [Int] { @slots.map(slot => slot.count) }
+
+// Whether the view has an element at this index.
+pub spec fn View.has(self, index: [Int]) -> Bool {
+  index.size == max_rank and every k in 0..max_rank { 0 <= index[k] < @slots[k].count }
+}
+
+pub spec fn View.is_empty(self) -> Bool {
+  any k in 0..max_rank { @slots[k].count == 0 }
+}
+
+// The address of the corner that's lowest in memory.
+pub spec fn View.bottom(self) -> Int { @start + total_below(@slots) }
+
+pub spec fn View.top(self) -> Int { @start + total_above(@slots) }
+
+spec fn total_below(axes: [Axis]) -> Int { axes.sum(axis => axis.below()) }
+
+spec fn total_above(axes: [Axis]) -> Int { axes.sum(axis => axis.above()) }
+
+spec fn Axis.below(self) -> Int {
+  opaque
+
+  claim result <= 0
+
+  min(max(@count - 1, 0) * @stride, 0)
+}
+
+spec fn Axis.above(self) -> Int {
+  opaque
+
+  claim result >= 0
+
+  max(max(@count - 1, 0) * @stride, 0)
+}
+
+// Whether every element is in a memory of this size, as `elements_are_between_corners` shows.
+pub spec fn View.is_inside(self, memory_size: Int) -> Bool {
+  @is_empty() or (0 <= @bottom() and @top() < memory_size)
+}
+
+pub spec fn View.lies_within(self, other: View) -> Bool {
+  other.bottom() <= @bottom() and @top() <= other.top() and if other.is_empty() { @is_empty() }
+}
+
+// Whether each axis steps over all the elements of the axes after it.
+pub spec fn View.is_packed(self) -> Bool {
+  every k in 0..max_rank {
+    @slots[k].count == 1 or @slots[k].stride == product(@counts()[k + 1..])
+  }
+}
+
+pub spec fn View.is_packed_at(self, start: Int) -> Bool {
+  @start == start
+    and @is_packed()
+    and (@is_empty() or (@bottom() == start and @top() == start + product(@counts()) - 1))
+}
+
+pub spec fn product(numbers: [Int]) -> Int {
+  claim if every number in numbers { number >= 0 } { result >= 0 }
+  claim (result == 0) == numbers.has(0)
+
+  if numbers.size == 0 {
+    1
+  } else {
+    product(numbers[..numbers.size - 1]) * numbers[numbers.size - 1]
+  }
+}
+
+pub proof fn elements_are_between_corners(view: View, index: [Int]) {
+  require view.has(index)
+  claim view.bottom() <= view.address(index) <= view.top()
+
+  address_is_offset(view, index)
+  offset_is_bounded(view.slots, index)
+}
 
 // Whether a slice asks only for elements that an axis has. An empty one may start at its very end.
 pub spec fn is_in_range(first: Int, count: Int, step: Int, available: Int) -> Bool {

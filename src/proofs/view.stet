@@ -1,0 +1,91 @@
+// Lemmas about a view's addresses.
+
+part of view
+
+// How far from the start the given axes take an index.
+internal spec fn offset(axes: [Axis], index: [Int]) -> Int {
+  require axes.size <= index.size
+
+  if axes.size == 0 { return 0 }
+  last = axes.size - 1
+  offset(axes[..last], index) + index[last] * axes[last].stride
+}
+
+proof fn address_is_offset(view: View, index: [Int]) {
+  require index.size == max_rank
+  claim view.address(index) == view.start + offset(view.slots, index)
+
+  unfold offset(view.slots, index) 9
+}
+
+proof fn offset_is_bounded(axes: [Axis], index: [Int]) {
+  require axes.size <= index.size, every k in 0..axes.size { 0 <= index[k] < axes[k].count }
+  claim total_below(axes) <= offset(axes, index) <= total_above(axes)
+
+  if axes.size > 0 {
+    last = axes.size - 1
+    offset_is_bounded(axes[..last], index)
+    step_is_bounded(axes[last], index[last])
+  }
+}
+
+proof fn step_is_bounded(axis: Axis, position: Int) {
+  require 0 <= position < axis.count
+  claim axis.below() <= position * axis.stride <= axis.above()
+}
+
+// Steps that begin and end on an axis stay on it.
+proof fn part_is_bounded(whole: Axis, first: Int, part: Axis, step: Int) {
+  require first >= 0, step >= 1, part.count >= 1, first + (part.count - 1) * step < whole.count
+  require part.count == 1 or part.stride == whole.stride * step
+  claim whole.below() <= first * whole.stride + part.below()
+  claim first * whole.stride + part.above() <= whole.above()
+
+  step_is_bounded(whole, first)
+  step_is_bounded(whole, first + (part.count - 1) * step)
+}
+
+proof fn windows_cover(whole: Axis, windows: Axis, across: Axis) {
+  require windows.count >= 1, across.count >= 1, windows.count + across.count == whole.count + 1
+  require windows.stride == whole.stride, across.stride == whole.stride
+  claim windows.below() + across.below() == whole.below()
+  claim windows.above() + across.above() == whole.above()
+}
+
+proof fn totals_after_change(axes: [Axis], k: Int, axis: Axis) {
+  require 0 <= k < axes.size
+  claim total_below(axes.with_item_at(k, axis))
+    == total_below(axes) - axes[k].below() + axis.below()
+  claim total_above(axes.with_item_at(k, axis))
+    == total_above(axes) - axes[k].above() + axis.above()
+}
+
+proof fn totals_without(axes: [Axis], k: Int) {
+  require 0 <= k < axes.size
+  claim total_below(axes.without(k) + [unused]) == total_below(axes) - axes[k].below()
+  claim total_above(axes.without(k) + [unused]) == total_above(axes) - axes[k].above()
+}
+
+proof fn product_join(a: [Int], b: [Int]) { claim product(a + b) == product(a) * product(b) }
+
+proof fn product_from(numbers: [Int], k: Int) {
+  require 0 <= k < numbers.size
+  claim product(numbers[k..]) == numbers[k] * product(numbers[k + 1..])
+
+  product_join([numbers[k]], numbers[k + 1..])
+  prove numbers[k..] == [numbers[k]] + numbers[k + 1..]
+}
+
+proof fn packed_corners(view: View, k: Int) {
+  require 0 <= k <= max_rank, view.is_packed(), not view.is_empty()
+  claim total_below(view.slots[..k]) == 0
+  claim total_above(view.slots[..k]) == product(view.counts()) - product(view.counts()[k..])
+
+  if k > 0 {
+    packed_corners(view, k - 1)
+    product_from(view.counts(), k - 1)
+    prove product(view.counts()[k..]) >= 1
+    prove view.slots[k - 1].below() == 0
+    prove view.slots[k - 1].above() == (view.counts()[k - 1] - 1) * product(view.counts()[k..])
+  }
+}
