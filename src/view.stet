@@ -2,6 +2,7 @@
 
 part proofs/view
 
+import ./shape { index_at, is_index, position, product }
 import ./trap { Trap }
 
 pub const max_rank = 8
@@ -75,7 +76,7 @@ internal fn View.packed_at(self, start: Size) -> View {
     invariant stride == product(@counts()[k..])
     invariant every j in k..@rank { slots[j].stride == product(@counts()[j + 1..]) }
 
-    proof product_from(@counts(), k)
+    proof shape.product_from(@counts(), k)
     slots[k].stride = stride
     stride *= slots[k].count
   }
@@ -380,8 +381,16 @@ pub spec fn View.address(self, index: [Int]) -> Int {
 pub spec fn View.counts(self) -> [Int] { @slots.map(slot => slot.count) }
 
 // Whether the view has an element at this index.
-pub spec fn View.has(self, index: [Int]) -> Bool {
-  index.size == max_rank and every k in 0..max_rank { 0 <= index[k] < @slots[k].count }
+pub spec fn View.has(self, index: [Int]) -> Bool { is_index(@counts(), index) }
+
+// The address of each element, in the order of their indexes. The last index changes fastest.
+pub spec fn View.addresses(self) -> [Int] {
+  opaque
+
+  claim result.size == product(@counts())
+  claim every p in 0..result.size { result[p] == @address(index_at(@counts(), p)) }
+
+  range_list(0, product(@counts())).map(p => @address(index_at(@counts(), p)))
 }
 
 pub spec fn View.is_empty(self) -> Bool {
@@ -435,23 +444,45 @@ pub spec fn View.is_packed_at(self, start: Int) -> Bool {
     and (@is_empty() or (@bottom() == start and @top() == start + product(@counts()) - 1))
 }
 
-pub spec fn product(numbers: [Int]) -> Int {
-  claim if every number in numbers { number >= 0 } { result >= 0 }
-  claim (result == 0) == numbers.has(0)
-
-  if numbers.size == 0 {
-    1
-  } else {
-    product(numbers[..numbers.size - 1]) * numbers[numbers.size - 1]
-  }
-}
-
 pub proof fn elements_are_between_corners(view: View, index: [Int]) {
   require view.has(index)
   claim view.bottom() <= view.address(index) <= view.top()
 
   address_is_offset(view, index)
   offset_is_bounded(view.slots, index)
+}
+
+// The claims about reshaping go by index, and those about arithmetic by `addresses`. They agree.
+pub proof fn address_is_listed(view: View, index: [Int]) {
+  require view.has(index)
+  claim view.addresses().get(position(view.counts(), index)) == view.address(index)
+
+  shape.index_has_a_position(view.counts(), index)
+}
+
+pub proof fn addresses_are_between_corners(view: View) {
+  claim every address in view.addresses() { view.bottom() <= address <= view.top() }
+
+  prove every p in 0..view.addresses().size {
+    view.bottom() <= view.addresses()[p] <= view.top()
+  } by {
+    shape.position_has_an_index(view.counts(), p)
+    elements_are_between_corners(view, index_at(view.counts(), p))
+  }
+}
+
+// A packed view's elements follow one another in memory.
+pub proof fn packed_addresses(view: View) {
+  require view.is_packed()
+  claim every p in 0..view.addresses().size { view.addresses()[p] == view.start + p }
+
+  prove every p in 0..view.addresses().size { view.addresses()[p] == view.start + p } by {
+    index = index_at(view.counts(), p)
+    shape.position_has_an_index(view.counts(), p)
+    address_is_offset(view, index)
+    packed_offset(view, index, max_rank)
+    prove view.counts()[..max_rank] == view.counts() and index[..max_rank] == index
+  }
 }
 
 // Whether a slice asks only for elements that an axis has. An empty one may start at its very end.

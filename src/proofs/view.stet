@@ -66,16 +66,6 @@ proof fn totals_without(axes: [Axis], k: Int) {
   claim total_above(axes.without(k) + [unused]) == total_above(axes) - axes[k].above()
 }
 
-proof fn product_join(a: [Int], b: [Int]) { claim product(a + b) == product(a) * product(b) }
-
-proof fn product_from(numbers: [Int], k: Int) {
-  require 0 <= k < numbers.size
-  claim product(numbers[k..]) == numbers[k] * product(numbers[k + 1..])
-
-  product_join([numbers[k]], numbers[k + 1..])
-  prove numbers[k..] == [numbers[k]] + numbers[k + 1..]
-}
-
 proof fn packed_corners(view: View, k: Int) {
   require 0 <= k <= max_rank, view.is_packed(), not view.is_empty()
   claim total_below(view.slots[..k]) == 0
@@ -83,9 +73,24 @@ proof fn packed_corners(view: View, k: Int) {
 
   if k > 0 {
     packed_corners(view, k - 1)
-    product_from(view.counts(), k - 1)
+    shape.product_from(view.counts(), k - 1)
     prove product(view.counts()[k..]) >= 1
     prove view.slots[k - 1].below() == 0
     prove view.slots[k - 1].above() == (view.counts()[k - 1] - 1) * product(view.counts()[k..])
+  }
+}
+
+proof fn packed_offset(view: View, index: [Int], k: Int) {
+  require 0 <= k <= max_rank, view.is_packed(), view.has(index)
+  claim offset(view.slots[..k], index)
+    == position(view.counts()[..k], index[..k]) * product(view.counts()[k..])
+
+  if k > 0 {
+    packed_offset(view, index, k - 1)
+    shape.product_from(view.counts(), k - 1)
+    prove view.slots[..k][..k - 1] == view.slots[..k - 1]
+    prove view.counts()[..k][..k - 1] == view.counts()[..k - 1]
+      and index[..k][..k - 1] == index[..k - 1]
+    prove index[k - 1] * view.slots[k - 1].stride == index[k - 1] * product(view.counts()[k..])
   }
 }
