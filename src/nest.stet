@@ -1,5 +1,9 @@
 // Plans the loops that walk several views of one shape together.
 
+part proofs/nest
+
+import ./route { Level, Point, counts_of, far_end, point, reached, route, runs }
+import ./shape { index_at, is_index, position, product }
 import ./view { View, max_rank }
 
 // A run across this many rows touches 16 KB of cache lines. Smaller tiles were mostly slower.
@@ -14,18 +18,37 @@ pub data Loop<n> { count: Int, strides: [Int; n] }
 // Nested loops, outermost first, and each operand's first address. The methods that edit a nest
 // may change the order of its visits, but never which cells are visited together.
 pub type Nest<n> { pub readonly starts: [Int; n], pub readonly loops: List<Loop<n>> }
+  claim every level in @loops { level.count >= 1 }
 
 // Walks the views in the order of their indexes. They must have one shape, which isn't empty.
 fn over<n>(views: [View; n]) -> Nest<n> {
   require views[0].size() > 0
+  proved require have_one_shape(views)
+  claim result.visits() == together(views)
+  claim result.loops.size <= max_rank
 
+  spec start = point(views.map(view => view.start))
   var loops = List<Loop<n>>()
   for k, axis in views[0].axes() {
+    invariant loops.size <= k, every level in loops { level.count >= 1 }
+    invariant levels_of(loops) == without_single(all_levels(views)[..k])
+
+    prove all_levels(views)[..k + 1] == all_levels(views)[..k] + [all_levels(views)[k]]
     if axis.count == 1 { continue }
     loops.push(Loop {
       count: axis.count,
       strides: per_operand(views, view => view.axes()[k].stride),
     })
+
+    prove loops[loops.size - 1].level() == all_levels(views)[k]
+  }
+
+  proof {
+    prove without_single(all_levels(views)[views[0].rank..]) == []
+    prove all_levels(views)
+      == all_levels(views)[..views[0].rank] + all_levels(views)[views[0].rank..]
+    single_passes_are_nothing(start, all_levels(views))
+    all_levels_visit_together(views)
   }
 
   Nest { starts: per_operand(views, view => view.start), loops }
@@ -34,23 +57,64 @@ fn over<n>(views: [View; n]) -> Nest<n> {
 // Walks the views in the order that suits the first one's place in memory, with as few loops as
 // possible. Each loop takes that view upward, and the one with its smallest stride is innermost.
 pub fn in_memory_order<n>(views: [View; n]) -> Nest<n> {
+  proved require have_one_shape(views), not views[0].is_empty()
+  claim is_permutation(result.visits(), together(views))
+  claim result.loops.size <= max_rank
+
   var nest = over(views)
+  spec plain = nest
   for k in 0..nest.loops.size {
+    invariant nest.loops.size == plain.loops.size
+    invariant is_permutation(nest.visits(), together(views))
+
     if nest.loops[k].strides[0] < 0 { nest.reverse_loop(k) }
   }
 
   // Windows make strides tie, and then the longer loop makes the better run.
+  spec unsorted = nest
   nest.loops.sort_by(level => (-level.strides[0], level.count))
+  proof {
+    permutation_map(nest.loops, unsorted.loops, level => level.level())
+    route.levels_reordered(point(nest.starts), nest.levels(), unsorted.levels())
+  }
+
   nest.merge()
   nest
 }
 
 // Makes the same visits from the last to the first.
 pub fn Nest.reverse(edit self) {
-  for k in 0..@loops.size { @reverse_loop(k) }
+  claim @visits() == (old self).visits().reversed()
+  claim @loops.size == old @loops.size
+
+  spec before = self
+  for k in 0..@loops.size {
+    invariant @loops.size == before.loops.size
+    invariant every j in 0..@loops.size {
+      @levels()[j] == if j < k { before.levels()[j].backward() } else { before.levels()[j] }
+    }
+
+    invariant point(@starts) == far_end(point(before.starts), before.levels()[..k])
+
+    prove before.levels()[..k + 1][..k] == before.levels()[..k]
+    @reverse_loop(k)
+  }
+
+  proof {
+    prove @levels() == before.levels().map(level => level.backward())
+    prove before.levels()[..@loops.size] == before.levels()
+    route.route_backward(point(before.starts), before.levels())
+  }
 }
 
 fn Nest.reverse_loop(edit self, k: Size) {
+  proved require k < @loops.size
+  spec was = (old self).levels()[k]
+  claim @levels() == (old self).levels().with_item_at(k, was.backward())
+  claim point(@starts) == point(old @starts).moved(was.stride, was.count - 1)
+  claim is_permutation(@visits(), (old self).visits())
+
+  proof route.level_reversed(point(@starts), @levels(), k)
   edit level = @loops[k]
   for operand in 0..n {
     @starts[operand] += (level.count - 1) * level.strides[operand]
@@ -60,11 +124,19 @@ fn Nest.reverse_loop(edit self, k: Size) {
 
 // Joins each pair of loops in which, for every operand, the outer picks up where the inner ends.
 fn Nest.merge(edit self) {
+  claim @visits() == (old self).visits()
+  claim @loops.size <= old @loops.size
+
   for k in reverse 1..@loops.size {
+    invariant @visits() == (old self).visits()
+    invariant k <= max(@loops.size, 1), @loops.size <= old @loops.size
+
+    spec before = @levels()
     (outer, inner) = (@loops[k - 1], @loops[k])
     if outer.strides == per_operand(inner.strides, stride => stride * inner.count) {
       @loops[k].count *= outer.count
       _ = @loops.remove(k - 1)
+      proof route.levels_merged(point(@starts), before, k, @levels())
     }
   }
 }
@@ -159,3 +231,45 @@ fn per_operand<T, n>(items: [T; n], number_for: fn(T) -> Int) -> [Int; n] {
   for operand, item in items { numbers[operand] = number_for(item) }
   numbers
 }
+
+// The claims above are written in these terms.
+
+pub spec fn have_one_shape(views: [View]) -> Bool {
+  views.size >= 1 and every each in views {
+    each.rank == views[0].rank and each.counts() == views[0].counts()
+  }
+}
+
+// The operands' addresses for each element, in the order of the elements' indexes.
+pub spec fn together(views: [View]) -> [Point] {
+  opaque
+
+  require have_one_shape(views)
+  claim result.size == views[0].addresses().size
+  claim every p in 0..result.size { result[p] == element(views, p) }
+
+  range_list(0, views[0].addresses().size).map(p => element(views, p))
+}
+
+pub spec fn element(views: [View], p: Int) -> Point {
+  require have_one_shape(views), 0 <= p < views[0].addresses().size
+
+  (left, right) = (nth(views, 1), nth(views, 2))
+  Point { to: views[0].addresses()[p], left: left.addresses()[p], right: right.addresses()[p] }
+}
+
+// As in a Point, the last view stands in for any that are missing.
+pub spec fn nth(views: [View], k: Int) -> View {
+  require views.size >= 1, k >= 0
+
+  views[min(k, views.size - 1)]
+}
+
+// The operands' addresses at each visit, in the order that the loops make them.
+pub spec fn Nest.visits(self) -> [Point] { route(point(@starts), @levels()) }
+
+pub spec fn Nest.levels(self) -> [Level] { levels_of(@loops) }
+
+spec fn levels_of<n>(loops: [Loop<n>]) -> [Level] { loops.map(level => level.level()) }
+
+pub spec fn Loop.level(self) -> Level { Level { count: @count, stride: point(@strides) } }

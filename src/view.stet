@@ -380,6 +380,8 @@ pub spec fn View.address(self, index: [Int]) -> Int {
 // The shape, padded with ones.
 pub spec fn View.counts(self) -> [Int] { @slots.map(slot => slot.count) }
 
+pub spec fn View.strides(self) -> [Int] { @slots.map(slot => slot.stride) }
+
 // Whether the view has an element at this index.
 pub spec fn View.has(self, index: [Int]) -> Bool { is_index(@counts(), index) }
 

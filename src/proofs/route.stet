@@ -1,0 +1,304 @@
+// Lemmas about rearranging loops. Each says that the new loops visit the same points as often.
+
+part of route
+
+spec fn shifted(points: [Point], stride: Point, times: Int) -> [Point] {
+  points.map(point => point.moved(stride, times))
+}
+
+proof fn runs_join(a: [Point], b: [Point], stride: Point, count: Int) {
+  claim runs(a + b, stride, count) == runs(a, stride, count) + runs(b, stride, count)
+}
+
+proof fn run_splits(start: Point, stride: Point, a: Int, b: Int) {
+  require a >= 0, b >= 0
+  claim run(start, stride, a + b) == run(start, stride, a) + run(start.moved(stride, a), stride, b)
+}
+
+proof fn runs_split(starts: [Point], stride: Point, a: Int, b: Int) {
+  require a >= 0, b >= 0
+  claim is_permutation(
+    runs(starts, stride, a + b),
+    runs(starts, stride, a) + runs(shifted(starts, stride, a), stride, b),
+  )
+
+  if starts.size > 0 {
+    runs_split(starts[..starts.size - 1], stride, a, b)
+    run_splits(starts[starts.size - 1], stride, a, b)
+    prove shifted(starts, stride, a)[..starts.size - 1]
+      == shifted(starts[..starts.size - 1], stride, a)
+  }
+}
+
+proof fn runs_of_one(starts: [Point], stride: Point) { claim runs(starts, stride, 1) == starts }
+
+proof fn runs_shift(starts: [Point], stride: Point, count: Int, by: Point, times: Int) {
+  claim runs(shifted(starts, by, times), stride, count)
+    == shifted(runs(starts, stride, count), by, times)
+
+  if starts.size > 0 {
+    runs_shift(starts[..starts.size - 1], stride, count, by, times)
+    prove shifted(starts, by, times)[..starts.size - 1]
+      == shifted(starts[..starts.size - 1], by, times)
+    prove run(starts[starts.size - 1].moved(by, times), stride, count)
+      == shifted(run(starts[starts.size - 1], stride, count), by, times)
+  }
+}
+
+proof fn runs_reordered(a: [Point], b: [Point], stride: Point, count: Int) {
+  require is_permutation(a, b)
+  decreases count
+  claim is_permutation(runs(a, stride, count), runs(b, stride, count))
+
+  if count > 0 {
+    runs_reordered(a, b, stride, count - 1)
+    runs_split(a, stride, count - 1, 1)
+    runs_split(b, stride, count - 1, 1)
+    runs_of_one(shifted(a, stride, count - 1), stride)
+    runs_of_one(shifted(b, stride, count - 1), stride)
+    permutation_map(a, b, point => point.moved(stride, count - 1))
+  }
+}
+
+proof fn runs_commute(starts: [Point], a: Point, m: Int, b: Point, n: Int) {
+  decreases n
+  claim is_permutation(runs(runs(starts, a, m), b, n), runs(runs(starts, b, n), a, m))
+
+  if n > 0 {
+    runs_commute(starts, a, m, b, n - 1)
+    runs_split(runs(starts, a, m), b, n - 1, 1)
+    runs_of_one(shifted(runs(starts, a, m), b, n - 1), b)
+    runs_shift(starts, a, m, b, n - 1)
+    runs_split(starts, b, n - 1, 1)
+    runs_of_one(shifted(starts, b, n - 1), b)
+    runs_join(runs(starts, b, n - 1), shifted(starts, b, n - 1), a, m)
+    runs_reordered(runs(starts, b, n), runs(starts, b, n - 1) + shifted(starts, b, n - 1), a, m)
+  }
+}
+
+pub proof fn route_grows(start: Point, levels: [Level], level: Level) {
+  claim route(start, levels + [level]) == runs(route(start, levels), level.stride, level.count)
+
+  prove (levels + [level])[..levels.size] == levels
+}
+
+pub proof fn single_pass_is_nothing(start: Point, levels: [Level], stride: Point) {
+  claim route(start, levels + [Level { count: 1, stride }]) == route(start, levels)
+
+  route_grows(start, levels, Level { count: 1, stride })
+  runs_of_one(route(start, levels), stride)
+}
+
+proof fn route_shifts(start: Point, levels: [Level], by: Point, times: Int) {
+  claim route(start.moved(by, times), levels) == shifted(route(start, levels), by, times)
+
+  if levels.size > 0 {
+    last = levels.size - 1
+    route_shifts(start, levels[..last], by, times)
+    runs_shift(route(start, levels[..last]), levels[last].stride, levels[last].count, by, times)
+  }
+}
+
+// Any loop can be made the innermost.
+proof fn level_moves_inward(start: Point, levels: [Level], k: Int) {
+  require 0 <= k < levels.size
+  claim is_permutation(
+    route(start, levels),
+    runs(route(start, levels.without(k)), levels[k].stride, levels[k].count),
+  )
+
+  last = levels.size - 1
+  if k == last {
+    prove levels.without(k) == levels[..last]
+  } else {
+    (moved, inner) = (levels[k], levels[last])
+    others = route(start, levels[..last].without(k))
+    level_moves_inward(start, levels[..last], k)
+    runs_reordered(
+      route(start, levels[..last]),
+      runs(others, moved.stride, moved.count),
+      inner.stride,
+      inner.count,
+    )
+    runs_commute(others, moved.stride, moved.count, inner.stride, inner.count)
+    prove levels.without(k) == levels[..last].without(k) + [inner]
+    route_grows(start, levels[..last].without(k), inner)
+  }
+}
+
+pub proof fn levels_reordered(start: Point, a: [Level], b: [Level]) {
+  require is_permutation(a, b)
+  decreases b.size
+  claim is_permutation(route(start, a), route(start, b))
+
+  permutation_size(a, b)
+  if b.size > 0 {
+    last = b.size - 1
+    prove a.has(b[last])
+    k = a.find(b[last]) else 0
+    prove is_permutation(a.without(k), b[..last])
+    levels_reordered(start, a.without(k), b[..last])
+    level_moves_inward(start, a, k)
+    runs_reordered(
+      route(start, a.without(k)),
+      route(start, b[..last]),
+      b[last].stride,
+      b[last].count,
+    )
+  }
+}
+
+proof fn run_backward(start: Point, stride: Point, count: Int) {
+  claim run(start.moved(stride, count - 1), stride.scaled(-1), count)
+    == run(start, stride, count).reversed()
+}
+
+proof fn runs_backward(starts: [Point], stride: Point, count: Int) {
+  claim runs(shifted(starts, stride, count - 1).reversed(), stride.scaled(-1), count)
+    == runs(starts, stride, count).reversed()
+
+  if starts.size > 0 {
+    last = starts.size - 1
+    (end, ends) =
+      (starts[last].moved(stride, count - 1), shifted(starts[..last], stride, count - 1))
+    runs_backward(starts[..last], stride, count)
+    run_backward(starts[last], stride, count)
+    prove shifted(starts, stride, count - 1).reversed() == [end] + ends.reversed()
+    runs_join([end], ends.reversed(), stride.scaled(-1), count)
+  }
+}
+
+pub proof fn level_reversed(start: Point, levels: [Level], k: Int) {
+  require 0 <= k < levels.size
+  claim is_permutation(
+    route(
+      start.moved(levels[k].stride, levels[k].count - 1),
+      levels.with_item_at(k, levels[k].backward()),
+    ),
+    route(start, levels),
+  )
+
+  Level { count, stride } = levels[k]
+  others = route(start, levels.without(k))
+  ends = shifted(others, stride, count - 1)
+  level_moves_inward(start, levels, k)
+  level_moves_inward(
+    start.moved(stride, count - 1),
+    levels.with_item_at(k, levels[k].backward()),
+    k,
+  )
+  prove levels.with_item_at(k, levels[k].backward()).without(k) == levels.without(k)
+  route_shifts(start, levels.without(k), stride, count - 1)
+  runs_backward(others, stride, count)
+  runs_reordered(ends.reversed(), ends, stride.scaled(-1), count)
+}
+
+pub proof fn route_backward(start: Point, levels: [Level]) {
+  claim route(far_end(start, levels), levels.map(level => level.backward()))
+    == route(start, levels).reversed()
+
+  if levels.size > 0 {
+    last = levels.size - 1
+    Level { count, stride } = levels[last]
+    outer = levels[..last].map(level => level.backward())
+    route_backward(start, levels[..last])
+    prove levels.map(level => level.backward()) == outer + [levels[last].backward()]
+    route_grows(far_end(start, levels), outer, levels[last].backward())
+    route_shifts(far_end(start, levels[..last]), outer, stride, count - 1)
+    prove shifted(route(start, levels[..last]).reversed(), stride, count - 1)
+      == shifted(route(start, levels[..last]), stride, count - 1).reversed()
+    runs_backward(route(start, levels[..last]), stride, count)
+  }
+}
+
+proof fn run_of_runs(start: Point, stride: Point, outer: Int, inner: Int) {
+  require outer >= 0, inner >= 0
+  decreases outer
+  claim runs(run(start, stride.scaled(inner), outer), stride, inner)
+    == run(start, stride, outer * inner)
+
+  if outer > 0 {
+    run_of_runs(start, stride, outer - 1, inner)
+    run_splits(start, stride, (outer - 1) * inner, inner)
+    prove start.moved(stride.scaled(inner), outer - 1) == start.moved(stride, (outer - 1) * inner)
+    prove run(start, stride.scaled(inner), outer)[..outer - 1]
+      == run(start, stride.scaled(inner), outer - 1)
+  }
+}
+
+proof fn runs_merge(starts: [Point], stride: Point, outer: Int, inner: Int) {
+  require outer >= 0, inner >= 0
+  claim runs(runs(starts, stride.scaled(inner), outer), stride, inner)
+    == runs(starts, stride, outer * inner)
+
+  if starts.size > 0 {
+    last = starts.size - 1
+    runs_merge(starts[..last], stride, outer, inner)
+    run_of_runs(starts[last], stride, outer, inner)
+    runs_join(
+      runs(starts[..last], stride.scaled(inner), outer),
+      run(starts[last], stride.scaled(inner), outer),
+      stride,
+      inner,
+    )
+  }
+}
+
+// Merging keeps the order too.
+pub proof fn levels_merged(start: Point, levels: [Level], k: Int, merged: [Level]) {
+  require 1 <= k < levels.size, levels[k - 1].count >= 0, levels[k].count >= 0
+  require levels[k - 1].stride == levels[k].stride.scaled(levels[k].count)
+  require merged
+    == levels[..k - 1]
+      + [Level { count: levels[k - 1].count * levels[k].count, stride: levels[k].stride }]
+      + levels[k + 1..]
+  claim route(start, merged) == route(start, levels)
+
+  last = levels.size - 1
+  if k == last {
+    prove merged[..k - 1] == levels[..k - 1] and levels[..k][..k - 1] == levels[..k - 1]
+    runs_merge(
+      route(start, levels[..k - 1]),
+      levels[k].stride,
+      levels[k - 1].count,
+      levels[k].count,
+    )
+    unfold route(start, levels) 2
+  } else {
+    levels_merged(start, levels[..last], k, merged[..last - 1])
+  }
+}
+
+pub proof fn runs_at(starts: [Point], stride: Point, count: Int, row: Int, column: Int) {
+  require 0 <= row < starts.size, 0 <= column < count
+  claim runs(starts, stride, count).get(row * count + column) == starts[row].moved(stride, column)
+
+  if row < starts.size - 1 {
+    runs_at(starts[..starts.size - 1], stride, count, row, column)
+  }
+}
+
+pub proof fn route_size(start: Point, levels: [Level]) {
+  require every level in levels { level.count >= 0 }
+  claim route(start, levels).size == product(counts_of(levels))
+
+  if levels.size > 0 {
+    route_size(start, levels[..levels.size - 1])
+    prove counts_of(levels)[..levels.size - 1] == counts_of(levels[..levels.size - 1])
+  }
+}
+
+pub proof fn route_at(start: Point, levels: [Level], index: [Int]) {
+  require levels.size <= index.size, is_index(counts_of(levels), index[..levels.size])
+  claim route(start, levels).get(position(counts_of(levels), index[..levels.size]))
+    == reached(start, levels, index)
+
+  if levels.size > 0 {
+    last = levels.size - 1
+    prove counts_of(levels)[..last] == counts_of(levels[..last])
+    prove index[..levels.size][..last] == index[..last]
+    route_at(start, levels[..last], index)
+    row = position(counts_of(levels[..last]), index[..last])
+    runs_at(route(start, levels[..last]), levels[last].stride, levels[last].count, row, index[last])
+  }
+}

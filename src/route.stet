@@ -1,0 +1,78 @@
+// The terms in which claims say which cells nested loops visit, and in what order.
+
+part proofs/route
+
+import ./shape { index_at, is_index, position, product }
+
+// An address, or a stride, for each of three operands. With fewer, the last one is repeated.
+pub spec data Point { to: Int, left: Int, right: Int }
+
+pub spec fn point(numbers: [Int]) -> Point {
+  require numbers.size >= 1
+
+  last = numbers.size - 1
+  Point { to: numbers[0], left: numbers[min(1, last)], right: numbers[min(2, last)] }
+}
+
+pub spec fn Point.moved(self, stride: Point, times: Int) -> Point {
+  Point {
+    to: @to + times * stride.to,
+    left: @left + times * stride.left,
+    right: @right + times * stride.right,
+  }
+}
+
+pub spec fn Point.scaled(self, times: Int) -> Point {
+  Point { to: times * @to, left: times * @left, right: times * @right }
+}
+
+// One loop of a nest.
+pub spec data Level { count: Int, stride: Point }
+
+pub spec fn Level.backward(self) -> Level { Level { count: @count, stride: @stride.scaled(-1) } }
+
+pub spec fn counts_of(levels: [Level]) -> [Int] { levels.map(level => level.count) }
+
+// The points of one pass through a loop.
+pub spec fn run(start: Point, stride: Point, count: Int) -> [Point] {
+  decreases count
+  claim result.size == max(count, 0)
+  claim every i in 0..count { result[i] == start.moved(stride, i) }
+
+  if count <= 0 {
+    []
+  } else {
+    run(start, stride, count - 1) + [start.moved(stride, count - 1)]
+  }
+}
+
+// A run from each of the starts in turn.
+pub spec fn runs(starts: [Point], stride: Point, count: Int) -> [Point] {
+  claim result.size == starts.size * max(count, 0)
+
+  if starts.size == 0 { return [] }
+  runs(starts[..starts.size - 1], stride, count) + run(starts[starts.size - 1], stride, count)
+}
+
+// Every point that the loops visit, in order. The last level is the innermost.
+pub spec fn route(start: Point, levels: [Level]) -> [Point] {
+  if levels.size == 0 { return [start] }
+  inner = levels[levels.size - 1]
+  runs(route(start, levels[..levels.size - 1]), inner.stride, inner.count)
+}
+
+// Where the loops are, when each has made the number of passes that the index gives.
+pub spec fn reached(start: Point, levels: [Level], index: [Int]) -> Point {
+  require levels.size <= index.size
+
+  if levels.size == 0 { return start }
+  last = levels.size - 1
+  reached(start, levels[..last], index).moved(levels[last].stride, index[last])
+}
+
+// The last point of a route.
+pub spec fn far_end(start: Point, levels: [Level]) -> Point {
+  if levels.size == 0 { return start }
+  last = levels.size - 1
+  far_end(start, levels[..last]).moved(levels[last].stride, levels[last].count - 1)
+}
