@@ -19,6 +19,7 @@ pub data Loop<n> { count: Int, strides: [Int; n] }
 // may change the order of its visits, but never which cells are visited together.
 pub type Nest<n> { pub readonly starts: [Int; n], pub readonly loops: List<Loop<n>> }
   claim every level in @loops { level.count >= 1 }
+  claim @loops.size <= max_loops
 
 // Walks the views in the order of their indexes. They must have one shape, which isn't empty.
 fn over<n>(views: [View; n]) -> Nest<n> {
@@ -146,18 +147,34 @@ fn Nest.merge(edit self) {
 // there.
 pub fn Nest.tiled(take self, side: Int = tile_side) -> List<Nest<n>> {
   require side >= 1
+  proved require @loops.size <= max_rank
+  claim is_permutation(all_visits(result), @visits())
 
   across = @loop_along_a_source() else return [self]
   inner = @loops.size - 1
   if @loops[inner].count <= side { return [self] }
-  @split(across, side).flat_map(part => part.split(inner, side))
+
+  bands = @split(across, side)
+  var tiles = List<Nest<n>>()
+  for k, band in bands {
+    invariant is_permutation(all_visits(tiles), all_visits(bands[..k]))
+
+    tiles.append(band.split(inner, side))
+  }
+
+  tiles
 }
 
 // Finds an outer loop that moves some source in smaller steps than the runs do.
 fn Nest.loop_along_a_source(self) -> Size? {
+  claim if result is some(k) { k < @loops.size - 1 }
+
   for operand in 1..n {
     var best: Size? = none, finest = @inner().strides[operand].abs()
     for k, level in @loops {
+      invariant finest <= @inner().strides[operand].abs()
+      invariant if best is some(found) { found < @loops.size - 1 }
+
       step = level.strides[operand].abs()
       if 0 < step < finest { (best, finest) = (k, step) }
     }
@@ -171,23 +188,44 @@ fn Nest.loop_along_a_source(self) -> Size? {
 // Has a loop take `side` steps at a time, and adds an innermost loop for the steps between. Any
 // that are left over get a nest of their own.
 fn Nest.split(self, k: Size, side: Int) -> List<Nest<n>> {
-  Loop { count, strides } = @loops[k]
-  left_over = count % side
-  var parts = List<Nest<n>>()
-  for (first, groups, group_size) in [(0, count / side, side), (count - left_over, 1, left_over)] {
-    if groups == 0 or group_size == 0 { continue }
-    var part = self
-    for operand in 0..n {
-      part.starts[operand] += first * strides[operand]
-      part.loops[k].strides[operand] *= side
-    }
+  proved require k < @loops.size < max_loops, side >= 1
+  claim is_permutation(all_visits(result), @visits())
+  claim every part in result { part.loops.size == @loops.size + 1 }
 
-    part.loops[k].count = groups
-    part.loops.push(Loop { count: group_size, strides })
-    parts.push(part)
+  count = @loops[k].count
+  (groups, left_over) = (count / side, count % side)
+  var parts = List<Nest<n>>()
+  if groups > 0 { parts.push(@grouped(k, side, 0, groups, side)) }
+  if left_over > 0 {
+    parts.push(@grouped(k, side, count - left_over, 1, left_over))
   }
 
+  proof route.level_split(point(@starts), @levels(), k, side)
   parts
+}
+
+// Keeps some groups of a loop's passes. They start at pass `first`, and are `side` passes apart.
+fn Nest.grouped(self, k: Size, side: Int, first: Int, groups: Int, group_size: Int) -> Nest<n> {
+  proved require k < @loops.size < max_loops, groups >= 1, group_size >= 1
+  claim result.visits()
+    == route.grouped(point(@starts), @levels(), k, side, first, groups, group_size)
+  claim result.loops.size == @loops.size + 1
+
+  strides = @loops[k].strides
+  var part = self
+  for operand in 0..n {
+    part.starts[operand] += first * strides[operand]
+    part.loops[k].strides[operand] *= side
+  }
+
+  part.loops[k].count = groups
+  part.loops.push(Loop { count: group_size, strides })
+  spec stride = point(strides)
+  prove point(part.starts) == point(@starts).moved(stride, first)
+  prove part.levels()
+    == @levels().with_item_at(k, Level { count: groups, stride: stride.scaled(side) })
+      + [Level { count: group_size, stride }]
+  part
 }
 
 // The same loops for the operands at the given positions, which may be repeated.
@@ -267,6 +305,8 @@ pub spec fn nth(views: [View], k: Int) -> View {
 
 // The operands' addresses at each visit, in the order that the loops make them.
 pub spec fn Nest.visits(self) -> [Point] { route(point(@starts), @levels()) }
+
+pub spec fn all_visits<n>(nests: [Nest<n>]) -> [Point] { nests.flat_map(each => each.visits()) }
 
 pub spec fn Nest.levels(self) -> [Level] { levels_of(@loops) }
 

@@ -61,6 +61,25 @@ pub spec fn route(start: Point, levels: [Level]) -> [Point] {
   runs(route(start, levels[..levels.size - 1]), inner.stride, inner.count)
 }
 
+// The route if loop k only makes some groups of its passes, with each group as the innermost loop.
+pub spec fn grouped(
+  start: Point,
+  levels: [Level],
+  k: Int,
+  side: Int,
+  first: Int,
+  groups: Int,
+  group_size: Int,
+) -> [Point] {
+  opaque
+
+  require 0 <= k < levels.size
+
+  stride = levels[k].stride
+  outer = levels.with_item_at(k, Level { count: groups, stride: stride.scaled(side) })
+  route(start.moved(stride, first), outer + [Level { count: group_size, stride }])
+}
+
 // Where the loops are, when each has made the number of passes that the index gives.
 pub spec fn reached(start: Point, levels: [Level], index: [Int]) -> Point {
   require levels.size <= index.size

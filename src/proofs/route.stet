@@ -269,6 +269,65 @@ pub proof fn levels_merged(start: Point, levels: [Level], k: Int, merged: [Level
   }
 }
 
+proof fn groups_are_runs(
+  start: Point,
+  levels: [Level],
+  k: Int,
+  side: Int,
+  first: Int,
+  groups: Int,
+  group_size: Int,
+) {
+  require 0 <= k < levels.size, groups >= 0, group_size >= 0, groups == 1 or group_size == side
+  claim is_permutation(
+    grouped(start, levels, k, side, first, groups, group_size),
+    runs(
+      shifted(route(start, levels.without(k)), levels[k].stride, first),
+      levels[k].stride,
+      groups * group_size,
+    ),
+  )
+
+  stride = levels[k].stride
+  outer = levels.with_item_at(k, Level { count: groups, stride: stride.scaled(side) })
+  starts = shifted(route(start, levels.without(k)), stride, first)
+  unfold grouped(start, levels, k, side, first, groups, group_size)
+  route_grows(start.moved(stride, first), outer, Level { count: group_size, stride })
+  level_moves_inward(start.moved(stride, first), outer, k)
+  prove outer.without(k) == levels.without(k)
+  route_shifts(start, levels.without(k), stride, first)
+  runs_reordered(
+    route(start.moved(stride, first), outer),
+    runs(starts, stride.scaled(side), groups),
+    stride,
+    group_size,
+  )
+  runs_of_one(starts, stride.scaled(side))
+  runs_merge(starts, stride, groups, group_size)
+}
+
+pub proof fn level_split(start: Point, levels: [Level], k: Int, side: Int) {
+  require 0 <= k < levels.size, levels[k].count >= 1, side >= 1
+
+  spec count = levels[k].count
+  spec whole = grouped(start, levels, k, side, 0, count / side, side)
+  spec rest = grouped(start, levels, k, side, count - count % side, 1, count % side)
+  claim is_permutation(whole + rest, route(start, levels))
+  claim if count / side == 0 { whole == [] }
+  claim if count % side == 0 { rest == [] }
+
+  (others, stride) = (route(start, levels.without(k)), levels[k].stride)
+  (in_groups, left_over) = (count - count % side, count % side)
+  prove count / side * side == in_groups
+  level_moves_inward(start, levels, k)
+  groups_are_runs(start, levels, k, side, 0, count / side, side)
+  groups_are_runs(start, levels, k, side, in_groups, 1, left_over)
+  prove shifted(others, stride, 0) == others
+  runs_split(others, stride, in_groups, left_over)
+  permutation_size(whole, runs(others, stride, in_groups))
+  permutation_size(rest, runs(shifted(others, stride, in_groups), stride, left_over))
+}
+
 pub proof fn runs_at(starts: [Point], stride: Point, count: Int, row: Int, column: Int) {
   require 0 <= row < starts.size, 0 <= column < count
   claim runs(starts, stride, count).get(row * count + column) == starts[row].moved(stride, column)
