@@ -80,6 +80,11 @@ pub fn Machine.allocate(edit self, to: Register, shape: [Int]) fails Trap {
 // Copies out the array that a register describes. One that repeats cells can be far larger than
 // memory, so look at its view's size first if you don't trust the program that made it.
 pub fn Machine.read(self, from: Register) -> Array fails Trap {
+  claim succeeds == (@registers[from] is not none)
+  claim if succeeds {
+    result.shape == @view(from).shape() and result.values == @values(from)
+  }
+
   source = @view(from)
   Array { shape: source.shape(), values: @memory.gather(source) }
 }
@@ -202,6 +207,11 @@ fn lined_up(destination: View, source: View, axes: [u8]) -> View fails Trap {
   var totals = destination
   for axis in axes.sorted() { totals = totals.broadcast(axis, 1) }
   totals
+}
+
+// The elements of a register's view, in the order of their indexes.
+pub spec fn Machine.values(self, register: Register) -> [Int] {
+  if @registers[register] is some(held) { held.values_in(@cells()) } else { [] }
 }
 
 pub spec fn only_reshapes(instruction: Instruction) -> Bool {

@@ -2,6 +2,7 @@
 
 import ./instruction { Operator, Reduction }
 import ./nest { Nest }
+import ./route { Point, are_inside, point, runs }
 
 // The work that instructions did, counted in elements.
 pub data Traffic {
@@ -87,7 +88,7 @@ inline fn fold(edit cells: [Int], walk: Nest<2>, join: fn(Int, Int) -> Int) -> T
 
   // A whole run goes into one cell, so its total stays in the host's registers.
   var traffic = Traffic {}
-  walk.each_run(at => {
+  walk.each_run((_, at) => {
     var total = cells[at[0]]
     if run.strides[1] == 1 {
       for value in cells[at[1]..at[1] + run.count] { total = join(total, value) }
@@ -104,10 +105,28 @@ inline fn fold(edit cells: [Int], walk: Nest<2>, join: fn(Int, Int) -> Int) -> T
 
 // Returns the traffic of reading every element, or none if one of them is zero.
 pub fn check_nonzero(cells: [Int], walk: Nest<1>) -> Traffic? {
+  proved require are_inside(walk.visits(), cells.size)
+  claim (result is none) == walk.visits().any(visit => cells[visit.to] == 0)
+  claim if result is some(traffic) {
+    traffic.reads == walk.visits().size and traffic.writes == 0 and traffic.temporary_writes == 0
+  }
+
   run = walk.inner()
+  spec visits = walk.visits()
   var traffic = Traffic {}, has_zero = false
-  walk.each_run(at => {
+  walk.each_run((number, at) => {
+    invariant 0 <= number * run.count <= visits.size
+    invariant has_zero == any p in 0..number * run.count { cells[visits[p].to] == 0 }
+    invariant traffic.reads == number * run.count
+      and traffic.writes == 0
+      and traffic.temporary_writes == 0
+
+    proof route.run_is_next(walk.run_starts(), point(run.strides), run.count, number)
+    spec first = number * run.count
     for i in 0..run.count {
+      invariant has_zero == any p in 0..first + i { cells[visits[p].to] == 0 }
+
+      prove visits[first + i].to == at[0] + i * run.strides[0]
       if cells[at[0] + i * run.strides[0]] == 0 { has_zero = true }
     }
 
@@ -127,7 +146,7 @@ inline fn elementwise<n>(
 ) -> Traffic {
   run = walk.inner()
   var traffic = Traffic {}
-  walk.each_run(starts => {
+  walk.each_run((_, starts) => {
     var at = starts
     for _ in 0..run.count / lanes {
       var blocks = [[0; lanes]; n - 1], outputs = [0; lanes]

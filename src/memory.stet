@@ -3,8 +3,9 @@
 
 import ./instruction { Operator, Reduction }
 import ./kernel { Traffic }
-import ./nest { Nest }
+import ./nest { Nest, all_visits, together }
 import ./overlap { Order }
+import ./route { point }
 import ./view { View }
 
 // The cells from `size` on are room for temporary arrays, which is kept for the next instruction.
@@ -29,19 +30,71 @@ pub fn Memory.append_zeros(edit self, count: Size) {
 
 // Returns a view's elements in the order of their indexes.
 pub fn Memory.gather(self, from: View) -> List<Int> {
+  proved require from.is_inside(@size)
+  claim result == from.values_in(@contents())
+
   var values = List.filled(from.size(), 0)
   if values.is_empty() { return values }
 
-  for part in nest.in_memory_order([from.packed_at(0), from]).tiled() {
-    run = part.inner()
-    part.each_run(at => {
-      for i in 0..run.count {
-        values[at[0] + i * run.strides[0]] = @cells[at[1] + i * run.strides[1]]
-      }
-    })
+  views = [from.packed_at(0), from]
+  parts = nest.in_memory_order(views).tiled()
+  spec (wanted, visits) = (from.values_in(@contents()), all_visits(parts))
+  proof {
+    view.packed_addresses(views[0])
+    view.addresses_are_between_corners(from)
+    permutation_has_same_items(visits, together(views))
+  }
+
+  prove every visit in visits {
+    0 <= visit.to < values.size
+      and 0 <= visit.left < @size
+      and wanted[visit.to] == @cells[visit.left]
+  }
+
+  for k, part in parts {
+    invariant values.size == wanted.size
+    invariant every visit in all_visits(parts[..k]) { values.get(visit.to) == wanted.get(visit.to) }
+
+    proof nest.part_is_among(parts, k)
+    @gather_part(part, edit values, proof_only(wanted))
+  }
+
+  prove parts[..parts.size] == parts
+  prove every p in 0..values.size { values[p] == wanted[p] } by {
+    prove visits.has(together(views)[p])
   }
 
   values
+}
+
+fn Memory.gather_part(self, part: Nest<2>, edit values: [Int], wanted: ProofOnly<List<Int>>) {
+  proved require values.size == wanted.size
+  proved require every visit in part.visits() {
+    0 <= visit.to < values.size
+      and 0 <= visit.left < @size
+      and wanted[visit.to] == @cells[visit.left]
+  }
+
+  claim every visit in part.visits() { values[visit.to] == wanted[visit.to] }
+  claim every p in 0..values.size { values[p] == (old values)[p] or values[p] == wanted[p] }
+
+  run = part.inner()
+  spec (visits, before) = (part.visits(), values)
+  part.each_run((number, at) => {
+    invariant 0 <= number * run.count <= visits.size
+    invariant every p in 0..number * run.count { values[visits[p].to] == wanted[visits[p].to] }
+    invariant every p in 0..values.size { values[p] == before[p] or values[p] == wanted[p] }
+
+    proof route.run_is_next(part.run_starts(), point(run.strides), run.count, number)
+    spec first = number * run.count
+    for i in 0..run.count {
+      invariant every p in 0..first + i { values[visits[p].to] == wanted[visits[p].to] }
+      invariant every p in 0..values.size { values[p] == before[p] or values[p] == wanted[p] }
+
+      prove visits[first + i] == point(at).moved(point(run.strides), i)
+      values[at[0] + i * run.strides[0]] = @cells[at[1] + i * run.strides[1]]
+    }
+  })
 }
 
 pub fn Memory.fill(edit self, to: View, value: Int) -> Traffic {

@@ -240,29 +240,84 @@ pub fn Nest.with_operands<n, m>(self, positions: [Int; m]) -> Nest<m> {
 }
 
 // The innermost loop. One whole pass through it is called a run.
-pub fn Nest.inner(self) -> Loop<n> { @loops.last() else Loop { count: 1, strides: [0; n] } }
+pub fn Nest.inner(self) -> Loop<n> {
+  claim result.count >= 1
+  claim @visits() == runs(@run_starts(), point(result.strides), result.count)
 
-// Calls visit with the operands' addresses at the start of each run.
-pub inline fn Nest.each_run(self, visit: fn([Int; n])) {
-  outer = @loops[..max(@loops.size - 1, 0)]
+  proof route.runs_of_one(@run_starts(), point([0; n]))
+  prove if @loops.size > 0 { @outer_levels() == @levels()[..@loops.size - 1] }
+  @loops.last() else Loop { count: 1, strides: [0; n] }
+}
+
+// Calls visit with each run's number, counting from 0, and the operands' addresses at its start.
+pub inline fn Nest.each_run(self, visit: fn(Int, [Int; n])) {
   var at = @starts, passes = [0; max_loops]
-  loop {
-    visit(at)
+  proof route.route_begins(point(@starts), @outer_levels(), passes)
+  for number in 0..@run_count() {
+    invariant number == @run_starts().size or @is_at_run(number, passes, at)
 
-    // As in an odometer, the loops that have finished go back to their starts, and the next moves
-    // on.
-    var k = outer.size - 1
-    while k >= 0 and passes[k] == outer[k].count - 1 {
-      for operand in 0..n { at[operand] -= passes[k] * outer[k].strides[operand] }
-      passes[k] = 0
-      k -= 1
-    }
-
-    if k < 0 { break }
-    passes[k] += 1
-    for operand in 0..n { at[operand] += outer[k].strides[operand] }
+    visit(number, at)
+    @advance(proof_only(number), edit passes, edit at)
   }
 }
+
+fn Nest.run_count(self) -> Int {
+  claim result == @run_starts().size
+
+  var count = 1
+  for k, level in @outer() {
+    invariant count == route(point(@starts), @outer_levels()[..k]).size
+
+    prove @outer_levels()[..k + 1][..k] == @outer_levels()[..k]
+    count *= level.count
+  }
+
+  prove @outer_levels()[..@outer().size] == @outer_levels()
+  count
+}
+
+// Goes on to the next run. As in an odometer, the loops that have finished go back to their starts,
+// and the next moves on.
+inline fn Nest.advance(
+  self,
+  number: ProofOnly<Int>,
+  edit passes: [Int; max_loops],
+  edit at: [Int; n],
+) {
+  proved require @is_at_run(number, passes, at)
+  claim number + 1 == @run_starts().size or @is_at_run(number + 1, passes, at)
+
+  outer = @outer()
+  spec (start, levels, before) = (point(@starts), @outer_levels(), passes)
+  var k = outer.size - 1
+  while k >= 0 and passes[k] == outer[k].count - 1 {
+    invariant -1 <= k < outer.size
+    invariant every j in 0..k + 1 { passes[j] == before[j] }
+    invariant every j in k + 1..outer.size { passes[j] == 0 and before[j] == outer[j].count - 1 }
+    invariant point(at) == reached(start, levels, passes)
+
+    proof route.pass_changes(start, levels, passes, k, 0)
+    for operand in 0..n { at[operand] -= passes[k] * outer[k].strides[operand] }
+    passes[k] = 0
+    k -= 1
+  }
+
+  proof route.route_size(start, levels)
+  if k < 0 {
+    proof shape.last_position(counts_of(levels), before[..outer.size])
+    return
+  }
+
+  proof route.pass_changes(start, levels, passes, k, passes[k] + 1)
+  passes[k] += 1
+  for operand in 0..n { at[operand] += outer[k].strides[operand] }
+  proof {
+    shape.next_position(counts_of(levels), before[..outer.size], passes[..outer.size], k)
+    route.route_at(start, levels, passes)
+  }
+}
+
+inline fn Nest.outer(self) -> [Loop<n>] { @loops[..max(@loops.size - 1, 0)] }
 
 fn per_operand<T, n>(items: [T; n], number_for: fn(T) -> Int) -> [Int; n] {
   var numbers = [0; n]
@@ -305,6 +360,19 @@ pub spec fn nth(views: [View], k: Int) -> View {
 
 // The operands' addresses at each visit, in the order that the loops make them.
 pub spec fn Nest.visits(self) -> [Point] { route(point(@starts), @levels()) }
+
+// The first visit of each run.
+pub spec fn Nest.run_starts(self) -> [Point] { route(point(@starts), @outer_levels()) }
+
+spec fn Nest.outer_levels(self) -> [Level] { levels_of(@outer()) }
+
+spec fn Nest.is_at_run(self, number: Int, passes: [Int; max_loops], at: [Int; n]) -> Bool {
+  (counts, index) = (counts_of(@outer_levels()), passes[..@outer().size])
+  is_index(counts, index)
+    and position(counts, index) == number
+    and point(at) == reached(point(@starts), @outer_levels(), passes)
+    and @run_starts().get(number) == point(at)
+}
 
 pub spec fn all_visits<n>(nests: [Nest<n>]) -> [Point] { nests.flat_map(each => each.visits()) }
 

@@ -4,7 +4,7 @@ import ./samples { addresses, crossing_views, random_shape, strided, tangled_vie
 fn visits(nest: Nest<2>) -> List<(Int, Int)> {
   var found = List<(Int, Int)>()
   run = nest.inner()
-  nest.each_run(at => {
+  nest.each_run((_, at) => {
     for i in 0..run.count {
       found.push((at[0] + i * run.strides[0], at[1] + i * run.strides[1]))
     }

@@ -42,7 +42,7 @@ pub fn repeats_a_cell(of: View) -> Bool {
   // Axes can weave through each other without meeting, and no quick test tells when they do.
   var seen = List.filled(of.span(), false)
   (lowest, run) = (of.lowest(), walk.inner())
-  walk.each_run(at => {
+  walk.each_run((_, at) => {
     for i in 0..run.count { seen[at[0] - lowest + i * run.strides[0]] = true }
   })
 

@@ -51,7 +51,7 @@ test "in every small case, a safe order reads no cell that it has written" {
       // If any order will do, then any other element may have been written first.
       var spoiled = if order is :any_order { copy written } else { List<Int>() }
       run = walk.inner()
-      walk.each_run(at => {
+      walk.each_run((_, at) => {
         for i in 0..run.count {
           (write, read) = (at[0] + i * run.strides[0], at[1] + i * run.strides[1])
           expect read == write or not spoiled.has(read)

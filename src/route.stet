@@ -95,3 +95,10 @@ pub spec fn far_end(start: Point, levels: [Level]) -> Point {
   last = levels.size - 1
   far_end(start, levels[..last]).moved(levels[last].stride, levels[last].count - 1)
 }
+
+// Whether every address is in a memory of this size.
+pub spec fn are_inside(points: [Point], size: Int) -> Bool {
+  every each in points {
+    0 <= each.to < size and 0 <= each.left < size and 0 <= each.right < size
+  }
+}

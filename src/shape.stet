@@ -59,6 +59,30 @@ pub proof fn position_has_an_index(counts: [Int], p: Int) {
   }
 }
 
+pub proof fn last_position(counts: [Int], index: [Int]) {
+  require index.size == counts.size, every k in 0..counts.size { index[k] == counts[k] - 1 }
+  claim position(counts, index) + 1 == product(counts)
+
+  if counts.size > 0 {
+    last_position(counts[..counts.size - 1], index[..counts.size - 1])
+  }
+}
+
+// Carrying a one to axis k gives the next index.
+pub proof fn next_position(counts: [Int], index: [Int], next: [Int], k: Int) {
+  require index.size == counts.size, next.size == counts.size, 0 <= k < counts.size
+  require every j in 0..k { next[j] == index[j] }, next[k] == index[k] + 1
+  require every j in k + 1..counts.size { next[j] == 0 and index[j] == counts[j] - 1 }
+  claim position(counts, next) == position(counts, index) + 1
+
+  last = counts.size - 1
+  if k == last {
+    prove next[..last] == index[..last]
+  } else {
+    next_position(counts[..last], index[..last], next[..last], k)
+  }
+}
+
 pub proof fn product_join(a: [Int], b: [Int]) { claim product(a + b) == product(a) * product(b) }
 
 pub proof fn product_from(counts: [Int], k: Int) {

@@ -395,6 +395,19 @@ pub spec fn View.addresses(self) -> [Int] {
   range_list(0, product(@counts())).map(p => @address(index_at(@counts(), p)))
 }
 
+// The view's elements, in the same order.
+pub spec fn View.values_in(self, cells: [Int]) -> [Int] {
+  opaque
+
+  require @is_inside(cells.size)
+  claim result.size == @addresses().size
+  claim every p in 0..result.size { cells.get(@addresses()[p]) == result[p] }
+
+  proof addresses_are_between_corners(self)
+
+  @addresses().map(address => cells[address])
+}
+
 pub spec fn View.is_empty(self) -> Bool {
   any k in 0..max_rank { @slots[k].count == 0 }
 }

@@ -57,3 +57,10 @@ proof fn all_levels_visit_together(views: [View]) {
     index_is_reached(views, index_at(counts, p))
   }
 }
+
+pub proof fn part_is_among<n>(parts: [Nest<n>], k: Int) {
+  require 0 <= k < parts.size
+  claim all_visits(parts[..k + 1]) == all_visits(parts[..k]) + parts[k].visits()
+  claim all_visits(parts) == all_visits(parts[..k + 1]) + all_visits(parts[k + 1..])
+  claim every visit in parts[k].visits() { all_visits(parts).has(visit) }
+}

@@ -30,7 +30,7 @@ proof fn runs_split(starts: [Point], stride: Point, a: Int, b: Int) {
   }
 }
 
-proof fn runs_of_one(starts: [Point], stride: Point) { claim runs(starts, stride, 1) == starts }
+pub proof fn runs_of_one(starts: [Point], stride: Point) { claim runs(starts, stride, 1) == starts }
 
 proof fn runs_shift(starts: [Point], stride: Point, count: Int, by: Point, times: Int) {
   claim runs(shifted(starts, by, times), stride, count)
@@ -337,6 +337,19 @@ pub proof fn runs_at(starts: [Point], stride: Point, count: Int, row: Int, colum
   }
 }
 
+pub proof fn run_is_next(starts: [Point], stride: Point, count: Int, number: Int) {
+  require 0 <= number < starts.size, count >= 1
+
+  spec (all, first) = (runs(starts, stride, count), number * count)
+  claim 0 <= first and first + count <= all.size and (number + 1) * count == first + count
+  claim every p in first..first + count { all[p] == starts[number].moved(stride, p - first) }
+
+  mul_monotonic(number + 1, starts.size, count)
+  prove every p in first..first + count { all[p] == starts[number].moved(stride, p - first) } by {
+    runs_at(starts, stride, count, number, p - first)
+  }
+}
+
 pub proof fn route_size(start: Point, levels: [Level]) {
   require every level in levels { level.count >= 0 }
   claim route(start, levels).size == product(counts_of(levels))
@@ -359,5 +372,34 @@ pub proof fn route_at(start: Point, levels: [Level], index: [Int]) {
     route_at(start, levels[..last], index)
     row = position(counts_of(levels[..last]), index[..last])
     runs_at(route(start, levels[..last]), levels[last].stride, levels[last].count, row, index[last])
+  }
+}
+
+pub proof fn route_begins(start: Point, levels: [Level], index: [Int]) {
+  require levels.size <= index.size,
+    every k in 0..levels.size { index[k] == 0 and levels[k].count >= 1 }
+  claim position(counts_of(levels), index[..levels.size]) == 0
+  claim reached(start, levels, index) == start and route(start, levels).get(0) == start
+
+  route_at(start, levels, index)
+  if levels.size > 0 {
+    last = levels.size - 1
+    route_begins(start, levels[..last], index)
+    prove counts_of(levels)[..last] == counts_of(levels[..last])
+    prove index[..levels.size][..last] == index[..last]
+  }
+}
+
+pub proof fn pass_changes(start: Point, levels: [Level], index: [Int], k: Int, passes: Int) {
+  require levels.size <= index.size, 0 <= k < index.size
+  claim reached(start, levels, index.with_item_at(k, passes))
+    == if k < levels.size {
+      reached(start, levels, index).moved(levels[k].stride, passes - index[k])
+    } else {
+      reached(start, levels, index)
+    }
+
+  if levels.size > 0 {
+    pass_changes(start, levels[..levels.size - 1], index, k, passes)
   }
 }
