@@ -2,7 +2,9 @@
 
 part proofs/nest
 
-import ./route { Level, Point, counts_of, far_end, point, reached, route, runs }
+import ./route {
+  Level, Point, are_distinct, climbs, counts_of, far_end, point, reached, route, runs,
+}
 import ./shape { index_at, is_index, position, product }
 import ./view { View, max_rank }
 
@@ -26,6 +28,7 @@ fn over<n>(views: [View; n]) -> Nest<n> {
   require views[0].size() > 0
   proved require have_one_shape(views)
   claim result.visits() == together(views)
+  claim footprints(result.levels()) == own_footprints(views[0])
   claim result.loops.size <= max_rank
 
   spec start = point(views.map(view => view.start))
@@ -50,6 +53,7 @@ fn over<n>(views: [View; n]) -> Nest<n> {
       == all_levels(views)[..views[0].rank] + all_levels(views)[views[0].rank..]
     single_passes_are_nothing(start, all_levels(views))
     all_levels_visit_together(views)
+    footprints_are_own(views)
   }
 
   Nest { starts: per_operand(views, view => view.start), loops }
@@ -60,12 +64,18 @@ fn over<n>(views: [View; n]) -> Nest<n> {
 pub fn in_memory_order<n>(views: [View; n]) -> Nest<n> {
   proved require have_one_shape(views), not views[0].is_empty()
   claim is_permutation(result.visits(), together(views))
+  claim climbs(result.visits()) == can_climb(views[0])
   claim result.loops.size <= max_rank
 
   var nest = over(views)
   spec plain = nest
   for k in 0..nest.loops.size {
     invariant nest.loops.size == plain.loops.size
+    invariant every j in 0..nest.loops.size {
+      footprint(nest.levels()[j]) == footprint(plain.levels()[j])
+    }
+
+    invariant every j in 0..k { nest.levels()[j].stride.to >= 0 }
     invariant is_permutation(nest.visits(), together(views))
 
     if nest.loops[k].strides[0] < 0 { nest.reverse_loop(k) }
@@ -77,6 +87,10 @@ pub fn in_memory_order<n>(views: [View; n]) -> Nest<n> {
   proof {
     permutation_map(nest.loops, unsorted.loops, level => level.level())
     route.levels_reordered(point(nest.starts), nest.levels(), unsorted.levels())
+    prove footprints(unsorted.levels()) == own_footprints(views[0])
+    permutation_map(nest.levels(), unsorted.levels(), level => footprint(level))
+    prove every level in nest.levels() { level.stride.to >= 0 }
+    sorted_levels_climb(point(nest.starts), nest.levels(), views[0])
   }
 
   nest.merge()
@@ -372,6 +386,13 @@ spec fn Nest.is_at_run(self, number: Int, passes: [Int; max_loops], at: [Int; n]
     and position(counts, index) == number
     and point(at) == reached(point(@starts), @outer_levels(), passes)
     and @run_starts().get(number) == point(at)
+}
+
+// Whether a walk in this view's memory order only climbs, whichever views go along with it.
+pub spec fn can_climb(first: View) -> Bool {
+  opaque
+
+  climbs(route(point([0]), in_order(own_footprints(first))))
 }
 
 pub spec fn all_visits<n>(nests: [Nest<n>]) -> [Point] { nests.flat_map(each => each.visits()) }

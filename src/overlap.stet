@@ -1,6 +1,7 @@
 // Decides how views that share cells can safely be walked.
 
-import ./nest { Nest }
+import ./nest { Nest, can_climb, have_one_shape, together }
+import ./route { Point, are_distinct, climbs, climbs_by, point, route, stays_between }
 import ./view { View }
 
 // An order in which to write a destination's cells. The last two go by address.
@@ -10,15 +11,39 @@ pub type Order = any_order | upward | downward
 // source has to be copied first. The views have one shape, which isn't empty, and `to` repeats no
 // cell.
 pub fn safe_order(to: View, from: View) -> Order? {
+  proved require have_one_shape([to, from]), not to.is_empty()
+  claim if result is some(order) { order.suits(to, from) }
+
+  proof view.addresses_are_between_corners(from)
   if are_apart(to, from) { return :any_order }
 
   // How far each element's source lies above its destination is linear in the element's index, so
   // the least and the greatest distances are at corners of the shape.
   walk = nest.in_memory_order([to, from])
   var least = walk.starts[1] - walk.starts[0], greatest = least
-  for level in walk.loops {
+  for k, level in walk.loops {
+    invariant stays_between(route(point(walk.starts), walk.levels()[..k]), least, greatest)
+
+    prove walk.levels()[..k + 1][..k] == walk.levels()[..k]
+    proof route.runs_drift(
+      route(point(walk.starts), walk.levels()[..k]),
+      point(level.strides),
+      level.count,
+      least,
+      greatest,
+    )
     drift = (level.count - 1) * (level.strides[1] - level.strides[0])
     if drift < 0 { least += drift } else { greatest += drift }
+  }
+
+  proof {
+    prove walk.levels()[..walk.loops.size] == walk.levels()
+    prove stays_between(together([to, from]), least, greatest)
+    prove every p in 0..to.addresses().size {
+      least <= from.addresses()[p] - to.addresses()[p] <= greatest
+    } by {
+      prove together([to, from])[p].to == to.addresses()[p]
+    }
   }
 
   if least == 0 and greatest == 0 { return :any_order }
@@ -34,28 +59,106 @@ pub fn are_apart(a: View, b: View) -> Bool { a.highest() < b.lowest() or b.highe
 
 // Whether two elements of a view are in the same cell.
 pub fn repeats_a_cell(of: View) -> Bool {
+  claim result == of.has_repeats()
+
   if of.size() == 0 { return false }
   walk = nest.in_memory_order([of])
+  spec visits = walk.visits()
+  proof nest.destinations_are_the_first_view([of], visits)
   if only_climbs(walk) { return false }
-  if of.size() > of.span() { return true }
+  if of.size() > of.span() {
+    proof if are_distinct(visits) {
+      pigeonhole_in_range(visits, visit => visit.to, of.bottom(), of.top() + 1)
+    }
+
+    return true
+  }
 
   // Axes can weave through each other without meeting, and no quick test tells when they do.
   var seen = List.filled(of.span(), false)
   (lowest, run) = (of.lowest(), walk.inner())
-  walk.each_run((_, at) => {
-    for i in 0..run.count { seen[at[0] - lowest + i * run.strides[0]] = true }
+  walk.each_run((number, at) => {
+    invariant 0 <= number * run.count <= visits.size, seen.size == of.top() - lowest + 1
+    invariant has_marked(seen, lowest, visits[..number * run.count])
+
+    proof route.run_is_next(walk.run_starts(), point(run.strides), run.count, number)
+    spec first = number * run.count
+    for i in 0..run.count {
+      invariant seen.size == of.top() - lowest + 1, has_marked(seen, lowest, visits[..first + i])
+
+      prove visits[first + i].to == at[0] + i * run.strides[0]
+      proof one_more_is_marked(seen, lowest, visits[..first + i], visits[first + i])
+      prove visits[..first + i + 1] == visits[..first + i] + [visits[first + i]]
+      seen[at[0] - lowest + i * run.strides[0]] = true
+    }
   })
 
+  prove visits[..visits.size] == visits
   seen.count(is_seen => is_seen) < of.size()
 }
 
 // Whether the first operand's address is higher at each visit than at the one before.
 fn only_climbs<n>(walk: Nest<n>) -> Bool {
+  claim if result { climbs(walk.visits()) }
+
   var reach = 0
-  for level in reverse walk.loops {
+  prove walk.levels()[..walk.loops.size] == walk.levels()
+  for k, level in reverse walk.loops {
+    invariant reach >= 0
+    invariant if climbs_by(route(point(walk.starts), walk.levels()[..k]), reach) {
+      climbs(walk.visits())
+    }
+
     if level.strides[0] <= reach { return false }
+    proof {
+      starts = route(point(walk.starts), walk.levels()[..k])
+      prove walk.levels()[..k + 1][..k] == walk.levels()[..k]
+      if climbs_by(starts, reach + (level.count - 1) * level.strides[0]) {
+        route.runs_climb(starts, point(level.strides), level.count, reach)
+      }
+    }
+
     reach += (level.count - 1) * level.strides[0]
   }
 
   true
+}
+
+// The claims above are written in these terms.
+
+// Whether a walk in this order can read every element of `from` before it's overwritten.
+pub spec fn Order.suits(self, to: View, from: View) -> Bool {
+  require have_one_shape([to, from])
+
+  (self is :any_order or can_climb(to))
+    and every p in 0..to.addresses().size { @spares(to, to.addresses()[p], from.addresses()[p]) }
+}
+
+// Whether the cell `read` is still unwritten, when the walk comes to write the cell `written`.
+pub spec fn Order.spares(self, to: View, written: Int, read: Int) -> Bool {
+  read < to.bottom() or read > to.top() or match self {
+    :any_order => read == written
+    :upward => read >= written
+    :downward => read <= written
+  }
+}
+
+// Whether `seen` marks just the points' destinations, and so has a mark for each unless they
+// repeat.
+spec fn has_marked(seen: [Bool], lowest: Int, points: [Point]) -> Bool {
+  opaque
+
+  marks = seen.count(is_seen => is_seen)
+  (every k in 0..seen.size { seen[k] == points.any(each => each.to == lowest + k) })
+    and marks <= points.size
+    and (marks == points.size) == are_distinct(points)
+}
+
+proof fn one_more_is_marked(seen: [Bool], lowest: Int, points: [Point], next: Point) {
+  require has_marked(seen, lowest, points), 0 <= next.to - lowest < seen.size
+  claim has_marked(seen.with_item_at(next.to - lowest, true), lowest, points + [next])
+
+  unfold has_marked(seen, lowest, points)
+  unfold has_marked(seen.with_item_at(next.to - lowest, true), lowest, points + [next])
+  prove are_distinct(points + [next]) == (are_distinct(points) and not seen[next.to - lowest])
 }

@@ -102,3 +102,19 @@ pub spec fn are_inside(points: [Point], size: Int) -> Bool {
     0 <= each.to < size and 0 <= each.left < size and 0 <= each.right < size
   }
 }
+
+// Whether the destination's address is over `gap` higher at each point than at the ones before.
+pub spec fn climbs_by(points: [Point], gap: Int) -> Bool {
+  every q in 0..points.size {
+    every p in 0..q { points[p].to + gap < points[q].to }
+  }
+}
+
+pub spec fn climbs(points: [Point]) -> Bool { climbs_by(points, 0) }
+
+// Whether no two points have the same destination.
+pub spec fn are_distinct(points: [Point]) -> Bool {
+  every q in 0..points.size {
+    every p in 0..q { points[p].to != points[q].to }
+  }
+}

@@ -408,6 +408,13 @@ pub spec fn View.values_in(self, cells: [Int]) -> [Int] {
   @addresses().map(address => cells[address])
 }
 
+// Whether two elements are in the same cell.
+pub spec fn View.has_repeats(self) -> Bool {
+  any q in 0..@addresses().size {
+    any p in 0..q { @addresses()[p] == @addresses()[q] }
+  }
+}
+
 pub spec fn View.is_empty(self) -> Bool {
   any k in 0..max_rank { @slots[k].count == 0 }
 }

@@ -64,3 +64,88 @@ pub proof fn part_is_among<n>(parts: [Nest<n>], k: Int) {
   claim all_visits(parts) == all_visits(parts[..k + 1]) + all_visits(parts[k + 1..])
   claim every visit in parts[k].visits() { all_visits(parts).has(visit) }
 }
+
+pub proof fn destinations_are_the_first_view(views: [View], visits: [Point]) {
+  require have_one_shape(views), is_permutation(visits, together(views))
+  claim visits.size == views[0].addresses().size
+  claim are_distinct(visits) == not views[0].has_repeats()
+  claim every visit in visits { views[0].bottom() <= visit.to <= views[0].top() }
+
+  permutation_size(visits, together(views))
+  route.distinct_in_any_order(visits, together(views))
+  view.addresses_are_between_corners(views[0])
+  prove every p in 0..visits.size { together(views)[p].to == views[0].addresses()[p] }
+  permutation_all(visits, together(views), visit => views[0].bottom() <= visit.to <= views[0].top())
+}
+
+// What a level does to the destination, once it has been turned upward.
+spec fn footprint(level: Level) -> Level {
+  Level { count: level.count, stride: point([max(level.stride.to, -level.stride.to)]) }
+}
+
+spec fn footprints(levels: [Level]) -> [Level] { levels.map(level => footprint(level)) }
+
+spec fn own_footprints(first: View) -> [Level] {
+  opaque
+
+  without_single(footprints(all_levels([first])))
+}
+
+proof fn footprints_are_own(views: [View]) {
+  require have_one_shape(views)
+  claim footprints(without_single(all_levels(views))) == own_footprints(views[0])
+
+  prove footprints(all_levels(views)) == footprints(all_levels([views[0]]))
+
+  footprints_keep_counts(all_levels(views))
+  unfold own_footprints(views[0])
+}
+
+proof fn footprints_keep_counts(levels: [Level]) {
+  claim footprints(without_single(levels)) == without_single(footprints(levels))
+}
+
+spec fn goes_outside(a: Level, b: Level) -> Bool {
+  a.stride.to > b.stride.to or (a.stride.to == b.stride.to and a.count < b.count)
+}
+
+spec fn are_in_order(levels: [Level]) -> Bool {
+  every q in 0..levels.size {
+    every p in 0..q { not goes_outside(levels[q], levels[p]) }
+  }
+}
+
+// An insertion sort.
+spec fn in_order(levels: [Level]) -> [Level] {
+  claim is_permutation(result, levels) and are_in_order(result)
+
+  if levels.size == 0 { return [] }
+  inserted(in_order(levels[..levels.size - 1]), levels[levels.size - 1])
+}
+
+spec fn inserted(levels: [Level], level: Level) -> [Level] {
+  claim is_permutation(result, levels + [level])
+  claim every each in result { each == level or levels.has(each) }
+  claim if are_in_order(levels) { are_in_order(result) }
+
+  last = levels.size - 1
+  if last < 0 or not goes_outside(level, levels[last]) { return levels + [level] }
+  inserted(levels[..last], level) + [levels[last]]
+}
+
+// Footprints that tie are equal, so every sort leaves them in the same order.
+proof fn sorted_levels_climb(start: Point, levels: [Level], first: View) {
+  require is_permutation(footprints(levels), own_footprints(first)), are_in_order(levels)
+  require every level in levels { level.stride.to >= 0 }
+  claim climbs(route(start, levels)) == can_climb(first)
+
+  prove are_in_order(footprints(levels))
+
+  permutation_sorted(
+    in_order(own_footprints(first)),
+    footprints(levels),
+    (a, b) => goes_outside(a, b),
+  )
+  route.parallel_routes(start, levels, point([0]), footprints(levels))
+  unfold can_climb(first)
+}

@@ -403,3 +403,106 @@ pub proof fn pass_changes(start: Point, levels: [Level], index: [Int], k: Int, p
     pass_changes(start, levels[..levels.size - 1], index, k, passes)
   }
 }
+
+pub proof fn distinct_in_any_order(a: [Point], b: [Point]) {
+  require is_permutation(a, b)
+  claim are_distinct(a) == are_distinct(b)
+
+  permutation_distinct(a, b, each => each.to)
+}
+
+pub proof fn runs_climb(starts: [Point], stride: Point, count: Int, gap: Int) {
+  require count >= 1, 0 <= gap < stride.to, climbs_by(starts, gap + (count - 1) * stride.to)
+  claim climbs_by(runs(starts, stride, count), gap)
+  claim every each in runs(starts, stride, count) {
+    each.to <= starts[starts.size - 1].to + (count - 1) * stride.to
+  }
+
+  if starts.size > 0 {
+    last = starts.size - 1
+    runs_climb(starts[..last], stride, count, gap)
+    run_climbs(starts[last], stride, count, gap)
+  }
+}
+
+proof fn run_climbs(start: Point, stride: Point, count: Int, gap: Int) {
+  require count >= 0, 0 <= gap < stride.to
+  decreases count
+  claim climbs_by(run(start, stride, count), gap)
+  claim every each in run(start, stride, count) {
+    start.to <= each.to <= start.to + (count - 1) * stride.to
+  }
+
+  if count > 0 { run_climbs(start, stride, count - 1, gap) }
+}
+
+// Whether the left operand is always from `least` to `greatest` cells above the destination.
+pub spec fn stays_between(points: [Point], least: Int, greatest: Int) -> Bool {
+  every each in points { least <= each.left - each.to <= greatest }
+}
+
+pub proof fn runs_drift(starts: [Point], stride: Point, count: Int, least: Int, greatest: Int) {
+  require count >= 1, stays_between(starts, least, greatest)
+
+  spec drift = (count - 1) * (stride.left - stride.to)
+  claim stays_between(runs(starts, stride, count), least + min(drift, 0), greatest + max(drift, 0))
+
+  if starts.size > 0 {
+    runs_drift(starts[..starts.size - 1], stride, count, least, greatest)
+    run_drifts(starts[starts.size - 1], stride, count, least, greatest)
+  }
+}
+
+proof fn run_drifts(start: Point, stride: Point, count: Int, least: Int, greatest: Int) {
+  require count >= 0, least <= start.left - start.to <= greatest
+  decreases count
+
+  spec drift = (count - 1) * (stride.left - stride.to)
+  claim stays_between(run(start, stride, count), least + min(drift, 0), greatest + max(drift, 0))
+
+  if count > 0 { run_drifts(start, stride, count - 1, least, greatest) }
+}
+
+spec fn are_parallel(a: [Point], b: [Point], distance: Int) -> Bool {
+  a.size == b.size and every p in 0..a.size { a[p].to == b[p].to + distance }
+}
+
+proof fn parallel_runs(
+  a: [Point],
+  a_stride: Point,
+  b: [Point],
+  b_stride: Point,
+  count: Int,
+  distance: Int,
+) {
+  require are_parallel(a, b, distance), a_stride.to == b_stride.to
+  claim are_parallel(runs(a, a_stride, count), runs(b, b_stride, count), distance)
+
+  if a.size > 0 {
+    parallel_runs(a[..a.size - 1], a_stride, b[..b.size - 1], b_stride, count, distance)
+  }
+}
+
+// Where the destination goes depends only on its own strides.
+pub proof fn parallel_routes(a_start: Point, a: [Level], b_start: Point, b: [Level]) {
+  require a.size == b.size,
+    every k in 0..a.size {
+      a[k].count == b[k].count and a[k].stride.to == b[k].stride.to
+    }
+
+  claim are_parallel(route(a_start, a), route(b_start, b), a_start.to - b_start.to)
+  claim climbs(route(a_start, a)) == climbs(route(b_start, b))
+
+  if a.size > 0 {
+    last = a.size - 1
+    parallel_routes(a_start, a[..last], b_start, b[..last])
+    parallel_runs(
+      route(a_start, a[..last]),
+      a[last].stride,
+      route(b_start, b[..last]),
+      b[last].stride,
+      a[last].count,
+      a_start.to - b_start.to,
+    )
+  }
+}
