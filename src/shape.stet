@@ -10,6 +10,16 @@ pub spec fn product(counts: [Int]) -> Int {
   product(counts[..last]) * counts[last]
 }
 
+// The number of elements, with each empty axis counted as 1.
+pub spec fn bulk(counts: [Int]) -> Int {
+  claim result >= 1
+  claim if every count in counts { count >= 0 } { product(counts) <= result }
+
+  if counts.size == 0 { return 1 }
+  last = counts.size - 1
+  bulk(counts[..last]) * max(counts[last], 1)
+}
+
 pub spec fn is_index(counts: [Int], index: [Int]) -> Bool {
   index.size == counts.size and every k in 0..counts.size { 0 <= index[k] < counts[k] }
 }
@@ -29,6 +39,29 @@ pub spec fn index_at(counts: [Int], p: Int) -> [Int] {
   last = counts.size - 1
   count = max(counts[last], 1)
   index_at(counts[..last], p / count) + [p % count]
+}
+
+pub spec fn broadcasts(small: [Int], large: [Int]) -> Bool {
+  small.size == large.size and every k in 0..small.size { small[k] == 1 or small[k] == large[k] }
+}
+
+// The index of the element that a broadcast repeats at this one.
+pub spec fn index_in(small: [Int], index: [Int]) -> [Int] {
+  claim result.size == index.size
+  claim every k in 0..index.size {
+    result[k] == if small.get(k) == 1 { 0 } else { index[k] }
+  }
+
+  range_list(0, index.size).map(k => if small.get(k) == 1 { 0 } else { index[k] })
+}
+
+// The same for positions.
+pub spec fn position_in(small: [Int], large: [Int], p: Int) -> Int {
+  opaque
+
+  require small.size == large.size
+
+  position(small, index_in(small, index_at(large, p)))
 }
 
 pub proof fn index_has_a_position(counts: [Int], index: [Int]) {
@@ -91,4 +124,52 @@ pub proof fn product_from(counts: [Int], k: Int) {
 
   product_join([counts[k]], counts[k + 1..])
   prove counts[k..] == [counts[k]] + counts[k + 1..]
+}
+
+pub proof fn bulk_without(counts: [Int], k: Int) {
+  require 0 <= k < counts.size
+  claim bulk(counts) == bulk(counts.without(k)) * max(counts[k], 1)
+  claim bulk(counts.without(k) + [1]) == bulk(counts.without(k))
+
+  last = counts.size - 1
+  if k == last {
+    prove counts.without(k) == counts[..last]
+  } else {
+    bulk_without(counts[..last], k)
+    prove counts.without(k)[..last - 1] == counts[..last].without(k)
+  }
+}
+
+pub proof fn bulk_in_any_order(a: [Int], b: [Int]) {
+  require is_permutation(a, b)
+  decreases b.size
+  claim bulk(a) == bulk(b)
+
+  permutation_size(a, b)
+  if b.size > 0 {
+    last = b.size - 1
+    prove a.has(b[last])
+    k = a.find(b[last]) else 0
+    bulk_in_any_order(a.without(k), b[..last])
+    bulk_without(a, k)
+  }
+}
+
+pub proof fn bulk_grows(a: [Int], b: [Int]) {
+  require a.size <= b.size, every k in 0..a.size { a[k] <= max(b[k], 1) }
+  decreases b.size
+  claim bulk(a) <= bulk(b)
+
+  if a.size < b.size {
+    bulk_grows(a, b[..b.size - 1])
+  } else if a.size > 0 {
+    last = a.size - 1
+    bulk_grows(a[..last], b[..last])
+    product_grows(bulk(a[..last]), max(a[last], 1), bulk(b[..last]), max(b[last], 1))
+  }
+}
+
+pub proof fn product_of_ones(counts: [Int]) {
+  require every count in counts { count == 1 }
+  claim product(counts) == 1
 }

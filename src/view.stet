@@ -2,7 +2,7 @@
 
 part proofs/view
 
-import ./shape { index_at, is_index, position, product }
+import ./shape { bulk, index_at, is_index, position, product }
 import ./trap { Trap }
 
 pub const max_rank = 8
@@ -24,6 +24,7 @@ const unused = Axis { count: 1, stride: 0 }
 pub type View { pub readonly start: Int, pub readonly rank: Rank, slots: [Axis; max_rank] }
   claim every k in 0..max_rank { @slots[k].count >= 0 }
   claim every k in @rank..max_rank { @slots[k] == unused }
+  claim bulk(@counts()) <= max_elements
 
 // Checks a descriptor that comes from outside, against a memory of the given number of cells.
 pub fn describe(start: Int, axes: [Axis], memory_size: Size) -> View fails Trap {
@@ -37,9 +38,12 @@ pub fn describe(start: Int, axes: [Axis], memory_size: Size) -> View fails Trap 
   // A stride that's never followed could be any number, so it's set to 0 to keep later arithmetic
   // in range. The same goes for the start of an empty view.
   is_empty = axes.any(axis => axis.count == 0)
+  spec counts = slots.map(slot => slot.count)
   for edit slot in slots {
     if is_empty or slot.count == 1 { slot.stride = 0 }
   }
+
+  prove slots.map(slot => slot.count) == counts
 
   if is_empty { return View { start: 0, rank: axes.size, slots } }
 
@@ -81,30 +85,41 @@ internal fn View.packed_at(self, start: Size) -> View {
     stride *= slots[k].count
   }
 
+  prove slots.map(slot => slot.count) == @counts()
   view = View { start, rank: @rank, slots }
-  prove view.counts() == @counts()
   proof if not view.is_empty() { packed_corners(view, max_rank) }
   view
 }
 
 fn check_counts(slots: [Axis; max_rank]) fails Trap {
-  claim if succeeds {
-    every k in 0..max_rank { slots[k].count >= 0 }
-  }
+  spec counts = slots.map(slot => slot.count)
+  claim succeeds
+    == ((every k in 0..max_rank { slots[k].count >= 0 }) and bulk(counts) <= max_elements)
 
   if slots.any(slot => slot.count < 0) { fail :negative_count }
 
   // An empty axis doesn't excuse the others, since a reduction can take it away.
   var size = 1
-  for slot in slots {
+  for k, slot in slots {
+    invariant size == bulk(counts[..k]), size <= max_elements
+
+    prove counts[..k + 1][..k] == counts[..k]
+    proof shape.bulk_grows(counts[..k + 1], counts)
+    prove (slot.count > max_elements / size) == (size * slot.count > max_elements)
     if slot.count > max_elements / size { fail :too_many_elements }
     size *= max(slot.count, 1)
   }
+
+  prove counts[..max_rank] == counts
 }
 
 pub fn View.axes(self) -> [Axis] { @slots[..@rank] }
 
-pub fn View.shape(self) -> List<Int> { @axes().map(axis => axis.count) }
+pub fn View.shape(self) -> List<Int> {
+  claim result == @counts()[..@rank]
+
+  @axes().map(axis => axis.count)
+}
 
 pub fn View.has_shape_of(self, other: View) -> Bool {
   claim result == (@shape() == other.shape())
@@ -169,6 +184,7 @@ pub fn View.slice(self, axis: u8, first: Int, count: Int, step: Int) -> View fai
   proof {
     totals_after_change(@slots, axis, view.slots[axis])
     if count > 0 { part_is_bounded(whole, first, view.slots[axis], step) }
+    shape.bulk_grows(view.slots.map(slot => slot.count), @counts())
   }
 
   view
@@ -196,6 +212,7 @@ pub fn View.transpose(self, axis: u8, other: u8) -> View fails Trap {
   proof {
     totals_after_change(@slots, axis, second)
     totals_after_change(@slots.with_item_at(axis, second), other, first)
+    shape.bulk_in_any_order(view.slots.map(slot => slot.count), @counts())
   }
 
   view
@@ -221,6 +238,7 @@ pub fn View.reverse(self, axis: u8) -> View fails Trap {
   view.start += whole.reach()
   view.slots[axis].stride = -whole.stride
   proof totals_after_change(@slots, axis, view.slots[axis])
+  prove view.slots.map(slot => slot.count) == @counts()
   view
 }
 
@@ -253,6 +271,8 @@ pub fn View.pick(self, axis: u8, position: Int) -> View fails Trap {
     prove slots[..] == @slots.without(axis) + [unused]
     totals_without(@slots, axis)
     step_is_bounded(dropped, position)
+    prove slots.map(slot => slot.count) == @counts().without(axis) + [1]
+    shape.bulk_without(@counts(), axis)
   }
 
   View { start: @start + position * dropped.stride, rank: @rank - 1, slots }
@@ -260,6 +280,8 @@ pub fn View.pick(self, axis: u8, position: Int) -> View fails Trap {
 
 // Inserts an axis along which the whole view repeats.
 pub fn View.broadcast(self, axis: u8, count: Int) -> View fails Trap {
+  claim succeeds
+    == (axis <= @rank < max_rank and count >= 0 and bulk(@counts()) * count <= max_elements)
   claim if succeeds {
     result.rank == @rank + 1
       and result.counts()[axis] == count
@@ -283,9 +305,11 @@ pub fn View.broadcast(self, axis: u8, count: Int) -> View fails Trap {
   }
 
   slots[axis] = Axis { count, stride: 0 }
+  prove @slots[..] == slots.without(axis) + [unused]
+  prove @counts() == slots.map(slot => slot.count).without(axis) + [1]
+  proof shape.bulk_without(slots.map(slot => slot.count), axis)
   check_counts(slots)
   proof {
-    prove @slots[..] == slots.without(axis) + [unused]
     totals_without(slots, axis)
     prove slots[axis].below() == 0 and slots[axis].above() == 0
   }
@@ -296,6 +320,11 @@ pub fn View.broadcast(self, axis: u8, count: Int) -> View fails Trap {
 // Slides a window along an axis. That axis then chooses a window, and a new last one runs across
 // it.
 pub fn View.window(self, axis: u8, width: Int) -> View fails Trap {
+  claim succeeds
+    == (axis < @rank < max_rank
+      and 1 <= width <= @counts()[axis]
+      and bulk(@counts().with_item_at(axis, @counts()[axis] - width + 1).with_item_at(@rank, width))
+        <= max_elements)
   claim if succeeds {
     axis < @rank and 1 <= width <= @counts()[axis] and result.rank == @rank + 1
   }
@@ -320,6 +349,8 @@ pub fn View.window(self, axis: u8, width: Int) -> View fails Trap {
   var slots = @slots
   slots[axis].count = whole.count - width + 1
   slots[@rank] = Axis { count: width, stride: whole.stride }
+  prove slots.map(slot => slot.count)
+    == @counts().with_item_at(axis, whole.count - width + 1).with_item_at(@rank, width)
   check_counts(slots)
   proof {
     totals_after_change(@slots, axis, slots[axis])
@@ -332,9 +363,22 @@ pub fn View.window(self, axis: u8, width: Int) -> View fails Trap {
 
 // Shortens each axis along which the view only repeats to one element.
 internal fn View.without_broadcasts(self) -> View {
+  proved require not @is_empty()
+  claim result.start == @start and result.rank == @rank and result.strides() == @strides()
+  claim every k in 0..max_rank {
+    result.counts()[k] == if @strides()[k] == 0 { 1 } else { @counts()[k] }
+  }
+
+  claim result.bottom() == @bottom() and result.top() == @top() and not result.is_empty()
+
   var slots = @slots
   for edit slot in slots {
     if slot.stride == 0 { slot.count = 1 }
+  }
+
+  proof {
+    shape.bulk_grows(slots.map(slot => slot.count), @counts())
+    same_extents(slots, @slots)
   }
 
   View { ..self, slots }
@@ -342,22 +386,63 @@ internal fn View.without_broadcasts(self) -> View {
 
 // Repeats each axis that has one element, until it's as long as the other view's.
 internal fn View.broadcast_like(self, other: View) -> View {
+  proved require @broadcasts_to(other)
+  claim result.rank == @rank and result.counts() == other.counts()
+  claim result.bottom() == @bottom() and result.top() == @top()
+  claim result.repeats(self)
+
   var slots = @slots
   for k in 0..@rank {
+    invariant every j in 0..max_rank {
+      slots[j]
+        == if j < k and @slots[j].count == 1 {
+          Axis { count: other.slots[j].count, stride: 0 }
+        } else {
+          @slots[j]
+        }
+    }
+
     if slots[k].count == 1 { slots[k] = Axis { count: other.slots[k].count, stride: 0 } }
   }
 
-  View { ..self, slots }
+  prove slots.map(slot => slot.count) == other.counts()
+  view = View { ..self, slots }
+  proof {
+    same_extents(slots, @slots)
+    zero_strides_repeat(view, self)
+  }
+
+  view
 }
 
 // A line of all the cells from the lowest element to the highest.
 internal fn View.spanned(self) -> View {
+  proved require @top() - @bottom() < max_elements
+  claim result.is_packed_at(@bottom()) and result.top() == @top() and not result.is_empty()
+
   var slots = [unused; max_rank]
   slots[0] = Axis { count: @span(), stride: 1 }
-  View { start: @lowest(), rank: 1, slots }
+  spec counts = slots.map(slot => slot.count)
+  proof {
+    unfold bulk(counts) 9
+    unfold product(counts) 9
+    prove every k in 1..max_rank + 1 { product(counts[k..]) == 1 } by {
+      shape.product_of_ones(counts[k..])
+    }
+  }
+
+  view = View { start: @lowest(), rank: 1, slots }
+  proof packed_corners(view, max_rank)
+  view
 }
 
-internal fn View.shifted(self, distance: Int) -> View { View { ..self, start: @start + distance } }
+internal fn View.shifted(self, distance: Int) -> View {
+  claim result.rank == @rank and result.counts() == @counts()
+  claim result.bottom() == @bottom() + distance and result.top() == @top() + distance
+  claim every p in 0..@addresses().size { result.addresses()[p] == @addresses()[p] + distance }
+
+  View { ..self, start: @start + distance }
+}
 
 fn View.axis(self, axis: u8) -> Axis fails Trap {
   if axis >= @rank { fail :no_such_axis }
@@ -457,6 +542,18 @@ pub spec fn View.lies_within(self, other: View) -> Bool {
 pub spec fn View.is_packed(self) -> Bool {
   every k in 0..max_rank {
     @slots[k].count == 1 or @slots[k].stride == product(@counts()[k + 1..])
+  }
+}
+
+// Whether the shapes are the same, but for axes on which this view has one element.
+pub spec fn View.broadcasts_to(self, other: View) -> Bool {
+  @rank == other.rank and shape.broadcasts(@counts(), other.counts())
+}
+
+// Whether this view shows the other's elements, repeated along the axes on which that has one.
+pub spec fn View.repeats(self, other: View) -> Bool {
+  every p in 0..@addresses().size {
+    other.addresses().get(shape.position_in(other.counts(), @counts(), p)) == @addresses()[p]
   }
 }
 

@@ -94,3 +94,47 @@ proof fn packed_offset(view: View, index: [Int], k: Int) {
     prove index[k - 1] * view.slots[k - 1].stride == index[k - 1] * product(view.counts()[k..])
   }
 }
+
+proof fn same_extents(a: [Axis], b: [Axis]) {
+  require a.size == b.size
+  require every k in 0..a.size { a[k] == b[k] or (a[k].is_still() and b[k].is_still()) }
+  claim total_below(a) == total_below(b) and total_above(a) == total_above(b)
+
+  if a.size > 0 {
+    last = a.size - 1
+    same_extents(a[..last], b[..last])
+    prove a[last].below() == b[last].below() and a[last].above() == b[last].above()
+  }
+}
+
+spec fn Axis.is_still(self) -> Bool { @count == 1 or @stride == 0 }
+
+pub proof fn zero_strides_repeat(large: View, small: View) {
+  require small.broadcasts_to(large), small.start == large.start
+  require every k in 0..max_rank {
+    large.strides()[k] == if small.counts()[k] == 1 { 0 } else { small.strides()[k] }
+      or large.counts()[k] == 1
+  }
+
+  claim large.repeats(small)
+
+  prove every p in 0..large.addresses().size {
+    small.addresses().get(shape.position_in(small.counts(), large.counts(), p))
+      == large.addresses()[p]
+  } by {
+    index = index_at(large.counts(), p)
+    source = shape.index_in(small.counts(), index)
+    shape.position_has_an_index(large.counts(), p)
+    address_is_listed(small, source)
+    address_is_offset(small, source)
+    address_is_offset(large, index)
+    same_offsets(small.slots, source, large.slots, index)
+    unfold shape.position_in(small.counts(), large.counts(), p)
+  }
+}
+
+proof fn same_offsets(a: [Axis], a_index: [Int], b: [Axis], b_index: [Int]) {
+  require a.size == b.size, a.size <= a_index.size, b.size <= b_index.size
+  require every k in 0..a.size { a_index[k] * a[k].stride == b_index[k] * b[k].stride }
+  claim offset(a, a_index) == offset(b, b_index)
+}
