@@ -25,3 +25,25 @@ pub type Instruction =
   | combine_value(operator: Operator, to: Register, left: Register, value: Int)
   // The view in `to` has the shape of the one in `from`, without the listed axes.
   | reduce(reduction: Reduction, to: Register, from: Register, axes: List<u8>)
+
+// What an operator gives, in exact arithmetic. A divisor of zero traps before it gets here.
+pub spec fn Operator.applied(self, a: Int, b: Int) -> Int {
+  opaque
+
+  match self {
+    :add => wrapped(a + b)
+    :subtract => wrapped(a - b)
+    :multiply => wrapped(a * b)
+    :divide => if b == 0 { 0 } else { wrapped(a / b) }
+    :min => if a < b { a } else { b }
+    :max => if a > b { a } else { b }
+    :less => if a < b { 1 } else { 0 }
+    :equal => if a == b { 1 } else { 0 }
+  }
+}
+
+// The signed 64-bit number that has the same low bits.
+pub spec fn wrapped(number: Int) -> Int {
+  remainder = (number + (1 << 63)) % (1 << 64)
+  (if remainder < 0 { remainder + (1 << 64) } else { remainder }) - (1 << 63)
+}

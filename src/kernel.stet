@@ -1,8 +1,9 @@
 // The loops that read and write cells. In each nest, the first operand is the destination.
 
+import ./formula { Formula, apply }
 import ./instruction { Operator, Reduction }
-import ./nest { Nest }
-import ./route { Point, are_inside, point, runs }
+import ./nest { Loop, Nest }
+import ./route { Point, are_inside, point }
 
 // The work that instructions did, counted in elements.
 pub data Traffic {
@@ -27,15 +28,27 @@ const lanes = 8
 type Block = [Int; lanes]
 
 pub simd fn fill(edit cells: [Int], walk: Nest<1>, value: Int) -> Traffic {
-  elementwise(edit cells, walk, _ => value)
+  proved require Formula.constant(value).can_write(cells, walk.visits())
+  claim Formula.constant(value).has_written(old cells, cells, walk.visits())
+  claim result.counts(walk.visits().size, sources: 0)
+
+  elementwise(edit cells, walk, :constant(value))
 }
 
 pub simd fn move(edit cells: [Int], walk: Nest<2>) -> Traffic {
-  elementwise(edit cells, walk, inputs => inputs[0])
+  proved require Formula.same.can_write(cells, walk.visits())
+  claim Formula.same.has_written(old cells, cells, walk.visits())
+  claim result.counts(walk.visits().size, sources: 1)
+
+  elementwise(edit cells, walk, :same)
 }
 
 pub simd fn combine(edit cells: [Int], walk: Nest<3>, operator: Operator) -> Traffic {
-  arithmetic(edit cells, walk, operator, inputs => inputs[1])
+  proved require Formula.combined(operator, none).can_write(cells, walk.visits())
+  claim Formula.combined(operator, none).has_written(old cells, cells, walk.visits())
+  claim result.counts(walk.visits().size, sources: 2)
+
+  arithmetic(edit cells, walk, operator, none)
 }
 
 pub simd fn combine_value(
@@ -44,7 +57,11 @@ pub simd fn combine_value(
   operator: Operator,
   value: Int,
 ) -> Traffic {
-  arithmetic(edit cells, walk, operator, _ => value)
+  proved require Formula.combined(operator, value).can_write(cells, walk.visits())
+  claim Formula.combined(operator, value).has_written(old cells, cells, walk.visits())
+  claim result.counts(walk.visits().size, sources: 1)
+
+  arithmetic(edit cells, walk, operator, value)
 }
 
 // Chooses the operator outside the loops, so that each gets loops of its own.
@@ -52,38 +69,33 @@ inline fn arithmetic<n>(
   edit cells: [Int],
   walk: Nest<n>,
   operator: Operator,
-  right: fn([Int; n - 1]) -> Int,
+  value: Int?,
 ) -> Traffic {
   match operator {
-    :add => elementwise(edit cells, walk, x => x[0] +% right(x))
-    :subtract => elementwise(edit cells, walk, x => x[0] -% right(x))
-    :multiply => elementwise(edit cells, walk, x => x[0] *% right(x))
-    :divide => elementwise(edit cells, walk, x => wrapping_divide(x[0], right(x)))
-    :min => elementwise(edit cells, walk, x => min(x[0], right(x)))
-    :max => elementwise(edit cells, walk, x => max(x[0], right(x)))
-    :less => elementwise(edit cells, walk, x => Int(x[0] < right(x)))
-    :equal => elementwise(edit cells, walk, x => Int(x[0] == right(x)))
+    :add => elementwise(edit cells, walk, :combined(:add, value))
+    :subtract => elementwise(edit cells, walk, :combined(:subtract, value))
+    :multiply => elementwise(edit cells, walk, :combined(:multiply, value))
+    :divide => elementwise(edit cells, walk, :combined(:divide, value))
+    :min => elementwise(edit cells, walk, :combined(:min, value))
+    :max => elementwise(edit cells, walk, :combined(:max, value))
+    :less => elementwise(edit cells, walk, :combined(:less, value))
+    :equal => elementwise(edit cells, walk, :combined(:equal, value))
   }
-}
-
-// The only quotient that overflows is the least Int over -1.
-inline fn wrapping_divide(dividend: Int, divisor: Int) -> Int {
-  if divisor == -1 { 0 -% dividend } else { dividend / divisor }
 }
 
 // Folds each element of the second operand into the first, which repeats along the reduced axes.
 pub simd fn accumulate(edit cells: [Int], walk: Nest<2>, reduction: Reduction) -> Traffic {
   match reduction {
-    :sum => fold(edit cells, walk, (a, b) => a +% b)
-    :min => fold(edit cells, walk, (a, b) => min(a, b))
-    :max => fold(edit cells, walk, (a, b) => max(a, b))
+    :sum => fold(edit cells, walk, :add)
+    :min => fold(edit cells, walk, :min)
+    :max => fold(edit cells, walk, :max)
   }
 }
 
-inline fn fold(edit cells: [Int], walk: Nest<2>, join: fn(Int, Int) -> Int) -> Traffic {
+inline fn fold(edit cells: [Int], walk: Nest<2>, operator: Operator) -> Traffic {
   run = walk.inner()
   if run.strides[0] != 0 {
-    return elementwise(edit cells, walk.with_operands([0, 0, 1]), x => join(x[0], x[1]))
+    return elementwise(edit cells, walk.with_operands([0, 0, 1]), :combined(operator, none))
   }
 
   // A whole run goes into one cell, so its total stays in the host's registers.
@@ -91,9 +103,11 @@ inline fn fold(edit cells: [Int], walk: Nest<2>, join: fn(Int, Int) -> Int) -> T
   walk.each_run((_, at) => {
     var total = cells[at[0]]
     if run.strides[1] == 1 {
-      for value in cells[at[1]..at[1] + run.count] { total = join(total, value) }
+      for value in cells[at[1]..at[1] + run.count] { total = apply(operator, total, value) }
     } else {
-      for i in 0..run.count { total = join(total, cells[at[1] + i * run.strides[1]]) }
+      for i in 0..run.count {
+        total = apply(operator, total, cells[at[1] + i * run.strides[1]])
+      }
     }
 
     cells[at[0]] = total
@@ -137,45 +151,119 @@ pub fn check_nonzero(cells: [Int], walk: Nest<1>) -> Traffic? {
 }
 
 // Computes each element of the destination from the other operands' elements, in the nest's order.
-// A whole block is read before any of it is written. That keeps a safe order safe, since it only
-// makes reads earlier.
-inline fn elementwise<n>(
-  edit cells: [Int],
-  walk: Nest<n>,
-  compute: fn([Int; n - 1]) -> Int,
-) -> Traffic {
+inline fn elementwise<n>(edit cells: [Int], walk: Nest<n>, formula: Formula) -> Traffic {
+  proved require formula.can_write(cells, walk.visits())
+  claim formula.has_written(old cells, cells, walk.visits())
+  claim result.counts(walk.visits().size, sources: n - 1)
+
   run = walk.inner()
+  spec (before, visits) = (cells, walk.visits())
   var traffic = Traffic {}
-  walk.each_run((_, starts) => {
-    var at = starts
-    for _ in 0..run.count / lanes {
-      var blocks = [[0; lanes]; n - 1], outputs = [0; lanes]
-      for k in 1..n { blocks[k - 1] = load(cells, at[k], run.strides[k]) }
-      for lane in 0..lanes {
-        var inputs = [0; n - 1]
-        for k in 0..n - 1 { inputs[k] = blocks[k][lane] }
-        outputs[lane] = compute(inputs)
-      }
+  proof formula.nothing_is_written(before)
+  walk.each_run((number, starts) => {
+    invariant 0 <= number * run.count <= visits.size
+    invariant formula.has_written(before, cells, visits[..number * run.count])
+    invariant traffic.counts(number * run.count, sources: n - 1)
 
-      store(edit cells, at[0], run.strides[0], outputs)
-      for k in 0..n { at[k] += lanes * run.strides[k] }
+    spec (middle, done) = (cells, number * run.count)
+    proof {
+      route.run_is_next(walk.run_starts(), point(run.strides), run.count, number)
+      prove visits[done..done + run.count] == run.visits_from(starts)
+      formula.can_go_on(before, middle, visits, done, done + run.count)
     }
 
-    for _ in 0..run.count % lanes {
-      var inputs = [0; n - 1]
-      for k in 1..n { inputs[k - 1] = cells[at[k]] }
-      cells[at[0]] = compute(inputs)
-      for k in 0..n { at[k] += run.strides[k] }
-    }
-
+    write_run(edit cells, starts, run, formula)
+    proof formula.has_gone_on(before, middle, cells, visits, done, done + run.count)
     traffic.add(Traffic { reads: run.count * (n - 1), writes: run.count, inner_loops: 1 })
   })
 
+  prove visits[..visits.size] == visits
   traffic
+}
+
+inline fn write_run<n>(edit cells: [Int], starts: [Int; n], run: Loop<n>, formula: Formula) {
+  spec visits = run.visits_from(starts)
+  proved require run.count >= 1, formula.can_write(cells, visits)
+  claim formula.has_written(old cells, cells, visits)
+
+  spec (before, stride, in_blocks) = (cells, point(run.strides), run.count / lanes * lanes)
+  var at = starts
+  proof formula.nothing_is_written(before)
+  for block in 0..run.count / lanes {
+    invariant point(at) == point(starts).moved(stride, block * lanes)
+    invariant formula.has_written(before, cells, visits[..block * lanes])
+
+    spec (middle, done) = (cells, block * lanes)
+    proof {
+      route.part_of_a_run(point(starts), stride, run.count, done, lanes)
+      formula.can_go_on(before, middle, visits, done, done + lanes)
+    }
+
+    write_block(edit cells, at, run.strides, formula)
+    proof formula.has_gone_on(before, middle, cells, visits, done, done + lanes)
+    for k in 0..n { at[k] += lanes * run.strides[k] }
+  }
+
+  for extra in 0..run.count % lanes {
+    invariant point(at) == point(starts).moved(stride, in_blocks + extra)
+    invariant formula.has_written(before, cells, visits[..in_blocks + extra])
+
+    spec (middle, done) = (cells, in_blocks + extra)
+    prove visits[done..done + 1] == [point(at)]
+    proof formula.can_go_on(before, middle, visits, done, done + 1)
+    write_one(edit cells, at, formula)
+    proof formula.has_gone_on(before, middle, cells, visits, done, done + 1)
+    for k in 0..n { at[k] += run.strides[k] }
+  }
+
+  prove visits[..run.count] == visits
+}
+
+// As in a Point, the last operand stands in for any that are missing. The formula ignores those, so
+// they're never really read.
+inline fn write_one<n>(edit cells: [Int], at: [Int; n], formula: Formula) {
+  proved require formula.can_write(cells, [point(at)])
+  claim formula.has_written(old cells, cells, [point(at)])
+
+  proof unfold formula.can_write(cells, [point(at)])
+  prove 0 <= point(at).to < cells.size
+    and 0 <= point(at).left < cells.size
+    and 0 <= point(at).right < cells.size
+  cells[at[0]] = formula.compute(cells[at[min(1, n - 1)]], cells[at[n - 1]])
+  proof unfold formula.has_written(old cells, cells, [point(at)])
+}
+
+// A whole block is read before any of it is written. That keeps a safe order safe, since it only
+// makes reads earlier.
+inline fn write_block<n>(edit cells: [Int], at: [Int; n], strides: [Int; n], formula: Formula) {
+  spec visits = route.run(point(at), point(strides), lanes)
+  proved require formula.can_write(cells, visits)
+  claim formula.has_written(old cells, cells, visits)
+
+  spec before = cells
+  proof unfold formula.can_write(before, visits)
+  prove visits[0].to != visits[1].to
+  prove are_inside([visits[0], visits[lanes - 1]], cells.size)
+  left = load(cells, at[min(1, n - 1)], strides[min(1, n - 1)])
+  right = if n > 2 { load(cells, at[n - 1], strides[n - 1]) } else { left }
+  var outputs = [0; lanes]
+  for lane in 0..lanes {
+    invariant every i in 0..lane {
+      outputs[i] == formula.of(before[visits[i].left], before[visits[i].right])
+    }
+
+    outputs[lane] = formula.compute(left[lane], right[lane])
+  }
+
+  store(edit cells, at[0], strides[0], outputs)
+  proof unfold formula.has_written(before, cells, visits)
 }
 
 // The first three cases do what the last would, but compile to vector instructions.
 inline fn load(cells: [Int], at: Int, stride: Int) -> Block {
+  proved require 0 <= at < cells.size, 0 <= at + (lanes - 1) * stride < cells.size
+  claim every lane in 0..lanes { result[lane] == cells[at + lane * stride] }
+
   var block = [0; lanes]
   match stride {
     1 => block.copy_from(cells[at..at + lanes])
@@ -191,6 +279,12 @@ inline fn load(cells: [Int], at: Int, stride: Int) -> Block {
 }
 
 inline fn store(edit cells: [Int], at: Int, stride: Int, block: Block) {
+  proved require stride != 0, 0 <= at < cells.size, 0 <= at + (lanes - 1) * stride < cells.size
+  claim every lane in 0..lanes { cells[at + lane * stride] == block[lane] }
+  claim every address in 0..cells.size {
+    cells[address] == (old cells)[address] or any lane in 0..lanes { address == at + lane * stride }
+  }
+
   match stride {
     1 => cells[at..at + lanes].copy_from(block)
     -1 => {
@@ -199,4 +293,9 @@ inline fn store(edit cells: [Int], at: Int, stride: Int, block: Block) {
     }
     else => for lane in 0..lanes { cells[at + lane * stride] = block[lane] }
   }
+}
+
+// Whether this is the traffic of writing some elements, and reading each from that many sources.
+pub spec fn Traffic.counts(self, elements: Int, sources: Int) -> Bool {
+  @reads == elements * sources and @writes == elements and @temporary_writes == 0
 }

@@ -402,3 +402,7 @@ pub spec fn Nest.levels(self) -> [Level] { levels_of(@loops) }
 spec fn levels_of<n>(loops: [Loop<n>]) -> [Level] { loops.map(level => level.level()) }
 
 pub spec fn Loop.level(self) -> Level { Level { count: @count, stride: point(@strides) } }
+
+pub spec fn Loop.visits_from(self, starts: [Int; n]) -> [Point] {
+  route.run(point(starts), point(@strides), @count)
+}

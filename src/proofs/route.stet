@@ -337,6 +337,12 @@ pub proof fn runs_at(starts: [Point], stride: Point, count: Int, row: Int, colum
   }
 }
 
+pub proof fn part_of_a_run(start: Point, stride: Point, count: Int, first: Int, size: Int) {
+  require first >= 0, size >= 0, first + size <= count
+  claim run(start, stride, count)[first..first + size]
+    == run(start.moved(stride, first), stride, size)
+}
+
 pub proof fn run_is_next(starts: [Point], stride: Point, count: Int, number: Int) {
   require 0 <= number < starts.size, count >= 1
 

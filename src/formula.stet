@@ -1,0 +1,139 @@
+// What an elementwise instruction computes, and what it means to have read every input first.
+
+import ./instruction { Operator }
+import ./route { Point, are_inside }
+
+pub type Formula =
+  | constant(Int)
+  | same
+  // The number, if there is one, takes the place of the right operand.
+  | combined(Operator, Int?)
+
+// The kernels pass a formula that's known when they're built, so no loop has to test it.
+pub inline fn Formula.compute(self, left: Int, right: Int) -> Int {
+  proved require @accepts(right)
+  claim result == @of(left, right)
+
+  match self {
+    :constant(value) => value
+    :same => left
+    :combined(operator, value) => apply(operator, left, value else right)
+  }
+}
+
+pub inline fn apply(operator: Operator, a: Int, b: Int) -> Int {
+  proved require operator is not :divide or b != 0
+  claim result == operator.applied(a, b)
+
+  proof unfold operator.applied(a, b)
+  match operator {
+    :add => a +% b
+    :subtract => a -% b
+    :multiply => a *% b
+    // The only quotient that overflows is the least Int over -1.
+    :divide => if b == -1 { 0 -% a } else { a / b }
+    :min => min(a, b)
+    :max => max(a, b)
+    :less => Int(a < b)
+    :equal => Int(a == b)
+  }
+}
+
+pub spec fn Formula.of(self, left: Int, right: Int) -> Int {
+  opaque
+
+  match self {
+    :constant(value) => value
+    :same => left
+    :combined(operator, value) => operator.applied(left, value else right)
+  }
+}
+
+pub spec fn Formula.accepts(self, right: Int) -> Bool {
+  if self is :combined(:divide, value) { (value else right) != 0 } else { true }
+}
+
+// Whether no point writes a cell that a later one reads or writes.
+pub spec fn are_safe(points: [Point]) -> Bool {
+  every q in 0..points.size {
+    every p in 0..q {
+      points[p].to != points[q].to
+        and points[p].to != points[q].left
+        and points[p].to != points[q].right
+    }
+  }
+}
+
+// Whether the points can be worked out in turn.
+pub spec fn Formula.can_write(self, cells: [Int], points: [Point]) -> Bool {
+  opaque
+
+  are_inside(points, cells.size)
+    and are_safe(points)
+    and every each in points { @accepts(cells[each.right]) }
+}
+
+// Whether each point's destination has the result for the cells as they were before any was
+// written, and no other cell has changed.
+pub spec fn Formula.has_written(self, before: [Int], after: [Int], points: [Point]) -> Bool {
+  opaque
+
+  after.size == before.size
+    and are_inside(points, before.size)
+    and (every each in points { after[each.to] == @of(before[each.left], before[each.right]) })
+    and every address in 0..before.size {
+      after[address] == before[address] or any each in points { each.to == address }
+    }
+}
+
+pub proof fn Formula.nothing_is_written(self, cells: [Int]) {
+  claim @has_written(cells, cells, [])
+
+  unfold @has_written(cells, cells, [])
+}
+
+// Writing the first points leaves the next ones their inputs.
+pub proof fn Formula.can_go_on(
+  self,
+  before: [Int],
+  now: [Int],
+  points: [Point],
+  done: Int,
+  next: Int,
+) {
+  require 0 <= done <= next <= points.size
+  require @can_write(before, points), @has_written(before, now, points[..done])
+  claim @can_write(now, points[done..next])
+
+  unfold @can_write(before, points)
+  unfold @has_written(before, now, points[..done])
+  unfold @can_write(now, points[done..next])
+  prove every q in done..next { now[points[q].right] == before[points[q].right] }
+}
+
+pub proof fn Formula.has_gone_on(
+  self,
+  before: [Int],
+  middle: [Int],
+  now: [Int],
+  points: [Point],
+  done: Int,
+  next: Int,
+) {
+  require 0 <= done <= next <= points.size, @can_write(before, points)
+  require @has_written(before, middle, points[..done])
+  require @has_written(middle, now, points[done..next])
+  claim @has_written(before, now, points[..next])
+
+  unfold @can_write(before, points)
+  unfold @has_written(before, middle, points[..done])
+  unfold @has_written(middle, now, points[done..next])
+  unfold @has_written(before, now, points[..next])
+  prove every q in done..next {
+    middle[points[q].left] == before[points[q].left]
+      and middle[points[q].right] == before[points[q].right]
+  }
+
+  prove every p in 0..done { now[points[p].to] == middle[points[p].to] }
+  prove points[..next] == points[..done] + points[done..next]
+}
