@@ -42,6 +42,15 @@ pub spec fn Operator.applied(self, a: Int, b: Int) -> Int {
   }
 }
 
+// What a reduction gives for some elements. An empty minimum or maximum traps before it gets here.
+pub spec fn Reduction.gives(self, values: [Int], total: Int) -> Bool {
+  match self {
+    :sum => total == wrapped(values.sum())
+    :min => values.has(total) and every value in values { total <= value }
+    :max => values.has(total) and every value in values { total >= value }
+  }
+}
+
 // The signed 64-bit number that has the same low bits.
 pub spec fn wrapped(number: Int) -> Int {
   remainder = (number + (1 << 63)) % (1 << 64)

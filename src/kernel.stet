@@ -3,7 +3,8 @@
 import ./formula { Formula, apply }
 import ./instruction { Operator, Reduction }
 import ./nest { Loop, Nest }
-import ./route { Point, are_inside, point }
+import ./route { Point, are_distinct, are_inside, point }
+import ./folding { can_fold, folded, has_folded, operator_of }
 
 // The work that instructions did, counted in elements.
 pub data Traffic {
@@ -85,6 +86,10 @@ inline fn arithmetic<n>(
 
 // Folds each element of the second operand into the first, which repeats along the reduced axes.
 pub simd fn accumulate(edit cells: [Int], walk: Nest<2>, reduction: Reduction) -> Traffic {
+  proved require can_fold(walk.visits(), cells.size)
+  claim has_folded(operator_of(reduction), old cells, cells, walk.visits())
+  claim result.counts_folding(walk.visits().size)
+
   match reduction {
     :sum => fold(edit cells, walk, :add)
     :min => fold(edit cells, walk, :min)
@@ -93,28 +98,95 @@ pub simd fn accumulate(edit cells: [Int], walk: Nest<2>, reduction: Reduction) -
 }
 
 inline fn fold(edit cells: [Int], walk: Nest<2>, operator: Operator) -> Traffic {
-  run = walk.inner()
-  if run.strides[0] != 0 {
-    return elementwise(edit cells, walk.with_operands([0, 0, 1]), :combined(operator, none))
-  }
+  proved require operator is not :divide, can_fold(walk.visits(), cells.size)
+  claim has_folded(operator, old cells, cells, walk.visits())
+  claim result.counts_folding(walk.visits().size)
 
-  // A whole run goes into one cell, so its total stays in the host's registers.
+  run = walk.inner()
+  spec (before, visits) = (cells, walk.visits())
   var traffic = Traffic {}
-  walk.each_run((_, at) => {
-    var total = cells[at[0]]
-    if run.strides[1] == 1 {
-      for value in cells[at[1]..at[1] + run.count] { total = apply(operator, total, value) }
+  proof folding.nothing_is_folded(operator, before)
+  walk.each_run((number, at) => {
+    invariant 0 <= number * run.count <= visits.size
+    invariant has_folded(operator, before, cells, visits[..number * run.count])
+    invariant traffic.counts_folding(number * run.count)
+
+    spec (middle, done) = (cells, number * run.count)
+    proof route.run_is_next(walk.run_starts(), point(run.strides), run.count, number)
+    prove visits[done..done + run.count] == run.visits_from(at)
+    prove can_fold(run.visits_from(at), cells.size)
+    var updates = run.count
+    if run.strides[0] != 0 {
+      fold_into_each(edit cells, at, run, operator)
     } else {
-      for i in 0..run.count {
-        total = apply(operator, total, cells[at[1] + i * run.strides[1]])
-      }
+      fold_into_one(edit cells, at, run, operator)
+      updates = 1
     }
 
-    cells[at[0]] = total
-    traffic.add(Traffic { reads: run.count + 1, writes: 1, inner_loops: 1 })
+    proof folding.has_folded_on(operator, before, middle, cells, visits, done, done + run.count)
+    traffic.add(Traffic { reads: run.count + updates, writes: updates, inner_loops: 1 })
   })
 
+  prove visits[..visits.size] == visits
   traffic
+}
+
+// Each element of the run has a total of its own, which is read as a left operand.
+inline fn fold_into_each(edit cells: [Int], at: [Int; 2], run: Loop<2>, operator: Operator) {
+  spec visits = run.visits_from(at)
+  proved require operator is not :divide,
+    run.count >= 1,
+    run.strides[0] != 0,
+    can_fold(visits, cells.size)
+  claim has_folded(operator, old cells, cells, visits)
+
+  starts = [at[0], at[0], at[1]]
+  update = Loop { count: run.count, strides: [run.strides[0], run.strides[0], run.strides[1]] }
+  spec (before, updates) = (cells, update.visits_from(starts))
+  proof {
+    route.run_is_distinct(point(at), point(run.strides), run.count)
+    prove every p in 0..run.count {
+      updates[p] == Point { to: visits[p].to, left: visits[p].to, right: visits[p].left }
+    }
+
+    unfold Formula.combined(operator, none).can_write(before, updates)
+  }
+
+  write_run(edit cells, starts, update, :combined(operator, none))
+  proof folding.separate_totals(operator, before, cells, visits, updates)
+}
+
+// A whole run goes into one cell, so its total stays in the host's registers.
+inline fn fold_into_one(edit cells: [Int], at: [Int; 2], run: Loop<2>, operator: Operator) {
+  spec visits = run.visits_from(at)
+  proved require operator is not :divide,
+    run.count >= 1,
+    run.strides[0] == 0,
+    can_fold(visits, cells.size)
+  claim has_folded(operator, old cells, cells, visits)
+
+  spec values = visits.map(visit => cells.get(visit.left) else 0)
+  prove are_inside([visits[0], visits[run.count - 1]], cells.size)
+  var total = cells[at[0]]
+  if run.strides[1] == 1 {
+    for i, value in cells[at[1]..at[1] + run.count] {
+      invariant total == folded(operator, cells[at[0]], values[..i])
+
+      prove values[..i + 1][..i] == values[..i] and values[i] == value
+      total = apply(operator, total, value)
+    }
+  } else {
+    for i in 0..run.count {
+      invariant total == folded(operator, cells[at[0]], values[..i])
+
+      prove values[..i + 1][..i] == values[..i] and visits[i].left == at[1] + i * run.strides[1]
+      total = apply(operator, total, cells[at[1] + i * run.strides[1]])
+    }
+  }
+
+  prove values[..run.count] == values
+  proof folding.one_total(operator, cells, visits, at[0], total)
+  cells[at[0]] = total
 }
 
 // Returns the traffic of reading every element, or none if one of them is zero.
@@ -298,4 +370,11 @@ inline fn store(edit cells: [Int], at: Int, stride: Int, block: Block) {
 // Whether this is the traffic of writing some elements, and reading each from that many sources.
 pub spec fn Traffic.counts(self, elements: Int, sources: Int) -> Bool {
   @reads == elements * sources and @writes == elements and @temporary_writes == 0
+}
+
+// The same for folding elements into totals. Each update reads a total and writes it.
+pub spec fn Traffic.counts_folding(self, elements: Int) -> Bool {
+  @reads == elements + @writes
+    and min(elements, 1) <= @writes <= elements
+    and @temporary_writes == 0
 }

@@ -6,6 +6,7 @@ import ./kernel { Traffic }
 import ./nest { Nest, all_visits, together }
 import ./overlap { Order }
 import ./route { point }
+import ./folding { identity }
 import ./view { View }
 
 // The cells from `size` on are room for temporary arrays, which is kept for the next instruction.
@@ -121,13 +122,7 @@ pub fn Memory.combine_value(
 
 // The views have one shape, except that `to` has a count of 1 on each axis that's reduced.
 pub fn Memory.reduce(edit self, reduction: Reduction, to: View, from: View) -> Traffic {
-  identity = match reduction {
-    :sum => 0
-    :min => Int.max_value()
-    :max => Int.min_value()
-  }
-
-  if from.size() == 0 { return @fill(to, identity) }
+  if from.size() == 0 { return @fill(to, identity(reduction)) }
 
   // Each total is written before its inputs are read, so no direction is safe if they overlap.
   is_direct = overlap.are_apart(to, from)
@@ -135,8 +130,8 @@ pub fn Memory.reduce(edit self, reduction: Reduction, to: View, from: View) -> T
   @cells.grow_to(totals.highest() + 1, 0)
 
   // The source is the larger, so it chooses the order.
-  walk = nest.in_memory_order([from, totals.broadcast_like(from)]).with_operands([1, 0])
-  var traffic = @fill(totals, identity)
+  walk = nest.exchanged(nest.in_memory_order([from, totals.broadcast_like(from)]))
+  var traffic = @fill(totals, identity(reduction))
   traffic.add(kernel.accumulate(edit @cells, walk, reduction))
   if not is_direct {
     traffic.temporary_writes = traffic.writes

@@ -242,15 +242,13 @@ fn Nest.grouped(self, k: Size, side: Int, first: Int, groups: Int, group_size: I
   part
 }
 
-// The same loops for the operands at the given positions, which may be repeated.
-pub fn Nest.with_operands<n, m>(self, positions: [Int; m]) -> Nest<m> {
-  Nest {
-    starts: per_operand(positions, k => @starts[k]),
-    loops: @loops.map(level => Loop {
-      count: level.count,
-      strides: per_operand(positions, k => level.strides[k]),
-    }),
-  }
+// The same loops, with the two operands exchanged.
+pub fn exchanged(nest: Nest<2>) -> Nest<2> {
+  claim result.visits() == nest.visits().map(visit => visit.exchanged())
+
+  loops = nest.loops.map(level => Loop { ..level, strides: [level.strides[1], level.strides[0]] })
+  proof route.route_exchanged(point(nest.starts), nest.levels(), levels_of(loops))
+  Nest { starts: [nest.starts[1], nest.starts[0]], loops }
 }
 
 // The innermost loop. One whole pass through it is called a run.

@@ -26,6 +26,8 @@ pub spec fn Point.scaled(self, times: Int) -> Point {
   Point { to: times * @to, left: times * @left, right: times * @right }
 }
 
+pub spec fn Point.exchanged(self) -> Point { Point { to: @left, left: @to, right: @to } }
+
 // One loop of a nest.
 pub spec data Level { count: Int, stride: Point }
 

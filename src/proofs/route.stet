@@ -328,6 +328,35 @@ pub proof fn level_split(start: Point, levels: [Level], k: Int, side: Int) {
   permutation_size(rest, runs(shifted(others, stride, in_groups), stride, left_over))
 }
 
+proof fn runs_exchanged(starts: [Point], stride: Point, count: Int) {
+  claim runs(starts.map(each => each.exchanged()), stride.exchanged(), count)
+    == runs(starts, stride, count).map(each => each.exchanged())
+
+  if starts.size > 0 {
+    last = starts.size - 1
+    runs_exchanged(starts[..last], stride, count)
+    prove starts.map(each => each.exchanged())[..last]
+      == starts[..last].map(each => each.exchanged())
+    prove run(starts[last].exchanged(), stride.exchanged(), count)
+      == run(starts[last], stride, count).map(each => each.exchanged())
+  }
+}
+
+pub proof fn route_exchanged(start: Point, levels: [Level], others: [Level]) {
+  require others.size == levels.size
+  require every k in 0..levels.size {
+    others[k] == Level { count: levels[k].count, stride: levels[k].stride.exchanged() }
+  }
+
+  claim route(start.exchanged(), others) == route(start, levels).map(each => each.exchanged())
+
+  if levels.size > 0 {
+    last = levels.size - 1
+    route_exchanged(start, levels[..last], others[..last])
+    runs_exchanged(route(start, levels[..last]), levels[last].stride, levels[last].count)
+  }
+}
+
 pub proof fn runs_at(starts: [Point], stride: Point, count: Int, row: Int, column: Int) {
   require 0 <= row < starts.size, 0 <= column < count
   claim runs(starts, stride, count).get(row * count + column) == starts[row].moved(stride, column)
@@ -415,6 +444,11 @@ pub proof fn distinct_in_any_order(a: [Point], b: [Point]) {
   claim are_distinct(a) == are_distinct(b)
 
   permutation_distinct(a, b, each => each.to)
+}
+
+pub proof fn run_is_distinct(start: Point, stride: Point, count: Int) {
+  require stride.to != 0
+  claim are_distinct(run(start, stride, count))
 }
 
 pub proof fn runs_climb(starts: [Point], stride: Point, count: Int, gap: Int) {

@@ -1,0 +1,191 @@
+// How a reduction's running totals come to hold the right results.
+
+import ./formula { Formula }
+import ./instruction { Operator, Reduction, wrapped }
+import ./route { Point, are_distinct, are_inside }
+
+pub spec fn operator_of(reduction: Reduction) -> Operator {
+  match reduction {
+    :sum => :add
+    :min => :min
+    :max => :max
+  }
+}
+
+// What each total starts from.
+pub fn identity(reduction: Reduction) -> Int {
+  match reduction {
+    :sum => 0
+    :min => Int.max_value()
+    :max => Int.min_value()
+  }
+}
+
+pub spec fn folded(operator: Operator, first: Int, values: [Int]) -> Int {
+  if values.size == 0 { return first }
+  last = values.size - 1
+  operator.applied(folded(operator, first, values[..last]), values[last])
+}
+
+// The elements that the points take to the total at this address, in order.
+pub spec fn inputs(cells: [Int], points: [Point], address: Int) -> [Int] {
+  points.filter(each => each.to == address).map(each => cells.get(each.left) else 0)
+}
+
+// Whether the points are in memory, and none of their inputs is a total.
+pub spec fn can_fold(points: [Point], size: Int) -> Bool {
+  are_inside(points, size) and every a in points {
+    every b in points { a.to != b.left }
+  }
+}
+
+// Whether each cell has had its inputs folded into it. One that has none is as it was.
+pub spec fn has_folded(operator: Operator, before: [Int], after: [Int], points: [Point]) -> Bool {
+  opaque
+
+  after.size == before.size and every address in 0..before.size {
+    after[address] == folded(operator, before[address], inputs(before, points, address))
+  }
+}
+
+pub proof fn nothing_is_folded(operator: Operator, cells: [Int]) {
+  claim has_folded(operator, cells, cells, [])
+
+  unfold has_folded(operator, cells, cells, [])
+}
+
+proof fn folded_in_two(operator: Operator, first: Int, a: [Int], b: [Int]) {
+  claim folded(operator, first, a + b) == folded(operator, folded(operator, first, a), b)
+}
+
+pub proof fn no_inputs(cells: [Int], points: [Point], address: Int) {
+  require every each in points { each.to != address }
+  claim inputs(cells, points, address) == []
+}
+
+proof fn same_inputs(a: [Int], b: [Int], points: [Point], address: Int) {
+  require every each in points { a.get(each.left) == b.get(each.left) }
+  claim inputs(a, points, address) == inputs(b, points, address)
+}
+
+pub proof fn has_folded_on(
+  operator: Operator,
+  before: [Int],
+  middle: [Int],
+  now: [Int],
+  points: [Point],
+  done: Int,
+  next: Int,
+) {
+  require 0 <= done <= next <= points.size, can_fold(points, before.size)
+  require has_folded(operator, before, middle, points[..done])
+  require has_folded(operator, middle, now, points[done..next])
+  claim has_folded(operator, before, now, points[..next])
+
+  (earlier, later) = (points[..done], points[done..next])
+  unfold has_folded(operator, before, middle, earlier)
+  unfold has_folded(operator, middle, now, later)
+  unfold has_folded(operator, before, now, points[..next])
+  prove points[..next] == earlier + later
+  prove every each in later { middle[each.left] == before[each.left] } by {
+    no_inputs(before, earlier, each.left)
+  }
+
+  prove every address in 0..before.size {
+    now[address] == folded(operator, before[address], inputs(before, points[..next], address))
+  } by {
+    same_inputs(middle, before, later, address)
+    prove inputs(before, earlier + later, address)
+      == inputs(before, earlier, address) + inputs(before, later, address)
+    folded_in_two(
+      operator,
+      before[address],
+      inputs(before, earlier, address),
+      inputs(before, later, address),
+    )
+  }
+}
+
+// A run whose points all go to one total.
+pub proof fn one_total(
+  operator: Operator,
+  cells: [Int],
+  points: [Point],
+  address: Int,
+  total: Int,
+) {
+  require 0 <= address < cells.size, every each in points { each.to == address }
+  require total == folded(operator, cells[address], points.map(each => cells.get(each.left) else 0))
+  claim has_folded(operator, cells, cells.with_item_at(address, total), points)
+
+  after = cells.with_item_at(address, total)
+  unfold has_folded(operator, cells, after, points)
+  prove points.filter(each => each.to == address) == points
+  prove every other in 0..cells.size {
+    after[other] == folded(operator, cells[other], inputs(cells, points, other))
+  } by {
+    if other != address { no_inputs(cells, points, other) }
+  }
+}
+
+proof fn one_input(cells: [Int], points: [Point], p: Int) {
+  require 0 <= p < points.size, are_distinct(points)
+  claim inputs(cells, points, points[p].to) == [cells.get(points[p].left) else 0]
+
+  no_inputs(cells, points[..p], points[p].to)
+  no_inputs(cells, points[p + 1..], points[p].to)
+  prove points == points[..p] + [points[p]] + points[p + 1..]
+}
+
+// A run whose points each go to a total of their own, which is also the formula's left operand.
+pub proof fn separate_totals(
+  operator: Operator,
+  before: [Int],
+  after: [Int],
+  points: [Point],
+  updates: [Point],
+) {
+  require are_distinct(points), updates.size == points.size
+  require every p in 0..points.size {
+    updates[p] == Point { to: points[p].to, left: points[p].to, right: points[p].left }
+  }
+
+  require Formula.combined(operator, none).has_written(before, after, updates)
+  claim has_folded(operator, before, after, points)
+
+  unfold Formula.combined(operator, none).has_written(before, after, updates)
+  unfold has_folded(operator, before, after, points)
+  prove every address in 0..before.size {
+    after[address] == folded(operator, before[address], inputs(before, points, address))
+  } by {
+    if points.find_where(each => each.to == address) is some(p) {
+      one_input(before, points, p)
+      prove updates[p].to == address
+      unfold Formula.combined(operator, none).of(before[address], before[points[p].left])
+      unfold folded(operator, before[address], [before[points[p].left]]) 2
+    } else {
+      no_inputs(before, points, address)
+    }
+  }
+}
+
+pub proof fn folding_reduces(reduction: Reduction, values: [Int]) {
+  require every value in values { Int.min_value() <= value <= Int.max_value() }
+  require reduction is :sum or values.size > 0
+  claim reduction.gives(values, folded(operator_of(reduction), identity(reduction), values))
+
+  if values.size > 0 {
+    last = values.size - 1
+    so_far = folded(operator_of(reduction), identity(reduction), values[..last])
+    if reduction is :sum or last > 0 { folding_reduces(reduction, values[..last]) }
+    unfold operator_of(reduction).applied(so_far, values[last])
+    wrapping_can_wait(values[..last].sum(), values[last])
+  }
+}
+
+proof fn wrapping_can_wait(a: Int, b: Int) { claim wrapped(wrapped(a) + b) == wrapped(a + b) }
+
+pub proof fn order_is_nothing(reduction: Reduction, a: [Int], b: [Int], total: Int) {
+  require is_permutation(a, b), reduction.gives(a, total)
+  claim reduction.gives(b, total)
+}
