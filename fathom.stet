@@ -152,20 +152,20 @@ pub fn Machine.execute(edit self, instruction: Instruction) fails Trap {
     :pick(to, from, axis, position) => @registers[to] = @view(from).pick(axis, position)
     :broadcast(to, from, axis, count) => @registers[to] = @view(from).broadcast(axis, count)
     :window(to, from, axis, width) => @registers[to] = @view(from).window(axis, width)
-    :fill(to, value) => @traffic.add(@memory.fill(@destination(to), value))
-    :move(to, from) => @traffic.add(@memory.move(@destination(to), @source(from, to)))
+    :fill(to, value) => @traffic.add(@memory.write([@destination(to)], :constant(value)))
+    :move(to, from) => @traffic.add(@memory.write([@destination(to), @source(from, to)], :same))
     :combine(operator, to, left, right) => {
       (destination, first, second) = (@destination(to), @source(left, to), @source(right, to))
       if operator is :divide {
         @traffic.add(@memory.check_nonzero(second) else fail :division_by_zero)
       }
 
-      @traffic.add(@memory.combine(operator, destination, first, second))
+      @traffic.add(@memory.write([destination, first, second], :combined(operator, none)))
     }
     :combine_value(operator, to, left, value) => {
       (destination, first) = (@destination(to), @source(left, to))
       if operator is :divide and value == 0 { fail :division_by_zero }
-      @traffic.add(@memory.combine_value(operator, destination, first, value))
+      @traffic.add(@memory.write([destination, first], :combined(operator, value)))
     }
     :reduce(reduction, to, from, axes) => {
       (destination, source) = (@destination(to), @view(from))

@@ -49,6 +49,15 @@ pub spec fn Formula.of(self, left: Int, right: Int) -> Int {
   }
 }
 
+// How many views it works on, counting the destination.
+pub spec fn Formula.operands(self) -> Int {
+  match self {
+    :constant(_) => 1
+    :same | :combined(_, some(_)) => 2
+    :combined(_, none) => 3
+  }
+}
+
 pub spec fn Formula.accepts(self, right: Int) -> Bool {
   if self is :combined(:divide, value) { (value else right) != 0 } else { true }
 }
@@ -136,4 +145,19 @@ pub proof fn Formula.has_gone_on(
 
   prove every p in 0..done { now[points[p].to] == middle[points[p].to] }
   prove points[..next] == points[..done] + points[done..next]
+}
+
+pub proof fn Formula.written_in_any_order(
+  self,
+  before: [Int],
+  after: [Int],
+  a: [Point],
+  b: [Point],
+) {
+  require is_permutation(a, b), @has_written(before, after, a)
+  claim @has_written(before, after, b)
+
+  unfold @has_written(before, after, a)
+  unfold @has_written(before, after, b)
+  permutation_has_same_items(a, b)
 }

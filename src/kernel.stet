@@ -28,41 +28,20 @@ const lanes = 8
 // Some elements of a run, which the host keeps in vector registers.
 type Block = [Int; lanes]
 
-pub simd fn fill(edit cells: [Int], walk: Nest<1>, value: Int) -> Traffic {
-  proved require Formula.constant(value).can_write(cells, walk.visits())
-  claim Formula.constant(value).has_written(old cells, cells, walk.visits())
-  claim result.counts(walk.visits().size, sources: 0)
+// Works out a formula at each of the nest's visits.
+pub simd fn write<n>(edit cells: [Int], walk: Nest<n>, formula: Formula) -> Traffic {
+  proved require formula.operands() == n, formula.can_write(cells, walk.visits())
+  claim formula.has_written(old cells, cells, walk.visits())
+  claim result.counts(walk.visits().size, sources: n - 1)
 
-  elementwise(edit cells, walk, :constant(value))
-}
-
-pub simd fn move(edit cells: [Int], walk: Nest<2>) -> Traffic {
-  proved require Formula.same.can_write(cells, walk.visits())
-  claim Formula.same.has_written(old cells, cells, walk.visits())
-  claim result.counts(walk.visits().size, sources: 1)
-
-  elementwise(edit cells, walk, :same)
-}
-
-pub simd fn combine(edit cells: [Int], walk: Nest<3>, operator: Operator) -> Traffic {
-  proved require Formula.combined(operator, none).can_write(cells, walk.visits())
-  claim Formula.combined(operator, none).has_written(old cells, cells, walk.visits())
-  claim result.counts(walk.visits().size, sources: 2)
-
-  arithmetic(edit cells, walk, operator, none)
-}
-
-pub simd fn combine_value(
-  edit cells: [Int],
-  walk: Nest<2>,
-  operator: Operator,
-  value: Int,
-) -> Traffic {
-  proved require Formula.combined(operator, value).can_write(cells, walk.visits())
-  claim Formula.combined(operator, value).has_written(old cells, cells, walk.visits())
-  claim result.counts(walk.visits().size, sources: 1)
-
-  arithmetic(edit cells, walk, operator, value)
+  // Testing n leaves out the loops that would never run.
+  match formula {
+    :constant(value) if n == 1 => elementwise(edit cells, walk, :constant(value))
+    :same if n == 2 => elementwise(edit cells, walk, :same)
+    :combined(operator, some(value)) if n == 2 => arithmetic(edit cells, walk, operator, value)
+    :combined(operator, none) if n == 3 => arithmetic(edit cells, walk, operator, none)
+    else => never
+  }
 }
 
 // Chooses the operator outside the loops, so that each gets loops of its own.
@@ -372,7 +351,20 @@ pub spec fn Traffic.counts(self, elements: Int, sources: Int) -> Bool {
   @reads == elements * sources and @writes == elements and @temporary_writes == 0
 }
 
-// The same for folding elements into totals. Each update reads a total and writes it.
+// Whether all of it is from making temporary copies.
+pub spec fn Traffic.counts_copying(self) -> Bool {
+  @temporary_writes >= 0 and @reads == @temporary_writes and @writes == @temporary_writes
+}
+
+// Both at once. No source's copy is larger than the source.
+pub spec fn Traffic.counts_with_copies(self, elements: Int, sources: Int) -> Bool {
+  0 <= @temporary_writes <= elements * sources
+    and @reads == elements * sources + @temporary_writes
+    and @writes == elements + @temporary_writes
+}
+
+// Whether this is the traffic of folding elements into totals. Each update reads a total and writes
+// it.
 pub spec fn Traffic.counts_folding(self, elements: Int) -> Bool {
   @reads == elements + @writes
     and min(elements, 1) <= @writes <= elements

@@ -1,13 +1,17 @@
 // The cells, and the operations on them. Nothing here can trap, so the machine checks first that
 // the shapes match, that the destination repeats no cell and that no divisor is zero.
 
-import ./instruction { Operator, Reduction }
+part proofs/memory
+
+import ./formula { Formula }
+import ./instruction { Reduction }
 import ./kernel { Traffic }
-import ./nest { Nest, all_visits, together }
+import ./nest { Nest, all_visits, have_one_shape, nth, together }
 import ./overlap { Order }
-import ./route { point }
+import ./route { Point, are_inside, point }
 import ./folding { identity }
 import ./view { View }
+import ./shape
 
 // The cells from `size` on are room for temporary arrays, which is kept for the next instruction.
 pub type Memory { cells: List<Int>, pub readonly size: Size }
@@ -98,31 +102,9 @@ fn Memory.gather_part(self, part: Nest<2>, edit values: [Int], wanted: ProofOnly
   })
 }
 
-pub fn Memory.fill(edit self, to: View, value: Int) -> Traffic {
-  @write([to], (edit cells, walk) => kernel.fill(edit cells, walk, value))
-}
-
-pub fn Memory.move(edit self, to: View, from: View) -> Traffic {
-  @write([to, from], (edit cells, walk) => kernel.move(edit cells, walk))
-}
-
-pub fn Memory.combine(edit self, operator: Operator, to: View, left: View, right: View) -> Traffic {
-  @write([to, left, right], (edit cells, walk) => kernel.combine(edit cells, walk, operator))
-}
-
-pub fn Memory.combine_value(
-  edit self,
-  operator: Operator,
-  to: View,
-  left: View,
-  value: Int,
-) -> Traffic {
-  @write([to, left], (edit cells, walk) => kernel.combine_value(edit cells, walk, operator, value))
-}
-
 // The views have one shape, except that `to` has a count of 1 on each axis that's reduced.
 pub fn Memory.reduce(edit self, reduction: Reduction, to: View, from: View) -> Traffic {
-  if from.size() == 0 { return @fill(to, identity(reduction)) }
+  if from.size() == 0 { return @write([to], :constant(identity(reduction))) }
 
   // Each total is written before its inputs are read, so no direction is safe if they overlap.
   is_direct = overlap.are_apart(to, from)
@@ -131,11 +113,11 @@ pub fn Memory.reduce(edit self, reduction: Reduction, to: View, from: View) -> T
 
   // The source is the larger, so it chooses the order.
   walk = nest.exchanged(nest.in_memory_order([from, totals.broadcast_like(from)]))
-  var traffic = @fill(totals, identity(reduction))
+  var traffic = @write_in_order([totals], :any_order, :constant(identity(reduction)))
   traffic.add(kernel.accumulate(edit @cells, walk, reduction))
   if not is_direct {
     traffic.temporary_writes = traffic.writes
-    traffic.add(@move(to, totals))
+    traffic.add(@write_in_order([to, totals], :any_order, :same))
   }
 
   traffic
@@ -143,43 +125,138 @@ pub fn Memory.reduce(edit self, reduction: Reduction, to: View, from: View) -> T
 
 // Returns the traffic of reading a whole view, or none if it has a zero.
 pub fn Memory.check_nonzero(self, from: View) -> Traffic? {
+  proved require from.is_inside(@size)
+  claim (result is none) == from.values_in(@contents()).has(0)
+  claim if result is some(traffic) {
+    traffic.reads == from.addresses().size and traffic.writes == 0 and traffic.temporary_writes == 0
+  }
+
   if from.size() == 0 { return Traffic {} }
-  kernel.check_nonzero(@cells, nest.in_memory_order([from]))
+  walk = nest.in_memory_order([from])
+  proof {
+    visits_are_inside([from], walk.visits(), @size)
+    zeros_are_visited(from, walk.visits(), @cells, @size)
+  }
+
+  kernel.check_nonzero(@cells, walk)
 }
 
-// Runs a kernel on a destination and its sources, with the result of reading every source first.
-fn Memory.write<n>(
-  edit self,
-  views: [View; n],
-  run_kernel: fn(edit [Int], Nest<n>) -> Traffic,
-) -> Traffic {
+// Writes a formula's results to the first view, as if the others had all been read first.
+pub fn Memory.write<n>(edit self, views: [View; n], formula: Formula) -> Traffic {
+  proved require formula.operands() == n, can_work_on(views, formula, @contents())
+  claim @size == old @size, has_results(views, formula, (old self).contents(), @contents())
+  claim result.counts_with_copies(views[0].addresses().size, sources: n - 1)
+  claim if every k in 1..n { overlap.are_apart(views[0], views[k]) } {
+    result.temporary_writes == 0
+  }
+
   var traffic = Traffic {}
   if views[0].size() == 0 { return traffic }
 
+  spec before = @contents()
   var operands = views, order = Order.any_order, free = @size
   for k in 1..n {
+    invariant @size == before.size, @size <= free <= @cells.size, @cells[..@size] == before
+    invariant free <= k * @size, operands[0] == views[0]
+    invariant every j in 0..n { stands_for(operands[j], @cells[..free], views[j], before) }
+    invariant every j in k..n { operands[j] == views[j] }
+    invariant every j in 1..k { order.suits(views[0], operands[j]) }
+    invariant order is :any_order or nest.can_climb(views[0])
+    invariant traffic.counts_copying(), traffic.writes <= (k - 1) * views[0].addresses().size
+    invariant if every j in 1..k { overlap.are_apart(views[0], views[j]) } { traffic.writes == 0 }
+
     match overlap.safe_order(views[0], views[k]) {
       some(:any_order) => {}
       some(needed) if order is :any_order or order == needed => order = needed
-      else => operands[k] = @copy_aside(views[k], edit free, edit traffic)
+      else => {
+        spec (earlier, used) = (operands, @cells[..free])
+        operands[k] = @copy_aside(views[k], edit free, edit traffic)
+        proof order.suits_what_is_apart(views[0], operands[k])
+        prove every j in 0..n { stands_for(earlier[j], @cells[..free], views[j], before) }
+      }
     }
   }
 
-  var walk = nest.in_memory_order(operands)
+  spec ready = @cells
+  proof stand_ins_can_be_worked_on(views, operands, formula, before, ready, free)
+  traffic.add(@write_in_order(operands, order, formula))
+  proof stand_ins_have_the_results(views, operands, formula, before, ready, @cells, free)
+  traffic
+}
+
+// The same, given an order that suits every source. The views may be in temporary cells.
+fn Memory.write_in_order<n>(
+  edit self,
+  views: [View; n],
+  order: Order,
+  formula: Formula,
+) -> Traffic {
+  proved require formula.operands() == n,
+    can_work_on(views, formula, @cells),
+    not views[0].is_empty()
+  proved require order is :any_order or nest.can_climb(views[0])
+  proved require every k in 1..n { order.suits(views[0], views[k]) }
+  claim @size == old @size, has_results(views, formula, old @cells, @cells)
+  claim result.counts(views[0].addresses().size, sources: n - 1)
+
+  var walk = nest.in_memory_order(views)
   if order is :downward { walk.reverse() }
+  spec untiled = walk.visits()
   parts: List<Nest<n>> = if order is :any_order { walk.tiled() } else { [walk] }
-  for part in parts { traffic.add(run_kernel(edit @cells, part)) }
+
+  spec (before, visits) = (@cells, all_visits(parts))
+  proof {
+    if order is not :any_order { prove visits == untiled }
+    walk_can_write(views, order, formula, before, visits)
+    formula.nothing_is_written(before)
+  }
+
+  var traffic = Traffic {}
+  for k, part in parts {
+    invariant @cells.size == before.size, @size == old @size
+    invariant formula.has_written(before, @cells, all_visits(parts[..k]))
+    invariant traffic.counts(all_visits(parts[..k]).size, sources: n - 1)
+
+    spec (middle, done, next) =
+      (@cells, all_visits(parts[..k]).size, all_visits(parts[..k + 1]).size)
+    proof {
+      nest.part_is_among(parts, k)
+      prove visits[..done] == all_visits(parts[..k]) and visits[done..next] == part.visits()
+      prove visits[..next] == all_visits(parts[..k + 1])
+      formula.can_go_on(before, middle, visits, done, next)
+    }
+
+    traffic.add(kernel.write(edit @cells, part, formula))
+    proof formula.has_gone_on(before, middle, @cells, visits, done, next)
+  }
+
+  prove parts[..parts.size] == parts
+  proof walk_has_results(views, formula, before, @cells, visits)
   traffic
 }
 
 // Copies a source to the temporary cells that start at `free`, and returns the view to read
 // instead.
 fn Memory.copy_aside(edit self, source: View, edit free: Size, edit traffic: Traffic) -> View {
+  proved require source.is_inside(@size), not source.is_empty(), @size <= free <= @cells.size
+  proved require traffic.counts_copying()
+  claim @size == old @size, old free < free <= min(@cells.size, old free + @size)
+  claim @cells[..old free] == (old @cells)[..old free]
+  claim result.bottom() >= old free,
+    stands_for(result, @cells[..free], source, (old self).contents())
+  claim traffic.counts_copying(), traffic.writes <= old traffic.writes + source.addresses().size
+
+  spec (before, start) = (@contents(), free)
   var from = source.without_broadcasts(), to = from.packed_at(free)
   var replacement = to.broadcast_like(source)
+  proof {
+    view.zero_strides_repeat(source, from)
+    shape.product_grows_with_counts(from.counts(), source.counts())
+  }
 
   // Windows share their cells and a whole grid has no gaps, so those are cheaper to copy as a line.
-  if source.span() <= from.size() {
+  is_line = source.span() <= from.size()
+  if is_line {
     from = source.spanned()
     to = from.packed_at(free)
     replacement = source.shifted(free - from.start)
@@ -187,7 +264,50 @@ fn Memory.copy_aside(edit self, source: View, edit free: Size, edit traffic: Tra
 
   free += to.size()
   @cells.grow_to(free, 0)
-  copying = kernel.move(edit @cells, nest.in_memory_order([to, from]))
+  walk = nest.in_memory_order([to, from])
+  spec grown = @cells
+  proof {
+    view.packed_addresses(to)
+    Order.any_order.suits_what_is_apart(to, from)
+    walk_can_write([to, from], :any_order, :same, grown, walk.visits())
+  }
+
+  copying = kernel.write(edit @cells, walk, :same)
+  proof {
+    walk_has_results([to, from], :same, grown, @cells, walk.visits())
+    is_copied(to, from, grown, @cells)
+    if is_line {
+      line_stands_for(replacement, @cells[..free], source, before, from, start)
+    }
+
+    if not is_line {
+      repeat_stands_for(replacement, to, @cells[..free], source, from, before)
+    }
+  }
+
   traffic.add(Traffic { ..copying, temporary_writes: copying.writes })
   replacement
+}
+
+// The claims above are written in these terms.
+
+// Whether the views have one shape and are in these cells, the first repeats none, and no divisor
+// is zero.
+pub spec fn can_work_on(views: [View], formula: Formula, cells: [Int]) -> Bool {
+  have_one_shape(views)
+    and (every each in views { each.is_inside(cells.size) })
+    and not views[0].has_repeats()
+    and every right in nth(views, 2).values_in(cells) { formula.accepts(right) }
+}
+
+// Whether each element of the first view is the formula of what the others held before, and no
+// other cell has changed.
+pub spec fn has_results(views: [View], formula: Formula, before: [Int], after: [Int]) -> Bool {
+  have_one_shape(views)
+    and (every each in views { each.is_inside(before.size) })
+    and views[0].has_every_change(before, after)
+    and every p in 0..views[0].addresses().size {
+      views[0].values_in(after)[p]
+        == formula.of(nth(views, 1).values_in(before)[p], nth(views, 2).values_in(before)[p])
+    }
 }

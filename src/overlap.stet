@@ -1,5 +1,6 @@
 // Decides how views that share cells can safely be walked.
 
+import ./formula { are_safe }
 import ./nest { Nest, can_climb, have_one_shape, together }
 import ./route { Point, are_distinct, climbs, climbs_by, point, route, stays_between }
 import ./view { View }
@@ -13,6 +14,7 @@ pub type Order = any_order | upward | downward
 pub fn safe_order(to: View, from: View) -> Order? {
   proved require have_one_shape([to, from]), not to.is_empty()
   claim if result is some(order) { order.suits(to, from) }
+  claim if are_apart(to, from) { result == :any_order }
 
   proof view.addresses_are_between_corners(from)
   if are_apart(to, from) { return :any_order }
@@ -55,7 +57,11 @@ pub fn safe_order(to: View, from: View) -> Order? {
 }
 
 // Whether one view lies wholly below the other. Neither may be empty.
-pub fn are_apart(a: View, b: View) -> Bool { a.highest() < b.lowest() or b.highest() < a.lowest() }
+pub fn are_apart(a: View, b: View) -> Bool {
+  claim result == (a.top() < b.bottom() or b.top() < a.bottom())
+
+  a.highest() < b.lowest() or b.highest() < a.lowest()
+}
 
 // Whether two elements of a view are in the same cell.
 pub fn repeats_a_cell(of: View) -> Bool {
@@ -128,10 +134,17 @@ fn only_climbs<n>(walk: Nest<n>) -> Bool {
 
 // Whether a walk in this order can read every element of `from` before it's overwritten.
 pub spec fn Order.suits(self, to: View, from: View) -> Bool {
-  require have_one_shape([to, from])
-
-  (self is :any_order or can_climb(to))
+  to.counts() == from.counts()
+    and (self is :any_order or can_climb(to))
     and every p in 0..to.addresses().size { @spares(to, to.addresses()[p], from.addresses()[p]) }
+}
+
+pub spec fn Order.is_followed_by(self, visits: [Point]) -> Bool {
+  match self {
+    :any_order => true
+    :upward => climbs(visits)
+    :downward => climbs(visits.reversed())
+  }
 }
 
 // Whether the cell `read` is still unwritten, when the walk comes to write the cell `written`.
@@ -141,6 +154,40 @@ pub spec fn Order.spares(self, to: View, written: Int, read: Int) -> Bool {
     :upward => read >= written
     :downward => read <= written
   }
+}
+
+// A walk that follows an order which suits every source overwrites no cell that it has yet to read.
+pub proof fn Order.is_safe(self, views: [View], visits: [Point]) {
+  require have_one_shape(views), not views[0].has_repeats()
+  require every k in 1..views.size { @suits(views[0], views[k]) }
+  require is_permutation(visits, together(views)), @is_followed_by(visits)
+  claim are_safe(visits)
+
+  to = views[0]
+  nest.destinations_are_the_first_view(views, visits)
+  prove every each in together(views) {
+    @spares(to, each.to, each.left) and @spares(to, each.to, each.right)
+  }
+
+  prove every each in visits {
+    @spares(to, each.to, each.left) and @spares(to, each.to, each.right)
+  }
+
+  if self is :downward {
+    prove every q in 0..visits.size {
+      every p in 0..q {
+        visits.reversed()[visits.size - 1 - q].to < visits.reversed()[visits.size - 1 - p].to
+      }
+    }
+  }
+}
+
+pub proof fn Order.suits_what_is_apart(self, to: View, from: View) {
+  require to.counts() == from.counts(), self is :any_order or can_climb(to)
+  require to.top() < from.bottom() or from.top() < to.bottom()
+  claim @suits(to, from)
+
+  view.addresses_are_between_corners(from)
 }
 
 // Whether `seen` marks just the points' destinations, and so has a mark for each unless they

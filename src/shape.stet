@@ -173,3 +173,14 @@ pub proof fn product_of_ones(counts: [Int]) {
   require every count in counts { count == 1 }
   claim product(counts) == 1
 }
+
+pub proof fn product_grows_with_counts(a: [Int], b: [Int]) {
+  require a.size == b.size, every k in 0..a.size { 0 <= a[k] <= b[k] }
+  claim product(a) <= product(b)
+
+  if a.size > 0 {
+    last = a.size - 1
+    product_grows_with_counts(a[..last], b[..last])
+    product_grows(product(a[..last]), a[last], product(b[..last]), b[last])
+  }
+}

@@ -493,6 +493,13 @@ pub spec fn View.values_in(self, cells: [Int]) -> [Int] {
   @addresses().map(address => cells[address])
 }
 
+// Whether memory is as it was, outside this view.
+pub spec fn View.has_every_change(self, before: [Int], after: [Int]) -> Bool {
+  after.size == before.size and every address in 0..before.size {
+    after[address] == before[address] or @addresses().has(address)
+  }
+}
+
 // Whether two elements are in the same cell.
 pub spec fn View.has_repeats(self) -> Bool {
   any q in 0..@addresses().size {
