@@ -68,6 +68,20 @@ proof fn same_inputs(a: [Int], b: [Int], points: [Point], address: Int) {
   claim inputs(a, points, address) == inputs(b, points, address)
 }
 
+pub proof fn inputs_in_any_order(cells: [Int], a: [Point], b: [Point], address: Int) {
+  require is_permutation(a, b)
+  claim is_permutation(inputs(cells, a, address), inputs(cells, b, address))
+  claim inputs(cells, a, address).size == inputs(cells, b, address).size
+
+  permutation_filter(a, b, each => each.to == address)
+  permutation_map(
+    a.filter(each => each.to == address),
+    b.filter(each => each.to == address),
+    each => cells.get(each.left) else 0,
+  )
+  permutation_size(inputs(cells, a, address), inputs(cells, b, address))
+}
+
 pub proof fn has_folded_on(
   operator: Operator,
   before: [Int],

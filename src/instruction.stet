@@ -1,5 +1,6 @@
 // The instruction set.
 
+import ./shape { group }
 import ./view { Axis }
 
 pub type Register = u8
@@ -49,6 +50,12 @@ pub spec fn Reduction.gives(self, values: [Int], total: Int) -> Bool {
     :min => values.has(total) and every value in values { total <= value }
     :max => values.has(total) and every value in values { total >= value }
   }
+}
+
+// The same for several totals, given which of them each value belongs to.
+pub spec fn Reduction.gives_each(self, values: [Int], owners: [Int], totals: [Int]) -> Bool {
+  owners.size == values.size
+    and every p in 0..totals.size { @gives(group(values, owners, p), totals[p]) }
 }
 
 // The signed 64-bit number that has the same low bits.

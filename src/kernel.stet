@@ -370,3 +370,12 @@ pub spec fn Traffic.counts_folding(self, elements: Int) -> Bool {
     and min(elements, 1) <= @writes <= elements
     and @temporary_writes == 0
 }
+
+// A whole reduction also clears its totals, and copies them out if they're temporary.
+pub spec fn Traffic.counts_reducing(self, elements: Int, totals: Int, is_temporary: Bool) -> Bool {
+  copies = if is_temporary { totals } else { 0 }
+  updates = @writes - totals - copies
+  min(elements, 1) <= updates <= elements
+    and @reads == elements + updates + copies
+    and @temporary_writes == if is_temporary { totals + updates } else { 0 }
+}

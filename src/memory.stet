@@ -9,7 +9,7 @@ import ./kernel { Traffic }
 import ./nest { Nest, all_visits, have_one_shape, nth, together }
 import ./overlap { Order }
 import ./route { Point, are_inside, point }
-import ./folding { identity }
+import ./folding { can_fold, folded, has_folded, identity, inputs, operator_of }
 import ./view { View }
 import ./shape
 
@@ -104,22 +104,82 @@ fn Memory.gather_part(self, part: Nest<2>, edit values: [Int], wanted: ProofOnly
 
 // The views have one shape, except that `to` has a count of 1 on each axis that's reduced.
 pub fn Memory.reduce(edit self, reduction: Reduction, to: View, from: View) -> Traffic {
-  if from.size() == 0 { return @write([to], :constant(identity(reduction))) }
+  proved require to.is_inside(@size),
+    from.is_inside(@size),
+    to.broadcasts_to(from),
+    not to.has_repeats()
+  proved require reduction is :sum or to.is_empty() or not from.is_empty()
+  claim @size == old @size, to.has_every_change((old self).contents(), @contents())
+  claim has_totals(reduction, to, @contents(), from, (old self).contents())
+  claim result.counts_reducing(
+    from.addresses().size,
+    to.addresses().size,
+    not (from.is_empty() or overlap.are_apart(to, from)),
+  )
 
-  // Each total is written before its inputs are read, so no direction is safe if they overlap.
-  is_direct = overlap.are_apart(to, from)
-  totals = if is_direct { to } else { to.packed_at(@size) }
-  @cells.grow_to(totals.highest() + 1, 0)
-
-  // The source is the larger, so it chooses the order.
-  walk = nest.exchanged(nest.in_memory_order([from, totals.broadcast_like(from)]))
-  var traffic = @write_in_order([totals], :any_order, :constant(identity(reduction)))
-  traffic.add(kernel.accumulate(edit @cells, walk, reduction))
-  if not is_direct {
-    traffic.temporary_writes = traffic.writes
-    traffic.add(@write_in_order([to, totals], :any_order, :same))
+  spec before = @contents()
+  if from.size() == 0 {
+    traffic = @write([to], :constant(identity(reduction)))
+    proof is_filled(to, identity(reduction), before, @contents())
+    return traffic
   }
 
+  // Each total is written before its inputs are read, so no direction is safe if they overlap.
+  if overlap.are_apart(to, from) {
+    spec ready = @cells
+    traffic = @reduce_apart(reduction, to, from)
+    prove from.values_in(ready) == from.values_in(before)
+    prove to.values_in(@cells) == to.values_in(@contents())
+    return traffic
+  }
+
+  totals = to.packed_at(@size)
+  @cells.grow_to(totals.highest() + 1, 0)
+  spec grown = @cells
+  proof {
+    view.packed_addresses(totals)
+    Order.any_order.suits_what_is_apart(to, totals)
+    prove from.values_in(grown) == from.values_in(before)
+  }
+
+  var traffic = @reduce_apart(reduction, totals, from)
+  traffic.temporary_writes = traffic.writes
+  spec reduced = @cells
+  prove reduced[..@size] == before
+  traffic.add(@write_in_order([to, totals], :any_order, :same))
+  proof is_copied(to, totals, reduced, @cells)
+  prove to.values_in(@cells) == to.values_in(@contents())
+  traffic
+}
+
+// The same for views that are apart, and may be in temporary cells.
+fn Memory.reduce_apart(edit self, reduction: Reduction, totals: View, from: View) -> Traffic {
+  proved require totals.is_inside(@cells.size), from.is_inside(@cells.size), not from.is_empty()
+  proved require totals.broadcasts_to(from), not totals.has_repeats()
+  proved require totals.top() < from.bottom() or from.top() < totals.bottom()
+  claim @size == old @size, totals.has_every_change(old @cells, @cells)
+  claim has_totals(reduction, totals, @cells, from, old @cells)
+  claim result.counts_reducing(from.addresses().size, totals.addresses().size, false)
+
+  spec before = @cells
+  var traffic = @write_in_order([totals], :any_order, :constant(identity(reduction)))
+
+  // The source is the larger, so it chooses the order.
+  repeated = totals.broadcast_like(from)
+  by_source = nest.in_memory_order([from, repeated])
+  walk = nest.exchanged(by_source)
+  spec cleared = @cells
+  proof {
+    is_filled(totals, identity(reduction), before, cleared)
+    view.addresses_are_between_corners(totals)
+    view.addresses_are_between_corners(from)
+    prove from.values_in(cleared) == from.values_in(before)
+    permutation_map(by_source.visits(), together([from, repeated]), visit => visit.exchanged())
+    walk_can_fold(from, repeated, walk.visits(), cleared.size)
+  }
+
+  traffic.add(kernel.accumulate(edit @cells, walk, reduction))
+  proof walk_has_totals(reduction, totals, repeated, from, walk.visits(), cleared, @cells)
   traffic
 }
 
@@ -310,4 +370,21 @@ pub spec fn has_results(views: [View], formula: Formula, before: [Int], after: [
       views[0].values_in(after)[p]
         == formula.of(nth(views, 1).values_in(before)[p], nth(views, 2).values_in(before)[p])
     }
+}
+
+// Whether each element of `to` is the reduction of the elements of `from` that it's broadcast to.
+pub spec fn has_totals(
+  reduction: Reduction,
+  to: View,
+  after: [Int],
+  from: View,
+  before: [Int],
+) -> Bool {
+  to.is_inside(after.size)
+    and from.is_inside(before.size)
+    and reduction.gives_each(
+      from.values_in(before),
+      shape.positions_in(to.counts(), from.counts()),
+      to.values_in(after),
+    )
 }

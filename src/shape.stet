@@ -64,6 +64,27 @@ pub spec fn position_in(small: [Int], large: [Int], p: Int) -> Int {
   position(small, index_in(small, index_at(large, p)))
 }
 
+// For each of a large shape's elements, the position of the small one's that's broadcast to it.
+pub spec fn positions_in(small: [Int], large: [Int]) -> [Int] {
+  opaque
+
+  require small.size == large.size
+  claim result.size == max(product(large), 0)
+  claim every p in 0..result.size { result[p] == position_in(small, large, p) }
+
+  range_list(0, product(large)).map(p => position_in(small, large, p))
+}
+
+// The values that belong to an owner, given the owner of each.
+pub spec fn group(values: [Int], owners: [Int], owner: Int) -> [Int] {
+  require owners.size == values.size
+
+  if values.size == 0 { return [] }
+  last = values.size - 1
+  group(values[..last], owners[..last], owner)
+    + if owners[last] == owner { [values[last]] } else { [] }
+}
+
 pub proof fn index_has_a_position(counts: [Int], index: [Int]) {
   require is_index(counts, index)
   claim 0 <= position(counts, index) < product(counts)
@@ -183,4 +204,17 @@ pub proof fn product_grows_with_counts(a: [Int], b: [Int]) {
     product_grows_with_counts(a[..last], b[..last])
     product_grows(product(a[..last]), a[last], product(b[..last]), b[last])
   }
+}
+
+// A broadcast leaves out no element.
+pub proof fn every_element_is_repeated(small: [Int], large: [Int], p: Int) {
+  require broadcasts(small, large), every count in large { count >= 1 }, 0 <= p < product(small)
+  claim positions_in(small, large).has(p)
+
+  index = index_at(small, p)
+  position_has_an_index(small, p)
+  index_has_a_position(large, index)
+  prove index_in(small, index) == index
+  unfold position_in(small, large, position(large, index))
+  prove positions_in(small, large)[position(large, index)] == p
 }

@@ -180,3 +180,113 @@ proof fn repeat_stands_for(
     prove to.values_in(cells)[q] == from.values_in(before)[q]
   }
 }
+
+proof fn is_filled(to: View, value: Int, before: [Int], after: [Int]) {
+  require has_results([to], :constant(value), before, after)
+  claim every each in to.values_in(after) { each == value }
+
+  prove every p in 0..to.addresses().size { to.values_in(after)[p] == value } by {
+    unfold Formula.constant(value).of(to.values_in(before)[p], to.values_in(before)[p])
+  }
+}
+
+// Each element's total and its own address, in the order of the elements' indexes.
+spec fn contributions(from: View, repeated: View) -> [Point] {
+  require have_one_shape([from, repeated])
+
+  together([from, repeated]).map(visit => visit.exchanged())
+}
+
+proof fn walk_can_fold(from: View, repeated: View, visits: [Point], size: Int) {
+  require have_one_shape([from, repeated]), from.is_inside(size), repeated.is_inside(size)
+  require repeated.top() < from.bottom() or from.top() < repeated.bottom()
+  require is_permutation(visits, contributions(from, repeated))
+  claim can_fold(visits, size), visits.size == from.addresses().size
+
+  view.addresses_are_between_corners(from)
+  view.addresses_are_between_corners(repeated)
+  permutation_size(visits, contributions(from, repeated))
+  prove every each in contributions(from, repeated) {
+    repeated.bottom() <= each.to <= repeated.top()
+      and from.bottom() <= each.left <= from.top()
+      and each.right == each.left
+  }
+
+  prove every each in visits {
+    repeated.bottom() <= each.to <= repeated.top()
+      and from.bottom() <= each.left <= from.top()
+      and each.right == each.left
+  }
+}
+
+proof fn inputs_are_a_group(
+  cells: [Int],
+  points: [Point],
+  address: Int,
+  values: [Int],
+  owners: [Int],
+  owner: Int,
+) {
+  require values.size == points.size, owners.size == points.size
+  require every q in 0..points.size {
+    cells.get(points[q].left) == values[q] and (points[q].to == address) == (owners[q] == owner)
+  }
+
+  claim inputs(cells, points, address) == shape.group(values, owners, owner)
+  claim if owners.has(owner) { shape.group(values, owners, owner).size > 0 }
+
+  if points.size > 0 {
+    last = points.size - 1
+    inputs_are_a_group(cells, points[..last], address, values[..last], owners[..last], owner)
+    prove points == points[..last] + [points[last]]
+  }
+}
+
+proof fn walk_has_totals(
+  reduction: Reduction,
+  totals: View,
+  repeated: View,
+  from: View,
+  visits: [Point],
+  before: [Int],
+  after: [Int],
+) {
+  require have_one_shape([from, repeated]), totals.broadcasts_to(from), repeated.repeats(totals)
+  require totals.is_inside(before.size), from.is_inside(before.size), not from.is_empty()
+  require not totals.has_repeats(),
+    every each in totals.values_in(before) { each == identity(reduction) }
+  require every cell in before { Int.min_value() <= cell <= Int.max_value() }
+  require is_permutation(visits, contributions(from, repeated))
+  require has_folded(operator_of(reduction), before, after, visits)
+  claim totals.has_every_change(before, after), has_totals(reduction, totals, after, from, before)
+
+  (points, values) = (contributions(from, repeated), from.values_in(before))
+  owners = shape.positions_in(totals.counts(), from.counts())
+  unfold has_folded(operator_of(reduction), before, after, visits)
+  prove every q in 0..points.size { totals.addresses().get(owners[q]) == points[q].to }
+  prove every each in points { totals.addresses().has(each.to) }
+  prove every each in visits { totals.addresses().has(each.to) }
+  prove every address in 0..before.size {
+    after[address] == before[address] or totals.addresses().has(address)
+  } by {
+    if not totals.addresses().has(address) { folding.no_inputs(before, visits, address) }
+  }
+
+  prove every p in 0..totals.addresses().size {
+    reduction.gives(shape.group(values, owners, p), totals.values_in(after)[p])
+  } by {
+    address = totals.addresses()[p]
+    prove before.get(address) == totals.values_in(before)[p]
+    prove after.get(address) == totals.values_in(after)[p]
+    shape.every_element_is_repeated(totals.counts(), from.counts(), p)
+    inputs_are_a_group(before, points, address, values, owners, p)
+    folding.inputs_in_any_order(before, visits, points, address)
+    folding.folding_reduces(reduction, inputs(before, visits, address))
+    folding.order_is_nothing(
+      reduction,
+      inputs(before, visits, address),
+      inputs(before, points, address),
+      after[address],
+    )
+  }
+}
