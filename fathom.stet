@@ -10,6 +10,7 @@ import ./src/instruction
 import ./src/kernel
 import ./src/memory { Memory }
 import ./src/overlap
+import ./src/shape { lists, reduces_to, without_axes }
 import ./src/trap
 import ./src/view { Index }
 
@@ -134,6 +135,7 @@ pub fn Machine.execute(edit self, instruction: Instruction) fails Trap {
   }
 
   claim if (old self).has_mismatch(instruction) { fails }
+  claim if not only_reshapes(instruction) { fails == (old self).must_refuse(instruction) }
   claim if instruction is :slice(_, from, axis, first, count, step) {
     succeeds
       == (old @registers[from] is some(source)
@@ -180,6 +182,9 @@ pub fn Machine.execute(edit self, instruction: Instruction) fails Trap {
 }
 
 fn Machine.destination(self, register: Register) -> View fails Trap {
+  claim succeeds == @is_writable(register)
+  claim if succeeds { @registers[register] == result }
+
   destination = @view(register)
 
   // Of two results for the same cell, one would be lost without a word.
@@ -195,17 +200,49 @@ fn Machine.source(self, register: Register, destination: Register) -> View fails
 
 // Checks a reduction's shapes, and gives its destination an axis of 1 for each that's reduced.
 fn lined_up(destination: View, source: View, axes: [u8]) -> View fails Trap {
+  claim succeeds == reduces_to(source.shape(), axes, destination.shape())
+  claim if succeeds {
+    result.rank == source.rank and every k in 0..view.max_rank {
+      result.counts()[k] == if lists(axes, k) { 1 } else { source.counts()[k] }
+    }
+  }
+
+  claim if succeeds {
+    result.addresses() == destination.addresses() and result.lies_within(destination)
+  }
+
   if axes.any(axis => axis >= source.rank) { fail :no_such_axis }
+  counts = source.shape()
   var kept = List<Int>()
-  for k, count in source.shape() {
+  for k, count in counts {
+    invariant kept == without_axes(counts[..k], axes)
+
+    prove counts[..k + 1][..k] == counts[..k]
     if not axes.has(u8(k)) { kept.push(count) }
   }
 
+  prove counts[..counts.size] == counts
+  proof shape.each_axis_takes_one(counts, axes)
   if kept.size + axes.size != source.rank { fail :repeated_axis }
   if kept != destination.shape() { fail :shape_mismatch }
 
   var totals = destination
-  for axis in axes.sorted() { totals = totals.broadcast(axis, 1) }
+  for k in 0..source.rank {
+    spec added = k - without_axes(counts[..k], axes).size
+
+    invariant totals.rank == kept.size + added, totals.rank >= k
+    invariant every j in 0..k {
+      totals.counts()[j] == if lists(axes, j) { 1 } else { counts[j] }
+    }
+
+    invariant every j in k..totals.rank { totals.counts()[j] == kept[j - added] }
+    invariant totals.addresses() == destination.addresses(), totals.lies_within(destination)
+
+    prove counts[..k + 1][..k] == counts[..k]
+    proof shape.kept_axes_grow(counts, axes, k + 1)
+    if axes.has(u8(k)) { totals = totals.broadcast(u8(k), 1) }
+  }
+
   totals
 }
 
@@ -224,13 +261,38 @@ pub spec fn only_reshapes(instruction: Instruction) -> Bool {
     | :window(..)
 }
 
-// Whether an instruction works element by element on views of different shapes.
+// Whether the shapes of an instruction's views don't fit each other.
 pub spec fn Machine.has_mismatch(self, instruction: Instruction) -> Bool {
   match instruction {
     :move(to, from) | :combine_value(_, to, from, _) => @shapes_differ(to, from)
     :combine(_, to, left, right) => @shapes_differ(to, left) or @shapes_differ(to, right)
+    :reduce(_, to, from, axes) => @registers[to] is some(totals)
+      and @registers[from] is some(source)
+      and not reduces_to(source.shape(), axes, totals.shape())
     else => false
   }
+}
+
+// Every reason for an instruction that writes cells to trap.
+pub spec fn Machine.must_refuse(self, instruction: Instruction) -> Bool {
+  @has_mismatch(instruction) or match instruction {
+    :fill(to, _) => not @is_writable(to)
+    :move(to, from) => not @is_writable(to) or @registers[from] is none
+    :combine(operator, to, left, right) => not @is_writable(to)
+      or @registers[left] is none
+      or @registers[right] is none
+      or (operator is :divide and @values(right).has(0))
+    :combine_value(operator, to, left, value) =>
+      not @is_writable(to) or @registers[left] is none or (operator is :divide and value == 0)
+    :reduce(reduction, to, from, _) => not @is_writable(to)
+      or @registers[from] is none
+      or (reduction is not :sum and @values(from).size == 0 and @values(to).size > 0)
+    else => false
+  }
+}
+
+spec fn Machine.is_writable(self, register: Register) -> Bool {
+  @registers[register] is some(held) and not held.has_repeats()
 }
 
 spec fn Machine.shapes_differ(self, a: Register, b: Register) -> Bool {

@@ -263,14 +263,31 @@ pub fn Nest.inner(self) -> Loop<n> {
 
 // Calls visit with each run's number, counting from 0, and the operands' addresses at its start.
 pub inline fn Nest.each_run(self, visit: fn(Int, [Int; n])) {
-  var at = @starts, passes = [0; max_loops]
-  proof route.route_begins(point(@starts), @outer_levels(), passes)
+  var odometer = @odometer()
   for number in 0..@run_count() {
-    invariant number == @run_starts().size or @is_at_run(number, passes, at)
-
-    visit(number, at)
-    @advance(proof_only(number), edit passes, edit at)
+    visit(number, odometer.at)
+    odometer.turn()
   }
+}
+
+// How many passes each outer loop has made, and where that has taken the operands.
+type Odometer<n> { nest: read Nest<n>, number: Int, passes: [Int; max_loops], at: [Int; n] }
+  claim @number == @nest.run_starts().size or @nest.is_at_run(@number, @passes, @at)
+
+inline fn Nest.odometer(self) -> Odometer<n> {
+  claim identical(result.nest, self), result.number == 0
+
+  passes = [0; max_loops]
+  proof route.route_begins(point(@starts), @outer_levels(), passes)
+  Odometer { nest: self, number: 0, passes, at: @starts }
+}
+
+inline fn Odometer.turn(edit self) {
+  proved require @number < @nest.run_starts().size
+  claim identical(@nest, old @nest), @number == old @number + 1
+
+  @nest.advance(proof_only(@number), edit @passes, edit @at)
+  @number += 1
 }
 
 fn Nest.run_count(self) -> Int {

@@ -75,6 +75,26 @@ pub spec fn positions_in(small: [Int], large: [Int]) -> [Int] {
   range_list(0, product(large)).map(p => position_in(small, large, p))
 }
 
+// A shape or an index, without the listed axes.
+pub spec fn without_axes(items: [Int], axes: [u8]) -> [Int] {
+  claim result.size <= items.size
+
+  if items.size == 0 { return [] }
+  last = items.size - 1
+  without_axes(items[..last], axes) + if lists(axes, last) { [] } else { [items[last]] }
+}
+
+pub spec fn lists(axes: [u8], k: Int) -> Bool {
+  any axis in axes { axis == k }
+}
+
+// Whether a shape has each of the axes, none is listed twice, and they leave the shape `kept`.
+pub spec fn reduces_to(counts: [Int], axes: [u8], kept: [Int]) -> Bool {
+  (every axis in axes { axis < counts.size })
+    and axes.all_distinct(axis => axis)
+    and without_axes(counts, axes) == kept
+}
+
 // The values that belong to an owner, given the owner of each.
 pub spec fn group(values: [Int], owners: [Int], owner: Int) -> [Int] {
   require owners.size == values.size
@@ -217,4 +237,59 @@ pub proof fn every_element_is_repeated(small: [Int], large: [Int], p: Int) {
   prove index_in(small, index) == index
   unfold position_in(small, large, position(large, index))
   prove positions_in(small, large)[position(large, index)] == p
+}
+
+pub proof fn single_axis_is_nothing(counts: [Int], index: [Int], k: Int) {
+  require index.size == counts.size, 0 <= k < counts.size, counts[k] == 1, index[k] == 0
+  claim position(counts, index) == position(counts.without(k), index.without(k))
+  claim product(counts) == product(counts.without(k))
+
+  last = counts.size - 1
+  if k == last {
+    prove counts.without(k) == counts[..last] and index.without(k) == index[..last]
+  } else {
+    single_axis_is_nothing(counts[..last], index[..last], k)
+    prove counts.without(k)[..last - 1] == counts[..last].without(k)
+    prove index.without(k)[..last - 1] == index[..last].without(k)
+  }
+}
+
+pub proof fn kept_axes_grow(counts: [Int], axes: [u8], k: Int) {
+  require 0 <= k <= counts.size
+  claim without_axes(counts[..k], axes).is_prefix_of(without_axes(counts, axes))
+  claim k - without_axes(counts[..k], axes).size <= counts.size - without_axes(counts, axes).size
+
+  if k < counts.size {
+    kept_axes_grow(counts[..counts.size - 1], axes, k)
+    prove counts[..counts.size - 1][..k] == counts[..k]
+  } else {
+    prove counts[..k] == counts
+  }
+}
+
+proof fn one_more_axis(counts: [Int], axes: [u8], axis: u8) {
+  claim without_axes(counts, axes + [axis]).size
+    == without_axes(counts, axes).size
+      - if axis < counts.size and not lists(axes, axis) { 1 } else { 0 }
+
+  if counts.size > 0 { one_more_axis(counts[..counts.size - 1], axes, axis) }
+}
+
+// Only an axis that's listed again takes nothing away.
+pub proof fn each_axis_takes_one(counts: [Int], axes: [u8]) {
+  require every axis in axes { axis < counts.size }
+  decreases axes.size
+  claim without_axes(counts, axes).size + axes.size >= counts.size
+  claim (without_axes(counts, axes).size + axes.size == counts.size)
+    == axes.all_distinct(axis => axis)
+
+  if axes.size > 0 {
+    last = axes.size - 1
+    each_axis_takes_one(counts, axes[..last])
+    one_more_axis(counts, axes[..last], axes[last])
+    prove axes == axes[..last] + [axes[last]]
+  } else {
+    prove every k in 0..counts.size + 1 { without_axes(counts[..k], axes).size == k }
+    prove counts[..counts.size] == counts
+  }
 }

@@ -295,6 +295,7 @@ pub fn View.broadcast(self, axis: u8, count: Int) -> View fails Trap {
   }
 
   claim if succeeds { result.lies_within(self) }
+  claim if succeeds and count == 1 { result.addresses() == @addresses() }
 
   if axis > @rank { fail :no_such_axis }
   if @rank == max_rank { fail :too_many_axes }
@@ -314,7 +315,9 @@ pub fn View.broadcast(self, axis: u8, count: Int) -> View fails Trap {
     prove slots[axis].below() == 0 and slots[axis].above() == 0
   }
 
-  View { start: @start, rank: @rank + 1, slots }
+  view = View { start: @start, rank: @rank + 1, slots }
+  proof if count == 1 { single_axis_keeps_addresses(view, self, axis) }
+  view
 }
 
 // Slides a window along an axis. That axis then chooses a window, and a new last one runs across

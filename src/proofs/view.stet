@@ -138,3 +138,40 @@ proof fn same_offsets(a: [Axis], a_index: [Int], b: [Axis], b_index: [Int]) {
   require every k in 0..a.size { a_index[k] * a[k].stride == b_index[k] * b[k].stride }
   claim offset(a, a_index) == offset(b, b_index)
 }
+
+proof fn offset_without(axes: [Axis], index: [Int], k: Int) {
+  require axes.size <= index.size, 0 <= k < axes.size, index[k] == 0
+  claim offset(axes, index) == offset(axes.without(k), index.without(k) + [0])
+
+  last = axes.size - 1
+  if k == last {
+    prove axes.without(k) == axes[..last]
+    same_offsets(axes[..last], index, axes[..last], index.without(k) + [0])
+  } else {
+    offset_without(axes[..last], index, k)
+    prove axes.without(k)[..last - 1] == axes[..last].without(k)
+  }
+}
+
+proof fn single_axis_keeps_addresses(longer: View, view: View, k: Int) {
+  require 0 <= k < max_rank, longer.start == view.start, longer.slots[k].count == 1
+  require view.slots[..] == longer.slots.without(k) + [unused]
+  claim longer.addresses() == view.addresses()
+
+  (counts, last) = (longer.counts(), max_rank - 1)
+  prove view.counts() == counts.without(k) + [1] and view.counts()[..last] == counts.without(k)
+  prove view.slots[..last] == longer.slots.without(k)
+  shape.single_axis_is_nothing(counts, counts.map(_ => 0), k)
+  prove every p in 0..product(counts) { longer.addresses()[p] == view.addresses()[p] } by {
+    index = index_at(counts, p)
+    shorter = index.without(k) + [0]
+    shape.position_has_an_index(counts, p)
+    shape.single_axis_is_nothing(counts, index, k)
+    prove shorter[..last] == index.without(k)
+    prove position(view.counts(), shorter) == p
+    address_is_listed(view, shorter)
+    address_is_offset(view, shorter)
+    address_is_offset(longer, index)
+    offset_without(longer.slots, index, k)
+  }
+}
