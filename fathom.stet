@@ -145,6 +145,16 @@ pub fn Machine.execute(edit self, instruction: Instruction) fails Trap {
 
   claim if succeeds { @holds_result_of(instruction, old self) }
 
+  // However its operands overlap, an instruction has the result of reading all its inputs first.
+  claim if succeeds { @has_computed(instruction, old self) }
+
+  // It writes no cell outside its destination.
+  claim if @registers[target(instruction)] is some(destination) {
+    destination.has_every_change((old self).cells(), @cells())
+  }
+
+  claim if succeeds { @has_counted(instruction, old self) }
+
   match instruction {
     :describe(to, start, axes) => @registers[to] = view.describe(start, axes, @cells().size)
     :slice(to, from, axis, first, count, step) =>
@@ -177,6 +187,8 @@ pub fn Machine.execute(edit self, instruction: Instruction) fails Trap {
       }
 
       @traffic.add(@memory.reduce(reduction, totals, source))
+      proof shape.positions_are_kept(totals.counts(), source.counts(), axes)
+      prove totals.values_in(@cells()) == destination.values_in(@cells())
     }
   }
 }
@@ -208,7 +220,10 @@ fn lined_up(destination: View, source: View, axes: [u8]) -> View fails Trap {
   }
 
   claim if succeeds {
-    result.addresses() == destination.addresses() and result.lies_within(destination)
+    result.addresses() == destination.addresses()
+      and result.bottom() == destination.bottom()
+      and result.top() == destination.top()
+      and result.lies_within(destination)
   }
 
   if axes.any(axis => axis >= source.rank) { fail :no_such_axis }
@@ -237,6 +252,7 @@ fn lined_up(destination: View, source: View, axes: [u8]) -> View fails Trap {
 
     invariant every j in k..totals.rank { totals.counts()[j] == kept[j - added] }
     invariant totals.addresses() == destination.addresses(), totals.lies_within(destination)
+    invariant totals.bottom() == destination.bottom(), totals.top() == destination.top()
 
     prove counts[..k + 1][..k] == counts[..k]
     proof shape.kept_axes_grow(counts, axes, k + 1)
@@ -313,4 +329,86 @@ pub spec fn Machine.holds_result_of(self, instruction: Instruction, before: Mach
   }) catch _ {
     false
   }
+}
+
+// The register that an instruction sets, or whose view it writes.
+pub spec fn target(instruction: Instruction) -> Register {
+  match instruction {
+    :describe(to, ..) | :slice(to, ..) | :transpose(to, ..) | :reverse(to, ..) | :pick(to, ..) => to
+    :broadcast(to, ..) | :window(to, ..) | :fill(to, ..) | :move(to, ..) => to
+    :combine(_, to, ..) | :combine_value(_, to, ..) | :reduce(_, to, ..) => to
+  }
+}
+
+// Whether the destination holds an instruction's results, for the elements that its sources had
+// before it began.
+pub spec fn Machine.has_computed(self, instruction: Instruction, before: Machine) -> Bool {
+  results = @values(target(instruction))
+  match instruction {
+    :fill(_, value) => every each in results { each == value }
+    :move(_, from) => results == before.values(from)
+    :combine(operator, _, left, right) => {
+      (a, b) = (before.values(left), before.values(right))
+      a.size == results.size
+        and b.size == results.size
+        and every p in 0..results.size { results[p] == operator.applied(a[p], b[p]) }
+    }
+    :combine_value(operator, _, left, value) => {
+      a = before.values(left)
+      a.size == results.size
+        and every p in 0..results.size { results[p] == operator.applied(a[p], value) }
+    }
+    :reduce(reduction, _, from, axes) => before.registers[from] is some(source)
+      and reduction.gives_each(
+        before.values(from),
+        shape.positions_without(source.counts(), axes),
+        results,
+      )
+    else => true
+  }
+}
+
+// Whether the counts have gone up by an instruction's inputs and results, and by its temporary
+// arrays. It has those only if its destination's range of addresses meets a source's.
+pub spec fn Machine.has_counted(self, instruction: Instruction, before: Machine) -> Bool {
+  (now, was) = (@traffic, before.traffic)
+  spent = Spent {
+    reads: now.reads - was.reads,
+    writes: now.writes - was.writes,
+    temporary: now.temporary_writes - was.temporary_writes,
+  }
+
+  size = @values(target(instruction)).size
+  match instruction {
+    :fill(..) => spent.is_elementwise(size, passes: 0, may_copy: 0)
+    :move(to, from) | :combine_value(_, to, from, _) =>
+      spent.is_elementwise(size, 1, Int(@ranges_meet(to, from)))
+    :combine(operator, to, left, right) => {
+      passes = if operator is :divide { 3 } else { 2 }
+      spent.is_elementwise(size, passes, Int(@ranges_meet(to, left)) + Int(@ranges_meet(to, right)))
+    }
+    :reduce(_, to, from, _) => spent.is_reduction(@values(from).size, size, @ranges_meet(to, from))
+    else => true
+  }
+}
+
+spec data Spent { reads: Int, writes: Int, temporary: Int }
+
+spec fn Spent.is_elementwise(self, size: Int, passes: Int, may_copy: Int) -> Bool {
+  0 <= @temporary <= may_copy * size
+    and @reads == passes * size + @temporary
+    and @writes == size + @temporary
+}
+
+// Each total is cleared, and then read and written at each update. Temporary ones are copied out.
+spec fn Spent.is_reduction(self, elements: Int, totals: Int, is_temporary: Bool) -> Bool {
+  copies = if is_temporary { totals } else { 0 }
+  updates = @writes - totals - copies
+  min(elements, 1) <= updates <= elements
+    and @reads == elements + updates + copies
+    and @temporary == if is_temporary { totals + updates } else { 0 }
+}
+
+spec fn Machine.ranges_meet(self, a: Register, b: Register) -> Bool {
+  @registers[a] is some(first) and @registers[b] is some(second) and first.meets(second)
 }

@@ -111,11 +111,7 @@ pub fn Memory.reduce(edit self, reduction: Reduction, to: View, from: View) -> T
   proved require reduction is :sum or to.is_empty() or not from.is_empty()
   claim @size == old @size, to.has_every_change((old self).contents(), @contents())
   claim has_totals(reduction, to, @contents(), from, (old self).contents())
-  claim result.counts_reducing(
-    from.addresses().size,
-    to.addresses().size,
-    not (from.is_empty() or overlap.are_apart(to, from)),
-  )
+  claim result.counts_reducing(from.addresses().size, to.addresses().size, to.meets(from))
 
   spec before = @contents()
   if from.size() == 0 {
@@ -206,9 +202,7 @@ pub fn Memory.write<n>(edit self, views: [View; n], formula: Formula) -> Traffic
   proved require formula.operands() == n, can_work_on(views, formula, @contents())
   claim @size == old @size, has_results(views, formula, (old self).contents(), @contents())
   claim result.counts_with_copies(views[0].addresses().size, sources: n - 1)
-  claim if every k in 1..n { overlap.are_apart(views[0], views[k]) } {
-    result.temporary_writes == 0
-  }
+  claim result.temporary_writes <= copy_limit(views, 1, n) + copy_limit(views, 2, n)
 
   var traffic = Traffic {}
   if views[0].size() == 0 { return traffic }
@@ -223,7 +217,7 @@ pub fn Memory.write<n>(edit self, views: [View; n], formula: Formula) -> Traffic
     invariant every j in 1..k { order.suits(views[0], operands[j]) }
     invariant order is :any_order or nest.can_climb(views[0])
     invariant traffic.counts_copying(), traffic.writes <= (k - 1) * views[0].addresses().size
-    invariant if every j in 1..k { overlap.are_apart(views[0], views[j]) } { traffic.writes == 0 }
+    invariant traffic.writes <= copy_limit(views, 1, k) + copy_limit(views, 2, k)
 
     match overlap.safe_order(views[0], views[k]) {
       some(:any_order) => {}
@@ -387,4 +381,13 @@ pub spec fn has_totals(
       shape.positions_in(to.counts(), from.counts()),
       to.values_in(after),
     )
+}
+
+// The most that the copy of view k can take, if it's among the first `count`.
+pub spec fn copy_limit(views: [View], k: Int, count: Int) -> Int {
+  if 0 <= k < count <= views.size and views[0].meets(views[k]) {
+    views[0].addresses().size
+  } else {
+    0
+  }
 }

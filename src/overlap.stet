@@ -14,7 +14,7 @@ pub type Order = any_order | upward | downward
 pub fn safe_order(to: View, from: View) -> Order? {
   proved require have_one_shape([to, from]), not to.is_empty()
   claim if result is some(order) { order.suits(to, from) }
-  claim if are_apart(to, from) { result == :any_order }
+  claim if not to.meets(from) { result == :any_order }
 
   proof view.addresses_are_between_corners(from)
   if are_apart(to, from) { return :any_order }

@@ -88,6 +88,26 @@ pub spec fn lists(axes: [u8], k: Int) -> Bool {
   any axis in axes { axis == k }
 }
 
+// For each element of a shape, the position of its index once the axes have been taken away.
+pub spec fn positions_without(counts: [Int], axes: [u8]) -> [Int] {
+  opaque
+
+  claim result.size == max(product(counts), 0)
+  claim every p in 0..result.size {
+    result[p] == position_without(counts, axes, index_at(counts, p))
+  }
+
+  range_list(0, product(counts)).map(p => position_without(counts, axes, index_at(counts, p)))
+}
+
+spec fn position_without(counts: [Int], axes: [u8], index: [Int]) -> Int {
+  require index.size == counts.size
+
+  proof same_axes_are_kept(counts, index, axes)
+
+  position(without_axes(counts, axes), without_axes(index, axes))
+}
+
 // Whether a shape has each of the axes, none is listed twice, and they leave the shape `kept`.
 pub spec fn reduces_to(counts: [Int], axes: [u8], kept: [Int]) -> Bool {
   (every axis in axes { axis < counts.size })
@@ -291,5 +311,42 @@ pub proof fn each_axis_takes_one(counts: [Int], axes: [u8]) {
   } else {
     prove every k in 0..counts.size + 1 { without_axes(counts[..k], axes).size == k }
     prove counts[..counts.size] == counts
+  }
+}
+
+proof fn same_axes_are_kept(a: [Int], b: [Int], axes: [u8]) {
+  require a.size == b.size
+  claim without_axes(a, axes).size == without_axes(b, axes).size
+}
+
+spec fn has_ones_at(small: [Int], large: [Int], axes: [u8]) -> Bool {
+  small.size == large.size and every k in 0..small.size {
+    small[k] == if lists(axes, k) { 1 } else { large[k] }
+  }
+}
+
+proof fn one_position_is_kept(small: [Int], large: [Int], axes: [u8], index: [Int]) {
+  require has_ones_at(small, large, axes), is_index(large, index)
+  claim position(small, index_in(small, index)) == position_without(large, axes, index)
+
+  if large.size > 0 {
+    last = large.size - 1
+    one_position_is_kept(small[..last], large[..last], axes, index[..last])
+    same_axes_are_kept(large[..last], index[..last], axes)
+    prove index_in(small, index)[..last] == index_in(small[..last], index[..last])
+  }
+}
+
+// Taking axes away groups the elements as broadcasting along those axes does.
+pub proof fn positions_are_kept(small: [Int], large: [Int], axes: [u8]) {
+  require has_ones_at(small, large, axes), every count in large { count >= 0 }
+  claim positions_in(small, large) == positions_without(large, axes)
+
+  prove every p in 0..product(large) {
+    positions_in(small, large)[p] == positions_without(large, axes)[p]
+  } by {
+    position_has_an_index(large, p)
+    one_position_is_kept(small, large, axes, index_at(large, p))
+    unfold position_in(small, large, p)
   }
 }

@@ -295,7 +295,9 @@ pub fn View.broadcast(self, axis: u8, count: Int) -> View fails Trap {
   }
 
   claim if succeeds { result.lies_within(self) }
-  claim if succeeds and count == 1 { result.addresses() == @addresses() }
+  claim if succeeds and count == 1 {
+    result.addresses() == @addresses() and result.bottom() == @bottom() and result.top() == @top()
+  }
 
   if axis > @rank { fail :no_such_axis }
   if @rank == max_rank { fail :too_many_axes }
@@ -542,6 +544,11 @@ spec fn Axis.above(self) -> Int {
 // Whether every element is in a memory of this size, as `elements_are_between_corners` shows.
 pub spec fn View.is_inside(self, memory_size: Int) -> Bool {
   @is_empty() or (0 <= @bottom() and @top() < memory_size)
+}
+
+// Whether both have elements, and neither lies wholly below the other.
+pub spec fn View.meets(self, other: View) -> Bool {
+  not @is_empty() and not other.is_empty() and @bottom() <= other.top() and other.bottom() <= @top()
 }
 
 pub spec fn View.lies_within(self, other: View) -> Bool {
