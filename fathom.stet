@@ -10,7 +10,7 @@ import ./src/instruction
 import ./src/kernel
 import ./src/memory { Memory }
 import ./src/overlap
-import ./src/shape { lists, reduces_to, without_axes }
+import ./src/shape { lists, product, reduces_to, without_axes }
 import ./src/trap
 import ./src/view { Index }
 
@@ -62,8 +62,11 @@ pub fn Machine.new(take cells: List<Int> = []) -> Machine {
 // Adds an array to the end of memory, and puts a view of it in a register.
 pub fn Machine.load(edit self, to: Register, array: Array) fails Trap {
   claim if fails { identical(self, old self) }
+  claim succeeds == (view.is_shape(array.shape) and product(array.shape) == array.values.size)
+  claim if succeeds { @has_added(to, array.shape, array.values, old self) }
 
   placed = view.packed(@cells().size, array.shape)
+  proof view.packed_addresses(placed)
   if placed.size() != array.values.size { fail :shape_mismatch }
   @memory.append(array.values)
   @registers[to] = placed
@@ -72,8 +75,13 @@ pub fn Machine.load(edit self, to: Register, array: Array) fails Trap {
 // Adds an array of zeros to the end of memory, and puts a view of it in a register.
 pub fn Machine.allocate(edit self, to: Register, shape: [Int]) fails Trap {
   claim if fails { identical(self, old self) }
+  claim succeeds == view.is_shape(shape)
+  claim if succeeds {
+    @has_added(to, shape, range_list(0, product(shape)).map(_ => 0), old self)
+  }
 
   placed = view.packed(@cells().size, shape)
+  proof view.packed_addresses(placed)
   @memory.append_zeros(placed.size())
   @registers[to] = placed
 }
@@ -134,8 +142,10 @@ pub fn Machine.execute(edit self, instruction: Instruction) fails Trap {
     @registers == old @registers
   }
 
+  claim @keeps_other_registers(target(instruction), old self)
+
   claim if (old self).has_mismatch(instruction) { fails }
-  claim if not only_reshapes(instruction) { fails == (old self).must_refuse(instruction) }
+  claim fails == (old self).must_refuse(instruction)
   claim if instruction is :slice(_, from, axis, first, count, step) {
     succeeds
       == (old @registers[from] is some(source)
@@ -267,6 +277,26 @@ pub spec fn Machine.values(self, register: Register) -> [Int] {
   if @registers[register] is some(held) { held.values_in(@cells()) } else { [] }
 }
 
+// Whether an array has gone on the end of memory, and into one register.
+pub spec fn Machine.has_added(
+  self,
+  to: Register,
+  counts: [Int],
+  values: [Int],
+  before: Machine,
+) -> Bool {
+  @registers[to] is some(held)
+    and held.counts()[..held.rank] == counts
+    and @values(to) == values
+    and @cells() == before.cells() + values
+    and @keeps_other_registers(to, before)
+    and @traffic == before.traffic
+}
+
+pub spec fn Machine.keeps_other_registers(self, to: Register, before: Machine) -> Bool {
+  every other in 0..register_count { other == to or @registers[other] == before.registers[other] }
+}
+
 pub spec fn only_reshapes(instruction: Instruction) -> Bool {
   instruction is :describe(..)
     | :slice(..)
@@ -289,9 +319,23 @@ pub spec fn Machine.has_mismatch(self, instruction: Instruction) -> Bool {
   }
 }
 
-// Every reason for an instruction that writes cells to trap.
+// Every reason for an instruction to trap.
 pub spec fn Machine.must_refuse(self, instruction: Instruction) -> Bool {
   @has_mismatch(instruction) or match instruction {
+    :describe(_, start, axes) => not view.is_describable(start, axes, @cells().size)
+    :slice(_, from, axis, first, count, step) => not (@registers[from] is some(source)
+      and axis < source.rank
+      and view.is_in_range(first, count, step, source.counts()[axis]))
+    :transpose(_, from, axis, other) =>
+      not (@registers[from] is some(source) and max(axis, other) < source.rank)
+    :reverse(_, from, axis) => not (@registers[from] is some(source) and axis < source.rank)
+    :pick(_, from, axis, position) => not (@registers[from] is some(source)
+      and axis < source.rank
+      and 0 <= position < source.counts()[axis])
+    :broadcast(_, from, axis, count) =>
+      not (@registers[from] is some(source) and source.can_broadcast(axis, count))
+    :window(_, from, axis, width) =>
+      not (@registers[from] is some(source) and source.has_windows(axis, width))
     :fill(to, _) => not @is_writable(to)
     :move(to, from) => not @is_writable(to) or @registers[from] is none
     :combine(operator, to, left, right) => not @is_writable(to)
@@ -303,7 +347,6 @@ pub spec fn Machine.must_refuse(self, instruction: Instruction) -> Bool {
     :reduce(reduction, to, from, _) => not @is_writable(to)
       or @registers[from] is none
       or (reduction is not :sum and @values(from).size == 0 and @values(to).size > 0)
-    else => false
   }
 }
 
@@ -318,6 +361,7 @@ spec fn Machine.shapes_differ(self, a: Register, b: Register) -> Bool {
 // Ties each reshaping instruction to the method of View whose claims say where its elements are.
 pub spec fn Machine.holds_result_of(self, instruction: Instruction, before: Machine) -> Bool {
   (match instruction {
+    :describe(to, start, axes) => @view(to).is_described_by(start, axes)
     :slice(to, from, axis, first, count, step) =>
       @view(to) == before.view(from).slice(axis, first, count, step)
     :transpose(to, from, axis, other) => @view(to) == before.view(from).transpose(axis, other)

@@ -29,10 +29,21 @@ pub type View { pub readonly start: Int, pub readonly rank: Rank, slots: [Axis; 
 // Checks a descriptor that comes from outside, against a memory of the given number of cells.
 pub fn describe(start: Int, axes: [Axis], memory_size: Size) -> View fails Trap {
   claim if succeeds { result.is_inside(memory_size) }
+  claim succeeds == is_describable(start, axes, memory_size)
+  claim if succeeds { result.is_described_by(start, axes) }
 
   if axes.size > max_rank { fail :too_many_axes }
   var slots = [unused; max_rank]
-  for k, axis in axes { slots[k] = axis }
+  for k, axis in axes {
+    invariant every j in 0..max_rank {
+      slots[j] == if j < k { axes[j] } else { unused }
+    }
+
+    slots[k] = axis
+  }
+
+  spec given = slots
+  proof padding_is_nothing(axes, slots)
   check_counts(slots)
 
   // A stride that's never followed could be any number, so it's set to 0 to keep later arithmetic
@@ -47,6 +58,7 @@ pub fn describe(start: Int, axes: [Axis], memory_size: Size) -> View fails Trap 
 
   if is_empty { return View { start: 0, rank: axes.size, slots } }
 
+  proof same_extents(slots, given)
   var lowest = i128(start), highest = i128(start)
   for k, slot in slots {
     invariant lowest == start + total_below(slots[..k]), highest == start + total_above(slots[..k])
@@ -65,8 +77,17 @@ pub fn describe(start: Int, axes: [Axis], memory_size: Size) -> View fails Trap 
 // Describes consecutive cells, in which the last index changes fastest.
 pub fn packed(start: Size, shape: [Int]) -> View fails Trap {
   claim if succeeds { result.is_packed_at(start) }
+  claim succeeds == is_shape(shape)
+  claim if succeeds {
+    result.counts()[..result.rank] == shape and product(result.counts()) == product(shape)
+  }
 
-  describe(0, shape.map(count => Axis { count, stride: 0 }), 1).packed_at(start)
+  axes = shape.map(count => Axis { count, stride: 0 })
+  prove axes.map(axis => axis.count) == shape
+  prove every axis in axes { axis.below() == 0 and axis.above() == 0 }
+  view = describe(0, axes, 1).packed_at(start)
+  proof size_is_the_shapes(view)
+  view
 }
 
 // The same shape, in consecutive cells.
@@ -280,8 +301,7 @@ pub fn View.pick(self, axis: u8, position: Int) -> View fails Trap {
 
 // Inserts an axis along which the whole view repeats.
 pub fn View.broadcast(self, axis: u8, count: Int) -> View fails Trap {
-  claim succeeds
-    == (axis <= @rank < max_rank and count >= 0 and bulk(@counts()) * count <= max_elements)
+  claim succeeds == @can_broadcast(axis, count)
   claim if succeeds {
     result.rank == @rank + 1
       and result.counts()[axis] == count
@@ -325,11 +345,7 @@ pub fn View.broadcast(self, axis: u8, count: Int) -> View fails Trap {
 // Slides a window along an axis. That axis then chooses a window, and a new last one runs across
 // it.
 pub fn View.window(self, axis: u8, width: Int) -> View fails Trap {
-  claim succeeds
-    == (axis < @rank < max_rank
-      and 1 <= width <= @counts()[axis]
-      and bulk(@counts().with_item_at(axis, @counts()[axis] - width + 1).with_item_at(@rank, width))
-        <= max_elements)
+  claim succeeds == @has_windows(axis, width)
   claim if succeeds {
     axis < @rank and 1 <= width <= @counts()[axis] and result.rank == @rank + 1
   }
@@ -619,6 +635,40 @@ pub proof fn packed_addresses(view: View) {
     packed_offset(view, index, max_rank)
     prove view.counts()[..max_rank] == view.counts() and index[..max_rank] == index
   }
+}
+
+// Whether these counts are within the limits on a view.
+pub spec fn is_shape(counts: [Int]) -> Bool {
+  counts.size <= max_rank
+    and (every count in counts { count >= 0 })
+    and bulk(counts) <= max_elements
+}
+
+// Whether the axes have a good shape, and either no elements or both far corners in memory.
+pub spec fn is_describable(start: Int, axes: [Axis], memory_size: Int) -> Bool {
+  counts = axes.map(axis => axis.count)
+  is_shape(counts)
+    and (counts.has(0)
+      or (0 <= start + total_below(axes) and start + total_above(axes) < memory_size))
+}
+
+// Whether the view has these counts, and this start and these strides wherever they matter.
+pub spec fn View.is_described_by(self, start: Int, axes: [Axis]) -> Bool {
+  @rank == axes.size
+    and (every k in 0..@rank { @slots[k].count == axes[k].count })
+    and (@is_empty()
+      or (@start == start and every k in 0..@rank { axes[k].count == 1 or @slots[k] == axes[k] }))
+}
+
+pub spec fn View.can_broadcast(self, axis: Int, count: Int) -> Bool {
+  axis <= @rank < max_rank and count >= 0 and bulk(@counts()) * count <= max_elements
+}
+
+pub spec fn View.has_windows(self, axis: Int, width: Int) -> Bool {
+  0 <= axis < @rank < max_rank
+    and 1 <= width <= @counts()[axis]
+    and bulk(@counts().with_item_at(axis, @counts()[axis] - width + 1).with_item_at(@rank, width))
+      <= max_elements
 }
 
 // Whether a slice asks only for elements that an axis has. An empty one may start at its very end.

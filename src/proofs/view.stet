@@ -175,3 +175,31 @@ proof fn single_axis_keeps_addresses(longer: View, view: View, k: Int) {
     offset_without(longer.slots, index, k)
   }
 }
+
+proof fn padding_is_nothing(axes: [Axis], slots: [Axis]) {
+  require axes.size <= slots.size
+  require every k in 0..slots.size {
+    slots[k] == if k < axes.size { axes[k] } else { unused }
+  }
+
+  decreases slots.size
+  claim total_below(slots) == total_below(axes) and total_above(slots) == total_above(axes)
+  claim bulk(slots.map(slot => slot.count)) == bulk(axes.map(axis => axis.count))
+
+  if slots.size > axes.size {
+    last = slots.size - 1
+    padding_is_nothing(axes, slots[..last])
+    prove unused.below() == 0 and unused.above() == 0
+    prove slots.map(slot => slot.count)[..last] == slots[..last].map(slot => slot.count)
+  } else {
+    prove slots == axes
+  }
+}
+
+proof fn size_is_the_shapes(view: View) {
+  claim product(view.counts()) == product(view.counts()[..view.rank])
+
+  shape.product_join(view.counts()[..view.rank], view.counts()[view.rank..])
+  shape.product_of_ones(view.counts()[view.rank..])
+  prove view.counts() == view.counts()[..view.rank] + view.counts()[view.rank..]
+}
