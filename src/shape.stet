@@ -350,3 +350,20 @@ pub proof fn positions_are_kept(small: [Int], large: [Int], axes: [u8]) {
     unfold position_in(small, large, p)
   }
 }
+
+pub proof fn count_is_at_most_bulk(counts: [Int], k: Int) {
+  require 0 <= k < counts.size
+  claim counts[k] <= bulk(counts)
+
+  bulk_without(counts, k)
+}
+
+proof fn bulk_join(a: [Int], b: [Int]) { claim bulk(a + b) == bulk(a) * bulk(b) }
+
+pub proof fn parts_are_at_most_bulk(counts: [Int], k: Int) {
+  require 0 <= k <= counts.size, every count in counts { count >= 0 }
+  claim 0 <= product(counts[..k]) <= bulk(counts) and 0 <= product(counts[k..]) <= bulk(counts)
+
+  bulk_join(counts[..k], counts[k..])
+  prove counts == counts[..k] + counts[k..]
+}

@@ -9,7 +9,11 @@ pub const max_rank = 8
 
 // The most that a List can hold. A view that repeats cells could otherwise have more elements than
 // an Int can count.
-const max_elements = 1 << 48
+pub const max_elements = 1 << 48
+
+// No address or stride is larger than this, even in an empty view, so their arithmetic can't
+// overflow.
+pub const max_address = 1 << 57
 
 pub type Rank = Int where 0 <= it <= max_rank
 
@@ -25,9 +29,12 @@ pub type View { pub readonly start: Int, pub readonly rank: Rank, slots: [Axis; 
   claim every k in 0..max_rank { @slots[k].count >= 0 }
   claim every k in @rank..max_rank { @slots[k] == unused }
   claim bulk(@counts()) <= max_elements
+  claim 0 <= @bottom() and @top() <= max_address and @top() - @bottom() < 1 << 56
+  claim every k in 0..max_rank { -max_address <= @slots[k].stride <= max_address }
 
 // Checks a descriptor that comes from outside, against a memory of the given number of cells.
 pub fn describe(start: Int, axes: [Axis], memory_size: Size) -> View fails Trap {
+  claim never panics
   claim if succeeds { result.is_inside(memory_size) }
   claim succeeds == is_describable(start, axes, memory_size)
   claim if succeeds { result.is_described_by(start, axes) }
@@ -56,13 +63,18 @@ pub fn describe(start: Int, axes: [Axis], memory_size: Size) -> View fails Trap 
 
   prove slots.map(slot => slot.count) == counts
 
-  if is_empty { return View { start: 0, rank: axes.size, slots } }
+  if is_empty {
+    prove every slot in slots { slot.below() == 0 and slot.above() == 0 }
+    return View { start: 0, rank: axes.size, slots }
+  }
 
   proof same_extents(slots, given)
   var lowest = i128(start), highest = i128(start)
   for k, slot in slots {
     invariant lowest == start + total_below(slots[..k]), highest == start + total_above(slots[..k])
+    invariant start - k * (1 << 112) <= lowest, highest <= start + k * (1 << 112)
 
+    proof shape.count_is_at_most_bulk(counts, k)
     prove slot.count >= 1
     prove slot.below() == min((slot.count - 1) * slot.stride, 0)
     prove slot.above() == max((slot.count - 1) * slot.stride, 0)
@@ -71,11 +83,13 @@ pub fn describe(start: Int, axes: [Axis], memory_size: Size) -> View fails Trap 
   }
 
   if lowest < 0 or highest >= memory_size { fail :outside_memory }
+  proof axes_are_within_totals(slots)
   View { start, rank: axes.size, slots }
 }
 
 // Describes consecutive cells, in which the last index changes fastest.
 pub fn packed(start: Size, shape: [Int]) -> View fails Trap {
+  claim never panics
   claim if succeeds { result.is_packed_at(start) }
   claim succeeds == is_shape(shape)
   claim if succeeds {
@@ -92,7 +106,8 @@ pub fn packed(start: Size, shape: [Int]) -> View fails Trap {
 
 // The same shape, in consecutive cells.
 internal fn View.packed_at(self, start: Size) -> View {
-  claim result.has_shape_of(self) and result.is_packed_at(start)
+  claim never panics
+  claim result.rank == @rank and result.counts() == @counts() and result.is_packed_at(start)
 
   var slots = @slots, stride = 1
   for k in reverse 0..@rank {
@@ -102,17 +117,20 @@ internal fn View.packed_at(self, start: Size) -> View {
     invariant every j in k..@rank { slots[j].stride == product(@counts()[j + 1..]) }
 
     proof shape.product_from(@counts(), k)
+    proof shape.parts_are_at_most_bulk(@counts(), k)
     slots[k].stride = stride
     stride *= slots[k].count
   }
 
   prove slots.map(slot => slot.count) == @counts()
+  proof packed_axes_are_short(slots)
   view = View { start, rank: @rank, slots }
   proof if not view.is_empty() { packed_corners(view, max_rank) }
   view
 }
 
 fn check_counts(slots: [Axis; max_rank]) fails Trap {
+  claim never panics
   spec counts = slots.map(slot => slot.count)
   claim succeeds
     == ((every k in 0..max_rank { slots[k].count >= 0 }) and bulk(counts) <= max_elements)
@@ -150,36 +168,55 @@ pub fn View.has_shape_of(self, other: View) -> Bool {
 
 // The number of elements. A view with no axes has one.
 pub fn View.size(self) -> Size {
+  claim never panics
   claim result == product(@counts())
   claim (result == 0) == @is_empty()
 
   var size = 1
-  for axis in @axes() { size *= axis.count }
+  for k, axis in @axes() {
+    invariant size == product(@counts()[..k])
+
+    prove @counts()[..k + 1][..k] == @counts()[..k]
+    proof shape.parts_are_at_most_bulk(@counts(), k + 1)
+    size *= axis.count
+  }
+
+  proof size_is_the_shapes(self)
   size
 }
 
 // The lowest address of any element, if there is one.
 pub fn View.lowest(self) -> Int {
+  claim never panics
   claim result == @bottom()
 
+  proof reaches_are_short(self)
   @start + @slots.sum(axis => min(axis.reach(), 0))
 }
 
 // The highest address of any element, if there is one.
 pub fn View.highest(self) -> Int {
+  claim never panics
   claim result == @top()
 
+  proof reaches_are_short(self)
   @start + @slots.sum(axis => max(axis.reach(), 0))
 }
 
 // The number of cells from the lowest element to the highest, with both included.
-pub fn View.span(self) -> Size { @highest() - @lowest() + 1 }
+pub fn View.span(self) -> Size {
+  claim never panics
+  claim result == @top() - @bottom() + 1
+
+  @highest() - @lowest() + 1
+}
 
 // How far the last element is from the first.
 fn Axis.reach(self) -> Int { max(@count - 1, 0) * @stride }
 
 // Keeps `count` elements of an axis: the one at `first`, and then every `step`th.
 pub fn View.slice(self, axis: u8, first: Int, count: Int, step: Int) -> View fails Trap {
+  claim never panics
   claim succeeds == (axis < @rank and is_in_range(first, count, step, @counts()[axis]))
   claim if succeeds {
     result.rank == @rank and result.counts() == @counts().with_item_at(axis, count)
@@ -199,6 +236,12 @@ pub fn View.slice(self, axis: u8, first: Int, count: Int, step: Int) -> View fai
   if count < 0 or step < 1 or first < 0 or first > whole.count { fail :out_of_range }
   if count > 0 and i128(first) + i128(count - 1) * i128(step) >= whole.count { fail :out_of_range }
 
+  proof {
+    axes_are_within_totals(@slots)
+    if count > 0 { step_is_bounded(whole, first) }
+    if count > 1 { step_is_bounded(whole, step) }
+  }
+
   var view = self
   if count > 0 { view.start += first * whole.stride }
   view.slots[axis] = Axis { count, stride: if count > 1 { whole.stride * step } else { 0 } }
@@ -213,6 +256,7 @@ pub fn View.slice(self, axis: u8, first: Int, count: Int, step: Int) -> View fai
 
 // Exchanges two axes.
 pub fn View.transpose(self, axis: u8, other: u8) -> View fails Trap {
+  claim never panics
   claim succeeds == (axis < @rank and other < @rank)
   claim if succeeds {
     result.rank == @rank and result.counts() == swapped(@counts(), axis, other)
@@ -241,6 +285,7 @@ pub fn View.transpose(self, axis: u8, other: u8) -> View fails Trap {
 
 // Runs an axis from its last element to its first.
 pub fn View.reverse(self, axis: u8) -> View fails Trap {
+  claim never panics
   claim succeeds == (axis < @rank)
   claim if succeeds { result.rank == @rank and result.counts() == @counts() }
   claim if succeeds {
@@ -255,6 +300,7 @@ pub fn View.reverse(self, axis: u8) -> View fails Trap {
   claim if succeeds { result.lies_within(self) }
 
   whole = @axis(axis)
+  proof reaches_are_short(self)
   var view = self
   view.start += whole.reach()
   view.slots[axis].stride = -whole.stride
@@ -265,6 +311,7 @@ pub fn View.reverse(self, axis: u8) -> View fails Trap {
 
 // Keeps one position of an axis and drops the axis, as when taking a row from a grid.
 pub fn View.pick(self, axis: u8, position: Int) -> View fails Trap {
+  claim never panics
   claim succeeds == (axis < @rank and 0 <= position < @counts()[axis])
   claim if succeeds {
     result.rank == @rank - 1 and result.counts() == @counts().without(axis) + [1]
@@ -292,6 +339,7 @@ pub fn View.pick(self, axis: u8, position: Int) -> View fails Trap {
     prove slots[..] == @slots.without(axis) + [unused]
     totals_without(@slots, axis)
     step_is_bounded(dropped, position)
+    axes_are_within_totals(@slots)
     prove slots.map(slot => slot.count) == @counts().without(axis) + [1]
     shape.bulk_without(@counts(), axis)
   }
@@ -301,6 +349,7 @@ pub fn View.pick(self, axis: u8, position: Int) -> View fails Trap {
 
 // Inserts an axis along which the whole view repeats.
 pub fn View.broadcast(self, axis: u8, count: Int) -> View fails Trap {
+  claim never panics
   claim succeeds == @can_broadcast(axis, count)
   claim if succeeds {
     result.rank == @rank + 1
@@ -345,6 +394,7 @@ pub fn View.broadcast(self, axis: u8, count: Int) -> View fails Trap {
 // Slides a window along an axis. That axis then chooses a window, and a new last one runs across
 // it.
 pub fn View.window(self, axis: u8, width: Int) -> View fails Trap {
+  claim never panics
   claim succeeds == @has_windows(axis, width)
   claim if succeeds {
     axis < @rank and 1 <= width <= @counts()[axis] and result.rank == @rank + 1
@@ -385,6 +435,7 @@ pub fn View.window(self, axis: u8, width: Int) -> View fails Trap {
 // Shortens each axis along which the view only repeats to one element.
 internal fn View.without_broadcasts(self) -> View {
   proved require not @is_empty()
+  claim never panics
   claim result.start == @start and result.rank == @rank and result.strides() == @strides()
   claim every k in 0..max_rank {
     result.counts()[k] == if @strides()[k] == 0 { 1 } else { @counts()[k] }
@@ -408,6 +459,7 @@ internal fn View.without_broadcasts(self) -> View {
 // Repeats each axis that has one element, until it's as long as the other view's.
 internal fn View.broadcast_like(self, other: View) -> View {
   proved require @broadcasts_to(other)
+  claim never panics
   claim result.rank == @rank and result.counts() == other.counts()
   claim result.bottom() == @bottom() and result.top() == @top()
   claim result.repeats(self)
@@ -438,7 +490,8 @@ internal fn View.broadcast_like(self, other: View) -> View {
 
 // A line of all the cells from the lowest element to the highest.
 internal fn View.spanned(self) -> View {
-  proved require @top() - @bottom() < max_elements
+  proved require @top() < max_elements
+  claim never panics
   claim result.is_packed_at(@bottom()) and result.top() == @top() and not result.is_empty()
 
   var slots = [unused; max_rank]
@@ -452,12 +505,15 @@ internal fn View.spanned(self) -> View {
     }
   }
 
+  proof packed_axes_are_short(slots)
   view = View { start: @lowest(), rank: 1, slots }
   proof packed_corners(view, max_rank)
   view
 }
 
 internal fn View.shifted(self, distance: Int) -> View {
+  proved require 0 <= @bottom() + distance, @top() + distance <= max_address
+  claim never panics
   claim result.rank == @rank and result.counts() == @counts()
   claim result.bottom() == @bottom() + distance and result.top() == @top() + distance
   claim every p in 0..@addresses().size { result.addresses()[p] == @addresses()[p] + distance }

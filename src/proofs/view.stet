@@ -203,3 +203,53 @@ proof fn size_is_the_shapes(view: View) {
   shape.product_of_ones(view.counts()[view.rank..])
   prove view.counts() == view.counts()[..view.rank] + view.counts()[view.rank..]
 }
+
+proof fn axes_are_within_totals(axes: [Axis]) {
+  claim every axis in axes {
+    total_below(axes) <= axis.below() and axis.above() <= total_above(axes)
+  }
+
+  claim every axis in axes {
+    axis.count < 2 or axis.below() <= axis.stride <= axis.above()
+  }
+
+  if axes.size > 0 {
+    last = axes.size - 1
+    axes_are_within_totals(axes[..last])
+    if axes[last].count >= 2 { step_is_bounded(axes[last], 1) }
+  }
+}
+
+proof fn reaches_are_short(view: View) {
+  claim every axis in view.slots {
+    -max_address <= max(axis.count - 1, 0) * axis.stride <= max_address
+  }
+
+  axes_are_within_totals(view.slots)
+  prove every axis in view.slots {
+    axis.below() <= max(axis.count - 1, 0) * axis.stride <= axis.above()
+  }
+}
+
+// This covers the shapes that are empty too.
+proof fn packed_axes_are_short(axes: [Axis]) {
+  spec counts = axes.map(axis => axis.count)
+
+  require axes.size == max_rank, every count in counts { count >= 0 }, bulk(counts) <= max_elements
+  require every k in 0..max_rank {
+    axes[k] == unused or axes[k].stride == product(counts[k + 1..])
+  }
+
+  claim total_below(axes) == 0 and total_above(axes) <= max_rank * max_elements
+  claim every k in 0..max_rank { 0 <= axes[k].stride <= max_elements }
+
+  prove every k in 0..max_rank {
+    0 <= axes[k].stride <= max_elements and axes[k].below() == 0 and axes[k].above() <= max_elements
+  } by {
+    shape.product_from(counts, k)
+    shape.parts_are_at_most_bulk(counts, k)
+    shape.parts_are_at_most_bulk(counts, k + 1)
+  }
+
+  sum_bounds(axes, axis => axis.above(), 0, max_elements)
+}
