@@ -3,10 +3,11 @@
 part proofs/nest
 
 import ./route {
-  Level, Point, are_distinct, climbs, counts_of, far_end, point, reached, route, runs,
+  Level, Point, are_distinct, are_inside, are_realistic, climbs, counts_of, far_end, point, reached,
+  route, runs,
 }
 import ./shape { index_at, is_index, position, product }
-import ./view { View, max_rank }
+import ./view { View, max_address, max_elements, max_rank }
 
 // A run across this many rows touches 16 KB of cache lines. Smaller tiles were mostly slower.
 const tile_side = 256
@@ -22,11 +23,14 @@ pub data Loop<n> { count: Int, strides: [Int; n] }
 pub type Nest<n> { pub readonly starts: [Int; n], pub readonly loops: List<Loop<n>> }
   claim every level in @loops { level.count >= 1 }
   claim @loops.size <= max_loops
+  claim every level in @loops { level.has_short_strides() }
+  claim are_realistic(@visits())
 
 // Walks the views in the order of their indexes. They must have one shape, which isn't empty.
 fn over<n>(views: [View; n]) -> Nest<n> {
   require views[0].size() > 0
-  proved require have_one_shape(views)
+  proved require have_one_shape(views), are_in_memory(views)
+  claim never panics
   claim result.visits() == together(views)
   claim footprints(result.levels()) == own_footprints(views[0])
   claim result.loops.size <= max_rank
@@ -34,7 +38,8 @@ fn over<n>(views: [View; n]) -> Nest<n> {
   spec start = point(views.map(view => view.start))
   var loops = List<Loop<n>>()
   for k, axis in views[0].axes() {
-    invariant loops.size <= k, every level in loops { level.count >= 1 }
+    invariant loops.size <= k,
+      every level in loops { level.count >= 1 and level.has_short_strides() }
     invariant levels_of(loops) == without_single(all_levels(views)[..k])
 
     prove all_levels(views)[..k + 1] == all_levels(views)[..k] + [all_levels(views)[k]]
@@ -54,6 +59,7 @@ fn over<n>(views: [View; n]) -> Nest<n> {
     single_passes_are_nothing(start, all_levels(views))
     all_levels_visit_together(views)
     footprints_are_own(views)
+    together_is_realistic(views)
   }
 
   Nest { starts: per_operand(views, view => view.start), loops }
@@ -62,7 +68,8 @@ fn over<n>(views: [View; n]) -> Nest<n> {
 // Walks the views in the order that suits the first one's place in memory, with as few loops as
 // possible. Each loop takes that view upward, and the one with its smallest stride is innermost.
 pub fn in_memory_order<n>(views: [View; n]) -> Nest<n> {
-  proved require have_one_shape(views), not views[0].is_empty()
+  proved require have_one_shape(views), are_in_memory(views), not views[0].is_empty()
+  claim never panics
   claim is_permutation(result.visits(), together(views))
   claim climbs(result.visits()) == can_climb(views[0])
   claim result.loops.size <= max_rank
@@ -87,6 +94,7 @@ pub fn in_memory_order<n>(views: [View; n]) -> Nest<n> {
   proof {
     permutation_map(nest.loops, unsorted.loops, level => level.level())
     route.levels_reordered(point(nest.starts), nest.levels(), unsorted.levels())
+    route.realistic_in_any_order(nest.visits(), unsorted.visits())
     prove footprints(unsorted.levels()) == own_footprints(views[0])
     permutation_map(nest.levels(), unsorted.levels(), level => footprint(level))
     prove every level in nest.levels() { level.stride.to >= 0 }
@@ -99,6 +107,7 @@ pub fn in_memory_order<n>(views: [View; n]) -> Nest<n> {
 
 // Makes the same visits from the last to the first.
 pub fn Nest.reverse(edit self) {
+  claim never panics
   claim @visits() == (old self).visits().reversed()
   claim @loops.size == old @loops.size
 
@@ -124,21 +133,36 @@ pub fn Nest.reverse(edit self) {
 
 fn Nest.reverse_loop(edit self, k: Size) {
   proved require k < @loops.size
+  claim never panics
   spec was = (old self).levels()[k]
   claim @levels() == (old self).levels().with_item_at(k, was.backward())
   claim point(@starts) == point(old @starts).moved(was.stride, was.count - 1)
   claim is_permutation(@visits(), (old self).visits())
 
-  proof route.level_reversed(point(@starts), @levels(), k)
+  proof {
+    route.level_reversed(point(@starts), @levels(), k)
+    @pass_is_in_memory(k, was.count - 1)
+    route.realistic_in_any_order(
+      route(
+        point(@starts).moved(was.stride, was.count - 1),
+        @levels().with_item_at(k, was.backward()),
+      ),
+      @visits(),
+    )
+  }
+
   edit level = @loops[k]
   for operand in 0..n {
     @starts[operand] += (level.count - 1) * level.strides[operand]
     level.strides[operand] = -level.strides[operand]
   }
+
+  prove @levels() == (old self).levels().with_item_at(k, was.backward())
 }
 
 // Joins each pair of loops in which, for every operand, the outer picks up where the inner ends.
 fn Nest.merge(edit self) {
+  claim never panics
   claim @visits() == (old self).visits()
   claim @loops.size <= old @loops.size
 
@@ -147,6 +171,7 @@ fn Nest.merge(edit self) {
     invariant k <= max(@loops.size, 1), @loops.size <= old @loops.size
 
     spec before = @levels()
+    proof @pass_is_in_memory(k, @loops[k].count - 1)
     (outer, inner) = (@loops[k - 1], @loops[k])
     if outer.strides == per_operand(inner.strides, stride => stride * inner.count) {
       @loops[k].count *= outer.count
@@ -162,6 +187,7 @@ fn Nest.merge(edit self) {
 pub fn Nest.tiled(take self, side: Int = tile_side) -> List<Nest<n>> {
   require side >= 1
   proved require @loops.size <= max_rank
+  claim never panics
   claim is_permutation(all_visits(result), @visits())
 
   across = @loop_along_a_source() else return [self]
@@ -181,6 +207,7 @@ pub fn Nest.tiled(take self, side: Int = tile_side) -> List<Nest<n>> {
 
 // Finds an outer loop that moves some source in smaller steps than the runs do.
 fn Nest.loop_along_a_source(self) -> Size? {
+  claim never panics
   claim if result is some(k) { k < @loops.size - 1 }
 
   for operand in 1..n {
@@ -203,33 +230,48 @@ fn Nest.loop_along_a_source(self) -> Size? {
 // that are left over get a nest of their own.
 fn Nest.split(self, k: Size, side: Int) -> List<Nest<n>> {
   proved require k < @loops.size < max_loops, side >= 1
+  claim never panics
   claim is_permutation(all_visits(result), @visits())
   claim every part in result { part.loops.size == @loops.size + 1 }
 
   count = @loops[k].count
   (groups, left_over) = (count / side, count % side)
   var parts = List<Nest<n>>()
-  if groups > 0 { parts.push(@grouped(k, side, 0, groups, side)) }
-  if left_over > 0 {
-    parts.push(@grouped(k, side, count - left_over, 1, left_over))
+  proof {
+    whole = route.grouped(point(@starts), @levels(), k, 0, groups, side)
+    rest = route.grouped(point(@starts), @levels(), k, count - left_over, 1, left_over)
+    route.level_split(point(@starts), @levels(), k, side)
+    route.realistic_in_any_order(whole + rest, @visits())
+    route.realistic_parts(whole, rest)
   }
 
-  proof route.level_split(point(@starts), @levels(), k, side)
+  if groups > 0 { parts.push(@grouped(k, 0, groups, side)) }
+  if left_over > 0 { parts.push(@grouped(k, count - left_over, 1, left_over)) }
   parts
 }
 
-// Keeps some groups of a loop's passes. They start at pass `first`, and are `side` passes apart.
-fn Nest.grouped(self, k: Size, side: Int, first: Int, groups: Int, group_size: Int) -> Nest<n> {
-  proved require k < @loops.size < max_loops, groups >= 1, group_size >= 1
-  claim result.visits()
-    == route.grouped(point(@starts), @levels(), k, side, first, groups, group_size)
+// Keeps some groups of a loop's passes, one after another from pass `first`.
+fn Nest.grouped(self, k: Size, first: Int, groups: Int, group_size: Int) -> Nest<n> {
+  proved require k < @loops.size < max_loops, groups >= 1
+  proved require 0 <= first < @loops[k].count, 1 <= group_size <= @loops[k].count
+  spec kept = route.grouped(point(@starts), @levels(), k, first, groups, group_size)
+  proved require are_realistic(kept)
+  claim never panics
+  claim result.visits() == kept
   claim result.loops.size == @loops.size + 1
+
+  proof {
+    @pass_is_in_memory(k, first)
+    @pass_is_in_memory(k, group_size - 1)
+    if group_size > 1 { @pass_is_in_memory(k, 1) }
+    unfold route.grouped(point(@starts), @levels(), k, first, groups, group_size)
+  }
 
   strides = @loops[k].strides
   var part = self
   for operand in 0..n {
     part.starts[operand] += first * strides[operand]
-    part.loops[k].strides[operand] *= side
+    part.loops[k].strides[operand] *= group_size
   }
 
   part.loops[k].count = groups
@@ -237,27 +279,35 @@ fn Nest.grouped(self, k: Size, side: Int, first: Int, groups: Int, group_size: I
   spec stride = point(strides)
   prove point(part.starts) == point(@starts).moved(stride, first)
   prove part.levels()
-    == @levels().with_item_at(k, Level { count: groups, stride: stride.scaled(side) })
+    == @levels().with_item_at(k, Level { count: groups, stride: stride.scaled(group_size) })
       + [Level { count: group_size, stride }]
   part
 }
 
 // The same loops, with the two operands exchanged.
 pub fn exchanged(nest: Nest<2>) -> Nest<2> {
+  claim never panics
   claim result.visits() == nest.visits().map(visit => visit.exchanged())
 
   loops = nest.loops.map(level => Loop { ..level, strides: [level.strides[1], level.strides[0]] })
   proof route.route_exchanged(point(nest.starts), nest.levels(), levels_of(loops))
+  proof {
+    unfold are_realistic(nest.visits())
+    unfold are_realistic(nest.visits().map(visit => visit.exchanged()))
+  }
+
   Nest { starts: [nest.starts[1], nest.starts[0]], loops }
 }
 
 // The innermost loop. One whole pass through it is called a run.
 pub fn Nest.inner(self) -> Loop<n> {
-  claim result.count >= 1
+  claim never panics
+  claim 1 <= result.count <= max_elements, result.has_short_strides()
   claim @visits() == runs(@run_starts(), point(result.strides), result.count)
 
   proof route.runs_of_one(@run_starts(), point([0; n]))
   prove if @loops.size > 0 { @outer_levels() == @levels()[..@loops.size - 1] }
+  proof if @loops.size > 0 { @pass_is_in_memory(@loops.size - 1, 0) }
   @loops.last() else Loop { count: 1, strides: [0; n] }
 }
 
@@ -284,23 +334,28 @@ inline fn Nest.odometer(self) -> Odometer<n> {
 
 inline fn Odometer.turn(edit self) {
   proved require @number < @nest.run_starts().size
+  claim never panics
   claim identical(@nest, old @nest), @number == old @number + 1
 
+  proof @nest.outer_loops_are_realistic(@nest.outer().size)
   @nest.advance(proof_only(@number), edit @passes, edit @at)
   @number += 1
 }
 
 fn Nest.run_count(self) -> Int {
-  claim result == @run_starts().size
+  claim never panics
+  claim result == @run_starts().size, result <= max_elements
 
   var count = 1
   for k, level in @outer() {
     invariant count == route(point(@starts), @outer_levels()[..k]).size
 
     prove @outer_levels()[..k + 1][..k] == @outer_levels()[..k]
+    proof @outer_loops_are_realistic(k + 1)
     count *= level.count
   }
 
+  proof @outer_loops_are_realistic(@outer().size)
   prove @outer_levels()[..@outer().size] == @outer_levels()
   count
 }
@@ -314,10 +369,12 @@ inline fn Nest.advance(
   edit at: [Int; n],
 ) {
   proved require @is_at_run(number, passes, at)
+  claim never panics
   claim number + 1 == @run_starts().size or @is_at_run(number + 1, passes, at)
 
   outer = @outer()
   spec (start, levels, before) = (point(@starts), @outer_levels(), passes)
+  proof @outer_loops_are_realistic(outer.size)
   var k = outer.size - 1
   while k >= 0 and passes[k] == outer[k].count - 1 {
     invariant -1 <= k < outer.size
@@ -325,7 +382,12 @@ inline fn Nest.advance(
     invariant every j in k + 1..outer.size { passes[j] == 0 and before[j] == outer[j].count - 1 }
     invariant point(at) == reached(start, levels, passes)
 
-    proof route.pass_changes(start, levels, passes, k, 0)
+    proof {
+      route.pass_changes(start, levels, passes, k, 0)
+      route.reached_is_realistic(start, levels, passes)
+      @pass_is_in_memory(k, passes[k])
+    }
+
     for operand in 0..n { at[operand] -= passes[k] * outer[k].strides[operand] }
     passes[k] = 0
     k -= 1
@@ -337,7 +399,11 @@ inline fn Nest.advance(
     return
   }
 
-  proof route.pass_changes(start, levels, passes, k, passes[k] + 1)
+  proof {
+    route.pass_changes(start, levels, passes, k, passes[k] + 1)
+    route.reached_is_realistic(start, levels, passes)
+  }
+
   passes[k] += 1
   for operand in 0..n { at[operand] += outer[k].strides[operand] }
   proof {
@@ -360,6 +426,14 @@ pub spec fn have_one_shape(views: [View]) -> Bool {
   views.size >= 1 and every each in views {
     each.rank == views[0].rank and each.counts() == views[0].counts()
   }
+}
+
+pub spec fn are_in_memory(views: [View]) -> Bool {
+  every each in views { each.is_inside(max_elements) }
+}
+
+pub spec fn Loop.has_short_strides(self) -> Bool {
+  every k in 0..n { -max_address <= @strides[k] <= max_address }
 }
 
 // The operands' addresses for each element, in the order of the elements' indexes.

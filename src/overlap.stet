@@ -1,9 +1,9 @@
 // Decides how views that share cells can safely be walked.
 
 import ./formula { are_safe }
-import ./nest { Nest, can_climb, have_one_shape, together }
+import ./nest { Nest, are_in_memory, can_climb, have_one_shape, together }
 import ./route { Point, are_distinct, climbs, climbs_by, point, route, stays_between }
-import ./view { View }
+import ./view { View, max_elements }
 
 // An order in which to write a destination's cells. The last two go by address.
 pub type Order = any_order | upward | downward
@@ -12,7 +12,8 @@ pub type Order = any_order | upward | downward
 // source has to be copied first. The views have one shape, which isn't empty, and `to` repeats no
 // cell.
 pub fn safe_order(to: View, from: View) -> Order? {
-  proved require have_one_shape([to, from]), not to.is_empty()
+  proved require have_one_shape([to, from]), are_in_memory([to, from]), not to.is_empty()
+  claim never panics
   claim if result is some(order) { order.suits(to, from) }
   claim if not to.meets(from) { result == :any_order }
 
@@ -22,10 +23,14 @@ pub fn safe_order(to: View, from: View) -> Order? {
   // How far each element's source lies above its destination is linear in the element's index, so
   // the least and the greatest distances are at corners of the shape.
   walk = nest.in_memory_order([to, from])
+  proof route.outer_route_is_realistic(point(walk.starts), walk.levels(), 0)
+  prove route.are_inside([point(walk.starts)], max_elements)
   var least = walk.starts[1] - walk.starts[0], greatest = least
   for k, level in walk.loops {
     invariant stays_between(route(point(walk.starts), walk.levels()[..k]), least, greatest)
+    invariant -(2 * k + 1) * max_elements <= least <= greatest <= (2 * k + 1) * max_elements
 
+    proof walk.pass_is_in_memory(k, level.count - 1)
     prove walk.levels()[..k + 1][..k] == walk.levels()[..k]
     proof route.runs_drift(
       route(point(walk.starts), walk.levels()[..k]),
@@ -65,6 +70,8 @@ pub fn are_apart(a: View, b: View) -> Bool {
 
 // Whether two elements of a view are in the same cell.
 pub fn repeats_a_cell(of: View) -> Bool {
+  proved require are_in_memory([of])
+  claim never panics
   claim result == of.has_repeats()
 
   if of.size() == 0 { return false }
@@ -89,6 +96,7 @@ pub fn repeats_a_cell(of: View) -> Bool {
 
     proof route.run_is_next(walk.run_starts(), point(run.strides), run.count, number)
     spec first = number * run.count
+    prove visits[first].to == at[0] and of.bottom() <= at[0] <= of.top()
     for i in 0..run.count {
       invariant seen.size == of.top() - lowest + 1, has_marked(seen, lowest, visits[..first + i])
 
@@ -105,18 +113,20 @@ pub fn repeats_a_cell(of: View) -> Bool {
 
 // Whether the first operand's address is higher at each visit than at the one before.
 fn only_climbs<n>(walk: Nest<n>) -> Bool {
+  claim never panics
   claim if result { climbs(walk.visits()) }
 
   var reach = 0
   prove walk.levels()[..walk.loops.size] == walk.levels()
   for k, level in reverse walk.loops {
-    invariant reach >= 0
+    invariant 0 <= reach <= (walk.loops.size - k) * max_elements
     invariant if climbs_by(route(point(walk.starts), walk.levels()[..k]), reach) {
       climbs(walk.visits())
     }
 
     if level.strides[0] <= reach { return false }
     proof {
+      walk.pass_is_in_memory(k, level.count - 1)
       starts = route(point(walk.starts), walk.levels()[..k])
       prove walk.levels()[..k + 1][..k] == walk.levels()[..k]
       if climbs_by(starts, reach + (level.count - 1) * level.strides[0]) {

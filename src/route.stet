@@ -3,6 +3,7 @@
 part proofs/route
 
 import ./shape { index_at, is_index, position, product }
+import ./view { max_elements }
 
 // An address, or a stride, for each of three operands. With fewer, the last one is repeated.
 pub spec data Point { to: Int, left: Int, right: Int }
@@ -68,7 +69,6 @@ pub spec fn grouped(
   start: Point,
   levels: [Level],
   k: Int,
-  side: Int,
   first: Int,
   groups: Int,
   group_size: Int,
@@ -78,7 +78,7 @@ pub spec fn grouped(
   require 0 <= k < levels.size
 
   stride = levels[k].stride
-  outer = levels.with_item_at(k, Level { count: groups, stride: stride.scaled(side) })
+  outer = levels.with_item_at(k, Level { count: groups, stride: stride.scaled(group_size) })
   route(start.moved(stride, first), outer + [Level { count: group_size, stride }])
 }
 
@@ -119,4 +119,11 @@ pub spec fn are_distinct(points: [Point]) -> Bool {
   every q in 0..points.size {
     every p in 0..q { points[p].to != points[q].to }
   }
+}
+
+// Whether the points could be a view's elements in a real memory.
+pub spec fn are_realistic(points: [Point]) -> Bool {
+  opaque
+
+  points.size <= max_elements and are_inside(points, max_elements)
 }

@@ -78,6 +78,41 @@ pub proof fn destinations_are_the_first_view(views: [View], visits: [Point]) {
   permutation_all(visits, together(views), visit => views[0].bottom() <= visit.to <= views[0].top())
 }
 
+proof fn together_is_realistic(views: [View]) {
+  require have_one_shape(views), are_in_memory(views)
+  claim are_realistic(together(views))
+
+  view.addresses_are_between_corners(views[0])
+  view.addresses_are_between_corners(nth(views, 1))
+  view.addresses_are_between_corners(nth(views, 2))
+  unfold are_realistic(together(views))
+}
+
+pub proof fn Nest.pass_is_in_memory(self, k: Int, passes: Int) {
+  require n <= 3, 0 <= k < @loops.size, 0 <= passes < @loops[k].count
+  claim every operand in 0..n {
+    0 <= @starts[operand] < max_elements
+      and 0 <= @starts[operand] + passes * @loops[k].strides[operand] < max_elements
+  }
+
+  claim @loops[k].count <= max_elements,
+    k == 0 or @loops[k - 1].count * @loops[k].count <= max_elements
+
+  route.level_is_realistic(point(@starts), @levels(), k, passes)
+}
+
+proof fn Nest.outer_loops_are_realistic(self, k: Int) {
+  require 0 <= k <= @outer().size
+
+  spec starts = route(point(@starts), @outer_levels()[..k])
+  claim are_realistic(starts), starts.size <= max_elements
+  claim if k == @outer().size { starts == @run_starts() }
+
+  prove @outer_levels()[..k] == @levels()[..k]
+  prove if k == @outer().size { @outer_levels()[..k] == @outer_levels() }
+  route.outer_route_is_realistic(point(@starts), @levels(), k)
+}
+
 // What a level does to the destination, once it has been turned upward.
 spec fn footprint(level: Level) -> Level {
   Level { count: level.count, stride: point([max(level.stride.to, -level.stride.to)]) }

@@ -273,14 +273,13 @@ proof fn groups_are_runs(
   start: Point,
   levels: [Level],
   k: Int,
-  side: Int,
   first: Int,
   groups: Int,
   group_size: Int,
 ) {
-  require 0 <= k < levels.size, groups >= 0, group_size >= 0, groups == 1 or group_size == side
+  require 0 <= k < levels.size, groups >= 0, group_size >= 0
   claim is_permutation(
-    grouped(start, levels, k, side, first, groups, group_size),
+    grouped(start, levels, k, first, groups, group_size),
     runs(
       shifted(route(start, levels.without(k)), levels[k].stride, first),
       levels[k].stride,
@@ -289,20 +288,19 @@ proof fn groups_are_runs(
   )
 
   stride = levels[k].stride
-  outer = levels.with_item_at(k, Level { count: groups, stride: stride.scaled(side) })
+  outer = levels.with_item_at(k, Level { count: groups, stride: stride.scaled(group_size) })
   starts = shifted(route(start, levels.without(k)), stride, first)
-  unfold grouped(start, levels, k, side, first, groups, group_size)
+  unfold grouped(start, levels, k, first, groups, group_size)
   route_grows(start.moved(stride, first), outer, Level { count: group_size, stride })
   level_moves_inward(start.moved(stride, first), outer, k)
   prove outer.without(k) == levels.without(k)
   route_shifts(start, levels.without(k), stride, first)
   runs_reordered(
     route(start.moved(stride, first), outer),
-    runs(starts, stride.scaled(side), groups),
+    runs(starts, stride.scaled(group_size), groups),
     stride,
     group_size,
   )
-  runs_of_one(starts, stride.scaled(side))
   runs_merge(starts, stride, groups, group_size)
 }
 
@@ -310,8 +308,8 @@ pub proof fn level_split(start: Point, levels: [Level], k: Int, side: Int) {
   require 0 <= k < levels.size, levels[k].count >= 1, side >= 1
 
   spec count = levels[k].count
-  spec whole = grouped(start, levels, k, side, 0, count / side, side)
-  spec rest = grouped(start, levels, k, side, count - count % side, 1, count % side)
+  spec whole = grouped(start, levels, k, 0, count / side, side)
+  spec rest = grouped(start, levels, k, count - count % side, 1, count % side)
   claim is_permutation(whole + rest, route(start, levels))
   claim if count / side == 0 { whole == [] }
   claim if count % side == 0 { rest == [] }
@@ -320,8 +318,8 @@ pub proof fn level_split(start: Point, levels: [Level], k: Int, side: Int) {
   (in_groups, left_over) = (count - count % side, count % side)
   prove count / side * side == in_groups
   level_moves_inward(start, levels, k)
-  groups_are_runs(start, levels, k, side, 0, count / side, side)
-  groups_are_runs(start, levels, k, side, in_groups, 1, left_over)
+  groups_are_runs(start, levels, k, 0, count / side, side)
+  groups_are_runs(start, levels, k, in_groups, 1, left_over)
   prove shifted(others, stride, 0) == others
   runs_split(others, stride, in_groups, left_over)
   permutation_size(whole, runs(others, stride, in_groups))
@@ -545,4 +543,92 @@ pub proof fn parallel_routes(a_start: Point, a: [Level], b_start: Point, b: [Lev
       a_start.to - b_start.to,
     )
   }
+}
+
+pub proof fn realistic_in_any_order(a: [Point], b: [Point]) {
+  require is_permutation(a, b), are_realistic(b)
+  claim are_realistic(a)
+
+  unfold are_realistic(a)
+  unfold are_realistic(b)
+  permutation_size(a, b)
+}
+
+pub proof fn realistic_parts(a: [Point], b: [Point]) {
+  require are_realistic(a + b)
+  claim are_realistic(a) and are_realistic(b)
+
+  unfold are_realistic(a + b)
+  unfold are_realistic(a)
+  unfold are_realistic(b)
+}
+
+proof fn starts_are_realistic(starts: [Point], stride: Point, count: Int) {
+  require count >= 1, are_realistic(runs(starts, stride, count))
+  claim are_realistic(starts), starts.size * count <= max_elements
+
+  unfold are_realistic(runs(starts, stride, count))
+  unfold are_realistic(starts)
+  prove every row in 0..starts.size {
+    runs(starts, stride, count).get(row * count) == starts[row]
+  } by {
+    runs_at(starts, stride, count, row, 0)
+  }
+}
+
+pub proof fn outer_route_is_realistic(start: Point, levels: [Level], k: Int) {
+  require 0 <= k <= levels.size, every level in levels { level.count >= 1 }
+  require are_realistic(route(start, levels))
+  claim are_realistic(route(start, levels[..k])), route(start, levels[..k]).size <= max_elements
+
+  last = levels.size - 1
+  if k <= last {
+    starts_are_realistic(route(start, levels[..last]), levels[last].stride, levels[last].count)
+    outer_route_is_realistic(start, levels[..last], k)
+    prove levels[..last][..k] == levels[..k]
+  } else {
+    prove levels[..k] == levels
+    unfold are_realistic(route(start, levels))
+  }
+}
+
+proof fn start_comes_first(start: Point, levels: [Level]) {
+  require every level in levels { level.count >= 1 }
+  claim route(start, levels).get(0) == start
+
+  route_begins(start, levels, levels.map(_ => 0))
+}
+
+// A loop's first pass is visited, so each of its passes is in memory.
+pub proof fn level_is_realistic(start: Point, levels: [Level], k: Int, passes: Int) {
+  require 0 <= k < levels.size,
+    0 <= passes < levels[k].count,
+    every level in levels { level.count >= 1 }
+  require are_realistic(route(start, levels))
+  claim are_inside([start, start.moved(levels[k].stride, passes)], max_elements)
+  claim levels[k].count <= max_elements,
+    k == 0 or levels[k - 1].count * levels[k].count <= max_elements
+
+  (outer, Level { count, stride }) = (route(start, levels[..k]), levels[k])
+  outer_route_is_realistic(start, levels, k + 1)
+  prove levels[..k + 1][..k] == levels[..k]
+  unfold are_realistic(runs(outer, stride, count))
+  start_comes_first(start, levels[..k])
+  runs_at(outer, stride, count, 0, 0)
+  runs_at(outer, stride, count, 0, passes)
+  if k > 0 {
+    start_comes_first(start, levels[..k - 1])
+    prove levels[..k][..k - 1] == levels[..k - 1]
+    prove levels[k - 1].count <= outer.size
+    mul_monotonic(levels[k - 1].count, outer.size, count)
+  }
+}
+
+pub proof fn reached_is_realistic(start: Point, levels: [Level], index: [Int]) {
+  require levels.size <= index.size, is_index(counts_of(levels), index[..levels.size])
+  require are_realistic(route(start, levels))
+  claim are_inside([reached(start, levels, index)], max_elements)
+
+  route_at(start, levels, index)
+  unfold are_realistic(route(start, levels))
 }
