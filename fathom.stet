@@ -61,6 +61,7 @@ pub fn Machine.new(take cells: List<Int> = []) -> Machine {
 
 // Adds an array to the end of memory, and puts a view of it in a register.
 pub fn Machine.load(edit self, to: Register, array: Array) fails Trap {
+  claim never panics
   claim if fails { identical(self, old self) }
   claim succeeds == (view.is_shape(array.shape) and product(array.shape) == array.values.size)
   claim if succeeds { @has_added(to, array.shape, array.values, old self) }
@@ -74,6 +75,7 @@ pub fn Machine.load(edit self, to: Register, array: Array) fails Trap {
 
 // Adds an array of zeros to the end of memory, and puts a view of it in a register.
 pub fn Machine.allocate(edit self, to: Register, shape: [Int]) fails Trap {
+  claim never panics
   claim if fails { identical(self, old self) }
   claim succeeds == view.is_shape(shape)
   claim if succeeds {
@@ -89,6 +91,7 @@ pub fn Machine.allocate(edit self, to: Register, shape: [Int]) fails Trap {
 // Copies out the array that a register describes. One that repeats cells can be far larger than
 // memory, so look at its view's size first if you don't trust the program that made it.
 pub fn Machine.read(self, from: Register) -> Array fails Trap {
+  claim never panics
   claim succeeds == (@registers[from] is not none)
   claim if succeeds {
     result.shape == @view(from).shape() and result.values == @values(from)
@@ -126,6 +129,8 @@ pub fn Machine.take_traffic(edit self) -> Traffic { replace(edit @traffic, Traff
 // Runs binary code. If any of it is malformed, none of it runs. If an instruction traps, those
 // before it stay done.
 pub fn Machine.run(edit self, code: [u8]) fails Malformed | Trapped {
+  claim never panics except [Traffic.add]
+  claim terminates
   claim if fails Malformed(_) { identical(self, old self) }
 
   for position, instruction in decode(code) {
@@ -135,6 +140,8 @@ pub fn Machine.run(edit self, code: [u8]) fails Malformed | Trapped {
 
 // Carries out one instruction. If it traps, nothing has changed.
 pub fn Machine.execute(edit self, instruction: Instruction) fails Trap {
+  claim never panics except [Traffic.add]
+  claim terminates
   claim if fails { identical(self, old self) }
   claim if only_reshapes(instruction) {
     identical(@memory, old @memory) and @traffic == old @traffic
@@ -204,6 +211,7 @@ pub fn Machine.execute(edit self, instruction: Instruction) fails Trap {
 }
 
 fn Machine.destination(self, register: Register) -> View fails Trap {
+  claim never panics
   claim succeeds == @is_writable(register)
   claim if succeeds { @registers[register] == result }
 
@@ -222,6 +230,7 @@ fn Machine.source(self, register: Register, destination: Register) -> View fails
 
 // Checks a reduction's shapes, and gives its destination an axis of 1 for each that's reduced.
 fn lined_up(destination: View, source: View, axes: [u8]) -> View fails Trap {
+  claim never panics
   claim succeeds == reduces_to(source.shape(), axes, destination.shape())
   claim if succeeds {
     result.rank == source.rank and every k in 0..view.max_rank {

@@ -12,6 +12,7 @@ pub type Formula =
 // The kernels pass a formula that's known when they're built, so no loop has to test it.
 pub inline fn Formula.compute(self, left: Int, right: Int) -> Int {
   proved require @accepts(right)
+  claim never panics
   claim result == @of(left, right)
 
   match self {
@@ -23,6 +24,7 @@ pub inline fn Formula.compute(self, left: Int, right: Int) -> Int {
 
 pub inline fn apply(operator: Operator, a: Int, b: Int) -> Int {
   proved require operator is not :divide or b != 0
+  claim never panics
   claim result == operator.applied(a, b)
 
   proof unfold operator.applied(a, b)
@@ -99,6 +101,13 @@ pub proof fn Formula.nothing_is_written(self, cells: [Int]) {
   claim @has_written(cells, cells, [])
 
   unfold @has_written(cells, cells, [])
+}
+
+pub proof fn Formula.point_is_inside(self, cells: [Int], points: [Point], p: Int) {
+  require @can_write(cells, points), 0 <= p < points.size
+  claim are_inside([points[p]], cells.size)
+
+  unfold @can_write(cells, points)
 }
 
 // Writing the first points leaves the next ones their inputs.

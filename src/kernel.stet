@@ -31,6 +31,7 @@ type Block = [Int; lanes]
 // Works out a formula at each of the nest's visits.
 pub simd fn write<n>(edit cells: [Int], walk: Nest<n>, formula: Formula) -> Traffic {
   proved require formula.operands() == n, formula.can_write(cells, walk.visits())
+  claim never panics except [Traffic.add]
   claim formula.has_written(old cells, cells, walk.visits())
   claim result.counts(walk.visits().size, sources: n - 1)
 
@@ -66,6 +67,7 @@ inline fn arithmetic<n>(
 // Folds each element of the second operand into the first, which repeats along the reduced axes.
 pub simd fn accumulate(edit cells: [Int], walk: Nest<2>, reduction: Reduction) -> Traffic {
   proved require can_fold(walk.visits(), cells.size)
+  claim never panics except [Traffic.add]
   claim has_folded(operator_of(reduction), old cells, cells, walk.visits())
   claim result.counts_folding(walk.visits().size)
 
@@ -78,6 +80,7 @@ pub simd fn accumulate(edit cells: [Int], walk: Nest<2>, reduction: Reduction) -
 
 inline fn fold(edit cells: [Int], walk: Nest<2>, operator: Operator) -> Traffic {
   proved require operator is not :divide, can_fold(walk.visits(), cells.size)
+  claim never panics except [Traffic.add]
   claim has_folded(operator, old cells, cells, walk.visits())
   claim result.counts_folding(walk.visits().size)
 
@@ -116,7 +119,9 @@ inline fn fold_into_each(edit cells: [Int], at: [Int; 2], run: Loop<2>, operator
   proved require operator is not :divide,
     run.count >= 1,
     run.strides[0] != 0,
-    can_fold(visits, cells.size)
+    run.has_short_strides()
+  proved require can_fold(visits, cells.size)
+  claim never panics
   claim has_folded(operator, old cells, cells, visits)
 
   starts = [at[0], at[0], at[1]]
@@ -142,6 +147,7 @@ inline fn fold_into_one(edit cells: [Int], at: [Int; 2], run: Loop<2>, operator:
     run.count >= 1,
     run.strides[0] == 0,
     can_fold(visits, cells.size)
+  claim never panics
   claim has_folded(operator, old cells, cells, visits)
 
   spec values = visits.map(visit => cells.get(visit.left) else 0)
@@ -171,6 +177,7 @@ inline fn fold_into_one(edit cells: [Int], at: [Int; 2], run: Loop<2>, operator:
 // Returns the traffic of reading every element, or none if one of them is zero.
 pub fn check_nonzero(cells: [Int], walk: Nest<1>) -> Traffic? {
   proved require are_inside(walk.visits(), cells.size)
+  claim never panics except [Traffic.add]
   claim (result is none) == walk.visits().any(visit => cells[visit.to] == 0)
   claim if result is some(traffic) {
     traffic.reads == walk.visits().size and traffic.writes == 0 and traffic.temporary_writes == 0
@@ -188,6 +195,7 @@ pub fn check_nonzero(cells: [Int], walk: Nest<1>) -> Traffic? {
 
     proof route.run_is_next(walk.run_starts(), point(run.strides), run.count, number)
     spec first = number * run.count
+    prove visits[first].to == at[0] and 0 <= at[0] < cells.size
     for i in 0..run.count {
       invariant has_zero == any p in 0..first + i { cells[visits[p].to] == 0 }
 
@@ -204,6 +212,7 @@ pub fn check_nonzero(cells: [Int], walk: Nest<1>) -> Traffic? {
 // Computes each element of the destination from the other operands' elements, in the nest's order.
 inline fn elementwise<n>(edit cells: [Int], walk: Nest<n>, formula: Formula) -> Traffic {
   proved require formula.can_write(cells, walk.visits())
+  claim never panics except [Traffic.add]
   claim formula.has_written(old cells, cells, walk.visits())
   claim result.counts(walk.visits().size, sources: n - 1)
 
@@ -234,7 +243,8 @@ inline fn elementwise<n>(edit cells: [Int], walk: Nest<n>, formula: Formula) -> 
 
 inline fn write_run<n>(edit cells: [Int], starts: [Int; n], run: Loop<n>, formula: Formula) {
   spec visits = run.visits_from(starts)
-  proved require run.count >= 1, formula.can_write(cells, visits)
+  proved require run.count >= 1, run.has_short_strides(), formula.can_write(cells, visits)
+  claim never panics
   claim formula.has_written(old cells, cells, visits)
 
   spec (before, stride, in_blocks) = (cells, point(run.strides), run.count / lanes * lanes)
@@ -250,6 +260,7 @@ inline fn write_run<n>(edit cells: [Int], starts: [Int; n], run: Loop<n>, formul
       formula.can_go_on(before, middle, visits, done, done + lanes)
     }
 
+    proof formula.point_is_inside(before, visits, done)
     write_block(edit cells, at, run.strides, formula)
     proof formula.has_gone_on(before, middle, cells, visits, done, done + lanes)
     for k in 0..n { at[k] += lanes * run.strides[k] }
@@ -262,6 +273,7 @@ inline fn write_run<n>(edit cells: [Int], starts: [Int; n], run: Loop<n>, formul
     spec (middle, done) = (cells, in_blocks + extra)
     prove visits[done..done + 1] == [point(at)]
     proof formula.can_go_on(before, middle, visits, done, done + 1)
+    proof formula.point_is_inside(before, visits, done)
     write_one(edit cells, at, formula)
     proof formula.has_gone_on(before, middle, cells, visits, done, done + 1)
     for k in 0..n { at[k] += run.strides[k] }
@@ -274,6 +286,7 @@ inline fn write_run<n>(edit cells: [Int], starts: [Int; n], run: Loop<n>, formul
 // they're never really read.
 inline fn write_one<n>(edit cells: [Int], at: [Int; n], formula: Formula) {
   proved require formula.can_write(cells, [point(at)])
+  claim never panics
   claim formula.has_written(old cells, cells, [point(at)])
 
   proof unfold formula.can_write(cells, [point(at)])
@@ -289,6 +302,7 @@ inline fn write_one<n>(edit cells: [Int], at: [Int; n], formula: Formula) {
 inline fn write_block<n>(edit cells: [Int], at: [Int; n], strides: [Int; n], formula: Formula) {
   spec visits = route.run(point(at), point(strides), lanes)
   proved require formula.can_write(cells, visits)
+  claim never panics
   claim formula.has_written(old cells, cells, visits)
 
   spec before = cells
@@ -313,6 +327,7 @@ inline fn write_block<n>(edit cells: [Int], at: [Int; n], strides: [Int; n], for
 // The first three cases do what the last would, but compile to vector instructions.
 inline fn load(cells: [Int], at: Int, stride: Int) -> Block {
   proved require 0 <= at < cells.size, 0 <= at + (lanes - 1) * stride < cells.size
+  claim never panics
   claim every lane in 0..lanes { result[lane] == cells[at + lane * stride] }
 
   var block = [0; lanes]
@@ -331,6 +346,7 @@ inline fn load(cells: [Int], at: Int, stride: Int) -> Block {
 
 inline fn store(edit cells: [Int], at: Int, stride: Int, block: Block) {
   proved require stride != 0, 0 <= at < cells.size, 0 <= at + (lanes - 1) * stride < cells.size
+  claim never panics
   claim every lane in 0..lanes { cells[at + lane * stride] == block[lane] }
   claim every address in 0..cells.size {
     cells[address] == (old cells)[address] or any lane in 0..lanes { address == at + lane * stride }

@@ -36,6 +36,7 @@ pub fn Memory.append_zeros(edit self, count: Size) {
 // Returns a view's elements in the order of their indexes.
 pub fn Memory.gather(self, from: View) -> List<Int> {
   proved require from.is_inside(@size)
+  claim never panics
   claim result == from.values_in(@contents())
 
   var values = List.filled(from.size(), 0)
@@ -80,6 +81,7 @@ fn Memory.gather_part(self, part: Nest<2>, edit values: [Int], wanted: ProofOnly
       and wanted[visit.to] == @cells[visit.left]
   }
 
+  claim never panics
   claim every visit in part.visits() { values[visit.to] == wanted[visit.to] }
   claim every p in 0..values.size { values[p] == (old values)[p] or values[p] == wanted[p] }
 
@@ -92,6 +94,7 @@ fn Memory.gather_part(self, part: Nest<2>, edit values: [Int], wanted: ProofOnly
 
     proof route.run_is_next(part.run_starts(), point(run.strides), run.count, number)
     spec first = number * run.count
+    prove visits[first] == point(at) and 0 <= at[0] < values.size and 0 <= at[1] < @size
     for i in 0..run.count {
       invariant every p in 0..first + i { values[visits[p].to] == wanted[visits[p].to] }
       invariant every p in 0..values.size { values[p] == before[p] or values[p] == wanted[p] }
@@ -109,6 +112,7 @@ pub fn Memory.reduce(edit self, reduction: Reduction, to: View, from: View) -> T
     to.broadcasts_to(from),
     not to.has_repeats()
   proved require reduction is :sum or to.is_empty() or not from.is_empty()
+  claim never panics except [Traffic.add]
   claim @size == old @size, to.has_every_change((old self).contents(), @contents())
   claim has_totals(reduction, to, @contents(), from, (old self).contents())
   claim result.counts_reducing(from.addresses().size, to.addresses().size, to.meets(from))
@@ -153,6 +157,7 @@ fn Memory.reduce_apart(edit self, reduction: Reduction, totals: View, from: View
   proved require totals.is_inside(@cells.size), from.is_inside(@cells.size), not from.is_empty()
   proved require totals.broadcasts_to(from), not totals.has_repeats()
   proved require totals.top() < from.bottom() or from.top() < totals.bottom()
+  claim never panics except [Traffic.add]
   claim @size == old @size, totals.has_every_change(old @cells, @cells)
   claim has_totals(reduction, totals, @cells, from, old @cells)
   claim result.counts_reducing(from.addresses().size, totals.addresses().size, false)
@@ -182,6 +187,7 @@ fn Memory.reduce_apart(edit self, reduction: Reduction, totals: View, from: View
 // Returns the traffic of reading a whole view, or none if it has a zero.
 pub fn Memory.check_nonzero(self, from: View) -> Traffic? {
   proved require from.is_inside(@size)
+  claim never panics except [Traffic.add]
   claim (result is none) == from.values_in(@contents()).has(0)
   claim if result is some(traffic) {
     traffic.reads == from.addresses().size and traffic.writes == 0 and traffic.temporary_writes == 0
@@ -200,6 +206,7 @@ pub fn Memory.check_nonzero(self, from: View) -> Traffic? {
 // Writes a formula's results to the first view, as if the others had all been read first.
 pub fn Memory.write<n>(edit self, views: [View; n], formula: Formula) -> Traffic {
   proved require formula.operands() == n, can_work_on(views, formula, @contents())
+  claim never panics except [Traffic.add]
   claim @size == old @size, has_results(views, formula, (old self).contents(), @contents())
   claim result.counts_with_copies(views[0].addresses().size, sources: n - 1)
   claim result.temporary_writes <= copy_limit(views, 1, n) + copy_limit(views, 2, n)
@@ -250,6 +257,7 @@ fn Memory.write_in_order<n>(
     not views[0].is_empty()
   proved require order is :any_order or nest.can_climb(views[0])
   proved require every k in 1..n { order.suits(views[0], views[k]) }
+  claim never panics except [Traffic.add]
   claim @size == old @size, has_results(views, formula, old @cells, @cells)
   claim result.counts(views[0].addresses().size, sources: n - 1)
 
@@ -294,6 +302,7 @@ fn Memory.write_in_order<n>(
 fn Memory.copy_aside(edit self, source: View, edit free: Size, edit traffic: Traffic) -> View {
   proved require source.is_inside(@size), not source.is_empty(), @size <= free <= @cells.size
   proved require traffic.counts_copying()
+  claim never panics except [Traffic.add]
   claim @size == old @size, old free < free <= min(@cells.size, old free + @size)
   claim @cells[..old free] == (old @cells)[..old free]
   claim result.bottom() >= old free,

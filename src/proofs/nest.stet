@@ -89,7 +89,7 @@ proof fn together_is_realistic(views: [View]) {
 }
 
 pub proof fn Nest.pass_is_in_memory(self, k: Int, passes: Int) {
-  require n <= 3, 0 <= k < @loops.size, 0 <= passes < @loops[k].count
+  require 0 <= k < @loops.size, 0 <= passes < @loops[k].count
   claim every operand in 0..n {
     0 <= @starts[operand] < max_elements
       and 0 <= @starts[operand] + passes * @loops[k].strides[operand] < max_elements
