@@ -78,8 +78,23 @@ pub simd fn accumulate(edit cells: [Int], walk: Nest<2>, reduction: Reduction) -
   }
 }
 
+// Looks at the runs outside the loops too, since they may be very short.
 inline fn fold(edit cells: [Int], walk: Nest<2>, operator: Operator) -> Traffic {
+  if walk.inner().strides[0] == 0 {
+    fold_runs(edit cells, walk, operator, has_one_total: true)
+  } else {
+    fold_runs(edit cells, walk, operator, has_one_total: false)
+  }
+}
+
+inline fn fold_runs(
+  edit cells: [Int],
+  walk: Nest<2>,
+  operator: Operator,
+  has_one_total: Bool,
+) -> Traffic {
   proved require operator is not :divide, can_fold(walk.visits(), cells.size)
+  proved require has_one_total == (walk.inner().strides[0] == 0)
   claim never panics except [Traffic.add]
   claim has_folded(operator, old cells, cells, walk.visits())
   claim result.counts_folding(walk.visits().size)
@@ -97,15 +112,14 @@ inline fn fold(edit cells: [Int], walk: Nest<2>, operator: Operator) -> Traffic 
     proof route.run_is_next(walk.run_starts(), point(run.strides), run.count, number)
     prove visits[done..done + run.count] == run.visits_from(at)
     prove can_fold(run.visits_from(at), cells.size)
-    var updates = run.count
-    if run.strides[0] != 0 {
-      fold_into_each(edit cells, at, run, operator)
-    } else {
+    if has_one_total {
       fold_into_one(edit cells, at, run, operator)
-      updates = 1
+    } else {
+      fold_into_each(edit cells, at, run, operator)
     }
 
     proof folding.has_folded_on(operator, before, middle, cells, visits, done, done + run.count)
+    updates = if has_one_total { 1 } else { run.count }
     traffic.add(Traffic { reads: run.count + updates, writes: updates, inner_loops: 1 })
   })
 

@@ -314,34 +314,23 @@ pub fn Nest.inner(self) -> Loop<n> {
 }
 
 // Calls visit with each run's number, counting from 0, and the operands' addresses at its start.
+// This has no claim or invariant, since those would have to be proved for any values that a closure
+// could capture. Each caller's proof gets what it needs from the claims of the two helpers.
 pub inline fn Nest.each_run(self, visit: fn(Int, [Int; n])) {
-  var odometer = @odometer()
+  outer = @outer()
+  var at = @starts, passes = @first_passes()
   for number in 0..@run_count() {
-    visit(number, odometer.at)
-    odometer.turn()
+    visit(number, at)
+    advance(outer, edit passes, edit at, proof_only(self), proof_only(number))
   }
 }
 
-// How many passes each outer loop has made, and where that has taken the operands.
-type Odometer<n> { nest: read Nest<n>, number: Int, passes: [Int; max_loops], at: [Int; n] }
-  claim @number == @nest.run_starts().size or @nest.is_at_run(@number, @passes, @at)
-
-inline fn Nest.odometer(self) -> Odometer<n> {
-  claim identical(result.nest, self), result.number == 0
+inline fn Nest.first_passes(self) -> [Int; max_loops] {
+  claim @is_at_run(0, result, @starts)
 
   passes = [0; max_loops]
   proof route.route_begins(point(@starts), @outer_levels(), passes)
-  Odometer { nest: self, number: 0, passes, at: @starts }
-}
-
-inline fn Odometer.turn(edit self) {
-  proved require @number < @nest.run_starts().size
-  claim never panics
-  claim identical(@nest, old @nest), @number == old @number + 1
-
-  proof @nest.outer_loops_are_realistic(@nest.outer().size)
-  @nest.advance(proof_only(@number), edit @passes, edit @at)
-  @number += 1
+  passes
 }
 
 fn Nest.run_count(self) -> Int {
@@ -364,19 +353,20 @@ fn Nest.run_count(self) -> Int {
 
 // Goes on to the next run. As in an odometer, the loops that have finished go back to their starts,
 // and the next moves on.
-inline fn Nest.advance(
-  self,
-  number: ProofOnly<Int>,
+inline fn advance<n>(
+  outer: [Loop<n>],
   edit passes: [Int; max_loops],
   edit at: [Int; n],
+  nest: ProofOnly<Nest<n>>,
+  number: ProofOnly<Int>,
 ) {
-  proved require @is_at_run(number, passes, at)
+  proved require outer == nest.outer()
+  proved require number < nest.run_starts().size, nest.is_at_run(number, passes, at)
   claim never panics
-  claim number + 1 == @run_starts().size or @is_at_run(number + 1, passes, at)
+  claim nest.is_at_run(number + 1, passes, at)
 
-  outer = @outer()
-  spec (start, levels, before) = (point(@starts), @outer_levels(), passes)
-  proof @outer_loops_are_realistic(outer.size)
+  spec (start, levels, before) = (point(nest.starts), nest.outer_levels(), passes)
+  proof nest.outer_loops_are_realistic(outer.size)
   var k = outer.size - 1
   while k >= 0 and passes[k] == outer[k].count - 1 {
     invariant -1 <= k < outer.size
@@ -387,7 +377,7 @@ inline fn Nest.advance(
     proof {
       route.pass_changes(start, levels, passes, k, 0)
       route.reached_is_realistic(start, levels, passes)
-      @pass_is_in_memory(k, passes[k])
+      nest.pass_is_in_memory(k, passes[k])
     }
 
     for operand in 0..n { at[operand] -= passes[k] * outer[k].strides[operand] }
@@ -473,10 +463,11 @@ spec fn Nest.outer_levels(self) -> [Level] { levels_of(@outer()) }
 
 spec fn Nest.is_at_run(self, number: Int, passes: [Int; max_loops], at: [Int; n]) -> Bool {
   (counts, index) = (counts_of(@outer_levels()), passes[..@outer().size])
-  is_index(counts, index)
-    and position(counts, index) == number
-    and point(at) == reached(point(@starts), @outer_levels(), passes)
-    and @run_starts().get(number) == point(at)
+  number == @run_starts().size
+    or (is_index(counts, index)
+      and position(counts, index) == number
+      and point(at) == reached(point(@starts), @outer_levels(), passes)
+      and @run_starts().get(number) == point(at))
 }
 
 // Whether a walk in this view's memory order only climbs, whichever views go along with it.

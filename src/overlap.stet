@@ -96,7 +96,9 @@ pub fn repeats_a_cell(of: View) -> Bool {
 
     proof route.run_is_next(walk.run_starts(), point(run.strides), run.count, number)
     spec first = number * run.count
-    prove visits[first].to == at[0] and of.bottom() <= at[0] <= of.top()
+    prove point(at) == walk.run_starts()[number]
+    prove visits[first] == point(at)
+    prove of.bottom() <= at[0] <= of.top()
     for i in 0..run.count {
       invariant seen.size == of.top() - lowest + 1, has_marked(seen, lowest, visits[..first + i])
 
