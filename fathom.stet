@@ -83,7 +83,6 @@ pub fn Machine.allocate(edit self, to: Register, shape: [Int]) fails Trap {
   }
 
   placed = view.packed(@cells().size, shape)
-  proof view.packed_addresses(placed)
   @memory.append_zeros(placed.size())
   @registers[to] = placed
 }
@@ -151,6 +150,7 @@ pub fn Machine.execute(edit self, instruction: Instruction) fails Trap {
 
   claim @keeps_other_registers(target(instruction), old self)
 
+  // Mismatched shapes trap, and an instruction that has nothing wrong with it doesn't.
   claim if (old self).has_mismatch(instruction) { fails }
   claim fails == (old self).must_refuse(instruction)
   claim if instruction is :slice(_, from, axis, first, count, step) {
@@ -163,13 +163,17 @@ pub fn Machine.execute(edit self, instruction: Instruction) fails Trap {
   claim if succeeds { @holds_result_of(instruction, old self) }
 
   // However its operands overlap, an instruction has the result of reading all its inputs first.
-  claim if succeeds { @has_computed(instruction, old self) }
+  claim if succeeds { @has_computed(instruction, old self) } by {
+    // Taking each instruction by itself keeps the search short.
+    cases instruction
+  }
 
   // It writes no cell outside its destination.
   claim if @registers[target(instruction)] is some(destination) {
     destination.has_every_change((old self).cells(), @cells())
   }
 
+  // The counts go up by its inputs, its results and its temporary arrays.
   claim if succeeds { @has_counted(instruction, old self) }
 
   match instruction {
@@ -255,7 +259,6 @@ fn lined_up(destination: View, source: View, axes: [u8]) -> View fails Trap {
     if not axes.has(u8(k)) { kept.push(count) }
   }
 
-  prove counts[..counts.size] == counts
   proof shape.each_axis_takes_one(counts, axes)
   if kept.size + axes.size != source.rank { fail :repeated_axis }
   if kept != destination.shape() { fail :shape_mismatch }
@@ -271,7 +274,6 @@ fn lined_up(destination: View, source: View, axes: [u8]) -> View fails Trap {
 
     invariant every j in k..totals.rank { totals.counts()[j] == kept[j - added] }
     invariant totals.addresses() == destination.addresses(), totals.lies_within(destination)
-    invariant totals.bottom() == destination.bottom(), totals.top() == destination.top()
 
     prove counts[..k + 1][..k] == counts[..k]
     proof shape.kept_axes_grow(counts, axes, k + 1)

@@ -48,12 +48,6 @@ pub spec fn has_folded(operator: Operator, before: [Int], after: [Int], points: 
   }
 }
 
-pub proof fn nothing_is_folded(operator: Operator, cells: [Int]) {
-  claim has_folded(operator, cells, cells, [])
-
-  unfold has_folded(operator, cells, cells, [])
-}
-
 proof fn folded_in_two(operator: Operator, first: Int, a: [Int], b: [Int]) {
   claim folded(operator, first, a + b) == folded(operator, folded(operator, first, a), b)
 }
@@ -72,14 +66,6 @@ pub proof fn inputs_in_any_order(cells: [Int], a: [Point], b: [Point], address: 
   require is_permutation(a, b)
   claim is_permutation(inputs(cells, a, address), inputs(cells, b, address))
   claim inputs(cells, a, address).size == inputs(cells, b, address).size
-
-  permutation_filter(a, b, each => each.to == address)
-  permutation_map(
-    a.filter(each => each.to == address),
-    b.filter(each => each.to == address),
-    each => cells.get(each.left) else 0,
-  )
-  permutation_size(inputs(cells, a, address), inputs(cells, b, address))
 }
 
 pub proof fn has_folded_on(
@@ -97,13 +83,7 @@ pub proof fn has_folded_on(
   claim has_folded(operator, before, now, points[..next])
 
   (earlier, later) = (points[..done], points[done..next])
-  unfold has_folded(operator, before, middle, earlier)
-  unfold has_folded(operator, middle, now, later)
-  unfold has_folded(operator, before, now, points[..next])
-  prove points[..next] == earlier + later
-  prove every each in later { middle[each.left] == before[each.left] } by {
-    no_inputs(before, earlier, each.left)
-  }
+  prove every each in later { middle[each.left] == before[each.left] }
 
   prove every address in 0..before.size {
     now[address] == folded(operator, before[address], inputs(before, points[..next], address))
@@ -131,24 +111,6 @@ pub proof fn one_total(
   require 0 <= address < cells.size, every each in points { each.to == address }
   require total == folded(operator, cells[address], points.map(each => cells.get(each.left) else 0))
   claim has_folded(operator, cells, cells.with_item_at(address, total), points)
-
-  after = cells.with_item_at(address, total)
-  unfold has_folded(operator, cells, after, points)
-  prove points.filter(each => each.to == address) == points
-  prove every other in 0..cells.size {
-    after[other] == folded(operator, cells[other], inputs(cells, points, other))
-  } by {
-    if other != address { no_inputs(cells, points, other) }
-  }
-}
-
-proof fn one_input(cells: [Int], points: [Point], p: Int) {
-  require 0 <= p < points.size, are_distinct(points)
-  claim inputs(cells, points, points[p].to) == [cells.get(points[p].left) else 0]
-
-  no_inputs(cells, points[..p], points[p].to)
-  no_inputs(cells, points[p + 1..], points[p].to)
-  prove points == points[..p] + [points[p]] + points[p + 1..]
 }
 
 // A run whose points each go to a total of their own, which is also the formula's left operand.
@@ -167,19 +129,8 @@ pub proof fn separate_totals(
   require Formula.combined(operator, none).has_written(before, after, updates)
   claim has_folded(operator, before, after, points)
 
-  unfold Formula.combined(operator, none).has_written(before, after, updates)
-  unfold has_folded(operator, before, after, points)
   prove every address in 0..before.size {
     after[address] == folded(operator, before[address], inputs(before, points, address))
-  } by {
-    if points.find_where(each => each.to == address) is some(p) {
-      one_input(before, points, p)
-      prove updates[p].to == address
-      unfold Formula.combined(operator, none).of(before[address], before[points[p].left])
-      unfold folded(operator, before[address], [before[points[p].left]]) 2
-    } else {
-      no_inputs(before, points, address)
-    }
   }
 }
 
@@ -190,14 +141,9 @@ pub proof fn folding_reduces(reduction: Reduction, values: [Int]) {
 
   if values.size > 0 {
     last = values.size - 1
-    so_far = folded(operator_of(reduction), identity(reduction), values[..last])
     if reduction is :sum or last > 0 { folding_reduces(reduction, values[..last]) }
-    unfold operator_of(reduction).applied(so_far, values[last])
-    wrapping_can_wait(values[..last].sum(), values[last])
   }
 }
-
-proof fn wrapping_can_wait(a: Int, b: Int) { claim wrapped(wrapped(a) + b) == wrapped(a + b) }
 
 pub proof fn order_is_nothing(reduction: Reduction, a: [Int], b: [Int], total: Int) {
   require is_permutation(a, b), reduction.gives(a, total)

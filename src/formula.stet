@@ -27,7 +27,6 @@ pub inline fn apply(operator: Operator, a: Int, b: Int) -> Int {
   claim never panics
   claim result == operator.applied(a, b)
 
-  proof unfold operator.applied(a, b)
   match operator {
     :add => a +% b
     :subtract => a -% b
@@ -97,17 +96,11 @@ pub spec fn Formula.has_written(self, before: [Int], after: [Int], points: [Poin
     }
 }
 
-pub proof fn Formula.nothing_is_written(self, cells: [Int]) {
-  claim @has_written(cells, cells, [])
-
-  unfold @has_written(cells, cells, [])
-}
+pub proof fn Formula.nothing_is_written(self, cells: [Int]) { claim @has_written(cells, cells, []) }
 
 pub proof fn Formula.point_is_inside(self, cells: [Int], points: [Point], p: Int) {
   require @can_write(cells, points), 0 <= p < points.size
   claim are_inside([points[p]], cells.size)
-
-  unfold @can_write(cells, points)
 }
 
 // Writing the first points leaves the next ones their inputs.
@@ -122,11 +115,6 @@ pub proof fn Formula.can_go_on(
   require 0 <= done <= next <= points.size
   require @can_write(before, points), @has_written(before, now, points[..done])
   claim @can_write(now, points[done..next])
-
-  unfold @can_write(before, points)
-  unfold @has_written(before, now, points[..done])
-  unfold @can_write(now, points[done..next])
-  prove every q in done..next { now[points[q].right] == before[points[q].right] }
 }
 
 pub proof fn Formula.has_gone_on(
@@ -142,18 +130,6 @@ pub proof fn Formula.has_gone_on(
   require @has_written(before, middle, points[..done])
   require @has_written(middle, now, points[done..next])
   claim @has_written(before, now, points[..next])
-
-  unfold @can_write(before, points)
-  unfold @has_written(before, middle, points[..done])
-  unfold @has_written(middle, now, points[done..next])
-  unfold @has_written(before, now, points[..next])
-  prove every q in done..next {
-    middle[points[q].left] == before[points[q].left]
-      and middle[points[q].right] == before[points[q].right]
-  }
-
-  prove every p in 0..done { now[points[p].to] == middle[points[p].to] }
-  prove points[..next] == points[..done] + points[done..next]
 }
 
 pub proof fn Formula.written_in_any_order(
@@ -165,8 +141,4 @@ pub proof fn Formula.written_in_any_order(
 ) {
   require is_permutation(a, b), @has_written(before, after, a)
   claim @has_written(before, after, b)
-
-  unfold @has_written(before, after, a)
-  unfold @has_written(before, after, b)
-  permutation_has_same_items(a, b)
 }

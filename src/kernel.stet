@@ -102,16 +102,13 @@ inline fn fold_runs(
   run = walk.inner()
   spec (before, visits) = (cells, walk.visits())
   var traffic = Traffic {}
-  proof folding.nothing_is_folded(operator, before)
   walk.each_run((number, at) => {
-    invariant 0 <= number * run.count <= visits.size
+    // The totals hold just what the runs so far have brought them.
     invariant has_folded(operator, before, cells, visits[..number * run.count])
-    invariant traffic.counts_folding(number * run.count)
 
     spec (middle, done) = (cells, number * run.count)
     proof route.run_is_next(walk.run_starts(), point(run.strides), run.count, number)
     prove visits[done..done + run.count] == run.visits_from(at)
-    prove can_fold(run.visits_from(at), cells.size)
     if has_one_total {
       fold_into_one(edit cells, at, run, operator)
     } else {
@@ -123,7 +120,6 @@ inline fn fold_runs(
     traffic.add(Traffic { reads: run.count + updates, writes: updates, inner_loops: 1 })
   })
 
-  prove visits[..visits.size] == visits
   traffic
 }
 
@@ -143,11 +139,6 @@ inline fn fold_into_each(edit cells: [Int], at: [Int; 2], run: Loop<2>, operator
   spec (before, updates) = (cells, update.visits_from(starts))
   proof {
     route.run_is_distinct(point(at), point(run.strides), run.count)
-    prove every p in 0..run.count {
-      updates[p] == Point { to: visits[p].to, left: visits[p].to, right: visits[p].left }
-    }
-
-    unfold Formula.combined(operator, none).can_write(before, updates)
   }
 
   write_run(edit cells, starts, update, :combined(operator, none))
@@ -201,18 +192,12 @@ pub fn check_nonzero(cells: [Int], walk: Nest<1>) -> Traffic? {
   spec visits = walk.visits()
   var traffic = Traffic {}, has_zero = false
   walk.each_run((number, at) => {
-    invariant 0 <= number * run.count <= visits.size
     invariant has_zero == any p in 0..number * run.count { cells[visits[p].to] == 0 }
-    invariant traffic.reads == number * run.count
-      and traffic.writes == 0
-      and traffic.temporary_writes == 0
 
     proof route.run_is_next(walk.run_starts(), point(run.strides), run.count, number)
     spec first = number * run.count
     prove visits[first].to == at[0] and 0 <= at[0] < cells.size
     for i in 0..run.count {
-      invariant has_zero == any p in 0..first + i { cells[visits[p].to] == 0 }
-
       prove visits[first + i].to == at[0] + i * run.strides[0]
       if cells[at[0] + i * run.strides[0]] == 0 { has_zero = true }
     }
@@ -263,9 +248,10 @@ inline fn write_run<n>(edit cells: [Int], starts: [Int; n], run: Loop<n>, formul
 
   spec (before, stride, in_blocks) = (cells, point(run.strides), run.count / lanes * lanes)
   var at = starts
-  proof formula.nothing_is_written(before)
   for block in 0..run.count / lanes {
     invariant point(at) == point(starts).moved(stride, block * lanes)
+
+    // The blocks so far have their results, and every other cell is as it was.
     invariant formula.has_written(before, cells, visits[..block * lanes])
 
     spec (middle, done) = (cells, block * lanes)
@@ -287,13 +273,10 @@ inline fn write_run<n>(edit cells: [Int], starts: [Int; n], run: Loop<n>, formul
     spec (middle, done) = (cells, in_blocks + extra)
     prove visits[done..done + 1] == [point(at)]
     proof formula.can_go_on(before, middle, visits, done, done + 1)
-    proof formula.point_is_inside(before, visits, done)
     write_one(edit cells, at, formula)
     proof formula.has_gone_on(before, middle, cells, visits, done, done + 1)
     for k in 0..n { at[k] += run.strides[k] }
   }
-
-  prove visits[..run.count] == visits
 }
 
 // As in a Point, the last operand stands in for any that are missing. The formula ignores those, so
@@ -303,12 +286,7 @@ inline fn write_one<n>(edit cells: [Int], at: [Int; n], formula: Formula) {
   claim never panics
   claim formula.has_written(old cells, cells, [point(at)])
 
-  proof unfold formula.can_write(cells, [point(at)])
-  prove 0 <= point(at).to < cells.size
-    and 0 <= point(at).left < cells.size
-    and 0 <= point(at).right < cells.size
   cells[at[0]] = formula.compute(cells[at[min(1, n - 1)]], cells[at[n - 1]])
-  proof unfold formula.has_written(old cells, cells, [point(at)])
 }
 
 // A whole block is read before any of it is written. That keeps a safe order safe, since it only
@@ -335,7 +313,6 @@ inline fn write_block<n>(edit cells: [Int], at: [Int; n], strides: [Int; n], for
   }
 
   store(edit cells, at[0], strides[0], outputs)
-  proof unfold formula.has_written(before, cells, visits)
 }
 
 // The first three cases do what the last would, but compile to vector instructions.

@@ -47,7 +47,6 @@ pub fn Memory.gather(self, from: View) -> List<Int> {
   spec (wanted, visits) = (from.values_in(@contents()), all_visits(parts))
   proof {
     view.packed_addresses(views[0])
-    view.addresses_are_between_corners(from)
     permutation_has_same_items(visits, together(views))
   }
 
@@ -58,14 +57,12 @@ pub fn Memory.gather(self, from: View) -> List<Int> {
   }
 
   for k, part in parts {
-    invariant values.size == wanted.size
     invariant every visit in all_visits(parts[..k]) { values.get(visit.to) == wanted.get(visit.to) }
 
     proof nest.part_is_among(parts, k)
     @gather_part(part, edit values, proof_only(wanted))
   }
 
-  prove parts[..parts.size] == parts
   prove every p in 0..values.size { values[p] == wanted[p] } by {
     prove visits.has(together(views)[p])
   }
@@ -88,15 +85,13 @@ fn Memory.gather_part(self, part: Nest<2>, edit values: [Int], wanted: ProofOnly
   run = part.inner()
   spec (visits, before) = (part.visits(), values)
   part.each_run((number, at) => {
-    invariant 0 <= number * run.count <= visits.size
+    // The runs so far have their values.
     invariant every p in 0..number * run.count { values[visits[p].to] == wanted[visits[p].to] }
-    invariant every p in 0..values.size { values[p] == before[p] or values[p] == wanted[p] }
 
     proof route.run_is_next(part.run_starts(), point(run.strides), run.count, number)
     spec first = number * run.count
     prove visits[first] == point(at) and 0 <= at[0] < values.size and 0 <= at[1] < @size
     for i in 0..run.count {
-      invariant every p in 0..first + i { values[visits[p].to] == wanted[visits[p].to] }
       invariant every p in 0..values.size { values[p] == before[p] or values[p] == wanted[p] }
 
       prove visits[first + i] == point(at).moved(point(run.strides), i)
@@ -145,10 +140,8 @@ pub fn Memory.reduce(edit self, reduction: Reduction, to: View, from: View) -> T
   var traffic = @reduce_apart(reduction, totals, from)
   traffic.temporary_writes = traffic.writes
   spec reduced = @cells
-  prove reduced[..@size] == before
   traffic.add(@write_in_order([to, totals], :any_order, :same))
   proof is_copied(to, totals, reduced, @cells)
-  prove to.values_in(@cells) == to.values_in(@contents())
   traffic
 }
 
@@ -171,11 +164,9 @@ fn Memory.reduce_apart(edit self, reduction: Reduction, totals: View, from: View
   walk = nest.exchanged(by_source)
   spec cleared = @cells
   proof {
-    is_filled(totals, identity(reduction), before, cleared)
     view.addresses_are_between_corners(totals)
     view.addresses_are_between_corners(from)
     prove from.values_in(cleared) == from.values_in(before)
-    permutation_map(by_source.visits(), together([from, repeated]), visit => visit.exchanged())
     walk_can_fold(from, repeated, walk.visits(), cleared.size)
   }
 
@@ -195,10 +186,7 @@ pub fn Memory.check_nonzero(self, from: View) -> Traffic? {
 
   if from.size() == 0 { return Traffic {} }
   walk = nest.in_memory_order([from])
-  proof {
-    visits_are_inside([from], walk.visits(), @size)
-    zeros_are_visited(from, walk.visits(), @cells, @size)
-  }
+  proof zeros_are_visited(from, walk.visits(), @cells, @size)
 
   kernel.check_nonzero(@cells, walk)
 }
@@ -223,7 +211,6 @@ pub fn Memory.write<n>(edit self, views: [View; n], formula: Formula) -> Traffic
     invariant every j in k..n { operands[j] == views[j] }
     invariant every j in 1..k { order.suits(views[0], operands[j]) }
     invariant order is :any_order or nest.can_climb(views[0])
-    invariant traffic.counts_copying(), traffic.writes <= (k - 1) * views[0].addresses().size
     invariant traffic.writes <= copy_limit(views, 1, k) + copy_limit(views, 2, k)
 
     match overlap.safe_order(views[0], views[k]) {
@@ -270,12 +257,10 @@ fn Memory.write_in_order<n>(
   proof {
     if order is not :any_order { prove visits == untiled }
     walk_can_write(views, order, formula, before, visits)
-    formula.nothing_is_written(before)
   }
 
   var traffic = Traffic {}
   for k, part in parts {
-    invariant @cells.size == before.size, @size == old @size
     invariant formula.has_written(before, @cells, all_visits(parts[..k]))
     invariant traffic.counts(all_visits(parts[..k]).size, sources: n - 1)
 
@@ -284,7 +269,6 @@ fn Memory.write_in_order<n>(
     proof {
       nest.part_is_among(parts, k)
       prove visits[..done] == all_visits(parts[..k]) and visits[done..next] == part.visits()
-      prove visits[..next] == all_visits(parts[..k + 1])
       formula.can_go_on(before, middle, visits, done, next)
     }
 
@@ -292,7 +276,6 @@ fn Memory.write_in_order<n>(
     proof formula.has_gone_on(before, middle, @cells, visits, done, next)
   }
 
-  prove parts[..parts.size] == parts
   proof walk_has_results(views, formula, before, @cells, visits)
   traffic
 }

@@ -79,7 +79,6 @@ pub fn in_memory_order<n>(views: [View; n]) -> Nest<n> {
   var nest = over(views)
   spec plain = nest
   for k in 0..nest.loops.size {
-    invariant nest.loops.size == plain.loops.size
     invariant every j in 0..nest.loops.size {
       footprint(nest.levels()[j]) == footprint(plain.levels()[j])
     }
@@ -94,7 +93,6 @@ pub fn in_memory_order<n>(views: [View; n]) -> Nest<n> {
   spec unsorted = nest
   nest.loops.sort_by(level => (-level.strides[0], level.count))
   proof {
-    permutation_map(nest.loops, unsorted.loops, level => level.level())
     route.levels_reordered(point(nest.starts), nest.levels(), unsorted.levels())
     route.realistic_in_any_order(nest.visits(), unsorted.visits())
     prove footprints(unsorted.levels()) == own_footprints(views[0])
@@ -115,20 +113,17 @@ pub fn Nest.reverse(edit self) {
 
   spec before = self
   for k in 0..@loops.size {
-    invariant @loops.size == before.loops.size
     invariant every j in 0..@loops.size {
       @levels()[j] == if j < k { before.levels()[j].backward() } else { before.levels()[j] }
     }
 
     invariant point(@starts) == far_end(point(before.starts), before.levels()[..k])
 
-    prove before.levels()[..k + 1][..k] == before.levels()[..k]
     @reverse_loop(k)
   }
 
   proof {
     prove @levels() == before.levels().map(level => level.backward())
-    prove before.levels()[..@loops.size] == before.levels()
     route.route_backward(point(before.starts), before.levels())
   }
 }
@@ -216,7 +211,6 @@ fn Nest.loop_along_a_source(self) -> Size? {
     var best: Size? = none, finest = @inner().strides[operand].abs()
     for k, level in @loops {
       invariant finest <= @inner().strides[operand].abs()
-      invariant if best is some(found) { found < @loops.size - 1 }
 
       step = level.strides[operand].abs()
       if 0 < step < finest { (best, finest) = (k, step) }
@@ -293,10 +287,6 @@ pub fn exchanged(nest: Nest<2>) -> Nest<2> {
 
   loops = nest.loops.map(level => Loop { ..level, strides: [level.strides[1], level.strides[0]] })
   proof route.route_exchanged(point(nest.starts), nest.levels(), levels_of(loops))
-  proof {
-    unfold are_realistic(nest.visits())
-    unfold are_realistic(nest.visits().map(visit => visit.exchanged()))
-  }
 
   Nest { starts: [nest.starts[1], nest.starts[0]], loops }
 }
@@ -307,8 +297,6 @@ pub fn Nest.inner(self) -> Loop<n> {
   claim 1 <= result.count <= max_elements, result.has_short_strides()
   claim @visits() == runs(@run_starts(), point(result.strides), result.count)
 
-  proof route.runs_of_one(@run_starts(), point([0; n]))
-  prove if @loops.size > 0 { @outer_levels() == @levels()[..@loops.size - 1] }
   proof if @loops.size > 0 { @pass_is_in_memory(@loops.size - 1, 0) }
   @loops.last() else Loop { count: 1, strides: [0; n] }
 }
@@ -346,8 +334,6 @@ fn Nest.run_count(self) -> Int {
     count *= level.count
   }
 
-  proof @outer_loops_are_realistic(@outer().size)
-  prove @outer_levels()[..@outer().size] == @outer_levels()
   count
 }
 
@@ -370,7 +356,8 @@ inline fn advance<n>(
   var k = outer.size - 1
   while k >= 0 and passes[k] == outer[k].count - 1 {
     invariant -1 <= k < outer.size
-    invariant every j in 0..k + 1 { passes[j] == before[j] }
+
+    // Every loop inside this one had made its last pass, and is back at its first.
     invariant every j in k + 1..outer.size { passes[j] == 0 and before[j] == outer[j].count - 1 }
     invariant point(at) == reached(start, levels, passes)
 

@@ -43,15 +43,8 @@ pub fn safe_order(to: View, from: View) -> Order? {
     if drift < 0 { least += drift } else { greatest += drift }
   }
 
-  proof {
-    prove walk.levels()[..walk.loops.size] == walk.levels()
-    prove stays_between(together([to, from]), least, greatest)
-    prove every p in 0..to.addresses().size {
-      least <= from.addresses()[p] - to.addresses()[p] <= greatest
-    } by {
-      prove together([to, from])[p].to == to.addresses()[p]
-    }
-  }
+  // The walk visits every element, so the bounds hold for each.
+  prove stays_between(together([to, from]), least, greatest)
 
   if least == 0 and greatest == 0 { return :any_order }
   if not only_climbs(walk) { return none }
@@ -119,9 +112,7 @@ fn only_climbs<n>(walk: Nest<n>) -> Bool {
   claim if result { climbs(walk.visits()) }
 
   var reach = 0
-  prove walk.levels()[..walk.loops.size] == walk.levels()
   for k, level in reverse walk.loops {
-    invariant 0 <= reach <= (walk.loops.size - k) * max_elements
     invariant if climbs_by(route(point(walk.starts), walk.levels()[..k]), reach) {
       climbs(walk.visits())
     }
@@ -130,7 +121,6 @@ fn only_climbs<n>(walk: Nest<n>) -> Bool {
     proof {
       walk.pass_is_in_memory(k, level.count - 1)
       starts = route(point(walk.starts), walk.levels()[..k])
-      prove walk.levels()[..k + 1][..k] == walk.levels()[..k]
       if climbs_by(starts, reach + (level.count - 1) * level.strides[0]) {
         route.runs_climb(starts, point(level.strides), level.count, reach)
       }
@@ -180,18 +170,6 @@ pub proof fn Order.is_safe(self, views: [View], visits: [Point]) {
   prove every each in together(views) {
     @spares(to, each.to, each.left) and @spares(to, each.to, each.right)
   }
-
-  prove every each in visits {
-    @spares(to, each.to, each.left) and @spares(to, each.to, each.right)
-  }
-
-  if self is :downward {
-    prove every q in 0..visits.size {
-      every p in 0..q {
-        visits.reversed()[visits.size - 1 - q].to < visits.reversed()[visits.size - 1 - p].to
-      }
-    }
-  }
 }
 
 pub proof fn Order.suits_what_is_apart(self, to: View, from: View) {
@@ -216,8 +194,4 @@ spec fn has_marked(seen: [Bool], lowest: Int, points: [Point]) -> Bool {
 proof fn one_more_is_marked(seen: [Bool], lowest: Int, points: [Point], next: Point) {
   require has_marked(seen, lowest, points), 0 <= next.to - lowest < seen.size
   claim has_marked(seen.with_item_at(next.to - lowest, true), lowest, points + [next])
-
-  unfold has_marked(seen, lowest, points)
-  unfold has_marked(seen.with_item_at(next.to - lowest, true), lowest, points + [next])
-  prove are_distinct(points + [next]) == (are_distinct(points) and not seen[next.to - lowest])
 }

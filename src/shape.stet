@@ -132,10 +132,7 @@ pub proof fn index_has_a_position(counts: [Int], index: [Int]) {
 
   if counts.size > 0 {
     last = counts.size - 1
-    row = position(counts[..last], index[..last])
     index_has_a_position(counts[..last], index[..last])
-    index_splits(row, index[last], counts[last])
-    mul_monotonic(row + 1, product(counts[..last]), counts[last])
   }
 }
 
@@ -146,10 +143,7 @@ pub proof fn position_has_an_index(counts: [Int], p: Int) {
 
   if counts.size > 0 {
     last = counts.size - 1
-    prove counts[last] >= 1
-    prove 0 <= p / counts[last] < product(counts[..last])
     position_has_an_index(counts[..last], p / counts[last])
-    prove index_at(counts, p)[..last] == index_at(counts[..last], p / counts[last])
   }
 }
 
@@ -170,9 +164,7 @@ pub proof fn next_position(counts: [Int], index: [Int], next: [Int], k: Int) {
   claim position(counts, next) == position(counts, index) + 1
 
   last = counts.size - 1
-  if k == last {
-    prove next[..last] == index[..last]
-  } else {
+  if k == last {} else {
     next_position(counts[..last], index[..last], next[..last], k)
   }
 }
@@ -182,9 +174,6 @@ pub proof fn product_join(a: [Int], b: [Int]) { claim product(a + b) == product(
 pub proof fn product_from(counts: [Int], k: Int) {
   require 0 <= k < counts.size
   claim product(counts[k..]) == counts[k] * product(counts[k + 1..])
-
-  product_join([counts[k]], counts[k + 1..])
-  prove counts[k..] == [counts[k]] + counts[k + 1..]
 }
 
 pub proof fn bulk_without(counts: [Int], k: Int) {
@@ -193,12 +182,7 @@ pub proof fn bulk_without(counts: [Int], k: Int) {
   claim bulk(counts.without(k) + [1]) == bulk(counts.without(k))
 
   last = counts.size - 1
-  if k == last {
-    prove counts.without(k) == counts[..last]
-  } else {
-    bulk_without(counts[..last], k)
-    prove counts.without(k)[..last - 1] == counts[..last].without(k)
-  }
+  if k == last {} else { bulk_without(counts[..last], k) }
 }
 
 pub proof fn bulk_in_any_order(a: [Int], b: [Int]) {
@@ -206,10 +190,8 @@ pub proof fn bulk_in_any_order(a: [Int], b: [Int]) {
   decreases b.size
   claim bulk(a) == bulk(b)
 
-  permutation_size(a, b)
   if b.size > 0 {
     last = b.size - 1
-    prove a.has(b[last])
     k = a.find(b[last]) else 0
     bulk_in_any_order(a.without(k), b[..last])
     bulk_without(a, k)
@@ -226,7 +208,6 @@ pub proof fn bulk_grows(a: [Int], b: [Int]) {
   } else if a.size > 0 {
     last = a.size - 1
     bulk_grows(a[..last], b[..last])
-    product_grows(bulk(a[..last]), max(a[last], 1), bulk(b[..last]), max(b[last], 1))
   }
 }
 
@@ -242,7 +223,6 @@ pub proof fn product_grows_with_counts(a: [Int], b: [Int]) {
   if a.size > 0 {
     last = a.size - 1
     product_grows_with_counts(a[..last], b[..last])
-    product_grows(product(a[..last]), a[last], product(b[..last]), b[last])
   }
 }
 
@@ -255,8 +235,6 @@ pub proof fn every_element_is_repeated(small: [Int], large: [Int], p: Int) {
   position_has_an_index(small, p)
   index_has_a_position(large, index)
   prove index_in(small, index) == index
-  unfold position_in(small, large, position(large, index))
-  prove positions_in(small, large)[position(large, index)] == p
 }
 
 pub proof fn single_axis_is_nothing(counts: [Int], index: [Int], k: Int) {
@@ -265,13 +243,7 @@ pub proof fn single_axis_is_nothing(counts: [Int], index: [Int], k: Int) {
   claim product(counts) == product(counts.without(k))
 
   last = counts.size - 1
-  if k == last {
-    prove counts.without(k) == counts[..last] and index.without(k) == index[..last]
-  } else {
-    single_axis_is_nothing(counts[..last], index[..last], k)
-    prove counts.without(k)[..last - 1] == counts[..last].without(k)
-    prove index.without(k)[..last - 1] == index[..last].without(k)
-  }
+  if k == last {} else { single_axis_is_nothing(counts[..last], index[..last], k) }
 }
 
 pub proof fn kept_axes_grow(counts: [Int], axes: [u8], k: Int) {
@@ -279,12 +251,7 @@ pub proof fn kept_axes_grow(counts: [Int], axes: [u8], k: Int) {
   claim without_axes(counts[..k], axes).is_prefix_of(without_axes(counts, axes))
   claim k - without_axes(counts[..k], axes).size <= counts.size - without_axes(counts, axes).size
 
-  if k < counts.size {
-    kept_axes_grow(counts[..counts.size - 1], axes, k)
-    prove counts[..counts.size - 1][..k] == counts[..k]
-  } else {
-    prove counts[..k] == counts
-  }
+  if k < counts.size { kept_axes_grow(counts[..counts.size - 1], axes, k) }
 }
 
 proof fn one_more_axis(counts: [Int], axes: [u8], axis: u8) {
@@ -307,10 +274,6 @@ pub proof fn each_axis_takes_one(counts: [Int], axes: [u8]) {
     last = axes.size - 1
     each_axis_takes_one(counts, axes[..last])
     one_more_axis(counts, axes[..last], axes[last])
-    prove axes == axes[..last] + [axes[last]]
-  } else {
-    prove every k in 0..counts.size + 1 { without_axes(counts[..k], axes).size == k }
-    prove counts[..counts.size] == counts
   }
 }
 
@@ -347,23 +310,15 @@ pub proof fn positions_are_kept(small: [Int], large: [Int], axes: [u8]) {
   } by {
     position_has_an_index(large, p)
     one_position_is_kept(small, large, axes, index_at(large, p))
-    unfold position_in(small, large, p)
   }
 }
 
 pub proof fn count_is_at_most_bulk(counts: [Int], k: Int) {
   require 0 <= k < counts.size
   claim counts[k] <= bulk(counts)
-
-  bulk_without(counts, k)
 }
-
-proof fn bulk_join(a: [Int], b: [Int]) { claim bulk(a + b) == bulk(a) * bulk(b) }
 
 pub proof fn parts_are_at_most_bulk(counts: [Int], k: Int) {
   require 0 <= k <= counts.size, every count in counts { count >= 0 }
   claim 0 <= product(counts[..k]) <= bulk(counts) and 0 <= product(counts[k..]) <= bulk(counts)
-
-  bulk_join(counts[..k], counts[k..])
-  prove counts == counts[..k] + counts[k..]
 }

@@ -111,8 +111,6 @@ internal fn View.packed_at(self, start: Size) -> View {
 
   var slots = @slots, stride = 1
   for k in reverse 0..@rank {
-    invariant every j in 0..max_rank { slots[j].count == @slots[j].count }
-    invariant every j in @rank..max_rank { slots[j] == unused }
     invariant stride == product(@counts()[k..])
     invariant every j in k..@rank { slots[j].stride == product(@counts()[j + 1..]) }
 
@@ -142,14 +140,11 @@ fn check_counts(slots: [Axis; max_rank]) fails Trap {
   for k, slot in slots {
     invariant size == bulk(counts[..k]), size <= max_elements
 
-    prove counts[..k + 1][..k] == counts[..k]
     proof shape.bulk_grows(counts[..k + 1], counts)
     prove (slot.count > max_elements / size) == (size * slot.count > max_elements)
     if slot.count > max_elements / size { fail :too_many_elements }
     size *= max(slot.count, 1)
   }
-
-  prove counts[..max_rank] == counts
 }
 
 pub fn View.axes(self) -> [Axis] { @slots[..@rank] }
@@ -176,7 +171,6 @@ pub fn View.size(self) -> Size {
   for k, axis in @axes() {
     invariant size == product(@counts()[..k])
 
-    prove @counts()[..k + 1][..k] == @counts()[..k]
     proof shape.parts_are_at_most_bulk(@counts(), k + 1)
     size *= axis.count
   }
@@ -295,6 +289,9 @@ pub fn View.reverse(self, axis: u8) -> View fails Trap {
           == @address(index.with_item_at(axis, @counts()[axis] - 1 - index[axis]))
       }
     }
+  } by {
+    // Taking each axis by itself keeps the search short.
+    cases axis
   }
 
   claim if succeeds { result.lies_within(self) }
@@ -466,15 +463,6 @@ internal fn View.broadcast_like(self, other: View) -> View {
 
   var slots = @slots
   for k in 0..@rank {
-    invariant every j in 0..max_rank {
-      slots[j]
-        == if j < k and @slots[j].count == 1 {
-          Axis { count: other.slots[j].count, stride: 0 }
-        } else {
-          @slots[j]
-        }
-    }
-
     if slots[k].count == 1 { slots[k] = Axis { count: other.slots[k].count, stride: 0 } }
   }
 
@@ -499,7 +487,6 @@ internal fn View.spanned(self) -> View {
   spec counts = slots.map(slot => slot.count)
   proof {
     unfold bulk(counts) 9
-    unfold product(counts) 9
     prove every k in 1..max_rank + 1 { product(counts[k..]) == 1 } by {
       shape.product_of_ones(counts[k..])
     }
@@ -689,7 +676,6 @@ pub proof fn packed_addresses(view: View) {
     shape.position_has_an_index(view.counts(), p)
     address_is_offset(view, index)
     packed_offset(view, index, max_rank)
-    prove view.counts()[..max_rank] == view.counts() and index[..max_rank] == index
   }
 }
 

@@ -19,7 +19,6 @@ proof fn zeros_are_visited(from: View, visits: [Point], cells: [Int], size: Int)
   require is_permutation(visits, together([from]))
   claim visits.any(visit => cells[visit.to] == 0) == from.values_in(cells[..size]).has(0)
 
-  permutation_has_same_items(visits, together([from]))
   prove every p in 0..from.addresses().size {
     cells.get(together([from])[p].to) == from.values_in(cells[..size])[p]
   }
@@ -42,9 +41,6 @@ proof fn walk_can_write(
   prove every p in 0..visits.size {
     cells.get(together(views)[p].right) == nth(views, 2).values_in(cells)[p]
   }
-
-  prove every each in together(views) { formula.accepts(cells.get(each.right) else 0) }
-  unfold formula.can_write(cells, visits)
 }
 
 proof fn walk_has_results(
@@ -89,8 +85,6 @@ proof fn stand_ins_can_be_worked_on(
   require 0 <= free <= cells.size,
     every j in 0..views.size { stands_for(operands[j], cells[..free], views[j], before) }
   claim can_work_on(operands, formula, cells)
-
-  prove nth(operands, 2).values_in(cells) == nth(operands, 2).values_in(cells[..free])
 }
 
 proof fn stand_ins_have_the_results(
@@ -121,11 +115,6 @@ proof fn is_copied(to: View, from: View, before: [Int], after: [Int]) {
   }
 
   view.addresses_are_between_corners(to)
-  prove every p in 0..to.addresses().size {
-    to.values_in(after)[p] == from.values_in(before)[p]
-  } by {
-    unfold Formula.same.of(from.values_in(before)[p], from.values_in(before)[p])
-  }
 }
 
 proof fn line_stands_for(
@@ -150,9 +139,6 @@ proof fn line_stands_for(
   view.addresses_are_between_corners(source)
   prove every p in 0..source.addresses().size {
     moved.values_in(cells)[p] == source.values_in(before)[p]
-  } by {
-    q = source.addresses()[p] - source.bottom()
-    prove cells.get(start + q) == line.values_in(before)[q]
   }
 }
 
@@ -184,10 +170,6 @@ proof fn repeat_stands_for(
 proof fn is_filled(to: View, value: Int, before: [Int], after: [Int]) {
   require has_results([to], :constant(value), before, after)
   claim every each in to.values_in(after) { each == value }
-
-  prove every p in 0..to.addresses().size { to.values_in(after)[p] == value } by {
-    unfold Formula.constant(value).of(to.values_in(before)[p], to.values_in(before)[p])
-  }
 }
 
 // Each element's total and its own address, in the order of the elements' indexes.
@@ -203,20 +185,7 @@ proof fn walk_can_fold(from: View, repeated: View, visits: [Point], size: Int) {
   require is_permutation(visits, contributions(from, repeated))
   claim can_fold(visits, size), visits.size == from.addresses().size
 
-  view.addresses_are_between_corners(from)
   view.addresses_are_between_corners(repeated)
-  permutation_size(visits, contributions(from, repeated))
-  prove every each in contributions(from, repeated) {
-    repeated.bottom() <= each.to <= repeated.top()
-      and from.bottom() <= each.left <= from.top()
-      and each.right == each.left
-  }
-
-  prove every each in visits {
-    repeated.bottom() <= each.to <= repeated.top()
-      and from.bottom() <= each.left <= from.top()
-      and each.right == each.left
-  }
 }
 
 proof fn inputs_are_a_group(
@@ -238,7 +207,6 @@ proof fn inputs_are_a_group(
   if points.size > 0 {
     last = points.size - 1
     inputs_are_a_group(cells, points[..last], address, values[..last], owners[..last], owner)
-    prove points == points[..last] + [points[last]]
   }
 }
 

@@ -24,9 +24,7 @@ proof fn single_passes_are_nothing(start: Point, levels: [Level]) {
   if levels.size > 0 {
     last = levels.size - 1
     single_passes_are_nothing(start, levels[..last])
-    prove levels == levels[..last] + [levels[last]]
     route.single_pass_is_nothing(start, levels[..last], levels[last].stride)
-    route.route_grows(start, without_single(levels[..last]), levels[last])
   }
 }
 
@@ -71,11 +69,9 @@ pub proof fn destinations_are_the_first_view(views: [View], visits: [Point]) {
   claim are_distinct(visits) == not views[0].has_repeats()
   claim every visit in visits { views[0].bottom() <= visit.to <= views[0].top() }
 
-  permutation_size(visits, together(views))
   route.distinct_in_any_order(visits, together(views))
   view.addresses_are_between_corners(views[0])
   prove every p in 0..visits.size { together(views)[p].to == views[0].addresses()[p] }
-  permutation_all(visits, together(views), visit => views[0].bottom() <= visit.to <= views[0].top())
 }
 
 proof fn together_is_realistic(views: [View]) {
@@ -85,7 +81,6 @@ proof fn together_is_realistic(views: [View]) {
   view.addresses_are_between_corners(views[0])
   view.addresses_are_between_corners(nth(views, 1))
   view.addresses_are_between_corners(nth(views, 2))
-  unfold are_realistic(together(views))
 }
 
 pub proof fn Nest.pass_is_in_memory(self, k: Int, passes: Int) {
@@ -108,8 +103,6 @@ proof fn Nest.outer_loops_are_realistic(self, k: Int) {
   claim are_realistic(starts), starts.size <= max_elements
   claim if k == @outer().size { starts == @run_starts() }
 
-  prove @outer_levels()[..k] == @levels()[..k]
-  prove if k == @outer().size { @outer_levels()[..k] == @outer_levels() }
   route.outer_route_is_realistic(point(@starts), @levels(), k)
 }
 
@@ -133,7 +126,6 @@ proof fn footprints_are_own(views: [View]) {
   prove footprints(all_levels(views)) == footprints(all_levels([views[0]]))
 
   footprints_keep_counts(all_levels(views))
-  unfold own_footprints(views[0])
 }
 
 proof fn footprints_keep_counts(levels: [Level]) {
@@ -174,13 +166,10 @@ proof fn sorted_levels_climb(start: Point, levels: [Level], first: View) {
   require every level in levels { level.stride.to >= 0 }
   claim climbs(route(start, levels)) == can_climb(first)
 
-  prove are_in_order(footprints(levels))
-
   permutation_sorted(
     in_order(own_footprints(first)),
     footprints(levels),
     (a, b) => goes_outside(a, b),
   )
   route.parallel_routes(start, levels, point([0]), footprints(levels))
-  unfold can_climb(first)
 }

@@ -55,7 +55,6 @@ proof fn runs_reordered(a: [Point], b: [Point], stride: Point, count: Int) {
     runs_split(a, stride, count - 1, 1)
     runs_split(b, stride, count - 1, 1)
     runs_of_one(shifted(a, stride, count - 1), stride)
-    runs_of_one(shifted(b, stride, count - 1), stride)
     permutation_map(a, b, point => point.moved(stride, count - 1))
   }
 }
@@ -70,7 +69,6 @@ proof fn runs_commute(starts: [Point], a: Point, m: Int, b: Point, n: Int) {
     runs_of_one(shifted(runs(starts, a, m), b, n - 1), b)
     runs_shift(starts, a, m, b, n - 1)
     runs_split(starts, b, n - 1, 1)
-    runs_of_one(shifted(starts, b, n - 1), b)
     runs_join(runs(starts, b, n - 1), shifted(starts, b, n - 1), a, m)
     runs_reordered(runs(starts, b, n), runs(starts, b, n - 1) + shifted(starts, b, n - 1), a, m)
   }
@@ -78,14 +76,11 @@ proof fn runs_commute(starts: [Point], a: Point, m: Int, b: Point, n: Int) {
 
 pub proof fn route_grows(start: Point, levels: [Level], level: Level) {
   claim route(start, levels + [level]) == runs(route(start, levels), level.stride, level.count)
-
-  prove (levels + [level])[..levels.size] == levels
 }
 
 pub proof fn single_pass_is_nothing(start: Point, levels: [Level], stride: Point) {
   claim route(start, levels + [Level { count: 1, stride }]) == route(start, levels)
 
-  route_grows(start, levels, Level { count: 1, stride })
   runs_of_one(route(start, levels), stride)
 }
 
@@ -108,9 +103,7 @@ proof fn level_moves_inward(start: Point, levels: [Level], k: Int) {
   )
 
   last = levels.size - 1
-  if k == last {
-    prove levels.without(k) == levels[..last]
-  } else {
+  if k == last {} else {
     (moved, inner) = (levels[k], levels[last])
     others = route(start, levels[..last].without(k))
     level_moves_inward(start, levels[..last], k)
@@ -121,8 +114,6 @@ proof fn level_moves_inward(start: Point, levels: [Level], k: Int) {
       inner.count,
     )
     runs_commute(others, moved.stride, moved.count, inner.stride, inner.count)
-    prove levels.without(k) == levels[..last].without(k) + [inner]
-    route_grows(start, levels[..last].without(k), inner)
   }
 }
 
@@ -131,12 +122,9 @@ pub proof fn levels_reordered(start: Point, a: [Level], b: [Level]) {
   decreases b.size
   claim is_permutation(route(start, a), route(start, b))
 
-  permutation_size(a, b)
   if b.size > 0 {
     last = b.size - 1
-    prove a.has(b[last])
     k = a.find(b[last]) else 0
-    prove is_permutation(a.without(k), b[..last])
     levels_reordered(start, a.without(k), b[..last])
     level_moves_inward(start, a, k)
     runs_reordered(
@@ -202,8 +190,6 @@ pub proof fn route_backward(start: Point, levels: [Level]) {
     Level { count, stride } = levels[last]
     outer = levels[..last].map(level => level.backward())
     route_backward(start, levels[..last])
-    prove levels.map(level => level.backward()) == outer + [levels[last].backward()]
-    route_grows(far_end(start, levels), outer, levels[last].backward())
     route_shifts(far_end(start, levels[..last]), outer, stride, count - 1)
     prove shifted(route(start, levels[..last]).reversed(), stride, count - 1)
       == shifted(route(start, levels[..last]), stride, count - 1).reversed()
@@ -220,9 +206,6 @@ proof fn run_of_runs(start: Point, stride: Point, outer: Int, inner: Int) {
   if outer > 0 {
     run_of_runs(start, stride, outer - 1, inner)
     run_splits(start, stride, (outer - 1) * inner, inner)
-    prove start.moved(stride.scaled(inner), outer - 1) == start.moved(stride, (outer - 1) * inner)
-    prove run(start, stride.scaled(inner), outer)[..outer - 1]
-      == run(start, stride.scaled(inner), outer - 1)
   }
 }
 
@@ -256,7 +239,6 @@ pub proof fn levels_merged(start: Point, levels: [Level], k: Int, merged: [Level
 
   last = levels.size - 1
   if k == last {
-    prove merged[..k - 1] == levels[..k - 1] and levels[..k][..k - 1] == levels[..k - 1]
     runs_merge(
       route(start, levels[..k - 1]),
       levels[k].stride,
@@ -290,10 +272,8 @@ proof fn groups_are_runs(
   stride = levels[k].stride
   outer = levels.with_item_at(k, Level { count: groups, stride: stride.scaled(group_size) })
   starts = shifted(route(start, levels.without(k)), stride, first)
-  unfold grouped(start, levels, k, first, groups, group_size)
   route_grows(start.moved(stride, first), outer, Level { count: group_size, stride })
   level_moves_inward(start.moved(stride, first), outer, k)
-  prove outer.without(k) == levels.without(k)
   route_shifts(start, levels.without(k), stride, first)
   runs_reordered(
     route(start.moved(stride, first), outer),
@@ -333,8 +313,6 @@ proof fn runs_exchanged(starts: [Point], stride: Point, count: Int) {
   if starts.size > 0 {
     last = starts.size - 1
     runs_exchanged(starts[..last], stride, count)
-    prove starts.map(each => each.exchanged())[..last]
-      == starts[..last].map(each => each.exchanged())
     prove run(starts[last].exchanged(), stride.exchanged(), count)
       == run(starts[last], stride, count).map(each => each.exchanged())
   }
@@ -376,21 +354,13 @@ pub proof fn run_is_next(starts: [Point], stride: Point, count: Int, number: Int
   spec (all, first) = (runs(starts, stride, count), number * count)
   claim 0 <= first and first + count <= all.size and (number + 1) * count == first + count
   claim every p in first..first + count { all[p] == starts[number].moved(stride, p - first) }
-
-  mul_monotonic(number + 1, starts.size, count)
-  prove every p in first..first + count { all[p] == starts[number].moved(stride, p - first) } by {
-    runs_at(starts, stride, count, number, p - first)
-  }
 }
 
 pub proof fn route_size(start: Point, levels: [Level]) {
   require every level in levels { level.count >= 0 }
   claim route(start, levels).size == product(counts_of(levels))
 
-  if levels.size > 0 {
-    route_size(start, levels[..levels.size - 1])
-    prove counts_of(levels)[..levels.size - 1] == counts_of(levels[..levels.size - 1])
-  }
+  if levels.size > 0 { route_size(start, levels[..levels.size - 1]) }
 }
 
 pub proof fn route_at(start: Point, levels: [Level], index: [Int]) {
@@ -401,7 +371,6 @@ pub proof fn route_at(start: Point, levels: [Level], index: [Int]) {
   if levels.size > 0 {
     last = levels.size - 1
     prove counts_of(levels)[..last] == counts_of(levels[..last])
-    prove index[..levels.size][..last] == index[..last]
     route_at(start, levels[..last], index)
     row = position(counts_of(levels[..last]), index[..last])
     runs_at(route(start, levels[..last]), levels[last].stride, levels[last].count, row, index[last])
@@ -440,8 +409,6 @@ pub proof fn pass_changes(start: Point, levels: [Level], index: [Int], k: Int, p
 pub proof fn distinct_in_any_order(a: [Point], b: [Point]) {
   require is_permutation(a, b)
   claim are_distinct(a) == are_distinct(b)
-
-  permutation_distinct(a, b, each => each.to)
 }
 
 pub proof fn run_is_distinct(start: Point, stride: Point, count: Int) {
@@ -459,19 +426,7 @@ pub proof fn runs_climb(starts: [Point], stride: Point, count: Int, gap: Int) {
   if starts.size > 0 {
     last = starts.size - 1
     runs_climb(starts[..last], stride, count, gap)
-    run_climbs(starts[last], stride, count, gap)
   }
-}
-
-proof fn run_climbs(start: Point, stride: Point, count: Int, gap: Int) {
-  require count >= 0, 0 <= gap < stride.to
-  decreases count
-  claim climbs_by(run(start, stride, count), gap)
-  claim every each in run(start, stride, count) {
-    start.to <= each.to <= start.to + (count - 1) * stride.to
-  }
-
-  if count > 0 { run_climbs(start, stride, count - 1, gap) }
 }
 
 // Whether the left operand is always from `least` to `greatest` cells above the destination.
@@ -548,27 +503,17 @@ pub proof fn parallel_routes(a_start: Point, a: [Level], b_start: Point, b: [Lev
 pub proof fn realistic_in_any_order(a: [Point], b: [Point]) {
   require is_permutation(a, b), are_realistic(b)
   claim are_realistic(a)
-
-  unfold are_realistic(a)
-  unfold are_realistic(b)
-  permutation_size(a, b)
 }
 
 pub proof fn realistic_parts(a: [Point], b: [Point]) {
   require are_realistic(a + b)
   claim are_realistic(a) and are_realistic(b)
-
-  unfold are_realistic(a + b)
-  unfold are_realistic(a)
-  unfold are_realistic(b)
 }
 
 proof fn starts_are_realistic(starts: [Point], stride: Point, count: Int) {
   require count >= 1, are_realistic(runs(starts, stride, count))
   claim are_realistic(starts), starts.size * count <= max_elements
 
-  unfold are_realistic(runs(starts, stride, count))
-  unfold are_realistic(starts)
   prove every row in 0..starts.size {
     runs(starts, stride, count).get(row * count) == starts[row]
   } by {
@@ -585,10 +530,6 @@ pub proof fn outer_route_is_realistic(start: Point, levels: [Level], k: Int) {
   if k <= last {
     starts_are_realistic(route(start, levels[..last]), levels[last].stride, levels[last].count)
     outer_route_is_realistic(start, levels[..last], k)
-    prove levels[..last][..k] == levels[..k]
-  } else {
-    prove levels[..k] == levels
-    unfold are_realistic(route(start, levels))
   }
 }
 
@@ -611,17 +552,10 @@ pub proof fn level_is_realistic(start: Point, levels: [Level], k: Int, passes: I
 
   (outer, Level { count, stride }) = (route(start, levels[..k]), levels[k])
   outer_route_is_realistic(start, levels, k + 1)
-  prove levels[..k + 1][..k] == levels[..k]
   unfold are_realistic(runs(outer, stride, count))
   start_comes_first(start, levels[..k])
-  runs_at(outer, stride, count, 0, 0)
   runs_at(outer, stride, count, 0, passes)
-  if k > 0 {
-    start_comes_first(start, levels[..k - 1])
-    prove levels[..k][..k - 1] == levels[..k - 1]
-    prove levels[k - 1].count <= outer.size
-    mul_monotonic(levels[k - 1].count, outer.size, count)
-  }
+  if k > 0 { mul_monotonic(levels[k - 1].count, outer.size, count) }
 }
 
 pub proof fn reached_is_realistic(start: Point, levels: [Level], index: [Int]) {
@@ -630,5 +564,4 @@ pub proof fn reached_is_realistic(start: Point, levels: [Level], index: [Int]) {
   claim are_inside([reached(start, levels, index)], max_elements)
 
   route_at(start, levels, index)
-  unfold are_realistic(route(start, levels))
 }

@@ -25,7 +25,6 @@ proof fn offset_is_bounded(axes: [Axis], index: [Int]) {
   if axes.size > 0 {
     last = axes.size - 1
     offset_is_bounded(axes[..last], index)
-    step_is_bounded(axes[last], index[last])
   }
 }
 
@@ -42,7 +41,6 @@ proof fn part_is_bounded(whole: Axis, first: Int, part: Axis, step: Int) {
   claim first * whole.stride + part.above() <= whole.above()
 
   step_is_bounded(whole, first)
-  step_is_bounded(whole, first + (part.count - 1) * step)
 }
 
 proof fn windows_cover(whole: Axis, windows: Axis, across: Axis) {
@@ -75,7 +73,6 @@ proof fn packed_corners(view: View, k: Int) {
     packed_corners(view, k - 1)
     shape.product_from(view.counts(), k - 1)
     prove product(view.counts()[k..]) >= 1
-    prove view.slots[k - 1].below() == 0
     prove view.slots[k - 1].above() == (view.counts()[k - 1] - 1) * product(view.counts()[k..])
   }
 }
@@ -88,10 +85,6 @@ proof fn packed_offset(view: View, index: [Int], k: Int) {
   if k > 0 {
     packed_offset(view, index, k - 1)
     shape.product_from(view.counts(), k - 1)
-    prove view.slots[..k][..k - 1] == view.slots[..k - 1]
-    prove view.counts()[..k][..k - 1] == view.counts()[..k - 1]
-      and index[..k][..k - 1] == index[..k - 1]
-    prove index[k - 1] * view.slots[k - 1].stride == index[k - 1] * product(view.counts()[k..])
   }
 }
 
@@ -103,7 +96,6 @@ proof fn same_extents(a: [Axis], b: [Axis]) {
   if a.size > 0 {
     last = a.size - 1
     same_extents(a[..last], b[..last])
-    prove a[last].below() == b[last].below() and a[last].above() == b[last].above()
   }
 }
 
@@ -127,9 +119,7 @@ pub proof fn zero_strides_repeat(large: View, small: View) {
     shape.position_has_an_index(large.counts(), p)
     address_is_listed(small, source)
     address_is_offset(small, source)
-    address_is_offset(large, index)
     same_offsets(small.slots, source, large.slots, index)
-    unfold shape.position_in(small.counts(), large.counts(), p)
   }
 }
 
@@ -144,13 +134,7 @@ proof fn offset_without(axes: [Axis], index: [Int], k: Int) {
   claim offset(axes, index) == offset(axes.without(k), index.without(k) + [0])
 
   last = axes.size - 1
-  if k == last {
-    prove axes.without(k) == axes[..last]
-    same_offsets(axes[..last], index, axes[..last], index.without(k) + [0])
-  } else {
-    offset_without(axes[..last], index, k)
-    prove axes.without(k)[..last - 1] == axes[..last].without(k)
-  }
+  if k == last {} else { offset_without(axes[..last], index, k) }
 }
 
 proof fn single_axis_keeps_addresses(longer: View, view: View, k: Int) {
@@ -189,10 +173,6 @@ proof fn padding_is_nothing(axes: [Axis], slots: [Axis]) {
   if slots.size > axes.size {
     last = slots.size - 1
     padding_is_nothing(axes, slots[..last])
-    prove unused.below() == 0 and unused.above() == 0
-    prove slots.map(slot => slot.count)[..last] == slots[..last].map(slot => slot.count)
-  } else {
-    prove slots == axes
   }
 }
 
@@ -201,7 +181,6 @@ proof fn size_is_the_shapes(view: View) {
 
   shape.product_join(view.counts()[..view.rank], view.counts()[view.rank..])
   shape.product_of_ones(view.counts()[view.rank..])
-  prove view.counts() == view.counts()[..view.rank] + view.counts()[view.rank..]
 }
 
 proof fn axes_are_within_totals(axes: [Axis]) {
@@ -216,7 +195,6 @@ proof fn axes_are_within_totals(axes: [Axis]) {
   if axes.size > 0 {
     last = axes.size - 1
     axes_are_within_totals(axes[..last])
-    if axes[last].count >= 2 { step_is_bounded(axes[last], 1) }
   }
 }
 
@@ -226,9 +204,6 @@ proof fn reaches_are_short(view: View) {
   }
 
   axes_are_within_totals(view.slots)
-  prove every axis in view.slots {
-    axis.below() <= max(axis.count - 1, 0) * axis.stride <= axis.above()
-  }
 }
 
 // This covers the shapes that are empty too.
@@ -250,6 +225,4 @@ proof fn packed_axes_are_short(axes: [Axis]) {
     shape.parts_are_at_most_bulk(counts, k)
     shape.parts_are_at_most_bulk(counts, k + 1)
   }
-
-  sum_bounds(axes, axis => axis.above(), 0, max_elements)
 }
