@@ -5,6 +5,7 @@
 - **Should overflow trap?** Arithmetic wraps in two's complement, as on most processors. To trap before any write, the core would have to read every operand twice.
 - **What does "binary instructions" mean?** Both readings are met: instructions have a binary encoding, and `combine` takes two operands.
 - **How small is a "small record"?** A descriptor has up to 8 axes.
+- **May a program use unlimited time?** There's no work budget, so a short program can spend hours reducing a broadcast. One that ran for years without `take_traffic` could take a count past 2^63, which panics.
 
 ## Rules that must always hold
 1. Slicing, transposing or otherwise reshaping a view never moves an element.
@@ -27,5 +28,6 @@
 - Division by zero traps. To find that out before writing, `combine` reads its divisors twice, and counts both.
 - The sum of no elements is 0, and their minimum or maximum traps. So does an axis that's listed twice.
 - A reduction keeps its running totals in memory, so clearing and updating them is traffic. They're in a temporary array if the destination's range of addresses meets the source's.
+- A reduction updates a total once for each input, or once for a whole inner loop if all of that goes to one total.
 - A cell that a source repeats counts as a read each time. `load`, `allocate`, `read` and an instruction that traps count for nothing.
 - Temporary arrays can't be addressed, and their room is kept for later instructions. An instruction needs at most two, and neither is larger than memory.

@@ -69,19 +69,42 @@ These times are from bench/main.stet, for grids of 4000 × 4000 on one core of a
 A broadcast can have far more elements than memory has cells. So code that you don't trust can take hours to reduce one, or leave a view that's too large to `read`. `view(register).size()` tells you first.
 
 ## What's proved
-These are about calls that return, apart from the last.
+These hold for every instruction, shape and overlap. The claims are on `Machine` and its methods in fathom.stet, and on View's methods in src/view.stet.
+
+**Results**
+- `fill`, `move`, `combine`, `combine_value` and `reduce` leave in the destination exactly the result of reading all their inputs first. That covers the choice of a direction or a copy, the merging of axes, the tiles and the loops that write. The arithmetic is compared with exact arithmetic, wrapped to 64 bits.
+- No instruction changes a cell outside its destination, or a register other than the one that it sets.
 - An instruction that reshapes a view changes no cell and causes no traffic.
-- After a slice, transpose, reverse, pick, broadcast or window, the register's view has the right shape, and each element has the address of the one that was asked for.
+- After `describe`, the view has the shape and the addresses that were given. After a slice, transpose, reverse, pick, broadcast or window, it has the right shape, and each element has the address of the one that was asked for.
+- `load` and `allocate` add their array to the end of memory, and `read` returns a view's shape and elements.
+
+**Safety**
+- Every element of every register's view is in memory.
+- An instruction traps if its shapes don't match, even a reduction, or if its slice is out of range.
+- It traps exactly when `Machine.must_refuse` gives a reason, so a good instruction never does.
 - An instruction that traps changes no cell, register or count. Nor does a malformed program.
-- A slice of a view traps exactly when its axis or its range is wrong.
-- `move`, `combine` and `combine_value` trap if their shapes differ.
-- Decoding any bytes ends, without a panic.
+- `decode`, `execute` and `run` always end. They, `load`, `allocate` and `read` never panic, unless a traffic count passes 2^63.
+
+**Traffic**
+- An elementwise instruction counts one write for each result and one read for each input, with divisors read twice. Each temporary write adds one more of both.
+- A reduction counts a read for each input, a write to clear each total, and a read and a write for each update of a total. If the totals are temporary, it counts those writes as temporary, and adds a read and a write to copy each out.
+- Nothing is temporary unless a source's range of addresses meets the destination's.
+
+**Where the proofs stop**
+- They assume that the host doesn't run out of memory or time. A huge broadcast can still take hours to reduce, or be too large to `read`.
+- They're about what the counters say. Nothing watches the host's own loads and stores, so it's by reading src/kernel.stet that you know that the two agree.
+- They take the standard library's claims as given, including those that it only assumes.
+
+src/shape.stet, src/route.stet, src/formula.stet and src/folding.stet define the terms of the core's claims, and src/proofs/ has more lemmas.
 
 ## What's only tested
-Random instructions run on the processor and on a plain version that reads all its inputs first (tests/). That and hand-worked cases check:
-- the values that arithmetic and reductions write, with and without overlap, and that no other cell changes;
-- that `read` returns a view's elements;
-- the other traps, including a reduction's shapes, and that good instructions don't trap;
-- the traffic counts.
+Random instructions run on the processor and on a plain version that reads all its inputs first (tests/). They start from shapes with up to eight axes, with empty axes, and that go through the tiles. Those tests and hand-worked cases repeat most of the above, and are all that checks:
+- which trap an instruction reports;
+- that `run` carries out its instructions in order, and stops at the first trap with its position;
+- the binary encoding, and that decoding undoes it;
+- how many updates a reduction makes, which the proof only limits to at least one and at most one for each input;
+- that a shift needs no copy, and how large a copy is, which the proof only limits to the size of its source;
+- that axes are merged and transposes are tiled where they should be, and so the count of `inner_loops`;
+- that `Machine.new` starts with the given cells, and that `take_traffic` resets the counts.
 
-Generated inputs also check that decoding undoes encoding, and that extreme numbers neither cause a panic nor take a view outside memory. At run time, `describe` checks its view against the size of memory.
+At run time, `describe` checks its view against the size of memory. The core also keeps its guards on indexes and overflow, though they're proved never to fail.
