@@ -163,10 +163,7 @@ pub fn Machine.execute(edit self, instruction: Instruction) fails Trap {
   claim if succeeds { @holds_result_of(instruction, old self) }
 
   // However its operands overlap, an instruction has the result of reading all its inputs first.
-  claim if succeeds { @has_computed(instruction, old self) } by {
-    // Taking each instruction by itself keeps the search short.
-    cases instruction
-  }
+  claim if succeeds { @has_computed(instruction, old self) }
 
   // It writes no cell outside its destination.
   claim if @registers[target(instruction)] is some(destination) {

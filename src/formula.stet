@@ -41,8 +41,6 @@ pub inline fn apply(operator: Operator, a: Int, b: Int) -> Int {
 }
 
 pub spec fn Formula.of(self, left: Int, right: Int) -> Int {
-  opaque
-
   match self {
     :constant(value) => value
     :same => left

@@ -106,6 +106,9 @@ inline fn fold_runs(
     // The totals hold just what the runs so far have brought them.
     invariant has_folded(operator, before, cells, visits[..number * run.count])
 
+    // The counts are those of the same runs.
+    invariant 0 <= number * run.count <= visits.size, traffic.counts_folding(number * run.count)
+
     spec (middle, done) = (cells, number * run.count)
     proof route.run_is_next(walk.run_starts(), point(run.strides), run.count, number)
     prove visits[done..done + run.count] == run.visits_from(at)

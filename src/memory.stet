@@ -88,10 +88,16 @@ fn Memory.gather_part(self, part: Nest<2>, edit values: [Int], wanted: ProofOnly
     // The runs so far have their values.
     invariant every p in 0..number * run.count { values[visits[p].to] == wanted[visits[p].to] }
 
+    // No value has been replaced by a wrong one.
+    invariant every p in 0..values.size { values[p] == before[p] or values[p] == wanted[p] }
+    invariant 0 <= number * run.count <= visits.size
+
     proof route.run_is_next(part.run_starts(), point(run.strides), run.count, number)
     spec first = number * run.count
     prove visits[first] == point(at) and 0 <= at[0] < values.size and 0 <= at[1] < @size
     for i in 0..run.count {
+      // So has this run, up to here.
+      invariant every p in 0..first + i { values[visits[p].to] == wanted[visits[p].to] }
       invariant every p in 0..values.size { values[p] == before[p] or values[p] == wanted[p] }
 
       prove visits[first + i] == point(at).moved(point(run.strides), i)

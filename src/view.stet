@@ -289,9 +289,6 @@ pub fn View.reverse(self, axis: u8) -> View fails Trap {
           == @address(index.with_item_at(axis, @counts()[axis] - 1 - index[axis]))
       }
     }
-  } by {
-    // Taking each axis by itself keeps the search short.
-    cases axis
   }
 
   claim if succeeds { result.lies_within(self) }
@@ -301,6 +298,16 @@ pub fn View.reverse(self, axis: u8) -> View fails Trap {
   var view = self
   view.start += whole.reach()
   view.slots[axis].stride = -whole.stride
+
+  // Stating the algebra by itself keeps the search short.
+  prove every index: Index {
+    if 0 <= index[axis] < whole.count {
+      view.address(index) == @address(index.with_item_at(axis, whole.count - 1 - index[axis]))
+    }
+  } by {
+    reversed_address(self, view, axis, index)
+  }
+
   proof totals_after_change(@slots, axis, view.slots[axis])
   prove view.slots.map(slot => slot.count) == @counts()
   view

@@ -18,6 +18,40 @@ proof fn address_is_offset(view: View, index: [Int]) {
   unfold offset(view.slots, index) 9
 }
 
+proof fn offset_after_change(axes: [Axis], index: [Int], k: Int, axis: Axis, position: Int) {
+  require axes.size <= index.size, 0 <= k < axes.size
+  claim offset(axes.with_item_at(k, axis), index) - index[k] * axis.stride
+    == offset(axes, index.with_item_at(k, position)) - position * axes[k].stride
+
+  last = axes.size - 1
+  if k == last {
+    same_offsets(
+      axes.with_item_at(k, axis)[..last],
+      index,
+      axes[..last],
+      index.with_item_at(k, position),
+    )
+  } else {
+    offset_after_change(axes[..last], index, k, axis, position)
+    prove axes.with_item_at(k, axis)[..last] == axes[..last].with_item_at(k, axis)
+  }
+}
+
+proof fn reversed_address(view: View, reversed: View, k: Int, index: [Int]) {
+  require index.size == max_rank, 0 <= k < max_rank
+
+  spec (whole, last) = (view.slots[k], view.slots[k].count - 1)
+
+  require reversed.start == view.start + last * whole.stride
+  require reversed.slots[..] == view.slots.with_item_at(k, Axis { ..whole, stride: -whole.stride })
+
+  claim reversed.address(index) == view.address(index.with_item_at(k, last - index[k]))
+
+  address_is_offset(reversed, index)
+  address_is_offset(view, index.with_item_at(k, last - index[k]))
+  offset_after_change(view.slots, index, k, reversed.slots[k], last - index[k])
+}
+
 proof fn offset_is_bounded(axes: [Axis], index: [Int]) {
   require axes.size <= index.size, every k in 0..axes.size { 0 <= index[k] < axes[k].count }
   claim total_below(axes) <= offset(axes, index) <= total_above(axes)
