@@ -217,6 +217,12 @@ test "none of a damaged program runs" {
   expect machine == with_grid()
 }
 
+test "a program can't crash its host by leaving a huge view to read" {
+  var machine = with_grid()
+  machine.run(encode([:broadcast(0, 0, axis: 0, count: 1 << 40)]))
+  expect machine.read(0) fails _
+}
+
 // Each reshapes register 0 in place, so that generated numbers of any size pile up in one view.
 type Reshape =
   | describe(Int, [Axis; 2])
