@@ -96,6 +96,10 @@ pub fn Machine.read(self, from: Register) -> Array fails Trap {
     result.shape == @view(from).shape() and result.values == @values(from)
   }
 
+  // Whatever a program has left in the register, its copy takes at most 128 MiB, or as much as
+  // memory does.
+  claim if succeeds { 8 * result.values.size <= max(128 << 20, 8 * @cells().size) }
+
   source = @view(from)
   Array { shape: source.shape(), values: @memory.gather(source) }
 }

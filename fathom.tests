@@ -1,3 +1,5 @@
+import sim
+
 // Register 0 holds 1 2 3
 //                  4 5 6
 fn with_grid() -> Machine {
@@ -233,7 +235,7 @@ type Reshape =
   | broadcast(Int)
   | window(Int)
 
-test "no numbers make the machine panic, or take a view outside memory" (
+test "no numbers make the machine panic, take a view outside memory or fill the host's" (
   steps: List<(Reshape, Bool)>,
 ) {
   var machine = with_grid()
@@ -257,4 +259,10 @@ test "no numbers make the machine panic, or take a view outside memory" (
     shown = machine.view(0)
     expect shown.size() == 0 or 0 <= shown.lowest() <= shown.highest() < 6
   }
+
+  allocated = sim.bytes_allocated(() => {
+    _ = machine.read(0) catch _ {}
+  })
+
+  expect allocated < 129 << 20
 }
