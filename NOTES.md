@@ -5,6 +5,7 @@
 - **Should overflow trap?** Arithmetic wraps in two's complement, as on most processors. To trap before any write, the core would have to read every operand twice.
 - **What does "binary instructions" mean?** Both readings are met: instructions have a binary encoding, and `combine` takes two operands.
 - **How small is a "small record"?** A descriptor has up to 8 axes.
+- **How large a result may a program leave?** By default, `read` refuses a view that has over 2^24 elements and is also larger than memory, since a few bytes of code could otherwise fill the host's. So to read out all the 3 × 3 windows of a grid of over 1367 × 1367, a host has to pass a `limit`.
 - **May a program use unlimited time?** There's no work budget, so a short program can spend hours reducing a broadcast. One that ran for years without `take_traffic` could take a count past 2^63, which panics.
 
 ## Rules that must always hold

@@ -24,6 +24,8 @@ fn main() {
 
 `run` takes binary code, and `execute` takes one instruction. `read` copies out a register's array, `view` returns its descriptor, and `cells` shows all of memory.
 
+A broadcast or a window can have far more elements than memory has cells. So `read` fails with `:too_large_to_read` if a view has more than 2^24 elements and is also larger than memory. To choose another limit, write `read(register, limit: elements)`.
+
 demo/main.stet turns a boat's soundings into a chart: `stet build demo/main.stet -o tmp/demo && tmp/demo`.
 
 ## Instructions
@@ -66,7 +68,7 @@ These times are from bench/main.stet, for grids of 4000 × 4000 on one core of a
 | Mirror a grid in place | 18 |
 | Least depth in each 3 × 3 window | 56 |
 
-A broadcast can have far more elements than memory has cells. So code that you don't trust can take hours to reduce one, or leave a view that's too large to `read`. `view(register).size()` tells you first.
+Code that you don't trust can take hours to reduce a huge broadcast. `view(register).size()` tells you first.
 
 ## What's proved
 These hold for every instruction, shape and overlap. The claims are on `Machine` and its methods in fathom.stet, and on View's methods in src/view.stet.
@@ -76,7 +78,7 @@ These hold for every instruction, shape and overlap. The claims are on `Machine`
 - No instruction changes a cell outside its destination, or a register other than the one that it sets.
 - An instruction that reshapes a view changes no cell and causes no traffic.
 - After `describe`, the view has the shape and the addresses that were given. After a slice, transpose, reverse, pick, broadcast or window, it has the right shape, and each element has the address of the one that was asked for.
-- `load` and `allocate` add their array to the end of memory, and `read` returns a view's shape and elements.
+- `load` and `allocate` add their array to the end of memory, and `read` returns a view's shape and elements. It refuses only an empty register, or a view that's over its limit.
 
 **Safety**
 - Every element of every register's view is in memory.
@@ -91,7 +93,7 @@ These hold for every instruction, shape and overlap. The claims are on `Machine`
 - Nothing is temporary unless a source's range of addresses meets the destination's.
 
 **Where the proofs stop**
-- They assume that the host doesn't run out of memory or time. A huge broadcast can still take hours to reduce, or be too large to `read`.
+- They assume that the host doesn't run out of memory or time. A huge broadcast can still take hours to reduce.
 - They're about what the counters say. Nothing watches the host's own loads and stores, so it's by reading src/kernel.stet that you know that the two agree.
 - They take the standard library's claims as given, including those that it only assumes.
 

@@ -27,6 +27,9 @@ pub type View = view.View
 
 const register_count = 256
 
+// How many elements `read` will copy by default, however small memory is. They take 128 MiB.
+const default_read_limit = 1 << 24
+
 // An array outside the machine. The last index changes fastest, so a grid's values go row by row.
 pub data Array { shape: List<Int>, values: List<Int> }
 
@@ -88,19 +91,25 @@ pub fn Machine.allocate(edit self, to: Register, shape: [Int]) fails Trap {
 }
 
 // Copies out the array that a register describes. One that repeats cells can be far larger than
-// memory, so look at its view's size first if you don't trust the program that made it.
-pub fn Machine.read(self, from: Register) -> Array fails Trap {
+// memory, so this fails if it has more than `limit` elements. The default is 2^24, or the size of
+// memory if that's larger.
+pub fn Machine.read(self, from: Register, limit: Int? = none) -> Array fails Trap {
   claim never panics
-  claim succeeds == (@registers[from] is not none)
+  claim succeeds
+    == (@registers[from] is not none
+      and @values(from).size <= (limit else max(1 << 24, @cells().size)))
   claim if succeeds {
     result.shape == @view(from).shape() and result.values == @values(from)
   }
 
   // Whatever a program has left in the register, its copy takes at most 128 MiB, or as much as
-  // memory does.
-  claim if succeeds { 8 * result.values.size <= max(128 << 20, 8 * @cells().size) }
+  // memory does, unless the host asks for more.
+  claim if succeeds and limit is none {
+    8 * result.values.size <= max(128 << 20, 8 * @cells().size)
+  }
 
   source = @view(from)
+  if source.size() > (limit else max(default_read_limit, @cells().size)) { fail :too_large_to_read }
   Array { shape: source.shape(), values: @memory.gather(source) }
 }
 

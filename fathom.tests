@@ -222,7 +222,27 @@ test "none of a damaged program runs" {
 test "a program can't crash its host by leaving a huge view to read" {
   var machine = with_grid()
   machine.run(encode([:broadcast(0, 0, axis: 0, count: 1 << 40)]))
-  expect machine.read(0) fails _
+  expect machine.read(0) fails :too_large_to_read
+}
+
+test "a small machine's views can be read up to 2^24 elements, or to the host's own limit" {
+  most = 1 << 24
+  var machine = with_grid()
+  machine.execute(:describe(1, 0, [Axis { count: most, stride: 0 }]))
+  machine.execute(:describe(2, 0, [Axis { count: most + 1, stride: 0 }]))
+  expect machine.read(1).values.size == most
+  expect machine.read(2) fails :too_large_to_read
+  expect machine.read(2, limit: most + 1).values.size == most + 1
+  expect machine.read(0, limit: 5) fails :too_large_to_read
+}
+
+test "a view as large as memory can be read, however large that is" {
+  size = (1 << 24) + 1
+  var machine = Machine.new()
+  machine.allocate(0, [size])
+  machine.execute(:describe(1, 0, [Axis { count: size + 1, stride: 0 }]))
+  expect machine.read(0).values.size == size
+  expect machine.read(1) fails :too_large_to_read
 }
 
 // Each reshapes register 0 in place, so that generated numbers of any size pile up in one view.
@@ -261,7 +281,7 @@ test "no numbers make the machine panic, take a view outside memory or fill the 
   }
 
   allocated = sim.bytes_allocated(() => {
-    _ = machine.read(0) catch _ {}
+    _ = machine.read(0) catch :too_large_to_read {}
   })
 
   expect allocated < 129 << 20

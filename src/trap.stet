@@ -12,6 +12,7 @@ pub type Trap =
   | division_by_zero
   | repeated_axis
   | nothing_to_reduce
+  | too_large_to_read
 
 Trap is Shown {
   fn text(self) -> Text {
@@ -28,6 +29,7 @@ Trap is Shown {
       :division_by_zero => "a divisor is zero"
       :repeated_axis => "an axis is listed twice"
       :nothing_to_reduce => "there's no minimum or maximum of no elements"
+      :too_large_to_read => "the view has more elements than the `limit` of `read`"
     }
   }
 }
