@@ -102,6 +102,15 @@ test "shapes have to match axis for axis, and a destination can't repeat a cell"
   expect machine.cells() == [1, 2, 3, 4, 5, 6]
 }
 
+test "filling six cells is cheap, even if their axes weave across a large memory" {
+  var machine = Machine.new(List.filled(1_000_000, 0))
+  axes = [Axis { count: 3, stride: 200_000 }, Axis { count: 2, stride: 300_000 }]
+  machine.execute(:describe(0, 0, axes[..]))
+  allocated = sim.bytes_allocated(() => machine.execute(:fill(0, 7)))
+  expect machine.cells().sum() == 42
+  expect allocated < 4096
+}
+
 test "each operator, worked by hand" {
   cases: List<(Operator, List<Int>)> = [
     (:add, [9, -5, 4]),
