@@ -5,6 +5,10 @@ import ./nest { Nest, are_in_memory, can_climb, have_one_shape, together }
 import ./route { Point, are_distinct, climbs, climbs_by, point, route, stays_between }
 import ./view { View, max_elements }
 
+// A view with more cells than this for each element is sparse. It's cheaper to put its addresses in
+// a set than to keep a mark for every cell.
+const sparse_spacing = 128
+
 // An order in which to write a destination's cells. The last two go by address.
 pub type Order = any_order | upward | downward
 
@@ -81,6 +85,8 @@ pub fn repeats_a_cell(of: View) -> Bool {
   }
 
   // Axes can weave through each other without meeting, and no quick test tells when they do.
+  if of.span() / sparse_spacing > of.size() { return Set.of(destinations(walk)).size < of.size() }
+
   var seen = List.filled(of.span(), false)
   (lowest, run) = (of.lowest(), walk.inner())
   walk.each_run((number, at) => {
@@ -104,6 +110,32 @@ pub fn repeats_a_cell(of: View) -> Bool {
 
   prove visits[..visits.size] == visits
   seen.count(is_seen => is_seen) < of.size()
+}
+
+// The address at each visit.
+fn destinations(walk: Nest<1>) -> List<Int> {
+  claim never panics
+  claim result == walk.visits().map(visit => visit.to)
+
+  var found = List<Int>()
+  run = walk.inner()
+  spec visits = walk.visits()
+  walk.each_run((number, at) => {
+    invariant found.size == number * run.count <= visits.size
+    invariant every p in 0..found.size { found[p] == visits[p].to }
+
+    proof route.run_is_next(walk.run_starts(), point(run.strides), run.count, number)
+    spec first = number * run.count
+    prove visits[first] == point(at)
+    for i in 0..run.count {
+      invariant found.size == first + i, every p in 0..found.size { found[p] == visits[p].to }
+
+      prove visits[first + i].to == at[0] + i * run.strides[0]
+      found.push(at[0] + i * run.strides[0])
+    }
+  })
+
+  found
 }
 
 // Whether the first operand's address is higher at each visit than at the one before.

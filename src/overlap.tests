@@ -31,6 +31,10 @@ test "a repeated cell is always found, and never imagined" (seed: u64) {
   shape = random_shape(edit rng)
   sample = tangled_view(edit rng, shape)
   expect repeats_a_cell(sample) == (Set.of(addresses(sample)).size < sample.size())
+
+  // Spreading it out makes it sparse, and changes nothing.
+  axes = sample.axes().map(axis => (axis.count, axis.stride << 30))
+  expect repeats_a_cell(strided(sample.start << 30, axes)) == repeats_a_cell(sample)
 }
 
 test "in every small case, a safe order reads no cell that it has written" {
