@@ -83,6 +83,19 @@ test "mirroring in place goes through a copy, which can't be seen afterward" {
   expect machine.cells() == [3, 2, 1, 6, 5, 4, 0] and machine.traffic == Traffic {}
 }
 
+test "part of a grid is transposed in tiles, even in place or by a reduction" {
+  var machine = Machine.new()
+  machine.allocate(0, [300, 301])
+  machine.allocate(1, [300, 300])
+  machine.execute(:slice(0, 0, axis: 1, first: 0, count: 300, step: 1))
+  machine.execute(:transpose(2, 0, 0, 1))
+
+  // Tiles cut each of the 300 rows into two runs. The rest write the copy back, or clear totals.
+  (instruction, rest) = each((Instruction.move(0, 2), 300), (Instruction.reduce(:sum, 1, 2, []), 1))
+  machine.execute(instruction)
+  expect machine.traffic.inner_loops == 600 + rest
+}
+
 test "a broadcast source is copied without its repeats" {
   var machine = with_grid()
   machine.execute(:pick(1, 0, axis: 1, position: 1))
