@@ -4,7 +4,7 @@
 import fathom { Axis, Instruction, Machine, Operator, Reduction }
 import random
 import sim
-import ../src/samples { random_shape, tangled_view }
+import ../src/samples { crossing_views, random_shape, tangled_view }
 
 test "an instruction allocates in proportion to its elements" (
   seed: u64,
@@ -36,4 +36,28 @@ test "an instruction allocates in proportion to its elements" (
     allocated = sim.bytes_allocated(() => machine.execute(instruction) catch _ {})
     expect allocated <= 4096 + 256 * views[0].size()
   }
+}
+
+// A run that crosses more rows than that no longer fits in the host's cache.
+test "a transpose starts an inner loop for every 256 elements, unless it needs a direction" (
+  seed: u64,
+  reduction: Reduction,
+) {
+  var rng = random.new(seed)
+  (along, across) = crossing_views(edit rng)
+  var machine = Machine.new(List.filled(max(along.highest(), across.highest()) + 1, 1))
+  machine.execute(:describe(0, along.start, along.axes()))
+  machine.execute(:describe(1, across.start, across.axes()))
+  (to, from) = each((u8(0), u8(1)), (u8(1), u8(0)))
+  machine.execute(
+    each(
+      Instruction.move(to, from),
+      Instruction.combine(:add, to, to, from),
+      Instruction.reduce(reduction, to, from, []),
+    )
+  )
+
+  overlaps = across.lowest() <= along.highest() and along.lowest() <= across.highest()
+  needs_direction = overlaps and machine.traffic.temporary_writes == 0
+  expect needs_direction or 256 * machine.traffic.inner_loops >= along.size()
 }
