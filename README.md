@@ -53,7 +53,7 @@ In binary, an instruction is its opcode and then its fields. A register, an axis
 A trap, such as `:shape_mismatch` or `:out_of_range`, ends `run` with a `Trapped` that names the instruction. The ones before it stay done. src/trap.stet lists the traps.
 
 ## The core
-The core sorts the axes by their place in memory, and merges those that continue each other, so a whole grid is one long inner loop. A large transpose goes in tiles. If a source overlaps the destination, the core walks upward or downward so as to read each cell before it's overwritten. If it can't show that either way is safe, it first copies that source aside.
+The core sorts the axes by their place in memory, and merges those that continue each other, so a whole grid is one long inner loop. If a source overlaps the destination, the core walks upward or downward so as to read each cell before it's overwritten. If it can't show that either way is safe, it first copies that source aside. A large transpose goes in tiles, unless it has to be walked in one direction.
 
 `machine.traffic` counts `reads` and `writes` in elements, the `temporary_writes` among those, and the `inner_loops` that were started. `take_traffic()` returns the counts and resets them.
 

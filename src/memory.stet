@@ -166,18 +166,47 @@ fn Memory.reduce_apart(edit self, reduction: Reduction, totals: View, from: View
 
   // The source is the larger, so it chooses the order.
   repeated = totals.broadcast_like(from)
-  by_source = nest.in_memory_order([from, repeated])
-  walk = nest.exchanged(by_source)
-  spec cleared = @cells
+  parts = nest.in_memory_order([from, repeated]).tiled()
+  spec (cleared, visits) = (@cells, exchanged_visits(parts))
   proof {
     view.addresses_are_between_corners(totals)
     view.addresses_are_between_corners(from)
     prove from.values_in(cleared) == from.values_in(before)
-    walk_can_fold(from, repeated, walk.visits(), cleared.size)
+    walk_can_fold(from, repeated, visits, cleared.size)
   }
 
-  traffic.add(kernel.accumulate(edit @cells, walk, reduction))
-  proof walk_has_totals(reduction, totals, repeated, from, walk.visits(), cleared, @cells)
+  traffic.add(accumulate_parts(edit @cells, parts, reduction))
+  proof walk_has_totals(reduction, totals, repeated, from, visits, cleared, @cells)
+  traffic
+}
+
+// Folds each part in turn. In these nests the source comes first, and then the totals.
+fn accumulate_parts(edit cells: [Int], parts: [Nest<2>], reduction: Reduction) -> Traffic {
+  spec visits = exchanged_visits(parts)
+  spec operator = operator_of(reduction)
+  proved require can_fold(visits, cells.size)
+  claim never panics except [Traffic.add]
+  claim has_folded(operator, old cells, cells, visits), result.counts_folding(visits.size)
+
+  spec before = cells
+  var traffic = Traffic {}
+  for k, part in parts {
+    invariant has_folded(operator, before, cells, exchanged_visits(parts[..k]))
+    invariant traffic.counts_folding(all_visits(parts[..k]).size)
+
+    walk = nest.exchanged(part)
+    spec (middle, done, next) =
+      (cells, all_visits(parts[..k]).size, all_visits(parts[..k + 1]).size)
+    proof {
+      nest.part_is_among(parts, k)
+      prove visits[..done] == exchanged_visits(parts[..k]) and visits[done..next] == walk.visits()
+      prove visits[..next] == exchanged_visits(parts[..k + 1])
+    }
+
+    traffic.add(kernel.accumulate(edit cells, walk, reduction))
+    proof folding.has_folded_on(operator, before, middle, cells, visits, done, next)
+  }
+
   traffic
 }
 
@@ -316,17 +345,14 @@ fn Memory.copy_aside(edit self, source: View, edit free: Size, edit traffic: Tra
 
   free += to.size()
   @cells.grow_to(free, 0)
-  walk = nest.in_memory_order([to, from])
   spec grown = @cells
   proof {
     view.packed_addresses(to)
     Order.any_order.suits_what_is_apart(to, from)
-    walk_can_write([to, from], :any_order, :same, grown, walk.visits())
   }
 
-  copying = kernel.write(edit @cells, walk, :same)
+  copying = @write_in_order([to, from], :any_order, :same)
   proof {
-    walk_has_results([to, from], :same, grown, @cells, walk.visits())
     is_copied(to, from, grown, @cells)
     if is_line {
       line_stands_for(replacement, @cells[..free], source, before, from, start)
@@ -379,6 +405,10 @@ pub spec fn has_totals(
       shape.positions_in(to.counts(), from.counts()),
       to.values_in(after),
     )
+}
+
+spec fn exchanged_visits(parts: [Nest<2>]) -> [Point] {
+  all_visits(parts).map(visit => visit.exchanged())
 }
 
 // The most that the copy of view k can take, if it's among the first `count`.
