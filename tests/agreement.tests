@@ -1,6 +1,6 @@
 // Runs the same instructions on the real processor and on the plain one.
 
-import fathom { Instruction, Machine, Operator, Reduction, Traffic, Trap, View }
+import fathom { Instruction, Machine, Operator, Reduction, Traffic, Trap, Trapped, View }
 import random { Rng }
 import ../src/samples { crossing_views, maybe_empty_shape, strided, tangled_view, tidy_view }
 import ./plain { PlainMachine }
@@ -164,6 +164,31 @@ test "so does one that starts from any shape" (seed: u64) {
   var pair = Pair.new(edit rng, views)
   for _ in 0..8 { pair.execute(random_instruction(edit rng, shape.size + 1)) }
   pair.compare_registers()
+}
+
+test "binary code runs in order, as far as its first trap" (seed: u64) {
+  var rng = random.new(seed)
+  shape = List.filled(rng.below(4), 2 + rng.below(2))
+  views = List.filled_by(4, _ => tidy_view(edit rng, shape))
+  var pair = Pair.new(edit rng, views)
+
+  // Most random instructions trap, so most of those are left out, to make the programs longer.
+  var program = List<Instruction>(), stepped = copy pair.real, expected: Trapped? = none
+  for _ in 0..30 {
+    instruction = random_instruction(edit rng, rank: 3)
+    if expected is none and trap_of(() => stepped.execute(instruction)) is some(trap) {
+      if rng.below(20) > 0 { continue }
+      expected = Trapped { position: program.size, trap }
+    }
+
+    program.push(instruction)
+  }
+
+  var trapped: Trapped? = none
+  pair.real.run(fathom.encode(program)) catch Trapped(found) { trapped = found }
+  expect trapped == expected
+  expect pair.real.cells() == stepped.cells() and pair.real.traffic == stepped.traffic
+  for register in u8(0)..4 { expect pair.real.view(register) == stepped.view(register) }
 }
 
 test "instructions that go through the tiles" (seed: u64, reduction: Reduction) {
