@@ -191,6 +191,7 @@ fn accumulate_parts(edit cells: [Int], parts: [Nest<2>], reduction: Reduction) -
   spec before = cells
   var traffic = Traffic {}
   for k, part in parts {
+    // The totals and the counts hold just what the parts so far have brought them.
     invariant has_folded(operator, before, cells, exchanged_visits(parts[..k]))
     invariant traffic.counts_folding(all_visits(parts[..k]).size)
 
@@ -200,7 +201,6 @@ fn accumulate_parts(edit cells: [Int], parts: [Nest<2>], reduction: Reduction) -
     proof {
       nest.part_is_among(parts, k)
       prove visits[..done] == exchanged_visits(parts[..k]) and visits[done..next] == walk.visits()
-      prove visits[..next] == exchanged_visits(parts[..k + 1])
     }
 
     traffic.add(kernel.accumulate(edit cells, walk, reduction))

@@ -121,6 +121,7 @@ fn destinations(walk: Nest<1>) -> List<Int> {
   run = walk.inner()
   spec visits = walk.visits()
   walk.each_run((number, at) => {
+    // The list has just the addresses of the runs so far.
     invariant found.size == number * run.count <= visits.size
     invariant every p in 0..found.size { found[p] == visits[p].to }
 
