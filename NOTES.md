@@ -6,7 +6,8 @@
 - **What does "binary instructions" mean?** Both readings are met: instructions have a binary encoding, and `combine` takes two operands.
 - **How small is a "small record"?** A descriptor has up to 8 axes.
 - **How large a result may a program leave?** By default, `read` refuses a view that has over 2^24 elements and is also larger than memory, since a few bytes of code could otherwise fill the host's. So to read out all the 3 × 3 windows of a grid of over 1367 × 1367, a host has to pass a `limit`.
-- **May a program use unlimited time?** There's no work budget, so a short program can spend hours reducing a broadcast. One that ran for years without `take_traffic` could take a count past 2^63, which panics.
+- **May a program use unlimited time?** There's no work budget, so a short program can spend days reducing a broadcast. The alternative is a limit on the elements that one `run` may read, with a trap for passing it. A program that ran for decades without `take_traffic` could take a count past 2^63, which panics.
+- **Should memory have a largest size?** `allocate` takes any shape of up to 2^48 elements, and stops the host's process if that doesn't fit. No instruction can allocate, so only the host can cause this. The alternative is a capacity for each machine.
 
 ## Rules that must always hold
 1. Slicing, transposing or otherwise reshaping a view never moves an element.

@@ -68,7 +68,7 @@ These times are from bench/main.stet, for grids of 4000 × 4000 on one core of a
 | Mirror a grid in place | 18 |
 | Least depth in each 3 × 3 window | 56 |
 
-Code that you don't trust can take hours to reduce a huge broadcast. `view(register).size()` tells you first.
+There's no limit on time, and 16 bytes of code can spend days reducing a huge broadcast. If you don't trust the code, `decode` it and look at `view(from).size()` before you `execute` each reduction, or run it on a copy of the machine in `tasks.isolated`, with a limit on `cpu`.
 
 ## What's proved
 These hold for every instruction, shape and overlap. The claims are on `Machine` and its methods in fathom.stet, and on View's methods in src/view.stet.
@@ -78,7 +78,7 @@ These hold for every instruction, shape and overlap. The claims are on `Machine`
 - No instruction changes a cell outside its destination, or a register other than the one that it sets.
 - An instruction that reshapes a view changes no cell and causes no traffic.
 - After `describe`, the view has the shape and the addresses that were given. After a slice, transpose, reverse, pick, broadcast or window, it has the right shape, and each element has the address of the one that was asked for.
-- `load` and `allocate` add their array to the end of memory, and `read` returns a view's shape and elements. It refuses only an empty register, or a view that's over its limit.
+- `load` and `allocate` add their array to the end of memory, and `read` returns a view's shape and elements. It fails exactly when the register is empty, or the view is over its limit.
 
 **Safety**
 - Every element of every register's view is in memory.
@@ -93,7 +93,7 @@ These hold for every instruction, shape and overlap. The claims are on `Machine`
 - Nothing is temporary unless a source's range of addresses meets the destination's.
 
 **Where the proofs stop**
-- They assume that the host doesn't run out of memory or time. A huge broadcast can still take hours to reduce.
+- They assume that the host doesn't run out of memory or time. A huge broadcast can still take days to reduce. If the host asks for more than it can hold, by `allocate` or by raising the `limit` of `read`, its process stops.
 - They're about what the counters say. Nothing watches the host's own loads and stores, so it's by reading src/kernel.stet that you know that the two agree.
 - They take the standard library's claims as given, including those that it only assumes.
 
@@ -107,6 +107,7 @@ Random instructions run on the processor and on a plain version that reads all i
 - how many updates a reduction makes, which the proof only limits to at least one and at most one for each input;
 - that a shift needs no copy, and how large a copy is, which the proof only limits to the size of its source;
 - that axes are merged and transposes are tiled where they should be, and so the count of `inner_loops`;
+- that what an instruction allocates depends on its number of elements, and not on how far apart they are;
 - that `Machine.new` starts with the given cells, and that `take_traffic` resets the counts.
 
 At run time, `describe` checks its view against the size of memory. The core also keeps its guards on indexes and overflow, though they're proved never to fail.
