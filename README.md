@@ -78,7 +78,7 @@ These hold for every instruction, shape and overlap. The claims are on `Machine`
 - No instruction changes a cell outside its destination, or a register other than the one that it sets.
 - An instruction that reshapes a view changes no cell and causes no traffic.
 - After `describe`, the view has the shape and the addresses that were given. After a slice, transpose, reverse, pick, broadcast or window, it has the right shape, and each element has the address of the one that was asked for.
-- `load` and `allocate` add their array to the end of memory, and `read` returns a view's shape and elements. It fails exactly when the register is empty, or the view is over its limit.
+- `load` and `allocate` add their array to the end of memory, and `read` returns a view's shape and elements. `read` fails exactly when the register is empty, or the view is over its limit.
 
 **Safety**
 - Every element of every register's view is in memory.
