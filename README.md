@@ -46,7 +46,7 @@ demo/main.stet turns a boat's soundings into a chart: `stet build demo/main.stet
 
 The first seven set the register `to`. The others write the cells that it describes.
 
-The operators, numbered from 0, are `add`, `subtract`, `multiply`, `divide`, `min`, `max`, `less` and `equal`, and the reductions are `sum`, `min` and `max`. **Arithmetic wraps at 64 bits.** Division rounds toward zero, and a comparison gives 1 or 0.
+The operators, numbered from 0, are `add`, `subtract`, `multiply`, `divide`, `min`, `max`, `less` and `equal`, and the reductions are `sum`, `min`, `max`, `count` and `mean`. **Arithmetic wraps at 64 bits.** Division rounds toward zero, and a comparison gives 1 or 0. A `count` is how many inputs a total has, and a `mean` is their wrapped sum divided by that.
 
 In binary, an instruction is its opcode and then its fields. A register, an axis's number, an operator or a reduction takes a byte. Other numbers are in signed LEB128, and a list begins with its length in unsigned LEB128.
 

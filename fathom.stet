@@ -213,7 +213,7 @@ pub fn Machine.execute(edit self, instruction: Instruction) fails Trap {
     :reduce(reduction, to, from, axes) => {
       (destination, source) = (@destination(to), @view(from))
       totals = lined_up(destination, source, axes)
-      if reduction is not :sum and source.size() == 0 and totals.size() > 0 {
+      if reduction is :min | :max | :mean and source.size() == 0 and totals.size() > 0 {
         fail :nothing_to_reduce
       }
 
@@ -367,7 +367,7 @@ pub spec fn Machine.must_refuse(self, instruction: Instruction) -> Bool {
       not @is_writable(to) or @registers[left] is none or (operator is :divide and value == 0)
     :reduce(reduction, to, from, _) => not @is_writable(to)
       or @registers[from] is none
-      or (reduction is not :sum and @values(from).size == 0 and @values(to).size > 0)
+      or (reduction is :min | :max | :mean and @values(from).size == 0 and @values(to).size > 0)
   }
 }
 
@@ -452,7 +452,13 @@ pub spec fn Machine.has_counted(self, instruction: Instruction, before: Machine)
       passes = if operator is :divide { 3 } else { 2 }
       spent.is_elementwise(size, passes, Int(@ranges_meet(to, left)) + Int(@ranges_meet(to, right)))
     }
-    :reduce(_, to, from, _) => spent.is_reduction(@values(from).size, size, @ranges_meet(to, from))
+    :reduce(:count, ..) => spent.is_elementwise(size, passes: 0, may_copy: 0)
+    :reduce(reduction, to, from, _) => {
+      // A mean reads and writes each of its sums once more, to divide it.
+      divisions = if reduction is :mean { size } else { 0 }
+      folding = Spent { ..spent, reads: spent.reads - divisions, writes: spent.writes - divisions }
+      folding.is_reduction(@values(from).size, size, @ranges_meet(to, from))
+    }
     else => true
   }
 }

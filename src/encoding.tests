@@ -22,7 +22,7 @@ test "each instruction's bytes, worked by hand" {
 
 test "the operators and reductions keep their numbers" {
   expect Operator.all == [:add, :subtract, :multiply, :divide, :min, :max, :less, :equal]
-  expect Reduction.all == [:sum, :min, :max]
+  expect Reduction.all == [:sum, :min, :max, :count, :mean]
 }
 
 test "decoding undoes encoding" (program: List<Instruction>) {
@@ -32,7 +32,7 @@ test "decoding undoes encoding" (program: List<Instruction>) {
 test "a failure says which instruction is damaged" {
   expect decode([0x11, 0, 1, 0]) fails :unknown_code(3)
   expect decode([0x12, 8, 0, 0, 0]) fails :unknown_code(0)
-  expect decode([0x14, 3, 0, 0, 0]) fails :unknown_code(0)
+  expect decode([0x14, 5, 0, 0, 0]) fails :unknown_code(0)
   expect decode(concat([[0x10, 0], [0xff; 10], [1]])) fails :number_too_large(0)
   expect decode([1, 0, 0, 0xff, 0xff, 0xff, 0xff, 0xff, 0x7f]) fails :truncated(0)
 }

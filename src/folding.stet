@@ -4,20 +4,25 @@ import ./formula { Formula }
 import ./instruction { Operator, Reduction, wrapped }
 import ./route { Point, are_distinct, are_inside }
 
-pub spec fn operator_of(reduction: Reduction) -> Operator {
+// A reduction that's just a running total.
+pub type Fold = Reduction where it is :sum | :min | :max
+
+pub spec fn operator_of(reduction: Fold) -> Operator {
   match reduction {
     :sum => :add
     :min => :min
     :max => :max
+    else => never
   }
 }
 
 // What each total starts from.
-pub fn identity(reduction: Reduction) -> Int {
+pub fn identity(reduction: Fold) -> Int {
   match reduction {
     :sum => 0
     :min => Int.max_value()
     :max => Int.min_value()
+    else => never
   }
 }
 
@@ -134,7 +139,7 @@ pub proof fn separate_totals(
   }
 }
 
-pub proof fn folding_reduces(reduction: Reduction, values: [Int]) {
+pub proof fn folding_reduces(reduction: Fold, values: [Int]) {
   require every value in values { Int.min_value() <= value <= Int.max_value() }
   require reduction is :sum or values.size > 0
   claim reduction.gives(values, folded(operator_of(reduction), identity(reduction), values))

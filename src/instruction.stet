@@ -8,7 +8,8 @@ pub type Register = u8
 // Arithmetic wraps at 64 bits, division rounds toward zero, and a comparison gives 1 or 0.
 pub type Operator = add | subtract | multiply | divide | min | max | less | equal
 
-pub type Reduction = sum | min | max
+// A mean is the wrapped sum, divided by the count and rounded toward zero.
+pub type Reduction = sum | min | max | count | mean
 
 pub type Instruction =
   // These put a view in the register `to`, and touch no memory.
@@ -43,12 +44,14 @@ pub spec fn Operator.applied(self, a: Int, b: Int) -> Int {
   }
 }
 
-// What a reduction gives for some elements. An empty minimum or maximum traps before it gets here.
+// What a reduction gives for some elements. No elements have no minimum, maximum or mean.
 pub spec fn Reduction.gives(self, values: [Int], total: Int) -> Bool {
   match self {
     :sum => total == wrapped(values.sum())
     :min => values.has(total) and every value in values { total <= value }
     :max => values.has(total) and every value in values { total >= value }
+    :count => total == values.size
+    :mean => values.size > 0 and total == wrapped(values.sum()) / values.size
   }
 }
 

@@ -4,7 +4,7 @@ import ./formula { Formula, apply }
 import ./instruction { Operator, Reduction }
 import ./nest { Loop, Nest }
 import ./route { Point, are_distinct, are_inside, point }
-import ./folding { can_fold, folded, has_folded, operator_of }
+import ./folding { Fold, can_fold, folded, has_folded, operator_of }
 
 // The work that instructions did, counted in elements.
 pub data Traffic {
@@ -65,7 +65,7 @@ inline fn arithmetic<n>(
 }
 
 // Folds each element of the second operand into the first, which repeats along the reduced axes.
-pub simd fn accumulate(edit cells: [Int], walk: Nest<2>, reduction: Reduction) -> Traffic {
+pub simd fn accumulate(edit cells: [Int], walk: Nest<2>, reduction: Fold) -> Traffic {
   proved require can_fold(walk.visits(), cells.size)
   claim never panics except [Traffic.add]
   claim has_folded(operator_of(reduction), old cells, cells, walk.visits())
@@ -75,6 +75,7 @@ pub simd fn accumulate(edit cells: [Int], walk: Nest<2>, reduction: Reduction) -
     :sum => fold(edit cells, walk, :add)
     :min => fold(edit cells, walk, :min)
     :max => fold(edit cells, walk, :max)
+    else => never
   }
 }
 
@@ -381,11 +382,20 @@ pub spec fn Traffic.counts_folding(self, elements: Int) -> Bool {
     and @temporary_writes == 0
 }
 
-// A whole reduction also clears its totals, and copies them out if they're temporary.
-pub spec fn Traffic.counts_reducing(self, elements: Int, totals: Int, is_temporary: Bool) -> Bool {
+// A whole reduction also clears its totals, and copies them out if they're temporary. A mean then
+// divides each where it is, and a count only writes them.
+pub spec fn Traffic.counts_reducing(
+  self,
+  reduction: Reduction,
+  elements: Int,
+  totals: Int,
+  is_temporary: Bool,
+) -> Bool {
+  if reduction is :count { return @counts(totals, sources: 0) }
   copies = if is_temporary { totals } else { 0 }
-  updates = @writes - totals - copies
+  divisions = if reduction is :mean { totals } else { 0 }
+  updates = @writes - totals - copies - divisions
   min(elements, 1) <= updates <= elements
-    and @reads == elements + updates + copies
+    and @reads == elements + updates + copies + divisions
     and @temporary_writes == if is_temporary { totals + updates } else { 0 }
 }

@@ -9,7 +9,7 @@ import ./kernel { Traffic }
 import ./nest { Nest, all_visits, have_one_shape, nth, together }
 import ./overlap { Order }
 import ./route { Point, are_inside, point }
-import ./folding { can_fold, folded, has_folded, identity, inputs, operator_of }
+import ./folding { Fold, can_fold, folded, has_folded, identity, inputs, operator_of }
 import ./view { View }
 import ./shape
 
@@ -112,11 +112,47 @@ pub fn Memory.reduce(edit self, reduction: Reduction, to: View, from: View) -> T
     from.is_inside(@size),
     to.broadcasts_to(from),
     not to.has_repeats()
-  proved require reduction is :sum or to.is_empty() or not from.is_empty()
+  proved require reduction is :sum | :count or to.is_empty() or not from.is_empty()
   claim never panics except [Traffic.add]
   claim @size == old @size, to.has_every_change((old self).contents(), @contents())
   claim has_totals(reduction, to, @contents(), from, (old self).contents())
-  claim result.counts_reducing(from.addresses().size, to.addresses().size, to.meets(from))
+  claim result.counts_reducing(
+    reduction,
+    from.addresses().size,
+    to.addresses().size,
+    to.meets(from),
+  )
+
+  if to.size() == 0 { return Traffic {} }
+
+  // Without a mask, every total has the same number of inputs.
+  count = from.size() / to.size()
+  match reduction {
+    :sum | :min | :max => @fold(reduction, to, from)
+    :count => @write([to], :constant(count))
+    :mean => {
+      var traffic = @fold(:sum, to, from)
+      traffic.add(@write([to, to], :combined(:divide, count)))
+      traffic
+    }
+  }
+}
+
+fn Memory.fold(edit self, reduction: Fold, to: View, from: View) -> Traffic {
+  proved require to.is_inside(@size),
+    from.is_inside(@size),
+    to.broadcasts_to(from),
+    not to.has_repeats()
+  proved require reduction is :sum or not from.is_empty()
+  claim never panics except [Traffic.add]
+  claim @size == old @size, to.has_every_change((old self).contents(), @contents())
+  claim has_totals(reduction, to, @contents(), from, (old self).contents())
+  claim result.counts_reducing(
+    reduction,
+    from.addresses().size,
+    to.addresses().size,
+    to.meets(from),
+  )
 
   spec before = @contents()
   if from.size() == 0 {
@@ -128,7 +164,7 @@ pub fn Memory.reduce(edit self, reduction: Reduction, to: View, from: View) -> T
   // Each total is written before its inputs are read, so no direction is safe if they overlap.
   if overlap.are_apart(to, from) {
     spec ready = @cells
-    traffic = @reduce_apart(reduction, to, from)
+    traffic = @fold_apart(reduction, to, from)
     prove from.values_in(ready) == from.values_in(before)
     prove to.values_in(@cells) == to.values_in(@contents())
     return traffic
@@ -143,7 +179,7 @@ pub fn Memory.reduce(edit self, reduction: Reduction, to: View, from: View) -> T
     prove from.values_in(grown) == from.values_in(before)
   }
 
-  var traffic = @reduce_apart(reduction, totals, from)
+  var traffic = @fold_apart(reduction, totals, from)
   traffic.temporary_writes = traffic.writes
   spec reduced = @cells
   traffic.add(@write_in_order([to, totals], :any_order, :same))
@@ -152,14 +188,14 @@ pub fn Memory.reduce(edit self, reduction: Reduction, to: View, from: View) -> T
 }
 
 // The same for views that are apart, and may be in temporary cells.
-fn Memory.reduce_apart(edit self, reduction: Reduction, totals: View, from: View) -> Traffic {
+fn Memory.fold_apart(edit self, reduction: Fold, totals: View, from: View) -> Traffic {
   proved require totals.is_inside(@cells.size), from.is_inside(@cells.size), not from.is_empty()
   proved require totals.broadcasts_to(from), not totals.has_repeats()
   proved require totals.top() < from.bottom() or from.top() < totals.bottom()
   claim never panics except [Traffic.add]
   claim @size == old @size, totals.has_every_change(old @cells, @cells)
   claim has_totals(reduction, totals, @cells, from, old @cells)
-  claim result.counts_reducing(from.addresses().size, totals.addresses().size, false)
+  claim result.counts_reducing(reduction, from.addresses().size, totals.addresses().size, false)
 
   spec before = @cells
   var traffic = @write_in_order([totals], :any_order, :constant(identity(reduction)))
@@ -181,7 +217,7 @@ fn Memory.reduce_apart(edit self, reduction: Reduction, totals: View, from: View
 }
 
 // Folds each part in turn. In these nests the source comes first, and then the totals.
-fn accumulate_parts(edit cells: [Int], parts: [Nest<2>], reduction: Reduction) -> Traffic {
+fn accumulate_parts(edit cells: [Int], parts: [Nest<2>], reduction: Fold) -> Traffic {
   spec visits = exchanged_visits(parts)
   spec operator = operator_of(reduction)
   proved require can_fold(visits, cells.size)
@@ -413,7 +449,7 @@ spec fn exchanged_visits(parts: [Nest<2>]) -> [Point] {
 
 // The most that the copy of view k can take, if it's among the first `count`.
 pub spec fn copy_limit(views: [View], k: Int, count: Int) -> Int {
-  if 0 <= k < count <= views.size and views[0].meets(views[k]) {
+  if 0 <= k < count <= views.size and views[0].meets(views[k]) and views[0] != views[k] {
     views[0].addresses().size
   } else {
     0

@@ -19,10 +19,10 @@ pub fn safe_order(to: View, from: View) -> Order? {
   proved require have_one_shape([to, from]), are_in_memory([to, from]), not to.is_empty()
   claim never panics
   claim if result is some(order) { order.suits(to, from) }
-  claim if not to.meets(from) { result == :any_order }
+  claim if to == from or not to.meets(from) { result == :any_order }
 
   proof view.addresses_are_between_corners(from)
-  if are_apart(to, from) { return :any_order }
+  if to == from or are_apart(to, from) { return :any_order }
 
   // How far each element's source lies above its destination is linear in the element's index, so
   // the least and the greatest distances are at corners of the shape.

@@ -28,7 +28,7 @@ Trap is Shown {
       :repeated_destination => "two elements of the destination are in the same cell"
       :division_by_zero => "a divisor is zero"
       :repeated_axis => "an axis is listed twice"
-      :nothing_to_reduce => "there's no minimum or maximum of no elements"
+      :nothing_to_reduce => "there's no minimum, maximum or mean of no elements"
       :too_large_to_read => "the view has more elements than the `limit` of `read`"
     }
   }

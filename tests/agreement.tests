@@ -32,7 +32,9 @@ fn Pair.check_traffic(self, instruction: Instruction, traffic: Traffic) {
     :fill(to, _) => (to, 0)
     :move(to, _) | :combine_value(_, to, _, _) => (to, 1)
     :combine(operator, to, _, _) => (to, if operator is :divide { 3 } else { 2 })
-    :reduce(_, to, from, axes) => return @check_reduction_traffic(to, from, axes, traffic)
+    :reduce(:count, to, _, _) => (to, 0)
+    :reduce(reduction, to, from, axes) =>
+      return @check_reduction_traffic(reduction, to, from, axes, traffic)
     else => return
   }
 
@@ -42,13 +44,22 @@ fn Pair.check_traffic(self, instruction: Instruction, traffic: Traffic) {
 }
 
 // Each total is cleared, and then read and written once for each update. If the two ranges of
-// addresses meet, all of that is in a temporary array, which is then copied to the destination.
-fn Pair.check_reduction_traffic(self, to: u8, from: u8, axes: [u8], traffic: Traffic) {
+// addresses meet, all of that is in a temporary array, which is then copied to the destination. A
+// mean then divides each total where it is.
+fn Pair.check_reduction_traffic(
+  self,
+  reduction: Reduction,
+  to: u8,
+  from: u8,
+  axes: [u8],
+  traffic: Traffic,
+) {
   updates = @size(from) / folded_at_once(@real.view(from), axes)
   is_temporary = ranges_meet(@plain.view(to).addresses, @plain.view(from).addresses)
   copies = if is_temporary { @size(to) } else { 0 }
-  expect traffic.reads == @size(from) + updates + copies
-  expect traffic.writes == @size(to) + updates + copies
+  divisions = if reduction is :mean { @size(to) } else { 0 }
+  expect traffic.reads == @size(from) + updates + copies + divisions
+  expect traffic.writes == @size(to) + updates + copies + divisions
   expect traffic.temporary_writes == if is_temporary { @size(to) + updates } else { 0 }
 }
 
@@ -109,7 +120,7 @@ fn random_instruction(edit rng: Rng, rank: Int) -> Instruction {
     8 => :combine(random_operator(edit rng), to, from, u8(rng.below(4)))
     9 => :combine_value(random_operator(edit rng), to, from, number)
     else => :reduce(
-      Reduction.all[rng.below(3)],
+      Reduction.all[rng.below(Reduction.all.size)],
       to,
       from,
       List.filled_by(axis % 3, _ => u8(rng.below(rank))),

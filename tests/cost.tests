@@ -49,13 +49,19 @@ test "a transpose starts an inner loop for every 256 elements, unless it needs a
   machine.execute(:describe(0, along.start, along.axes()))
   machine.execute(:describe(1, across.start, across.axes()))
   (to, from) = each((u8(0), u8(1)), (u8(1), u8(0)))
-  machine.execute(
-    each(
-      Instruction.move(to, from),
-      Instruction.combine(:add, to, to, from),
-      Instruction.reduce(reduction, to, from, []),
-    )
+  instruction = each(
+    Instruction.move(to, from),
+    Instruction.combine(:add, to, to, from),
+    Instruction.reduce(reduction, to, from, []),
   )
+
+  machine.execute(instruction)
+
+  // A plain count doesn't walk its source, so it has nothing to tile.
+  if instruction is :reduce(:count, ..) {
+    expect machine.traffic.reads == 0
+    return
+  }
 
   overlaps = across.lowest() <= along.highest() and along.lowest() <= across.highest()
   needs_direction = overlaps and machine.traffic.temporary_writes == 0

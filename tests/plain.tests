@@ -62,6 +62,12 @@ fn total(reduction: Reduction, values: [Int]) -> Int fails Trap {
     }
     :min => values.min() else fail :nothing_to_reduce
     :max => values.max() else fail :nothing_to_reduce
+    :count => values.size
+    :mean => if values.is_empty() {
+      fail :nothing_to_reduce
+    } else {
+      total(:sum, values) / values.size
+    }
   }
 }
 

@@ -211,7 +211,7 @@ proof fn inputs_are_a_group(
 }
 
 proof fn walk_has_totals(
-  reduction: Reduction,
+  reduction: Fold,
   totals: View,
   repeated: View,
   from: View,
