@@ -6,6 +6,7 @@
 pub module
 
 import ./src/encoding
+import ./src/formula { Formula }
 import ./src/instruction
 import ./src/kernel
 import ./src/memory { Memory }
@@ -195,20 +196,21 @@ pub fn Machine.execute(edit self, instruction: Instruction) fails Trap {
     :pick(to, from, axis, position) => @registers[to] = @view(from).pick(axis, position)
     :broadcast(to, from, axis, count) => @registers[to] = @view(from).broadcast(axis, count)
     :window(to, from, axis, width) => @registers[to] = @view(from).window(axis, width)
-    :fill(to, value) => @traffic.add(@memory.write([@destination(to)], :constant(value)))
-    :move(to, from) => @traffic.add(@memory.write([@destination(to), @source(from, to)], :same))
+    :fill(to, value) => @traffic.add(@memory.write([@destination(to)], Formula(:constant(value))))
+    :move(to, from) =>
+      @traffic.add(@memory.write([@destination(to), @source(from, to)], Formula(:same)))
     :combine(operator, to, left, right) => {
       (destination, first, second) = (@destination(to), @source(left, to), @source(right, to))
       if operator is :divide {
         @traffic.add(@memory.check_nonzero(second) else fail :division_by_zero)
       }
 
-      @traffic.add(@memory.write([destination, first, second], :combined(operator, none)))
+      @traffic.add(@memory.write([destination, first, second], Formula(:combined(operator, none))))
     }
     :combine_value(operator, to, left, value) => {
       (destination, first) = (@destination(to), @source(left, to))
       if operator is :divide and value == 0 { fail :division_by_zero }
-      @traffic.add(@memory.write([destination, first], :combined(operator, value)))
+      @traffic.add(@memory.write([destination, first], Formula(:combined(operator, value))))
     }
     :reduce(reduction, to, from, axes) => {
       (destination, source) = (@destination(to), @view(from))
@@ -220,6 +222,14 @@ pub fn Machine.execute(edit self, instruction: Instruction) fails Trap {
       @traffic.add(@memory.reduce(reduction, totals, source))
       proof shape.positions_are_kept(totals.counts(), source.counts(), axes)
       prove totals.values_in(@cells()) == destination.values_in(@cells())
+    }
+    :masked_fill(to, value, mask, hole) => {
+      views = [@destination(to), @source(mask, to)]
+      @traffic.add(@memory.write(views, Formula(:constant(value), hole)))
+    }
+    :masked_move(to, from, mask, hole) => {
+      views = [@destination(to), @source(from, to), @source(mask, to)]
+      @traffic.add(@memory.write(views, Formula(:same, hole)))
     }
   }
 }
@@ -336,6 +346,8 @@ pub spec fn Machine.has_mismatch(self, instruction: Instruction) -> Bool {
     :reduce(_, to, from, axes) => @registers[to] is some(totals)
       and @registers[from] is some(source)
       and not reduces_to(source.shape(), axes, totals.shape())
+    :masked_fill(to, _, mask, _) => @shapes_differ(to, mask)
+    :masked_move(to, from, mask, _) => @shapes_differ(to, from) or @shapes_differ(to, mask)
     else => false
   }
 }
@@ -368,6 +380,9 @@ pub spec fn Machine.must_refuse(self, instruction: Instruction) -> Bool {
     :reduce(reduction, to, from, _) => not @is_writable(to)
       or @registers[from] is none
       or (reduction is :min | :max | :mean and @values(from).size == 0 and @values(to).size > 0)
+    :masked_fill(to, _, mask, _) => not @is_writable(to) or @registers[mask] is none
+    :masked_move(to, from, mask, _) =>
+      not @is_writable(to) or @registers[from] is none or @registers[mask] is none
   }
 }
 
@@ -402,6 +417,7 @@ pub spec fn target(instruction: Instruction) -> Register {
     :describe(to, ..) | :slice(to, ..) | :transpose(to, ..) | :reverse(to, ..) | :pick(to, ..) => to
     :broadcast(to, ..) | :window(to, ..) | :fill(to, ..) | :move(to, ..) => to
     :combine(_, to, ..) | :combine_value(_, to, ..) | :reduce(_, to, ..) => to
+    :masked_fill(to, ..) | :masked_move(to, ..) => to
   }
 }
 
@@ -429,6 +445,21 @@ pub spec fn Machine.has_computed(self, instruction: Instruction, before: Machine
         shape.positions_without(source.counts(), axes),
         results,
       )
+    :masked_fill(to, value, mask, hole) => {
+      (held, masks) = (before.values(to), before.values(mask))
+      held.size == results.size and masks.size == results.size and every p in 0..results.size {
+        results[p] == if masks[p] == hole { held[p] } else { value }
+      }
+    }
+    :masked_move(to, from, mask, hole) => {
+      (held, a, masks) = (before.values(to), before.values(from), before.values(mask))
+      held.size == results.size
+        and a.size == results.size
+        and masks.size == results.size
+        and every p in 0..results.size {
+          results[p] == if masks[p] == hole { held[p] } else { a[p] }
+        }
+    }
     else => true
   }
 }
@@ -459,6 +490,20 @@ pub spec fn Machine.has_counted(self, instruction: Instruction, before: Machine)
       folding = Spent { ..spent, reads: spent.reads - divisions, writes: spent.writes - divisions }
       folding.is_reduction(@values(from).size, size, @ranges_meet(to, from))
     }
+    :masked_fill(to, _, mask, hole) => spent.is_masked(
+      size,
+      before.selected(mask, hole),
+      scans: 1,
+      passes: 0,
+      may_copy: @may_copy(to, mask),
+    )
+    :masked_move(to, from, mask, hole) => spent.is_masked(
+      size,
+      before.selected(mask, hole),
+      1,
+      1,
+      @may_copy(to, from) + @may_copy(to, mask),
+    )
     else => true
   }
 }
@@ -469,6 +514,20 @@ spec fn Spent.is_elementwise(self, size: Int, passes: Int, may_copy: Int) -> Boo
   0 <= @temporary <= may_copy * size
     and @reads == passes * size + @temporary
     and @writes == size + @temporary
+}
+
+// It scans the whole mask, and makes the plain instruction's passes over the selected elements.
+spec fn Spent.is_masked(
+  self,
+  size: Int,
+  selected: Int,
+  scans: Int,
+  passes: Int,
+  may_copy: Int,
+) -> Bool {
+  0 <= @temporary <= may_copy * size
+    and @reads == scans * size + passes * selected + @temporary
+    and @writes == selected + @temporary
 }
 
 // Each total is cleared, and then read and written at each update. Temporary ones are copied out.
@@ -482,4 +541,14 @@ spec fn Spent.is_reduction(self, elements: Int, totals: Int, is_temporary: Bool)
 
 spec fn Machine.ranges_meet(self, a: Register, b: Register) -> Bool {
   @registers[a] is some(first) and @registers[b] is some(second) and first.meets(second)
+}
+
+// It's 1 if an operand's range of addresses meets the destination's, and it isn't the same view.
+spec fn Machine.may_copy(self, to: Register, operand: Register) -> Int {
+  Int(@ranges_meet(to, operand) and @registers[to] != @registers[operand])
+}
+
+// How many elements a mask selects.
+spec fn Machine.selected(self, mask: Register, hole: Int) -> Int {
+  @values(mask).count(each => each != hole)
 }

@@ -52,6 +52,11 @@ fn put_instruction(edit code: List<u8>, instruction: Instruction) {
       put(edit code, [0x14, u8(Int(reduction)), to, from], [])
       cursor.put_length_prefixed(edit code, axes)
     }
+    :masked_fill(to, value, mask, hole) => {
+      put(edit code, [0x20, to], [value])
+      put(edit code, [mask], [hole])
+    }
+    :masked_move(to, from, mask, hole) => put(edit code, [0x21, to, from, mask], [hole])
   }
 }
 
@@ -110,6 +115,8 @@ fn next_instruction(edit input: Cursor) -> Instruction? {
     )
     0x14 =>
       :reduce(try Reduction.all.get(input.u8()), input.u8(), input.u8(), input.length_prefixed())
+    0x20 => :masked_fill(input.u8(), input.signed_varint(), input.u8(), input.signed_varint())
+    0x21 => :masked_move(input.u8(), input.u8(), input.u8(), input.signed_varint())
     else => none
   }
 }

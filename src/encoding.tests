@@ -12,6 +12,8 @@ test "each instruction's bytes, worked by hand" {
     (:combine(:subtract, 9, 8, 7), [0x12, 1, 9, 8, 7]),
     (:combine_value(:equal, 9, 8, 6), [0x13, 7, 9, 8, 6]),
     (:reduce(:max, 9, 8, [1, 0]), [0x14, 2, 9, 8, 2, 1, 0]),
+    (:masked_fill(9, -2, 8, 64), [0x20, 9, 0x7e, 8, 0xc0, 0]),
+    (:masked_move(9, 8, 7, -1), [0x21, 9, 8, 7, 0x7f]),
   ]
 
   for (instruction, code) in cases {

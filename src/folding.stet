@@ -128,10 +128,11 @@ pub proof fn separate_totals(
 ) {
   require are_distinct(points), updates.size == points.size
   require every p in 0..points.size {
-    updates[p] == Point { to: points[p].to, left: points[p].to, right: points[p].left }
+    updates[p]
+      == Point { to: points[p].to, left: points[p].to, right: points[p].left, mask: points[p].left }
   }
 
-  require Formula.combined(operator, none).has_written(before, after, updates)
+  require Formula(:combined(operator, none)).has_written(before, after, updates)
   claim has_folded(operator, before, after, points)
 
   prove every address in 0..before.size {

@@ -3,14 +3,21 @@
 import ./instruction { Operator }
 import ./route { Point, are_inside }
 
-pub type Formula =
+pub type Operation =
   | constant(Int)
   | same
   // The number, if there is one, takes the place of the right operand.
   | combined(Operator, Int?)
 
-// The kernels pass a formula that's known when they're built, so no loop has to test it.
-pub inline fn Formula.compute(self, left: Int, right: Int) -> Int {
+// If there's a hole, the last operand is a mask, and the elements where it equals that are skipped.
+pub data Formula { operation: Operation, hole: Int? }
+
+pub inline fn Formula.new(operation: Operation, hole: Int? = none) -> Formula {
+  Formula { operation, hole }
+}
+
+// The kernels pass an operation that's known when they're built, so no loop has to test it.
+pub inline fn Operation.compute(self, left: Int, right: Int) -> Int {
   proved require @accepts(right)
   claim never panics
   claim result == @of(left, right)
@@ -40,7 +47,7 @@ pub inline fn apply(operator: Operator, a: Int, b: Int) -> Int {
   }
 }
 
-pub spec fn Formula.of(self, left: Int, right: Int) -> Int {
+pub spec fn Operation.of(self, left: Int, right: Int) -> Int {
   match self {
     :constant(value) => value
     :same => left
@@ -48,17 +55,43 @@ pub spec fn Formula.of(self, left: Int, right: Int) -> Int {
   }
 }
 
-// How many views it works on, counting the destination.
-pub spec fn Formula.operands(self) -> Int {
+pub spec fn Operation.sources(self) -> Int {
   match self {
-    :constant(_) => 1
-    :same | :combined(_, some(_)) => 2
-    :combined(_, none) => 3
+    :constant(_) => 0
+    :same | :combined(_, some(_)) => 1
+    :combined(_, none) => 2
   }
 }
 
-pub spec fn Formula.accepts(self, right: Int) -> Bool {
+pub spec fn Operation.accepts(self, right: Int) -> Bool {
   if self is :combined(:divide, value) { (value else right) != 0 } else { true }
+}
+
+// Without a hole there's no mask, and every element is selected.
+pub spec fn selects(hole: Int?, mask: Int) -> Bool {
+  if hole is some(skipped) { mask != skipped } else { true }
+}
+
+// How many of a mask's elements are selected.
+pub spec fn count_selected(hole: Int?, masks: [Int]) -> Int {
+  if hole is some(skipped) { masks.count(mask => mask != skipped) } else { masks.size }
+}
+
+// The mask's element at each point.
+pub spec fn masks_at(cells: [Int], points: [Point]) -> [Int] {
+  points.map(each => cells.get(each.mask) else 0)
+}
+
+// What's left in a cell that had `held` in it.
+pub spec fn Formula.of(self, held: Int, left: Int, right: Int, mask: Int) -> Int {
+  if selects(@hole, mask) { @operation.of(left, right) } else { held }
+}
+
+// How many views it works on, counting the destination and any mask.
+pub spec fn Formula.operands(self) -> Int { 1 + @operation.sources() + Int(@hole is not none) }
+
+pub spec fn Formula.accepts(self, right: Int, mask: Int) -> Bool {
+  if selects(@hole, mask) { @operation.accepts(right) }
 }
 
 // Whether no point writes a cell that a later one reads or writes.
@@ -68,6 +101,7 @@ pub spec fn are_safe(points: [Point]) -> Bool {
       points[p].to != points[q].to
         and points[p].to != points[q].left
         and points[p].to != points[q].right
+        and points[p].to != points[q].mask
     }
   }
 }
@@ -78,7 +112,7 @@ pub spec fn Formula.can_write(self, cells: [Int], points: [Point]) -> Bool {
 
   are_inside(points, cells.size)
     and are_safe(points)
-    and every each in points { @accepts(cells[each.right]) }
+    and every each in points { @accepts(cells[each.right], cells[each.mask]) }
 }
 
 // Whether each point's destination has the result for the cells as they were before any was
@@ -88,7 +122,10 @@ pub spec fn Formula.has_written(self, before: [Int], after: [Int], points: [Poin
 
   after.size == before.size
     and are_inside(points, before.size)
-    and (every each in points { after[each.to] == @of(before[each.left], before[each.right]) })
+    and (every each in points {
+      after[each.to]
+        == @of(before[each.to], before[each.left], before[each.right], before[each.mask])
+    })
     and every address in 0..before.size {
       after[address] == before[address] or any each in points { each.to == address }
     }
@@ -113,6 +150,7 @@ pub proof fn Formula.can_go_on(
   require 0 <= done <= next <= points.size
   require @can_write(before, points), @has_written(before, now, points[..done])
   claim @can_write(now, points[done..next])
+  claim masks_at(now, points[done..next]) == masks_at(before, points[done..next])
 }
 
 pub proof fn Formula.has_gone_on(

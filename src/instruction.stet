@@ -27,6 +27,9 @@ pub type Instruction =
   | combine_value(operator: Operator, to: Register, left: Register, value: Int)
   // The view in `to` has the shape of the one in `from`, without the listed axes.
   | reduce(reduction: Reduction, to: Register, from: Register, axes: List<u8>)
+  // These do the same, but skip each element at which the view in `mask` equals `hole`.
+  | masked_fill(to: Register, value: Int, mask: Register, hole: Int)
+  | masked_move(to: Register, from: Register, mask: Register, hole: Int)
 
 // What an operator gives, in exact arithmetic. A divisor of zero traps before it gets here.
 pub spec fn Operator.applied(self, a: Int, b: Int) -> Int {

@@ -1,6 +1,6 @@
 // The loops that read and write cells. In each nest, the first operand is the destination.
 
-import ./formula { Formula, apply }
+import ./formula { Formula, apply, count_selected, masks_at, selects }
 import ./instruction { Operator, Reduction }
 import ./nest { Loop, Nest }
 import ./route { Point, are_distinct, are_inside, point }
@@ -33,14 +33,18 @@ pub simd fn write<n>(edit cells: [Int], walk: Nest<n>, formula: Formula) -> Traf
   proved require formula.operands() == n, formula.can_write(cells, walk.visits())
   claim never panics except [Traffic.add]
   claim formula.has_written(old cells, cells, walk.visits())
-  claim result.counts(walk.visits().size, sources: n - 1)
+  claim result.counts_writing(n, formula.hole, masks_at(old cells, walk.visits()), copies: 0)
 
   // Testing n leaves out the loops that would never run.
-  match formula {
-    :constant(value) if n == 1 => elementwise(edit cells, walk, :constant(value))
-    :same if n == 2 => elementwise(edit cells, walk, :same)
-    :combined(operator, some(value)) if n == 2 => arithmetic(edit cells, walk, operator, value)
-    :combined(operator, none) if n == 3 => arithmetic(edit cells, walk, operator, none)
+  match (formula.operation, formula.hole) {
+    (:constant(value), none) if n == 1 => elementwise(edit cells, walk, Formula(:constant(value)))
+    (:same, none) if n == 2 => elementwise(edit cells, walk, Formula(:same))
+    (:combined(operator, some(value)), none) if n == 2 =>
+      arithmetic(edit cells, walk, operator, value)
+    (:combined(operator, none), none) if n == 3 => arithmetic(edit cells, walk, operator, none)
+    (:constant(value), some(hole)) if n == 2 =>
+      elementwise(edit cells, walk, Formula(:constant(value), hole))
+    (:same, some(hole)) if n == 3 => elementwise(edit cells, walk, Formula(:same, hole))
     else => never
   }
 }
@@ -53,14 +57,14 @@ inline fn arithmetic<n>(
   value: Int?,
 ) -> Traffic {
   match operator {
-    :add => elementwise(edit cells, walk, :combined(:add, value))
-    :subtract => elementwise(edit cells, walk, :combined(:subtract, value))
-    :multiply => elementwise(edit cells, walk, :combined(:multiply, value))
-    :divide => elementwise(edit cells, walk, :combined(:divide, value))
-    :min => elementwise(edit cells, walk, :combined(:min, value))
-    :max => elementwise(edit cells, walk, :combined(:max, value))
-    :less => elementwise(edit cells, walk, :combined(:less, value))
-    :equal => elementwise(edit cells, walk, :combined(:equal, value))
+    :add => elementwise(edit cells, walk, Formula(:combined(:add, value)))
+    :subtract => elementwise(edit cells, walk, Formula(:combined(:subtract, value)))
+    :multiply => elementwise(edit cells, walk, Formula(:combined(:multiply, value)))
+    :divide => elementwise(edit cells, walk, Formula(:combined(:divide, value)))
+    :min => elementwise(edit cells, walk, Formula(:combined(:min, value)))
+    :max => elementwise(edit cells, walk, Formula(:combined(:max, value)))
+    :less => elementwise(edit cells, walk, Formula(:combined(:less, value)))
+    :equal => elementwise(edit cells, walk, Formula(:combined(:equal, value)))
   }
 }
 
@@ -145,7 +149,7 @@ inline fn fold_into_each(edit cells: [Int], at: [Int; 2], run: Loop<2>, operator
     route.run_is_distinct(point(at), point(run.strides), run.count)
   }
 
-  write_run(edit cells, starts, update, :combined(operator, none))
+  write_run(edit cells, starts, update, Formula(:combined(operator, none)))
   proof folding.separate_totals(operator, before, cells, visits, updates)
 }
 
@@ -217,7 +221,7 @@ inline fn elementwise<n>(edit cells: [Int], walk: Nest<n>, formula: Formula) -> 
   proved require formula.can_write(cells, walk.visits())
   claim never panics except [Traffic.add]
   claim formula.has_written(old cells, cells, walk.visits())
-  claim result.counts(walk.visits().size, sources: n - 1)
+  claim result.counts_writing(n, formula.hole, masks_at(old cells, walk.visits()), copies: 0)
 
   run = walk.inner()
   spec (before, visits) = (cells, walk.visits())
@@ -226,7 +230,12 @@ inline fn elementwise<n>(edit cells: [Int], walk: Nest<n>, formula: Formula) -> 
   walk.each_run((number, starts) => {
     invariant 0 <= number * run.count <= visits.size
     invariant formula.has_written(before, cells, visits[..number * run.count])
-    invariant traffic.counts(number * run.count, sources: n - 1)
+    invariant traffic.counts_writing(
+      n,
+      formula.hole,
+      masks_at(before, visits[..number * run.count]),
+      copies: 0,
+    )
 
     spec (middle, done) = (cells, number * run.count)
     proof {
@@ -235,17 +244,60 @@ inline fn elementwise<n>(edit cells: [Int], walk: Nest<n>, formula: Formula) -> 
       formula.can_go_on(before, middle, visits, done, done + run.count)
     }
 
-    write_run(edit cells, starts, run, formula)
+    if formula.hole is none {
+      write_run(edit cells, starts, run, formula)
+      traffic.add(Traffic { reads: run.count * (n - 1), writes: run.count, inner_loops: 1 })
+    } else {
+      written = write_selected(edit cells, starts, run, formula)
+      traffic.add(Traffic { reads: run.count + written * (n - 2), writes: written, inner_loops: 1 })
+    }
+
     proof formula.has_gone_on(before, middle, cells, visits, done, done + run.count)
-    traffic.add(Traffic { reads: run.count * (n - 1), writes: run.count, inner_loops: 1 })
   })
 
   prove visits[..visits.size] == visits
   traffic
 }
 
+// Returns how many elements it wrote. It goes one at a time, since a block would read and write the
+// skipped ones too.
+inline fn write_selected<n>(
+  edit cells: [Int],
+  starts: [Int; n],
+  run: Loop<n>,
+  formula: Formula,
+) -> Int {
+  spec visits = run.visits_from(starts)
+  proved require run.count >= 1, run.has_short_strides(), formula.can_write(cells, visits)
+  claim never panics
+  claim formula.has_written(old cells, cells, visits)
+  claim result == count_selected(formula.hole, masks_at(old cells, visits))
+
+  spec before = cells
+  var at = starts, written = 0
+  for i in 0..run.count {
+    invariant point(at) == point(starts).moved(point(run.strides), i)
+    invariant formula.has_written(before, cells, visits[..i])
+    invariant written == count_selected(formula.hole, masks_at(before, visits[..i]))
+
+    spec middle = cells
+    prove visits[i..i + 1] == [point(at)]
+    proof formula.can_go_on(before, middle, visits, i, i + 1)
+    if cells[at[n - 1]] != formula.hole {
+      write_one(edit cells, at, formula)
+      written += 1
+    }
+
+    proof formula.has_gone_on(before, middle, cells, visits, i, i + 1)
+    for k in 0..n { at[k] += run.strides[k] }
+  }
+
+  written
+}
+
 inline fn write_run<n>(edit cells: [Int], starts: [Int; n], run: Loop<n>, formula: Formula) {
   spec visits = run.visits_from(starts)
+  proved require formula.hole is none
   proved require run.count >= 1, run.has_short_strides(), formula.can_write(cells, visits)
   claim never panics
   claim formula.has_written(old cells, cells, visits)
@@ -286,18 +338,19 @@ inline fn write_run<n>(edit cells: [Int], starts: [Int; n], run: Loop<n>, formul
 // As in a Point, the last operand stands in for any that are missing. The formula ignores those, so
 // they're never really read.
 inline fn write_one<n>(edit cells: [Int], at: [Int; n], formula: Formula) {
-  proved require formula.can_write(cells, [point(at)])
+  proved require formula.can_write(cells, [point(at)]),
+    selects(formula.hole, cells.get(point(at).mask) else 0)
   claim never panics
   claim formula.has_written(old cells, cells, [point(at)])
 
-  cells[at[0]] = formula.compute(cells[at[min(1, n - 1)]], cells[at[n - 1]])
+  cells[at[0]] = formula.operation.compute(cells[at[min(1, n - 1)]], cells[at[min(2, n - 1)]])
 }
 
 // A whole block is read before any of it is written. That keeps a safe order safe, since it only
 // makes reads earlier.
 inline fn write_block<n>(edit cells: [Int], at: [Int; n], strides: [Int; n], formula: Formula) {
   spec visits = route.run(point(at), point(strides), lanes)
-  proved require formula.can_write(cells, visits)
+  proved require formula.hole is none, formula.can_write(cells, visits)
   claim never panics
   claim formula.has_written(old cells, cells, visits)
 
@@ -306,14 +359,14 @@ inline fn write_block<n>(edit cells: [Int], at: [Int; n], strides: [Int; n], for
   prove visits[0].to != visits[1].to
   prove are_inside([visits[0], visits[lanes - 1]], cells.size)
   left = load(cells, at[min(1, n - 1)], strides[min(1, n - 1)])
-  right = if n > 2 { load(cells, at[n - 1], strides[n - 1]) } else { left }
+  right = if n > 2 { load(cells, at[min(2, n - 1)], strides[min(2, n - 1)]) } else { left }
   var outputs = [0; lanes]
   for lane in 0..lanes {
     invariant every i in 0..lane {
-      outputs[i] == formula.of(before[visits[i].left], before[visits[i].right])
+      outputs[i] == formula.operation.of(before[visits[i].left], before[visits[i].right])
     }
 
-    outputs[lane] = formula.compute(left[lane], right[lane])
+    outputs[lane] = formula.operation.compute(left[lane], right[lane])
   }
 
   store(edit cells, at[0], strides[0], outputs)
@@ -367,11 +420,23 @@ pub spec fn Traffic.counts_copying(self) -> Bool {
   @temporary_writes >= 0 and @reads == @temporary_writes and @writes == @temporary_writes
 }
 
-// Both at once. No source's copy is larger than the source.
-pub spec fn Traffic.counts_with_copies(self, elements: Int, sources: Int) -> Bool {
-  0 <= @temporary_writes <= elements * sources
-    and @reads == elements * sources + @temporary_writes
-    and @writes == elements + @temporary_writes
+// Whether this is the traffic of a formula on that many operands, whose last has these elements. A
+// mask is read throughout, and the others only where they're selected.
+pub spec fn Traffic.counts_writing(
+  self,
+  operands: Int,
+  hole: Int?,
+  masks: [Int],
+  copies: Int,
+) -> Bool {
+  selected = count_selected(hole, masks)
+  inputs = if hole is none {
+    selected * (operands - 1)
+  } else {
+    masks.size + selected * (operands - 2)
+  }
+
+  @reads == inputs + copies and @writes == selected + copies and @temporary_writes == copies
 }
 
 // Whether this is the traffic of folding elements into totals. Each update reads a total and writes

@@ -1,9 +1,9 @@
 // The cells, and the operations on them. Nothing here can trap, so the machine checks first that
-// the shapes match, that the destination repeats no cell and that no divisor is zero.
+// the shapes match, that the destination repeats no cell and that no selected divisor is zero.
 
 part proofs/memory
 
-import ./formula { Formula }
+import ./formula { Formula, masks_at }
 import ./instruction { Reduction }
 import ./kernel { Traffic }
 import ./nest { Nest, all_visits, have_one_shape, nth, together }
@@ -129,10 +129,10 @@ pub fn Memory.reduce(edit self, reduction: Reduction, to: View, from: View) -> T
   count = from.size() / to.size()
   match reduction {
     :sum | :min | :max => @fold(reduction, to, from)
-    :count => @write([to], :constant(count))
+    :count => @write([to], Formula(:constant(count)))
     :mean => {
       var traffic = @fold(:sum, to, from)
-      traffic.add(@write([to, to], :combined(:divide, count)))
+      traffic.add(@write([to, to], Formula(:combined(:divide, count))))
       traffic
     }
   }
@@ -156,7 +156,7 @@ fn Memory.fold(edit self, reduction: Fold, to: View, from: View) -> Traffic {
 
   spec before = @contents()
   if from.size() == 0 {
-    traffic = @write([to], :constant(identity(reduction)))
+    traffic = @write([to], Formula(:constant(identity(reduction))))
     proof is_filled(to, identity(reduction), before, @contents())
     return traffic
   }
@@ -182,7 +182,7 @@ fn Memory.fold(edit self, reduction: Fold, to: View, from: View) -> Traffic {
   var traffic = @fold_apart(reduction, totals, from)
   traffic.temporary_writes = traffic.writes
   spec reduced = @cells
-  traffic.add(@write_in_order([to, totals], :any_order, :same))
+  traffic.add(@write_in_order([to, totals], :any_order, Formula(:same)))
   proof is_copied(to, totals, reduced, @cells)
   traffic
 }
@@ -198,7 +198,7 @@ fn Memory.fold_apart(edit self, reduction: Fold, totals: View, from: View) -> Tr
   claim result.counts_reducing(reduction, from.addresses().size, totals.addresses().size, false)
 
   spec before = @cells
-  var traffic = @write_in_order([totals], :any_order, :constant(identity(reduction)))
+  var traffic = @write_in_order([totals], :any_order, Formula(:constant(identity(reduction))))
 
   // The source is the larger, so it chooses the order.
   repeated = totals.broadcast_like(from)
@@ -267,8 +267,15 @@ pub fn Memory.write<n>(edit self, views: [View; n], formula: Formula) -> Traffic
   proved require formula.operands() == n, can_work_on(views, formula, @contents())
   claim never panics except [Traffic.add]
   claim @size == old @size, has_results(views, formula, (old self).contents(), @contents())
-  claim result.counts_with_copies(views[0].addresses().size, sources: n - 1)
-  claim result.temporary_writes <= copy_limit(views, 1, n) + copy_limit(views, 2, n)
+  claim result.counts_writing(
+    n,
+    formula.hole,
+    nth(views, 3).values_in((old self).contents()),
+    result.temporary_writes,
+  )
+  claim 0
+    <= result.temporary_writes
+    <= copy_limit(views, 1, n) + copy_limit(views, 2, n) + copy_limit(views, 3, n)
 
   var traffic = Traffic {}
   if views[0].size() == 0 { return traffic }
@@ -282,7 +289,8 @@ pub fn Memory.write<n>(edit self, views: [View; n], formula: Formula) -> Traffic
     invariant every j in k..n { operands[j] == views[j] }
     invariant every j in 1..k { order.suits(views[0], operands[j]) }
     invariant order is :any_order or nest.can_climb(views[0])
-    invariant traffic.writes <= copy_limit(views, 1, k) + copy_limit(views, 2, k)
+    invariant traffic.writes
+      <= copy_limit(views, 1, k) + copy_limit(views, 2, k) + copy_limit(views, 3, k)
 
     match overlap.safe_order(views[0], views[k]) {
       some(:any_order) => {}
@@ -317,7 +325,7 @@ fn Memory.write_in_order<n>(
   proved require every k in 1..n { order.suits(views[0], views[k]) }
   claim never panics except [Traffic.add]
   claim @size == old @size, has_results(views, formula, old @cells, @cells)
-  claim result.counts(views[0].addresses().size, sources: n - 1)
+  claim result.counts_writing(n, formula.hole, nth(views, 3).values_in(old @cells), copies: 0)
 
   var walk = nest.in_memory_order(views)
   if order is :downward { walk.reverse() }
@@ -333,7 +341,12 @@ fn Memory.write_in_order<n>(
   var traffic = Traffic {}
   for k, part in parts {
     invariant formula.has_written(before, @cells, all_visits(parts[..k]))
-    invariant traffic.counts(all_visits(parts[..k]).size, sources: n - 1)
+    invariant traffic.counts_writing(
+      n,
+      formula.hole,
+      masks_at(before, all_visits(parts[..k])),
+      copies: 0,
+    )
 
     spec (middle, done, next) =
       (@cells, all_visits(parts[..k]).size, all_visits(parts[..k + 1]).size)
@@ -387,7 +400,7 @@ fn Memory.copy_aside(edit self, source: View, edit free: Size, edit traffic: Tra
     Order.any_order.suits_what_is_apart(to, from)
   }
 
-  copying = @write_in_order([to, from], :any_order, :same)
+  copying = @write_in_order([to, from], :any_order, Formula(:same))
   proof {
     is_copied(to, from, grown, @cells)
     if is_line {
@@ -405,24 +418,30 @@ fn Memory.copy_aside(edit self, source: View, edit free: Size, edit traffic: Tra
 
 // The claims above are written in these terms.
 
-// Whether the views have one shape and are in these cells, the first repeats none, and no divisor
-// is zero.
+// Whether the views have one shape and are in these cells, the first repeats none, and no selected
+// divisor is zero.
 pub spec fn can_work_on(views: [View], formula: Formula, cells: [Int]) -> Bool {
   have_one_shape(views)
     and (every each in views { each.is_inside(cells.size) })
     and not views[0].has_repeats()
-    and every right in nth(views, 2).values_in(cells) { formula.accepts(right) }
+    and every p in 0..views[0].addresses().size {
+      formula.accepts(nth(views, 2).values_in(cells)[p], nth(views, 3).values_in(cells)[p])
+    }
 }
 
-// Whether each element of the first view is the formula of what the others held before, and no
+// Whether each element of the first view is the formula of what the views held before, and no
 // other cell has changed.
 pub spec fn has_results(views: [View], formula: Formula, before: [Int], after: [Int]) -> Bool {
   have_one_shape(views)
     and (every each in views { each.is_inside(before.size) })
     and views[0].has_every_change(before, after)
     and every p in 0..views[0].addresses().size {
-      views[0].values_in(after)[p]
-        == formula.of(nth(views, 1).values_in(before)[p], nth(views, 2).values_in(before)[p])
+      views[0].values_in(after)[p] == formula.of(
+        views[0].values_in(before)[p],
+        nth(views, 1).values_in(before)[p],
+        nth(views, 2).values_in(before)[p],
+        nth(views, 3).values_in(before)[p],
+      )
     }
 }
 

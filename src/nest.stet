@@ -21,8 +21,8 @@ pub data Loop<n> { count: Int, strides: [Int; n] }
 // Nested loops, outermost first, and each operand's first address. The methods that edit a nest
 // may change the order of its visits, but never which cells are visited together.
 pub type Nest<n> { pub readonly starts: [Int; n], pub readonly loops: List<Loop<n>> }
-  // A Point has room for three operands.
-  claim @starts.size <= 3
+  // A Point has room for four operands.
+  claim @starts.size <= 4
   claim every level in @loops { level.count >= 1 }
   claim @loops.size <= max_loops
   claim every level in @loops { level.has_short_strides() }
@@ -31,7 +31,7 @@ pub type Nest<n> { pub readonly starts: [Int; n], pub readonly loops: List<Loop<
 // Walks the views in the order of their indexes. They must have one shape, which isn't empty.
 fn over<n>(views: [View; n]) -> Nest<n> {
   require views[0].size() > 0
-  proved require n <= 3, have_one_shape(views), are_in_memory(views)
+  proved require n <= 4, have_one_shape(views), are_in_memory(views)
   claim never panics
   claim result.visits() == together(views)
   claim footprints(result.levels()) == own_footprints(views[0])
@@ -70,7 +70,7 @@ fn over<n>(views: [View; n]) -> Nest<n> {
 // Walks the views in the order that suits the first one's place in memory, with as few loops as
 // possible. Each loop takes that view upward, and the one with its smallest stride is innermost.
 pub fn in_memory_order<n>(views: [View; n]) -> Nest<n> {
-  proved require n <= 3, have_one_shape(views), are_in_memory(views), not views[0].is_empty()
+  proved require n <= 4, have_one_shape(views), are_in_memory(views), not views[0].is_empty()
   claim never panics
   claim is_permutation(result.visits(), together(views))
   claim climbs(result.visits()) == can_climb(views[0])
@@ -429,8 +429,13 @@ pub spec fn together(views: [View]) -> [Point] {
 pub spec fn element(views: [View], p: Int) -> Point {
   require have_one_shape(views), 0 <= p < views[0].addresses().size
 
-  (left, right) = (nth(views, 1), nth(views, 2))
-  Point { to: views[0].addresses()[p], left: left.addresses()[p], right: right.addresses()[p] }
+  (left, right, mask) = (nth(views, 1), nth(views, 2), nth(views, 3))
+  Point {
+    to: views[0].addresses()[p],
+    left: left.addresses()[p],
+    right: right.addresses()[p],
+    mask: mask.addresses()[p],
+  }
 }
 
 // As in a Point, the last view stands in for any that are missing.

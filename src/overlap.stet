@@ -201,7 +201,9 @@ pub proof fn Order.is_safe(self, views: [View], visits: [Point]) {
   to = views[0]
   nest.destinations_are_the_first_view(views, visits)
   prove every each in together(views) {
-    @spares(to, each.to, each.left) and @spares(to, each.to, each.right)
+    @spares(to, each.to, each.left)
+      and @spares(to, each.to, each.right)
+      and @spares(to, each.to, each.mask)
   }
 }
 

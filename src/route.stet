@@ -5,14 +5,20 @@ part proofs/route
 import ./shape { index_at, is_index, position, product }
 import ./view { max_elements }
 
-// An address, or a stride, for each of three operands. With fewer, the last one is repeated.
-pub spec data Point { to: Int, left: Int, right: Int }
+// An address, or a stride, for each of four operands. With fewer, the last one is repeated, so a
+// mask that comes last is always in `mask`.
+pub spec data Point { to: Int, left: Int, right: Int, mask: Int }
 
 pub spec fn point(numbers: [Int]) -> Point {
   require numbers.size >= 1
 
   last = numbers.size - 1
-  Point { to: numbers[0], left: numbers[min(1, last)], right: numbers[min(2, last)] }
+  Point {
+    to: numbers[0],
+    left: numbers[min(1, last)],
+    right: numbers[min(2, last)],
+    mask: numbers[min(3, last)],
+  }
 }
 
 pub spec fn Point.moved(self, stride: Point, times: Int) -> Point {
@@ -20,14 +26,15 @@ pub spec fn Point.moved(self, stride: Point, times: Int) -> Point {
     to: @to + times * stride.to,
     left: @left + times * stride.left,
     right: @right + times * stride.right,
+    mask: @mask + times * stride.mask,
   }
 }
 
 pub spec fn Point.scaled(self, times: Int) -> Point {
-  Point { to: times * @to, left: times * @left, right: times * @right }
+  Point { to: times * @to, left: times * @left, right: times * @right, mask: times * @mask }
 }
 
-pub spec fn Point.exchanged(self) -> Point { Point { to: @left, left: @to, right: @to } }
+pub spec fn Point.exchanged(self) -> Point { Point { to: @left, left: @to, right: @to, mask: @to } }
 
 // One loop of a nest.
 pub spec data Level { count: Int, stride: Point }
@@ -101,7 +108,10 @@ pub spec fn far_end(start: Point, levels: [Level]) -> Point {
 // Whether every address is in a memory of this size.
 pub spec fn are_inside(points: [Point], size: Int) -> Bool {
   every each in points {
-    0 <= each.to < size and 0 <= each.left < size and 0 <= each.right < size
+    0 <= each.to < size
+      and 0 <= each.left < size
+      and 0 <= each.right < size
+      and 0 <= each.mask < size
   }
 }
 

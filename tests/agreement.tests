@@ -7,27 +7,51 @@ import ./plain { PlainMachine }
 
 type Pair { real: Machine, plain: PlainMachine }
 
-// Both machines, with the views in their first registers, and random numbers in memory.
-fn Pair.new(edit rng: Rng, views: [View]) -> Pair {
+// Both machines, with the views in their first registers, and random numbers in memory. If
+// there's a hole, it's in a few of the cells, or in most.
+fn Pair.new(edit rng: Rng, views: [View], hole: Int? = none) -> Pair {
   scale = if rng.below(4) == 0 { 0x1234_5678_9abc_def1 } else { 1 }
   spread = if rng.below(4) == 0 { 3 } else { 1_000_000 }
   size = (views.map(each => each.highest()).max() else 0) + 1 + rng.below(3)
-  cells = List.filled_by(size, _ => (rng.below(2 * spread) - spread) *% scale)
+  var cells = List.filled_by(size, _ => (rng.below(2 * spread) - spread) *% scale)
+  if hole is some(missing) {
+    percent = [5, 50, 90][rng.below(3)]
+    for edit cell in cells {
+      if rng.below(100) < percent { cell = missing }
+    }
+  }
+
   var pair = Pair { real: Machine.new(cells), plain: PlainMachine { cells } }
   for k, each in views { pair.execute(:describe(u8(k), each.start, each.axes())) }
   pair
 }
 
 fn Pair.execute(edit self, instruction: Instruction) {
+  selected = @count_selected(instruction)
   expected = trap_of(() => @plain.execute(instruction))
   expect trap_of(() => @real.execute(instruction)) == expected
   expect @real.cells() == @plain.cells
   traffic = @real.take_traffic()
-  if expected is none { @check_traffic(instruction, traffic) } else { expect traffic == Traffic {} }
+  if expected is none {
+    @check_traffic(instruction, selected, traffic)
+  } else {
+    expect traffic == Traffic {}
+  }
+}
+
+// How many elements an instruction's mask selects, if it has one.
+fn Pair.count_selected(self, instruction: Instruction) -> Int {
+  (mask, hole) = match instruction {
+    :masked_fill(_, _, mask, hole) | :masked_move(_, _, mask, hole) => (mask, hole)
+    else => return 0
+  }
+
+  listed = @plain.registers.get(mask) else return 0
+  listed.addresses.count(address => @plain.cells[address] != hole)
 }
 
 // Beyond its temporary arrays, an instruction reads each input and writes each result once.
-fn Pair.check_traffic(self, instruction: Instruction, traffic: Traffic) {
+fn Pair.check_traffic(self, instruction: Instruction, selected: Int, traffic: Traffic) {
   (to, passes) = match instruction {
     :fill(to, _) => (to, 0)
     :move(to, _) | :combine_value(_, to, _, _) => (to, 1)
@@ -35,12 +59,25 @@ fn Pair.check_traffic(self, instruction: Instruction, traffic: Traffic) {
     :reduce(:count, to, _, _) => (to, 0)
     :reduce(reduction, to, from, axes) =>
       return @check_reduction_traffic(reduction, to, from, axes, traffic)
+    :masked_fill(to, _, mask, _) => return @check_masked_traffic(to, [mask], selected, traffic)
+    :masked_move(to, from, mask, _) =>
+      return @check_masked_traffic(to, [from, mask], selected, traffic)
     else => return
   }
 
   expect traffic.writes == @size(to) + traffic.temporary_writes
   expect traffic.reads == passes * @size(to) + traffic.temporary_writes
   expect traffic.temporary_writes <= min(passes, 2) * @size(to)
+}
+
+// The last input is the mask, which is read throughout. The rest are read where they're selected.
+fn Pair.check_masked_traffic(self, to: u8, inputs: [u8], selected: Int, traffic: Traffic) {
+  expect traffic.writes == selected + traffic.temporary_writes
+  expect traffic.reads == @size(to) + (inputs.size - 1) * selected + traffic.temporary_writes
+
+  written = @plain.view(to).addresses
+  others = inputs.map(input => copy @plain.view(input).addresses).filter(each => each != written)
+  expect traffic.temporary_writes <= others.count(each => ranges_meet(each, written)) * @size(to)
 }
 
 // Each total is cleared, and then read and written once for each update. If the two ranges of
@@ -104,11 +141,24 @@ fn random_view(edit rng: Rng, shape: [Int]) -> View {
 
 fn random_operator(edit rng: Rng) -> Operator { Operator.all[rng.below(Operator.all.size)] }
 
+fn random_hole(edit rng: Rng) -> Int {
+  [0, 0, -9999, Int.min_value(), Int.max_value()][rng.below(5)]
+}
+
+// A masked fill, move or combination, whose inputs are in the first four registers.
+fn random_masked(edit rng: Rng, to: u8, hole: Int) -> Instruction {
+  (from, mask, number) = (u8(rng.below(4)), u8(rng.below(4)), rng.below(5) - 1)
+  match rng.below(2) {
+    0 => :masked_fill(to, number, mask, hole)
+    else => :masked_move(to, from, mask, hole)
+  }
+}
+
 // Its numbers are small, and often just out of range. The axes that it names are below `rank`.
 fn random_instruction(edit rng: Rng, rank: Int) -> Instruction {
   (to, from, axis) = (u8(rng.below(4)), u8(rng.below(4)), u8(rng.below(rank)))
   number = rng.below(5) - 1
-  match rng.below(11) {
+  match rng.below(13) {
     0 => :slice(to, from, axis, number, rng.below(4) - 1, rng.below(3))
     1 => :transpose(to, from, axis, u8(rng.below(rank)))
     2 => :reverse(to, from, axis)
@@ -119,6 +169,7 @@ fn random_instruction(edit rng: Rng, rank: Int) -> Instruction {
     7 => :move(to, from)
     8 => :combine(random_operator(edit rng), to, from, u8(rng.below(4)))
     9 => :combine_value(random_operator(edit rng), to, from, number)
+    10 | 11 => random_masked(edit rng, to, hole: rng.below(3) - 1)
     else => :reduce(
       Reduction.all[rng.below(Reduction.all.size)],
       to,
@@ -138,6 +189,16 @@ test "arithmetic on views that overlap is as if every input was read first" (see
   pair.execute(:combine(random_operator(edit rng), 1, 1, 0))
   pair.execute(:combine_value(random_operator(edit rng), 2, 0, rng.below(9) - 4))
   pair.compare_registers()
+}
+
+test "a mask is read first too, whatever it overlaps" (seed: u64) {
+  var rng = random.new(seed)
+  shape = maybe_empty_shape(edit rng)
+  (views, hole) = (List.filled_by(4, _ => random_view(edit rng, shape)), random_hole(edit rng))
+  var pair = Pair.new(edit rng, views, hole)
+  for _ in 0..4 {
+    pair.execute(random_masked(edit rng, u8(rng.below(4)), hole))
+  }
 }
 
 test "a reduction into its own source is as if every input was read first" (
@@ -216,6 +277,14 @@ test "instructions that go through the tiles" (seed: u64, reduction: Reduction) 
 
   pair.execute(:reduce(reduction, 3, 1, [0]))
   pair.compare_registers()
+}
+
+test "masked instructions that go through the tiles" (seed: u64) {
+  var rng = random.new(seed)
+  (along, across) = crossing_views(edit rng)
+  hole = random_hole(edit rng)
+  var pair = Pair.new(edit rng, [along, across, across, random_view(edit rng, along.shape())], hole)
+  pair.execute(random_masked(edit rng, 0, hole))
 }
 
 test "transposes that are larger than a tile" {

@@ -28,6 +28,8 @@ test "an instruction allocates in proportion to its elements" (
     :combine(operator, 0, 1, 2),
     :combine_value(operator, 0, 1, 7),
     :reduce(reduction, 0, 3, [0]),
+    :masked_fill(0, 7, 1, 0),
+    :masked_move(0, 1, 2, 0),
   ]
 
   for instruction in instructions {
@@ -53,6 +55,8 @@ test "a transpose starts an inner loop for every 256 elements, unless it needs a
     Instruction.move(to, from),
     Instruction.combine(:add, to, to, from),
     Instruction.reduce(reduction, to, from, []),
+    Instruction.masked_fill(to, 7, from, 0),
+    Instruction.masked_move(to, from, to, 0),
   )
 
   machine.execute(instruction)

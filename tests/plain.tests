@@ -90,6 +90,17 @@ fn PlainMachine.store(edit self, target: Listed, value_at: fn(Int) -> Int) {
   for i, address in target.addresses { @cells[address] = value_at(i) }
 }
 
+// Whether a mask selects each element.
+fn PlainMachine.selection(self, mask: u8, hole: Int, shape: [Int]) -> List<Bool> fails Trap {
+  @inputs(mask, shape).map(value => value != hole)
+}
+
+fn PlainMachine.store_where(edit self, selected: [Bool], target: Listed, value_at: fn(Int) -> Int) {
+  for i, address in target.addresses {
+    if selected[i] { @cells[address] = value_at(i) }
+  }
+}
+
 pub fn PlainMachine.execute(edit self, instruction: Instruction) fails Trap {
   match instruction {
     :describe(to, start, axes) => {
@@ -167,6 +178,15 @@ pub fn PlainMachine.execute(edit self, instruction: Instruction) fails Trap {
 
       totals = groups.map(group => total(reduction, group))
       @store(target, i => totals[i])
+    }
+    :masked_fill(to, value, mask, hole) => {
+      target = @target(to)
+      @store_where(@selection(mask, hole, target.shape), target, _ => value)
+    }
+    :masked_move(to, from, mask, hole) => {
+      target = @target(to)
+      values = @inputs(from, target.shape)
+      @store_where(@selection(mask, hole, target.shape), target, i => values[i])
     }
   }
 }

@@ -10,6 +10,7 @@ proof fn visits_are_inside(views: [View], visits: [Point], size: Int) {
   view.addresses_are_between_corners(views[0])
   view.addresses_are_between_corners(nth(views, 1))
   view.addresses_are_between_corners(nth(views, 2))
+  view.addresses_are_between_corners(nth(views, 3))
   prove are_inside(together(views), size)
   permutation_size(visits, together(views))
 }
@@ -40,6 +41,7 @@ proof fn walk_can_write(
   order.is_safe(views, visits)
   prove every p in 0..visits.size {
     cells.get(together(views)[p].right) == nth(views, 2).values_in(cells)[p]
+      and cells.get(together(views)[p].mask) == nth(views, 3).values_in(cells)[p]
   }
 }
 
@@ -57,8 +59,12 @@ proof fn walk_has_results(
   formula.written_in_any_order(before, after, visits, together(views))
   unfold formula.has_written(before, after, together(views))
   prove every p in 0..views[0].addresses().size {
-    views[0].values_in(after)[p]
-      == formula.of(nth(views, 1).values_in(before)[p], nth(views, 2).values_in(before)[p])
+    views[0].values_in(after)[p] == formula.of(
+      views[0].values_in(before)[p],
+      nth(views, 1).values_in(before)[p],
+      nth(views, 2).values_in(before)[p],
+      nth(views, 3).values_in(before)[p],
+    )
   } by {
     prove after[together(views)[p].to] == views[0].values_in(after)[p]
   }
@@ -104,11 +110,12 @@ proof fn stand_ins_have_the_results(
 
   prove nth(operands, 1).values_in(ready) == nth(operands, 1).values_in(ready[..free])
   prove nth(operands, 2).values_in(ready) == nth(operands, 2).values_in(ready[..free])
+  prove nth(operands, 3).values_in(ready) == nth(operands, 3).values_in(ready[..free])
   prove views[0].values_in(after[..before.size]) == views[0].values_in(after)
 }
 
 proof fn is_copied(to: View, from: View, before: [Int], after: [Int]) {
-  require has_results([to, from], :same, before, after)
+  require has_results([to, from], Formula(:same), before, after)
   claim to.values_in(after) == from.values_in(before)
   claim every address in 0..before.size {
     after[address] == before[address] or to.bottom() <= address <= to.top()
@@ -168,7 +175,7 @@ proof fn repeat_stands_for(
 }
 
 proof fn is_filled(to: View, value: Int, before: [Int], after: [Int]) {
-  require has_results([to], :constant(value), before, after)
+  require has_results([to], Formula(:constant(value)), before, after)
   claim every each in to.values_in(after) { each == value }
 }
 

@@ -12,6 +12,7 @@ spec fn all_levels(views: [View]) -> [Level] {
       to: views[0].strides()[k],
       left: nth(views, 1).strides()[k],
       right: nth(views, 2).strides()[k],
+      mask: nth(views, 3).strides()[k],
     },
   })
 }
@@ -34,6 +35,7 @@ proof fn index_is_reached(views: [View], index: [Int]) {
     to: views[0].address(index),
     left: nth(views, 1).address(index),
     right: nth(views, 2).address(index),
+    mask: nth(views, 3).address(index),
   }
 
   unfold reached(point(views.map(each => each.start)), all_levels(views), index) 9
@@ -81,6 +83,7 @@ proof fn together_is_realistic(views: [View]) {
   view.addresses_are_between_corners(views[0])
   view.addresses_are_between_corners(nth(views, 1))
   view.addresses_are_between_corners(nth(views, 2))
+  view.addresses_are_between_corners(nth(views, 3))
 }
 
 pub proof fn Nest.pass_is_in_memory(self, k: Int, passes: Int) {
