@@ -179,6 +179,9 @@ pub fn Machine.execute(edit self, instruction: Instruction) fails Trap {
   // However its operands overlap, an instruction has the result of reading all its inputs first.
   claim if succeeds { @has_computed(instruction, old self) }
 
+  // A masked fill, move or combination leaves a skipped element's cell as it was.
+  claim if succeeds { @keeps_skipped(instruction, old self) }
+
   // It writes no cell outside its destination.
   claim if @registers[target(instruction)] is some(destination) {
     destination.has_every_change((old self).cells(), @cells())
@@ -202,7 +205,7 @@ pub fn Machine.execute(edit self, instruction: Instruction) fails Trap {
     :combine(operator, to, left, right) => {
       (destination, first, second) = (@destination(to), @source(left, to), @source(right, to))
       if operator is :divide {
-        @traffic.add(@memory.check_nonzero(second) else fail :division_by_zero)
+        @traffic.add(@memory.check_nonzero([second]) else fail :division_by_zero)
       }
 
       @traffic.add(@memory.write([destination, first, second], Formula(:combined(operator, none))))
@@ -230,6 +233,19 @@ pub fn Machine.execute(edit self, instruction: Instruction) fails Trap {
     :masked_move(to, from, mask, hole) => {
       views = [@destination(to), @source(from, to), @source(mask, to)]
       @traffic.add(@memory.write(views, Formula(:same, hole)))
+    }
+    :masked_combine(operator, to, left, right, mask, hole) => {
+      views = [@destination(to), @source(left, to), @source(right, to), @source(mask, to)]
+      if operator is :divide {
+        @traffic.add(@memory.check_nonzero([views[2], views[3]], hole) else fail :division_by_zero)
+      }
+
+      @traffic.add(@memory.write(views, Formula(:combined(operator, none), hole)))
+    }
+    :masked_combine_value(operator, to, left, value, mask, hole) => {
+      views = [@destination(to), @source(left, to), @source(mask, to)]
+      if operator is :divide and value == 0 { fail :division_by_zero }
+      @traffic.add(@memory.write(views, Formula(:combined(operator, value), hole)))
     }
   }
 }
@@ -347,7 +363,10 @@ pub spec fn Machine.has_mismatch(self, instruction: Instruction) -> Bool {
       and @registers[from] is some(source)
       and not reduces_to(source.shape(), axes, totals.shape())
     :masked_fill(to, _, mask, _) => @shapes_differ(to, mask)
-    :masked_move(to, from, mask, _) => @shapes_differ(to, from) or @shapes_differ(to, mask)
+    :masked_move(to, from, mask, _) | :masked_combine_value(_, to, from, _, mask, _) =>
+      @shapes_differ(to, from) or @shapes_differ(to, mask)
+    :masked_combine(_, to, left, right, mask, _) =>
+      @shapes_differ(to, left) or @shapes_differ(to, right) or @shapes_differ(to, mask)
     else => false
   }
 }
@@ -383,7 +402,21 @@ pub spec fn Machine.must_refuse(self, instruction: Instruction) -> Bool {
     :masked_fill(to, _, mask, _) => not @is_writable(to) or @registers[mask] is none
     :masked_move(to, from, mask, _) =>
       not @is_writable(to) or @registers[from] is none or @registers[mask] is none
+    :masked_combine(operator, to, left, right, mask, hole) => not @is_writable(to)
+      or @registers[left] is none
+      or @registers[right] is none
+      or @registers[mask] is none
+      or (operator is :divide and @selects_a_zero(right, mask, hole))
+    :masked_combine_value(operator, to, left, value, mask, _) => not @is_writable(to)
+      or @registers[left] is none
+      or @registers[mask] is none
+      or (operator is :divide and value == 0)
   }
+}
+
+spec fn Machine.selects_a_zero(self, from: Register, mask: Register, hole: Int) -> Bool {
+  (values, masks) = (@values(from), @values(mask))
+  masks.size == values.size and any p in 0..values.size { masks[p] != hole and values[p] == 0 }
 }
 
 spec fn Machine.is_writable(self, register: Register) -> Bool {
@@ -418,6 +451,7 @@ pub spec fn target(instruction: Instruction) -> Register {
     :broadcast(to, ..) | :window(to, ..) | :fill(to, ..) | :move(to, ..) => to
     :combine(_, to, ..) | :combine_value(_, to, ..) | :reduce(_, to, ..) => to
     :masked_fill(to, ..) | :masked_move(to, ..) => to
+    :masked_combine(_, to, ..) | :masked_combine_value(_, to, ..) => to
   }
 }
 
@@ -445,20 +479,47 @@ pub spec fn Machine.has_computed(self, instruction: Instruction, before: Machine
         shape.positions_without(source.counts(), axes),
         results,
       )
-    :masked_fill(to, value, mask, hole) => {
-      (held, masks) = (before.values(to), before.values(mask))
-      held.size == results.size and masks.size == results.size and every p in 0..results.size {
-        results[p] == if masks[p] == hole { held[p] } else { value }
-      }
+    :masked_fill(_, value, mask, hole) => {
+      masks = before.values(mask)
+      masks.size == results.size
+        and every p in 0..results.size { masks[p] == hole or results[p] == value }
     }
-    :masked_move(to, from, mask, hole) => {
-      (held, a, masks) = (before.values(to), before.values(from), before.values(mask))
-      held.size == results.size
-        and a.size == results.size
+    :masked_move(_, from, mask, hole) => {
+      (a, masks) = (before.values(from), before.values(mask))
+      a.size == results.size
+        and masks.size == results.size
+        and every p in 0..results.size { masks[p] == hole or results[p] == a[p] }
+    }
+    :masked_combine(operator, _, left, right, mask, hole) => {
+      (a, b, masks) = (before.values(left), before.values(right), before.values(mask))
+      a.size == results.size
+        and b.size == results.size
         and masks.size == results.size
         and every p in 0..results.size {
-          results[p] == if masks[p] == hole { held[p] } else { a[p] }
+          masks[p] == hole or results[p] == operator.applied(a[p], b[p])
         }
+    }
+    :masked_combine_value(operator, _, left, value, mask, hole) => {
+      (a, masks) = (before.values(left), before.values(mask))
+      a.size == results.size and masks.size == results.size and every p in 0..results.size {
+        masks[p] == hole or results[p] == operator.applied(a[p], value)
+      }
+    }
+    else => true
+  }
+}
+
+// Whether each of the destination's skipped elements is as it was.
+pub spec fn Machine.keeps_skipped(self, instruction: Instruction, before: Machine) -> Bool {
+  match instruction {
+    :masked_fill(to, _, mask, hole)
+        | :masked_move(to, _, mask, hole)
+        | :masked_combine(_, to, _, _, mask, hole)
+        | :masked_combine_value(_, to, _, _, mask, hole) => {
+      (now, was, masks) = (@values(to), before.values(to), before.values(mask))
+      was.size == now.size and masks.size == now.size and every p in 0..now.size {
+        if masks[p] == hole { now[p] == was[p] }
+      }
     }
     else => true
   }
@@ -497,13 +558,19 @@ pub spec fn Machine.has_counted(self, instruction: Instruction, before: Machine)
       passes: 0,
       may_copy: @may_copy(to, mask),
     )
-    :masked_move(to, from, mask, hole) => spent.is_masked(
-      size,
-      before.selected(mask, hole),
-      1,
-      1,
-      @may_copy(to, from) + @may_copy(to, mask),
-    )
+    :masked_combine(operator, to, left, right, mask, hole) => {
+      (scans, passes) = if operator is :divide { (2, 3) } else { (1, 2) }
+      may_copy = @may_copy(to, left) + @may_copy(to, right) + @may_copy(to, mask)
+      spent.is_masked(size, before.selected(mask, hole), scans, passes, may_copy)
+    }
+    :masked_move(to, from, mask, hole) | :masked_combine_value(_, to, from, _, mask, hole) =>
+      spent.is_masked(
+        size,
+        before.selected(mask, hole),
+        1,
+        1,
+        @may_copy(to, from) + @may_copy(to, mask),
+      )
     else => true
   }
 }

@@ -57,6 +57,12 @@ fn put_instruction(edit code: List<u8>, instruction: Instruction) {
       put(edit code, [mask], [hole])
     }
     :masked_move(to, from, mask, hole) => put(edit code, [0x21, to, from, mask], [hole])
+    :masked_combine(operator, to, left, right, mask, hole) =>
+      put(edit code, [0x22, u8(Int(operator)), to, left, right, mask], [hole])
+    :masked_combine_value(operator, to, left, value, mask, hole) => {
+      put(edit code, [0x23, u8(Int(operator)), to, left], [value])
+      put(edit code, [mask], [hole])
+    }
   }
 }
 
@@ -117,6 +123,22 @@ fn next_instruction(edit input: Cursor) -> Instruction? {
       :reduce(try Reduction.all.get(input.u8()), input.u8(), input.u8(), input.length_prefixed())
     0x20 => :masked_fill(input.u8(), input.signed_varint(), input.u8(), input.signed_varint())
     0x21 => :masked_move(input.u8(), input.u8(), input.u8(), input.signed_varint())
+    0x22 => :masked_combine(
+      try Operator.all.get(input.u8()),
+      input.u8(),
+      input.u8(),
+      input.u8(),
+      input.u8(),
+      input.signed_varint(),
+    )
+    0x23 => :masked_combine_value(
+      try Operator.all.get(input.u8()),
+      input.u8(),
+      input.u8(),
+      input.signed_varint(),
+      input.u8(),
+      input.signed_varint(),
+    )
     else => none
   }
 }

@@ -14,6 +14,8 @@ test "each instruction's bytes, worked by hand" {
     (:reduce(:max, 9, 8, [1, 0]), [0x14, 2, 9, 8, 2, 1, 0]),
     (:masked_fill(9, -2, 8, 64), [0x20, 9, 0x7e, 8, 0xc0, 0]),
     (:masked_move(9, 8, 7, -1), [0x21, 9, 8, 7, 0x7f]),
+    (:masked_combine(:divide, 9, 8, 7, 6, 5), [0x22, 3, 9, 8, 7, 6, 5]),
+    (:masked_combine_value(:less, 9, 8, -2, 7, -1), [0x23, 6, 9, 8, 0x7e, 7, 0x7f]),
   ]
 
   for (instruction, code) in cases {

@@ -30,6 +30,22 @@ pub type Instruction =
   // These do the same, but skip each element at which the view in `mask` equals `hole`.
   | masked_fill(to: Register, value: Int, mask: Register, hole: Int)
   | masked_move(to: Register, from: Register, mask: Register, hole: Int)
+  | masked_combine(
+    operator: Operator,
+    to: Register,
+    left: Register,
+    right: Register,
+    mask: Register,
+    hole: Int,
+  )
+  | masked_combine_value(
+    operator: Operator,
+    to: Register,
+    left: Register,
+    value: Int,
+    mask: Register,
+    hole: Int,
+  )
 
 // What an operator gives, in exact arithmetic. A divisor of zero traps before it gets here.
 pub spec fn Operator.applied(self, a: Int, b: Int) -> Int {

@@ -1,6 +1,6 @@
 // The loops that read and write cells. In each nest, the first operand is the destination.
 
-import ./formula { Formula, apply, count_selected, masks_at, selects }
+import ./formula { Formula, Operation, apply, count_selected, masks_at, selects }
 import ./instruction { Operator, Reduction }
 import ./nest { Loop, Nest }
 import ./route { Point, are_distinct, are_inside, point }
@@ -35,16 +35,27 @@ pub simd fn write<n>(edit cells: [Int], walk: Nest<n>, formula: Formula) -> Traf
   claim formula.has_written(old cells, cells, walk.visits())
   claim result.counts_writing(n, formula.hole, masks_at(old cells, walk.visits()), copies: 0)
 
-  // Testing n leaves out the loops that would never run.
-  match (formula.operation, formula.hole) {
-    (:constant(value), none) if n == 1 => elementwise(edit cells, walk, Formula(:constant(value)))
-    (:same, none) if n == 2 => elementwise(edit cells, walk, Formula(:same))
-    (:combined(operator, some(value)), none) if n == 2 =>
-      arithmetic(edit cells, walk, operator, value)
-    (:combined(operator, none), none) if n == 3 => arithmetic(edit cells, walk, operator, none)
-    (:constant(value), some(hole)) if n == 2 =>
+  match formula.hole {
+    none => choose_loops(edit cells, walk, formula.operation, none, sources: n - 1)
+    some(hole) => choose_loops(edit cells, walk, formula.operation, hole, sources: n - 2)
+  }
+}
+
+// Testing `sources` leaves out the loops that would never run.
+inline fn choose_loops<n>(
+  edit cells: [Int],
+  walk: Nest<n>,
+  operation: Operation,
+  hole: Int?,
+  sources: Int,
+) -> Traffic {
+  match operation {
+    :constant(value) if sources == 0 =>
       elementwise(edit cells, walk, Formula(:constant(value), hole))
-    (:same, some(hole)) if n == 3 => elementwise(edit cells, walk, Formula(:same, hole))
+    :same if sources == 1 => elementwise(edit cells, walk, Formula(:same, hole))
+    :combined(operator, some(value)) if sources == 1 =>
+      arithmetic(edit cells, walk, operator, value, hole)
+    :combined(operator, none) if sources == 2 => arithmetic(edit cells, walk, operator, none, hole)
     else => never
   }
 }
@@ -55,16 +66,17 @@ inline fn arithmetic<n>(
   walk: Nest<n>,
   operator: Operator,
   value: Int?,
+  hole: Int?,
 ) -> Traffic {
   match operator {
-    :add => elementwise(edit cells, walk, Formula(:combined(:add, value)))
-    :subtract => elementwise(edit cells, walk, Formula(:combined(:subtract, value)))
-    :multiply => elementwise(edit cells, walk, Formula(:combined(:multiply, value)))
-    :divide => elementwise(edit cells, walk, Formula(:combined(:divide, value)))
-    :min => elementwise(edit cells, walk, Formula(:combined(:min, value)))
-    :max => elementwise(edit cells, walk, Formula(:combined(:max, value)))
-    :less => elementwise(edit cells, walk, Formula(:combined(:less, value)))
-    :equal => elementwise(edit cells, walk, Formula(:combined(:equal, value)))
+    :add => elementwise(edit cells, walk, Formula(:combined(:add, value), hole))
+    :subtract => elementwise(edit cells, walk, Formula(:combined(:subtract, value), hole))
+    :multiply => elementwise(edit cells, walk, Formula(:combined(:multiply, value), hole))
+    :divide => elementwise(edit cells, walk, Formula(:combined(:divide, value), hole))
+    :min => elementwise(edit cells, walk, Formula(:combined(:min, value), hole))
+    :max => elementwise(edit cells, walk, Formula(:combined(:max, value), hole))
+    :less => elementwise(edit cells, walk, Formula(:combined(:less, value), hole))
+    :equal => elementwise(edit cells, walk, Formula(:combined(:equal, value), hole))
   }
 }
 
@@ -187,30 +199,37 @@ inline fn fold_into_one(edit cells: [Int], at: [Int; 2], run: Loop<2>, operator:
   cells[at[0]] = total
 }
 
-// Returns the traffic of reading every element, or none if one of them is zero.
-pub fn check_nonzero(cells: [Int], walk: Nest<1>) -> Traffic? {
-  proved require are_inside(walk.visits(), cells.size)
+// Returns the traffic of reading every selected element, or none if one of them is zero. If there's
+// a hole, the second operand is the mask.
+pub fn check_nonzero<n>(cells: [Int], walk: Nest<n>, hole: Int?) -> Traffic? {
+  proved require are_inside(walk.visits(), cells.size), n == 1 + Int(hole is not none)
   claim never panics except [Traffic.add]
-  claim (result is none) == walk.visits().any(visit => cells[visit.to] == 0)
+  claim (result is none)
+    == walk.visits().any(visit => selects(hole, cells[visit.mask]) and cells[visit.to] == 0)
   claim if result is some(traffic) {
-    traffic.reads == walk.visits().size and traffic.writes == 0 and traffic.temporary_writes == 0
+    traffic.counts_checking(hole, masks_at(cells, walk.visits()))
   }
 
   run = walk.inner()
   spec visits = walk.visits()
   var traffic = Traffic {}, has_zero = false
   walk.each_run((number, at) => {
-    invariant has_zero == any p in 0..number * run.count { cells[visits[p].to] == 0 }
+    invariant has_zero == any p in 0..number * run.count {
+      selects(hole, cells[visits[p].mask]) and cells[visits[p].to] == 0
+    }
 
     proof route.run_is_next(walk.run_starts(), point(run.strides), run.count, number)
     spec first = number * run.count
-    prove visits[first].to == at[0] and 0 <= at[0] < cells.size
+    prove visits[first] == point(at)
+    var checked = 0
     for i in 0..run.count {
-      prove visits[first + i].to == at[0] + i * run.strides[0]
+      prove visits[first + i] == point(at).moved(point(run.strides), i)
+      if n > 1 and cells[at[n - 1] + i * run.strides[n - 1]] == hole { continue }
       if cells[at[0] + i * run.strides[0]] == 0 { has_zero = true }
+      checked += 1
     }
 
-    traffic.add(Traffic { reads: run.count, inner_loops: 1 })
+    traffic.add(Traffic { reads: run.count * (n - 1) + checked, inner_loops: 1 })
   })
 
   if has_zero { none } else { traffic }
@@ -437,6 +456,13 @@ pub spec fn Traffic.counts_writing(
   }
 
   @reads == inputs + copies and @writes == selected + copies and @temporary_writes == copies
+}
+
+// Whether this is the traffic of reading any mask, and the divisors that it selects.
+pub spec fn Traffic.counts_checking(self, hole: Int?, masks: [Int]) -> Bool {
+  @reads == count_selected(hole, masks) + (if hole is none { 0 } else { masks.size })
+    and @writes == 0
+    and @temporary_writes == 0
 }
 
 // Whether this is the traffic of folding elements into totals. Each update reads a total and writes

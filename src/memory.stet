@@ -3,7 +3,7 @@
 
 part proofs/memory
 
-import ./formula { Formula, masks_at }
+import ./formula { Formula, masks_at, selects }
 import ./instruction { Reduction }
 import ./kernel { Traffic }
 import ./nest { Nest, all_visits, have_one_shape, nth, together }
@@ -246,20 +246,23 @@ fn accumulate_parts(edit cells: [Int], parts: [Nest<2>], reduction: Fold) -> Tra
   traffic
 }
 
-// Returns the traffic of reading a whole view, or none if it has a zero.
-pub fn Memory.check_nonzero(self, from: View) -> Traffic? {
-  proved require from.is_inside(@size)
+// Returns the traffic of reading the first view, or none if it has a zero. If there's a hole, the
+// second view is a mask, and only the selected elements are read.
+pub fn Memory.check_nonzero<n>(self, views: [View; n], hole: Int? = none) -> Traffic? {
+  proved require n == 1 + Int(hole is not none),
+    have_one_shape(views),
+    every each in views { each.is_inside(@size) }
+  spec values = views[0].values_in(@contents())
+  spec masks = views[n - 1].values_in(@contents())
   claim never panics except [Traffic.add]
-  claim (result is none) == from.values_in(@contents()).has(0)
-  claim if result is some(traffic) {
-    traffic.reads == from.addresses().size and traffic.writes == 0 and traffic.temporary_writes == 0
-  }
+  claim (result is none) == any p in 0..values.size { selects(hole, masks[p]) and values[p] == 0 }
+  claim if result is some(traffic) { traffic.counts_checking(hole, masks) }
 
-  if from.size() == 0 { return Traffic {} }
-  walk = nest.in_memory_order([from])
-  proof zeros_are_visited(from, walk.visits(), @cells, @size)
+  if views[0].size() == 0 { return Traffic {} }
+  walk = nest.in_memory_order(views)
+  proof zeros_are_visited(views, hole, walk.visits(), @cells, @size)
 
-  kernel.check_nonzero(@cells, walk)
+  kernel.check_nonzero(@cells, walk, hole)
 }
 
 // Writes a formula's results to the first view, as if the others had all been read first.

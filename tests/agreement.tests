@@ -43,6 +43,8 @@ fn Pair.execute(edit self, instruction: Instruction) {
 fn Pair.count_selected(self, instruction: Instruction) -> Int {
   (mask, hole) = match instruction {
     :masked_fill(_, _, mask, hole) | :masked_move(_, _, mask, hole) => (mask, hole)
+    :masked_combine(_, _, _, _, mask, hole) | :masked_combine_value(_, _, _, _, mask, hole) =>
+      (mask, hole)
     else => return 0
   }
 
@@ -60,7 +62,13 @@ fn Pair.check_traffic(self, instruction: Instruction, selected: Int, traffic: Tr
     :reduce(reduction, to, from, axes) =>
       return @check_reduction_traffic(reduction, to, from, axes, traffic)
     :masked_fill(to, _, mask, _) => return @check_masked_traffic(to, [mask], selected, traffic)
-    :masked_move(to, from, mask, _) =>
+    :masked_combine(operator, to, left, right, mask, _) => {
+      // The search for a zero reads the mask, and the divisors that it selects.
+      search = if operator is :divide { @size(to) + selected } else { 0 }
+      rest = Traffic { ..traffic, reads: traffic.reads - search }
+      return @check_masked_traffic(to, [left, right, mask], selected, rest)
+    }
+    :masked_move(to, from, mask, _) | :masked_combine_value(_, to, from, _, mask, _) =>
       return @check_masked_traffic(to, [from, mask], selected, traffic)
     else => return
   }
@@ -148,9 +156,12 @@ fn random_hole(edit rng: Rng) -> Int {
 // A masked fill, move or combination, whose inputs are in the first four registers.
 fn random_masked(edit rng: Rng, to: u8, hole: Int) -> Instruction {
   (from, mask, number) = (u8(rng.below(4)), u8(rng.below(4)), rng.below(5) - 1)
-  match rng.below(2) {
+  match rng.below(5) {
     0 => :masked_fill(to, number, mask, hole)
-    else => :masked_move(to, from, mask, hole)
+    1 => :masked_move(to, from, mask, hole)
+    2 => :masked_combine_value(random_operator(edit rng), to, from, number, mask, hole)
+    3 => :masked_combine(random_operator(edit rng), to, from, u8(rng.below(4)), mask, hole)
+    else => :masked_combine(:divide, to, from, mask, mask, hole)
   }
 }
 

@@ -30,6 +30,8 @@ test "an instruction allocates in proportion to its elements" (
     :reduce(reduction, 0, 3, [0]),
     :masked_fill(0, 7, 1, 0),
     :masked_move(0, 1, 2, 0),
+    :masked_combine(operator, 0, 1, 2, 1, 0),
+    :masked_combine_value(operator, 0, 1, 7, 2, 0),
   ]
 
   for instruction in instructions {
@@ -57,6 +59,7 @@ test "a transpose starts an inner loop for every 256 elements, unless it needs a
     Instruction.reduce(reduction, to, from, []),
     Instruction.masked_fill(to, 7, from, 0),
     Instruction.masked_move(to, from, to, 0),
+    Instruction.masked_combine(:add, to, to, to, from, 0),
   )
 
   machine.execute(instruction)

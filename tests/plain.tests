@@ -188,5 +188,22 @@ pub fn PlainMachine.execute(edit self, instruction: Instruction) fails Trap {
       values = @inputs(from, target.shape)
       @store_where(@selection(mask, hole, target.shape), target, i => values[i])
     }
+    :masked_combine(operator, to, left, right, mask, hole) => {
+      target = @target(to)
+      (a, b) = (@inputs(left, target.shape), @inputs(right, target.shape))
+      selected = @selection(mask, hole, target.shape)
+      if operator is :divide and b.size.any_below(i => selected[i] and b[i] == 0) {
+        fail :division_by_zero
+      }
+
+      @store_where(selected, target, i => apply(operator, a[i], b[i]))
+    }
+    :masked_combine_value(operator, to, left, value, mask, hole) => {
+      target = @target(to)
+      a = @inputs(left, target.shape)
+      selected = @selection(mask, hole, target.shape)
+      if operator is :divide and value == 0 { fail :division_by_zero }
+      @store_where(selected, target, i => apply(operator, a[i], value))
+    }
   }
 }

@@ -15,13 +15,18 @@ proof fn visits_are_inside(views: [View], visits: [Point], size: Int) {
   permutation_size(visits, together(views))
 }
 
-proof fn zeros_are_visited(from: View, visits: [Point], cells: [Int], size: Int) {
-  require 0 <= size <= cells.size, from.is_inside(size), are_inside(visits, size)
-  require is_permutation(visits, together([from]))
-  claim visits.any(visit => cells[visit.to] == 0) == from.values_in(cells[..size]).has(0)
+proof fn zeros_are_visited(views: [View], hole: Int?, visits: [Point], cells: [Int], size: Int) {
+  require 0 <= size <= cells.size,
+    have_one_shape(views),
+    every each in views { each.is_inside(size) }
+  require is_permutation(visits, together(views)), are_inside(visits, size)
 
-  prove every p in 0..from.addresses().size {
-    cells.get(together([from])[p].to) == from.values_in(cells[..size])[p]
+  spec (values, masks) = (views[0].values_in(cells[..size]), nth(views, 3).values_in(cells[..size]))
+  claim visits.any(visit => selects(hole, cells[visit.mask]) and cells[visit.to] == 0)
+    == any p in 0..values.size { selects(hole, masks[p]) and values[p] == 0 }
+
+  prove every p in 0..values.size {
+    cells.get(together(views)[p].to) == values[p] and cells.get(together(views)[p].mask) == masks[p]
   }
 }
 
