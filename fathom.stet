@@ -247,6 +247,15 @@ pub fn Machine.execute(edit self, instruction: Instruction) fails Trap {
       if operator is :divide and value == 0 { fail :division_by_zero }
       @traffic.add(@memory.write(views, Formula(:combined(operator, value), hole)))
     }
+    :masked_reduce(reduction, to, from, axes, mask, hole, empty) => {
+      (destination, source) = (@destination(to), @view(from))
+      totals = lined_up(destination, source, axes)
+      @traffic.add(
+        @memory.reduce_selected(reduction, totals, source, @source(mask, from), hole, empty)
+      )
+      proof shape.positions_are_kept(totals.counts(), source.counts(), axes)
+      prove totals.values_in(@cells()) == destination.values_in(@cells())
+    }
   }
 }
 
@@ -262,9 +271,9 @@ fn Machine.destination(self, register: Register) -> View fails Trap {
   destination
 }
 
-fn Machine.source(self, register: Register, destination: Register) -> View fails Trap {
+fn Machine.source(self, register: Register, like: Register) -> View fails Trap {
   source = @view(register)
-  if not source.has_shape_of(@view(destination)) { fail :shape_mismatch }
+  if not source.has_shape_of(@view(like)) { fail :shape_mismatch }
   source
 }
 
@@ -359,14 +368,14 @@ pub spec fn Machine.has_mismatch(self, instruction: Instruction) -> Bool {
   match instruction {
     :move(to, from) | :combine_value(_, to, from, _) => @shapes_differ(to, from)
     :combine(_, to, left, right) => @shapes_differ(to, left) or @shapes_differ(to, right)
-    :reduce(_, to, from, axes) => @registers[to] is some(totals)
-      and @registers[from] is some(source)
-      and not reduces_to(source.shape(), axes, totals.shape())
+    :reduce(_, to, from, axes) => @totals_differ(to, from, axes)
     :masked_fill(to, _, mask, _) => @shapes_differ(to, mask)
     :masked_move(to, from, mask, _) | :masked_combine_value(_, to, from, _, mask, _) =>
       @shapes_differ(to, from) or @shapes_differ(to, mask)
     :masked_combine(_, to, left, right, mask, _) =>
       @shapes_differ(to, left) or @shapes_differ(to, right) or @shapes_differ(to, mask)
+    :masked_reduce(_, to, from, axes, mask, _, _) =>
+      @totals_differ(to, from, axes) or @shapes_differ(from, mask)
     else => false
   }
 }
@@ -400,7 +409,7 @@ pub spec fn Machine.must_refuse(self, instruction: Instruction) -> Bool {
       or @registers[from] is none
       or (reduction is :min | :max | :mean and @values(from).size == 0 and @values(to).size > 0)
     :masked_fill(to, _, mask, _) => not @is_writable(to) or @registers[mask] is none
-    :masked_move(to, from, mask, _) =>
+    :masked_move(to, from, mask, _) | :masked_reduce(_, to, from, _, mask, _, _) =>
       not @is_writable(to) or @registers[from] is none or @registers[mask] is none
     :masked_combine(operator, to, left, right, mask, hole) => not @is_writable(to)
       or @registers[left] is none
@@ -427,6 +436,12 @@ spec fn Machine.shapes_differ(self, a: Register, b: Register) -> Bool {
   @registers[a] is some(first) and @registers[b] is some(second) and first.shape() != second.shape()
 }
 
+spec fn Machine.totals_differ(self, to: Register, from: Register, axes: [u8]) -> Bool {
+  @registers[to] is some(totals)
+    and @registers[from] is some(source)
+    and not reduces_to(source.shape(), axes, totals.shape())
+}
+
 // Ties each reshaping instruction to the method of View whose claims say where its elements are.
 pub spec fn Machine.holds_result_of(self, instruction: Instruction, before: Machine) -> Bool {
   (match instruction {
@@ -451,7 +466,7 @@ pub spec fn target(instruction: Instruction) -> Register {
     :broadcast(to, ..) | :window(to, ..) | :fill(to, ..) | :move(to, ..) => to
     :combine(_, to, ..) | :combine_value(_, to, ..) | :reduce(_, to, ..) => to
     :masked_fill(to, ..) | :masked_move(to, ..) => to
-    :masked_combine(_, to, ..) | :masked_combine_value(_, to, ..) => to
+    :masked_combine(_, to, ..) | :masked_combine_value(_, to, ..) | :masked_reduce(_, to, ..) => to
   }
 }
 
@@ -505,8 +520,20 @@ pub spec fn Machine.has_computed(self, instruction: Instruction, before: Machine
         masks[p] == hole or results[p] == operator.applied(a[p], value)
       }
     }
+    :masked_reduce(reduction, _, from, axes, mask, hole, empty) => reduction.gives_each_or(
+      empty,
+      before.values(from),
+      before.owners(from, axes, mask, hole),
+      results,
+    )
     else => true
   }
+}
+
+// Which total each of a masked reduction's inputs belongs to.
+spec fn Machine.owners(self, from: Register, axes: [u8], mask: Register, hole: Int) -> [Int] {
+  source = @registers[from] else return []
+  shape.without_holes(shape.positions_without(source.counts(), axes), @values(mask), hole)
 }
 
 // Whether each of the destination's skipped elements is as it was.

@@ -27,10 +27,14 @@ fn jobs(side: Int) -> List<(Text, List<Instruction>)> {
     ("least of each column", [:reduce(:min, line, a, [0])]),
     ("least of each 3 x 3", neighborhoods(side, width: 3, step: 1)),
     ("least of each 4 x 4 bin", neighborhoods(side, width: 4, step: 4)),
+    ("masked add", [:masked_combine(:add, out, a, b, a, 0)]),
+    ("masked mean of all", [:masked_reduce(:mean, cell, a, [0, 1], a, 0, 0)]),
+    ("masked column means", [:masked_reduce(:mean, line, a, [0], a, 0, 0)]),
+    ("masked 4 x 4 bins", neighborhoods(side, width: 4, step: 4, hole: 0)),
   ]
 }
 
-fn neighborhoods(side: Int, width: Int, step: Int) -> List<Instruction> {
+fn neighborhoods(side: Int, width: Int, step: Int, hole: Int? = none) -> List<Instruction> {
   count = (side - width) / step + 1
   [
     :window(x, a, 0, width),
@@ -39,7 +43,11 @@ fn neighborhoods(side: Int, width: Int, step: Int) -> List<Instruction> {
     :slice(x, x, 1, 0, count, step),
     :slice(y, out, 0, 0, count, 1),
     :slice(y, y, 1, 0, count, 1),
-    :reduce(:min, y, x, [2, 3]),
+    if hole is some(missing) {
+      :masked_reduce(:min, y, x, [2, 3], x, missing, missing)
+    } else {
+      :reduce(:min, y, x, [2, 3])
+    },
   ]
 }
 

@@ -63,6 +63,11 @@ fn put_instruction(edit code: List<u8>, instruction: Instruction) {
       put(edit code, [0x23, u8(Int(operator)), to, left], [value])
       put(edit code, [mask], [hole])
     }
+    :masked_reduce(reduction, to, from, axes, mask, hole, empty) => {
+      put(edit code, [0x24, u8(Int(reduction)), to, from], [])
+      cursor.put_length_prefixed(edit code, axes)
+      put(edit code, [mask], [hole, empty])
+    }
   }
 }
 
@@ -137,6 +142,15 @@ fn next_instruction(edit input: Cursor) -> Instruction? {
       input.u8(),
       input.signed_varint(),
       input.u8(),
+      input.signed_varint(),
+    )
+    0x24 => :masked_reduce(
+      try Reduction.all.get(input.u8()),
+      input.u8(),
+      input.u8(),
+      input.length_prefixed(),
+      input.u8(),
+      input.signed_varint(),
       input.signed_varint(),
     )
     else => none

@@ -16,6 +16,10 @@ test "each instruction's bytes, worked by hand" {
     (:masked_move(9, 8, 7, -1), [0x21, 9, 8, 7, 0x7f]),
     (:masked_combine(:divide, 9, 8, 7, 6, 5), [0x22, 3, 9, 8, 7, 6, 5]),
     (:masked_combine_value(:less, 9, 8, -2, 7, -1), [0x23, 6, 9, 8, 0x7e, 7, 0x7f]),
+    (
+      :masked_reduce(:mean, 1, 0, [0], 2, -9999, -1),
+      [0x24, 4, 1, 0, 1, 0, 2, 0xf1, 0xb1, 0x7f, 0x7f],
+    ),
   ]
 
   for (instruction, code) in cases {

@@ -7,6 +7,16 @@ import ./route { Point, are_distinct, are_inside }
 // A reduction that's just a running total.
 pub type Fold = Reduction where it is :sum | :min | :max
 
+// The running total that a reduction needs, if any.
+pub fn fold_for(reduction: Reduction) -> Fold? {
+  match reduction {
+    :sum | :mean => :sum
+    :min => :min
+    :max => :max
+    :count => none
+  }
+}
+
 pub spec fn operator_of(reduction: Fold) -> Operator {
   match reduction {
     :sum => :add

@@ -46,6 +46,16 @@ pub type Instruction =
     mask: Register,
     hole: Int,
   )
+  // The mask has the shape of `from`, and a total that has no selected input becomes `empty`.
+  | masked_reduce(
+    reduction: Reduction,
+    to: Register,
+    from: Register,
+    axes: List<u8>,
+    mask: Register,
+    hole: Int,
+    empty: Int,
+  )
 
 // What an operator gives, in exact arithmetic. A divisor of zero traps before it gets here.
 pub spec fn Operator.applied(self, a: Int, b: Int) -> Int {
@@ -78,6 +88,23 @@ pub spec fn Reduction.gives(self, values: [Int], total: Int) -> Bool {
 pub spec fn Reduction.gives_each(self, values: [Int], owners: [Int], totals: [Int]) -> Bool {
   owners.size == values.size
     and every p in 0..totals.size { @gives(group(values, owners, p), totals[p]) }
+}
+
+// The same, but a total that has no values is `empty`.
+pub spec fn Reduction.gives_each_or(
+  self,
+  empty: Int,
+  values: [Int],
+  owners: [Int],
+  totals: [Int],
+) -> Bool {
+  owners.size == values.size and every p in 0..totals.size {
+    if group(values, owners, p).size == 0 {
+      totals[p] == empty
+    } else {
+      @gives(group(values, owners, p), totals[p])
+    }
+  }
 }
 
 // The signed 64-bit number that has the same low bits.

@@ -10,7 +10,8 @@ import ./folding { Fold, can_fold, folded, has_folded, operator_of }
 pub data Traffic {
   reads: Int = 0,
   writes: Int = 0,
-  // How many of the writes went to a temporary array, because operands overlapped.
+  // How many of the writes went to a temporary array, for operands that overlap or for a masked
+  // reduction.
   temporary_writes: Int = 0,
   // How many times an inner loop was started. Merging axes makes this smaller.
   inner_loops: Int = 0,

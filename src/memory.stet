@@ -12,6 +12,7 @@ import ./route { Point, are_inside, point }
 import ./folding { Fold, can_fold, folded, has_folded, identity, inputs, operator_of }
 import ./view { View }
 import ./shape
+import ./tallying
 
 // The cells from `size` on are room for temporary arrays, which is kept for the next instruction.
 pub type Memory { cells: List<Int>, pub readonly size: Size }
@@ -242,6 +243,51 @@ fn accumulate_parts(edit cells: [Int], parts: [Nest<2>], reduction: Fold) -> Tra
     traffic.add(kernel.accumulate(edit cells, walk, reduction))
     proof folding.has_folded_on(operator, before, middle, cells, visits, done, next)
   }
+
+  traffic
+}
+
+// The same for the elements that a mask selects. A total that has none becomes `empty`.
+pub fn Memory.reduce_selected(
+  edit self,
+  reduction: Reduction,
+  to: View,
+  from: View,
+  mask: View,
+  hole: Int,
+  empty: Int,
+) -> Traffic {
+  if from.size() == 0 { return @write([to], Formula(:constant(empty))) }
+
+  // The destination isn't touched until everything has been read, so it may overlap anything.
+  count = to.size()
+  (middle, end) = (@size + count, @size + 2 * count)
+  @cells.grow_to(end, 0)
+  positions = to.packed_at(0).broadcast_like(from)
+  parts = nest.in_memory_order([from, positions, mask]).tiled()
+  var traffic = tallying.tally(
+    @cells[..@size],
+    edit @cells[@size..middle],
+    edit @cells[middle..end],
+    parts,
+    folding.fold_for(reduction),
+    hole,
+  )
+  traffic.temporary_writes = traffic.writes
+
+  // The tallies are a mask for the totals that have an input.
+  (tallies, totals) = (to.packed_at(@size), to.packed_at(middle))
+  traffic.add(@write_in_order([to], :any_order, Formula(:constant(empty))))
+  traffic.add(match reduction {
+    :sum | :min | :max =>
+      @write_in_order([to, totals, tallies], :any_order, Formula(:same, hole: 0))
+    :count => @write_in_order([to, tallies, tallies], :any_order, Formula(:same, hole: 0))
+    :mean => @write_in_order(
+      [to, totals, tallies, tallies],
+      :any_order,
+      Formula(:combined(:divide, none), hole: 0),
+    )
+  })
 
   traffic
 }

@@ -125,6 +125,18 @@ pub spec fn group(values: [Int], owners: [Int], owner: Int) -> [Int] {
     + if owners[last] == owner { [values[last]] } else { [] }
 }
 
+// The owners, with -1 for each element at which the mask has a hole, so that it's in no group.
+pub spec fn without_holes(owners: [Int], masks: [Int], hole: Int) -> [Int] {
+  opaque
+
+  claim result.size == owners.size
+  claim every q in 0..owners.size {
+    result[q] == if masks.get(q) == hole { -1 } else { owners[q] }
+  }
+
+  range_list(0, owners.size).map(q => if masks.get(q) == hole { -1 } else { owners[q] })
+}
+
 pub proof fn index_has_a_position(counts: [Int], index: [Int]) {
   require is_index(counts, index)
   claim 0 <= position(counts, index) < product(counts)

@@ -3,7 +3,7 @@
 import fathom { Instruction, Machine, Operator, Reduction, Traffic, Trap, Trapped, View }
 import random { Rng }
 import ../src/samples { crossing_views, maybe_empty_shape, strided, tangled_view, tidy_view }
-import ./plain { PlainMachine }
+import ./plain { PlainMachine, groups }
 
 type Pair { real: Machine, plain: PlainMachine }
 
@@ -27,33 +27,35 @@ fn Pair.new(edit rng: Rng, views: [View], hole: Int? = none) -> Pair {
 }
 
 fn Pair.execute(edit self, instruction: Instruction) {
-  selected = @count_selected(instruction)
+  selection = @selection(instruction)
   expected = trap_of(() => @plain.execute(instruction))
   expect trap_of(() => @real.execute(instruction)) == expected
   expect @real.cells() == @plain.cells
   traffic = @real.take_traffic()
   if expected is none {
-    @check_traffic(instruction, selected, traffic)
+    @check_traffic(instruction, selection, traffic)
   } else {
     expect traffic == Traffic {}
   }
 }
 
-// How many elements an instruction's mask selects, if it has one.
-fn Pair.count_selected(self, instruction: Instruction) -> Int {
+// Which elements an instruction's mask selects, if it has one.
+fn Pair.selection(self, instruction: Instruction) -> List<Bool> {
   (mask, hole) = match instruction {
     :masked_fill(_, _, mask, hole) | :masked_move(_, _, mask, hole) => (mask, hole)
     :masked_combine(_, _, _, _, mask, hole) | :masked_combine_value(_, _, _, _, mask, hole) =>
       (mask, hole)
-    else => return 0
+    :masked_reduce(_, _, _, _, mask, hole, _) => (mask, hole)
+    else => return []
   }
 
-  listed = @plain.registers.get(mask) else return 0
-  listed.addresses.count(address => @plain.cells[address] != hole)
+  listed = @plain.registers.get(mask) else return []
+  listed.addresses.map(address => @plain.cells[address] != hole)
 }
 
 // Beyond its temporary arrays, an instruction reads each input and writes each result once.
-fn Pair.check_traffic(self, instruction: Instruction, selected: Int, traffic: Traffic) {
+fn Pair.check_traffic(self, instruction: Instruction, selection: [Bool], traffic: Traffic) {
+  selected = selection.count(is_selected => is_selected)
   (to, passes) = match instruction {
     :fill(to, _) => (to, 0)
     :move(to, _) | :combine_value(_, to, _, _) => (to, 1)
@@ -70,6 +72,12 @@ fn Pair.check_traffic(self, instruction: Instruction, selected: Int, traffic: Tr
     }
     :masked_move(to, from, mask, _) | :masked_combine_value(_, to, from, _, mask, _) =>
       return @check_masked_traffic(to, [from, mask], selected, traffic)
+    :masked_reduce(reduction, to, from, axes, mask, _, _) => {
+      inputs = groups(@plain.view(to), @plain.view(from), axes)
+        .map(group => group.count(at => selection[at]))
+      updates = masked_updates(@real.view(from), @real.view(mask), axes, selected)
+      return check_tallying_traffic(reduction, selection.size, inputs, updates, traffic)
+    }
     else => return
   }
 
@@ -99,7 +107,7 @@ fn Pair.check_reduction_traffic(
   axes: [u8],
   traffic: Traffic,
 ) {
-  updates = @size(from) / folded_at_once(@real.view(from), axes)
+  updates = @size(from) / folded_at_once(@real.view(from), @real.view(from), axes)
   is_temporary = ranges_meet(@plain.view(to).addresses, @plain.view(from).addresses)
   copies = if is_temporary { @size(to) } else { 0 }
   divisions = if reduction is :mean { @size(to) } else { 0 }
@@ -108,19 +116,67 @@ fn Pair.check_reduction_traffic(
   expect traffic.temporary_writes == if is_temporary { @size(to) + updates } else { 0 }
 }
 
+// The README's counts for a masked reduction, given how many selected inputs each total has.
+fn check_tallying_traffic(
+  reduction: Reduction,
+  elements: Int,
+  inputs: [Int],
+  updates: Int,
+  traffic: Traffic,
+) {
+  (totals, filled) = (inputs.size, inputs.count(count => count > 0))
+  if elements == 0 {
+    expect traffic == Traffic { writes: totals, inner_loops: traffic.inner_loops }
+    return
+  }
+
+  expect traffic.reads == match reduction {
+    :sum | :min | :max => elements + inputs.sum() + 2 * updates + totals + filled
+    :mean => elements + inputs.sum() + 2 * updates + totals + 2 * filled
+    :count => elements + updates + totals + filled
+  }
+
+  expect traffic.temporary_writes == (if reduction is :count { 1 } else { 2 }) * (totals + updates)
+  expect traffic.writes == traffic.temporary_writes + totals + filled
+}
+
+// One for each selected input, or for each run if it all goes to one total. A run is cut into tiles
+// if it crosses the mask.
+fn masked_updates(source: View, mask: View, axes: [u8], selected: Int) -> Int {
+  finest = finest_first(source).first() else return source.size()
+  if not axes.has(u8(finest)) { return selected }
+
+  run = folded_at_once(source, mask, axes)
+  step = mask.axes()[finest].stride.abs()
+  crosses = mask.axes().any(axis => axis.count > 1 and 0 < axis.stride.abs() < step)
+  source.size() / run * if crosses { run.ceil_div(256) } else { 1 }
+}
+
 // How many elements go into one update of a total. It takes in the source's finest axis if that's
-// reduced, and each reduced axis that continues it.
-fn folded_at_once(source: View, axes: [u8]) -> Int {
-  var finest_first = List.filled_by(source.rank, k => k).filter(k => source.axes()[k].count > 1)
-  finest_first.sort_by(k => (source.axes()[k].stride.abs(), -source.axes()[k].count, -k))
+// reduced, and each reduced axis that continues it, in both the source and the mask.
+fn folded_at_once(source: View, mask: View, axes: [u8]) -> Int {
+  order = finest_first(source)
   var elements = 1
-  for k in finest_first {
-    (axis, finest) = (source.axes()[k], source.axes()[finest_first[0]])
-    if not axes.has(u8(k)) or axis.stride.abs() != finest.stride.abs() * elements { break }
-    elements *= axis.count
+  for k in order {
+    continues = [source, mask].all(
+      each => upward_stride(each, source, k) == upward_stride(each, source, order[0]) * elements
+    )
+    if not axes.has(u8(k)) or not continues { break }
+    elements *= source.axes()[k].count
   }
 
   elements
+}
+
+fn finest_first(source: View) -> List<Int> {
+  var order = List.filled_by(source.rank, k => k).filter(k => source.axes()[k].count > 1)
+  order.sort_by(k => (source.axes()[k].stride.abs(), -source.axes()[k].count, -k))
+  order
+}
+
+// A view's stride, when the axis is walked so as to go upward in the source.
+fn upward_stride(of: View, source: View, k: Int) -> Int {
+  if source.axes()[k].stride < 0 { -of.axes()[k].stride } else { of.axes()[k].stride }
 }
 
 fn ranges_meet(a: [Int], b: [Int]) -> Bool {
@@ -153,6 +209,17 @@ fn random_hole(edit rng: Rng) -> Int {
   [0, 0, -9999, Int.min_value(), Int.max_value()][rng.below(5)]
 }
 
+// Some axes to reduce, and the shape that they leave.
+fn random_axes(edit rng: Rng, shape: [Int]) -> (List<u8>, List<Int>) {
+  var axes = List<u8>(), kept = List<Int>()
+  for k, count in shape {
+    if rng.below(2) == 0 { axes.push(u8(k)) } else { kept.push(count) }
+  }
+
+  rng.shuffle(edit axes)
+  (axes, kept)
+}
+
 // A masked fill, move or combination, whose inputs are in the first four registers.
 fn random_masked(edit rng: Rng, to: u8, hole: Int) -> Instruction {
   (from, mask, number) = (u8(rng.below(4)), u8(rng.below(4)), rng.below(5) - 1)
@@ -169,7 +236,11 @@ fn random_masked(edit rng: Rng, to: u8, hole: Int) -> Instruction {
 fn random_instruction(edit rng: Rng, rank: Int) -> Instruction {
   (to, from, axis) = (u8(rng.below(4)), u8(rng.below(4)), u8(rng.below(rank)))
   number = rng.below(5) - 1
-  match rng.below(13) {
+  (reduction, axes) = (
+    Reduction.all[rng.below(Reduction.all.size)],
+    List.filled_by(axis % 3, _ => u8(rng.below(rank))),
+  )
+  match rng.below(14) {
     0 => :slice(to, from, axis, number, rng.below(4) - 1, rng.below(3))
     1 => :transpose(to, from, axis, u8(rng.below(rank)))
     2 => :reverse(to, from, axis)
@@ -181,12 +252,8 @@ fn random_instruction(edit rng: Rng, rank: Int) -> Instruction {
     8 => :combine(random_operator(edit rng), to, from, u8(rng.below(4)))
     9 => :combine_value(random_operator(edit rng), to, from, number)
     10 | 11 => random_masked(edit rng, to, hole: rng.below(3) - 1)
-    else => :reduce(
-      Reduction.all[rng.below(Reduction.all.size)],
-      to,
-      from,
-      List.filled_by(axis % 3, _ => u8(rng.below(rank))),
-    )
+    12 => :masked_reduce(reduction, to, from, axes, u8(rng.below(4)), rng.below(3) - 1, number)
+    else => :reduce(reduction, to, from, axes)
   }
 }
 
@@ -218,15 +285,23 @@ test "a reduction into its own source is as if every input was read first" (
 ) {
   var rng = random.new(seed)
   shape = maybe_empty_shape(edit rng)
-  var axes = List<u8>(), kept = List<Int>()
-  for k, count in shape {
-    if rng.below(2) == 0 { axes.push(u8(k)) } else { kept.push(count) }
-  }
-
-  rng.shuffle(edit axes)
+  (axes, kept) = random_axes(edit rng, shape)
   views = [random_view(edit rng, kept), random_view(edit rng, shape)]
   var pair = Pair.new(edit rng, views)
   pair.execute(:reduce(reduction, 0, 1, axes))
+}
+
+test "so is a masked one, whose source may be its mask" (
+  seed: u64,
+  reduction: Reduction,
+  empty: Int,
+) {
+  var rng = random.new(seed)
+  (shape, hole) = (maybe_empty_shape(edit rng), random_hole(edit rng))
+  (axes, kept) = random_axes(edit rng, shape)
+  views = [random_view(edit rng, kept), random_view(edit rng, shape), random_view(edit rng, shape)]
+  var pair = Pair.new(edit rng, views, hole)
+  pair.execute(:masked_reduce(reduction, 0, 1, axes, each(1, 2), hole, empty))
 }
 
 test "a random program has the same traps, memory and views" (seed: u64) {
@@ -290,12 +365,15 @@ test "instructions that go through the tiles" (seed: u64, reduction: Reduction) 
   pair.compare_registers()
 }
 
-test "masked instructions that go through the tiles" (seed: u64) {
+test "masked instructions that go through the tiles" (seed: u64, reduction: Reduction) {
   var rng = random.new(seed)
   (along, across) = crossing_views(edit rng)
-  hole = random_hole(edit rng)
-  var pair = Pair.new(edit rng, [along, across, across, random_view(edit rng, along.shape())], hole)
+  (shape, hole) = (along.shape(), random_hole(edit rng))
+  (axes, kept) = random_axes(edit rng, shape)
+  views = [along, across, across, random_view(edit rng, shape), tidy_view(edit rng, kept)]
+  var pair = Pair.new(edit rng, views, hole)
   pair.execute(random_masked(edit rng, 0, hole))
+  pair.execute(:masked_reduce(reduction, 4, u8(rng.below(2)), axes, u8(rng.below(4)), hole, -1))
 }
 
 test "transposes that are larger than a tile" {

@@ -32,6 +32,7 @@ test "an instruction allocates in proportion to its elements" (
     :masked_move(0, 1, 2, 0),
     :masked_combine(operator, 0, 1, 2, 1, 0),
     :masked_combine_value(operator, 0, 1, 7, 2, 0),
+    :masked_reduce(reduction, 0, 3, [0], 3, 0, 7),
   ]
 
   for instruction in instructions {
@@ -60,6 +61,7 @@ test "a transpose starts an inner loop for every 256 elements, unless it needs a
     Instruction.masked_fill(to, 7, from, 0),
     Instruction.masked_move(to, from, to, 0),
     Instruction.masked_combine(:add, to, to, to, from, 0),
+    Instruction.masked_reduce(reduction, to, to, [], from, 0, 7),
   )
 
   machine.execute(instruction)

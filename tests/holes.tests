@@ -1,6 +1,6 @@
-// Masked instructions, worked by hand.
+// Masked instructions, on small grids with holes.
 
-import fathom { Array, Axis, Machine, Traffic }
+import fathom { Array, Axis, Instruction, Machine, Operator, Reduction, Traffic }
 
 const hole = -9999
 
@@ -89,4 +89,83 @@ test "a destination can't repeat a cell, even if nothing is selected" {
   var machine = holding([line([hole])])
   machine.execute(:broadcast(0, 0, axis: 0, count: 2))
   expect machine.execute(:masked_fill(0, 9, mask: 0, hole: hole)) fails :repeated_destination
+}
+
+test "each reduction of the columns leaves out the holes" {
+  (reduction, empty, expected) = each(
+    (Reduction.min, hole, [510, hole, 640]),
+    (Reduction.max, hole, [585, hole, 640]),
+    (Reduction.sum, hole, [1095, hole, 640]),
+    (Reduction.mean, hole, [547, hole, 640]),
+    (Reduction.count, 0, [2, 0, 1]),
+    (Reduction.count, hole, [2, hole, 1]),
+  )
+
+  var machine = holding([grid(), line([7, 7, 7])])
+  machine.execute(:masked_reduce(reduction, 1, 0, [0], mask: 0, hole: hole, empty: empty))
+  expect machine.read(1).values == expected
+}
+
+test "the rows' means can replace a row, and the mask has the source's shape" {
+  var machine = holding([Array { shape: [2, 2], values: [5, 6, hole, hole] }])
+  machine.execute(:pick(1, 0, axis: 0, position: 1))
+  before = machine
+  expect machine.execute(
+    :masked_reduce(:mean, 1, 0, [1], mask: 1, hole: hole, empty: -1)
+  ) fails :shape_mismatch
+  expect machine.execute(
+    :masked_reduce(:mean, 1, 0, [1], mask: 2, hole: hole, empty: -1)
+  ) fails :empty_register
+  expect machine == before
+
+  machine.execute(:masked_reduce(:mean, 1, 0, [1], mask: 0, hole: hole, empty: -1))
+  expect machine.cells() == [5, 6, 5, -1]
+  expect machine.traffic == Traffic { reads: 14, writes: 11, temporary_writes: 8, inner_loops: 6 }
+}
+
+test "a masked reduction of no elements is empty, and doesn't trap" {
+  var machine = holding([Array { shape: [2, 0], values: [] }, line([7, 7])])
+  machine.execute(:masked_reduce(each(Reduction.all), 1, 0, [1], mask: 0, hole: hole, empty: hole))
+  expect machine.read(1).values == [hole, hole]
+}
+
+fn masked_total(reduction: Reduction, values: [Int], empty: Int) -> Int {
+  var machine = holding([line(values), Array { shape: [], values: [7] }])
+  machine.execute(:masked_reduce(reduction, 1, 0, [0], mask: 0, hole: hole, empty: empty))
+  machine.read(1).values[0]
+}
+
+test "a total isn't empty just because it ends where it began" {
+  expect masked_total(:min, [Int.max_value(), hole], empty: 0) == Int.max_value()
+  expect masked_total(:max, [hole, Int.min_value()], empty: 0) == Int.min_value()
+  expect masked_total(:sum, [5, hole, -5], empty: hole) == 0
+}
+
+test "what the sources hold at a skipped element makes no difference" (
+  elements: List<(Int, Int, Bool)>,
+  operator: Operator,
+  reduction: Reduction,
+) {
+  instruction = each(
+    Instruction.masked_move(0, 1, 3, 0),
+    Instruction.masked_combine(operator, 0, 1, 2, 3, 0),
+    Instruction.masked_combine_value(operator, 0, 1, -1, 3, 0),
+    Instruction.masked_reduce(reduction, 4, 1, [0], 3, 0, hole),
+  )
+
+  outcomes = [1, 0, hole, Int.min_value(), Int.max_value()].map(junk => {
+    var machine = holding([
+      line(elements.map(_ => 7)),
+      line(elements.map(((left, _, is_selected)) => if is_selected { left } else { junk })),
+      line(elements.map(((_, right, is_selected)) => if is_selected { right } else { junk })),
+      line(elements.map(((_, _, is_selected)) => Int(is_selected))),
+      Array { shape: [], values: [7] },
+    ])
+
+    var has_trapped = false
+    machine.execute(instruction) catch _ { has_trapped = true }
+    (has_trapped, machine.read(0), machine.read(4), machine.traffic)
+  })
+
+  expect outcomes.all(outcome => outcome == outcomes[0])
 }

@@ -101,6 +101,21 @@ fn PlainMachine.store_where(edit self, selected: [Bool], target: Listed, value_a
   }
 }
 
+// The elements that go to each of a reduction's totals, as positions in its source.
+pub fn groups(target: Listed, source: Listed, axes: [u8]) -> List<List<Int>> fails Trap {
+  if axes.any(axis => axis >= source.shape.size) { fail :no_such_axis }
+  if Set.of(axes).size < axes.size { fail :repeated_axis }
+  kept = List.filled_by(source.shape.size, k => u8(k)).filter(k => not axes.has(k))
+  if kept.map(k => source.shape[k]) != target.shape { fail :shape_mismatch }
+
+  var found = target.addresses.map(_ => List<Int>())
+  for at, index in indexes(source.shape) {
+    found[position(target.shape, kept.map(k => index[k]))].push(at)
+  }
+
+  found
+}
+
 pub fn PlainMachine.execute(edit self, instruction: Instruction) fails Trap {
   match instruction {
     :describe(to, start, axes) => {
@@ -166,17 +181,8 @@ pub fn PlainMachine.execute(edit self, instruction: Instruction) fails Trap {
     }
     :reduce(reduction, to, from, axes) => {
       (target, source) = (@target(to), copy @view(from))
-      if axes.any(axis => axis >= source.shape.size) { fail :no_such_axis }
-      if Set.of(axes).size < axes.size { fail :repeated_axis }
-      kept = List.filled_by(source.shape.size, k => u8(k)).filter(k => not axes.has(k))
-      if kept.map(k => source.shape[k]) != target.shape { fail :shape_mismatch }
-
-      var groups = target.addresses.map(_ => List<Int>())
-      for at, index in indexes(source.shape) {
-        groups[position(target.shape, kept.map(k => index[k]))].push(@cells[source.addresses[at]])
-      }
-
-      totals = groups.map(group => total(reduction, group))
+      (members, values) = (groups(target, source, axes), @inputs(from, source.shape))
+      totals = members.map(group => total(reduction, group.map(at => values[at])))
       @store(target, i => totals[i])
     }
     :masked_fill(to, value, mask, hole) => {
@@ -204,6 +210,15 @@ pub fn PlainMachine.execute(edit self, instruction: Instruction) fails Trap {
       selected = @selection(mask, hole, target.shape)
       if operator is :divide and value == 0 { fail :division_by_zero }
       @store_where(selected, target, i => apply(operator, a[i], value))
+    }
+    :masked_reduce(reduction, to, from, axes, mask, hole, empty) => {
+      (target, source) = (@target(to), copy @view(from))
+      (members, values) = (groups(target, source, axes), @inputs(from, source.shape))
+      selected = @selection(mask, hole, source.shape)
+      totals = members
+        .map(group => group.filter(at => selected[at]).map(at => values[at]))
+        .map(inputs => if inputs.is_empty() { empty } else { total(reduction, inputs) })
+      @store(target, i => totals[i])
     }
   }
 }
