@@ -215,17 +215,7 @@ pub fn Machine.execute(edit self, instruction: Instruction) fails Trap {
       if operator is :divide and value == 0 { fail :division_by_zero }
       @traffic.add(@memory.write([destination, first], Formula(:combined(operator, value))))
     }
-    :reduce(reduction, to, from, axes) => {
-      (destination, source) = (@destination(to), @view(from))
-      totals = lined_up(destination, source, axes)
-      if reduction is :min | :max | :mean and source.size() == 0 and totals.size() > 0 {
-        fail :nothing_to_reduce
-      }
-
-      @traffic.add(@memory.reduce(reduction, totals, source))
-      proof shape.positions_are_kept(totals.counts(), source.counts(), axes)
-      prove totals.values_in(@cells()) == destination.values_in(@cells())
-    }
+    :reduce(reduction, to, from, axes) => @reduce(reduction, to, from, axes)
     :masked_fill(to, value, mask, hole) => {
       views = [@destination(to), @source(mask, to)]
       @traffic.add(@memory.write(views, Formula(:constant(value), hole)))
@@ -247,15 +237,67 @@ pub fn Machine.execute(edit self, instruction: Instruction) fails Trap {
       if operator is :divide and value == 0 { fail :division_by_zero }
       @traffic.add(@memory.write(views, Formula(:combined(operator, value), hole)))
     }
-    :masked_reduce(reduction, to, from, axes, mask, hole, empty) => {
-      (destination, source) = (@destination(to), @view(from))
-      totals = lined_up(destination, source, axes)
-      @traffic.add(
-        @memory.reduce_selected(reduction, totals, source, @source(mask, from), hole, empty)
-      )
-      proof shape.positions_are_kept(totals.counts(), source.counts(), axes)
-      prove totals.values_in(@cells()) == destination.values_in(@cells())
-    }
+    :masked_reduce(reduction, to, from, axes, mask, hole, empty) =>
+      @masked_reduce(reduction, to, from, axes, mask, hole, empty)
+  }
+}
+
+fn Machine.reduce(edit self, reduction: Reduction, to: Register, from: Register, axes: List<u8>)
+    fails Trap {
+  spec instruction = Instruction.reduce(reduction, to, from, axes)
+  claim never panics except [Traffic.add]
+  claim fails == (old self).must_refuse(instruction)
+  claim if fails { identical(self, old self) } else { @has_reduced(instruction, old self) }
+
+  (destination, source) = (@destination(to), @view(from))
+  totals = lined_up(destination, source, axes)
+  if reduction is :min | :max | :mean and source.size() == 0 and totals.size() > 0 {
+    fail :nothing_to_reduce
+  }
+
+  @traffic.add(@memory.reduce(reduction, totals, source))
+  proof shape.positions_are_kept(totals.counts(), source.counts(), axes)
+  prove totals.values_in(@cells()) == destination.values_in(@cells())
+  prove @has_counted(instruction, old self)
+}
+
+fn Machine.masked_reduce(
+  edit self,
+  reduction: Reduction,
+  to: Register,
+  from: Register,
+  axes: List<u8>,
+  mask: Register,
+  hole: Int,
+  empty: Int,
+) fails Trap {
+  spec instruction = Instruction.masked_reduce(reduction, to, from, axes, mask, hole, empty)
+  claim never panics except [Traffic.add]
+  claim fails == (old self).must_refuse(instruction)
+  claim if fails { identical(self, old self) } else { @has_reduced(instruction, old self) }
+
+  (destination, source) = (@destination(to), @view(from))
+  totals = lined_up(destination, source, axes)
+  selector = @source(mask, from)
+  spec (inputs, owners, selected) =
+    (@values(from), @owners(from, axes, mask, hole), @selected(mask, hole))
+  proof shape.positions_are_kept(totals.counts(), source.counts(), axes)
+  prove memory.selected_owners(totals, source, selector.values_in(@cells()), hole) == owners
+
+  spent = @memory.reduce_selected(reduction, totals, source, selector, hole, empty)
+  @traffic.add(spent)
+  proof {
+    size = destination.addresses().size
+    masked_counts_agree(
+      spent,
+      reduction,
+      inputs.size,
+      selected,
+      size,
+      shape.count_groups(inputs, owners, size),
+    )
+    prove totals.values_in(@cells()) == destination.values_in(@cells())
+    prove @has_counted(instruction, old self)
   }
 }
 
@@ -272,6 +314,18 @@ fn Machine.destination(self, register: Register) -> View fails Trap {
 }
 
 fn Machine.source(self, register: Register, like: Register) -> View fails Trap {
+  claim never panics
+  claim succeeds
+    == (@registers[register] is not none
+      and @registers[like] is not none
+      and not @shapes_differ(like, register))
+  claim if succeeds {
+    @registers[register] == result
+      and @registers[like] is some(other)
+      and result.rank == other.rank
+      and result.counts() == other.counts()
+  }
+
   source = @view(register)
   if not source.has_shape_of(@view(like)) { fail :shape_mismatch }
   source
@@ -530,6 +584,15 @@ pub spec fn Machine.has_computed(self, instruction: Instruction, before: Machine
   }
 }
 
+// What `execute` claims of a reduction that succeeds.
+spec fn Machine.has_reduced(self, instruction: Instruction, before: Machine) -> Bool {
+  @registers == before.registers
+    and @registers[target(instruction)] is some(destination)
+    and destination.has_every_change(before.cells(), @cells())
+    and @has_computed(instruction, before)
+    and @has_counted(instruction, before)
+}
+
 // Which total each of a masked reduction's inputs belongs to.
 spec fn Machine.owners(self, from: Register, axes: [u8], mask: Register, hole: Int) -> [Int] {
   source = @registers[from] else return []
@@ -553,7 +616,8 @@ pub spec fn Machine.keeps_skipped(self, instruction: Instruction, before: Machin
 }
 
 // Whether the counts have gone up by an instruction's inputs and results, and by its temporary
-// arrays. It has those only if its destination's range of addresses meets a source's.
+// arrays. Unless it's a masked reduction, it has those only if its destination's range of addresses
+// meets an input's.
 pub spec fn Machine.has_counted(self, instruction: Instruction, before: Machine) -> Bool {
   (now, was) = (@traffic, before.traffic)
   spent = Spent {
@@ -564,64 +628,50 @@ pub spec fn Machine.has_counted(self, instruction: Instruction, before: Machine)
 
   size = @values(target(instruction)).size
   match instruction {
-    :fill(..) => spent.is_elementwise(size, passes: 0, may_copy: 0)
+    :fill(..) | :reduce(:count, ..) => spent.is_elementwise(inputs: 0, results: size, may_copy: 0)
     :move(to, from) | :combine_value(_, to, from, _) =>
-      spent.is_elementwise(size, 1, Int(@ranges_meet(to, from)))
+      spent.is_elementwise(size, size, @may_copy(to, from))
     :combine(operator, to, left, right) => {
-      passes = if operator is :divide { 3 } else { 2 }
-      spent.is_elementwise(size, passes, Int(@ranges_meet(to, left)) + Int(@ranges_meet(to, right)))
+      inputs = if operator is :divide { 3 * size } else { 2 * size }
+      spent.is_elementwise(inputs, size, @may_copy(to, left) + @may_copy(to, right))
     }
-    :reduce(:count, ..) => spent.is_elementwise(size, passes: 0, may_copy: 0)
     :reduce(reduction, to, from, _) => {
       // A mean reads and writes each of its sums once more, to divide it.
       divisions = if reduction is :mean { size } else { 0 }
       folding = Spent { ..spent, reads: spent.reads - divisions, writes: spent.writes - divisions }
       folding.is_reduction(@values(from).size, size, @ranges_meet(to, from))
     }
-    :masked_fill(to, _, mask, hole) => spent.is_masked(
-      size,
-      before.selected(mask, hole),
-      scans: 1,
-      passes: 0,
-      may_copy: @may_copy(to, mask),
-    )
-    :masked_combine(operator, to, left, right, mask, hole) => {
-      (scans, passes) = if operator is :divide { (2, 3) } else { (1, 2) }
-      may_copy = @may_copy(to, left) + @may_copy(to, right) + @may_copy(to, mask)
-      spent.is_masked(size, before.selected(mask, hole), scans, passes, may_copy)
+    :masked_fill(to, _, mask, hole) =>
+      spent.is_elementwise(size, before.selected(mask, hole), @may_copy(to, mask))
+    :masked_move(to, from, mask, hole) | :masked_combine_value(_, to, from, _, mask, hole) => {
+      selected = before.selected(mask, hole)
+      spent.is_elementwise(size + selected, selected, @may_copy(to, from) + @may_copy(to, mask))
     }
-    :masked_move(to, from, mask, hole) | :masked_combine_value(_, to, from, _, mask, hole) =>
-      spent.is_masked(
-        size,
-        before.selected(mask, hole),
-        1,
-        1,
-        @may_copy(to, from) + @may_copy(to, mask),
-      )
+    :masked_combine(operator, to, left, right, mask, hole) => {
+      selected = before.selected(mask, hole)
+      inputs = if operator is :divide { 2 * size + 3 * selected } else { size + 2 * selected }
+      may_copy = @may_copy(to, left) + @may_copy(to, right) + @may_copy(to, mask)
+      spent.is_elementwise(inputs, selected, may_copy)
+    }
+    :masked_reduce(reduction, _, from, axes, mask, hole, _) => {
+      (inputs, owners) = (before.values(from), before.owners(from, axes, mask, hole))
+      owners.size == inputs.size
+        and spent.is_masked_reduction(
+          reduction,
+          inputs.size,
+          before.selected(mask, hole),
+          size,
+          shape.count_groups(inputs, owners, size),
+        )
+    }
     else => true
   }
 }
 
 spec data Spent { reads: Int, writes: Int, temporary: Int }
 
-spec fn Spent.is_elementwise(self, size: Int, passes: Int, may_copy: Int) -> Bool {
-  0 <= @temporary <= may_copy * size
-    and @reads == passes * size + @temporary
-    and @writes == size + @temporary
-}
-
-// It scans the whole mask, and makes the plain instruction's passes over the selected elements.
-spec fn Spent.is_masked(
-  self,
-  size: Int,
-  selected: Int,
-  scans: Int,
-  passes: Int,
-  may_copy: Int,
-) -> Bool {
-  0 <= @temporary <= may_copy * size
-    and @reads == scans * size + passes * selected + @temporary
-    and @writes == selected + @temporary
+spec fn Spent.is_elementwise(self, inputs: Int, results: Int, may_copy: Int) -> Bool {
+  0 <= @temporary <= may_copy and @reads == inputs + @temporary and @writes == results + @temporary
 }
 
 // Each total is cleared, and then read and written at each update. Temporary ones are copied out.
@@ -633,16 +683,71 @@ spec fn Spent.is_reduction(self, elements: Int, totals: Int, is_temporary: Bool)
     and @temporary == if is_temporary { totals + updates } else { 0 }
 }
 
+// These are the README's counts. The `filled` totals are those that have a selected input.
+spec fn Spent.is_masked_reduction(
+  self,
+  reduction: Reduction,
+  elements: Int,
+  selected: Int,
+  totals: Int,
+  filled: Int,
+) -> Bool {
+  opaque
+
+  if elements == 0 {
+    return @is_elementwise(inputs: 0, results: totals, may_copy: 0)
+  }
+
+  (updates, finishing) = (
+    if reduction is :count { @temporary - totals } else { @temporary / 2 - totals },
+    totals + filled,
+  )
+  min(selected, 1) <= updates <= elements
+    and @writes == @temporary + finishing
+    and match reduction {
+      :count => @reads == elements + updates + finishing
+      :sum | :min | :max =>
+        @temporary % 2 == 0 and @reads == elements + selected + 2 * updates + finishing
+      :mean =>
+        @temporary % 2 == 0 and @reads == elements + selected + 2 * updates + finishing + filled
+    }
+}
+
+proof fn masked_counts_agree(
+  spent: Traffic,
+  reduction: Reduction,
+  elements: Int,
+  selected: Int,
+  totals: Int,
+  filled: Int,
+) {
+  require spent.counts_masked_reducing(reduction, elements, selected, totals, filled)
+  claim Spent {
+    reads: spent.reads,
+    writes: spent.writes,
+    temporary: spent.temporary_writes,
+  }.is_masked_reduction(reduction, elements, selected, totals, filled)
+}
+
 spec fn Machine.ranges_meet(self, a: Register, b: Register) -> Bool {
   @registers[a] is some(first) and @registers[b] is some(second) and first.meets(second)
 }
 
-// It's 1 if an operand's range of addresses meets the destination's, and it isn't the same view.
+// The most that an operand's copy can take. It has none unless its range of addresses meets the
+// destination's, and it isn't the very same view.
 spec fn Machine.may_copy(self, to: Register, operand: Register) -> Int {
-  Int(@ranges_meet(to, operand) and @registers[to] != @registers[operand])
+  if @ranges_meet(to, operand) and @registers[to] != @registers[operand] {
+    @values(to).size
+  } else {
+    0
+  }
 }
 
 // How many elements a mask selects.
 spec fn Machine.selected(self, mask: Register, hole: Int) -> Int {
+  opaque
+
+  claim result == formula.count_selected(hole, @values(mask))
+
   @values(mask).count(each => each != hole)
 }

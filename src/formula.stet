@@ -74,6 +74,10 @@ pub spec fn selects(hole: Int?, mask: Int) -> Bool {
 
 // How many of a mask's elements are selected.
 pub spec fn count_selected(hole: Int?, masks: [Int]) -> Int {
+  opaque
+
+  claim 0 <= result <= masks.size, hole is not none or result == masks.size
+
   if hole is some(skipped) { masks.count(mask => mask != skipped) } else { masks.size }
 }
 
@@ -177,4 +181,20 @@ pub proof fn Formula.written_in_any_order(
 ) {
   require is_permutation(a, b), @has_written(before, after, a)
   claim @has_written(before, after, b)
+}
+
+pub proof fn selected_in_both(hole: Int?, cells: [Int], a: [Point], b: [Point]) {
+  claim count_selected(hole, masks_at(cells, a + b))
+    == count_selected(hole, masks_at(cells, a)) + count_selected(hole, masks_at(cells, b))
+}
+
+pub proof fn one_more_mask(hole: Int?, cells: [Int], points: [Point], p: Int) {
+  require 0 <= p < points.size
+  claim count_selected(hole, masks_at(cells, points[..p + 1]))
+    == count_selected(hole, masks_at(cells, points[..p]))
+      + Int(selects(hole, cells.get(points[p].mask) else 0))
+
+  prove points[..p + 1] == points[..p] + [points[p]]
+
+  selected_in_both(hole, cells, points[..p], [points[p]])
 }

@@ -1,6 +1,8 @@
 // The loops that read and write cells. In each nest, the first operand is the destination.
 
-import ./formula { Formula, Operation, apply, count_selected, masks_at, selects }
+import ./formula {
+  Formula, Operation, apply, count_selected, masks_at, one_more_mask, selected_in_both, selects,
+}
 import ./instruction { Operator, Reduction }
 import ./nest { Loop, Nest }
 import ./route { Point, are_distinct, are_inside, point }
@@ -128,8 +130,7 @@ inline fn fold_runs(
     invariant 0 <= number * run.count <= visits.size, traffic.counts_folding(number * run.count)
 
     spec (middle, done) = (cells, number * run.count)
-    proof route.run_is_next(walk.run_starts(), point(run.strides), run.count, number)
-    prove visits[done..done + run.count] == run.visits_from(at)
+    proof walk.run_is_next(run, number, at)
     if has_one_total {
       fold_into_one(edit cells, at, run, operator)
     } else {
@@ -219,12 +220,24 @@ pub fn check_nonzero<n>(cells: [Int], walk: Nest<n>, hole: Int?) -> Traffic? {
       selects(hole, cells[visits[p].mask]) and cells[visits[p].to] == 0
     }
 
+    // The counts are those of the runs so far.
+    invariant 0 <= number * run.count <= visits.size
+    invariant traffic.counts_checking(hole, masks_at(cells, visits[..number * run.count]))
+
     proof route.run_is_next(walk.run_starts(), point(run.strides), run.count, number)
     spec first = number * run.count
     prove visits[first] == point(at)
     var checked = 0
     for i in 0..run.count {
+      invariant checked
+        == count_selected(hole, masks_at(cells, visits[..first + i]))
+          - count_selected(hole, masks_at(cells, visits[..first]))
+      invariant has_zero == any p in 0..first + i {
+        selects(hole, cells[visits[p].mask]) and cells[visits[p].to] == 0
+      }
+
       prove visits[first + i] == point(at).moved(point(run.strides), i)
+      proof one_more_mask(hole, cells, visits, first + i)
       if n > 1 and cells[at[n - 1] + i * run.strides[n - 1]] == hole { continue }
       if cells[at[0] + i * run.strides[0]] == 0 { has_zero = true }
       checked += 1
@@ -233,6 +246,7 @@ pub fn check_nonzero<n>(cells: [Int], walk: Nest<n>, hole: Int?) -> Traffic? {
     traffic.add(Traffic { reads: run.count * (n - 1) + checked, inner_loops: 1 })
   })
 
+  prove visits[..visits.size] == visits
   if has_zero { none } else { traffic }
 }
 
@@ -259,8 +273,8 @@ inline fn elementwise<n>(edit cells: [Int], walk: Nest<n>, formula: Formula) -> 
 
     spec (middle, done) = (cells, number * run.count)
     proof {
-      route.run_is_next(walk.run_starts(), point(run.strides), run.count, number)
-      prove visits[done..done + run.count] == run.visits_from(starts)
+      walk.run_is_next(run, number, starts)
+      selected_in_both(formula.hole, before, visits[..done], run.visits_from(starts))
       formula.can_go_on(before, middle, visits, done, done + run.count)
     }
 
@@ -303,6 +317,7 @@ inline fn write_selected<n>(
     spec middle = cells
     prove visits[i..i + 1] == [point(at)]
     proof formula.can_go_on(before, middle, visits, i, i + 1)
+    proof one_more_mask(formula.hole, before, visits, i)
     if cells[at[n - 1]] != formula.hole {
       write_one(edit cells, at, formula)
       written += 1
@@ -490,4 +505,28 @@ pub spec fn Traffic.counts_reducing(
   min(elements, 1) <= updates <= elements
     and @reads == elements + updates + copies + divisions
     and @temporary_writes == if is_temporary { totals + updates } else { 0 }
+}
+
+// A masked reduction keeps a temporary tally for each total, and unless it's a count, a temporary
+// total too. It then writes `empty` throughout, reads the tallies, and finishes the `filled` totals
+// that have an input.
+pub spec fn Traffic.counts_masked_reducing(
+  self,
+  reduction: Reduction,
+  elements: Int,
+  selected: Int,
+  totals: Int,
+  filled: Int,
+) -> Bool {
+  if elements == 0 { return @counts(totals, sources: 0) }
+  updates = (if reduction is :count { @temporary_writes } else { @temporary_writes / 2 }) - totals
+  min(selected, 1) <= updates <= elements
+    and @temporary_writes
+      == (if reduction is :count { totals + updates } else { 2 * (totals + updates) })
+    and @writes == @temporary_writes + totals + filled
+    and @reads == match reduction {
+      :sum | :min | :max => elements + selected + 2 * updates + totals + filled
+      :mean => elements + selected + 2 * updates + totals + 2 * filled
+      :count => elements + updates + totals + filled
+    }
 }

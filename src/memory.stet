@@ -3,8 +3,8 @@
 
 part proofs/memory
 
-import ./formula { Formula, masks_at, selects }
-import ./instruction { Reduction }
+import ./formula { Formula, count_selected, masks_at, selected_in_both, selects }
+import ./instruction { Operator, Reduction }
 import ./kernel { Traffic }
 import ./nest { Nest, all_visits, have_one_shape, nth, together }
 import ./overlap { Order }
@@ -128,12 +128,20 @@ pub fn Memory.reduce(edit self, reduction: Reduction, to: View, from: View) -> T
 
   // Without a mask, every total has the same number of inputs.
   count = from.size() / to.size()
+  spec before = @contents()
+  proof groups_have_one_size(to, from, before, count)
   match reduction {
     :sum | :min | :max => @fold(reduction, to, from)
-    :count => @write([to], Formula(:constant(count)))
+    :count => {
+      traffic = @write([to], Formula(:constant(count)))
+      proof is_filled(to, count, before, @contents())
+      traffic
+    }
     :mean => {
       var traffic = @fold(:sum, to, from)
+      spec summed = @contents()
       traffic.add(@write([to, to], Formula(:combined(:divide, count))))
+      proof sums_become_means(to, from, count, before, summed, @contents())
       traffic
     }
   }
@@ -247,7 +255,7 @@ fn accumulate_parts(edit cells: [Int], parts: [Nest<2>], reduction: Fold) -> Tra
   traffic
 }
 
-// The same for the elements that a mask selects. A total that has none becomes `empty`.
+// Like `reduce`, for the elements that a mask selects. A total that has none becomes `empty`.
 pub fn Memory.reduce_selected(
   edit self,
   reduction: Reduction,
@@ -257,27 +265,124 @@ pub fn Memory.reduce_selected(
   hole: Int,
   empty: Int,
 ) -> Traffic {
-  if from.size() == 0 { return @write([to], Formula(:constant(empty))) }
+  proved require to.is_inside(@size), from.is_inside(@size), mask.is_inside(@size)
+  proved require to.broadcasts_to(from), have_one_shape([from, mask]), not to.has_repeats()
+  spec values = from.values_in((old self).contents())
+  spec masks = mask.values_in((old self).contents())
+  spec owners = selected_owners(to, from, masks, hole)
+  claim never panics except [Traffic.add]
+  claim @size == old @size, to.has_every_change((old self).contents(), @contents())
+  claim reduction.gives_each_or(empty, values, owners, to.values_in(@contents()))
+  claim result.counts_masked_reducing(
+    reduction,
+    values.size,
+    count_selected(hole, masks),
+    to.addresses().size,
+    shape.count_groups(values, owners, to.addresses().size),
+  )
+
+  spec before = @contents()
+  if from.size() == 0 {
+    traffic = @write([to], Formula(:constant(empty)))
+    proof is_filled(to, empty, before, @contents())
+    return traffic
+  }
 
   // The destination isn't touched until everything has been read, so it may overlap anything.
-  count = to.size()
-  (middle, end) = (@size + count, @size + 2 * count)
+  var traffic = @tally(folding.fold_for(reduction), to, from, mask, hole)
+  traffic.temporary_writes = traffic.writes
+  spec (tallies, totals) = (@spare(0, to), @spare(1, to))
+  traffic.add(@write_totals(reduction, to, empty))
+  proof finished_totals_are_right(
+    reduction,
+    empty,
+    values,
+    owners,
+    tallies,
+    totals,
+    to.values_in(@contents()),
+  )
+  traffic
+}
+
+// Makes two temporary arrays of the destination's size, for the tallies and then the totals.
+fn Memory.tally(edit self, fold: Fold?, to: View, from: View, mask: View, hole: Int) -> Traffic {
+  proved require from.is_inside(@size), mask.is_inside(@size), not from.is_empty()
+  proved require to.broadcasts_to(from), have_one_shape([from, mask])
+  spec masks = mask.values_in((old self).contents())
+  claim never panics except [Traffic.add]
+  claim @size == old @size, @contents() == (old self).contents(), @has_spares(to)
+  claim are_tallied(
+    fold,
+    from.values_in((old self).contents()),
+    selected_owners(to, from, masks, hole),
+    @spare(0, to),
+    @spare(1, to),
+  )
+  claim tallying.counts_tallying(
+    result,
+    fold is not none,
+    hole,
+    masks,
+    cleared: to.addresses().size,
+  )
+
+  spec before = @contents()
+  (middle, end) = (@size + to.size(), @size + 2 * to.size())
   @cells.grow_to(end, 0)
-  positions = to.packed_at(0).broadcast_like(from)
-  parts = nest.in_memory_order([from, positions, mask]).tiled()
-  var traffic = tallying.tally(
+  positions = to.packed_at(0)
+  views = [from, positions.broadcast_like(from), mask]
+  parts = nest.in_memory_order(views).tiled()
+  spec visits = all_visits(parts)
+  proof {
+    walk_can_tally(views, visits, @size, to.addresses().size)
+    masks_are_visited(views, hole, visits, before)
+    prove @cells[..@size] == before
+  }
+
+  traffic = tallying.tally(
     @cells[..@size],
     edit @cells[@size..middle],
     edit @cells[middle..end],
     parts,
-    folding.fold_for(reduction),
+    fold,
     hole,
   )
-  traffic.temporary_writes = traffic.writes
+  proof walk_is_tallied(fold, positions, views, hole, visits, before, @spare(0, to), @spare(1, to))
+  traffic
+}
 
-  // The tallies are a mask for the totals that have an input.
-  (tallies, totals) = (to.packed_at(@size), to.packed_at(middle))
-  traffic.add(@write_in_order([to], :any_order, Formula(:constant(empty))))
+// Writes a masked reduction's results, from the two arrays that `tally` made.
+fn Memory.write_totals(edit self, reduction: Reduction, to: View, empty: Int) -> Traffic {
+  proved require to.is_inside(@size), not to.is_empty(), not to.has_repeats(), @has_spares(to)
+  spec size = to.addresses().size
+  spec filled = count_selected(0, (old self).spare(0, to))
+  claim never panics except [Traffic.add]
+  claim @size == old @size, to.has_every_change((old self).contents(), @contents())
+  claim are_finished(
+    reduction,
+    empty,
+    (old self).spare(0, to),
+    (old self).spare(1, to),
+    to.values_in(@contents()),
+  )
+  claim result.reads == size + (if reduction is :mean { 2 * filled } else { filled }),
+    result.writes == size + filled,
+    result.temporary_writes == 0
+
+  (tallies, totals) = (to.packed_at(@size), to.packed_at(@size + to.size()))
+  spec before = @cells
+  var traffic = @write_in_order([to], :any_order, Formula(:constant(empty)))
+  spec emptied = @cells
+  proof {
+    is_filled(to, empty, before, emptied)
+    spare_is_unchanged(tallies, to, before, emptied)
+    spare_is_unchanged(totals, to, before, emptied)
+    Order.any_order.suits_what_is_apart(to, tallies)
+    Order.any_order.suits_what_is_apart(to, totals)
+  }
+
+  // With a hole of 0, the tallies select the totals that have an input.
   traffic.add(match reduction {
     :sum | :min | :max =>
       @write_in_order([to, totals, tallies], :any_order, Formula(:same, hole: 0))
@@ -289,6 +394,7 @@ pub fn Memory.reduce_selected(
     )
   })
 
+  prove to.values_in(@cells) == to.values_in(@contents())
   traffic
 }
 
@@ -306,7 +412,12 @@ pub fn Memory.check_nonzero<n>(self, views: [View; n], hole: Int? = none) -> Tra
 
   if views[0].size() == 0 { return Traffic {} }
   walk = nest.in_memory_order(views)
-  proof zeros_are_visited(views, hole, walk.visits(), @cells, @size)
+  proof {
+    visits_are_inside(views, walk.visits(), @size)
+    zeros_are_visited(views, hole, walk.visits(), @cells, @size)
+    masks_are_visited(views, hole, walk.visits(), @cells)
+    prove nth(views, 3).values_in(@cells) == masks
+  }
 
   kernel.check_nonzero(@cells, walk, hole)
 }
@@ -385,6 +496,7 @@ fn Memory.write_in_order<n>(
   proof {
     if order is not :any_order { prove visits == untiled }
     walk_can_write(views, order, formula, before, visits)
+    masks_are_visited(views, formula.hole, visits, before)
   }
 
   var traffic = Traffic {}
@@ -403,6 +515,7 @@ fn Memory.write_in_order<n>(
       nest.part_is_among(parts, k)
       prove visits[..done] == all_visits(parts[..k]) and visits[done..next] == part.visits()
       formula.can_go_on(before, middle, visits, done, next)
+      selected_in_both(formula.hole, before, all_visits(parts[..k]), part.visits())
     }
 
     traffic.add(kernel.write(edit @cells, part, formula))
@@ -509,6 +622,11 @@ pub spec fn has_totals(
       shape.positions_in(to.counts(), from.counts()),
       to.values_in(after),
     )
+}
+
+// The position in `to` of each element's total, or -1 if the element is skipped.
+pub spec fn selected_owners(to: View, from: View, masks: [Int], hole: Int) -> [Int] {
+  shape.without_holes(shape.positions_in(to.counts(), from.counts()), masks, hole)
 }
 
 spec fn exchanged_visits(parts: [Nest<2>]) -> [Point] {

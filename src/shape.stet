@@ -125,6 +125,24 @@ pub spec fn group(values: [Int], owners: [Int], owner: Int) -> [Int] {
     + if owners[last] == owner { [values[last]] } else { [] }
 }
 
+// How many of the first owners have any values.
+pub spec fn count_groups(values: [Int], owners: [Int], owner_count: Int) -> Int {
+  opaque
+
+  require owners.size == values.size
+
+  range_list(0, owner_count).count(owner => group(values, owners, owner).size != 0)
+}
+
+// How many times a broadcast repeats each element.
+pub spec fn repeats(small: [Int], large: [Int]) -> Int {
+  require small.size == large.size
+
+  if small.size == 0 { return 1 }
+  last = small.size - 1
+  repeats(small[..last], large[..last]) * if small[last] == 1 { large[last] } else { 1 }
+}
+
 // The owners, with -1 for each element at which the mask has a hole, so that it's in no group.
 pub spec fn without_holes(owners: [Int], masks: [Int], hole: Int) -> [Int] {
   opaque
@@ -247,6 +265,123 @@ pub proof fn every_element_is_repeated(small: [Int], large: [Int], p: Int) {
   position_has_an_index(small, p)
   index_has_a_position(large, index)
   prove index_in(small, index) == index
+}
+
+pub proof fn repeats_fill_the_shape(small: [Int], large: [Int]) {
+  require broadcasts(small, large)
+  claim product(large) == product(small) * repeats(small, large)
+
+  if small.size > 0 {
+    repeats_fill_the_shape(small[..small.size - 1], large[..small.size - 1])
+  }
+}
+
+// How many of a large shape's first elements have the small one's element p broadcast to them.
+spec fn repeats_among(small: [Int], large: [Int], p: Int, first: Int) -> Int {
+  require small.size == large.size
+  decreases first
+
+  if first <= 0 { return 0 }
+  repeats_among(small, large, p, first - 1) + Int(position_in(small, large, first - 1) == p)
+}
+
+// A row is the elements along the last axis.
+proof fn position_in_row(small: [Int], large: [Int], row: Int, column: Int) {
+  spec last = large.size - 1
+
+  require broadcasts(small, large), last >= 0, row >= 0, 0 <= column < large[last]
+
+  claim position_in(small, large, row * large[last] + column)
+    == position_in(small[..last], large[..last], row) * small[last]
+      + if small[last] == 1 { 0 } else { column }
+
+  q = row * large[last] + column
+  prove q / large[last] == row and q % large[last] == column
+  prove index_at(large, q) == index_at(large[..last], row) + [column]
+  prove index_in(small, index_at(large, q))[..last]
+    == index_in(small[..last], index_at(large[..last], row))
+}
+
+proof fn repeats_in_row(small: [Int], large: [Int], p: Int, row: Int, columns: Int) {
+  spec last = large.size - 1
+
+  require broadcasts(small, large), last >= 0, small[last] >= 1, p >= 0
+  require row >= 0, 0 <= columns <= large[last]
+  decreases columns
+
+  claim repeats_among(small, large, p, row * large[last] + columns)
+    == repeats_among(small, large, p, row * large[last])
+      + if position_in(small[..last], large[..last], row) != p / small[last] {
+        0
+      } else if small[last] == 1 {
+        columns
+      } else {
+        Int(p % small[last] < columns)
+      }
+
+  if columns > 0 {
+    repeats_in_row(small, large, p, row, columns - 1)
+    position_in_row(small, large, row, columns - 1)
+    if small[last] > 1 {
+      digits_are_unique(p, small[last], position_in(small[..last], large[..last], row), columns - 1)
+    }
+  }
+}
+
+proof fn digits_are_unique(p: Int, base: Int, high: Int, low: Int) {
+  require p >= 0, 0 <= low < base
+  claim (high * base + low == p) == (high == p / base and low == p % base)
+}
+
+proof fn repeats_in_rows(small: [Int], large: [Int], p: Int, rows: Int) {
+  spec last = large.size - 1
+
+  require broadcasts(small, large), last >= 0, small[last] >= 1, large[last] >= 0, p >= 0, rows >= 0
+  decreases rows
+
+  claim repeats_among(small, large, p, rows * large[last])
+    == repeats_among(small[..last], large[..last], p / small[last], rows)
+      * if small[last] == 1 { large[last] } else { 1 }
+
+  if rows > 0 {
+    repeats_in_rows(small, large, p, rows - 1)
+    repeats_in_row(small, large, p, rows - 1, large[last])
+  }
+}
+
+proof fn repeats_in_all(small: [Int], large: [Int], p: Int) {
+  require broadcasts(small, large), every count in large { count >= 0 }, 0 <= p < product(small)
+  claim repeats_among(small, large, p, product(large)) == repeats(small, large)
+
+  if small.size > 0 {
+    last = small.size - 1
+    prove small[last] >= 1 and p / small[last] < product(small[..last])
+    repeats_in_all(small[..last], large[..last], p / small[last])
+    repeats_in_rows(small, large, p, product(large[..last]))
+  } else {
+    unfold repeats_among(small, large, p, 1) 2
+  }
+}
+
+proof fn repeats_are_listed(small: [Int], large: [Int], p: Int, first: Int) {
+  require small.size == large.size, 0 <= first <= product(large)
+  decreases first
+  claim positions_in(small, large)[..first].count_of(p) == repeats_among(small, large, p, first)
+
+  if first > 0 { repeats_are_listed(small, large, p, first - 1) }
+}
+
+pub proof fn every_element_is_repeated_alike(small: [Int], large: [Int], p: Int) {
+  require broadcasts(small, large), every count in large { count >= 0 }, 0 <= p < product(small)
+  claim positions_in(small, large).count_of(p) == repeats(small, large)
+
+  repeats_in_all(small, large, p)
+  repeats_are_listed(small, large, p, product(large))
+}
+
+pub proof fn group_size(values: [Int], owners: [Int], owner: Int) {
+  require owners.size == values.size
+  claim group(values, owners, owner).size == owners.count_of(owner)
 }
 
 pub proof fn single_axis_is_nothing(counts: [Int], index: [Int], k: Int) {

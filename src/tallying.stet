@@ -3,6 +3,8 @@
 //
 // In each nest, the operands are the source, the position of each element's total, and the mask.
 
+part proofs/tallying
+
 import ./folding { Fold, folded, identity, operator_of }
 import ./formula { apply, count_selected, masks_at }
 import ./instruction { Operator }
@@ -26,14 +28,7 @@ pub fn tally(
     visits.size <= max_elements
   claim never panics except [Traffic.add]
   claim every t in 0..tallies.size {
-    tallies[t] == selected_inputs(cells, visits, hole, t).size
-      and if fold is some(reduction) {
-        totals[t] == folded(
-          operator_of(reduction),
-          identity(reduction),
-          selected_inputs(cells, visits, hole, t),
-        )
-      }
+    is_tallied(fold, selected_inputs(cells, visits, hole, t), tallies[t], totals[t])
   }
 
   claim counts_tallying(
@@ -51,20 +46,63 @@ pub fn tally(
     traffic.add(Traffic { writes: totals.size, inner_loops: 1 })
   }
 
-  for part in parts {
-    traffic.add(match fold {
-      none => tally_part(cells, edit tallies, edit totals, part, none, hole)
-      some(:sum) => tally_part(cells, edit tallies, edit totals, part, :add, hole)
-      some(:min) => tally_part(cells, edit tallies, edit totals, part, :min, hole)
-      some(:max) => tally_part(cells, edit tallies, edit totals, part, :max, hole)
-      else => never
-    })
+  spec (cleared, operator) = (Ledger { tallies, totals }, operator_for(fold))
+  for k, part in parts {
+    // The tallies, the totals and the counts hold just what the parts so far have brought them.
+    invariant Ledger { tallies, totals }
+      == cleared.after(operator, cells, all_visits(parts[..k]), hole)
+    invariant counts_tallying(
+      traffic,
+      fold is not none,
+      hole,
+      masks_at(cells, all_visits(parts[..k])),
+      tallies.size,
+    )
+
+    proof {
+      nest.part_is_among(parts, k)
+      cleared.after_both(operator, cells, all_visits(parts[..k]), part.visits(), hole)
+      formula.selected_in_both(hole, cells, all_visits(parts[..k]), part.visits())
+    }
+
+    traffic.add(tally_part(cells, edit tallies, edit totals, part, fold, hole))
+  }
+
+  prove parts[..parts.size] == parts
+  prove every t in 0..tallies.size {
+    is_tallied(fold, selected_inputs(cells, visits, hole, t), tallies[t], totals[t])
+  } by {
+    cleared.has_inputs_after(operator, cells, visits, hole, t)
   }
 
   traffic
 }
 
-inline fn tally_part(
+// Chooses the operator outside the loops, so that each gets loops of its own.
+fn tally_part(
+  cells: [Int],
+  edit tallies: [Int],
+  edit totals: [Int],
+  walk: Nest<3>,
+  fold: Fold?,
+  hole: Int,
+) -> Traffic {
+  proved require Ledger { tallies, totals }.can_take(walk.visits(), cells.size)
+  claim never panics
+  claim Ledger { tallies, totals }
+    == (old Ledger { tallies, totals }).after(operator_for(fold), cells, walk.visits(), hole)
+  claim counts_tallying(result, fold is not none, hole, masks_at(cells, walk.visits()), cleared: 0)
+
+  match fold {
+    none => tally_runs(cells, edit tallies, edit totals, walk, none, hole)
+    some(:sum) => tally_runs(cells, edit tallies, edit totals, walk, :add, hole)
+    some(:min) => tally_runs(cells, edit tallies, edit totals, walk, :min, hole)
+    some(:max) => tally_runs(cells, edit tallies, edit totals, walk, :max, hole)
+    else => never
+  }
+}
+
+inline fn tally_runs(
   cells: [Int],
   edit tallies: [Int],
   edit totals: [Int],
@@ -72,21 +110,55 @@ inline fn tally_part(
   operator: Operator?,
   hole: Int,
 ) -> Traffic {
+  proved require operator != :divide, Ledger { tallies, totals }.can_take(walk.visits(), cells.size)
+  claim never panics
+  claim Ledger { tallies, totals }
+    == (old Ledger { tallies, totals }).after(operator, cells, walk.visits(), hole)
+  claim counts_tallying(
+    result,
+    operator is not none,
+    hole,
+    masks_at(cells, walk.visits()),
+    cleared: 0,
+  )
+
   run = walk.inner()
-  var selected = 0, updates = 0, runs = 0
-  walk.each_run((_, at) => {
-    found = tally_run(cells, edit tallies, edit totals, at, run, operator, hole)
-    selected += found
-    updates += if run.strides[1] == 0 { 1 } else { found }
+  spec (before, visits) = (Ledger { tallies, totals }, walk.visits())
+  var elements = 0, selected = 0, updates = 0, runs = 0
+  walk.each_run((number, at) => {
+    // The tallies, the totals and the counts hold just what the runs so far have brought them.
+    invariant elements == number * run.count, 0 <= runs <= elements <= visits.size
+    invariant Ledger { tallies, totals } == before.after(operator, cells, visits[..elements], hole)
+    invariant selected == count_selected(hole, masks_at(cells, visits[..elements]))
+    invariant min(selected, 1) <= updates <= elements
+
+    proof {
+      walk.run_is_next(run, number, at)
+      before.after_both(operator, cells, visits[..elements], run.visits_from(at), hole)
+      formula.selected_in_both(hole, cells, visits[..elements], run.visits_from(at))
+    }
+
+    if run.strides[1] == 0 {
+      selected += tally_into_one(cells, edit tallies, edit totals, at, run, operator, hole)
+      updates += 1
+    } else {
+      found = tally_into_each(cells, edit tallies, edit totals, at, run, operator, hole)
+      selected += found
+      updates += found
+    }
+
+    elements += run.count
     runs += 1
   })
 
+  prove visits[..elements] == visits
   (inputs, writes) = if operator is none { (0, updates) } else { (selected, 2 * updates) }
-  Traffic { reads: runs * run.count + inputs + writes, writes, inner_loops: runs }
+  Traffic { reads: elements + inputs + writes, writes, inner_loops: runs }
 }
 
-// Returns how many of the run's elements are selected.
-inline fn tally_run(
+// A whole run goes into one total, so that stays in the host's registers. Returns how many elements
+// are selected.
+inline fn tally_into_one(
   cells: [Int],
   edit tallies: [Int],
   edit totals: [Int],
@@ -95,31 +167,79 @@ inline fn tally_run(
   operator: Operator?,
   hole: Int,
 ) -> Int {
+  spec visits = run.visits_from(at)
+  proved require operator != :divide,
+    run.count >= 1,
+    run.strides[1] == 0,
+    Ledger { tallies, totals }.can_take(visits, cells.size)
+  claim never panics
+  claim Ledger { tallies, totals }
+    == (old Ledger { tallies, totals }).after(operator, cells, visits, hole)
+  claim result == count_selected(hole, masks_at(cells, visits))
+
+  spec before = Ledger { tallies, totals }
+  prove visits[0] == point(at)
+  t = at[1]
+  var found = 0, total = if operator is none { 0 } else { totals[t] }
+  for i in 0..run.count {
+    // Storing the tally and the total now would account for the run up to here.
+    invariant before.updated(t, found, operator, total)
+      == before.after(operator, cells, visits[..i], hole)
+    invariant found == count_selected(hole, masks_at(cells, visits[..i]))
+
+    prove visits[..i + 1][..i] == visits[..i]
+      and visits[i] == point(at).moved(point(run.strides), i)
+    proof formula.one_more_mask(hole, cells, visits, i)
+    if cells[at[2] + i * run.strides[2]] == hole { continue }
+    found += 1
+    if operator is some(op) { total = apply(op, total, cells[at[0] + i * run.strides[0]]) }
+  }
+
+  prove visits[..run.count] == visits
+  tallies[t] += found
+  if operator is not none { totals[t] = total }
+  found
+}
+
+// The same, if each element of the run has a total of its own.
+inline fn tally_into_each(
+  cells: [Int],
+  edit tallies: [Int],
+  edit totals: [Int],
+  at: [Int; 3],
+  run: Loop<3>,
+  operator: Operator?,
+  hole: Int,
+) -> Int {
+  spec visits = run.visits_from(at)
+  proved require operator != :divide,
+    run.count >= 1,
+    Ledger { tallies, totals }.can_take(visits, cells.size)
+  claim never panics
+  claim Ledger { tallies, totals }
+    == (old Ledger { tallies, totals }).after(operator, cells, visits, hole)
+  claim result == count_selected(hole, masks_at(cells, visits))
+
+  spec before = Ledger { tallies, totals }
+  prove visits[0] == point(at)
   var found = 0
+  for i in 0..run.count {
+    invariant Ledger { tallies, totals } == before.after(operator, cells, visits[..i], hole)
+    invariant found == count_selected(hole, masks_at(cells, visits[..i]))
 
-  // If a whole run goes into one total, that stays in the host's registers.
-  if run.strides[1] == 0 {
-    var total = if operator is none { 0 } else { totals[at[1]] }
-    for i in 0..run.count {
-      if cells[at[2] + i * run.strides[2]] == hole { continue }
-      found += 1
-      if operator is some(op) { total = apply(op, total, cells[at[0] + i * run.strides[0]]) }
-    }
-
-    tallies[at[1]] += found
-    if operator is not none { totals[at[1]] = total }
-  } else {
-    for i in 0..run.count {
-      if cells[at[2] + i * run.strides[2]] == hole { continue }
-      found += 1
-      t = at[1] + i * run.strides[1]
-      tallies[t] += 1
-      if operator is some(op) {
-        totals[t] = apply(op, totals[t], cells[at[0] + i * run.strides[0]])
-      }
+    prove visits[..i + 1][..i] == visits[..i]
+      and visits[i] == point(at).moved(point(run.strides), i)
+    proof formula.one_more_mask(hole, cells, visits, i)
+    if cells[at[2] + i * run.strides[2]] == hole { continue }
+    found += 1
+    t = at[1] + i * run.strides[1]
+    tallies[t] += 1
+    if operator is some(op) {
+      totals[t] = apply(op, totals[t], cells[at[0] + i * run.strides[0]])
     }
   }
 
+  prove visits[..run.count] == visits
   found
 }
 
@@ -134,8 +254,16 @@ pub spec fn are_in_range(points: [Point], cells: Int, totals: Int) -> Bool {
 // The selected elements that the points take to the total at this position, in order.
 pub spec fn selected_inputs(cells: [Int], points: [Point], hole: Int, total: Int) -> [Int] {
   points
-    .filter(each => each.left == total and cells.get(each.mask) != hole)
+    .filter(each => each.left == total and (cells.get(each.mask) else 0) != hole)
     .map(each => cells.get(each.to) else 0)
+}
+
+// Whether a tally has counted these inputs, and any total has had them folded into it.
+pub spec fn is_tallied(fold: Fold?, inputs: [Int], count: Int, total: Int) -> Bool {
+  count == inputs.size
+    and if fold is some(reduction) {
+      total == folded(operator_of(reduction), identity(reduction), inputs)
+    }
 }
 
 // Whether this is the traffic of clearing some tallies, reading a mask, and updating the tallies.
@@ -148,9 +276,13 @@ pub spec fn counts_tallying(
   cleared: Int,
 ) -> Bool {
   selected = count_selected(hole, masks)
-  (arrays, inputs) = if has_totals { (2, selected) } else { (1, 0) }
-  updates = traffic.writes / arrays - cleared
-  min(selected, 1) <= updates <= masks.size
-    and traffic.reads == masks.size + inputs + arrays * updates
-    and traffic.writes == arrays * (cleared + updates)
+  if has_totals {
+    updates = traffic.writes / 2 - cleared
+    min(selected, 1) <= updates <= masks.size
+      and traffic.reads == masks.size + selected + 2 * updates
+      and traffic.writes == 2 * (cleared + updates)
+  } else {
+    updates = traffic.writes - cleared
+    min(selected, 1) <= updates <= masks.size and traffic.reads == masks.size + updates
+  }
 }

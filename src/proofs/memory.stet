@@ -30,6 +30,18 @@ proof fn zeros_are_visited(views: [View], hole: Int?, visits: [Point], cells: [I
   }
 }
 
+proof fn masks_are_visited(views: [View], hole: Int?, visits: [Point], cells: [Int]) {
+  require have_one_shape(views),
+    nth(views, 3).is_inside(cells.size),
+    is_permutation(visits, together(views))
+  claim visits.size == views[0].addresses().size
+  claim count_selected(hole, masks_at(cells, visits))
+    == count_selected(hole, nth(views, 3).values_in(cells))
+
+  prove masks_at(cells, together(views)) == nth(views, 3).values_in(cells)
+  prove is_permutation(masks_at(cells, visits), masks_at(cells, together(views)))
+}
+
 proof fn walk_can_write(
   views: [View],
   order: Order,
@@ -96,6 +108,10 @@ proof fn stand_ins_can_be_worked_on(
   require 0 <= free <= cells.size,
     every j in 0..views.size { stands_for(operands[j], cells[..free], views[j], before) }
   claim can_work_on(operands, formula, cells)
+  claim nth(operands, 3).values_in(cells) == nth(views, 3).values_in(before)
+
+  prove nth(operands, 2).values_in(cells) == nth(operands, 2).values_in(cells[..free])
+  prove nth(operands, 3).values_in(cells) == nth(operands, 3).values_in(cells[..free])
 }
 
 proof fn stand_ins_have_the_results(
@@ -116,6 +132,7 @@ proof fn stand_ins_have_the_results(
   prove nth(operands, 1).values_in(ready) == nth(operands, 1).values_in(ready[..free])
   prove nth(operands, 2).values_in(ready) == nth(operands, 2).values_in(ready[..free])
   prove nth(operands, 3).values_in(ready) == nth(operands, 3).values_in(ready[..free])
+  prove views[0].values_in(ready) == views[0].values_in(before)
   prove views[0].values_in(after[..before.size]) == views[0].values_in(after)
 }
 
@@ -268,5 +285,225 @@ proof fn walk_has_totals(
       inputs(before, points, address),
       after[address],
     )
+  }
+}
+
+proof fn groups_have_one_size(to: View, from: View, cells: [Int], count: Int) {
+  require to.broadcasts_to(from), from.is_inside(cells.size), to.addresses().size > 0
+  require count == from.addresses().size / to.addresses().size
+
+  spec owners = shape.positions_in(to.counts(), from.counts())
+  claim from.is_empty() or count >= 1
+  claim every p in 0..to.addresses().size {
+    shape.group(from.values_in(cells), owners, p).size == count
+  }
+
+  shape.repeats_fill_the_shape(to.counts(), from.counts())
+  prove count == shape.repeats(to.counts(), from.counts())
+  prove every p in 0..to.addresses().size {
+    shape.group(from.values_in(cells), owners, p).size == count
+  } by {
+    shape.every_element_is_repeated_alike(to.counts(), from.counts(), p)
+    shape.group_size(from.values_in(cells), owners, p)
+  }
+}
+
+proof fn sums_become_means(
+  to: View,
+  from: View,
+  count: Int,
+  before: [Int],
+  summed: [Int],
+  after: [Int],
+) {
+  spec owners = shape.positions_in(to.counts(), from.counts())
+
+  require has_totals(:sum, to, summed, from, before), 1 <= count <= Int.max_value()
+  require has_results([to, to], Formula(:combined(:divide, count)), summed, after)
+  require every p in 0..to.addresses().size {
+    shape.group(from.values_in(before), owners, p).size == count
+  }
+
+  claim has_totals(:mean, to, after, from, before)
+
+  prove every p in 0..to.addresses().size {
+    Reduction.mean.gives(shape.group(from.values_in(before), owners, p), to.values_in(after)[p])
+  } by {
+    folding.sum_becomes_mean(
+      shape.group(from.values_in(before), owners, p),
+      to.values_in(summed)[p],
+    )
+  }
+}
+
+// Whether there's room after memory for two arrays of a view's size.
+spec fn Memory.has_spares(self, like: View) -> Bool {
+  @size + 2 * like.addresses().size <= @cells.size
+}
+
+// The first or the second of them.
+spec fn Memory.spare(self, k: Int, like: View) -> [Int] {
+  require @has_spares(like), 0 <= k <= 1
+
+  start = if k == 0 { @size } else { @size + like.addresses().size }
+  @cells[start..start + like.addresses().size]
+}
+
+proof fn spare_is_unchanged(spare: View, to: View, before: [Int], after: [Int]) {
+  require spare.is_packed_at(spare.start), not spare.is_empty(), spare.is_inside(before.size)
+  require to.top() < spare.start, to.has_every_change(before, after)
+  claim spare.values_in(after) == before[spare.start..spare.start + spare.addresses().size]
+
+  view.packed_addresses(spare)
+  view.addresses_are_between_corners(to)
+}
+
+// Whether each tally is the size of a group, and each total that has inputs is their fold.
+spec fn are_tallied(
+  fold: Fold?,
+  values: [Int],
+  owners: [Int],
+  tallies: [Int],
+  totals: [Int],
+) -> Bool {
+  opaque
+
+  owners.size == values.size and totals.size == tallies.size and every t in 0..tallies.size {
+    tallies[t] == shape.group(values, owners, t).size
+      and if fold is some(reduction) and tallies[t] > 0 {
+        reduction.gives(shape.group(values, owners, t), totals[t])
+      }
+  }
+}
+
+spec fn are_finished(
+  reduction: Reduction,
+  empty: Int,
+  tallies: [Int],
+  totals: [Int],
+  results: [Int],
+) -> Bool {
+  totals.size == tallies.size and results.size == tallies.size and every t in 0..tallies.size {
+    results[t]
+      == if tallies[t] == 0 {
+        empty
+      } else {
+        match reduction {
+          :sum | :min | :max => totals[t]
+          :count => tallies[t]
+          :mean => Operator.divide.applied(totals[t], tallies[t])
+        }
+      }
+  }
+}
+
+proof fn finished_totals_are_right(
+  reduction: Reduction,
+  empty: Int,
+  values: [Int],
+  owners: [Int],
+  tallies: [Int],
+  totals: [Int],
+  results: [Int],
+) {
+  require are_tallied(folding.fold_for(reduction), values, owners, tallies, totals)
+  require are_finished(reduction, empty, tallies, totals, results)
+  claim reduction.gives_each_or(empty, values, owners, results)
+  claim count_selected(0, tallies) == shape.count_groups(values, owners, tallies.size)
+
+  unfold are_tallied(folding.fold_for(reduction), values, owners, tallies, totals)
+  prove tallies == range_list(0, tallies.size).map(t => shape.group(values, owners, t).size)
+  prove every t in 0..tallies.size {
+    if tallies[t] > 0 { reduction.gives(shape.group(values, owners, t), results[t]) }
+  } by {
+    if reduction is :mean {
+      folding.sum_becomes_mean(shape.group(values, owners, t), totals[t])
+    }
+  }
+}
+
+proof fn walk_can_tally(views: [View], visits: [Point], size: Int, totals: Int) {
+  require views.size == 3, have_one_shape(views), is_permutation(visits, together(views))
+  require views[0].is_inside(size), views[1].is_inside(totals), views[2].is_inside(size)
+  claim tallying.are_in_range(visits, size, totals)
+
+  view.addresses_are_between_corners(views[0])
+  view.addresses_are_between_corners(views[1])
+  view.addresses_are_between_corners(views[2])
+  prove tallying.are_in_range(together(views), size, totals)
+}
+
+proof fn selected_inputs_are_a_group(
+  cells: [Int],
+  points: [Point],
+  hole: Int,
+  values: [Int],
+  owners: [Int],
+  owner: Int,
+) {
+  require values.size == points.size, owners.size == points.size
+  require every q in 0..points.size {
+    cells.get(points[q].to) == values[q]
+      and (points[q].left == owner and (cells.get(points[q].mask) else 0) != hole)
+        == (owners[q] == owner)
+  }
+
+  claim tallying.selected_inputs(cells, points, hole, owner) == shape.group(values, owners, owner)
+
+  if points.size > 0 {
+    last = points.size - 1
+    selected_inputs_are_a_group(cells, points[..last], hole, values[..last], owners[..last], owner)
+    tallying.one_more_input(cells, points, hole, owner)
+  }
+}
+
+proof fn walk_is_tallied(
+  fold: Fold?,
+  positions: View,
+  views: [View],
+  hole: Int,
+  visits: [Point],
+  cells: [Int],
+  tallies: [Int],
+  totals: [Int],
+) {
+  require views.size == 3, have_one_shape(views), is_permutation(visits, together(views))
+  require views[0].is_inside(cells.size), views[2].is_inside(cells.size)
+  require positions.is_packed_at(0), views[1].repeats(positions), totals.size == tallies.size
+  require every cell in cells { Int.min_value() <= cell <= Int.max_value() }
+  require every t in 0..tallies.size {
+    tallying.is_tallied(
+      fold,
+      tallying.selected_inputs(cells, visits, hole, t),
+      tallies[t],
+      totals[t],
+    )
+  }
+
+  spec values = views[0].values_in(cells)
+  spec owners = selected_owners(positions, views[0], views[2].values_in(cells), hole)
+  claim are_tallied(fold, values, owners, tallies, totals)
+
+  points = together(views)
+  view.packed_addresses(positions)
+  prove every q in 0..points.size {
+    points[q].left == shape.positions_in(positions.counts(), views[0].counts())[q]
+      and cells.get(points[q].to) == values[q]
+      and cells.get(points[q].mask) == views[2].values_in(cells)[q]
+  }
+
+  prove every t in 0..tallies.size {
+    tallies[t] == shape.group(values, owners, t).size
+      and if fold is some(reduction) and tallies[t] > 0 {
+        reduction.gives(shape.group(values, owners, t), totals[t])
+      }
+  } by {
+    found = tallying.selected_inputs(cells, visits, hole, t)
+    selected_inputs_are_a_group(cells, points, hole, values, owners, t)
+    tallying.inputs_in_any_order(cells, visits, points, hole, t)
+    if fold is some(reduction) and tallies[t] > 0 {
+      folding.folding_reduces(reduction, found)
+      folding.order_is_nothing(reduction, found, shape.group(values, owners, t), totals[t])
+    }
   }
 }

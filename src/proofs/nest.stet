@@ -176,3 +176,18 @@ proof fn sorted_levels_climb(start: Point, levels: [Level], first: View) {
   )
   route.parallel_routes(start, levels, point([0]), footprints(levels))
 }
+
+// The run with this number comes straight after those before it.
+pub proof fn Nest.run_is_next(self, run: Loop<n>, number: Int, at: [Int; n]) {
+  require @visits() == runs(@run_starts(), point(run.strides), run.count), run.count >= 1
+  require 0 <= number < @run_starts().size, @run_starts()[number] == point(at)
+
+  spec (visits, done) = (@visits(), number * run.count)
+  claim 0 <= done
+    and done + run.count <= visits.size
+    and (number + 1) * run.count == done + run.count
+  claim visits[done..done + run.count] == run.visits_from(at)
+  claim visits[..done + run.count] == visits[..done] + run.visits_from(at)
+
+  route.run_is_next(@run_starts(), point(run.strides), run.count, number)
+}
