@@ -26,7 +26,7 @@ fn main() {
 
 A broadcast or a window can have far more elements than memory has cells. So `read` fails with `:too_large_to_read` if a view has more than 2^24 elements and is also larger than memory. To choose another limit, write `read(register, limit: elements)`.
 
-demo/main.stet turns a boat's soundings into a chart: `stet build demo/main.stet -o tmp/demo && tmp/demo`.
+demo/main.stet turns a boat's soundings, holes and all, into charts: `stet build demo/main.stet -o tmp/demo && tmp/demo`.
 
 ## Instructions
 | Opcode | Instruction | What it does |
@@ -43,6 +43,11 @@ demo/main.stet turns a boat's soundings into a chart: `stet build demo/main.stet
 | 0x12 | `combine(operator, to, left, right)` | Applies an operator to each pair of elements. |
 | 0x13 | `combine_value(operator, to, left, value)` | The same, with a number on the right. |
 | 0x14 | `reduce(reduction, to, from, axes)` | Folds the listed axes away. `to` has the shape of the rest. |
+| 0x20 | `masked_fill(to, value, mask, hole)` | Sets the selected elements. |
+| 0x21 | `masked_move(to, from, mask, hole)` | Copies the selected elements. |
+| 0x22 | `masked_combine(operator, to, left, right, mask, hole)` | Applies an operator to the selected pairs. |
+| 0x23 | `masked_combine_value(operator, to, left, value, mask, hole)` | The same, with a number on the right. |
+| 0x24 | `masked_reduce(reduction, to, from, axes, mask, hole, empty)` | Folds the selected inputs. A total that has none becomes `empty`. |
 
 The first seven set the register `to`. The others write the cells that it describes.
 
@@ -52,10 +57,49 @@ In binary, an instruction is its opcode and then its fields. A register, an axis
 
 A trap, such as `:shape_mismatch` or `:out_of_range`, ends `run` with a `Trapped` that names the instruction. The ones before it stay done. src/trap.stet lists the traps.
 
+## Holes
+A masked instruction skips an element if the view in `mask` equals `hole` at the same index, and otherwise selects it. So a grid can be its own mask, and a comparison's result works with a `hole` of 0. The mask has the destination's shape, or in a reduction the source's, and may overlap anything. A skipped element's cell is left as it was, and a zero among the divisors only traps if it's selected.
+
+```stet
+import harbor/fathom { Array, Machine }
+
+const hole = -9999
+
+fn main() {
+  var machine = Machine.new()
+  machine.load(0, Array { shape: [2, 3], values: [510, hole, 640, 585, hole, hole] })
+  machine.allocate(1, [3])
+  machine.run(fathom.encode([
+    :masked_combine_value(:subtract, to: 0, left: 0, value: 20, mask: 0, hole: hole),
+    :masked_reduce(:mean, to: 1, from: 0, axes: [0], mask: 0, hole: hole, empty: hole),
+  ]))
+
+  Console.print("{machine.read(1).values}")  // [527, -9999, 620]
+}
+```
+
 ## The core
 The core sorts the axes by their place in memory, and merges those that continue each other, so a whole grid is one long inner loop. If a source overlaps the destination, the core walks upward or downward so as to read each cell before it's overwritten. If it can't show that either way is safe, it first copies that source aside. A large transpose goes in tiles, unless it has to be walked in one direction.
 
 `machine.traffic` counts `reads` and `writes` in elements, the `temporary_writes` among those, and the `inner_loops` that were started. `take_traffic()` returns the counts and resets them.
+
+In this table, N is the number of elements in the source or the mask, S of which are selected. A reduction has T totals, F of which have a selected input, and it makes U updates. That's one for each selected input, or if whole inner loops go to one total, one for each loop, whatever it selects.
+
+| Instruction | Reads | Writes | Temporary writes |
+|-|-|-|-|
+| `masked_fill` | N | S | |
+| `masked_move`, `masked_combine_value` | N + S | S | |
+| `masked_combine` | N + 2S, or to divide 2N + 3S | S | |
+| `sum`, `min`, `max` | N + U | T + U | |
+| `mean` | N + U + T | 2T + U | |
+| `count` | 0 | T | |
+| Masked `sum`, `min`, `max` | N + S + 2U + T + F | 3T + 2U + F | 2T + 2U |
+| Masked `mean` | N + S + 2U + T + 2F | 3T + 2U + F | 2T + 2U |
+| Masked `count` | N + U + T + F | 2T + U + F | T + U |
+
+- If a source or a mask is copied aside, each element of the copy adds a read and a temporary write, even a skipped one.
+- If the range of addresses of a plain reduction's destination meets its source's, the T + U writes are temporary, and copying the totals out adds T reads and T writes. A `count` never needs that.
+- A masked reduction always works in temporary arrays, so overlap costs it nothing more. It keeps a tally of each total's inputs, fills the destination with `empty`, and then writes the totals whose tally isn't 0. If N is 0, it only makes the T writes of that fill.
 
 These times are from bench/main.stet, for grids of 4000 × 4000 on one core of an AMD EPYC. They vary by about a fifth from run to run.
 
@@ -68,13 +112,16 @@ These times are from bench/main.stet, for grids of 4000 × 4000 on one core of a
 | Mirror a grid in place | 18 |
 | Least depth in each 3 × 3 window | 56 |
 
+With a mask, adding two grids takes nearly twice as long, and the least depth in each 4 × 4 square about half as long again. Masked loops go an element at a time, so as not to touch the skipped ones.
+
 There's no limit on time, and 16 bytes of code can spend days reducing a huge broadcast. If you don't trust the code, `decode` it and look at `view(from).size()` before you `execute` each reduction, or run it on a copy of the machine in `tasks.isolated`, with a limit on `cpu`.
 
 ## What's proved
 These hold for every instruction, shape and overlap. The claims are on `Machine` and its methods in fathom.stet, and on View's methods in src/view.stet.
 
 **Results**
-- `fill`, `move`, `combine`, `combine_value` and `reduce` leave in the destination exactly the result of reading all their inputs first. That covers the choice of a direction or a copy, the merging of axes, the tiles and the loops that write. The arithmetic is compared with exact arithmetic, wrapped to 64 bits.
+- `fill`, `move`, `combine`, `combine_value` and `reduce`, plain or masked, leave in the destination exactly the result of reading all their inputs first, the mask included. That covers the choice of a direction or a copy, the merging of axes, the tiles and the loops that write. The arithmetic is compared with exact arithmetic, wrapped to 64 bits.
+- A masked instruction's results, and whether it traps, don't depend on what a source holds at a skipped element. A masked fill, move or combination leaves that element's cell as it was. A masked total is the reduction of just its selected inputs, or `empty` if it has none.
 - No instruction changes a cell outside its destination, or a register other than the one that it sets.
 - An instruction that reshapes a view changes no cell and causes no traffic.
 - After `describe`, the view has the shape and the addresses that were given. After a slice, transpose, reverse, pick, broadcast or window, it has the right shape, and each element has the address of the one that was asked for.
@@ -82,29 +129,30 @@ These hold for every instruction, shape and overlap. The claims are on `Machine`
 
 **Safety**
 - Every element of every register's view is in memory.
-- An instruction traps if its shapes don't match, even a reduction, or if its slice is out of range.
+- An instruction traps if its shapes don't match, even in a reduction or a mask, or if its slice is out of range.
 - It traps exactly when `Machine.must_refuse` gives a reason, so a good instruction never does.
 - An instruction that traps changes no cell, register or count. Nor does a malformed program.
 - `decode`, `execute` and `run` always end. They, `load`, `allocate` and `read` never panic, unless a traffic count passes 2^63.
 
 **Traffic**
-- An elementwise instruction counts one write for each result and one read for each input, with divisors read twice. Each temporary write adds one more of both.
-- A reduction counts a read for each input, a write to clear each total, and a read and a write for each update of a total. If the totals are temporary, it counts those writes as temporary, and adds a read and a write to copy each out.
-- Nothing is temporary unless a source's range of addresses meets the destination's.
+- A plain elementwise instruction counts one write for each result and one read for each input, with divisors read twice. Each temporary write adds one more of both.
+- A plain `sum`, `min` or `max` counts a read for each input, a write to clear each total, and a read and a write for each update of a total. If the totals are temporary, it counts those writes as temporary, and adds a read and a write to copy each out.
+- Counts, means and masked instructions count what the table under "The core" says, for some number of updates U.
+- Outside a masked reduction, nothing is temporary unless the range of addresses of a source or a mask meets the destination's. A fill, move or combination never copies an operand that's the very same view as its destination.
 
 **Where the proofs stop**
 - They assume that the host doesn't run out of memory or time. A huge broadcast can still take days to reduce. If the host asks for more than it can hold, by `allocate` or by raising the `limit` of `read`, its process stops.
-- They're about what the counters say. Nothing watches the host's own loads and stores, so it's by reading src/kernel.stet that you know that the two agree.
+- They're about what the counters say. Nothing watches the host's own loads and stores, so it's by reading src/kernel.stet and src/tallying.stet that you know that the two agree.
 - They take the standard library's claims as given, including those that it only assumes.
 
 src/shape.stet, src/route.stet, src/formula.stet and src/folding.stet define the terms of the core's claims, and src/proofs/ has more lemmas.
 
 ## What's only tested
-Random instructions run on the processor and on a plain version that reads all its inputs first (tests/). They start from shapes with up to eight axes, with empty axes, and that go through the tiles. Those tests and hand-worked cases repeat most of the above, and are all that checks:
+Random instructions run on the processor and on a plain version that reads all its inputs first (tests/). They start from shapes with up to eight axes, with empty axes, and that go through the tiles, and from memory with few holes or many. Those tests and hand-worked cases repeat most of the above, and are all that checks:
 - which trap an instruction reports;
 - that `run` carries out its instructions in order, and stops at the first trap with its position;
 - the binary encoding, and that decoding undoes it;
-- how many updates a reduction makes, which the proof only limits to at least one and at most one for each input;
+- how many updates a reduction makes, which the proof only limits to at most one for each element, and at least one if any is selected;
 - that a shift needs no copy, and how large a copy is, which the proof only limits to the size of its source;
 - that axes are merged and transposes are tiled where they should be, and so the count of `inner_loops`;
 - that what an instruction allocates depends on its number of elements, and not on how far apart they are;
