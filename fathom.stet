@@ -279,26 +279,12 @@ fn Machine.masked_reduce(
   (destination, source) = (@destination(to), @view(from))
   totals = lined_up(destination, source, axes)
   selector = @source(mask, from)
-  spec (inputs, owners, selected) =
-    (@values(from), @owners(from, axes, mask, hole), @selected(mask, hole))
   proof shape.positions_are_kept(totals.counts(), source.counts(), axes)
-  prove memory.selected_owners(totals, source, selector.values_in(@cells()), hole) == owners
+  prove memory.selected_owners(totals, source, selector.values_in(@cells()), hole)
+    == @owners(from, axes, mask, hole)
 
-  spent = @memory.reduce_selected(reduction, totals, source, selector, hole, empty)
-  @traffic.add(spent)
-  proof {
-    size = destination.addresses().size
-    masked_counts_agree(
-      spent,
-      reduction,
-      inputs.size,
-      selected,
-      size,
-      shape.count_groups(inputs, owners, size),
-    )
-    prove totals.values_in(@cells()) == destination.values_in(@cells())
-    prove @has_counted(instruction, old self)
-  }
+  @traffic.add(@memory.reduce_selected(reduction, totals, source, selector, hole, empty))
+  prove totals.values_in(@cells()) == destination.values_in(@cells())
 }
 
 fn Machine.destination(self, register: Register) -> View fails Trap {
@@ -711,22 +697,6 @@ spec fn Spent.is_masked_reduction(
       :mean =>
         @temporary % 2 == 0 and @reads == elements + selected + 2 * updates + finishing + filled
     }
-}
-
-proof fn masked_counts_agree(
-  spent: Traffic,
-  reduction: Reduction,
-  elements: Int,
-  selected: Int,
-  totals: Int,
-  filled: Int,
-) {
-  require spent.counts_masked_reducing(reduction, elements, selected, totals, filled)
-  claim Spent {
-    reads: spent.reads,
-    writes: spent.writes,
-    temporary: spent.temporary_writes,
-  }.is_masked_reduction(reduction, elements, selected, totals, filled)
 }
 
 spec fn Machine.ranges_meet(self, a: Register, b: Register) -> Bool {

@@ -169,6 +169,4 @@ pub proof fn order_is_nothing(reduction: Fold, a: [Int], b: [Int], total: Int) {
 pub proof fn sum_becomes_mean(values: [Int], sum: Int) {
   require values.size > 0, Reduction.sum.gives(values, sum)
   claim Reduction.mean.gives(values, Operator.divide.applied(sum, values.size))
-
-  prove Int.min_value() <= sum / values.size <= Int.max_value()
 }

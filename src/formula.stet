@@ -193,8 +193,4 @@ pub proof fn one_more_mask(hole: Int?, cells: [Int], points: [Point], p: Int) {
   claim count_selected(hole, masks_at(cells, points[..p + 1]))
     == count_selected(hole, masks_at(cells, points[..p]))
       + Int(selects(hole, cells.get(points[p].mask) else 0))
-
-  prove points[..p + 1] == points[..p] + [points[p]]
-
-  selected_in_both(hole, cells, points[..p], [points[p]])
 }

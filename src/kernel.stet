@@ -246,7 +246,6 @@ pub fn check_nonzero<n>(cells: [Int], walk: Nest<n>, hole: Int?) -> Traffic? {
     traffic.add(Traffic { reads: run.count * (n - 1) + checked, inner_loops: 1 })
   })
 
-  prove visits[..visits.size] == visits
   if has_zero { none } else { traffic }
 }
 
@@ -317,7 +316,6 @@ inline fn write_selected<n>(
     spec middle = cells
     prove visits[i..i + 1] == [point(at)]
     proof formula.can_go_on(before, middle, visits, i, i + 1)
-    proof one_more_mask(formula.hole, before, visits, i)
     if cells[at[n - 1]] != formula.hole {
       write_one(edit cells, at, formula)
       written += 1

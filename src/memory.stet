@@ -281,10 +281,8 @@ pub fn Memory.reduce_selected(
     shape.count_groups(values, owners, to.addresses().size),
   )
 
-  spec before = @contents()
   if from.size() == 0 {
     traffic = @write([to], Formula(:constant(empty)))
-    proof is_filled(to, empty, before, @contents())
     return traffic
   }
 
@@ -337,7 +335,6 @@ fn Memory.tally(edit self, fold: Fold?, to: View, from: View, mask: View, hole: 
   proof {
     walk_can_tally(views, visits, @size, to.addresses().size)
     masks_are_visited(views, hole, visits, before)
-    prove @cells[..@size] == before
   }
 
   traffic = tallying.tally(

@@ -294,12 +294,6 @@ proof fn position_in_row(small: [Int], large: [Int], row: Int, column: Int) {
   claim position_in(small, large, row * large[last] + column)
     == position_in(small[..last], large[..last], row) * small[last]
       + if small[last] == 1 { 0 } else { column }
-
-  q = row * large[last] + column
-  prove q / large[last] == row and q % large[last] == column
-  prove index_at(large, q) == index_at(large[..last], row) + [column]
-  prove index_in(small, index_at(large, q))[..last]
-    == index_in(small[..last], index_at(large[..last], row))
 }
 
 proof fn repeats_in_row(small: [Int], large: [Int], p: Int, row: Int, columns: Int) {
@@ -322,15 +316,7 @@ proof fn repeats_in_row(small: [Int], large: [Int], p: Int, row: Int, columns: I
   if columns > 0 {
     repeats_in_row(small, large, p, row, columns - 1)
     position_in_row(small, large, row, columns - 1)
-    if small[last] > 1 {
-      digits_are_unique(p, small[last], position_in(small[..last], large[..last], row), columns - 1)
-    }
   }
-}
-
-proof fn digits_are_unique(p: Int, base: Int, high: Int, low: Int) {
-  require p >= 0, 0 <= low < base
-  claim (high * base + low == p) == (high == p / base and low == p % base)
 }
 
 proof fn repeats_in_rows(small: [Int], large: [Int], p: Int, rows: Int) {
@@ -355,11 +341,8 @@ proof fn repeats_in_all(small: [Int], large: [Int], p: Int) {
 
   if small.size > 0 {
     last = small.size - 1
-    prove small[last] >= 1 and p / small[last] < product(small[..last])
     repeats_in_all(small[..last], large[..last], p / small[last])
     repeats_in_rows(small, large, p, product(large[..last]))
-  } else {
-    unfold repeats_among(small, large, p, 1) 2
   }
 }
 

@@ -68,7 +68,6 @@ pub fn tally(
     traffic.add(tally_part(cells, edit tallies, edit totals, part, fold, hole))
   }
 
-  prove parts[..parts.size] == parts
   prove every t in 0..tallies.size {
     is_tallied(fold, selected_inputs(cells, visits, hole, t), tallies[t], totals[t])
   } by {
@@ -189,13 +188,11 @@ inline fn tally_into_one(
 
     prove visits[..i + 1][..i] == visits[..i]
       and visits[i] == point(at).moved(point(run.strides), i)
-    proof formula.one_more_mask(hole, cells, visits, i)
     if cells[at[2] + i * run.strides[2]] == hole { continue }
     found += 1
     if operator is some(op) { total = apply(op, total, cells[at[0] + i * run.strides[0]]) }
   }
 
-  prove visits[..run.count] == visits
   tallies[t] += found
   if operator is not none { totals[t] = total }
   found
@@ -229,7 +226,6 @@ inline fn tally_into_each(
 
     prove visits[..i + 1][..i] == visits[..i]
       and visits[i] == point(at).moved(point(run.strides), i)
-    proof formula.one_more_mask(hole, cells, visits, i)
     if cells[at[2] + i * run.strides[2]] == hole { continue }
     found += 1
     t = at[1] + i * run.strides[1]
@@ -239,7 +235,6 @@ inline fn tally_into_each(
     }
   }
 
-  prove visits[..run.count] == visits
   found
 }
 

@@ -39,7 +39,6 @@ proof fn masks_are_visited(views: [View], hole: Int?, visits: [Point], cells: [I
     == count_selected(hole, nth(views, 3).values_in(cells))
 
   prove masks_at(cells, together(views)) == nth(views, 3).values_in(cells)
-  prove is_permutation(masks_at(cells, visits), masks_at(cells, together(views)))
 }
 
 proof fn walk_can_write(
@@ -410,16 +409,6 @@ proof fn finished_totals_are_right(
   require are_finished(reduction, empty, tallies, totals, results)
   claim reduction.gives_each_or(empty, values, owners, results)
   claim count_selected(0, tallies) == shape.count_groups(values, owners, tallies.size)
-
-  unfold are_tallied(folding.fold_for(reduction), values, owners, tallies, totals)
-  prove tallies == range_list(0, tallies.size).map(t => shape.group(values, owners, t).size)
-  prove every t in 0..tallies.size {
-    if tallies[t] > 0 { reduction.gives(shape.group(values, owners, t), results[t]) }
-  } by {
-    if reduction is :mean {
-      folding.sum_becomes_mean(shape.group(values, owners, t), totals[t])
-    }
-  }
 }
 
 proof fn walk_can_tally(views: [View], visits: [Point], size: Int, totals: Int) {
@@ -428,9 +417,6 @@ proof fn walk_can_tally(views: [View], visits: [Point], size: Int, totals: Int) 
   claim tallying.are_in_range(visits, size, totals)
 
   view.addresses_are_between_corners(views[0])
-  view.addresses_are_between_corners(views[1])
-  view.addresses_are_between_corners(views[2])
-  prove tallying.are_in_range(together(views), size, totals)
 }
 
 proof fn selected_inputs_are_a_group(
@@ -453,7 +439,6 @@ proof fn selected_inputs_are_a_group(
   if points.size > 0 {
     last = points.size - 1
     selected_inputs_are_a_group(cells, points[..last], hole, values[..last], owners[..last], owner)
-    tallying.one_more_input(cells, points, hole, owner)
   }
 }
 

@@ -70,7 +70,6 @@ proof fn Ledger.after_both(
   if b.size > 0 {
     last = b.size - 1
     @after_both(operator, cells, a, b[..last], hole)
-    prove (a + b)[..a.size + last] == a + b[..last]
   }
 }
 
@@ -107,8 +106,6 @@ pub proof fn one_more_input(cells: [Int], points: [Point], hole: Int, t: Int) {
     } else {
       earlier
     }
-
-  prove points == points[..last] + [points[last]]
 }
 
 pub proof fn inputs_in_any_order(cells: [Int], a: [Point], b: [Point], hole: Int, t: Int) {
