@@ -112,7 +112,7 @@ These times are from bench/main.stet, for grids of 4000 × 4000 on one core of a
 | Mirror a grid in place | 18 |
 | Least depth in each 3 × 3 window | 56 |
 
-With a mask, adding two grids takes nearly twice as long, and the least depth in each 4 × 4 square about half as long again. Masked loops go an element at a time, so as not to touch the skipped ones.
+With a mask, adding two grids or finding the least depth in each 4 × 4 square takes up to about twice as long. Masked loops go an element at a time, so as not to touch the skipped ones.
 
 There's no limit on time, and 16 bytes of code can spend days reducing a huge broadcast. If you don't trust the code, `decode` it and look at `view(from).size()` before you `execute` each reduction, or run it on a copy of the machine in `tasks.isolated`, with a limit on `cpu`.
 
