@@ -1,7 +1,7 @@
 # Notes
 
 ## Open questions about the spec
-None.
+- What should `regroup` do if no start and strides give its source's readings in the new shape, as when a transposed grid or some of a grid's columns become one line? The ticket makes no exception for that, but a copy would break rule 1, and writes to it would never reach the source. Any view of the same cells would break rule 11. So it traps with `:needs_copy`, in just those cases, and the program can `move` the readings to an allocated array and regroup that.
 
 ## Rules that must always hold
 1. Slicing, transposing or otherwise reshaping a view never moves an element.
@@ -14,6 +14,7 @@ None.
 8. What a source holds at a skipped element never changes a result or causes a trap, and a masked fill, move or combination leaves a skipped element's cell as it was.
 9. The mask is an input like any other. However it overlaps the other operands, the result is that of reading them all first, and a trap leaves nothing written.
 10. A program that ran before there were masks keeps its binary code, results, traffic and speed, and all that was proved of it stays proved.
+11. A regrouped view has exactly the shape that I gave, and reads out exactly its source's readings, in the same order.
 
 ## Other rules
 - A cell is a signed 64-bit integer, and there are no floats. Arithmetic wraps in two's complement, and never traps for overflow.
@@ -26,6 +27,8 @@ None.
 - Shapes have to match axis for axis. Nothing is broadcast unless the program says so.
 - A slice's step is at least 1, and no position counts from the end. An empty slice may start just past the last element.
 - A window's width is from 1 to the length of its axis.
+- `regroup` checks its source's register, then its counts as `describe` does, then that their product is the source's number of elements, and last that it needs no copy.
+- Whether `regroup` needs a copy depends on where the elements are, and never on what they hold. A view with no elements never does.
 - A view with no axes has one element. An empty view touches no memory, so it may start anywhere.
 - `describe` stores 0 for a stride that's never followed, and for the start of an empty view.
 - A view has at most 2^48 elements, with its empty axes counted as 1.
