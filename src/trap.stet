@@ -13,6 +13,7 @@ pub type Trap =
   | repeated_axis
   | nothing_to_reduce
   | too_large_to_read
+  | needs_copy
 
 Trap is Shown {
   fn text(self) -> Text {
@@ -30,6 +31,7 @@ Trap is Shown {
       :repeated_axis => "an axis is listed twice"
       :nothing_to_reduce => "there's no minimum, maximum or mean of no elements"
       :too_large_to_read => "the view has more elements than the `limit` of `read`"
+      :needs_copy => "the elements aren't spaced evenly enough for that shape, so copy them first"
     }
   }
 }

@@ -436,6 +436,37 @@ pub fn View.window(self, axis: u8, width: Int) -> View fails Trap {
   View { start: @start, rank: @rank + 1, slots }
 }
 
+// Shows the same elements, in the same order, in another shape. This fails if they wouldn't be
+// evenly spaced along each new axis, since then only a copy could have that shape.
+pub fn View.regroup(self, counts: [Int]) -> View fails Trap {
+  shaped = packed(0, counts)
+  if shaped.size() != @size() { fail :shape_mismatch }
+  if shaped.size() == 0 { return shaped }
+
+  // The new axes are split off `run`, starting with the last. Whenever one doesn't divide it, the
+  // run takes in the last of the old axes that are left.
+  var slots = shaped.slots, run = unused, left = @rank
+  for k in reverse 0..shaped.rank {
+    count = slots[k].count
+    while run.count % count != 0 {
+      left -= 1
+      run = joined(@slots[left], run) else fail :needs_copy
+    }
+
+    slots[k].stride = run.stride
+    run = Axis { count: run.count / count, stride: count * run.stride }
+  }
+
+  View { start: @start, rank: shaped.rank, slots }
+}
+
+// One axis that has the elements of these two, or none if they aren't evenly spaced.
+fn joined(outer: Axis, inner: Axis) -> Axis? {
+  if inner.count == 1 { return outer }
+  if outer.count > 1 and outer.stride != inner.count * inner.stride { return none }
+  Axis { count: outer.count * inner.count, stride: inner.stride }
+}
+
 // Shortens each axis along which the view only repeats to one element.
 internal fn View.without_broadcasts(self) -> View {
   proved require not @is_empty()

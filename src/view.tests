@@ -109,3 +109,41 @@ test "a new axis can't take a view past the limits" {
   expect long.broadcast(0, 1 << 40) fails :too_many_elements
   expect long.window(0, 1 << 39) fails :too_many_elements
 }
+
+test "any axis can be split, whatever its stride" {
+  columns = packed(100, [4, 9]).slice(axis: 1, first: 1, count: 4, step: 2).reverse(0)
+  squares = columns.regroup([2, 2, 2, 2])
+  expect squares.start == 128
+  expect squares.axes() == [axis(2, -18), axis(2, -9), axis(2, 4), axis(2, 2)]
+}
+
+test "axes are joined if each step of one goes on where the next ends" {
+  // Every other column is evenly spaced if the rows have an even length.
+  expect packed(0, [4, 6]).slice(1, 0, 3, 2).regroup([12]).axes() == [axis(12, 2)]
+  expect packed(0, [4, 5]).slice(1, 0, 3, 2).regroup([12]) fails :needs_copy
+
+  grid = packed(0, [2, 3])
+  expect grid.reverse(0).reverse(1).regroup([3, 2]).axes() == [axis(3, -2), axis(2, -1)]
+  expect grid.reverse(each(0, 1)).regroup([3, 2]) fails :needs_copy
+  expect grid.transpose(0, 1).regroup([6]) fails :needs_copy
+}
+
+test "the stride of an axis of 1 never stands in the way" {
+  expect packed(0, [2, 3]).broadcast(1, 1).regroup([6]) == packed(0, [6])
+  expect packed(0, [4, 6]).slice(1, 2, 1, 1).regroup([4]).axes() == [axis(4, 6)]
+}
+
+test "repeats are joined with repeats, and with nothing else" {
+  rows = packed(0, [3]).broadcast(0, 2).broadcast(0, 5)
+  expect rows.regroup([10, 3]).axes() == [axis(10, 0), axis(3, 1)]
+  expect rows.regroup([5, 6]) fails :needs_copy
+}
+
+test "the largest views are regrouped without overflow" {
+  expect packed(0, [1 << 48]).regroup([64; 8]) == packed(0, [64; 8])
+  expect packed(0, [64; 8]).regroup([1 << 48]) == packed(0, [1 << 48])
+  far = (1 << 56) - 1
+  wide = describe(0, [axis(2, far), axis(1 << 47, 0)], 1 << 56)
+  expect wide.regroup([1, 2, 1, 1 << 47]).highest() == far
+  expect wide.regroup([1 << 47, 2]) fails :needs_copy
+}
