@@ -199,6 +199,7 @@ pub fn Machine.execute(edit self, instruction: Instruction) fails Trap {
     :pick(to, from, axis, position) => @registers[to] = @view(from).pick(axis, position)
     :broadcast(to, from, axis, count) => @registers[to] = @view(from).broadcast(axis, count)
     :window(to, from, axis, width) => @registers[to] = @view(from).window(axis, width)
+    :regroup(to, from, counts) => @registers[to] = @view(from).regroup(counts)
     :fill(to, value) => @traffic.add(@memory.write([@destination(to)], Formula(:constant(value))))
     :move(to, from) =>
       @traffic.add(@memory.write([@destination(to), @source(from, to)], Formula(:same)))
@@ -401,11 +402,14 @@ pub spec fn only_reshapes(instruction: Instruction) -> Bool {
     | :pick(..)
     | :broadcast(..)
     | :window(..)
+    | :regroup(..)
 }
 
 // Whether the shapes of an instruction's views don't fit each other.
 pub spec fn Machine.has_mismatch(self, instruction: Instruction) -> Bool {
   match instruction {
+    :regroup(_, from, counts) =>
+      @registers[from] is some(source) and product(counts) != product(source.counts())
     :move(to, from) | :combine_value(_, to, from, _) => @shapes_differ(to, from)
     :combine(_, to, left, right) => @shapes_differ(to, left) or @shapes_differ(to, right)
     :reduce(_, to, from, axes) => @totals_differ(to, from, axes)
@@ -437,6 +441,8 @@ pub spec fn Machine.must_refuse(self, instruction: Instruction) -> Bool {
       not (@registers[from] is some(source) and source.can_broadcast(axis, count))
     :window(_, from, axis, width) =>
       not (@registers[from] is some(source) and source.has_windows(axis, width))
+    :regroup(_, from, counts) =>
+      not (@registers[from] is some(source) and source.can_regroup(counts))
     :fill(to, _) => not @is_writable(to)
     :move(to, from) => not @is_writable(to) or @registers[from] is none
     :combine(operator, to, left, right) => not @is_writable(to)
@@ -493,6 +499,7 @@ pub spec fn Machine.holds_result_of(self, instruction: Instruction, before: Mach
     :pick(to, from, axis, position) => @view(to) == before.view(from).pick(axis, position)
     :broadcast(to, from, axis, count) => @view(to) == before.view(from).broadcast(axis, count)
     :window(to, from, axis, width) => @view(to) == before.view(from).window(axis, width)
+    :regroup(to, from, counts) => @view(to) == before.view(from).regroup(counts)
     else => true
   }) catch _ {
     false
@@ -503,7 +510,7 @@ pub spec fn Machine.holds_result_of(self, instruction: Instruction, before: Mach
 pub spec fn target(instruction: Instruction) -> Register {
   match instruction {
     :describe(to, ..) | :slice(to, ..) | :transpose(to, ..) | :reverse(to, ..) | :pick(to, ..) => to
-    :broadcast(to, ..) | :window(to, ..) | :fill(to, ..) | :move(to, ..) => to
+    :broadcast(to, ..) | :window(to, ..) | :regroup(to, ..) | :fill(to, ..) | :move(to, ..) => to
     :combine(_, to, ..) | :combine_value(_, to, ..) | :reduce(_, to, ..) => to
     :masked_fill(to, ..) | :masked_move(to, ..) => to
     :masked_combine(_, to, ..) | :masked_combine_value(_, to, ..) | :masked_reduce(_, to, ..) => to

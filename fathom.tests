@@ -18,6 +18,7 @@ test "each way to reshape a grid shows the right readings, and moves none" {
     (:pick(1, 0, axis: 1, position: 2), [2], [3, 6]),
     (:broadcast(1, 0, axis: 1, count: 2), [2, 2, 3], [1, 2, 3, 1, 2, 3, 4, 5, 6, 4, 5, 6]),
     (:window(1, 0, axis: 1, width: 2), [2, 2, 2], [1, 2, 2, 3, 4, 5, 5, 6]),
+    (:regroup(1, 0, [3, 1, 2]), [3, 1, 2], [1, 2, 3, 4, 5, 6]),
   ]
 
   for (reshape, shape, values) in cases {
@@ -315,6 +316,7 @@ type Reshape =
   | pick(Int)
   | broadcast(Int)
   | window(Int)
+  | regroup(List<Int>)
 
 test "no numbers make the machine panic, take a view outside memory or fill the host's" (
   steps: List<(Reshape, Bool)>,
@@ -330,6 +332,7 @@ test "no numbers make the machine panic, take a view outside memory or fill the 
       :pick(position) => :pick(0, 0, axis, position)
       :broadcast(count) => :broadcast(0, 0, axis, count)
       :window(width) => :window(0, 0, axis, width)
+      :regroup(counts) => :regroup(0, 0, counts)
     }
 
     machine.run(encode([

@@ -42,6 +42,11 @@ fn put_instruction(edit code: List<u8>, instruction: Instruction) {
     :pick(to, from, axis, position) => put(edit code, [0x05, to, from, axis], [position])
     :broadcast(to, from, axis, count) => put(edit code, [0x06, to, from, axis], [count])
     :window(to, from, axis, width) => put(edit code, [0x07, to, from, axis], [width])
+    :regroup(to, from, counts) => {
+      put(edit code, [0x08, to, from], [])
+      leb128.put(edit code, u64(counts.size))
+      put(edit code, [], counts)
+    }
     :fill(to, value) => put(edit code, [0x10, to], [value])
     :move(to, from) => put(edit code, [0x11, to, from], [])
     :combine(operator, to, left, right) =>
@@ -115,6 +120,7 @@ fn next_instruction(edit input: Cursor) -> Instruction? {
     0x05 => :pick(input.u8(), input.u8(), input.u8(), input.signed_varint())
     0x06 => :broadcast(input.u8(), input.u8(), input.u8(), input.signed_varint())
     0x07 => :window(input.u8(), input.u8(), input.u8(), input.signed_varint())
+    0x08 => :regroup(input.u8(), input.u8(), next_counts(edit input))
     0x10 => :fill(input.u8(), input.signed_varint())
     0x11 => :move(input.u8(), input.u8())
     0x12 => :combine(try Operator.all.get(input.u8()), input.u8(), input.u8(), input.u8())
@@ -157,7 +163,7 @@ fn next_instruction(edit input: Cursor) -> Instruction? {
   }
 }
 
-// The list grows only as its items are read, so a false length can't fill the host's memory.
+// These lists grow only as their items are read, so a false length can't fill the host's memory.
 fn next_axes(edit input: Cursor) -> List<Axis> {
   var axes = List<Axis>()
   length = input.varint()
@@ -166,4 +172,11 @@ fn next_axes(edit input: Cursor) -> List<Axis> {
   }
 
   axes
+}
+
+fn next_counts(edit input: Cursor) -> List<Int> {
+  var counts = List<Int>()
+  length = input.varint()
+  while u64(counts.size) < length { counts.push(input.signed_varint()) }
+  counts
 }

@@ -7,6 +7,9 @@ test "each instruction's bytes, worked by hand" {
     (:pick(9, 8, 7, 6), [5, 9, 8, 7, 6]),
     (:broadcast(9, 8, 7, 6), [6, 9, 8, 7, 6]),
     (:window(9, 8, 7, 6), [7, 9, 8, 7, 6]),
+    (:regroup(1, 0, [250, 4, 250, 4]), [8, 1, 0, 4, 0xfa, 1, 4, 0xfa, 1, 4]),
+    (:regroup(9, 8, [64, -1]), [8, 9, 8, 2, 0xc0, 0, 0x7f]),
+    (:regroup(9, 8, []), [8, 9, 8, 0]),
     (:fill(9, -2), [0x10, 9, 0x7e]),
     (:move(9, 8), [0x11, 9, 8]),
     (:combine(:subtract, 9, 8, 7), [0x12, 1, 9, 8, 7]),
@@ -42,5 +45,5 @@ test "a failure says which instruction is damaged" {
   expect decode([0x12, 8, 0, 0, 0]) fails :unknown_code(0)
   expect decode([0x14, 5, 0, 0, 0]) fails :unknown_code(0)
   expect decode(concat([[0x10, 0], [0xff; 10], [1]])) fails :number_too_large(0)
-  expect decode([1, 0, 0, 0xff, 0xff, 0xff, 0xff, 0xff, 0x7f]) fails :truncated(0)
+  expect decode([each(1, 8), 0, 0, 0xff, 0xff, 0xff, 0xff, 0xff, 0x7f]) fails :truncated(0)
 }

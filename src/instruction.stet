@@ -20,6 +20,7 @@ pub type Instruction =
   | pick(to: Register, from: Register, axis: u8, position: Int)
   | broadcast(to: Register, from: Register, axis: u8, count: Int)
   | window(to: Register, from: Register, axis: u8, width: Int)
+  | regroup(to: Register, from: Register, counts: List<Int>)
   // These write the elements of the view that's in `to`, and change no register.
   | fill(to: Register, value: Int)
   | move(to: Register, from: Register)

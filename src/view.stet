@@ -751,6 +751,15 @@ pub spec fn View.has_windows(self, axis: Int, width: Int) -> Bool {
       <= max_elements
 }
 
+// Whether there's any view at all that has this shape, and the same cells in the same order.
+pub spec fn View.can_regroup(self, counts: [Int]) -> Bool {
+  opaque
+
+  any other: View {
+    other.counts()[..other.rank] == counts and other.addresses() == @addresses()
+  }
+}
+
 // Whether a slice asks only for elements that an axis has. An empty one may start at its very end.
 pub spec fn is_in_range(first: Int, count: Int, step: Int, available: Int) -> Bool {
   end = if count == 0 { first } else { first + (count - 1) * step + 1 }

@@ -40,6 +40,34 @@ fn Listed.reshaped(self, shape: [Int], origin: fn([Int]) -> List<Int>) -> Listed
   Listed { shape, addresses: indexes(shape).map(i => @addresses[position(@shape, origin(i))]) }
 }
 
+// Whether a descriptor could hold this view. Every step along an axis has to go as far as the
+// first.
+fn Listed.has_strides(self) -> Bool {
+  var strides = Map<Int, Int>()
+  for at, index in indexes(@shape) {
+    for k, i in index {
+      if i == 0 { continue }
+      step = @addresses[at] - @addresses[position(@shape, replaced(index, k, [i - 1]))]
+      if strides.get_or_insert(k, step) != step { return false }
+    }
+  }
+
+  true
+}
+
+// The number of elements in a shape that's within the limits.
+fn size_of(shape: [Int]) -> Int fails Trap {
+  if shape.size > 8 { fail :too_many_axes }
+  if shape.any(count => count < 0) { fail :negative_count }
+  var size = 1
+  for count in shape {
+    size = size.checked_mul(max(count, 1)) else fail :too_many_elements
+  }
+
+  if size > 1 << 48 { fail :too_many_elements }
+  if shape.has(0) { 0 } else { size }
+}
+
 fn apply(operator: Operator, a: i128, b: i128) -> Int {
   Int.wrap(match operator {
     :add => a + b
@@ -160,6 +188,12 @@ pub fn PlainMachine.execute(edit self, instruction: Instruction) fails Trap {
       rank = source.shape.size
       shape = replaced(source.shape, axis, [source.count(axis) - width + 1]) + [width]
       @registers[to] = source.reshaped(shape, i => replaced(i[..rank], axis, [i[axis] + i[rank]]))
+    }
+    :regroup(to, from, counts) => {
+      regrouped = Listed { shape: counts, addresses: @view(from).addresses }
+      if size_of(counts) != regrouped.addresses.size { fail :shape_mismatch }
+      if not regrouped.has_strides() { fail :needs_copy }
+      @registers[to] = regrouped
     }
     :fill(to, value) => @store(@target(to), _ => value)
     :move(to, from) => {
