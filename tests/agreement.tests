@@ -1,6 +1,6 @@
 // Runs the same instructions on the real processor and on the plain one.
 
-import fathom { Instruction, Machine, Operator, Reduction, Traffic, Trap, Trapped, View }
+import fathom { Axis, Instruction, Machine, Operator, Reduction, Traffic, Trap, Trapped, View }
 import random { Rng }
 import ../src/samples { crossing_views, maybe_empty_shape, strided, tangled_view, tidy_view }
 import ./plain { PlainMachine, groups }
@@ -220,6 +220,26 @@ fn random_axes(edit rng: Rng, shape: [Int]) -> (List<u8>, List<Int>) {
   (axes, kept)
 }
 
+// A random shape that has as many elements as this one, and up to eight axes.
+fn random_regrouping(edit rng: Rng, shape: [Int]) -> List<Int> {
+  var counts = copy shape
+  for _ in 0..rng.below(6) {
+    k = rng.below(counts.size + 1)
+    if k + 1 < counts.size and rng.below(2) == 0 {
+      counts[k] *= counts.remove(k + 1)
+    } else if counts.size < 8 {
+      // This splits axis k, or adds an axis of 1 at the end.
+      whole = counts.get(k) else 1
+      factors = List.filled_by(max(whole, 3), i => i + 1).filter(factor => whole % factor == 0)
+      factor = factors[rng.below(factors.size)]
+      if k < counts.size { counts[k] = whole / factor }
+      counts.insert(k, factor)
+    }
+  }
+
+  counts
+}
+
 // A masked fill, move or combination, whose inputs are in the first four registers.
 fn random_masked(edit rng: Rng, to: u8, hole: Int) -> Instruction {
   (from, mask, number) = (u8(rng.below(4)), u8(rng.below(4)), rng.below(5) - 1)
@@ -240,7 +260,7 @@ fn random_instruction(edit rng: Rng, rank: Int) -> Instruction {
     Reduction.all[rng.below(Reduction.all.size)],
     List.filled_by(axis % 3, _ => u8(rng.below(rank))),
   )
-  match rng.below(14) {
+  match rng.below(15) {
     0 => :slice(to, from, axis, number, rng.below(4) - 1, rng.below(3))
     1 => :transpose(to, from, axis, u8(rng.below(rank)))
     2 => :reverse(to, from, axis)
@@ -253,6 +273,7 @@ fn random_instruction(edit rng: Rng, rank: Int) -> Instruction {
     9 => :combine_value(random_operator(edit rng), to, from, number)
     10 | 11 => random_masked(edit rng, to, hole: rng.below(3) - 1)
     12 => :masked_reduce(reduction, to, from, axes, u8(rng.below(4)), rng.below(3) - 1, number)
+    13 => :regroup(to, from, List.filled_by(rng.below(4), _ => rng.below(6) - 1))
     else => :reduce(reduction, to, from, axes)
   }
 }
@@ -302,6 +323,60 @@ test "so is a masked one, whose source may be its mask" (
   views = [random_view(edit rng, kept), random_view(edit rng, shape), random_view(edit rng, shape)]
   var pair = Pair.new(edit rng, views, hole)
   pair.execute(:masked_reduce(reduction, 0, 1, axes, each(1, 2), hole, empty))
+}
+
+test "a view is regrouped whenever a descriptor can show its cells in that shape" (seed: u64) {
+  var rng = random.new(seed)
+  shape = maybe_empty_shape(edit rng)
+  var pair = Pair.new(edit rng, [random_view(edit rng, shape)])
+  for _ in 0..8 {
+    pair.execute(
+      :regroup(u8(rng.below(2)), 0, random_regrouping(edit rng, pair.plain.view(0).shape))
+    )
+    pair.compare_registers()
+  }
+}
+
+test "so is a small grid with any strides, in each shape that has three axes" {
+  var rng = random.new(1)
+  (rows, columns) = each((2, 3), (3, 2), (2, 4), (4, 3))
+  counts = List.filled_by(rows * columns, i => i + 1)
+  var pair = Pair.new(edit rng, [strided(0, [(60, 1)])])
+  for row_stride in -8..=8 {
+    for column_stride in -2..=2 {
+      pair.execute(:describe(0, 30, [
+        Axis { count: rows, stride: row_stride },
+        Axis { count: columns, stride: column_stride },
+      ]))
+      for first in counts {
+        for second in counts.filter(count => counts.size % (first * count) == 0) {
+          pair.execute(:regroup(1, 0, [first, second, counts.size / (first * second)]))
+          pair.compare_registers()
+        }
+      }
+    }
+  }
+}
+
+test "a regrouped view is a source, a mask or a destination like any other" (
+  seed: u64,
+  reduction: Reduction,
+) {
+  var rng = random.new(seed)
+  (shape, hole) = (maybe_empty_shape(edit rng), random_hole(edit rng))
+  counts = random_regrouping(edit rng, shape)
+  (axes, kept) = random_axes(edit rng, counts)
+
+  // Each of the first four keeps a view of the right shape if its regrouping traps.
+  views = List.filled_by(4, _ => tidy_view(edit rng, counts))
+    + List.filled_by(4, _ => random_view(edit rng, shape))
+    + [tidy_view(edit rng, kept)]
+  var pair = Pair.new(edit rng, views, hole)
+  for register in u8(0)..4 { pair.execute(:regroup(register, register + 4, counts)) }
+  pair.execute(:combine(random_operator(edit rng), 0, 1, 2))
+  pair.execute(random_masked(edit rng, 3, hole))
+  pair.execute(:reduce(reduction, 8, 0, axes))
+  pair.execute(:masked_reduce(reduction, 8, 1, axes, 2, hole, -1))
 }
 
 test "a random program has the same traps, memory and views" (seed: u64) {
