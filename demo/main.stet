@@ -24,12 +24,9 @@ const program: List<Instruction> = [
   :broadcast(to: x, from: tides, axis: 1, count: 6),
   :masked_combine(:subtract, to: depths, left: depths, right: x, mask: depths, hole: hole),
   // The charts show the least and the mean depth in each square of 2 by 2.
-  :window(to: x, from: depths, axis: 0, width: 2),
-  :window(to: x, from: x, axis: 1, width: 2),
-  :slice(to: x, from: x, axis: 0, first: 0, count: 2, step: 2),
-  :slice(to: x, from: x, axis: 1, first: 0, count: 3, step: 2),
-  :masked_reduce(:min, to: least, from: x, axes: [2, 3], mask: x, hole: hole, empty: hole),
-  :masked_reduce(:mean, to: mean, from: x, axes: [2, 3], mask: x, hole: hole, empty: hole),
+  :regroup(to: x, from: depths, counts: [2, 2, 3, 2]),
+  :masked_reduce(:min, to: least, from: x, axes: [1, 3], mask: x, hole: hole, empty: hole),
+  :masked_reduce(:mean, to: mean, from: x, axes: [1, 3], mask: x, hole: hole, empty: hole),
   // Anything under 6 m needs dredging. A hole keeps the 0 that it was allocated with.
   :masked_combine_value(:less, to: shoals, left: depths, value: 600, mask: depths, hole: hole),
   :reduce(:sum, to: shoal_count, from: shoals, axes: [0, 1]),

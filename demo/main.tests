@@ -17,7 +17,7 @@ test "the charts show the shoal in the middle of the channel, and take no hole f
       597  925    -
       660  816  675
     5 soundings are under 6 m.
-    97 bytes of code made 310 reads and 156 writes.
+    81 bytes of code made 310 reads and 156 writes.
 
     """
 }
