@@ -176,6 +176,13 @@ pub fn Machine.execute(edit self, instruction: Instruction) fails Trap {
 
   claim if succeeds { @holds_result_of(instruction, old self) }
 
+  // A regrouped view has the shape that was given, and its source's readings in the same order.
+  claim if succeeds and instruction is :regroup(to, from, counts) {
+    @registers[to] is some(held)
+      and held.shape() == counts
+      and @values(to) == (old self).values(from)
+  }
+
   // However its operands overlap, an instruction has the result of reading all its inputs first.
   claim if succeeds { @has_computed(instruction, old self) }
 

@@ -1,6 +1,6 @@
 // Array descriptors. Nothing here can see the memory that they describe.
 
-part proofs/view
+part proofs/regroup, proofs/view
 
 import ./shape { bulk, index_at, is_index, position, product }
 import ./trap { Trap }
@@ -439,29 +439,82 @@ pub fn View.window(self, axis: u8, width: Int) -> View fails Trap {
 // Shows the same elements, in the same order, in another shape. This fails if they wouldn't be
 // evenly spaced along each new axis, since then only a copy could have that shape.
 pub fn View.regroup(self, counts: [Int]) -> View fails Trap {
+  claim never panics
+  claim succeeds == @can_regroup(counts)
+  claim if product(counts) != product(@counts()) { fails }
+  claim if succeeds {
+    result.counts()[..result.rank] == counts and result.addresses() == @addresses()
+  }
+
+  claim if succeeds { result.is_empty() or result.lies_within(self) }
+
+  proof regrouping_keeps_size(self, counts)
   shaped = packed(0, counts)
   if shaped.size() != @size() { fail :shape_mismatch }
-  if shaped.size() == 0 { return shaped }
+  if shaped.size() == 0 {
+    proof view_fits(self, counts, shaped)
+    return shaped
+  }
 
   // The new axes are split off `run`, starting with the last. Whenever one doesn't divide it, the
   // run takes in the last of the old axes that are left.
   var slots = shaped.slots, run = unused, left = @rank
+  proof regrouping_starts(self, shaped)
   for k in reverse 0..shaped.rank {
-    count = slots[k].count
-    while run.count % count != 0 {
-      left -= 1
-      run = joined(@slots[left], run) else fail :needs_copy
+    invariant is_partly_regrouped(@slots, left, run, slots, k), run.is_short()
+    invariant every j in 0..max_rank {
+      slots[j].count == shaped.slots[j].count and -max_address <= slots[j].stride <= max_address
     }
 
+    invariant every j in shaped.rank..max_rank { slots[j] == unused }
+
+    count = slots[k].count
+    prove slots.map(slot => slot.count) == shaped.counts()
+    proof size_is_the_product(slots)
+    while run.count % count != 0 {
+      invariant is_partly_regrouped(@slots, left, run, slots, k + 1), run.is_short()
+      decreases left
+
+      proof run_can_grow(@slots, left, run, slots, k)
+      left -= 1
+      proof lengths_are_short(self, left)
+      longer = joined(@slots[left], run) else {
+        proof no_view_fits(self, counts, left, run, slots, k)
+        fail :needs_copy
+      }
+
+      proof run_grows(@slots, left, run, longer, slots, k + 1)
+      run = longer
+    }
+
+    spec (before, whole) = (slots, run)
+    proof split_is_short(run, count)
     slots[k].stride = run.stride
     run = Axis { count: run.count / count, stride: count * run.stride }
+    proof run_splits(@slots, left, whole, before, k, run, slots)
   }
 
-  View { start: @start, rank: shaped.rank, slots }
+  proof regrouping_ends(@slots, left, run, slots)
+  prove slots.map(slot => slot.count) == shaped.counts()
+  view = View { start: @start, rank: shaped.rank, slots }
+  proof {
+    alike_addresses(self, view)
+    view_fits(self, counts, view)
+  }
+
+  view
 }
 
 // One axis that has the elements of these two, or none if they aren't evenly spaced.
 fn joined(outer: Axis, inner: Axis) -> Axis? {
+  proved require outer.is_short(), inner.is_short(), outer.count * inner.count <= max_elements
+  claim never panics
+  claim if result is some(whole) {
+    is_join(whole, outer, inner) and whole.is_short()
+  } else {
+    outer.count > 1 and inner.count > 1 and outer.stride != inner.count * inner.stride
+  }
+
   if inner.count == 1 { return outer }
   if outer.count > 1 and outer.stride != inner.count * inner.stride { return none }
   Axis { count: outer.count * inner.count, stride: inner.stride }
