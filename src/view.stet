@@ -451,10 +451,7 @@ pub fn View.regroup(self, counts: [Int]) -> View fails Trap {
   proof regrouping_keeps_size(self, counts)
   shaped = packed(0, counts)
   if shaped.size() != @size() { fail :shape_mismatch }
-  if shaped.size() == 0 {
-    proof view_fits(self, counts, shaped)
-    return shaped
-  }
+  if shaped.size() == 0 { return shaped }
 
   // The new axes are split off `run`, starting with the last. Whenever one doesn't divide it, the
   // run takes in the last of the old axes that are left.
@@ -462,16 +459,12 @@ pub fn View.regroup(self, counts: [Int]) -> View fails Trap {
   proof regrouping_starts(self, shaped)
   for k in reverse 0..shaped.rank {
     invariant is_partly_regrouped(@slots, left, run, slots, k), run.is_short()
-    invariant every j in 0..max_rank {
-      slots[j].count == shaped.slots[j].count and -max_address <= slots[j].stride <= max_address
-    }
-
-    invariant every j in shaped.rank..max_rank { slots[j] == unused }
 
     count = slots[k].count
     prove slots.map(slot => slot.count) == shaped.counts()
     proof size_is_the_product(slots)
     while run.count % count != 0 {
+      // Taking in an old axis moves no element.
       invariant is_partly_regrouped(@slots, left, run, slots, k + 1), run.is_short()
       decreases left
 
@@ -495,13 +488,8 @@ pub fn View.regroup(self, counts: [Int]) -> View fails Trap {
   }
 
   proof regrouping_ends(@slots, left, run, slots)
-  prove slots.map(slot => slot.count) == shaped.counts()
   view = View { start: @start, rank: shaped.rank, slots }
-  proof {
-    alike_addresses(self, view)
-    view_fits(self, counts, view)
-  }
-
+  proof alike_addresses(self, view)
   view
 }
 

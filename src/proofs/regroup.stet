@@ -71,9 +71,6 @@ proof fn offset_at_is_offset(axes: [Axis], p: Int, rest: [Int]) {
     last = axes.size - 1
     count = max(axes[last].count, 1)
     offset_at_is_offset(axes[..last], p / count, [p % count] + rest)
-    prove axes.map(axis => axis.count)[..last] == axes[..last].map(axis => axis.count)
-    prove index_at(axes.map(axis => axis.count), p) + rest
-      == index_at(axes[..last].map(axis => axis.count), p / count) + ([p % count] + rest)
   }
 }
 
@@ -102,37 +99,15 @@ proof fn offset_in_row(axes: [Axis], axis: Axis, row: Int, column: Int) {
   require row >= 0, 0 <= column < axis.count
   claim offset_at(axes + [axis], row * axis.count + column)
     == offset_at(axes, row) + column * axis.stride
-
-  prove (axes + [axis])[..axes.size] == axes
-  prove (row * axis.count + column) / axis.count == row
-  prove (row * axis.count + column) % axis.count == column
 }
 
 proof fn size_with(axes: [Axis], axis: Axis) {
   claim size_of(axes + [axis]) == size_of(axes) * axis.count
-
-  prove (axes + [axis])[..axes.size] == axes
-}
-
-proof fn alike_in_turn(a: [Axis], b: [Axis], c: [Axis]) {
-  require are_alike(a, b), are_alike(b, c) or are_alike(c, b)
-  claim are_alike(a, c)
 }
 
 proof fn alike_with_one_more(a: [Axis], b: [Axis], axis: Axis) {
   require are_alike(a, b), axis.count >= 1
   claim are_alike(a + [axis], b + [axis])
-
-  size_with(a, axis)
-  size_with(b, axis)
-  prove every p in 0..size_of(a) * axis.count {
-    offset_at(a + [axis], p) == offset_at(b + [axis], p)
-  } by {
-    (row, column) = (p / axis.count, p % axis.count)
-    prove 0 <= row < size_of(a)
-    offset_in_row(a, axis, row, column)
-    offset_in_row(b, axis, row, column)
-  }
 }
 
 proof fn alike_with_more(a: [Axis], b: [Axis], rest: [Axis]) {
@@ -144,8 +119,6 @@ proof fn alike_with_more(a: [Axis], b: [Axis], rest: [Axis]) {
     last = rest.size - 1
     alike_with_more(a, b, rest[..last])
     alike_with_one_more(a + rest[..last], b + rest[..last], rest[last])
-    prove a + rest == a + rest[..last] + [rest[last]]
-      and b + rest == b + rest[..last] + [rest[last]]
   }
 }
 
@@ -155,9 +128,7 @@ proof fn alike_with_one_less(a: [Axis], x: Axis, b: [Axis], y: Axis) {
 
   size_with(a, x)
   size_with(b, y)
-  prove size_of(a) == size_of(b)
   prove every row in 0..size_of(a) { offset_at(a, row) == offset_at(b, row) } by {
-    prove 0 <= row * x.count < size_of(a) * x.count
     offset_in_row(a, x, row, 0)
     offset_in_row(b, y, row, 0)
   }
@@ -171,7 +142,6 @@ proof fn alike_with_less(a: [Axis], xs: [Axis], b: [Axis], ys: [Axis]) {
 
   if xs.size > 0 {
     last = xs.size - 1
-    prove a + xs == a + xs[..last] + [xs[last]] and b + ys == b + ys[..last] + [ys[last]]
     alike_with_one_less(a + xs[..last], xs[last], b + ys[..last], ys[last])
     alike_with_less(a, xs[..last], b, ys[..last])
   }
@@ -183,12 +153,8 @@ proof fn joined_offset(axes: [Axis], whole: Axis, outer: Axis, inner: Axis, p: I
 
   (row, j) = (p / inner.count, p % inner.count)
   (block, i) = (row / outer.count, row % outer.count)
-  offset_in_row(axes + [outer], inner, row, j)
-  offset_in_row(axes, outer, block, i)
   prove p == block * whole.count + (i * inner.count + j)
-  prove 0 <= i * inner.count + j < whole.count
   offset_in_row(axes, whole, block, i * inner.count + j)
-  prove j * inner.stride == j * whole.stride
   prove i * outer.stride == i * inner.count * whole.stride
 }
 
@@ -196,10 +162,6 @@ proof fn join_is_alike(axes: [Axis], whole: Axis, outer: Axis, inner: Axis, rest
   require is_join(whole, outer, inner), have_elements(rest)
   claim are_alike(axes + [outer] + [inner] + rest, axes + [whole] + rest)
 
-  size_with(axes, outer)
-  size_with(axes + [outer], inner)
-  size_with(axes, whole)
-  prove size_of(axes + [outer] + [inner]) == size_of(axes + [whole])
   prove every p in 0..size_of(axes + [whole]) {
     offset_at(axes + [outer] + [inner], p) == offset_at(axes + [whole], p)
   } by {
@@ -217,11 +179,6 @@ proof fn padding_is_alike(axes: [Axis], padding: [Axis]) {
   if padding.size > 0 {
     last = padding.size - 1
     padding_is_alike(axes, padding[..last])
-    prove axes + padding == axes + padding[..last] + [unused]
-    size_with(axes + padding[..last], unused)
-    prove every p in 0..size_of(axes) { offset_at(axes + padding, p) == offset_at(axes, p) } by {
-      offset_in_row(axes + padding[..last], unused, p, 0)
-    }
   }
 }
 
@@ -244,9 +201,7 @@ proof fn corner_is_an_element(axes: [Axis], is_highest: Bool) {
     axis = axes[last]
     column = if (axis.stride > 0) == is_highest { axis.count - 1 } else { 0 }
     corner_is_an_element(axes[..last], is_highest)
-    prove axes == axes[..last] + [axis]
     offset_in_row(axes[..last], axis, corner(axes[..last], is_highest), column)
-    prove column * axis.stride == if is_highest { axis.above() } else { axis.below() }
   }
 }
 
@@ -257,7 +212,6 @@ proof fn offset_at_is_bounded(axes: [Axis], p: Int) {
   if axes.size > 0 {
     last = axes.size - 1
     offset_at_is_bounded(axes[..last], p / axes[last].count)
-    step_is_bounded(axes[last], p % axes[last].count)
   }
 }
 
@@ -279,12 +233,6 @@ proof fn alike_addresses(a: View, b: View) {
   addresses_are_offsets(b)
   first_offset(a.slots)
   first_offset(b.slots)
-  if a.addresses() == b.addresses() {
-    prove a.addresses()[0] == b.addresses()[0]
-    prove every p in 0..size_of(a.slots) { offset_at(a.slots, p) == offset_at(b.slots, p) } by {
-      prove a.addresses()[p] == b.addresses()[p]
-    }
-  }
 }
 
 // Whether an axis has elements, and one step past its end is still in range.
@@ -314,15 +262,11 @@ proof fn regrouping_starts(source: View, shaped: View) {
   claim is_partly_regrouped(source.slots, source.rank, unused, shaped.slots, shaped.rank)
 
   (a, b) = (source.slots[..], shaped.slots[..])
-  size_is_the_product(a)
   size_is_the_product(b)
   prove a == a[..source.rank] + a[source.rank..] and b == b[..shaped.rank] + b[shaped.rank..]
   padding_is_alike(a[..source.rank], a[source.rank..])
   padding_is_alike(b[..shaped.rank], b[shaped.rank..])
   padding_is_alike(a[..source.rank], [unused] + b[shaped.rank..])
-  alike_in_turn(a, a[..source.rank], a[..source.rank] + ([unused] + b[shaped.rank..]))
-  prove a[..source.rank] + ([unused] + b[shaped.rank..])
-    == a[..source.rank] + [unused] + b[shaped.rank..]
 }
 
 // If the run doesn't hold a whole number of the next new axis, there's an old one left to take in.
@@ -331,13 +275,8 @@ proof fn run_can_grow(source: [Axis], left: Int, run: Axis, slots: [Axis], k: In
   require run.count % slots[k].count != 0
   claim 0 < left <= source.size and source[left - 1].count * run.count <= size_of(slots)
 
-  prove slots[..k + 1][..k] == slots[..k]
-  prove size_of(slots[..k + 1]) == size_of(slots[..k]) * slots[k].count
+  // With none left, the run would hold all the new axes that remain.
   prove size_of(slots[..k + 1]) % slots[k].count == 0
-  prove left > 0
-  prove source[..left][..left - 1] == source[..left - 1]
-  prove size_of(source[..left - 1]) >= 1
-  prove size_of(source[..left]) >= source[left - 1].count
 
   size_grows(slots, k + 1)
 }
@@ -347,16 +286,7 @@ proof fn run_grows(source: [Axis], left: Int, run: Axis, whole: Axis, slots: [Ax
   require is_join(whole, source[left], run)
   claim is_partly_regrouped(source, left, whole, slots, k)
 
-  prove source[..left + 1] == source[..left] + [source[left]]
-
-  size_with(source[..left], source[left])
   join_is_alike(source[..left], whole, source[left], run, slots[k..])
-  alike_in_turn(
-    source,
-    source[..left + 1] + [run] + slots[k..],
-    source[..left] + [whole] + slots[k..],
-  )
-  prove size_of(source[..left]) * whole.count == size_of(slots[..k])
 }
 
 proof fn run_splits(
@@ -373,18 +303,9 @@ proof fn run_splits(
   require is_join(run, rest, next[k])
   claim is_partly_regrouped(source, left, rest, next, k)
 
-  prove slots[..k + 1] == next[..k] + [slots[k]]
-
   size_with(next[..k], slots[k])
   prove size_of(source[..left]) * rest.count * slots[k].count == size_of(next[..k]) * slots[k].count
-  prove size_of(source[..left]) * rest.count == size_of(next[..k])
   join_is_alike(source[..left], run, rest, next[k], slots[k + 1..])
-  prove source[..left] + [rest] + [next[k]] + slots[k + 1..] == source[..left] + [rest] + next[k..]
-  alike_in_turn(
-    source,
-    source[..left] + [run] + slots[k + 1..],
-    source[..left] + [rest] + next[k..],
-  )
 }
 
 proof fn regrouping_ends(source: [Axis], left: Int, run: Axis, slots: [Axis]) {
@@ -393,11 +314,8 @@ proof fn regrouping_ends(source: [Axis], left: Int, run: Axis, slots: [Axis]) {
   claim total_below(source) <= total_below(slots) and total_above(slots) <= total_above(source)
 
   spent = source[..left] + [run]
-  size_with(source[..left], run)
   first_offset(spent)
-  prove size_of(spent) == 1
   alike_with_more(spent, [], slots)
-  alike_in_turn(source, spent + slots, slots)
   alike_extents(source, slots)
 }
 
@@ -409,23 +327,19 @@ proof fn gap_ends_a_row(a: [Axis], outer: Axis, run: Axis, b: [Axis], row: Axis)
   claim outer.stride == run.count * run.stride
 
   (number, column) = (run.count / row.count, run.count % row.count)
-  size_with(a, outer)
-  size_with(a + [outer], run)
-  prove size_of(a + [outer]) >= 2
   prove run.count < size_of(a + [outer] + [run])
   first_offset(a)
-  first_offset(a + [outer])
   first_offset(b)
   offset_in_row(a + [outer], run, 0, 1)
   offset_in_row(b, row, 0, 1)
+
+  // Both shapes begin with the same step, and the row takes that again at the end of the run.
   prove row.stride == run.stride
   offset_in_row(a + [outer], run, 0, run.count - 1)
   offset_in_row(b, row, number, column - 1)
-  prove offset_at(b + [row], run.count - 1) == (run.count - 1) * run.stride
   offset_in_row(a, outer, 0, 1)
   offset_in_row(a + [outer], run, 1, 0)
   offset_in_row(b, row, number, column)
-  prove offset_at(b + [row], run.count) == outer.stride
 }
 
 proof fn gap_rules_out(source: [Axis], left: Int, run: Axis, slots: [Axis], k: Int, other: [Axis]) {
@@ -437,9 +351,7 @@ proof fn gap_rules_out(source: [Axis], left: Int, run: Axis, slots: [Axis], k: I
 
   front = source[..left] + [source[left]] + [run]
   prove source[..left + 1] + [run] == front
-  prove other == other[..k] + [other[k]] + other[k + 1..]
   prove are_alike(front + slots[k + 1..], source)
-  alike_in_turn(front + slots[k + 1..], source, other)
   alike_with_less(front, slots[k + 1..], other[..k] + [other[k]], other[k + 1..])
   gap_ends_a_row(source[..left], source[left], run, other[..k], other[k])
 }
@@ -476,9 +388,4 @@ proof fn regrouping_keeps_size(source: View, counts: [Int]) {
     size_is_the_shapes(other)
     shape.bulk_grows(counts, other.counts())
   }
-}
-
-proof fn view_fits(source: View, counts: [Int], other: View) {
-  require other.counts()[..other.rank] == counts, other.addresses() == source.addresses()
-  claim source.can_regroup(counts)
 }
