@@ -38,6 +38,7 @@ demo/main.stet turns a boat's soundings, holes and all, into charts: `stet build
 | 0x05 | `pick(to, from, axis, position)` | Keeps one position, such as a row, and drops the axis. |
 | 0x06 | `broadcast(to, from, axis, count)` | Inserts an axis along which the view repeats. |
 | 0x07 | `window(to, from, axis, width)` | Makes sliding windows, with a new last axis across each. |
+| 0x08 | `regroup(to, from, counts)` | Shows the same elements, in the same order, in another shape. |
 | 0x10 | `fill(to, value)` | Sets every element. |
 | 0x11 | `move(to, from)` | Copies every element. |
 | 0x12 | `combine(operator, to, left, right)` | Applies an operator to each pair of elements. |
@@ -49,13 +50,35 @@ demo/main.stet turns a boat's soundings, holes and all, into charts: `stet build
 | 0x23 | `masked_combine_value(operator, to, left, value, mask, hole)` | The same, with a number on the right. |
 | 0x24 | `masked_reduce(reduction, to, from, axes, mask, hole, empty)` | Folds the selected inputs. A total that has none becomes `empty`. |
 
-The first seven set the register `to`. The others write the cells that it describes.
+The first eight set the register `to`. The others write the cells that it describes.
 
 The operators, numbered from 0, are `add`, `subtract`, `multiply`, `divide`, `min`, `max`, `less` and `equal`, and the reductions are `sum`, `min`, `max`, `count` and `mean`. **Arithmetic wraps at 64 bits.** Division rounds toward zero, and a comparison gives 1 or 0. A `count` is how many inputs a total has, and a `mean` is their wrapped sum divided by that.
 
 In binary, an instruction is its opcode and then its fields. A register, an axis's number, an operator or a reduction takes a byte. Other numbers are in signed LEB128, and a list begins with its length in unsigned LEB128.
 
 A trap, such as `:shape_mismatch` or `:out_of_range`, ends `run` with a `Trapped` that names the instruction. The ones before it stay done. src/trap.stet lists the traps.
+
+## Regrouping
+`regroup` splits axes, joins them, and adds or drops axes of 1. Its counts have the same limits as in `describe`, and their product has to be the source's number of elements. The result is a view of the same cells, so writing to it changes the source.
+
+```stet
+import harbor/fathom { Array, Machine }
+
+fn main() {
+  var machine = Machine.new()
+  machine.load(0, Array { shape: [8], values: [500, 690, 910, 930, 510, 680, 920, 580] })
+  machine.allocate(1, [1, 2])
+  machine.run(fathom.encode([
+    // The line is a grid of 2 by 4, which has 1 by 2 squares of 2 by 2.
+    :regroup(to: 2, from: 0, counts: [1, 2, 2, 2]),
+    :reduce(:min, to: 1, from: 2, axes: [1, 3]),
+  ]))
+
+  Console.print("{machine.read(1).values}")  // [500, 580]
+}
+```
+
+**Not every view can take every shape.** A view has one stride for each axis, and `regroup` never moves an element. So it traps with `:needs_copy` if the elements wouldn't be evenly spaced along each new axis, as when a transposed grid, or the left half of a grid, becomes one line. To get that shape, `move` the view to an array that you've allocated, and regroup that. Splitting axes always works, and so does any regrouping of a whole array as it was loaded or allocated.
 
 ## Holes
 A masked instruction skips an element if the view in `mask` equals `hole` at the same index, and otherwise selects it. So a grid can be its own mask, and a comparison's result works with a `hole` of 0. The mask has the destination's shape, or in a reduction the source's, and may overlap anything. A skipped element's cell is left as it was, and a zero among the divisors only traps if it's selected.
@@ -125,12 +148,14 @@ These hold for every instruction, shape and overlap. The claims are on `Machine`
 - No instruction changes a cell outside its destination, or a register other than the one that it sets.
 - An instruction that reshapes a view changes no cell and causes no traffic.
 - After `describe`, the view has the shape and the addresses that were given. After a slice, transpose, reverse, pick, broadcast or window, it has the right shape, and each element has the address of the one that was asked for.
+- A regrouped view has exactly the shape that was given, and its source's cells and readings in the same order.
 - `load` and `allocate` add their array to the end of memory, and `read` returns a view's shape and elements. `read` fails exactly when the register is empty, or the view is over its limit.
 
 **Safety**
 - Every element of every register's view is in memory.
-- An instruction traps if its shapes don't match, even in a reduction or a mask, or if its slice is out of range.
+- An instruction traps if its shapes don't match, even in a reduction, a mask or a `regroup`, or if its slice is out of range.
 - It traps exactly when `Machine.must_refuse` gives a reason, so a good instruction never does.
+- `regroup` traps only if its source's register is empty, or no view at all has that shape and those cells in that order.
 - An instruction that traps changes no cell, register or count. Nor does a malformed program.
 - `decode`, `execute` and `run` always end. They, `load`, `allocate` and `read` never panic, unless a traffic count passes 2^63.
 
