@@ -140,10 +140,11 @@ With a mask, adding two grids or finding the least depth in each 4 × 4 square t
 There's no limit on time, and 16 bytes of code can spend days reducing a huge broadcast. If you don't trust the code, `decode` it and look at `view(from).size()` before you `execute` each reduction, or run it on a copy of the machine in `tasks.isolated`, with a limit on `cpu`.
 
 ## What's proved
-These hold for every instruction, shape and overlap. The claims are on `Machine` and its methods in fathom.stet, and on View's methods in src/view.stet.
+These hold for every instruction that's given to `execute`, whatever its shapes and overlaps. That `run` turns binary code into the right instructions, and executes them in order, is only tested.
 
 **Results**
-- `fill`, `move`, `combine`, `combine_value` and `reduce`, plain or masked, leave in the destination exactly the result of reading all their inputs first, the mask included. That covers the choice of a direction or a copy, the merging of axes, the tiles and the loops that write. The arithmetic is compared with exact arithmetic, wrapped to 64 bits.
+- `fill`, `move`, `combine`, `combine_value` and `reduce`, plain or masked, leave in the destination exactly the result of reading all their inputs first, the mask included. That covers the choice of a direction or a copy, the merging of axes, the tiles and the loops that write.
+- Each result is the exact answer, wrapped to 64 bits, except for a mean. That's the wrapped sum divided by the count, so it's only the true mean if the sum fits in 64 bits.
 - A masked instruction's results, and whether it traps, don't depend on what a source holds at a skipped element. A masked fill, move or combination leaves that element's cell as it was. A masked total is the reduction of just its selected inputs, or `empty` if it has none.
 - No instruction changes a cell outside its destination, or a register other than the one that it sets.
 - An instruction that reshapes a view changes no cell and causes no traffic.
@@ -153,32 +154,37 @@ These hold for every instruction, shape and overlap. The claims are on `Machine`
 
 **Safety**
 - Every element of every register's view is in memory.
-- An instruction traps if its shapes don't match, even in a reduction, a mask or a `regroup`, or if its slice is out of range.
-- It traps exactly when `Machine.must_refuse` gives a reason, so a good instruction never does.
-- `regroup` traps only if its source's register is empty, or no view at all has that shape and those cells in that order.
-- An instruction that traps changes no cell, register or count. Nor does a malformed program.
+- An instruction traps in each of these cases, and in no other:
+  - Its shapes don't match, even in a reduction, a mask or a `regroup`.
+  - Its slice, pick or window is out of range.
+  - It uses an empty register or an axis that isn't there, or lists an axis twice in a reduction.
+  - The view that it makes would reach outside memory, or have a negative count, or too many axes or elements.
+  - It's a `regroup`, and no start and strides could show the same cells, in the same order, in the new shape.
+  - Two elements of its destination are in the same cell.
+  - It divides by the number 0, or by an element that's 0 and isn't skipped.
+  - It asks for the minimum, maximum or mean of no elements, without a mask.
+- An instruction that traps changes no cell, register or count. Nor does a program that `run` rejects as malformed.
 - `decode`, `execute` and `run` always end. They, `load`, `allocate` and `read` never panic, unless a traffic count passes 2^63.
 
 **Traffic**
 - A plain elementwise instruction counts one write for each result and one read for each input, with divisors read twice. Each temporary write adds one more of both.
-- A plain `sum`, `min` or `max` counts a read for each input, a write to clear each total, and a read and a write for each update of a total. If the totals are temporary, it counts those writes as temporary, and adds a read and a write to copy each out.
-- Counts, means and masked instructions count what the table under "The core" says, for some number of updates U.
+- Reductions and masked instructions count what the table under "The core" and its notes say. But the number of updates, U, is only proved to be at most N, and at least 1 if any input is selected. A copy is only proved to be no larger than its source.
 - Outside a masked reduction, nothing is temporary unless the range of addresses of a source or a mask meets the destination's. A fill, move or combination never copies an operand that's the very same view as its destination.
 
 **Where the proofs stop**
-- They assume that the host doesn't run out of memory or time. A huge broadcast can still take days to reduce. If the host asks for more than it can hold, by `allocate` or by raising the `limit` of `read`, its process stops.
-- They're about what the counters say. Nothing watches the host's own loads and stores, so it's by reading src/kernel.stet and src/tallying.stet that you know that the two agree.
+- They assume that the host doesn't run out of memory or time. A huge broadcast can still take days to reduce. If the host asks for more than it can hold, by `allocate` or by raising the `limit` of `read`, its process stops. An instruction's temporary arrays can stop it too, since they may take three times as much room as the machine's memory.
+- The traffic proofs are about what the counters say. That the counters match the reads and writes that really happen is neither proved nor tested. To check it, read src/kernel.stet and src/tallying.stet.
 - They take the standard library's claims as given, including those that it only assumes.
 
-src/shape.stet, src/route.stet, src/formula.stet and src/folding.stet define the terms of the core's claims, and src/proofs/ has more lemmas.
+The claims are on `Machine` and its methods in fathom.stet, and on View's methods in src/view.stet. src/shape.stet, src/route.stet, src/formula.stet and src/folding.stet define the terms of the core's claims, and src/proofs/ has more lemmas.
 
 ## What's only tested
 Random instructions run on the processor and on a plain version that reads all its inputs first (tests/). They start from shapes with up to eight axes, with empty axes, and that go through the tiles, and from memory with few holes or many. Those tests and hand-worked cases repeat most of the above, and are all that checks:
 - which trap an instruction reports;
 - that `run` carries out its instructions in order, and stops at the first trap with its position;
 - the binary encoding, and that decoding undoes it;
-- how many updates a reduction makes, which the proof only limits to at most one for each element, and at least one if any is selected;
-- that a shift needs no copy, and how large a copy is, which the proof only limits to the size of its source;
+- how many updates a reduction makes;
+- that a shift needs no copy, and how large a copy is;
 - that axes are merged and transposes are tiled where they should be, and so the count of `inner_loops`;
 - that what an instruction allocates depends on its number of elements, and not on how far apart they are;
 - that `Machine.new` starts with the given cells, and that `take_traffic` resets the counts.
