@@ -1,6 +1,6 @@
 // Times typical instructions on square grids. The argument is the length of a side.
 
-import fathom { Array, Instruction, Machine }
+import fathom { Array, Instruction, Machine, Reduction }
 
 // Three grids, a line and a cell, and two spare registers.
 const a: u8 = 0
@@ -25,16 +25,27 @@ fn jobs(side: Int) -> List<(Text, List<Instruction>)> {
     ("add a transpose", [:transpose(x, a, 0, 1), :combine(:add, out, b, x)]),
     ("sum everything", [:reduce(:sum, cell, a, [0, 1])]),
     ("least of each column", [:reduce(:min, line, a, [0])]),
-    ("least of each 3 x 3", neighborhoods(side, width: 3, step: 1)),
-    ("least of each 4 x 4 bin", neighborhoods(side, width: 4, step: 4)),
+    ("least of each 3 x 3", neighborhoods(:min, side, width: 3, step: 1)),
+    ("least of each 4 x 4 bin", neighborhoods(:min, side, width: 4, step: 4)),
+    ("mean of all", [:reduce(:mean, cell, a, [0, 1])]),
+    ("column means", [:reduce(:mean, line, a, [0])]),
+    ("mean of each 3 x 3", neighborhoods(:mean, side, width: 3, step: 1)),
+    ("mean of each 4 x 4 bin", neighborhoods(:mean, side, width: 4, step: 4)),
     ("masked add", [:masked_combine(:add, out, a, b, a, 0)]),
     ("masked mean of all", [:masked_reduce(:mean, cell, a, [0, 1], a, 0, 0)]),
     ("masked column means", [:masked_reduce(:mean, line, a, [0], a, 0, 0)]),
-    ("masked 4 x 4 bins", neighborhoods(side, width: 4, step: 4, hole: 0)),
+    ("masked 4 x 4 bins", neighborhoods(:min, side, width: 4, step: 4, hole: 0)),
+    ("masked 4 x 4 means", neighborhoods(:mean, side, width: 4, step: 4, hole: 0)),
   ]
 }
 
-fn neighborhoods(side: Int, width: Int, step: Int, hole: Int? = none) -> List<Instruction> {
+fn neighborhoods(
+  reduction: Reduction,
+  side: Int,
+  width: Int,
+  step: Int,
+  hole: Int? = none,
+) -> List<Instruction> {
   count = (side - width) / step + 1
   [
     :window(x, a, 0, width),
@@ -44,9 +55,9 @@ fn neighborhoods(side: Int, width: Int, step: Int, hole: Int? = none) -> List<In
     :slice(y, out, 0, 0, count, 1),
     :slice(y, y, 1, 0, count, 1),
     if hole is some(missing) {
-      :masked_reduce(:min, y, x, [2, 3], x, missing, missing)
+      :masked_reduce(reduction, y, x, [2, 3], x, missing, missing)
     } else {
-      :reduce(:min, y, x, [2, 3])
+      :reduce(reduction, y, x, [2, 3])
     },
   ]
 }
