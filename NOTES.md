@@ -15,9 +15,10 @@
 9. The mask is an input like any other. However it overlaps the other operands, the result is that of reading them all first, and a trap leaves nothing written.
 10. A program that ran before there were masks keeps its binary code, results, traffic and speed, and all that was proved of it stays proved.
 11. A regrouped view has exactly the shape that I gave, and reads out exactly its source's readings, in the same order.
+12. A mean is the true mean of its selected inputs, rounded toward zero, whatever they hold and however the operands overlap.
 
 ## Other rules
-- A cell is a signed 64-bit integer, and there are no floats. Arithmetic wraps in two's complement, and never traps for overflow.
+- A cell is a signed 64-bit integer, and there are no floats. Arithmetic other than a mean wraps in two's complement, and never traps for overflow.
 - Instructions are "binary" in both senses: they have a binary encoding, and `combine` takes two operands.
 - A descriptor has up to 8 axes.
 - By default, `read` refuses a view that has over 2^24 elements and is also larger than memory. A host can pass another `limit`.
@@ -36,7 +37,6 @@
 - Division by zero traps. To find that out before writing, `combine` reads its divisors twice, and counts both.
 - Without a mask, the sum or the count of no elements is 0, and their minimum, maximum or mean traps.
 - A reduction traps if an axis is listed twice.
-- A mean is the wrapped sum, divided by the count and rounded toward zero.
 - A mask skips the elements at which it equals `hole`. It has the destination's shape, or in a reduction the source's, and may be any view.
 - With a mask, a zero in a grid of divisors traps only if it's selected. Dividing by the number 0 always traps, and so does a destination that repeats a cell.
 - A masked total that has no selected input becomes `empty`, even a sum or a count.

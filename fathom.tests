@@ -233,12 +233,12 @@ test "a mean rounds toward zero, and a count reads nothing" {
   expect machine.take_traffic() == Traffic { writes: 2, inner_loops: 1 }
 }
 
-test "a mean divides the sum after it has wrapped" {
+test "a mean divides the exact sum, even if that's just too large for a cell" {
   var machine = Machine.new()
   machine.load(0, Array { shape: [2], values: [Int.max_value(), 1] })
   machine.allocate(1, [])
   machine.execute(:reduce(:mean, 1, 0, [0]))
-  expect machine.read(1).values == [Int.min_value() / 2]
+  expect machine.read(1).values == [1 << 62]
 }
 
 test "the largest broadcast is counted at once" {

@@ -8,7 +8,7 @@ pub type Register = u8
 // Arithmetic wraps at 64 bits, division rounds toward zero, and a comparison gives 1 or 0.
 pub type Operator = add | subtract | multiply | divide | min | max | less | equal
 
-// A mean is the wrapped sum, divided by the count and rounded toward zero.
+// A sum wraps too. A mean is the exact sum, divided by the count and rounded toward zero.
 pub type Reduction = sum | min | max | count | mean
 
 pub type Instruction =
@@ -81,7 +81,7 @@ pub spec fn Reduction.gives(self, values: [Int], total: Int) -> Bool {
     :min => values.has(total) and every value in values { total <= value }
     :max => values.has(total) and every value in values { total >= value }
     :count => total == values.size
-    :mean => values.size > 0 and total == wrapped(values.sum()) / values.size
+    :mean => values.size > 0 and total == values.sum() / values.size
   }
 }
 

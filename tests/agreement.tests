@@ -325,6 +325,35 @@ test "so is a masked one, whose source may be its mask" (
   pair.execute(:masked_reduce(reduction, 0, 1, axes, each(1, 2), hole, empty))
 }
 
+// Memory has ordinary readings, and a few or many that are at the edge of what a cell can sum.
+test "a mean is the true mean, however large its inputs are and whatever they overlap" (seed: u64) {
+  var rng = random.new(seed)
+  (shape, hole) = (maybe_empty_shape(edit rng), random_hole(edit rng))
+  (axes, kept) = random_axes(edit rng, shape)
+  views = [random_view(edit rng, kept), random_view(edit rng, shape), random_view(edit rng, shape)]
+  var pair = Pair.new(edit rng, views, if rng.below(2) == 0 { hole } else { none })
+  inputs = max(views[1].size() / max(views[0].size(), 1), 2)
+  edges = [Int.max_value(), Int.min_value()].flat_map(
+    end => List.filled_by(3, k => end / inputs + k - 1) + [end]
+  )
+
+  (edge, percent) = (edges[rng.below(edges.size)], [3, 50, 100][rng.below(3)])
+  is_mixed = rng.below(2) == 0
+  for address in 0..pair.plain.cells.size {
+    if rng.below(100) >= percent { continue }
+    pair.execute(:describe(3, address, []))
+    pair.execute(:fill(3, if is_mixed { edges[rng.below(edges.size)] } else { edge }))
+  }
+
+  pair.execute(
+    each(
+      Instruction.reduce(:mean, 0, 1, axes),
+      Instruction.masked_reduce(:mean, 0, 1, axes, 1, hole, -1),
+      Instruction.masked_reduce(:mean, 0, 1, axes, 2, hole, -1),
+    )
+  )
+}
+
 test "a view is regrouped whenever a descriptor can show its cells in that shape" (seed: u64) {
   var rng = random.new(seed)
   shape = maybe_empty_shape(edit rng)

@@ -82,20 +82,14 @@ fn apply(operator: Operator, a: i128, b: i128) -> Int {
 }
 
 fn total(reduction: Reduction, values: [Int]) -> Int fails Trap {
+  var sum = i128(0)
+  for value in values { sum += value }
   match reduction {
-    :sum => {
-      var sum = i128(0)
-      for value in values { sum += value }
-      Int.wrap(sum)
-    }
+    :sum => Int.wrap(sum)
     :min => values.min() else fail :nothing_to_reduce
     :max => values.max() else fail :nothing_to_reduce
     :count => values.size
-    :mean => if values.is_empty() {
-      fail :nothing_to_reduce
-    } else {
-      total(:sum, values) / values.size
-    }
+    :mean => if values.is_empty() { fail :nothing_to_reduce } else { Int(sum / values.size) }
   }
 }
 
