@@ -41,7 +41,7 @@
 - With a mask, a zero in a grid of divisors traps only if it's selected. Dividing by the number 0 always traps, and so does a destination that repeats a cell.
 - A masked total that has no selected input becomes `empty`, even a sum or a count.
 - A mask is checked after the other operands, and before any divisor. That decides which trap is reported if there are two.
-- A reduction keeps its running totals in memory, so clearing and updating them is traffic. They're in a temporary array if it's masked, or if the destination's range of addresses meets the source's.
+- A reduction keeps its running totals in memory, so clearing and updating them is traffic. They're in a temporary array if it's masked, if the destination's range of addresses meets the source's, or if it's a mean that starts again for a huge input.
 - A reduction updates a total once for each selected input, or once for a whole inner loop if all of that goes to one total.
 - An operand that's the very same view as the destination of a fill, move or combination is never copied. A source that is copied is copied whole, with its skipped elements.
 - A cell that a source repeats counts as a read each time. `load`, `allocate`, `read` and an instruction that traps count for nothing.

@@ -52,7 +52,7 @@ demo/main.stet turns a boat's soundings, holes and all, into charts: `stet build
 
 The first eight set the register `to`. The others write the cells that it describes.
 
-The operators, numbered from 0, are `add`, `subtract`, `multiply`, `divide`, `min`, `max`, `less` and `equal`, and the reductions are `sum`, `min`, `max`, `count` and `mean`. **Arithmetic wraps at 64 bits.** Division rounds toward zero, and a comparison gives 1 or 0. A `count` is how many inputs a total has, and a `mean` is their wrapped sum divided by that.
+The operators, numbered from 0, are `add`, `subtract`, `multiply`, `divide`, `min`, `max`, `less` and `equal`, and the reductions are `sum`, `min`, `max`, `count` and `mean`. **Arithmetic and sums wrap at 64 bits.** Division rounds toward zero, and a comparison gives 1 or 0. A `count` is how many inputs a total has. A `mean` is their exact sum divided by that, rounded toward zero, so it never wraps.
 
 In binary, an instruction is its opcode and then its fields. A register, an axis's number, an operator or a reduction takes a byte. Other numbers are in signed LEB128, and a list begins with its length in unsigned LEB128.
 
@@ -115,13 +115,16 @@ In this table, N is the number of elements in the source or the mask, S of which
 | `masked_combine` | N + 2S, or to divide 2N + 3S | S | |
 | `sum`, `min`, `max` | N + U | T + U | |
 | `mean` | N + U + T | 2T + U | |
+| `mean` with a huge input | 5N + U + 4T | 3N + U + 6T | 3N + 4T |
 | `count` | 0 | T | |
 | Masked `sum`, `min`, `max` | N + S + 2U + T + F | 3T + 2U + F | 2T + 2U |
 | Masked `mean` | N + S + 2U + T + 2F | 3T + 2U + F | 2T + 2U |
+| Masked `mean` with a huge input | 2N + 5S + 2U + 4T | 3S + 2U + 7T | 3S + 2U + 6T |
 | Masked `count` | N + U + T + F | 2T + U + F | T + U |
 
 - If a source or a mask is copied aside, each element of the copy adds a read and a temporary write, even a skipped one.
-- If the range of addresses of a plain reduction's destination meets its source's, the T + U writes are temporary, and copying the totals out adds T reads and T writes. A `count` never needs that.
+- If the range of addresses of a plain reduction's destination meets its source's, the T + U writes are temporary, and copying the totals out adds T reads and T writes. A `count` never needs that. A `mean` with a huge input has the temporary writes, but doesn't copy those totals out.
+- A selected input is *huge* if it's further from 0 than (2^63 - 1) / (N / T), so that a sum of N / T like it might not fit in a cell. For the mean of a whole grid of 4000 × 4000, that's about 5.8 × 10^11. A mean that has met one starts again, with a tally and a sum of two cells for each total, in three temporary arrays. That takes up to about ten times as long.
 - A masked reduction always works in temporary arrays, so overlap costs it nothing more. It keeps a tally of each total's inputs, fills the destination with `empty`, and then writes the totals whose tally isn't 0. If N is 0, it only makes the T writes of that fill.
 
 These times are from bench/main.stet, for grids of 4000 × 4000 on one core of an AMD EPYC. They vary by about a fifth from run to run.
@@ -144,7 +147,7 @@ These hold for every instruction that's given to `execute`, whatever its shapes 
 
 **Results**
 - `fill`, `move`, `combine`, `combine_value` and `reduce`, plain or masked, leave in the destination exactly the result of reading all their inputs first, the mask included. That covers the choice of a direction or a copy, the merging of axes, the tiles and the loops that write.
-- Each result is the exact answer, wrapped to 64 bits, except for a mean. That's the wrapped sum divided by the count, so it's only the true mean if the sum fits in 64 bits.
+- A mean is the true mean of its selected inputs, rounded toward zero, whatever they hold. Every other result is the exact answer, wrapped to 64 bits.
 - A masked instruction's results, and whether it traps, don't depend on what a source holds at a skipped element. A masked fill, move or combination leaves that element's cell as it was. A masked total is the reduction of just its selected inputs, or `empty` if it has none.
 - No instruction changes a cell outside its destination, or a register other than the one that it sets.
 - An instruction that reshapes a view changes no cell and causes no traffic.

@@ -2,7 +2,7 @@
 
 import fathom { Array, Instruction, Machine, Reduction }
 
-// Three grids, a line and a cell, and two spare registers.
+// Three grids of depths and one of timestamps, a line and a cell, and two spare registers.
 const a: u8 = 0
 const b: u8 = 1
 const out: u8 = 2
@@ -10,6 +10,7 @@ const line: u8 = 3
 const cell: u8 = 4
 const x: u8 = 5
 const y: u8 = 6
+const times: u8 = 7
 
 fn jobs(side: Int) -> List<(Text, List<Instruction>)> {
   [
@@ -31,6 +32,7 @@ fn jobs(side: Int) -> List<(Text, List<Instruction>)> {
     ("column means", [:reduce(:mean, line, a, [0])]),
     ("mean of each 3 x 3", neighborhoods(:mean, side, width: 3, step: 1)),
     ("mean of each 4 x 4 bin", neighborhoods(:mean, side, width: 4, step: 4)),
+    ("mean of huge readings", [:reduce(:mean, cell, times, [0, 1])]),
     ("masked add", [:masked_combine(:add, out, a, b, a, 0)]),
     ("masked mean of all", [:masked_reduce(:mean, cell, a, [0, 1], a, 0, 0)]),
     ("masked column means", [:masked_reduce(:mean, line, a, [0], a, 0, 0)]),
@@ -87,6 +89,8 @@ fn main() -> u8 {
     machine.load(grid, Array { shape: [side, side], values })
   }
 
+  machine.allocate(times, [side, side])
+  machine.execute(:combine_value(:add, times, a, 1799000000000000000))
   machine.allocate(line, [side])
   machine.allocate(cell, [])
   for (name, program) in jobs(side) {

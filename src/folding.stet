@@ -7,6 +7,9 @@ import ./route { Point, are_distinct, are_inside }
 // A reduction that's just a running total.
 pub type Fold = Reduction where it is :sum | :min | :max
 
+// A mean sums its inputs in one cell, unless one of them is further from 0 than a limit.
+pub type Limit = Int where it >= 0
+
 // The running total that a reduction needs, if any.
 pub fn fold_for(reduction: Reduction) -> Fold? {
   match reduction {
@@ -34,6 +37,17 @@ pub fn identity(reduction: Fold) -> Int {
     :max => Int.min_value()
     else => never
   }
+}
+
+// The largest size of input for which a sum of this many is sure to fit in a cell.
+pub fn limit_for(inputs: Int) -> Limit { Int.max_value() / inputs }
+
+// With no limit, nothing is huge.
+pub inline fn is_huge(value: Int, limit: Limit?) -> Bool {
+  claim result == (limit is some(most) and (value > most or value < -most))
+
+  // One comparison is faster than two.
+  limit is some(most) and u64.wrap(value +% most) > 2 * u64(most)
 }
 
 pub spec fn folded(operator: Operator, first: Int, values: [Int]) -> Int {

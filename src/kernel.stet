@@ -6,7 +6,7 @@ import ./formula {
 import ./instruction { Operator, Reduction }
 import ./nest { Loop, Nest }
 import ./route { Point, are_distinct, are_inside, point }
-import ./folding { Fold, can_fold, folded, has_folded, operator_of }
+import ./folding { Fold, Limit, can_fold, folded, has_folded, is_huge, operator_of }
 
 // The work that instructions did, counted in elements.
 pub data Traffic {
@@ -24,6 +24,14 @@ pub fn Traffic.add(edit self, more: Traffic) {
   @writes += more.writes
   @temporary_writes += more.temporary_writes
   @inner_loops += more.inner_loops
+}
+
+// What a pass over a reduction's inputs cost, and whether any of them was beyond its limit.
+pub data Pass { traffic: Traffic = Traffic {}, met_huge: Bool = false }
+
+pub fn Pass.add(edit self, more: Pass) {
+  @traffic.add(more.traffic)
+  if more.met_huge { @met_huge = true }
 }
 
 const lanes = 8
@@ -84,26 +92,27 @@ inline fn arithmetic<n>(
 }
 
 // Folds each element of the second operand into the first, which repeats along the reduced axes.
-pub simd fn accumulate(edit cells: [Int], walk: Nest<2>, reduction: Fold) -> Traffic {
-  proved require can_fold(walk.visits(), cells.size)
+pub simd fn accumulate(edit cells: [Int], walk: Nest<2>, reduction: Fold, limit: Limit?) -> Pass {
+  proved require can_fold(walk.visits(), cells.size), reduction is :sum or limit is none
   claim never panics except [Traffic.add]
   claim has_folded(operator_of(reduction), old cells, cells, walk.visits())
-  claim result.counts_folding(walk.visits().size)
+  claim result.traffic.counts_folding(walk.visits().size)
 
   match reduction {
-    :sum => fold(edit cells, walk, :add)
-    :min => fold(edit cells, walk, :min)
-    :max => fold(edit cells, walk, :max)
+    :sum if limit is some(most) => fold(edit cells, walk, :add, most)
+    :sum => fold(edit cells, walk, :add, none)
+    :min => fold(edit cells, walk, :min, none)
+    :max => fold(edit cells, walk, :max, none)
     else => never
   }
 }
 
 // Looks at the runs outside the loops too, since they may be very short.
-inline fn fold(edit cells: [Int], walk: Nest<2>, operator: Operator) -> Traffic {
+inline fn fold(edit cells: [Int], walk: Nest<2>, operator: Operator, limit: Limit?) -> Pass {
   if walk.inner().strides[0] == 0 {
-    fold_runs(edit cells, walk, operator, has_one_total: true)
+    fold_runs(edit cells, walk, operator, limit, has_one_total: true)
   } else {
-    fold_runs(edit cells, walk, operator, has_one_total: false)
+    fold_runs(edit cells, walk, operator, limit, has_one_total: false)
   }
 }
 
@@ -111,17 +120,18 @@ inline fn fold_runs(
   edit cells: [Int],
   walk: Nest<2>,
   operator: Operator,
+  limit: Limit?,
   has_one_total: Bool,
-) -> Traffic {
+) -> Pass {
   proved require operator is not :divide, can_fold(walk.visits(), cells.size)
   proved require has_one_total == (walk.inner().strides[0] == 0)
   claim never panics except [Traffic.add]
   claim has_folded(operator, old cells, cells, walk.visits())
-  claim result.counts_folding(walk.visits().size)
+  claim result.traffic.counts_folding(walk.visits().size)
 
   run = walk.inner()
   spec (before, visits) = (cells, walk.visits())
-  var traffic = Traffic {}
+  var traffic = Traffic {}, met_huge = false
   walk.each_run((number, at) => {
     // The totals hold just what the runs so far have brought them.
     invariant has_folded(operator, before, cells, visits[..number * run.count])
@@ -132,8 +142,9 @@ inline fn fold_runs(
     spec (middle, done) = (cells, number * run.count)
     proof walk.run_is_next(run, number, at)
     if has_one_total {
-      fold_into_one(edit cells, at, run, operator)
+      if fold_into_one(edit cells, at, run, operator, limit) { met_huge = true }
     } else {
+      if limit is not none and has_huge_input(cells, at, run, limit) { met_huge = true }
       fold_into_each(edit cells, at, run, operator)
     }
 
@@ -142,7 +153,24 @@ inline fn fold_runs(
     traffic.add(Traffic { reads: run.count + updates, writes: updates, inner_loops: 1 })
   })
 
-  traffic
+  Pass { traffic, met_huge }
+}
+
+// The processor looks at each input as it adds it, so this isn't counted. The host does it just
+// before, since the loops that write work a block at a time and return nothing.
+inline fn has_huge_input(cells: [Int], at: [Int; 2], run: Loop<2>, limit: Limit?) -> Bool {
+  var met_huge = false
+  if run.strides[1] == 1 {
+    for value in cells[at[1]..at[1] + run.count] {
+      if is_huge(value, limit) { met_huge = true }
+    }
+  } else {
+    for i in 0..run.count {
+      if is_huge(cells[at[1] + i * run.strides[1]], limit) { met_huge = true }
+    }
+  }
+
+  met_huge
 }
 
 // Each element of the run has a total of its own, which is read as a left operand.
@@ -167,8 +195,15 @@ inline fn fold_into_each(edit cells: [Int], at: [Int; 2], run: Loop<2>, operator
   proof folding.separate_totals(operator, before, cells, visits, updates)
 }
 
-// A whole run goes into one cell, so its total stays in the host's registers.
-inline fn fold_into_one(edit cells: [Int], at: [Int; 2], run: Loop<2>, operator: Operator) {
+// A whole run goes into one cell, so its total stays in the host's registers. Returns whether it
+// has a huge input.
+inline fn fold_into_one(
+  edit cells: [Int],
+  at: [Int; 2],
+  run: Loop<2>,
+  operator: Operator,
+  limit: Limit?,
+) -> Bool {
   spec visits = run.visits_from(at)
   proved require operator is not :divide,
     run.count >= 1,
@@ -179,26 +214,30 @@ inline fn fold_into_one(edit cells: [Int], at: [Int; 2], run: Loop<2>, operator:
 
   spec values = visits.map(visit => cells.get(visit.left) else 0)
   prove are_inside([visits[0], visits[run.count - 1]], cells.size)
-  var total = cells[at[0]]
+  var total = cells[at[0]], met_huge = false
   if run.strides[1] == 1 {
     for i, value in cells[at[1]..at[1] + run.count] {
       invariant total == folded(operator, cells[at[0]], values[..i])
 
       prove values[..i + 1][..i] == values[..i] and values[i] == value
       total = apply(operator, total, value)
+      if is_huge(value, limit) { met_huge = true }
     }
   } else {
     for i in 0..run.count {
       invariant total == folded(operator, cells[at[0]], values[..i])
 
       prove values[..i + 1][..i] == values[..i] and visits[i].left == at[1] + i * run.strides[1]
-      total = apply(operator, total, cells[at[1] + i * run.strides[1]])
+      value = cells[at[1] + i * run.strides[1]]
+      total = apply(operator, total, value)
+      if is_huge(value, limit) { met_huge = true }
     }
   }
 
   prove values[..run.count] == values
   proof folding.one_total(operator, cells, visits, at[0], total)
   cells[at[0]] = total
+  met_huge
 }
 
 // Returns the traffic of reading every selected element, or none if one of them is zero. If there's

@@ -3,13 +3,14 @@
 
 part proofs/memory
 
+import ./averaging
 import ./formula { Formula, count_selected, masks_at, selected_in_both, selects }
 import ./instruction { Operator, Reduction }
-import ./kernel { Traffic }
+import ./kernel { Pass, Traffic }
 import ./nest { Nest, all_visits, have_one_shape, nth, together }
 import ./overlap { Order }
 import ./route { Point, are_inside, point }
-import ./folding { Fold, can_fold, folded, has_folded, identity, inputs, operator_of }
+import ./folding { Fold, Limit, can_fold, folded, has_folded, identity, inputs, operator_of }
 import ./view { View }
 import ./shape
 import ./tallying
@@ -131,14 +132,20 @@ pub fn Memory.reduce(edit self, reduction: Reduction, to: View, from: View) -> T
   spec before = @contents()
   proof groups_have_one_size(to, from, before, count)
   match reduction {
-    :sum | :min | :max => @fold(reduction, to, from)
+    :sum | :min | :max => @fold(reduction, to, from, limit: none).traffic
     :count => {
       traffic = @write([to], Formula(:constant(count)))
       proof is_filled(to, count, before, @contents())
       traffic
     }
     :mean => {
-      var traffic = @fold(:sum, to, from)
+      pass = @fold(:sum, to, from, folding.limit_for(count))
+      var traffic = pass.traffic
+      if pass.met_huge {
+        traffic.add(@average(to, from, mask: from, hole: none, empty: 0))
+        return traffic
+      }
+
       spec summed = @contents()
       traffic.add(@write([to, to], Formula(:combined(:divide, count))))
       proof sums_become_means(to, from, count, before, summed, @contents())
@@ -147,7 +154,8 @@ pub fn Memory.reduce(edit self, reduction: Reduction, to: View, from: View) -> T
   }
 }
 
-fn Memory.fold(edit self, reduction: Fold, to: View, from: View) -> Traffic {
+// If it meets a huge input, the totals are left unfinished, and the source is as it was.
+fn Memory.fold(edit self, reduction: Fold, to: View, from: View, limit: Limit?) -> Pass {
   proved require to.is_inside(@size),
     from.is_inside(@size),
     to.broadcasts_to(from),
@@ -155,28 +163,29 @@ fn Memory.fold(edit self, reduction: Fold, to: View, from: View) -> Traffic {
   proved require reduction is :sum or not from.is_empty()
   claim never panics except [Traffic.add]
   claim @size == old @size, to.has_every_change((old self).contents(), @contents())
-  claim has_totals(reduction, to, @contents(), from, (old self).contents())
-  claim result.counts_reducing(
-    reduction,
-    from.addresses().size,
-    to.addresses().size,
-    to.meets(from),
-  )
+  claim result.met_huge or has_totals(reduction, to, @contents(), from, (old self).contents())
+  claim result.met_huge
+    or result.traffic.counts_reducing(
+      reduction,
+      from.addresses().size,
+      to.addresses().size,
+      to.meets(from),
+    )
 
   spec before = @contents()
   if from.size() == 0 {
     traffic = @write([to], Formula(:constant(identity(reduction))))
     proof is_filled(to, identity(reduction), before, @contents())
-    return traffic
+    return Pass { traffic }
   }
 
   // Each total is written before its inputs are read, so no direction is safe if they overlap.
   if overlap.are_apart(to, from) {
     spec ready = @cells
-    traffic = @fold_apart(reduction, to, from)
+    pass = @fold_apart(reduction, to, from, limit)
     prove from.values_in(ready) == from.values_in(before)
     prove to.values_in(@cells) == to.values_in(@contents())
-    return traffic
+    return pass
   }
 
   totals = to.packed_at(@size)
@@ -188,26 +197,35 @@ fn Memory.fold(edit self, reduction: Fold, to: View, from: View) -> Traffic {
     prove from.values_in(grown) == from.values_in(before)
   }
 
-  var traffic = @fold_apart(reduction, totals, from)
-  traffic.temporary_writes = traffic.writes
+  var pass = @fold_apart(reduction, totals, from, limit)
+  pass.traffic.temporary_writes = pass.traffic.writes
+  if pass.met_huge { return pass }
+
   spec reduced = @cells
-  traffic.add(@write_in_order([to, totals], :any_order, Formula(:same)))
+  pass.traffic.add(@write_in_order([to, totals], :any_order, Formula(:same)))
   proof is_copied(to, totals, reduced, @cells)
-  traffic
+  pass
 }
 
 // The same for views that are apart, and may be in temporary cells.
-fn Memory.fold_apart(edit self, reduction: Fold, totals: View, from: View) -> Traffic {
+fn Memory.fold_apart(edit self, reduction: Fold, totals: View, from: View, limit: Limit?) -> Pass {
   proved require totals.is_inside(@cells.size), from.is_inside(@cells.size), not from.is_empty()
   proved require totals.broadcasts_to(from), not totals.has_repeats()
   proved require totals.top() < from.bottom() or from.top() < totals.bottom()
   claim never panics except [Traffic.add]
   claim @size == old @size, totals.has_every_change(old @cells, @cells)
   claim has_totals(reduction, totals, @cells, from, old @cells)
-  claim result.counts_reducing(reduction, from.addresses().size, totals.addresses().size, false)
+  claim result.traffic.counts_reducing(
+    reduction,
+    from.addresses().size,
+    totals.addresses().size,
+    false,
+  )
 
   spec before = @cells
-  var traffic = @write_in_order([totals], :any_order, Formula(:constant(identity(reduction))))
+  var pass = Pass {
+    traffic: @write_in_order([totals], :any_order, Formula(:constant(identity(reduction)))),
+  }
 
   // The source is the larger, so it chooses the order.
   repeated = totals.broadcast_like(from)
@@ -220,25 +238,25 @@ fn Memory.fold_apart(edit self, reduction: Fold, totals: View, from: View) -> Tr
     walk_can_fold(from, repeated, visits, cleared.size)
   }
 
-  traffic.add(accumulate_parts(edit @cells, parts, reduction))
+  pass.add(accumulate_parts(edit @cells, parts, reduction, limit))
   proof walk_has_totals(reduction, totals, repeated, from, visits, cleared, @cells)
-  traffic
+  pass
 }
 
 // Folds each part in turn. In these nests the source comes first, and then the totals.
-fn accumulate_parts(edit cells: [Int], parts: [Nest<2>], reduction: Fold) -> Traffic {
+fn accumulate_parts(edit cells: [Int], parts: [Nest<2>], reduction: Fold, limit: Limit?) -> Pass {
   spec visits = exchanged_visits(parts)
   spec operator = operator_of(reduction)
   proved require can_fold(visits, cells.size)
   claim never panics except [Traffic.add]
-  claim has_folded(operator, old cells, cells, visits), result.counts_folding(visits.size)
+  claim has_folded(operator, old cells, cells, visits), result.traffic.counts_folding(visits.size)
 
   spec before = cells
-  var traffic = Traffic {}
+  var pass = Pass {}
   for k, part in parts {
     // The totals and the counts hold just what the parts so far have brought them.
     invariant has_folded(operator, before, cells, exchanged_visits(parts[..k]))
-    invariant traffic.counts_folding(all_visits(parts[..k]).size)
+    invariant pass.traffic.counts_folding(all_visits(parts[..k]).size)
 
     walk = nest.exchanged(part)
     spec (middle, done, next) =
@@ -248,10 +266,30 @@ fn accumulate_parts(edit cells: [Int], parts: [Nest<2>], reduction: Fold) -> Tra
       prove visits[..done] == exchanged_visits(parts[..k]) and visits[done..next] == walk.visits()
     }
 
-    traffic.add(kernel.accumulate(edit cells, walk, reduction))
+    pass.add(kernel.accumulate(edit cells, walk, reduction, limit))
     proof folding.has_folded_on(operator, before, middle, cells, visits, done, next)
   }
 
+  pass
+}
+
+// Writes the means of inputs of any size, by way of three temporary arrays. If there's no hole, the
+// mask is ignored.
+fn Memory.average(edit self, to: View, from: View, mask: View, hole: Int?, empty: Int) -> Traffic {
+  (highs, lows, end) = (@size + to.size(), @size + 2 * to.size(), @size + 3 * to.size())
+  @cells.grow_to(end, 0)
+  views = [from, to.packed_at(0).broadcast_like(from), mask]
+  var traffic = averaging.average(
+    @cells[..@size],
+    edit @cells[@size..highs],
+    edit @cells[highs..lows],
+    edit @cells[lows..end],
+    nest.in_memory_order(views).tiled(),
+    hole,
+    empty,
+  )
+  traffic.temporary_writes = traffic.writes
+  traffic.add(@write_in_order([to, to.packed_at(@size)], :any_order, Formula(:same)))
   traffic
 }
 
@@ -287,8 +325,14 @@ pub fn Memory.reduce_selected(
   }
 
   // The destination isn't touched until everything has been read, so it may overlap anything.
-  var traffic = @tally(folding.fold_for(reduction), to, from, mask, hole)
-  traffic.temporary_writes = traffic.writes
+  limit = if reduction is :mean { folding.limit_for(from.size() / to.size()) } else { none }
+  pass = @tally(folding.fold_for(reduction), to, from, mask, hole, limit)
+  var traffic = Traffic { ..pass.traffic, temporary_writes: pass.traffic.writes }
+  if pass.met_huge {
+    traffic.add(@average(to, from, mask, hole, empty))
+    return traffic
+  }
+
   spec (tallies, totals) = (@spare(0, to), @spare(1, to))
   traffic.add(@write_totals(reduction, to, empty))
   proof finished_totals_are_right(
@@ -304,7 +348,15 @@ pub fn Memory.reduce_selected(
 }
 
 // Makes two temporary arrays of the destination's size, for the tallies and then the totals.
-fn Memory.tally(edit self, fold: Fold?, to: View, from: View, mask: View, hole: Int) -> Traffic {
+fn Memory.tally(
+  edit self,
+  fold: Fold?,
+  to: View,
+  from: View,
+  mask: View,
+  hole: Int,
+  limit: Limit?,
+) -> Pass {
   proved require from.is_inside(@size), mask.is_inside(@size), not from.is_empty()
   proved require to.broadcasts_to(from), have_one_shape([from, mask])
   spec masks = mask.values_in((old self).contents())
@@ -318,7 +370,7 @@ fn Memory.tally(edit self, fold: Fold?, to: View, from: View, mask: View, hole: 
     @spare(1, to),
   )
   claim tallying.counts_tallying(
-    result,
+    result.traffic,
     fold is not none,
     hole,
     masks,
@@ -337,16 +389,17 @@ fn Memory.tally(edit self, fold: Fold?, to: View, from: View, mask: View, hole: 
     masks_are_visited(views, hole, visits, before)
   }
 
-  traffic = tallying.tally(
+  pass = tallying.tally(
     @cells[..@size],
     edit @cells[@size..middle],
     edit @cells[middle..end],
     parts,
     fold,
     hole,
+    limit,
   )
   proof walk_is_tallied(fold, positions, views, hole, visits, before, @spare(0, to), @spare(1, to))
-  traffic
+  pass
 }
 
 // Writes a masked reduction's results, from the two arrays that `tally` made.

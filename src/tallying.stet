@@ -5,10 +5,10 @@
 
 part proofs/tallying
 
-import ./folding { Fold, folded, identity, operator_of }
+import ./folding { Fold, Limit, folded, identity, is_huge, operator_of }
 import ./formula { apply, count_selected, masks_at }
 import ./instruction { Operator }
-import ./kernel { Traffic }
+import ./kernel { Pass, Traffic }
 import ./nest { Loop, Nest, all_visits }
 import ./route { Point, point }
 import ./view { max_elements }
@@ -21,7 +21,8 @@ pub fn tally(
   parts: [Nest<3>],
   fold: Fold?,
   hole: Int,
-) -> Traffic {
+  limit: Limit?,
+) -> Pass {
   spec visits = all_visits(parts)
   proved require totals.size == tallies.size,
     are_in_range(visits, cells.size, tallies.size),
@@ -32,7 +33,7 @@ pub fn tally(
   }
 
   claim counts_tallying(
-    result,
+    result.traffic,
     fold is not none,
     hole,
     masks_at(cells, visits),
@@ -40,10 +41,10 @@ pub fn tally(
   )
 
   tallies.fill(0)
-  var traffic = Traffic { writes: tallies.size, inner_loops: 1 }
+  var pass = Pass { traffic: Traffic { writes: tallies.size, inner_loops: 1 } }
   if fold is some(reduction) {
     totals.fill(identity(reduction))
-    traffic.add(Traffic { writes: totals.size, inner_loops: 1 })
+    pass.traffic.add(Traffic { writes: totals.size, inner_loops: 1 })
   }
 
   spec (cleared, operator) = (Ledger { tallies, totals }, operator_for(fold))
@@ -52,7 +53,7 @@ pub fn tally(
     invariant Ledger { tallies, totals }
       == cleared.after(operator, cells, all_visits(parts[..k]), hole)
     invariant counts_tallying(
-      traffic,
+      pass.traffic,
       fold is not none,
       hole,
       masks_at(cells, all_visits(parts[..k])),
@@ -65,7 +66,7 @@ pub fn tally(
       formula.selected_in_both(hole, cells, all_visits(parts[..k]), part.visits())
     }
 
-    traffic.add(tally_part(cells, edit tallies, edit totals, part, fold, hole))
+    pass.add(tally_part(cells, edit tallies, edit totals, part, fold, hole, limit))
   }
 
   prove every t in 0..tallies.size {
@@ -74,7 +75,7 @@ pub fn tally(
     cleared.has_inputs_after(operator, cells, visits, hole, t)
   }
 
-  traffic
+  pass
 }
 
 // Chooses the operator outside the loops, so that each gets loops of its own.
@@ -85,18 +86,27 @@ fn tally_part(
   walk: Nest<3>,
   fold: Fold?,
   hole: Int,
-) -> Traffic {
+  limit: Limit?,
+) -> Pass {
   proved require Ledger { tallies, totals }.can_take(walk.visits(), cells.size)
   claim never panics
   claim Ledger { tallies, totals }
     == (old Ledger { tallies, totals }).after(operator_for(fold), cells, walk.visits(), hole)
-  claim counts_tallying(result, fold is not none, hole, masks_at(cells, walk.visits()), cleared: 0)
+  claim counts_tallying(
+    result.traffic,
+    fold is not none,
+    hole,
+    masks_at(cells, walk.visits()),
+    cleared: 0,
+  )
 
   match fold {
-    none => tally_runs(cells, edit tallies, edit totals, walk, none, hole)
-    some(:sum) => tally_runs(cells, edit tallies, edit totals, walk, :add, hole)
-    some(:min) => tally_runs(cells, edit tallies, edit totals, walk, :min, hole)
-    some(:max) => tally_runs(cells, edit tallies, edit totals, walk, :max, hole)
+    none => tally_runs(cells, edit tallies, edit totals, walk, none, hole, none)
+    some(:sum) if limit is some(most) =>
+      tally_runs(cells, edit tallies, edit totals, walk, :add, hole, most)
+    some(:sum) => tally_runs(cells, edit tallies, edit totals, walk, :add, hole, none)
+    some(:min) => tally_runs(cells, edit tallies, edit totals, walk, :min, hole, none)
+    some(:max) => tally_runs(cells, edit tallies, edit totals, walk, :max, hole, none)
     else => never
   }
 }
@@ -108,13 +118,14 @@ inline fn tally_runs(
   walk: Nest<3>,
   operator: Operator?,
   hole: Int,
-) -> Traffic {
+  limit: Limit?,
+) -> Pass {
   proved require operator != :divide, Ledger { tallies, totals }.can_take(walk.visits(), cells.size)
   claim never panics
   claim Ledger { tallies, totals }
     == (old Ledger { tallies, totals }).after(operator, cells, walk.visits(), hole)
   claim counts_tallying(
-    result,
+    result.traffic,
     operator is not none,
     hole,
     masks_at(cells, walk.visits()),
@@ -123,7 +134,7 @@ inline fn tally_runs(
 
   run = walk.inner()
   spec (before, visits) = (Ledger { tallies, totals }, walk.visits())
-  var elements = 0, selected = 0, updates = 0, runs = 0
+  var elements = 0, selected = 0, updates = 0, runs = 0, met_huge = false
   walk.each_run((number, at) => {
     // The tallies, the totals and the counts hold just what the runs so far have brought them.
     invariant elements == number * run.count, 0 <= runs <= elements <= visits.size
@@ -137,26 +148,33 @@ inline fn tally_runs(
       formula.selected_in_both(hole, cells, visits[..elements], run.visits_from(at))
     }
 
-    if run.strides[1] == 0 {
-      selected += tally_into_one(cells, edit tallies, edit totals, at, run, operator, hole)
-      updates += 1
+    has_one_total = run.strides[1] == 0
+    found = if has_one_total {
+      tally_into_one(cells, edit tallies, edit totals, at, run, operator, hole, limit)
     } else {
-      found = tally_into_each(cells, edit tallies, edit totals, at, run, operator, hole)
-      selected += found
-      updates += found
+      tally_into_each(cells, edit tallies, edit totals, at, run, operator, hole, limit)
     }
 
+    if found.huge > 0 { met_huge = true }
+    selected += found.selected
+    updates += if has_one_total { 1 } else { found.selected }
     elements += run.count
     runs += 1
   })
 
   prove visits[..elements] == visits
   (inputs, writes) = if operator is none { (0, updates) } else { (selected, 2 * updates) }
-  Traffic { reads: elements + inputs + writes, writes, inner_loops: runs }
+  Pass {
+    traffic: Traffic { reads: elements + inputs + writes, writes, inner_loops: runs },
+    met_huge,
+  }
 }
 
-// A whole run goes into one total, so that stays in the host's registers. Returns how many elements
-// are selected.
+// How many of a run's elements are selected, and how many of those are huge. Counting the huge ones
+// is faster than setting a flag, which takes a branch.
+data Found { selected: Int, huge: Int }
+
+// A whole run goes into one total, so that stays in the host's registers.
 inline fn tally_into_one(
   cells: [Int],
   edit tallies: [Int],
@@ -165,7 +183,8 @@ inline fn tally_into_one(
   run: Loop<3>,
   operator: Operator?,
   hole: Int,
-) -> Int {
+  limit: Limit?,
+) -> Found {
   spec visits = run.visits_from(at)
   proved require operator != :divide,
     run.count >= 1,
@@ -174,28 +193,43 @@ inline fn tally_into_one(
   claim never panics
   claim Ledger { tallies, totals }
     == (old Ledger { tallies, totals }).after(operator, cells, visits, hole)
-  claim result == count_selected(hole, masks_at(cells, visits))
+  claim result.selected == count_selected(hole, masks_at(cells, visits))
 
   spec before = Ledger { tallies, totals }
   prove visits[0] == point(at)
   t = at[1]
-  var found = 0, total = if operator is none { 0 } else { totals[t] }
-  for i in 0..run.count {
-    // Storing the tally and the total now would account for the run up to here.
-    invariant before.updated(t, found, operator, total)
-      == before.after(operator, cells, visits[..i], hole)
-    invariant found == count_selected(hole, masks_at(cells, visits[..i]))
+  var found = 0, huge = 0, total = if operator is none { 0 } else { totals[t] }
+  if limit is not none and operator is some(op) and run.strides[0] == 1 and run.strides[2] == 1 {
+    // Without a guard on each index, there's time to look for huge inputs.
+    (values, masks) = (cells[at[0]..at[0] + run.count], cells[at[2]..at[2] + run.count])
+    for i in 0..run.count {
+      if masks[i] == hole { continue }
+      found += 1
+      total = apply(op, total, values[i])
+      huge += Int(is_huge(values[i], limit))
+    }
+  } else {
+    for i in 0..run.count {
+      // Storing the tally and the total now would account for the run up to here.
+      invariant before.updated(t, found, operator, total)
+        == before.after(operator, cells, visits[..i], hole)
+      invariant found == count_selected(hole, masks_at(cells, visits[..i]))
 
-    prove visits[..i + 1][..i] == visits[..i]
-      and visits[i] == point(at).moved(point(run.strides), i)
-    if cells[at[2] + i * run.strides[2]] == hole { continue }
-    found += 1
-    if operator is some(op) { total = apply(op, total, cells[at[0] + i * run.strides[0]]) }
+      prove visits[..i + 1][..i] == visits[..i]
+        and visits[i] == point(at).moved(point(run.strides), i)
+      if cells[at[2] + i * run.strides[2]] == hole { continue }
+      found += 1
+      if operator is some(op) {
+        value = cells[at[0] + i * run.strides[0]]
+        total = apply(op, total, value)
+        huge += Int(is_huge(value, limit))
+      }
+    }
   }
 
   tallies[t] += found
   if operator is not none { totals[t] = total }
-  found
+  Found { selected: found, huge }
 }
 
 // The same, if each element of the run has a total of its own.
@@ -207,7 +241,8 @@ inline fn tally_into_each(
   run: Loop<3>,
   operator: Operator?,
   hole: Int,
-) -> Int {
+  limit: Limit?,
+) -> Found {
   spec visits = run.visits_from(at)
   proved require operator != :divide,
     run.count >= 1,
@@ -215,11 +250,11 @@ inline fn tally_into_each(
   claim never panics
   claim Ledger { tallies, totals }
     == (old Ledger { tallies, totals }).after(operator, cells, visits, hole)
-  claim result == count_selected(hole, masks_at(cells, visits))
+  claim result.selected == count_selected(hole, masks_at(cells, visits))
 
   spec before = Ledger { tallies, totals }
   prove visits[0] == point(at)
-  var found = 0
+  var found = 0, huge = 0
   for i in 0..run.count {
     invariant Ledger { tallies, totals } == before.after(operator, cells, visits[..i], hole)
     invariant found == count_selected(hole, masks_at(cells, visits[..i]))
@@ -231,11 +266,13 @@ inline fn tally_into_each(
     t = at[1] + i * run.strides[1]
     tallies[t] += 1
     if operator is some(op) {
-      totals[t] = apply(op, totals[t], cells[at[0] + i * run.strides[0]])
+      value = cells[at[0] + i * run.strides[0]]
+      totals[t] = apply(op, totals[t], value)
+      huge += Int(is_huge(value, limit))
     }
   }
 
-  found
+  Found { selected: found, huge }
 }
 
 // The claims above are written in these terms.

@@ -28,12 +28,13 @@ fn Pair.new(edit rng: Rng, views: [View], hole: Int? = none) -> Pair {
 
 fn Pair.execute(edit self, instruction: Instruction) {
   selection = @selection(instruction)
+  is_huge = @is_huge_mean(instruction, selection)
   expected = trap_of(() => @plain.execute(instruction))
   expect trap_of(() => @real.execute(instruction)) == expected
   expect @real.cells() == @plain.cells
   traffic = @real.take_traffic()
   if expected is none {
-    @check_traffic(instruction, selection, traffic)
+    @check_traffic(instruction, selection, is_huge, traffic)
   } else {
     expect traffic == Traffic {}
   }
@@ -53,8 +54,26 @@ fn Pair.selection(self, instruction: Instruction) -> List<Bool> {
   listed.addresses.map(address => @plain.cells[address] != hole)
 }
 
+// Whether it's a mean with a selected input so large that a total made only of that would overflow.
+fn Pair.is_huge_mean(self, instruction: Instruction, selection: [Bool]) -> Bool {
+  :reduce(:mean, to, from, _) | :masked_reduce(:mean, to, from, ..) = instruction else return false
+  totals = @plain.registers.get(to) else return false
+  source = @plain.registers.get(from) else return false
+  inputs = source.addresses.size / max(totals.addresses.size, 1)
+  source.addresses.size.any_below(at => {
+    sum = i128(@plain.cells[source.addresses[at]]) * inputs
+    selection.get(at) != false and max(sum, -sum) > Int.max_value()
+  })
+}
+
 // Beyond its temporary arrays, an instruction reads each input and writes each result once.
-fn Pair.check_traffic(self, instruction: Instruction, selection: [Bool], traffic: Traffic) {
+fn Pair.check_traffic(
+  self,
+  instruction: Instruction,
+  selection: [Bool],
+  is_huge: Bool,
+  traffic: Traffic,
+) {
   selected = selection.count(is_selected => is_selected)
   (to, passes) = match instruction {
     :fill(to, _) => (to, 0)
@@ -62,7 +81,7 @@ fn Pair.check_traffic(self, instruction: Instruction, selection: [Bool], traffic
     :combine(operator, to, _, _) => (to, if operator is :divide { 3 } else { 2 })
     :reduce(:count, to, _, _) => (to, 0)
     :reduce(reduction, to, from, axes) =>
-      return @check_reduction_traffic(reduction, to, from, axes, traffic)
+      return @check_reduction_traffic(reduction, to, from, axes, is_huge, traffic)
     :masked_fill(to, _, mask, _) => return @check_masked_traffic(to, [mask], selected, traffic)
     :masked_combine(operator, to, left, right, mask, _) => {
       // The search for a zero reads the mask, and the divisors that it selects.
@@ -76,7 +95,7 @@ fn Pair.check_traffic(self, instruction: Instruction, selection: [Bool], traffic
       inputs = groups(@plain.view(to), @plain.view(from), axes)
         .map(group => group.count(at => selection[at]))
       updates = masked_updates(@real.view(from), @real.view(mask), axes, selected)
-      return check_tallying_traffic(reduction, selection.size, inputs, updates, traffic)
+      return check_tallying_traffic(reduction, selection.size, inputs, updates, is_huge, traffic)
     }
     else => return
   }
@@ -98,17 +117,26 @@ fn Pair.check_masked_traffic(self, to: u8, inputs: [u8], selected: Int, traffic:
 
 // Each total is cleared, and then read and written once for each update. If the two ranges of
 // addresses meet, all of that is in a temporary array, which is then copied to the destination. A
-// mean then divides each total where it is.
+// mean then divides each total where it is, or starts again if it has a huge input.
 fn Pair.check_reduction_traffic(
   self,
   reduction: Reduction,
   to: u8,
   from: u8,
   axes: [u8],
+  is_huge: Bool,
   traffic: Traffic,
 ) {
   updates = @size(from) / folded_at_once(@real.view(from), @real.view(from), axes)
   is_temporary = ranges_meet(@plain.view(to).addresses, @plain.view(from).addresses)
+  if is_huge {
+    expect traffic.reads == 5 * @size(from) + updates + 4 * @size(to)
+    expect traffic.writes == 3 * @size(from) + updates + 6 * @size(to)
+    expect traffic.temporary_writes
+      == 3 * @size(from) + 4 * @size(to) + if is_temporary { @size(to) + updates } else { 0 }
+    return
+  }
+
   copies = if is_temporary { @size(to) } else { 0 }
   divisions = if reduction is :mean { @size(to) } else { 0 }
   expect traffic.reads == @size(from) + updates + copies + divisions
@@ -122,11 +150,19 @@ fn check_tallying_traffic(
   elements: Int,
   inputs: [Int],
   updates: Int,
+  is_huge: Bool,
   traffic: Traffic,
 ) {
   (totals, filled) = (inputs.size, inputs.count(count => count > 0))
   if elements == 0 {
     expect traffic == Traffic { writes: totals, inner_loops: traffic.inner_loops }
+    return
+  }
+
+  if is_huge {
+    expect traffic.reads == 2 * elements + 5 * inputs.sum() + 2 * updates + 4 * totals
+    expect traffic.temporary_writes == 3 * inputs.sum() + 2 * updates + 6 * totals
+    expect traffic.writes == traffic.temporary_writes + totals
     return
   }
 

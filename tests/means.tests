@@ -1,6 +1,6 @@
 // Means of readings whose sum doesn't fit in a cell.
 
-import fathom { Array, Instruction, Machine }
+import fathom { Array, Instruction, Machine, Traffic }
 
 const hole = -9999
 const most = Int.max_value()
@@ -50,4 +50,24 @@ test "the means of huge columns can replace the first row" {
   machine.execute(:pick(1, 0, axis: 0, position: 0))
   machine.execute(:masked_reduce(:mean, 1, 0, [0], mask: 0, hole: hole, empty: hole))
   expect machine.cells() == [most - 1, hole, 570] + rest
+}
+
+fn traffic_of(instruction: Instruction, values: [Int]) -> Traffic {
+  var machine = with_line(values)
+  machine.execute(instruction)
+  machine.traffic
+}
+
+test "a mean costs more only if a total made of one of its readings would overflow" {
+  mean = Instruction.reduce(:mean, 1, 0, [0])
+  edge = each(1, -1) * (most / 3)
+  expect traffic_of(mean, [edge, edge, edge]) == Traffic { reads: 5, writes: 3, inner_loops: 3 }
+  expect traffic_of(mean, [0, 0, edge + edge.sign()])
+    == Traffic { reads: 20, writes: 16, temporary_writes: 13, inner_loops: 8 }
+}
+
+test "a huge reading costs nothing if it's skipped" {
+  mean = Instruction.masked_reduce(:mean, 1, 0, [0], mask: 0, hole: least, empty: 0)
+  expect traffic_of(mean, [510, least, 640])
+    == Traffic { reads: 10, writes: 6, temporary_writes: 4, inner_loops: 5 }
 }
