@@ -6,6 +6,7 @@
 pub module
 
 import ./src/encoding
+import ./src/folding
 import ./src/formula { Formula }
 import ./src/instruction
 import ./src/kernel
@@ -635,6 +636,8 @@ pub spec fn Machine.has_counted(self, instruction: Instruction, before: Machine)
       inputs = if operator is :divide { 3 * size } else { 2 * size }
       spent.is_elementwise(inputs, size, @may_copy(to, left) + @may_copy(to, right))
     }
+    :reduce(reduction, to, from, _) if before.restarts(reduction, from, from, none, size) =>
+      spent.is_restarted_mean(@values(from).size, size, @ranges_meet(to, from))
     :reduce(reduction, to, from, _) => {
       // A mean reads and writes each of its sums once more, to divide it.
       divisions = if reduction is :mean { size } else { 0 }
@@ -653,6 +656,9 @@ pub spec fn Machine.has_counted(self, instruction: Instruction, before: Machine)
       may_copy = @may_copy(to, left) + @may_copy(to, right) + @may_copy(to, mask)
       spent.is_elementwise(inputs, selected, may_copy)
     }
+    :masked_reduce(reduction, _, from, _, mask, hole, _)
+      if before.restarts(reduction, from, mask, hole, size) =>
+        spent.is_restarted_masked_mean(before.values(from).size, before.selected(mask, hole), size)
     :masked_reduce(reduction, _, from, axes, mask, hole, _) => {
       (inputs, owners) = (before.values(from), before.owners(from, axes, mask, hole))
       owners.size == inputs.size
@@ -711,6 +717,33 @@ spec fn Spent.is_masked_reduction(
       :mean =>
         @temporary % 2 == 0 and @reads == elements + selected + 2 * updates + finishing + filled
     }
+}
+
+// Whether it's a mean with a selected input that's huge, as the README defines that.
+spec fn Machine.restarts(
+  self,
+  reduction: Reduction,
+  from: Register,
+  mask: Register,
+  hole: Int?,
+  totals: Int,
+) -> Bool {
+  folding.restarts(reduction, @values(from), @values(mask), hole, totals)
+}
+
+spec fn Spent.is_restarted_mean(self, elements: Int, totals: Int, is_temporary: Bool) -> Bool {
+  updates = @writes - 3 * elements - 6 * totals
+  1 <= updates <= elements
+    and @reads == 5 * elements + updates + 4 * totals
+    and @temporary == 3 * elements + 4 * totals + if is_temporary { totals + updates } else { 0 }
+}
+
+spec fn Spent.is_restarted_masked_mean(self, elements: Int, selected: Int, totals: Int) -> Bool {
+  updates = (@temporary - 3 * selected - 6 * totals) / 2
+  min(selected, 1) <= updates <= elements
+    and @temporary == 3 * selected + 2 * updates + 6 * totals
+    and @writes == @temporary + totals
+    and @reads == 2 * elements + 5 * selected + 2 * updates + 4 * totals
 }
 
 spec fn Machine.ranges_meet(self, a: Register, b: Register) -> Bool {

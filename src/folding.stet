@@ -1,6 +1,6 @@
 // How a reduction's running totals come to hold the right results.
 
-import ./formula { Formula }
+import ./formula { Formula, selects }
 import ./instruction { Operator, Reduction, wrapped }
 import ./route { Point, are_distinct, are_inside }
 
@@ -40,14 +40,50 @@ pub fn identity(reduction: Fold) -> Int {
 }
 
 // The largest size of input for which a sum of this many is sure to fit in a cell.
-pub fn limit_for(inputs: Int) -> Limit { Int.max_value() / inputs }
+pub fn limit_for(inputs: Int) -> Limit {
+  proved require inputs >= 1
+
+  Int.max_value() / inputs
+}
 
 // With no limit, nothing is huge.
 pub inline fn is_huge(value: Int, limit: Limit?) -> Bool {
-  claim result == (limit is some(most) and (value > most or value < -most))
+  claim never panics
+  claim result == exceeds(value, limit)
 
   // One comparison is faster than two.
   limit is some(most) and u64.wrap(value +% most) > 2 * u64(most)
+}
+
+pub spec fn exceeds(value: Int, limit: Int?) -> Bool {
+  limit is some(most) and (value > most or value < -most)
+}
+
+// Whether any of the points takes a huge element to its total.
+pub spec fn brings_huge(cells: [Int], points: [Point], limit: Int?) -> Bool {
+  any each in points { exceeds(cells.get(each.left) else 0, limit) }
+}
+
+// Whether any of the values is selected and huge. With no hole, the masks are ignored.
+pub spec fn has_huge(values: [Int], masks: [Int], hole: Int?, limit: Int?) -> Bool {
+  opaque
+
+  any p in 0..values.size {
+    selects(hole, masks.get(p) else 0) and exceeds(values[p], limit)
+  }
+}
+
+// Whether a reduction of the values to that many totals is a mean that has to start again.
+pub spec fn restarts(
+  reduction: Reduction,
+  values: [Int],
+  masks: [Int],
+  hole: Int?,
+  totals: Int,
+) -> Bool {
+  reduction is :mean
+    and 1 <= totals <= values.size
+    and has_huge(values, masks, hole, Int.max_value() / (values.size / totals))
 }
 
 pub spec fn folded(operator: Operator, first: Int, values: [Int]) -> Int {
@@ -95,6 +131,29 @@ pub proof fn inputs_in_any_order(cells: [Int], a: [Point], b: [Point], address: 
   require is_permutation(a, b)
   claim is_permutation(inputs(cells, a, address), inputs(cells, b, address))
   claim inputs(cells, a, address).size == inputs(cells, b, address).size
+}
+
+// Folding the first points leaves the next ones their inputs.
+pub proof fn brings_huge_on(
+  operator: Operator,
+  before: [Int],
+  middle: [Int],
+  points: [Point],
+  done: Int,
+  next: Int,
+  limit: Int?,
+) {
+  require 0 <= done <= next <= points.size, can_fold(points, before.size)
+  require has_folded(operator, before, middle, points[..done])
+  claim brings_huge(before, points[..next], limit)
+    == (brings_huge(before, points[..done], limit)
+      or brings_huge(middle, points[done..next], limit))
+
+  prove every each in points[done..next] { middle.get(each.left) == before.get(each.left) } by {
+    no_inputs(before, points[..done], each.left)
+  }
+
+  prove points[..next] == points[..done] + points[done..next]
 }
 
 pub proof fn has_folded_on(
@@ -180,7 +239,13 @@ pub proof fn order_is_nothing(reduction: Fold, a: [Int], b: [Int], total: Int) {
   claim reduction.gives(b, total)
 }
 
-pub proof fn sum_becomes_mean(values: [Int], sum: Int) {
-  require values.size > 0, Reduction.sum.gives(values, sum)
+pub proof fn sum_becomes_mean(values: [Int], most_inputs: Int, sum: Int) {
+  require 0 < values.size <= most_inputs, Reduction.sum.gives(values, sum)
+  require every value in values { not exceeds(value, Int.max_value() / most_inputs) }
   claim Reduction.mean.gives(values, Operator.divide.applied(sum, values.size))
+
+  limit = Int.max_value() / most_inputs
+  prove -limit * values.size <= values.sum() <= limit * values.size
+  prove limit * values.size <= Int.max_value()
+  prove sum == values.sum()
 }

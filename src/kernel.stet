@@ -6,7 +6,7 @@ import ./formula {
 import ./instruction { Operator, Reduction }
 import ./nest { Loop, Nest }
 import ./route { Point, are_distinct, are_inside, point }
-import ./folding { Fold, Limit, can_fold, folded, has_folded, is_huge, operator_of }
+import ./folding { Fold, Limit, brings_huge, can_fold, folded, has_folded, is_huge, operator_of }
 
 // The work that instructions did, counted in elements.
 pub data Traffic {
@@ -97,6 +97,7 @@ pub simd fn accumulate(edit cells: [Int], walk: Nest<2>, reduction: Fold, limit:
   claim never panics except [Traffic.add]
   claim has_folded(operator_of(reduction), old cells, cells, walk.visits())
   claim result.traffic.counts_folding(walk.visits().size)
+  claim result.met_huge == brings_huge(old cells, walk.visits(), limit)
 
   match reduction {
     :sum if limit is some(most) => fold(edit cells, walk, :add, most)
@@ -128,6 +129,7 @@ inline fn fold_runs(
   claim never panics except [Traffic.add]
   claim has_folded(operator, old cells, cells, walk.visits())
   claim result.traffic.counts_folding(walk.visits().size)
+  claim result.met_huge == brings_huge(old cells, walk.visits(), limit)
 
   run = walk.inner()
   spec (before, visits) = (cells, walk.visits())
@@ -136,11 +138,14 @@ inline fn fold_runs(
     // The totals hold just what the runs so far have brought them.
     invariant has_folded(operator, before, cells, visits[..number * run.count])
 
+    invariant met_huge == brings_huge(before, visits[..number * run.count], limit)
+
     // The counts are those of the same runs.
     invariant 0 <= number * run.count <= visits.size, traffic.counts_folding(number * run.count)
 
     spec (middle, done) = (cells, number * run.count)
     proof walk.run_is_next(run, number, at)
+    proof folding.brings_huge_on(operator, before, middle, visits, done, done + run.count, limit)
     if has_one_total {
       if fold_into_one(edit cells, at, run, operator, limit) { met_huge = true }
     } else {
@@ -159,13 +164,26 @@ inline fn fold_runs(
 // The processor looks at each input as it adds it, so this isn't counted. The host does it just
 // before, since the loops that write work a block at a time and return nothing.
 inline fn has_huge_input(cells: [Int], at: [Int; 2], run: Loop<2>, limit: Limit?) -> Bool {
+  spec visits = run.visits_from(at)
+  proved require run.count >= 1, are_inside(visits, cells.size)
+  claim never panics
+  claim result == brings_huge(cells, visits, limit)
+
+  prove are_inside([visits[0], visits[run.count - 1]], cells.size)
   var met_huge = false
   if run.strides[1] == 1 {
-    for value in cells[at[1]..at[1] + run.count] {
+    for i, value in cells[at[1]..at[1] + run.count] {
+      invariant met_huge == brings_huge(cells, visits[..i], limit)
+
+      prove visits[..i + 1] == visits[..i] + [visits[i]] and cells.get(visits[i].left) == value
       if is_huge(value, limit) { met_huge = true }
     }
   } else {
     for i in 0..run.count {
+      invariant met_huge == brings_huge(cells, visits[..i], limit)
+
+      prove visits[..i + 1] == visits[..i] + [visits[i]]
+        and visits[i].left == at[1] + i * run.strides[1]
       if is_huge(cells[at[1] + i * run.strides[1]], limit) { met_huge = true }
     }
   }
@@ -211,6 +229,7 @@ inline fn fold_into_one(
     can_fold(visits, cells.size)
   claim never panics
   claim has_folded(operator, old cells, cells, visits)
+  claim result == brings_huge(old cells, visits, limit)
 
   spec values = visits.map(visit => cells.get(visit.left) else 0)
   prove are_inside([visits[0], visits[run.count - 1]], cells.size)
@@ -218,7 +237,9 @@ inline fn fold_into_one(
   if run.strides[1] == 1 {
     for i, value in cells[at[1]..at[1] + run.count] {
       invariant total == folded(operator, cells[at[0]], values[..i])
+      invariant met_huge == brings_huge(cells, visits[..i], limit)
 
+      prove visits[..i + 1] == visits[..i] + [visits[i]]
       prove values[..i + 1][..i] == values[..i] and values[i] == value
       total = apply(operator, total, value)
       if is_huge(value, limit) { met_huge = true }
@@ -226,7 +247,9 @@ inline fn fold_into_one(
   } else {
     for i in 0..run.count {
       invariant total == folded(operator, cells[at[0]], values[..i])
+      invariant met_huge == brings_huge(cells, visits[..i], limit)
 
+      prove visits[..i + 1] == visits[..i] + [visits[i]]
       prove values[..i + 1][..i] == values[..i] and visits[i].left == at[1] + i * run.strides[1]
       value = cells[at[1] + i * run.strides[1]]
       total = apply(operator, total, value)
@@ -542,6 +565,42 @@ pub spec fn Traffic.counts_reducing(
   min(elements, 1) <= updates <= elements
     and @reads == elements + updates + copies + divisions
     and @temporary_writes == if is_temporary { totals + updates } else { 0 }
+}
+
+// A mean that meets a huge input stops once it has its totals, and doesn't copy them out.
+pub spec fn Traffic.counts_stopping(self, elements: Int, totals: Int, is_temporary: Bool) -> Bool {
+  updates = @writes - totals
+  1 <= updates <= elements
+    and @reads == elements + updates
+    and @temporary_writes == if is_temporary { @writes } else { 0 }
+}
+
+// It then starts again, and this is its traffic in all.
+pub spec fn Traffic.counts_restarting(
+  self,
+  elements: Int,
+  totals: Int,
+  is_temporary: Bool,
+) -> Bool {
+  updates = @writes - 3 * elements - 6 * totals
+  1 <= updates <= elements
+    and @reads == 5 * elements + updates + 4 * totals
+    and @temporary_writes
+      == 3 * elements + 4 * totals + if is_temporary { totals + updates } else { 0 }
+}
+
+pub spec fn Traffic.counts_masked_restarting(
+  self,
+  elements: Int,
+  selected: Int,
+  totals: Int,
+) -> Bool {
+  // Each update writes a tally and a total.
+  updates = (@temporary_writes - 3 * selected - 6 * totals) / 2
+  min(selected, 1) <= updates <= elements
+    and @temporary_writes == 3 * selected + 2 * updates + 6 * totals
+    and @writes == @temporary_writes + totals
+    and @reads == 2 * elements + 5 * selected + 2 * updates + 4 * totals
 }
 
 // A masked reduction keeps a temporary tally for each total, and unless it's a count, a temporary

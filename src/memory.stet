@@ -10,7 +10,10 @@ import ./kernel { Pass, Traffic }
 import ./nest { Nest, all_visits, have_one_shape, nth, together }
 import ./overlap { Order }
 import ./route { Point, are_inside, point }
-import ./folding { Fold, Limit, can_fold, folded, has_folded, identity, inputs, operator_of }
+import ./folding {
+  Fold, Limit, brings_huge, can_fold, exceeds, folded, has_folded, has_huge, identity, inputs,
+  operator_of, restarts,
+}
 import ./view { View }
 import ./shape
 import ./tallying
@@ -115,15 +118,15 @@ pub fn Memory.reduce(edit self, reduction: Reduction, to: View, from: View) -> T
     to.broadcasts_to(from),
     not to.has_repeats()
   proved require reduction is :sum | :count or to.is_empty() or not from.is_empty()
+  spec values = from.values_in((old self).contents())
   claim never panics except [Traffic.add]
   claim @size == old @size, to.has_every_change((old self).contents(), @contents())
   claim has_totals(reduction, to, @contents(), from, (old self).contents())
-  claim result.counts_reducing(
-    reduction,
-    from.addresses().size,
-    to.addresses().size,
-    to.meets(from),
-  )
+  claim if restarts(reduction, values, values, none, to.addresses().size) {
+    result.counts_restarting(values.size, to.addresses().size, to.meets(from))
+  } else {
+    result.counts_reducing(reduction, values.size, to.addresses().size, to.meets(from))
+  }
 
   if to.size() == 0 { return Traffic {} }
 
@@ -143,6 +146,8 @@ pub fn Memory.reduce(edit self, reduction: Reduction, to: View, from: View) -> T
       var traffic = pass.traffic
       if pass.met_huge {
         traffic.add(@average(to, from, mask: from, hole: none, empty: 0))
+        prove selected_owners(to, from, values, none)
+          == shape.positions_in(to.counts(), from.counts())
         return traffic
       }
 
@@ -160,17 +165,23 @@ fn Memory.fold(edit self, reduction: Fold, to: View, from: View, limit: Limit?) 
     from.is_inside(@size),
     to.broadcasts_to(from),
     not to.has_repeats()
-  proved require reduction is :sum or not from.is_empty()
+  proved require reduction is :sum or (not from.is_empty() and limit is none)
+  spec values = from.values_in((old self).contents())
   claim never panics except [Traffic.add]
   claim @size == old @size, to.has_every_change((old self).contents(), @contents())
-  claim result.met_huge or has_totals(reduction, to, @contents(), from, (old self).contents())
-  claim result.met_huge
-    or result.traffic.counts_reducing(
-      reduction,
-      from.addresses().size,
-      to.addresses().size,
-      to.meets(from),
-    )
+  claim result.met_huge == has_huge(values, values, none, limit)
+  claim if result.met_huge {
+    from.values_in(@contents()) == values
+      and result.traffic.counts_stopping(values.size, to.addresses().size, to.meets(from))
+  } else {
+    has_totals(reduction, to, @contents(), from, (old self).contents())
+      and result.traffic.counts_reducing(
+        reduction,
+        values.size,
+        to.addresses().size,
+        to.meets(from),
+      )
+  }
 
   spec before = @contents()
   if from.size() == 0 {
@@ -185,6 +196,7 @@ fn Memory.fold(edit self, reduction: Fold, to: View, from: View, limit: Limit?) 
     pass = @fold_apart(reduction, to, from, limit)
     prove from.values_in(ready) == from.values_in(before)
     prove to.values_in(@cells) == to.values_in(@contents())
+    proof is_untouched(from, to, before, @contents())
     return pass
   }
 
@@ -212,7 +224,10 @@ fn Memory.fold_apart(edit self, reduction: Fold, totals: View, from: View, limit
   proved require totals.is_inside(@cells.size), from.is_inside(@cells.size), not from.is_empty()
   proved require totals.broadcasts_to(from), not totals.has_repeats()
   proved require totals.top() < from.bottom() or from.top() < totals.bottom()
+  proved require reduction is :sum or limit is none
   claim never panics except [Traffic.add]
+  claim result.met_huge
+    == has_huge(from.values_in(old @cells), from.values_in(old @cells), none, limit)
   claim @size == old @size, totals.has_every_change(old @cells, @cells)
   claim has_totals(reduction, totals, @cells, from, old @cells)
   claim result.traffic.counts_reducing(
@@ -236,6 +251,7 @@ fn Memory.fold_apart(edit self, reduction: Fold, totals: View, from: View, limit
     view.addresses_are_between_corners(from)
     prove from.values_in(cleared) == from.values_in(before)
     walk_can_fold(from, repeated, visits, cleared.size)
+    huge_inputs_are_visited(from, repeated, visits, cleared, limit)
   }
 
   pass.add(accumulate_parts(edit @cells, parts, reduction, limit))
@@ -247,15 +263,17 @@ fn Memory.fold_apart(edit self, reduction: Fold, totals: View, from: View, limit
 fn accumulate_parts(edit cells: [Int], parts: [Nest<2>], reduction: Fold, limit: Limit?) -> Pass {
   spec visits = exchanged_visits(parts)
   spec operator = operator_of(reduction)
-  proved require can_fold(visits, cells.size)
+  proved require can_fold(visits, cells.size), reduction is :sum or limit is none
   claim never panics except [Traffic.add]
   claim has_folded(operator, old cells, cells, visits), result.traffic.counts_folding(visits.size)
+  claim result.met_huge == brings_huge(old cells, visits, limit)
 
   spec before = cells
   var pass = Pass {}
   for k, part in parts {
     // The totals and the counts hold just what the parts so far have brought them.
     invariant has_folded(operator, before, cells, exchanged_visits(parts[..k]))
+    invariant pass.met_huge == brings_huge(before, exchanged_visits(parts[..k]), limit)
     invariant pass.traffic.counts_folding(all_visits(parts[..k]).size)
 
     walk = nest.exchanged(part)
@@ -264,6 +282,7 @@ fn accumulate_parts(edit cells: [Int], parts: [Nest<2>], reduction: Fold, limit:
     proof {
       nest.part_is_among(parts, k)
       prove visits[..done] == exchanged_visits(parts[..k]) and visits[done..next] == walk.visits()
+      folding.brings_huge_on(operator, before, middle, visits, done, next, limit)
     }
 
     pass.add(kernel.accumulate(edit cells, walk, reduction, limit))
@@ -276,20 +295,60 @@ fn accumulate_parts(edit cells: [Int], parts: [Nest<2>], reduction: Fold, limit:
 // Writes the means of inputs of any size, by way of three temporary arrays. If there's no hole, the
 // mask is ignored.
 fn Memory.average(edit self, to: View, from: View, mask: View, hole: Int?, empty: Int) -> Traffic {
+  proved require to.is_inside(@size), from.is_inside(@size), mask.is_inside(@size)
+  proved require to.broadcasts_to(from), have_one_shape([from, mask]), not to.has_repeats()
+  proved require not from.is_empty()
+  spec values = from.values_in((old self).contents())
+  spec masks = mask.values_in((old self).contents())
+  spec selected = count_selected(hole, masks)
+  spec totals = to.addresses().size
+  claim never panics except [Traffic.add]
+  claim @size == old @size, to.has_every_change((old self).contents(), @contents())
+  claim Reduction.mean.gives_each_or(
+    empty,
+    values,
+    selected_owners(to, from, masks, hole),
+    to.values_in(@contents()),
+  )
+  claim result.reads == (if hole is none { 0 } else { values.size }) + 4 * (selected + totals),
+    result.temporary_writes == 3 * selected + 4 * totals,
+    result.writes == result.temporary_writes + totals
+
+  spec before = @contents()
   (highs, lows, end) = (@size + to.size(), @size + 2 * to.size(), @size + 3 * to.size())
   @cells.grow_to(end, 0)
-  views = [from, to.packed_at(0).broadcast_like(from), mask]
+  positions = to.packed_at(0)
+  views = [from, positions.broadcast_like(from), mask]
+  parts = nest.in_memory_order(views).tiled()
+  spec visits = all_visits(parts)
+  proof {
+    walk_can_tally(views, visits, @size, to.addresses().size)
+    masks_are_visited(views, hole, visits, before)
+  }
+
   var traffic = averaging.average(
     @cells[..@size],
     edit @cells[@size..highs],
     edit @cells[highs..lows],
     edit @cells[lows..end],
-    nest.in_memory_order(views).tiled(),
+    parts,
     hole,
     empty,
   )
   traffic.temporary_writes = traffic.writes
-  traffic.add(@write_in_order([to, to.packed_at(@size)], :any_order, Formula(:same)))
+  means = to.packed_at(@size)
+  spec averaged = @cells
+  proof {
+    walk_has_means(positions, views, hole, empty, visits, before, averaged[@size..highs])
+    view.packed_addresses(means)
+    Order.any_order.suits_what_is_apart(to, means)
+    prove means.values_in(averaged) == averaged[@size..highs]
+    prove averaged[..@size] == before
+  }
+
+  traffic.add(@write_in_order([to, means], :any_order, Formula(:same)))
+  proof is_copied(to, means, averaged, @cells)
+  prove to.values_in(@cells) == to.values_in(@contents())
   traffic
 }
 
@@ -311,13 +370,17 @@ pub fn Memory.reduce_selected(
   claim never panics except [Traffic.add]
   claim @size == old @size, to.has_every_change((old self).contents(), @contents())
   claim reduction.gives_each_or(empty, values, owners, to.values_in(@contents()))
-  claim result.counts_masked_reducing(
-    reduction,
-    values.size,
-    count_selected(hole, masks),
-    to.addresses().size,
-    shape.count_groups(values, owners, to.addresses().size),
-  )
+  claim if restarts(reduction, values, masks, hole, to.addresses().size) {
+    result.counts_masked_restarting(values.size, count_selected(hole, masks), to.addresses().size)
+  } else {
+    result.counts_masked_reducing(
+      reduction,
+      values.size,
+      count_selected(hole, masks),
+      to.addresses().size,
+      shape.count_groups(values, owners, to.addresses().size),
+    )
+  }
 
   if from.size() == 0 {
     traffic = @write([to], Formula(:constant(empty)))
@@ -325,7 +388,9 @@ pub fn Memory.reduce_selected(
   }
 
   // The destination isn't touched until everything has been read, so it may overlap anything.
-  limit = if reduction is :mean { folding.limit_for(from.size() / to.size()) } else { none }
+  count = from.size() / to.size()
+  proof groups_have_one_size(to, from, @contents(), count)
+  limit = if reduction is :mean { folding.limit_for(count) } else { none }
   pass = @tally(folding.fold_for(reduction), to, from, mask, hole, limit)
   var traffic = Traffic { ..pass.traffic, temporary_writes: pass.traffic.writes }
   if pass.met_huge {
@@ -335,8 +400,20 @@ pub fn Memory.reduce_selected(
 
   spec (tallies, totals) = (@spare(0, to), @spare(1, to))
   traffic.add(@write_totals(reduction, to, empty))
+  proof if reduction is :mean {
+    groups_are_small(
+      values,
+      shape.positions_in(to.counts(), from.counts()),
+      masks,
+      hole,
+      to.addresses().size,
+      count,
+    )
+  }
+
   proof finished_totals_are_right(
     reduction,
+    count,
     empty,
     values,
     owners,
@@ -358,9 +435,10 @@ fn Memory.tally(
   limit: Limit?,
 ) -> Pass {
   proved require from.is_inside(@size), mask.is_inside(@size), not from.is_empty()
-  proved require to.broadcasts_to(from), have_one_shape([from, mask])
+  proved require to.broadcasts_to(from), have_one_shape([from, mask]), limit is none or fold == :sum
   spec masks = mask.values_in((old self).contents())
   claim never panics except [Traffic.add]
+  claim result.met_huge == has_huge(from.values_in((old self).contents()), masks, hole, limit)
   claim @size == old @size, @contents() == (old self).contents(), @has_spares(to)
   claim are_tallied(
     fold,
@@ -387,6 +465,7 @@ fn Memory.tally(
   proof {
     walk_can_tally(views, visits, @size, to.addresses().size)
     masks_are_visited(views, hole, visits, before)
+    huge_selections_are_visited(views, hole, visits, before, limit)
   }
 
   pass = tallying.tally(
@@ -675,7 +754,7 @@ pub spec fn has_totals(
 }
 
 // The position in `to` of each element's total, or -1 if the element is skipped.
-pub spec fn selected_owners(to: View, from: View, masks: [Int], hole: Int) -> [Int] {
+pub spec fn selected_owners(to: View, from: View, masks: [Int], hole: Int?) -> [Int] {
   shape.without_holes(shape.positions_in(to.counts(), from.counts()), masks, hole)
 }
 

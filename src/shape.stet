@@ -144,7 +144,7 @@ pub spec fn repeats(small: [Int], large: [Int]) -> Int {
 }
 
 // The owners, with -1 for each element at which the mask has a hole, so that it's in no group.
-pub spec fn without_holes(owners: [Int], masks: [Int], hole: Int) -> [Int] {
+pub spec fn without_holes(owners: [Int], masks: [Int], hole: Int?) -> [Int] {
   opaque
 
   claim result.size == owners.size

@@ -5,7 +5,7 @@
 
 part proofs/tallying
 
-import ./folding { Fold, Limit, folded, identity, is_huge, operator_of }
+import ./folding { Fold, Limit, exceeds, folded, identity, is_huge, operator_of }
 import ./formula { apply, count_selected, masks_at }
 import ./instruction { Operator }
 import ./kernel { Pass, Traffic }
@@ -27,7 +27,9 @@ pub fn tally(
   proved require totals.size == tallies.size,
     are_in_range(visits, cells.size, tallies.size),
     visits.size <= max_elements
+  proved require limit is none or fold == :sum
   claim never panics except [Traffic.add]
+  claim result.met_huge == selects_huge(cells, visits, hole, limit)
   claim every t in 0..tallies.size {
     is_tallied(fold, selected_inputs(cells, visits, hole, t), tallies[t], totals[t])
   }
@@ -52,6 +54,7 @@ pub fn tally(
     // The tallies, the totals and the counts hold just what the parts so far have brought them.
     invariant Ledger { tallies, totals }
       == cleared.after(operator, cells, all_visits(parts[..k]), hole)
+    invariant pass.met_huge == selects_huge(cells, all_visits(parts[..k]), hole, limit)
     invariant counts_tallying(
       pass.traffic,
       fold is not none,
@@ -89,7 +92,9 @@ fn tally_part(
   limit: Limit?,
 ) -> Pass {
   proved require Ledger { tallies, totals }.can_take(walk.visits(), cells.size)
+  proved require limit is none or fold == :sum
   claim never panics
+  claim result.met_huge == selects_huge(cells, walk.visits(), hole, limit)
   claim Ledger { tallies, totals }
     == (old Ledger { tallies, totals }).after(operator_for(fold), cells, walk.visits(), hole)
   claim counts_tallying(
@@ -121,7 +126,9 @@ inline fn tally_runs(
   limit: Limit?,
 ) -> Pass {
   proved require operator != :divide, Ledger { tallies, totals }.can_take(walk.visits(), cells.size)
+  proved require limit is none or operator is not none
   claim never panics
+  claim result.met_huge == selects_huge(cells, walk.visits(), hole, limit)
   claim Ledger { tallies, totals }
     == (old Ledger { tallies, totals }).after(operator, cells, walk.visits(), hole)
   claim counts_tallying(
@@ -140,6 +147,7 @@ inline fn tally_runs(
     invariant elements == number * run.count, 0 <= runs <= elements <= visits.size
     invariant Ledger { tallies, totals } == before.after(operator, cells, visits[..elements], hole)
     invariant selected == count_selected(hole, masks_at(cells, visits[..elements]))
+    invariant met_huge == selects_huge(cells, visits[..elements], hole, limit)
     invariant min(selected, 1) <= updates <= elements
 
     proof {
@@ -190,10 +198,12 @@ inline fn tally_into_one(
     run.count >= 1,
     run.strides[1] == 0,
     Ledger { tallies, totals }.can_take(visits, cells.size)
+  proved require limit is none or operator is not none
   claim never panics
   claim Ledger { tallies, totals }
     == (old Ledger { tallies, totals }).after(operator, cells, visits, hole)
   claim result.selected == count_selected(hole, masks_at(cells, visits))
+  claim (result.huge > 0) == selects_huge(cells, visits, hole, limit)
 
   spec before = Ledger { tallies, totals }
   prove visits[0] == point(at)
@@ -201,8 +211,17 @@ inline fn tally_into_one(
   var found = 0, huge = 0, total = if operator is none { 0 } else { totals[t] }
   if limit is not none and operator is some(op) and run.strides[0] == 1 and run.strides[2] == 1 {
     // Without a guard on each index, there's time to look for huge inputs.
+    prove visits[run.count - 1] == point(at).moved(point(run.strides), run.count - 1)
     (values, masks) = (cells[at[0]..at[0] + run.count], cells[at[2]..at[2] + run.count])
     for i in 0..run.count {
+      invariant before.updated(t, found, operator, total)
+        == before.after(operator, cells, visits[..i], hole)
+      invariant found == count_selected(hole, masks_at(cells, visits[..i]))
+      invariant 0 <= huge <= i, (huge > 0) == selects_huge(cells, visits[..i], hole, limit)
+
+      prove visits[..i + 1] == visits[..i] + [visits[i]]
+      prove visits[..i + 1][..i] == visits[..i]
+        and visits[i] == point(at).moved(point(run.strides), i)
       if masks[i] == hole { continue }
       found += 1
       total = apply(op, total, values[i])
@@ -214,7 +233,9 @@ inline fn tally_into_one(
       invariant before.updated(t, found, operator, total)
         == before.after(operator, cells, visits[..i], hole)
       invariant found == count_selected(hole, masks_at(cells, visits[..i]))
+      invariant 0 <= huge <= i, (huge > 0) == selects_huge(cells, visits[..i], hole, limit)
 
+      prove visits[..i + 1] == visits[..i] + [visits[i]]
       prove visits[..i + 1][..i] == visits[..i]
         and visits[i] == point(at).moved(point(run.strides), i)
       if cells[at[2] + i * run.strides[2]] == hole { continue }
@@ -247,10 +268,12 @@ inline fn tally_into_each(
   proved require operator != :divide,
     run.count >= 1,
     Ledger { tallies, totals }.can_take(visits, cells.size)
+  proved require limit is none or operator is not none
   claim never panics
   claim Ledger { tallies, totals }
     == (old Ledger { tallies, totals }).after(operator, cells, visits, hole)
   claim result.selected == count_selected(hole, masks_at(cells, visits))
+  claim (result.huge > 0) == selects_huge(cells, visits, hole, limit)
 
   spec before = Ledger { tallies, totals }
   prove visits[0] == point(at)
@@ -258,7 +281,9 @@ inline fn tally_into_each(
   for i in 0..run.count {
     invariant Ledger { tallies, totals } == before.after(operator, cells, visits[..i], hole)
     invariant found == count_selected(hole, masks_at(cells, visits[..i]))
+    invariant 0 <= huge <= i, (huge > 0) == selects_huge(cells, visits[..i], hole, limit)
 
+    prove visits[..i + 1] == visits[..i] + [visits[i]]
     prove visits[..i + 1][..i] == visits[..i]
       and visits[i] == point(at).moved(point(run.strides), i)
     if cells[at[2] + i * run.strides[2]] == hole { continue }
@@ -284,10 +309,16 @@ pub spec fn are_in_range(points: [Point], cells: Int, totals: Int) -> Bool {
 }
 
 // The selected elements that the points take to the total at this position, in order.
-pub spec fn selected_inputs(cells: [Int], points: [Point], hole: Int, total: Int) -> [Int] {
+pub spec fn selected_inputs(cells: [Int], points: [Point], hole: Int?, total: Int) -> [Int] {
   points
     .filter(each => each.left == total and (cells.get(each.mask) else 0) != hole)
     .map(each => cells.get(each.to) else 0)
+}
+
+pub spec fn selects_huge(cells: [Int], points: [Point], hole: Int, limit: Int?) -> Bool {
+  any each in points {
+    (cells.get(each.mask) else 0) != hole and exceeds(cells.get(each.to) else 0, limit)
+  }
 }
 
 // Whether a tally has counted these inputs, and any total has had them folded into it.

@@ -216,6 +216,55 @@ proof fn walk_can_fold(from: View, repeated: View, visits: [Point], size: Int) {
   view.addresses_are_between_corners(repeated)
 }
 
+proof fn huge_inputs_are_visited(
+  from: View,
+  repeated: View,
+  visits: [Point],
+  cells: [Int],
+  limit: Int?,
+) {
+  require have_one_shape([from, repeated]), from.is_inside(cells.size)
+  require is_permutation(visits, contributions(from, repeated))
+
+  spec values = from.values_in(cells)
+  claim brings_huge(cells, visits, limit) == has_huge(values, values, none, limit)
+
+  points = contributions(from, repeated)
+  prove every p in 0..values.size { cells.get(points[p].left) == values[p] }
+  prove brings_huge(cells, visits, limit) == brings_huge(cells, points, limit)
+}
+
+proof fn huge_selections_are_visited(
+  views: [View],
+  hole: Int,
+  visits: [Point],
+  cells: [Int],
+  limit: Int?,
+) {
+  require views.size == 3, have_one_shape(views), is_permutation(visits, together(views))
+  require views[0].is_inside(cells.size), views[2].is_inside(cells.size)
+
+  spec (values, masks) = (views[0].values_in(cells), views[2].values_in(cells))
+  claim tallying.selects_huge(cells, visits, hole, limit) == has_huge(values, masks, hole, limit)
+
+  points = together(views)
+  prove every p in 0..values.size {
+    cells.get(points[p].to) == values[p] and cells.get(points[p].mask) == masks[p]
+  }
+
+  prove tallying.selects_huge(cells, visits, hole, limit)
+    == tallying.selects_huge(cells, points, hole, limit)
+}
+
+proof fn is_untouched(from: View, to: View, before: [Int], after: [Int]) {
+  require from.is_inside(before.size), to.has_every_change(before, after)
+  require to.top() < from.bottom() or from.top() < to.bottom()
+  claim from.values_in(after) == from.values_in(before)
+
+  view.addresses_are_between_corners(to)
+  view.addresses_are_between_corners(from)
+}
+
 proof fn inputs_are_a_group(
   cells: [Int],
   points: [Point],
@@ -307,6 +356,46 @@ proof fn groups_have_one_size(to: View, from: View, cells: [Int], count: Int) {
   }
 }
 
+// Whether there are at most `count` inputs, none of which is huge for that many.
+spec fn are_small(group: [Int], count: Int) -> Bool {
+  1 <= count
+    and group.size <= count
+    and every value in group { not exceeds(value, Int.max_value() / count) }
+}
+
+proof fn group_is_within(values: [Int], owners: [Int], all_owners: [Int], owner: Int, limit: Int) {
+  require owners.size == values.size, all_owners.size == values.size
+  require every q in 0..values.size {
+    if owners[q] == owner { all_owners[q] == owner and not exceeds(values[q], limit) }
+  }
+
+  claim shape.group(values, owners, owner).size <= shape.group(values, all_owners, owner).size
+  claim every value in shape.group(values, owners, owner) { not exceeds(value, limit) }
+
+  if values.size > 0 {
+    last = values.size - 1
+    group_is_within(values[..last], owners[..last], all_owners[..last], owner, limit)
+  }
+}
+
+proof fn groups_are_small(
+  values: [Int],
+  owners: [Int],
+  masks: [Int],
+  hole: Int?,
+  totals: Int,
+  count: Int,
+) {
+  require owners.size == values.size, masks.size == values.size, count >= 1
+  require every p in 0..totals { shape.group(values, owners, p).size == count }
+  require not has_huge(values, masks, hole, Int.max_value() / count)
+
+  spec selected = shape.without_holes(owners, masks, hole)
+  claim every p in 0..totals { are_small(shape.group(values, selected, p), count) } by {
+    group_is_within(values, selected, owners, p, Int.max_value() / count)
+  }
+}
+
 proof fn sums_become_means(
   to: View,
   from: View,
@@ -315,7 +404,7 @@ proof fn sums_become_means(
   summed: [Int],
   after: [Int],
 ) {
-  spec owners = shape.positions_in(to.counts(), from.counts())
+  spec (values, owners) = (from.values_in(before), shape.positions_in(to.counts(), from.counts()))
 
   require has_totals(:sum, to, summed, from, before), 1 <= count <= Int.max_value()
   require has_results([to, to], Formula(:combined(:divide, count)), summed, after)
@@ -323,13 +412,18 @@ proof fn sums_become_means(
     shape.group(from.values_in(before), owners, p).size == count
   }
 
+  require not has_huge(values, values, none, Int.max_value() / count)
+
   claim has_totals(:mean, to, after, from, before)
 
+  groups_are_small(values, owners, values, none, to.addresses().size, count)
+  prove shape.without_holes(owners, values, none) == owners
   prove every p in 0..to.addresses().size {
     Reduction.mean.gives(shape.group(from.values_in(before), owners, p), to.values_in(after)[p])
   } by {
     folding.sum_becomes_mean(
       shape.group(from.values_in(before), owners, p),
+      count,
       to.values_in(summed)[p],
     )
   }
@@ -398,6 +492,7 @@ spec fn are_finished(
 
 proof fn finished_totals_are_right(
   reduction: Reduction,
+  count: Int,
   empty: Int,
   values: [Int],
   owners: [Int],
@@ -407,8 +502,20 @@ proof fn finished_totals_are_right(
 ) {
   require are_tallied(folding.fold_for(reduction), values, owners, tallies, totals)
   require are_finished(reduction, empty, tallies, totals, results)
+  require reduction is not :mean
+    or every t in 0..tallies.size { are_small(shape.group(values, owners, t), count) }
   claim reduction.gives_each_or(empty, values, owners, results)
   claim count_selected(0, tallies) == shape.count_groups(values, owners, tallies.size)
+
+  prove every t in 0..tallies.size {
+    if reduction is :mean and tallies[t] > 0 {
+      Reduction.mean.gives(shape.group(values, owners, t), results[t])
+    }
+  } by {
+    if reduction is :mean and tallies[t] > 0 {
+      folding.sum_becomes_mean(shape.group(values, owners, t), count, totals[t])
+    }
+  }
 }
 
 proof fn walk_can_tally(views: [View], visits: [Point], size: Int, totals: Int) {
@@ -422,7 +529,7 @@ proof fn walk_can_tally(views: [View], visits: [Point], size: Int, totals: Int) 
 proof fn selected_inputs_are_a_group(
   cells: [Int],
   points: [Point],
-  hole: Int,
+  hole: Int?,
   values: [Int],
   owners: [Int],
   owner: Int,
@@ -490,5 +597,43 @@ proof fn walk_is_tallied(
       folding.folding_reduces(reduction, found)
       folding.order_is_nothing(reduction, found, shape.group(values, owners, t), totals[t])
     }
+  }
+}
+
+proof fn walk_has_means(
+  positions: View,
+  views: [View],
+  hole: Int?,
+  empty: Int,
+  visits: [Point],
+  cells: [Int],
+  means: [Int],
+) {
+  require views.size == 3, have_one_shape(views), is_permutation(visits, together(views))
+  require views[0].is_inside(cells.size), views[2].is_inside(cells.size)
+  require positions.is_packed_at(0), views[1].repeats(positions)
+  require every t in 0..means.size {
+    means[t] == averaging.mean_or(empty, tallying.selected_inputs(cells, visits, hole, t))
+  }
+
+  spec values = views[0].values_in(cells)
+  spec owners = selected_owners(positions, views[0], views[2].values_in(cells), hole)
+  claim Reduction.mean.gives_each_or(empty, values, owners, means)
+
+  points = together(views)
+  view.packed_addresses(positions)
+  prove every q in 0..points.size {
+    points[q].left == shape.positions_in(positions.counts(), views[0].counts())[q]
+      and cells.get(points[q].to) == values[q]
+      and cells.get(points[q].mask) == views[2].values_in(cells)[q]
+  }
+
+  prove every t in 0..means.size {
+    means[t] == averaging.mean_or(empty, shape.group(values, owners, t))
+  } by {
+    selected_inputs_are_a_group(cells, points, hole, values, owners, t)
+    tallying.inputs_in_any_order(cells, visits, points, hole, t)
+    prove tallying.selected_inputs(cells, visits, hole, t).sum()
+      == shape.group(values, owners, t).sum()
   }
 }

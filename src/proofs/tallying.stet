@@ -95,7 +95,7 @@ proof fn Ledger.has_inputs_after(
   }
 }
 
-pub proof fn one_more_input(cells: [Int], points: [Point], hole: Int, t: Int) {
+pub proof fn one_more_input(cells: [Int], points: [Point], hole: Int?, t: Int) {
   require points.size > 0
 
   spec last = points.size - 1
@@ -108,7 +108,7 @@ pub proof fn one_more_input(cells: [Int], points: [Point], hole: Int, t: Int) {
     }
 }
 
-pub proof fn inputs_in_any_order(cells: [Int], a: [Point], b: [Point], hole: Int, t: Int) {
+pub proof fn inputs_in_any_order(cells: [Int], a: [Point], b: [Point], hole: Int?, t: Int) {
   require is_permutation(a, b)
   claim is_permutation(selected_inputs(cells, a, hole, t), selected_inputs(cells, b, hole, t))
   claim selected_inputs(cells, a, hole, t).size == selected_inputs(cells, b, hole, t).size
