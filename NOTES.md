@@ -16,6 +16,7 @@
 10. A program that ran before there were masks keeps its binary code, results, traffic and speed, and all that was proved of it stays proved.
 11. A regrouped view has exactly the shape that I gave, and reads out exactly its source's readings, in the same order.
 12. A mean is the true mean of its selected inputs, rounded toward zero, whatever they hold and however the operands overlap.
+13. No instruction copies the same view aside twice.
 
 ## Other rules
 - A cell is a signed 64-bit integer, and there are no floats. Arithmetic other than a mean wraps in two's complement, and never traps for overflow.

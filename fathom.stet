@@ -631,10 +631,10 @@ pub spec fn Machine.has_counted(self, instruction: Instruction, before: Machine)
   match instruction {
     :fill(..) | :reduce(:count, ..) => spent.is_elementwise(inputs: 0, results: size, may_copy: 0)
     :move(to, from) | :combine_value(_, to, from, _) =>
-      spent.is_elementwise(size, size, @may_copy(to, from))
+      spent.is_elementwise(size, size, @may_copy(to, [from]))
     :combine(operator, to, left, right) => {
       inputs = if operator is :divide { 3 * size } else { 2 * size }
-      spent.is_elementwise(inputs, size, @may_copy(to, left) + @may_copy(to, right))
+      spent.is_elementwise(inputs, size, @may_copy(to, [left, right]))
     }
     :reduce(reduction, to, from, _) if before.restarts(reduction, from, from, none, size) =>
       spent.is_restarted_mean(@values(from).size, size, @ranges_meet(to, from))
@@ -645,16 +645,15 @@ pub spec fn Machine.has_counted(self, instruction: Instruction, before: Machine)
       folding.is_reduction(@values(from).size, size, @ranges_meet(to, from))
     }
     :masked_fill(to, _, mask, hole) =>
-      spent.is_elementwise(size, before.selected(mask, hole), @may_copy(to, mask))
+      spent.is_elementwise(size, before.selected(mask, hole), @may_copy(to, [mask]))
     :masked_move(to, from, mask, hole) | :masked_combine_value(_, to, from, _, mask, hole) => {
       selected = before.selected(mask, hole)
-      spent.is_elementwise(size + selected, selected, @may_copy(to, from) + @may_copy(to, mask))
+      spent.is_elementwise(size + selected, selected, @may_copy(to, [from, mask]))
     }
     :masked_combine(operator, to, left, right, mask, hole) => {
       selected = before.selected(mask, hole)
       inputs = if operator is :divide { 2 * size + 3 * selected } else { size + 2 * selected }
-      may_copy = @may_copy(to, left) + @may_copy(to, right) + @may_copy(to, mask)
-      spent.is_elementwise(inputs, selected, may_copy)
+      spent.is_elementwise(inputs, selected, @may_copy(to, [left, right, mask]))
     }
     :masked_reduce(reduction, _, from, _, mask, hole, _)
       if before.restarts(reduction, from, mask, hole, size) =>
@@ -750,14 +749,25 @@ spec fn Machine.ranges_meet(self, a: Register, b: Register) -> Bool {
   @registers[a] is some(first) and @registers[b] is some(second) and first.meets(second)
 }
 
-// The most that an operand's copy can take. It has none unless its range of addresses meets the
-// destination's, and it isn't the very same view.
-spec fn Machine.may_copy(self, to: Register, operand: Register) -> Int {
-  if @ranges_meet(to, operand) and @registers[to] != @registers[operand] {
+// The most that the copies of up to three inputs can take.
+spec fn Machine.may_copy(self, to: Register, inputs: [Register]) -> Int {
+  @copy_limit(to, inputs, 0) + @copy_limit(to, inputs, 1) + @copy_limit(to, inputs, 2)
+}
+
+// An input has no copy unless its range of addresses meets the destination's, and it isn't the very
+// same view. Nor has it one if an earlier input shows the same cells in the same order.
+spec fn Machine.copy_limit(self, to: Register, inputs: [Register], k: Int) -> Int {
+  input = inputs.get(k) else return 0
+  is_first = every j in 0..k { @addresses(inputs[j]) != @addresses(input) }
+  if is_first and @ranges_meet(to, input) and @registers[to] != @registers[input] {
     @values(to).size
   } else {
     0
   }
+}
+
+spec fn Machine.addresses(self, register: Register) -> [Int] {
+  if @registers[register] is some(held) { held.addresses() } else { [] }
 }
 
 // How many elements a mask selects.

@@ -762,9 +762,13 @@ spec fn exchanged_visits(parts: [Nest<2>]) -> [Point] {
   all_visits(parts).map(visit => visit.exchanged())
 }
 
-// The most that the copy of view k can take, if it's among the first `count`.
+// The most that the copy of view k can take, if it's among the first `count`. It has none if an
+// earlier source shows the same cells.
 pub spec fn copy_limit(views: [View], k: Int, count: Int) -> Int {
-  if 0 <= k < count <= views.size and views[0].meets(views[k]) and views[0] != views[k] {
+  if 0 <= k < count <= views.size
+      and views[0].meets(views[k])
+      and views[0] != views[k]
+      and (every j in 1..k { views[j].addresses() != views[k].addresses() }) {
     views[0].addresses().size
   } else {
     0

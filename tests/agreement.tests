@@ -75,11 +75,12 @@ fn Pair.check_traffic(
   traffic: Traffic,
 ) {
   selected = selection.count(is_selected => is_selected)
-  (to, passes) = match instruction {
-    :fill(to, _) => (to, 0)
-    :move(to, _) | :combine_value(_, to, _, _) => (to, 1)
-    :combine(operator, to, _, _) => (to, if operator is :divide { 3 } else { 2 })
-    :reduce(:count, to, _, _) => (to, 0)
+  (to, sources): (u8, List<u8>) = match instruction {
+    :fill(to, _) | :reduce(:count, to, _, _) => (to, [])
+    :move(to, from) | :combine_value(_, to, from, _) => (to, [from])
+    // Divisors are read twice.
+    :combine(:divide, to, left, right) => (to, [left, right, right])
+    :combine(_, to, left, right) => (to, [left, right])
     :reduce(reduction, to, from, axes) =>
       return @check_reduction_traffic(reduction, to, from, axes, is_huge, traffic)
     :masked_fill(to, _, mask, _) => return @check_masked_traffic(to, [mask], selected, traffic)
@@ -101,18 +102,22 @@ fn Pair.check_traffic(
   }
 
   expect traffic.writes == @size(to) + traffic.temporary_writes
-  expect traffic.reads == passes * @size(to) + traffic.temporary_writes
-  expect traffic.temporary_writes <= min(passes, 2) * @size(to)
+  expect traffic.reads == sources.size * @size(to) + traffic.temporary_writes
+  expect traffic.temporary_writes <= @may_copy(to, sources)
 }
 
 // The last input is the mask, which is read throughout. The rest are read where they're selected.
 fn Pair.check_masked_traffic(self, to: u8, inputs: [u8], selected: Int, traffic: Traffic) {
   expect traffic.writes == selected + traffic.temporary_writes
   expect traffic.reads == @size(to) + (inputs.size - 1) * selected + traffic.temporary_writes
+  expect traffic.temporary_writes <= @may_copy(to, inputs)
+}
 
+// One copy for each different view that overlaps the destination, however many inputs show it.
+fn Pair.may_copy(self, to: u8, inputs: [u8]) -> Int {
   written = @plain.view(to).addresses
-  others = inputs.map(input => copy @plain.view(input).addresses).filter(each => each != written)
-  expect traffic.temporary_writes <= others.count(each => ranges_meet(each, written)) * @size(to)
+  views = Set.of(inputs.map(input => copy @plain.view(input).addresses))
+  views.count(each => each != written and ranges_meet(each, written)) * @size(to)
 }
 
 // Each total is cleared, and then read and written once for each update. If the two ranges of
@@ -334,6 +339,21 @@ test "a mask is read first too, whatever it overlaps" (seed: u64) {
   for _ in 0..4 {
     pair.execute(random_masked(edit rng, u8(rng.below(4)), hole))
   }
+}
+
+test "inputs that are the same view are copied at most once, whichever they are" (seed: u64) {
+  var rng = random.new(seed)
+  shape = maybe_empty_shape(edit rng)
+  choices = List.filled_by(2, _ => random_view(edit rng, shape))
+  views = [tidy_view(edit rng, shape)] + List.filled_by(3, _ => choices[rng.below(2)])
+  hole = random_hole(edit rng)
+  var pair = Pair.new(edit rng, views, hole)
+
+  // This shows the same cells, but may change the strides that are never followed.
+  pair.execute(:regroup(2, 2, shape))
+  pair.execute(:combine(random_operator(edit rng), 0, 1, 2))
+  pair.execute(:masked_combine(random_operator(edit rng), 0, 1, 2, 3, hole))
+  pair.execute(random_masked(edit rng, 0, hole))
 }
 
 test "a reduction into its own source is as if every input was read first" (
