@@ -13,7 +13,7 @@
 7. The traffic counts are the elements that were really read and written, temporary copies included.
 8. What a source holds at a skipped element never changes a result or causes a trap, and a masked fill, move or combination leaves a skipped element's cell as it was.
 9. The mask is an input like any other. However it overlaps the other operands, the result is that of reading them all first, and a trap leaves nothing written.
-10. A program that ran before there were masks keeps its binary code, results, traffic and speed, and all that was proved of it stays proved.
+10. A program that ran before there were masks keeps its binary code, results, traffic and speed, and all that was proved of it stays proved. Its traffic is lower only where rule 13 saves a copy.
 11. A regrouped view has exactly the shape that I gave, and reads out exactly its source's readings, in the same order.
 12. A mean is the true mean of its selected inputs, rounded toward zero, whatever they hold and however the operands overlap.
 13. No instruction copies the same view aside twice.
@@ -44,6 +44,7 @@
 - A mask is checked after the other operands, and before any divisor. That decides which trap is reported if there are two.
 - A reduction keeps its running totals in memory, so clearing and updating them is traffic. They're in a temporary array if it's masked, if the destination's range of addresses meets the source's, or if it's a mean that starts again for a huge input.
 - A reduction updates a total once for each selected input, or once for a whole inner loop if all of that goes to one total.
+- Two inputs are the same view if they show the same cells in the same order, even if they differ in a stride that's never followed.
 - An operand that's the very same view as the destination of a fill, move or combination is never copied. A source that is copied is copied whole, with its skipped elements.
 - A cell that a source repeats counts as a read each time. `load`, `allocate`, `read` and an instruction that traps count for nothing.
 - Temporary arrays can't be addressed, and their room is kept for later instructions. An instruction needs at most three, and none is larger than memory.

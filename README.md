@@ -102,7 +102,7 @@ fn main() {
 ```
 
 ## The core
-The core sorts the axes by their place in memory, and merges those that continue each other, so a whole grid is one long inner loop. If a source overlaps the destination, the core walks upward or downward so as to read each cell before it's overwritten. If it can't show that either way is safe, it first copies that source aside. A large transpose goes in tiles, unless it has to be walked in one direction.
+The core sorts the axes by their place in memory, and merges those that continue each other, so a whole grid is one long inner loop. If a source overlaps the destination, the core walks upward or downward so as to read each cell before it's overwritten. If it can't show that either way is safe, it first copies that source aside. Inputs that show the same cells in the same order share one copy, whichever registers they're in. A large transpose goes in tiles, unless it has to be walked in one direction.
 
 `machine.traffic` counts `reads` and `writes` in elements, the `temporary_writes` among those, and the `inner_loops` that were started. `take_traffic()` returns the counts and resets them.
 
@@ -122,7 +122,7 @@ In this table, N is the number of elements in the source or the mask, S of which
 | Masked `mean` with a huge input | 2N + 5S + 2U + 4T | 3S + 2U + 7T | 3S + 2U + 6T |
 | Masked `count` | N + U + T + F | 2T + U + F | T + U |
 
-- If a source or a mask is copied aside, each element of the copy adds a read and a temporary write, even a skipped one.
+- If a source or a mask is copied aside, each element of the copy adds a read and a temporary write, even a skipped one. A shared copy counts once.
 - If the range of addresses of a plain reduction's destination meets its source's, the T + U writes are temporary, and copying the totals out adds T reads and T writes. A `count` never needs that. A `mean` with a huge input has the temporary writes, but doesn't copy those totals out.
 - A selected input is *huge* if it's further from 0 than (2^63 - 1) / (N / T), so that a sum of N / T like it might not fit in a cell. For the mean of a whole grid of 4000 × 4000, that's about 5.8 × 10^11. A mean that has met one starts again, with a tally and a sum of two cells for each total, in three temporary arrays. That takes up to about ten times as long.
 - A masked reduction always works in temporary arrays, so overlap costs it nothing more. It keeps a tally of each total's inputs, fills the destination with `empty`, and then writes the totals whose tally isn't 0. If N is 0, it only makes the T writes of that fill.
@@ -171,7 +171,7 @@ These hold for every instruction that's given to `execute`, whatever its shapes 
 
 **Traffic**
 - A plain elementwise instruction counts one write for each result and one read for each input, with divisors read twice. Each temporary write adds one more of both.
-- Reductions and masked instructions count what the table under "The core" and its notes say. But the number of updates, U, is only proved to be at most N, and at least 1 if any input is selected. A copy is only proved to be no larger than its source.
+- Reductions and masked instructions count what the table under "The core" and its notes say. But the number of updates, U, is only proved to be at most N, and at least 1 if any input is selected. Copies are only proved to take, in all, at most N elements for each different view that overlaps the destination.
 - Outside a masked reduction, nothing is temporary unless the range of addresses of a source or a mask meets the destination's. A fill, move or combination never copies an operand that's the very same view as its destination.
 
 **Where the proofs stop**
@@ -187,7 +187,7 @@ Random instructions run on the processor and on a plain version that reads all i
 - that `run` carries out its instructions in order, and stops at the first trap with its position;
 - the binary encoding, and that decoding undoes it;
 - how many updates a reduction makes;
-- that a shift needs no copy, and how large a copy is;
+- that a shift needs no copy, how large a copy is, and that one of fewer than N elements is shared too;
 - that axes are merged and transposes are tiled where they should be, and so the count of `inner_loops`;
 - that what an instruction allocates depends on its number of elements, and not on how far apart they are;
 - that `Machine.new` starts with the given cells, and that `take_traffic` resets the counts.

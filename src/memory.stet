@@ -584,7 +584,11 @@ pub fn Memory.write<n>(edit self, views: [View; n], formula: Formula) -> Traffic
     match overlap.safe_order(views[0], views[k]) {
       some(:any_order) => {}
       some(needed) if order is :any_order or order == needed => order = needed
-      else => {
+      else => if views[1..k].find_where(other => other.has_cells_of(views[k])) is some(twin) {
+        // An earlier source is the same view, so its copy serves for both.
+        prove views[1 + twin].values_in(before) == views[k].values_in(before)
+        operands[k] = operands[1 + twin]
+      } else {
         spec (earlier, used) = (operands, @cells[..free])
         operands[k] = @copy_aside(views[k], edit free, edit traffic)
         proof order.suits_what_is_apart(views[0], operands[k])

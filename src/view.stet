@@ -161,6 +161,18 @@ pub fn View.has_shape_of(self, other: View) -> Bool {
   @rank == other.rank and @rank.all_below(k => @slots[k].count == other.slots[k].count)
 }
 
+// Whether two views of one shape show the same cells in the same order. They may still differ in a
+// stride that's never followed.
+internal fn View.has_cells_of(self, other: View) -> Bool {
+  proved require @counts() == other.counts(), not @is_empty()
+  claim never panics
+  claim result == (@addresses() == other.addresses())
+
+  proof same_steps_same_addresses(self, other)
+  @start == other.start
+    and max_rank.all_below(k => @slots[k].count == 1 or @slots[k].stride == other.slots[k].stride)
+}
+
 // The number of elements. A view with no axes has one.
 pub fn View.size(self) -> Size {
   claim never panics

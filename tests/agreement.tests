@@ -356,6 +356,29 @@ test "inputs that are the same view are copied at most once, whichever they are"
   pair.execute(random_masked(edit rng, 0, hole))
 }
 
+// The copy of a broadcast or a window is small enough that two would get past the limit above.
+test "a view that's every input takes just the copy that a move of it does" (seed: u64) {
+  var rng = random.new(seed)
+  shape = maybe_empty_shape(edit rng)
+  source = tangled_view(edit rng, shape)
+  pair = Pair.new(edit rng, [tidy_view(edit rng, shape), source, source, source])
+  instructions: List<Instruction> = [
+    :move(0, 1),
+    :combine(:add, 0, 1, 2),
+    :masked_move(0, 1, 2, 0),
+    :masked_combine_value(:add, 0, 1, 7, 2, 0),
+    :masked_combine(:add, 0, 1, 2, 3, 0),
+  ]
+
+  copies = instructions.map(instruction => {
+    var machine = copy pair.real
+    machine.execute(instruction)
+    machine.traffic.temporary_writes
+  })
+
+  expect copies.all(size => size == copies[0])
+}
+
 test "a reduction into its own source is as if every input was read first" (
   seed: u64,
   reduction: Reduction,

@@ -53,10 +53,14 @@ test "dividing by the number 0 traps, even if nothing is selected" {
 }
 
 test "both sources and the mask can each need a copy" {
-  var machine = holding([line([1, hole, 3, 4])])
-  machine.execute(:reverse(1, 0, axis: 0))
-  machine.execute(:masked_combine(:add, 0, 1, 1, mask: 1, hole: hole))
-  expect machine.cells() == [8, 6, 3, 2]
+  var machine = Machine.new([1, hole, 3, 4, 50, 600])
+  machine.execute(:describe(0, 0, [Axis { count: 4, stride: 1 }]))
+  for register in u8(1)..4 {
+    machine.execute(:describe(register, 6 - register, [Axis { count: 4, stride: -1 }]))
+  }
+
+  machine.execute(:masked_combine(:add, 0, 1, 2, mask: 3, hole: hole))
+  expect machine.cells() == [650, 54, 3, 3 + hole, 50, 600]
   expect machine.traffic == Traffic { reads: 22, writes: 15, temporary_writes: 12, inner_loops: 4 }
 }
 

@@ -163,6 +163,51 @@ proof fn same_offsets(a: [Axis], a_index: [Int], b: [Axis], b_index: [Int]) {
   claim offset(a, a_index) == offset(b, b_index)
 }
 
+proof fn step_is_listed(view: View, k: Int) {
+  require not view.is_empty(), 0 <= k < max_rank, view.slots[k].count > 1
+
+  spec next = [0, 0, 0, 0, 0, 0, 0, 0].with_item_at(k, 1)
+  claim view.addresses().get(position(view.counts(), next)) == view.start + view.slots[k].stride
+
+  address_is_listed(view, next)
+  prove view.address(next) == view.start + view.slots[k].stride by { cases k }
+}
+
+proof fn same_steps_same_addresses(a: View, b: View) {
+  require a.counts() == b.counts(), not a.is_empty()
+
+  spec have_same_steps = a.start == b.start and every k in 0..max_rank {
+    a.slots[k].count == 1 or a.slots[k].stride == b.slots[k].stride
+  }
+
+  claim (a.addresses() == b.addresses()) == have_same_steps
+
+  if have_same_steps {
+    prove every p in 0..a.addresses().size { a.addresses()[p] == b.addresses()[p] } by {
+      index = index_at(a.counts(), p)
+      shape.position_has_an_index(a.counts(), p)
+      address_is_offset(a, index)
+      address_is_offset(b, index)
+      same_offsets(a.slots, index, b.slots, index)
+    }
+  }
+
+  // The first element gives the start, and the next along each axis gives that stride.
+  if a.addresses() == b.addresses() {
+    first = [0, 0, 0, 0, 0, 0, 0, 0]
+    address_is_listed(a, first)
+    address_is_listed(b, first)
+    prove every k in 0..max_rank {
+      a.slots[k].count == 1 or a.slots[k].stride == b.slots[k].stride
+    } by {
+      if a.slots[k].count > 1 {
+        step_is_listed(a, k)
+        step_is_listed(b, k)
+      }
+    }
+  }
+}
+
 proof fn offset_without(axes: [Axis], index: [Int], k: Int) {
   require axes.size <= index.size, 0 <= k < axes.size, index[k] == 0
   claim offset(axes, index) == offset(axes.without(k), index.without(k) + [0])
