@@ -45,6 +45,12 @@ test "arrays are loaded one after another, if their values fill their shapes" {
   expect machine.read(1).values == [0, 0] and machine.read(255).values == [9]
 }
 
+test "a damaged header's shape is refused, and changes nothing" {
+  var machine = with_grid()
+  expect machine.allocate(0, [each(1 << 48, (1 << 28) + 1)]) fails _
+  expect machine == with_grid()
+}
+
 test "a whole grid is filled in one inner loop" {
   var machine = with_grid()
   machine.execute(:transpose(0, 0, 0, 1))
