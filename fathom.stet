@@ -87,6 +87,9 @@ pub fn Machine.allocate(edit self, to: Register, shape: [Int]) fails Trap {
     @has_added(to, shape, range_list(0, product(shape)).map(_ => 0), old self)
   }
 
+  // Whatever shape it's given, it takes at most 2 GiB more of the host's memory.
+  claim 8 * (@cells().size - (old self).cells().size) <= 2 << 30
+
   placed = view.packed(@cells().size, shape)
   @memory.append_zeros(placed.size())
   @registers[to] = placed
