@@ -26,6 +26,8 @@ fn main() {
 
 A broadcast or a window can have far more elements than memory has cells. So `read` fails with `:too_large_to_read` if a view has more than 2^24 elements and is also larger than memory. To choose another limit, write `read(register, limit: elements)`.
 
+Likewise, `allocate` fails with `:too_large_to_allocate`, and changes nothing, if an array would have more than 2^28 elements, which take 2 GiB. For a higher or a lower limit, write `allocate(register, shape, limit: elements)`. The limit is for each call, and a host may still run out of memory below it. `load` has no limit.
+
 demo/main.stet turns a boat's soundings, holes and all, into charts: `stet build demo/main.stet -o tmp/demo && tmp/demo`.
 
 ## Instructions
@@ -153,7 +155,7 @@ These hold for every instruction that's given to `execute`, whatever its shapes 
 - An instruction that reshapes a view changes no cell and causes no traffic.
 - After `describe`, the view has the shape and the addresses that were given. After a slice, transpose, reverse, pick, broadcast or window, it has the right shape, and each element has the address of the one that was asked for.
 - A regrouped view has exactly the shape that was given, and its source's cells and readings in the same order.
-- `load` and `allocate` add their array to the end of memory, and `read` returns a view's shape and elements. `read` fails exactly when the register is empty, or the view is over its limit.
+- `load` and `allocate` add their array to the end of memory, and `read` returns a view's shape and elements. `read` fails exactly when the register is empty, or the view is over its limit. `allocate` fails exactly when the shape is bad, or the array is over its limit, and then changes nothing.
 
 **Safety**
 - Every element of every register's view is in memory.
@@ -175,7 +177,7 @@ These hold for every instruction that's given to `execute`, whatever its shapes 
 - Outside a masked reduction, nothing is temporary unless the range of addresses of a source or a mask meets the destination's. A fill, move or combination never copies an operand that's the very same view as its destination.
 
 **Where the proofs stop**
-- They assume that the host doesn't run out of memory or time. A huge broadcast can still take days to reduce. If the host asks for more than it can hold, by `allocate` or by raising the `limit` of `read`, its process stops. An instruction's temporary arrays can stop it too, since they may take three times as much room as the machine's memory.
+- They assume that the host doesn't run out of memory or time. A huge broadcast can still take days to reduce. If the host asks for more than it can hold, by `load`, `allocate` or `read`, its process stops, even within their limits. An instruction's temporary arrays can stop it too, since they may take three times as much room as the machine's memory.
 - The traffic proofs are about what the counters say. That the counters match the reads and writes that really happen is neither proved nor tested. To check it, read src/kernel.stet and src/tallying.stet.
 - They take the standard library's claims as given, including those that it only assumes.
 
@@ -183,7 +185,7 @@ The claims are on `Machine` and its methods in fathom.stet, and on View's method
 
 ## What's only tested
 Random instructions run on the processor and on a plain version that reads all its inputs first (tests/). They start from shapes with up to eight axes, with empty axes, and that go through the tiles, and from memory with few holes or many. Those tests and hand-worked cases repeat most of the above, and are all that checks:
-- which trap an instruction reports;
+- which trap an instruction or `allocate` reports;
 - that `run` carries out its instructions in order, and stops at the first trap with its position;
 - the binary encoding, and that decoding undoes it;
 - how many updates a reduction makes;

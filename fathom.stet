@@ -32,6 +32,9 @@ const register_count = 256
 // How many elements `read` will copy by default, however small memory is. They take 128 MiB.
 const default_read_limit = 1 << 24
 
+// How many elements `allocate` will add by default. They take 2 GiB.
+const default_allocate_limit = 1 << 28
+
 // An array outside the machine. The last index changes fastest, so a grid's values go row by row.
 pub data Array { shape: List<Int>, values: List<Int> }
 
@@ -78,19 +81,23 @@ pub fn Machine.load(edit self, to: Register, array: Array) fails Trap {
   @registers[to] = placed
 }
 
-// Adds an array of zeros to the end of memory, and puts a view of it in a register.
-pub fn Machine.allocate(edit self, to: Register, shape: [Int]) fails Trap {
+// Adds an array of zeros to the end of memory, and puts a view of it in a register. A shape may
+// come from a damaged file, so this fails if it has more than `limit` elements. The default is
+// 2^28.
+pub fn Machine.allocate(edit self, to: Register, shape: [Int], limit: Int? = none) fails Trap {
   claim never panics
   claim if fails { identical(self, old self) }
-  claim succeeds == view.is_shape(shape)
+  claim succeeds == (view.is_shape(shape) and product(shape) <= (limit else (1 << 28)))
   claim if succeeds {
     @has_added(to, shape, range_list(0, product(shape)).map(_ => 0), old self)
   }
 
-  // Whatever shape it's given, it takes at most 2 GiB more of the host's memory.
-  claim 8 * (@cells().size - (old self).cells().size) <= 2 << 30
+  // Whatever shape it's given, it takes at most 2 GiB more of the host's memory, unless the host
+  // asks for more.
+  claim if limit is none { 8 * (@cells().size - (old self).cells().size) <= 2 << 30 }
 
   placed = view.packed(@cells().size, shape)
+  if placed.size() > (limit else default_allocate_limit) { fail :too_large_to_allocate }
   @memory.append_zeros(placed.size())
   @registers[to] = placed
 }

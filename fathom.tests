@@ -47,8 +47,25 @@ test "arrays are loaded one after another, if their values fill their shapes" {
 
 test "a damaged header's shape is refused, and changes nothing" {
   var machine = with_grid()
-  expect machine.allocate(0, [each(1 << 48, (1 << 28) + 1)]) fails _
+  expect machine.allocate(0, [each(1 << 48, (1 << 28) + 1)]) fails :too_large_to_allocate
   expect machine == with_grid()
+}
+
+test "a host can give its own limit for allocating, and an empty array is within it" {
+  var machine = Machine.new()
+  machine.allocate(0, [2, 3], limit: 6)
+  expect machine.allocate(0, [7], limit: 6) fails :too_large_to_allocate
+  machine.allocate(1, [0, 1000], limit: 6)
+  machine.allocate(2, [1 << 48, 0])
+  expect machine.cells() == [0; 6] and machine.view(0).shape() == [2, 3]
+}
+
+test "a bad shape has its own trap, whatever the limit" {
+  var machine = Machine.new()
+  limit: Int? = each(6, none)
+  expect machine.allocate(0, [-1], limit) fails :negative_count
+  expect machine.allocate(0, [(1 << 48) + 1], limit) fails :too_many_elements
+  expect machine.allocate(0, [10; 9], limit) fails :too_many_axes
 }
 
 test "a whole grid is filled in one inner loop" {

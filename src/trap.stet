@@ -14,6 +14,7 @@ pub type Trap =
   | nothing_to_reduce
   | too_large_to_read
   | needs_copy
+  | too_large_to_allocate
 
 Trap is Shown {
   fn text(self) -> Text {
@@ -32,6 +33,7 @@ Trap is Shown {
       :nothing_to_reduce => "there's no minimum, maximum or mean of no elements"
       :too_large_to_read => "the view has more elements than the `limit` of `read`"
       :needs_copy => "the elements aren't spaced evenly enough for that shape, so copy them first"
+      :too_large_to_allocate => "the array has more elements than the `limit` of `allocate`"
     }
   }
 }
