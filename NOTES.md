@@ -17,6 +17,7 @@
 11. A regrouped view has exactly the shape that I gave, and reads out exactly its source's readings, in the same order.
 12. A mean is the true mean of its selected inputs, rounded toward zero, whatever they hold and however the operands overlap.
 13. No instruction copies the same view aside twice.
+14. Beyond the machine's memory and its temporary arrays, running code takes at most the code's size again, plus a small fixed amount, however long or damaged it is.
 
 ## Other rules
 - A cell is a signed 64-bit integer, and there are no floats. Arithmetic other than a mean wraps in two's complement, and never traps for overflow.

@@ -1,0 +1,77 @@
+// Code of many instructions, or with a very long list, whole and damaged.
+
+import fathom { Array, Axis, Instruction, Machine, Trapped }
+import random
+import tasks
+
+// Register 0 holds a grid of 2 by 1, and register 1 a cell.
+fn with_grid() -> Machine {
+  var machine = Machine.new()
+  machine.load(0, Array { shape: [2, 1], values: [5, 6] })
+  machine.allocate(1, [])
+  machine
+}
+
+// Each instruction that has a list.
+fn with_list(items: [Int], from: u8) -> List<Instruction> {
+  axes = items.map(item => u8.wrap(item))
+  [
+    :describe(2, 0, items.map(count => Axis { count, stride: 0 })),
+    :regroup(2, from, items),
+    :reduce(:sum, 1, from, axes),
+    :masked_reduce(:sum, 1, from, axes, 0, 0, 0),
+  ]
+}
+
+// The code as it is, cut short, and with an unknown operation or an overlong number at its end.
+fn damaged(code: [u8]) -> List<List<u8>> {
+  [copy code, copy code[..code.size - 1], code + [0xff], concat([code, [0x10, 0], [0xff; 11]])]
+}
+
+fn expect_to_run_in_its_own_size(code: [u8]) {
+  for version in damaged(code) {
+    tasks.isolated(limits: tasks.Limits { memory: code.size + (64 << 10) }, () => {
+      var machine = with_grid()
+      machine.run(version) catch _ {}
+    })
+  }
+}
+
+test "any instruction, many times over, runs in little memory" (instruction: Instruction) {
+  once = fathom.encode([instruction])
+  expect_to_run_in_its_own_size(
+    List.filled_by(20_000 / once.size * once.size, i => once[i % once.size])
+  )
+}
+
+test "so does any instruction with a very long list" {
+  for instruction in with_list(List.filled(200_000, 1), from: 0) {
+    expect_to_run_in_its_own_size(fathom.encode([instruction]))
+  }
+}
+
+fn outcome_of<E: Shown>(work: fn() fails E) -> Text {
+  work() catch error { return "{error}" }
+  "it ran"
+}
+
+test "code with lists of any length ends just as its decoded instructions do" (seed: u64) {
+  var rng = random.new(seed)
+  var items = List.filled_by(rng.below(14), _ => rng.below(2))
+  if rng.below(2) == 0 {
+    items.insert(rng.below(items.size + 1), [2, -1, 1 << 60][rng.below(3)])
+  }
+
+  for instruction in with_list(items, from: u8(rng.below(3))) {
+    for code in damaged(fathom.encode([:fill(0, 9), instruction, :fill(0, 8)])) {
+      var ran = with_grid(), stepped = with_grid()
+      expected = outcome_of(() => {
+        for position, next in fathom.decode(code) {
+          stepped.execute(next) catch trap { fail Trapped { position, trap } }
+        }
+      })
+
+      expect outcome_of(() => ran.run(code)) == expected and ran == stepped
+    }
+  }
+}
