@@ -1,7 +1,7 @@
 # Notes
 
 ## Open questions about the spec
-- What should `regroup` do if no start and strides give its source's readings in the new shape, as when a transposed grid or some of a grid's columns become one line? The ticket makes no exception for that, but a copy would break rule 1, and writes to it would never reach the source. Any view of the same cells would break rule 11. So it traps with `:needs_copy`, in just those cases, and the program can `move` the readings to an allocated array and regroup that.
+- Do the marks for a woven destination count among the temporary arrays of rule 14? To see whether axes that weave through each other repeat a cell, an instruction marks the cells that they reach. That takes up to about an eighth of the size of memory, whatever the code's length. It's freed at once, and isn't traffic. They're taken to count, since marking a fixed range at a time would make those instructions many times slower in a large memory, against rule 10.
 
 ## Rules that must always hold
 1. Slicing, transposing or otherwise reshaping a view never moves an element.
@@ -10,7 +10,7 @@
 4. Mismatched shapes or an out-of-range slice trap, and an instruction that traps has written nothing.
 5. No view reaches outside memory, and no instruction writes outside its destination.
 6. No program, however damaged, crashes the program that runs it.
-7. The traffic counts are the elements that were really read and written, temporary copies included.
+7. The traffic counts are the elements that the emulated processor read and wrote, temporary copies included. They needn't equal the host's loads and stores.
 8. What a source holds at a skipped element never changes a result or causes a trap, and a masked fill, move or combination leaves a skipped element's cell as it was.
 9. The mask is an input like any other. However it overlaps the other operands, the result is that of reading them all first, and a trap leaves nothing written.
 10. A program that ran before there were masks keeps its binary code, results, traffic and speed, and all that was proved of it stays proved. Its traffic is lower only where rule 13 saves a copy.
@@ -31,7 +31,7 @@
 - A slice's step is at least 1, and no position counts from the end. An empty slice may start just past the last element.
 - A window's width is from 1 to the length of its axis.
 - `regroup` checks its source's register, then its counts as `describe` does, then that their product is the source's number of elements, and last that it needs no copy.
-- Whether `regroup` needs a copy depends on where the elements are, and never on what they hold. A view with no elements never does.
+- `regroup` never copies. Whether it traps for needing a copy depends on where the elements are, and never on what they hold. A view with no elements never does.
 - A view with no axes has one element. An empty view touches no memory, so it may start anywhere.
 - `describe` stores 0 for a stride that's never followed, and for the start of an empty view.
 - A view has at most 2^48 elements, with its empty axes counted as 1.

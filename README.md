@@ -60,6 +60,8 @@ In binary, an instruction is its opcode and then its fields. A register, an axis
 
 A trap, such as `:shape_mismatch` or `:out_of_range`, ends `run` with a `Trapped` that names the instruction. The ones before it stay done. src/trap.stet lists the traps.
 
+`run` checks all of its code before any of it runs, and then decodes one instruction at a time. So beyond the machine's memory and its temporary arrays, it takes only a few kilobytes, however long or damaged the code is. `decode` returns a list, which may take about 24 times the code's size, even if the code is then refused.
+
 ## Regrouping
 `regroup` splits axes, joins them, and adds or drops axes of 1. Its counts have the same limits as in `describe`, and their product has to be the source's number of elements. The result is a view of the same cells, so writing to it changes the source.
 
@@ -169,6 +171,7 @@ These hold for every instruction that's given to `execute`, whatever its shapes 
   - It divides by the number 0, or by an element that's 0 and isn't skipped.
   - It asks for the minimum, maximum or mean of no elements, without a mask.
 - An instruction that traps changes no cell, register or count. Nor does a program that `run` rejects as malformed.
+- However long or damaged the code is, `run` takes at most 4 KiB to decode any one instruction. That's proved of Stet's model of memory.
 - `decode`, `execute` and `run` always end. They, `load`, `allocate` and `read` never panic, unless a traffic count passes 2^63.
 
 **Traffic**
@@ -177,8 +180,8 @@ These hold for every instruction that's given to `execute`, whatever its shapes 
 - Outside a masked reduction, nothing is temporary unless the range of addresses of a source or a mask meets the destination's. A fill, move or combination never copies an operand that's the very same view as its destination.
 
 **Where the proofs stop**
-- They assume that the host doesn't run out of memory or time. A huge broadcast can still take days to reduce. If the host asks for more than it can hold, by `load`, `allocate` or `read`, its process stops, even within their limits. An instruction's temporary arrays can stop it too, since they may take three times as much room as the machine's memory.
-- The traffic proofs are about what the counters say. That the counters match the reads and writes that really happen is neither proved nor tested. To check it, read src/kernel.stet and src/tallying.stet.
+- They assume that the host doesn't run out of memory or time. A huge broadcast can still take days to reduce. If the host asks for more than it can hold, by `load`, `allocate` or `read`, its process stops, even within their limits. An instruction's temporary arrays can stop it too, since they may take three times as much room as the machine's memory, and that room is kept. A destination whose axes weave through each other also takes a brief one of marks, of up to about an eighth of memory's size.
+- The traffic proofs are about what the counters say. Those are the emulated processor's reads and writes, and needn't equal the host's loads and stores. To see where they're counted, read src/kernel.stet, src/tallying.stet and src/averaging.stet.
 - They take the standard library's claims as given, including those that it only assumes.
 
 The claims are on `Machine` and its methods in fathom.stet, and on View's methods in src/view.stet. src/shape.stet, src/route.stet, src/formula.stet and src/folding.stet define the terms of the core's claims, and src/proofs/ has more lemmas.
@@ -192,6 +195,7 @@ Random instructions run on the processor and on a plain version that reads all i
 - that a shift needs no copy, how large a copy is, and that one of fewer than N elements is shared too;
 - that axes are merged and transposes are tiled where they should be, and so the count of `inner_loops`;
 - that what an instruction allocates depends on its number of elements, and not on how far apart they are;
+- how much memory `run` takes in all, with what it executes, and that a very long list traps in `run` just as it does in `execute`;
 - that `Machine.new` starts with the given cells, and that `take_traffic` resets the counts.
 
 At run time, `describe` checks its view against the size of memory. The core also keeps its guards on indexes and overflow, though they're proved never to fail.

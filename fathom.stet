@@ -48,7 +48,8 @@ Trapped is Shown {
 // Turns a program into the binary code that Machine.run takes.
 pub fn encode(program: [Instruction]) -> List<u8> { encoding.encode(program) }
 
-// Turns binary code back into instructions, to list them or to execute them one at a time.
+// Turns binary code back into instructions, to list them or to execute them one at a time. The
+// list may take 24 times the code's size, so use Machine.run on code that might be very long.
 pub fn decode(code: [u8]) -> List<Instruction> fails Malformed { encoding.decode(code) }
 
 pub type Machine {
@@ -157,8 +158,16 @@ pub fn Machine.run(edit self, code: [u8]) fails Malformed | Trapped {
   claim terminates
   claim if fails Malformed(_) { identical(self, old self) }
 
-  for position, instruction in decode(code) {
+  // The code is read twice, since a list of its instructions would be many times its size.
+  encoding.check(code)
+  var offset: Size = 0, position: Size = 0
+  while offset < code.size {
+    invariant encoding.is_whole_from(code, offset), position <= offset
+    decreases code.size - offset
+
+    (instruction, end) = encoding.runnable_at(code, offset)
     @execute(instruction) catch trap { fail Trapped { position, trap } }
+    (offset, position) = (end, position + 1)
   }
 }
 

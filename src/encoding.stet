@@ -4,10 +4,11 @@
 // them. A register, an axis's number, an operator and a reduction each take a byte. An Int is in
 // signed LEB128, and a list is its length in unsigned LEB128 and then its items.
 
+import cost
 import cursor { Cursor }
 import leb128
 import ./instruction { Instruction, Operator, Reduction }
-import ./view { Axis }
+import ./view { Axis, max_rank }
 
 // Each case has the offset of the instruction that couldn't be decoded.
 pub type Malformed = truncated(Size) | unknown_code(Size) | number_too_large(Size)
@@ -85,28 +86,68 @@ pub fn decode(code: [u8]) -> List<Instruction> fails Malformed {
   claim never panics
   claim terminates
 
-  var input = cursor.new(code), program = List<Instruction>()
-  while not input.is_at_end() {
-    decreases input.remaining()
+  var offset: Size = 0, program = List<Instruction>()
+  while offset < code.size {
+    decreases code.size - offset
 
-    offset = input.position()
-    next = next_instruction(edit input) catch error {
-      fail match error.kind {
-        :truncated => Malformed.truncated(offset)
-        :too_large => Malformed.number_too_large(offset)
-      }
-    }
-
-    program.push(next else fail :unknown_code(offset))
+    (instruction, end) = instruction_at(code, offset, most_items: code.size)
+    program.push(instruction)
+    offset = end
   }
 
   program
 }
 
+// Fails just as `decode` would, but keeps no instruction.
+pub fn check(code: [u8]) fails Malformed {
+  claim never panics
+  claim terminates
+  claim succeeds == is_whole_from(code, 0)
+
+  var offset: Size = 0
+  while offset < code.size {
+    invariant is_whole_from(code, 0) == is_whole_from(code, offset)
+    decreases code.size - offset
+
+    offset = runnable_at(code, offset).1
+  }
+}
+
+// The instruction at an offset, and where it ends. A list that's longer than any view's rank is cut
+// short, so that it can't fill the host's memory. It's still too long, and traps as the whole
+// would.
+pub fn runnable_at(code: [u8], offset: Size) -> (Instruction, Size) fails Malformed {
+  require offset <= code.size
+  claim never panics
+  claim terminates
+  claim if succeeds { offset < result.1 <= code.size }
+  claim cost.memory() <= 4096
+
+  instruction_at(code, offset, most_items: max_rank + 1)
+}
+
+fn instruction_at(code: [u8], offset: Size, most_items: Size) -> (Instruction, Size)
+    fails Malformed {
+  require offset <= code.size
+  claim never panics
+  claim terminates
+  claim if succeeds { offset < result.1 <= code.size }
+
+  var input = cursor.new(code[offset..])
+  next = next_instruction(edit input, most_items) catch error {
+    fail match error.kind {
+      :truncated => Malformed.truncated(offset)
+      :too_large => Malformed.number_too_large(offset)
+    }
+  }
+
+  (next else fail :unknown_code(offset), code.size - input.remaining())
+}
+
 // Returns none for an unknown opcode, operator or reduction.
-fn next_instruction(edit input: Cursor) -> Instruction? {
+fn next_instruction(edit input: Cursor, most_items: Size) -> Instruction? {
   match input.u8() {
-    0x01 => :describe(input.u8(), input.signed_varint(), next_axes(edit input))
+    0x01 => :describe(input.u8(), input.signed_varint(), next_axes(edit input, most_items))
     0x02 => :slice(
       input.u8(),
       input.u8(),
@@ -120,7 +161,7 @@ fn next_instruction(edit input: Cursor) -> Instruction? {
     0x05 => :pick(input.u8(), input.u8(), input.u8(), input.signed_varint())
     0x06 => :broadcast(input.u8(), input.u8(), input.u8(), input.signed_varint())
     0x07 => :window(input.u8(), input.u8(), input.u8(), input.signed_varint())
-    0x08 => :regroup(input.u8(), input.u8(), next_counts(edit input))
+    0x08 => :regroup(input.u8(), input.u8(), next_counts(edit input, most_items))
     0x10 => :fill(input.u8(), input.signed_varint())
     0x11 => :move(input.u8(), input.u8())
     0x12 => :combine(try Operator.all.get(input.u8()), input.u8(), input.u8(), input.u8())
@@ -130,8 +171,12 @@ fn next_instruction(edit input: Cursor) -> Instruction? {
       input.u8(),
       input.signed_varint(),
     )
-    0x14 =>
-      :reduce(try Reduction.all.get(input.u8()), input.u8(), input.u8(), input.length_prefixed())
+    0x14 => :reduce(
+      try Reduction.all.get(input.u8()),
+      input.u8(),
+      input.u8(),
+      next_axis_numbers(edit input, most_items),
+    )
     0x20 => :masked_fill(input.u8(), input.signed_varint(), input.u8(), input.signed_varint())
     0x21 => :masked_move(input.u8(), input.u8(), input.u8(), input.signed_varint())
     0x22 => :masked_combine(
@@ -154,7 +199,7 @@ fn next_instruction(edit input: Cursor) -> Instruction? {
       try Reduction.all.get(input.u8()),
       input.u8(),
       input.u8(),
-      input.length_prefixed(),
+      next_axis_numbers(edit input, most_items),
       input.u8(),
       input.signed_varint(),
       input.signed_varint(),
@@ -164,19 +209,41 @@ fn next_instruction(edit input: Cursor) -> Instruction? {
 }
 
 // These lists grow only as their items are read, so a false length can't fill the host's memory.
-fn next_axes(edit input: Cursor) -> List<Axis> {
+// Any items after the first `most_items` are checked, and then dropped.
+fn next_axes(edit input: Cursor, most_items: Size) -> List<Axis> {
   var axes = List<Axis>()
-  length = input.varint()
-  while u64(axes.size) < length {
-    axes.push(Axis { count: input.signed_varint(), stride: input.signed_varint() })
+  for _ in 0..input.varint() {
+    axis = Axis { count: input.signed_varint(), stride: input.signed_varint() }
+    if axes.size < most_items { axes.push(axis) }
   }
 
   axes
 }
 
-fn next_counts(edit input: Cursor) -> List<Int> {
+fn next_counts(edit input: Cursor, most_items: Size) -> List<Int> {
   var counts = List<Int>()
-  length = input.varint()
-  while u64(counts.size) < length { counts.push(input.signed_varint()) }
+  for _ in 0..input.varint() {
+    count = input.signed_varint()
+    if counts.size < most_items { counts.push(count) }
+  }
+
   counts
+}
+
+// The greatest of those that are dropped stands in for them all, since it decides whether the
+// reduction traps for an axis that isn't there, or for one that's listed twice.
+fn next_axis_numbers(edit input: Cursor, most_items: Size) -> List<u8> {
+  axes = input.length_prefixed()
+  var kept = copy axes.first_items(most_items)
+  if axes[kept.size..].max() is some(greatest) { kept.push(greatest) }
+  kept
+}
+
+// Whether one instruction after another can be read, from this offset to the end.
+pub spec fn is_whole_from(code: [u8], offset: Int) -> Bool {
+  decreases code.size - offset
+
+  if not (0 <= offset < code.size <= 1 << 48) { return true }
+  (_, end) = runnable_at(code, offset) catch _ { return false }
+  is_whole_from(code, end)
 }

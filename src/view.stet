@@ -96,6 +96,8 @@ pub fn packed(start: Size, shape: [Int]) -> View fails Trap {
     result.counts()[..result.rank] == shape and product(result.counts()) == product(shape)
   }
 
+  // A shape may be any length, so this comes before it's copied.
+  if shape.size > max_rank { fail :too_many_axes }
   axes = shape.map(count => Axis { count, stride: 0 })
   prove axes.map(axis => axis.count) == shape
   prove every axis in axes { axis.below() == 0 and axis.above() == 0 }

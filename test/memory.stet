@@ -5,8 +5,6 @@ import unix { Process }
 
 const code_size = 30_000_000
 
-type Failed { reason: Text }
-
 fn peak_memory() -> Int {
   :ok(_, _, bytes) = Process.resource_usage() else panic("the peak memory can't be read")
   bytes
@@ -21,8 +19,8 @@ fn check(code: [u8], expected: Str) {
   rise = peak_memory() - before
   outcome.add(", leaving {machine.cells()[0]}")
   Console.print("{outcome}, and the peak rose by {rise} bytes")
-  if outcome != expected { fail Failed { reason: "expected: {expected}" } }
-  if rise > code.size { fail Failed { reason: "that's more than the code's size" } }
+  if outcome != expected { panic("that outcome is wrong") }
+  if rise > code.size { panic("that's more than the code's size") }
 }
 
 fn main() {
@@ -41,4 +39,10 @@ fn main() {
   code.grow_by(code_size, 1)
   check(code, "instruction 1 trapped: a view can't have more than 8 axes, leaving 9")
   check(code[..code.size - 1], "the instruction at byte 3 is incomplete, leaving 5")
+
+  // A reduction with as many axes.
+  code.truncate(3)
+  code.extend([0x14, 0, 0, 0, 0x80, 0x87, 0xa7, 0x0e])
+  code.grow_by(code_size, 0)
+  check(code, "instruction 1 trapped: an axis is listed twice, leaving 9")
 }

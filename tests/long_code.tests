@@ -2,6 +2,7 @@
 
 import fathom { Array, Axis, Instruction, Machine, Trapped }
 import random
+import sim
 import tasks
 
 // Register 0 holds a grid of 2 by 1, and register 1 a cell.
@@ -28,9 +29,9 @@ fn damaged(code: [u8]) -> List<List<u8>> {
   [copy code, copy code[..code.size - 1], code + [0xff], concat([code, [0x10, 0], [0xff; 11]])]
 }
 
-fn expect_to_run_in_its_own_size(code: [u8]) {
+fn expect_to_run_in_little_memory(code: [u8]) {
   for version in damaged(code) {
-    tasks.isolated(limits: tasks.Limits { memory: code.size + (64 << 10) }, () => {
+    tasks.isolated(limits: tasks.Limits { memory: 64 << 10 }, () => {
       var machine = with_grid()
       machine.run(version) catch _ {}
     })
@@ -39,14 +40,18 @@ fn expect_to_run_in_its_own_size(code: [u8]) {
 
 test "any instruction, many times over, runs in little memory" (instruction: Instruction) {
   once = fathom.encode([instruction])
-  expect_to_run_in_its_own_size(
+  expect_to_run_in_little_memory(
     List.filled_by(20_000 / once.size * once.size, i => once[i % once.size])
   )
 }
 
 test "so does any instruction with a very long list" {
   for instruction in with_list(List.filled(200_000, 1), from: 0) {
-    expect_to_run_in_its_own_size(fathom.encode([instruction]))
+    expect_to_run_in_little_memory(fathom.encode([instruction]))
+
+    // Nor is the list copied if the host executes the instruction itself.
+    var machine = with_grid()
+    expect sim.bytes_allocated(() => machine.execute(instruction) catch _ {}) < 4096
   }
 }
 
