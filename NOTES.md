@@ -24,7 +24,7 @@
 - Instructions are "binary" in both senses: they have a binary encoding, and `combine` takes two operands.
 - A descriptor has up to 8 axes.
 - By default, `read` refuses a view that has over 2^24 elements and is also larger than memory. A host can pass another `limit`.
-- There's no budget of work, so a short program can run for days. A traffic count that passes 2^63 panics, which would take decades.
+- The processor has no budget of work, so only the host can limit its time. A traffic count that passes 2^63 panics, which would take decades.
 - Memory has no capacity. `allocate` checks its shape as `describe` does, and only then its limit. An empty array has no elements, whatever its other counts, so only a negative limit refuses it.
 - A register starts empty, and using an empty one traps.
 - Shapes have to match axis for axis. Nothing is broadcast unless the program says so.

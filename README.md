@@ -144,7 +144,41 @@ These times are from bench/main.stet, for grids of 4000 × 4000 on one core of a
 
 With a mask, adding two grids or finding the least depth in each 4 × 4 square takes up to about twice as long. Masked loops go an element at a time, so as not to touch the skipped ones.
 
-There's no limit on time, and 16 bytes of code can spend days reducing a huge broadcast. If you don't trust the code, `decode` it and look at `view(from).size()` before you `execute` each reduction, or run it on a copy of the machine in `tasks.isolated`, with a limit on `cpu`.
+## Untrusted code
+The processor has no limit on time. 16 bytes of code can spend days reducing a huge broadcast, and enough of any instruction that writes can take as long. So if you don't trust the code, run it on a copy of the machine in `tasks.isolated`, with a limit on `cpu`.
+
+```stet
+import harbor/fathom { Array, Machine }
+import tasks
+
+// If the code is stopped, is malformed or traps, this fails and the machine is as it was.
+fn run_untrusted(edit machine: Machine, code: [u8]) {
+  machine = tasks.isolated(limits: tasks.Limits { cpu: :total(1s) }, () => {
+    var draft = copy machine
+    draft.run(code)
+    draft
+  })
+}
+
+fn main() {
+  var machine = Machine.new()
+  machine.load(0, Array { shape: [], values: [5] })
+  run_untrusted(edit machine, fathom.encode([:fill(to: 0, value: 9)]))
+
+  endless = fathom.encode([
+    :fill(to: 0, value: 7),
+    :broadcast(to: 1, from: 0, axis: 0, count: 1 << 48),
+    :reduce(:min, to: 0, from: 1, axes: [0]),
+  ])
+  run_untrusted(edit machine, endless) catch tasks.StopReport(_) {
+    Console.print("stopped")  // stopped
+  }
+
+  Console.print("{machine.read(0).values}")  // [9]
+}
+```
+
+That copies the machine twice, so allow time and memory for it. Only a native build enforces the limit.
 
 ## What's proved
 These hold for every instruction that's given to `execute`, whatever its shapes and overlaps. That `run` turns binary code into the right instructions, and executes them in order, is only tested.
@@ -196,6 +230,7 @@ Random instructions run on the processor and on a plain version that reads all i
 - that axes are merged and transposes are tiled where they should be, and so the count of `inner_loops`;
 - that what an instruction allocates depends on its number of elements, and not on how far apart they are;
 - how much memory `run` takes in all, with what it executes, and that a very long list traps in `run` just as it does in `execute`;
+- that the examples here print what they say, and that a limit on `cpu` stops slow code;
 - that `Machine.new` starts with the given cells, and that `take_traffic` resets the counts.
 
 At run time, `describe` checks its view against the size of memory. The core also keeps its guards on indexes and overflow, though they're proved never to fail.
