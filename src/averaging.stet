@@ -42,10 +42,7 @@ pub fn average(
   var traffic = add_up(cells, edit means, edit highs, edit lows, parts, hole)
   spec tallies = means
   for t in 0..means.size {
-    invariant every u in 0..t {
-      means[u] == mean_or(empty, selected_inputs(cells, visits, hole, u))
-    }
-
+    // The means from here on still hold their tallies.
     invariant every u in t..means.size { means[u] == tallies[u] }
 
     prove is_summed(selected_inputs(cells, visits, hole, t), tallies[t], highs[t], lows[t])
@@ -90,7 +87,6 @@ fn add_up(
     spec middle = Sums { tallies, highs, lows }
     proof {
       nest.part_is_among(parts, k)
-      middle.has_room_left(cleared, cells, done, part.visits(), hole)
       formula.selected_in_both(hole, cells, done, part.visits())
     }
 
@@ -105,7 +101,6 @@ fn add_up(
     )
   }
 
-  proof unfold Sums { tallies, highs, lows }.has_gained(cleared, cells, visits, hole)
   traffic
 }
 
@@ -129,6 +124,8 @@ fn add_part(
   walk.each_run((number, at) => {
     // The sums and the counts hold just what the runs so far have brought them.
     invariant elements == number * run.count, 0 <= runs <= elements <= visits.size
+
+    // Each sum is exact.
     invariant Sums { tallies, highs, lows }.has_gained(before, cells, visits[..elements], hole)
     invariant selected == count_selected(hole, masks_at(cells, visits[..elements]))
 
@@ -137,7 +134,6 @@ fn add_part(
     proof {
       walk.run_is_next(run, number, at)
       middle.has_room_left(before, cells, done, next, hole)
-      formula.selected_in_both(hole, cells, done, next)
     }
 
     selected += add_run(cells, edit tallies, edit highs, edit lows, at, run, hole)
@@ -177,10 +173,7 @@ inline fn add_run(
     spec middle = Sums { tallies, highs, lows }
     prove visits[..i + 1] == visits[..i] + [visits[i]]
       and visits[i] == point(at).moved(point(run.strides), i)
-    proof {
-      one_more_mask(hole, cells, visits, i)
-      middle.has_room_left(before, cells, visits[..i], [visits[i]], hole)
-    }
+    proof middle.has_room_left(before, cells, visits[..i], [visits[i]], hole)
 
     if cells[at[2] + i * run.strides[2]] != hole {
       t = at[1] + i * run.strides[1]

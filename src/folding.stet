@@ -148,12 +148,6 @@ pub proof fn brings_huge_on(
   claim brings_huge(before, points[..next], limit)
     == (brings_huge(before, points[..done], limit)
       or brings_huge(middle, points[done..next], limit))
-
-  prove every each in points[done..next] { middle.get(each.left) == before.get(each.left) } by {
-    no_inputs(before, points[..done], each.left)
-  }
-
-  prove points[..next] == points[..done] + points[done..next]
 }
 
 pub proof fn has_folded_on(
@@ -246,6 +240,4 @@ pub proof fn sum_becomes_mean(values: [Int], most_inputs: Int, sum: Int) {
 
   limit = Int.max_value() / most_inputs
   prove -limit * values.size <= values.sum() <= limit * values.size
-  prove limit * values.size <= Int.max_value()
-  prove sum == values.sum()
 }

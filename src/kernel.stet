@@ -138,6 +138,7 @@ inline fn fold_runs(
     // The totals hold just what the runs so far have brought them.
     invariant has_folded(operator, before, cells, visits[..number * run.count])
 
+    // No huge input in those runs has been missed.
     invariant met_huge == brings_huge(before, visits[..number * run.count], limit)
 
     // The counts are those of the same runs.
@@ -175,7 +176,6 @@ inline fn has_huge_input(cells: [Int], at: [Int; 2], run: Loop<2>, limit: Limit?
     for i, value in cells[at[1]..at[1] + run.count] {
       invariant met_huge == brings_huge(cells, visits[..i], limit)
 
-      prove visits[..i + 1] == visits[..i] + [visits[i]] and cells.get(visits[i].left) == value
       if is_huge(value, limit) { met_huge = true }
     }
   } else {

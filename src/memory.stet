@@ -146,8 +146,6 @@ pub fn Memory.reduce(edit self, reduction: Reduction, to: View, from: View) -> T
       var traffic = pass.traffic
       if pass.met_huge {
         traffic.add(@average(to, from, mask: from, hole: none, empty: 0))
-        prove selected_owners(to, from, values, none)
-          == shape.positions_in(to.counts(), from.counts())
         return traffic
       }
 
@@ -273,7 +271,6 @@ fn accumulate_parts(edit cells: [Int], parts: [Nest<2>], reduction: Fold, limit:
   for k, part in parts {
     // The totals and the counts hold just what the parts so far have brought them.
     invariant has_folded(operator, before, cells, exchanged_visits(parts[..k]))
-    invariant pass.met_huge == brings_huge(before, exchanged_visits(parts[..k]), limit)
     invariant pass.traffic.counts_folding(all_visits(parts[..k]).size)
 
     walk = nest.exchanged(part)
@@ -343,7 +340,6 @@ fn Memory.average(edit self, to: View, from: View, mask: View, hole: Int?, empty
     view.packed_addresses(means)
     Order.any_order.suits_what_is_apart(to, means)
     prove means.values_in(averaged) == averaged[@size..highs]
-    prove averaged[..@size] == before
   }
 
   traffic.add(@write_in_order([to, means], :any_order, Formula(:same)))

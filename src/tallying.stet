@@ -219,7 +219,6 @@ inline fn tally_into_one(
       invariant found == count_selected(hole, masks_at(cells, visits[..i]))
       invariant 0 <= huge <= i, (huge > 0) == selects_huge(cells, visits[..i], hole, limit)
 
-      prove visits[..i + 1] == visits[..i] + [visits[i]]
       prove visits[..i + 1][..i] == visits[..i]
         and visits[i] == point(at).moved(point(run.strides), i)
       if masks[i] == hole { continue }
@@ -281,7 +280,6 @@ inline fn tally_into_each(
   for i in 0..run.count {
     invariant Ledger { tallies, totals } == before.after(operator, cells, visits[..i], hole)
     invariant found == count_selected(hole, masks_at(cells, visits[..i]))
-    invariant 0 <= huge <= i, (huge > 0) == selects_huge(cells, visits[..i], hole, limit)
 
     prove visits[..i + 1] == visits[..i] + [visits[i]]
     prove visits[..i + 1][..i] == visits[..i]

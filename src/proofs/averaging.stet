@@ -70,9 +70,4 @@ proof fn Sums.gains_both(
 ) {
   require middle.has_gained(before, cells, a, hole), @has_gained(middle, cells, b, hole)
   claim @has_gained(before, cells, a + b, hole)
-
-  prove every t in 0..@tallies.size {
-    selected_inputs(cells, a + b, hole, t)
-      == selected_inputs(cells, a, hole, t) + selected_inputs(cells, b, hole, t)
-  }
 }

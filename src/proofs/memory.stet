@@ -231,7 +231,6 @@ proof fn huge_inputs_are_visited(
 
   points = contributions(from, repeated)
   prove every p in 0..values.size { cells.get(points[p].left) == values[p] }
-  prove brings_huge(cells, visits, limit) == brings_huge(cells, points, limit)
 }
 
 proof fn huge_selections_are_visited(
@@ -262,7 +261,6 @@ proof fn is_untouched(from: View, to: View, before: [Int], after: [Int]) {
   claim from.values_in(after) == from.values_in(before)
 
   view.addresses_are_between_corners(to)
-  view.addresses_are_between_corners(from)
 }
 
 proof fn inputs_are_a_group(
