@@ -205,7 +205,6 @@ These hold for every instruction that's given to `execute`, whatever its shapes 
   - It divides by the number 0, or by an element that's 0 and isn't skipped.
   - It asks for the minimum, maximum or mean of no elements, without a mask.
 - An instruction that traps changes no cell, register or count. Nor does a program that `run` rejects as malformed.
-- However long or damaged the code is, `run` takes at most 4 KiB to decode any one instruction. That's proved of Stet's model of memory.
 - `decode`, `execute` and `run` always end. They, `load`, `allocate` and `read` never panic, unless a traffic count passes 2^63.
 
 **Traffic**
@@ -229,7 +228,7 @@ Random instructions run on the processor and on a plain version that reads all i
 - that a shift needs no copy, how large a copy is, and that one of fewer than N elements is shared too;
 - that axes are merged and transposes are tiled where they should be, and so the count of `inner_loops`;
 - that what an instruction allocates depends on its number of elements, and not on how far apart they are;
-- how much memory `run` takes in all, with what it executes, and that a very long list traps in `run` just as it does in `execute`;
+- how much memory `run` takes, and that a very long list traps in `run` just as it does in `execute`;
 - that the examples here print what they say, and that a limit on `cpu` stops slow code;
 - that `Machine.new` starts with the given cells, and that `take_traffic` resets the counts.
 

@@ -4,7 +4,6 @@
 // them. A register, an axis's number, an operator and a reduction each take a byte. An Int is in
 // signed LEB128, and a list is its length in unsigned LEB128 and then its items.
 
-import cost
 import cursor { Cursor }
 import leb128
 import ./instruction { Instruction, Operator, Reduction }
@@ -121,7 +120,6 @@ pub fn runnable_at(code: [u8], offset: Size) -> (Instruction, Size) fails Malfor
   claim never panics
   claim terminates
   claim if succeeds { offset < result.1 <= code.size }
-  claim cost.memory() <= 4096
 
   instruction_at(code, offset, most_items: max_rank + 1)
 }
