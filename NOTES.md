@@ -2,6 +2,7 @@
 
 ## Open questions about the spec
 - Do the marks for a woven destination count among the temporary arrays of rule 14? To see whether axes that weave through each other repeat a cell, an instruction marks the cells that they reach. That takes up to about an eighth of the size of memory, whatever the code's length. It's freed at once, and isn't traffic. They're taken to count, since marking a fixed range at a time would make those instructions many times slower in a large memory, against rule 10.
+- Is rule 10 meant to give way to rule 13? A plain `combine` of one overlapping view with itself now has less traffic than it had before there were masks. The ticket gives those lower counts as a case, so rule 10 has that one exception.
 
 ## Rules that must always hold
 1. Slicing, transposing or otherwise reshaping a view never moves an element.

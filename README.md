@@ -128,7 +128,7 @@ In this table, N is the number of elements in the source or the mask, S of which
 
 - If a source or a mask is copied aside, each element of the copy adds a read and a temporary write, even a skipped one. A shared copy counts once.
 - If the range of addresses of a plain reduction's destination meets its source's, the T + U writes are temporary, and copying the totals out adds T reads and T writes. A `count` never needs that. A `mean` with a huge input has the temporary writes, but doesn't copy those totals out.
-- A selected input is *huge* if it's further from 0 than (2^63 - 1) / (N / T), so that a sum of N / T like it might not fit in a cell. For the mean of a whole grid of 4000 × 4000, that's about 5.8 × 10^11. A mean that has met one starts again, with a tally and a sum of two cells for each total, in three temporary arrays. That takes up to about ten times as long.
+- A selected input is *huge* if it's further from 0 than (2^63 - 1) / (N / T), so that a sum of N / T like it might not fit in a cell. For the mean of a whole grid of 4000 × 4000, that's about 5.8 × 10^11. A mean that has met one starts again, with a tally and a sum of two cells for each total, in three temporary arrays. For that grid, it takes about ten times as long.
 - A masked reduction always works in temporary arrays, so overlap costs it nothing more. It keeps a tally of each total's inputs, fills the destination with `empty`, and then writes the totals whose tally isn't 0. If N is 0, it only makes the T writes of that fill.
 
 These times are from bench/main.stet, for grids of 4000 × 4000 on one core of an AMD EPYC. They vary by about a fifth from run to run.
@@ -217,7 +217,7 @@ These hold for every instruction that's given to `execute`, whatever its shapes 
 - The traffic proofs are about what the counters say. Those are the emulated processor's reads and writes, and needn't equal the host's loads and stores. To see where they're counted, read src/kernel.stet, src/tallying.stet and src/averaging.stet.
 - They take the standard library's claims as given, including those that it only assumes.
 
-The claims are on `Machine` and its methods in fathom.stet, and on View's methods in src/view.stet. src/shape.stet, src/route.stet, src/formula.stet and src/folding.stet define the terms of the core's claims, and src/proofs/ has more lemmas.
+The claims are on `Machine` and its methods in fathom.stet, and on View's methods in src/view.stet. src/shape.stet, src/route.stet, src/formula.stet, src/folding.stet and src/tallying.stet define the terms of the core's claims, and src/proofs/ has more lemmas.
 
 ## What's only tested
 Random instructions run on the processor and on a plain version that reads all its inputs first (tests/). They start from shapes with up to eight axes, with empty axes, and that go through the tiles, and from memory with few holes or many. Those tests and hand-worked cases repeat most of the above, and are all that checks:
