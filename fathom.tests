@@ -1,12 +1,9 @@
-import sim
+// The machine's methods and its plain instructions, worked by hand.
 
-// Register 0 holds 1 2 3
-//                  4 5 6
-fn with_grid() -> Machine {
-  var machine = Machine.new()
-  machine.load(0, Array { shape: [2, 3], values: [1, 2, 3, 4, 5, 6] })
-  machine
-}
+import sim
+import ./tests/helpers { grid, holding }
+
+fn with_grid() -> Machine { holding([grid([[1, 2, 3], [4, 5, 6]])]) }
 
 test "each way to reshape a grid shows the right readings, and moves none" {
   cases: List<(Instruction, List<Int>, List<Int>)> = [
@@ -244,43 +241,12 @@ test "a reduction with the wrong axes traps" {
   expect machine == before
 }
 
-test "a mean rounds toward zero, and a count reads nothing" {
-  var machine = Machine.new()
-  machine.load(0, Array { shape: [2, 2], values: [-3, -4, 3, 4] })
-  machine.allocate(1, [2])
-  machine.execute(:reduce(:mean, 1, 0, [1]))
-  expect machine.read(1).values == [-3, 3]
-  expect machine.take_traffic() == Traffic { reads: 8, writes: 6, inner_loops: 4 }
-  machine.execute(:reduce(:count, 1, 0, [1]))
-  expect machine.read(1).values == [2, 2]
-  expect machine.take_traffic() == Traffic { writes: 2, inner_loops: 1 }
-}
-
-test "a mean divides the exact sum, even if that's just too large for a cell" {
-  var machine = Machine.new()
-  machine.load(0, Array { shape: [2], values: [Int.max_value(), 1] })
-  machine.allocate(1, [])
-  machine.execute(:reduce(:mean, 1, 0, [0]))
-  expect machine.read(1).values == [1 << 62]
-}
-
 test "the largest broadcast is counted at once" {
   var machine = with_grid()
   machine.execute(:describe(0, 0, [Axis { count: 1 << 48, stride: 0 }]))
   machine.execute(:describe(1, 0, []))
   machine.execute(:reduce(:count, 1, 0, [0]))
   expect machine.read(1).values == [1 << 48]
-}
-
-test "the rows of a 2 x 0 grid have counts but no means, and its columns need neither" {
-  var machine = Machine.new()
-  machine.allocate(0, [2, 0])
-  machine.load(1, Array { shape: [2], values: [7, 7] })
-  expect machine.execute(:reduce(:mean, 1, 0, [1])) fails :nothing_to_reduce
-  machine.execute(:reduce(:count, 1, 0, [1]))
-  expect machine.read(1).values == [0, 0]
-  machine.allocate(2, [0])
-  machine.execute(:reduce(each(Reduction.all), 2, 0, [0]))
 }
 
 test "no elements have a sum of zero, and no minimum or maximum" {

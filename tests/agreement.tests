@@ -3,6 +3,7 @@
 import fathom { Axis, Instruction, Machine, Operator, Reduction, Traffic, Trap, Trapped, View }
 import random { Rng }
 import ../src/samples { crossing_views, maybe_empty_shape, strided, tangled_view, tidy_view }
+import ./helpers { trap_of }
 import ./plain { PlainMachine, groups }
 
 type Pair { real: Machine, plain: PlainMachine }
@@ -233,11 +234,6 @@ fn Pair.compare_registers(self) {
     expect array.shape == listed.shape
     expect array.values == listed.addresses.map(address => @plain.cells[address])
   }
-}
-
-fn trap_of(action: fn() fails Trap) -> Trap? {
-  action() catch trap { return trap }
-  none
 }
 
 fn random_view(edit rng: Rng, shape: [Int]) -> View {

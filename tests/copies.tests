@@ -1,17 +1,10 @@
 // Inputs that are the very same view share one temporary copy.
 
-import fathom { Array, Machine, Traffic }
-
-const hole = -9999
-
-fn holding(shape: [Int], values: [Int]) -> Machine {
-  var machine = Machine.new()
-  machine.load(0, Array { shape, values })
-  machine
-}
+import fathom { Traffic }
+import ./helpers { grid, holding, hole, line }
 
 test "a grid that's its own mask is transposed in place with one copy" {
-  var machine = holding([2, 2], [1, hole, 3, 4])
+  var machine = holding([grid([[1, hole], [3, 4]])])
   machine.execute(:transpose(1, 0, 0, 1))
   machine.execute(:masked_move(0, 1, mask: 1, hole: hole))
   expect machine.cells() == [1, 3, 3, 4]
@@ -19,7 +12,7 @@ test "a grid that's its own mask is transposed in place with one copy" {
 }
 
 test "one view in three registers is copied once" {
-  var machine = holding([2, 2], [1, 2, 3, 4])
+  var machine = holding([grid([[1, 2], [3, 4]])])
   for register in u8(1)..4 { machine.execute(:transpose(register, 0, 0, 1)) }
   machine.execute(:masked_combine(:add, 0, 1, 2, mask: 3, hole: hole))
   expect machine.cells() == [2, 6, 4, 8]
@@ -27,7 +20,7 @@ test "one view in three registers is copied once" {
 }
 
 test "a line's reverse is squared into it with one copy" {
-  var machine = holding([3], [1, 2, 3])
+  var machine = holding([line([1, 2, 3])])
   machine.execute(:reverse(1, 0, axis: 0))
   machine.execute(:combine(:multiply, 0, 1, 1))
   expect machine.cells() == [9, 4, 1]
@@ -35,7 +28,7 @@ test "a line's reverse is squared into it with one copy" {
 }
 
 test "a stride that's never followed doesn't make a view another one" {
-  var machine = holding([1, 3], [1, 2, 3])
+  var machine = holding([grid([[1, 2, 3]])])
   machine.execute(:reverse(1, 0, axis: 1))
   machine.execute(:slice(2, 1, axis: 0, first: 0, count: 1, step: 1))
   expect machine.view(1).axes() != machine.view(2).axes()

@@ -1,24 +1,12 @@
 // Masked instructions, on small grids with holes.
 
 import fathom { Array, Axis, Instruction, Machine, Operator, Reduction, Traffic }
+import ./helpers { cell, grid, holding, hole, line }
 
-const hole = -9999
-
-fn line(values: [Int]) -> Array { Array { shape: [values.size], values } }
-
-// A machine with the arrays in its first registers.
-fn holding(arrays: [Array]) -> Machine {
-  var machine = Machine.new()
-  for register, array in arrays { machine.load(u8(register), array) }
-  machine
-}
-
-fn grid() -> Array {
-  Array { shape: [2, 3], values: [510, hole, 640, 585, hole, hole] }
-}
+fn soundings() -> Array { grid([[510, hole, 640], [585, hole, hole]]) }
 
 test "the tides come off a grid that's its own mask, with no copy" {
-  var machine = holding([grid(), line([20, 40])])
+  var machine = holding([soundings(), line([20, 40])])
   machine.execute(:broadcast(1, 1, axis: 1, count: 3))
   machine.execute(:masked_combine(:subtract, 0, 0, 1, mask: 0, hole: hole))
   expect machine.read(0).values == [490, hole, 620, 545, hole, hole]
@@ -105,13 +93,13 @@ test "each reduction of the columns leaves out the holes" {
     (Reduction.count, hole, [2, hole, 1]),
   )
 
-  var machine = holding([grid(), line([7, 7, 7])])
+  var machine = holding([soundings(), line([7, 7, 7])])
   machine.execute(:masked_reduce(reduction, 1, 0, [0], mask: 0, hole: hole, empty: empty))
   expect machine.read(1).values == expected
 }
 
 test "the rows' means can replace a row, and the mask has the source's shape" {
-  var machine = holding([Array { shape: [2, 2], values: [5, 6, hole, hole] }])
+  var machine = holding([grid([[5, 6], [hole, hole]])])
   machine.execute(:pick(1, 0, axis: 0, position: 1))
   before = machine
   expect machine.execute(
@@ -128,13 +116,13 @@ test "the rows' means can replace a row, and the mask has the source's shape" {
 }
 
 test "a masked reduction of no elements is empty, and doesn't trap" {
-  var machine = holding([Array { shape: [2, 0], values: [] }, line([7, 7])])
+  var machine = holding([grid([[], []]), line([7, 7])])
   machine.execute(:masked_reduce(each(Reduction.all), 1, 0, [1], mask: 0, hole: hole, empty: hole))
   expect machine.read(1).values == [hole, hole]
 }
 
 fn masked_total(reduction: Reduction, values: [Int], empty: Int) -> Int {
-  var machine = holding([line(values), Array { shape: [], values: [7] }])
+  var machine = holding([line(values), cell(7)])
   machine.execute(:masked_reduce(reduction, 1, 0, [0], mask: 0, hole: hole, empty: empty))
   machine.read(1).values[0]
 }
@@ -163,7 +151,7 @@ test "what the sources hold at a skipped element makes no difference" (
       line(elements.map(((left, _, is_selected)) => if is_selected { left } else { junk })),
       line(elements.map(((_, right, is_selected)) => if is_selected { right } else { junk })),
       line(elements.map(((_, _, is_selected)) => Int(is_selected))),
-      Array { shape: [], values: [7] },
+      cell(7),
     ])
 
     var has_trapped = false

@@ -1,17 +1,12 @@
 // Code of many instructions, or with a very long list, whole and damaged.
 
-import fathom { Array, Axis, Instruction, Machine, Trapped }
+import fathom { Axis, Instruction, Machine, Trapped }
 import random
 import sim
 import tasks
+import ./helpers { cell, grid, holding }
 
-// Register 0 holds a grid of 2 by 1, and register 1 a cell.
-fn with_grid() -> Machine {
-  var machine = Machine.new()
-  machine.load(0, Array { shape: [2, 1], values: [5, 6] })
-  machine.allocate(1, [])
-  machine
-}
+fn column_and_cell() -> Machine { holding([grid([[5], [6]]), cell(0)]) }
 
 // Each instruction that has a list.
 fn with_list(items: [Int], from: u8) -> List<Instruction> {
@@ -32,7 +27,7 @@ fn damaged(code: [u8]) -> List<List<u8>> {
 fn expect_to_run_in_little_memory(code: [u8]) {
   for version in damaged(code) {
     tasks.isolated(limits: tasks.Limits { memory: 64 << 10 }, () => {
-      var machine = with_grid()
+      var machine = column_and_cell()
       machine.run(version) catch _ {}
     })
   }
@@ -50,7 +45,7 @@ test "so does any instruction with a very long list" {
     expect_to_run_in_little_memory(fathom.encode([instruction]))
 
     // Nor is the list copied if the host executes the instruction itself.
-    var machine = with_grid()
+    var machine = column_and_cell()
     expect sim.bytes_allocated(() => machine.execute(instruction) catch _ {}) < 4096
   }
 }
@@ -69,7 +64,7 @@ test "code with lists of any length ends just as its decoded instructions do" (s
 
   for instruction in with_list(items, from: u8(rng.below(3))) {
     for code in damaged(fathom.encode([:fill(0, 9), instruction, :fill(0, 8)])) {
-      var ran = with_grid(), stepped = with_grid()
+      var ran = column_and_cell(), stepped = column_and_cell()
       expected = outcome_of(() => {
         for position, next in fathom.decode(code) {
           stepped.execute(next) catch trap { fail Trapped { position, trap } }

@@ -1,17 +1,34 @@
-// Means of readings whose sum doesn't fit in a cell.
+// Means, of ordinary readings and of those whose sum doesn't fit in a cell.
 
-import fathom { Array, Instruction, Machine, Traffic }
+import fathom { Array, Instruction, Reduction, Traffic }
+import ./helpers { cell, grid, holding, hole, line }
 
-const hole = -9999
 const most = Int.max_value()
 const least = Int.min_value()
 
-// Register 0 holds the readings, and register 1 a cell for their total.
-fn with_line(values: [Int]) -> Machine {
-  var machine = Machine.new()
-  machine.load(0, Array { shape: [values.size], values })
-  machine.allocate(1, [])
-  machine
+test "a mean rounds toward zero, and a count reads nothing" {
+  var machine = holding([grid([[-3, -4], [3, 4]]), line([0, 0])])
+  machine.execute(:reduce(:mean, 1, 0, [1]))
+  expect machine.read(1).values == [-3, 3]
+  expect machine.take_traffic() == Traffic { reads: 8, writes: 6, inner_loops: 4 }
+  machine.execute(:reduce(:count, 1, 0, [1]))
+  expect machine.read(1).values == [2, 2]
+  expect machine.take_traffic() == Traffic { writes: 2, inner_loops: 1 }
+}
+
+test "the rows of a 2 x 0 grid have counts but no means, and its columns need neither" {
+  var machine = holding([grid([[], []]), line([7, 7])])
+  expect machine.execute(:reduce(:mean, 1, 0, [1])) fails :nothing_to_reduce
+  machine.execute(:reduce(:count, 1, 0, [1]))
+  expect machine.read(1).values == [0, 0]
+  machine.allocate(2, [0])
+  machine.execute(:reduce(each(Reduction.all), 2, 0, [0]))
+}
+
+test "a mean divides the exact sum, even if that's just too large for a cell" {
+  var machine = holding([line([most, 1]), cell(0)])
+  machine.execute(:reduce(:mean, 1, 0, [0]))
+  expect machine.read(1).values == [1 << 62]
 }
 
 test "a mean is the exact sum over the count, rounded toward zero" {
@@ -31,29 +48,28 @@ test "a mean is the exact sum over the count, rounded toward zero" {
   )
 
   for (values, mean) in cases {
-    var machine = with_line(values)
+    var machine = holding([line(values), cell(0)])
     machine.execute(instruction)
     expect machine.read(1).values == [mean]
   }
 }
 
 test "a sum still wraps" {
-  var machine = with_line([most, most])
+  var machine = holding([line([most, most]), cell(0)])
   machine.execute(:reduce(:sum, 1, 0, [0]))
   expect machine.read(1).values == [-2]
 }
 
 test "the means of huge columns can replace the first row" {
   rest: List<Int> = [most, hole, hole, most - 3, hole, 641]
-  var machine = Machine.new()
-  machine.load(0, Array { shape: [3, 3], values: [most, hole, 500] + rest })
+  var machine = holding([Array { shape: [3, 3], values: [most, hole, 500] + rest }])
   machine.execute(:pick(1, 0, axis: 0, position: 0))
   machine.execute(:masked_reduce(:mean, 1, 0, [0], mask: 0, hole: hole, empty: hole))
   expect machine.cells() == [most - 1, hole, 570] + rest
 }
 
 fn traffic_of(instruction: Instruction, values: [Int]) -> Traffic {
-  var machine = with_line(values)
+  var machine = holding([line(values), cell(0)])
   machine.execute(instruction)
   machine.traffic
 }

@@ -1,20 +1,12 @@
 // Regrouping, on small lines and grids.
 
-import fathom { Array, Machine, Traffic, Trap }
-
-const hole = -9999
+import fathom { Array, Traffic, Trap }
+import ./helpers { grid, holding, hole, line, trap_of }
 
 const six: List<Int> = [1, 2, 3, 4, 5, 6]
 
-// A machine with one array, in register 0.
-fn holding(shape: [Int], values: [Int]) -> Machine {
-  var machine = Machine.new()
-  machine.load(0, Array { shape, values })
-  machine
-}
-
 test "a line becomes a grid, then another in its own register, and then the line again" {
-  var machine = holding([6], six)
+  var machine = holding([line(six)])
   machine.execute(:regroup(1, 0, [2, 3]))
   expect machine.read(1) == Array { shape: [2, 3], values: six }
   machine.execute(:regroup(1, 1, [3, 2]))
@@ -25,13 +17,14 @@ test "a line becomes a grid, then another in its own register, and then the line
 }
 
 test "a grid with holes is cut into squares, which are their own mask" {
-  rows = [
+  soundings = grid([
     [500, 690, 910, 930],
     [510, 680, 920, 940],
     [hole, hole, 930, 580],
     [hole, hole, 940, hole],
-  ]
-  var machine = holding([4, 4], rows.flat_map(row => copy row[..]))
+  ])
+
+  var machine = holding([soundings])
   machine.allocate(2, [2, 2])
   machine.execute(:regroup(1, 0, [2, 2, 2, 2]))
   machine.execute(:masked_reduce(:min, 2, 1, [1, 3], mask: 1, hole: hole, empty: hole))
@@ -41,7 +34,7 @@ test "a grid with holes is cut into squares, which are their own mask" {
 }
 
 test "writing to a regrouped view changes its source" {
-  var machine = holding([3, 2], six)
+  var machine = holding([grid([[1, 2], [3, 4], [5, 6]])])
   machine.load(2, Array { shape: [4], values: [30, 40, 50, 60] })
   machine.execute(:slice(1, 0, axis: 0, first: 1, count: 2, step: 1))
   machine.execute(:regroup(1, 1, [4]))
@@ -51,14 +44,14 @@ test "writing to a regrouped view changes its source" {
 }
 
 test "a reversed line stays reversed" {
-  var machine = holding([6], six)
+  var machine = holding([line(six)])
   machine.execute(:reverse(1, 0, axis: 0))
   machine.execute(:regroup(2, 1, [2, 1, 3]))
   expect machine.read(2) == Array { shape: [2, 1, 3], values: [6, 5, 4, 3, 2, 1] }
 }
 
 test "one element can have no axes, or several" {
-  var machine = holding([1, 1], [7])
+  var machine = holding([grid([[7]])])
   machine.execute(:regroup(1, 0, []))
   expect machine.read(1) == Array { shape: [], values: [7] }
   machine.execute(:regroup(2, 1, [1, 1, 1]))
@@ -66,7 +59,7 @@ test "one element can have no axes, or several" {
 }
 
 test "no elements can take any shape that has none, within the limits" {
-  var machine = holding([2, 0], [])
+  var machine = holding([grid([[], []])])
   machine.execute(:regroup(1, 0, [0, 5]))
   expect machine.read(1) == Array { shape: [0, 5], values: [] }
   expect machine.execute(:regroup(1, 0, [])) fails :shape_mismatch
@@ -85,21 +78,19 @@ test "bad counts trap after an empty source does, and leave the register as it w
     ([4294967296, 4294967296, -1], :negative_count),
   ]
 
-  var machine = holding([6], six)
+  var machine = holding([line(six)])
   machine.allocate(1, [2])
   before = machine
   to: u8 = each(0, 1, 2)
   for (counts, expected) in cases {
-    var found: Trap? = none
-    machine.execute(:regroup(to, 0, counts)) catch trap { found = trap }
-    expect found == expected
+    expect trap_of(() => machine.execute(:regroup(to, 0, counts))) == expected
     expect machine.execute(:regroup(to, 9, counts)) fails :empty_register
     expect machine == before
   }
 }
 
 test "a transposed grid has to be copied before it can be a line" {
-  var machine = holding([2, 3], six)
+  var machine = holding([grid([[1, 2, 3], [4, 5, 6]])])
   machine.allocate(1, [3, 2])
   machine.execute(:transpose(0, 0, 0, 1))
   before = machine
