@@ -73,7 +73,7 @@ test "a whole grid is filled in one inner loop" {
   expect machine.cells() == [7; 6]
 }
 
-test "a fill that's long enough for vector code" {
+test "a fill that's long enough for vector code sets every element" {
   var machine = Machine.new()
   machine.allocate(0, [35])
   machine.execute(:fill(0, 7))
@@ -145,7 +145,7 @@ test "filling six cells is cheap, even if their axes weave across a large memory
   expect allocated < 4096
 }
 
-test "each operator, worked by hand" {
+test "each operator gives the results that were worked by hand" {
   cases: List<(Operator, List<Int>)> = [
     (:add, [9, -5, 4]),
     (:subtract, [5, -9, 0]),
@@ -199,7 +199,7 @@ test "a zero in the last divisor traps before the first quotient is written" {
   expect machine.traffic == Traffic { reads: 18, writes: 6, inner_loops: 2 }
 }
 
-test "reducing the rows, the columns or the whole of a grid" {
+test "a reduction totals the rows, the columns or the whole of a grid" {
   cases: List<(Reduction, List<u8>, Array)> = [
     (:sum, [0], Array { shape: [3], values: [5, 7, 9] }),
     (:sum, [1], Array { shape: [2], values: [6, 15] }),

@@ -1,4 +1,4 @@
-test "each instruction's bytes, worked by hand" {
+test "each instruction has the bytes that were worked by hand" {
   cases: List<(Instruction, List<u8>)> = [
     (:describe(9, 300, [Axis { count: 64, stride: -1 }]), [1, 9, 0xac, 2, 1, 0xc0, 0, 0x7f]),
     (:slice(9, 8, 7, 6, 5, 4), [2, 9, 8, 7, 6, 5, 4]),

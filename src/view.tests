@@ -27,7 +27,7 @@ test "a reach that would wrap around to a good address is refused" {
   expect describe(0, [axis(2, Int.min_value()), axis(2, Int.min_value())], 10) fails :outside_memory
 }
 
-test "the limits on a shape" {
+test "a shape is refused if it's past any of its limits" {
   expect packed(0, [1; 8]).rank == 8
   expect packed(0, [1; 9]) fails :too_many_axes
   expect describe(0, [axis(1, 0); 9], 1) fails :too_many_axes
@@ -42,7 +42,7 @@ test "any descriptor is refused or is inside memory" (start: Int, axes: List<Axi
   expect view.size() == 0 or 0 <= view.lowest() <= view.highest() < size
 }
 
-test "slicing, transposing and reversing, worked by hand" {
+test "a slice, a transpose and a reverse give the views that were worked by hand" {
   grid = packed(100, [4, 6])
   columns = grid.slice(axis: 1, first: 1, count: 3, step: 2)
   expect columns.start == 101 and columns.axes() == [axis(4, 6), axis(3, 2)]
@@ -78,7 +78,7 @@ test "an axis has to exist" {
   expect grid.window(missing, 1) fails :no_such_axis
 }
 
-test "picking a row or a column" {
+test "a pick keeps one row or one column" {
   grid = packed(100, [4, 6])
   expect grid.pick(0, 3) == packed(118, [6])
   column = grid.pick(1, 5)

@@ -22,7 +22,7 @@ test "arithmetic on views that overlap is as if every input was read first" (see
   pair.compare_registers()
 }
 
-test "a mask is read first too, whatever it overlaps" (seed: u64) {
+test "a mask is read before anything is written, whatever it overlaps" (seed: u64) {
   var rng = random.new(seed)
   shape = maybe_empty_shape(edit rng)
   (views, hole) = (List.filled_by(4, _ => random_view(edit rng, shape)), random_hole(edit rng))
@@ -82,7 +82,7 @@ test "a reduction into its own source is as if every input was read first" (
   pair.execute(:reduce(reduction, 0, 1, axes))
 }
 
-test "so is a masked one, whose source may be its mask" (
+test "a masked reduction reads all its inputs first, even if its source is its mask" (
   seed: u64,
   reduction: Reduction,
   empty: Int,
@@ -136,7 +136,7 @@ test "a view is regrouped whenever a descriptor can show its cells in that shape
   }
 }
 
-test "so is a small grid with any strides, in each shape that has three axes" {
+test "a small grid with any strides is regrouped to three axes whenever a descriptor allows it" {
   var rng = random.new(1)
   (rows, columns) = each((2, 3), (3, 2), (2, 4), (4, 3))
   counts = List.filled_by(rows * columns, i => i + 1)
@@ -178,7 +178,7 @@ test "a regrouped view is a source, a mask or a destination like any other" (
   pair.execute(:masked_reduce(reduction, 8, 1, axes, 2, hole, -1))
 }
 
-test "a random program has the same traps, memory and views" (seed: u64) {
+test "a random program on a small array agrees with the plain processor" (seed: u64) {
   var rng = random.new(seed)
   shape = List.filled(rng.below(4), 2 + rng.below(2))
   views = List.filled_by(3, _ => random_view(edit rng, shape))
@@ -189,7 +189,7 @@ test "a random program has the same traps, memory and views" (seed: u64) {
   }
 }
 
-test "so does one that starts from any shape" (seed: u64) {
+test "a random program on any shape agrees with the plain processor" (seed: u64) {
   var rng = random.new(seed)
   shape = maybe_empty_shape(edit rng)
   views = List.filled_by(3, _ => random_view(edit rng, shape))
@@ -223,7 +223,10 @@ test "binary code runs in order, as far as its first trap" (seed: u64) {
   for register in u8(0)..4 { expect pair.real.view(register) == stepped.view(register) }
 }
 
-test "instructions that go through the tiles" (seed: u64, reduction: Reduction) {
+test "unmasked instructions that go through the tiles agree with the plain processor" (
+  seed: u64,
+  reduction: Reduction,
+) {
   var rng = random.new(seed)
   (along, across) = crossing_views(edit rng)
   totals = random_view(edit rng, along.shape()[1..])
@@ -239,7 +242,10 @@ test "instructions that go through the tiles" (seed: u64, reduction: Reduction) 
   pair.compare_registers()
 }
 
-test "masked instructions that go through the tiles" (seed: u64, reduction: Reduction) {
+test "masked instructions that go through the tiles agree with the plain processor" (
+  seed: u64,
+  reduction: Reduction,
+) {
   var rng = random.new(seed)
   (along, across) = crossing_views(edit rng)
   (shape, hole) = (along.shape(), random_hole(edit rng))
@@ -250,7 +256,7 @@ test "masked instructions that go through the tiles" (seed: u64, reduction: Redu
   pair.execute(:masked_reduce(reduction, 4, u8(rng.below(2)), axes, u8(rng.below(4)), hole, -1))
 }
 
-test "transposes that are larger than a tile" {
+test "a transpose that's larger than a tile agrees with the plain processor" {
   var rng = random.new(1)
   (rows, columns) = each((3, 512), (257, 259))
   across = strided(each(1, 70_000), [(rows, 1), (columns, rows)])

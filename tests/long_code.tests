@@ -40,7 +40,7 @@ test "any instruction, many times over, runs in little memory" (instruction: Ins
   )
 }
 
-test "so does any instruction with a very long list" {
+test "any instruction with a very long list runs in little memory" {
   for instruction in with_list(List.filled(200_000, 1), from: 0) {
     expect_to_run_in_little_memory(fathom.encode([instruction]))
 

@@ -54,7 +54,7 @@ test "a mean is the exact sum over the count, rounded toward zero" {
   }
 }
 
-test "a sum still wraps" {
+test "a sum wraps at 64 bits, unlike a mean" {
   var machine = holding([line([most, most]), cell(0)])
   machine.execute(:reduce(:sum, 1, 0, [0]))
   expect machine.read(1).values == [-2]
