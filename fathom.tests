@@ -57,6 +57,14 @@ test "a host can give its own limit for allocating, and an empty array is within
   expect machine.cells() == [0; 6] and machine.view(0).shape() == [2, 3]
 }
 
+test "a shape with no axes needs a limit of 1, and a negative limit refuses even an empty array" {
+  var machine = Machine.new()
+  machine.allocate(0, [0], limit: 0)
+  expect machine.allocate(0, [], limit: 0) fails :too_large_to_allocate
+  machine.allocate(0, [], limit: 1)
+  expect machine.allocate(0, [0], limit: -1) fails :too_large_to_allocate
+}
+
 test "a bad shape has its own trap, whatever the limit" {
   var machine = Machine.new()
   limit: Int? = each(6, none)

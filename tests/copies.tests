@@ -1,7 +1,7 @@
 // Inputs that are the very same view share one temporary copy.
 
 import fathom { Traffic }
-import ./helpers { grid, holding, hole, line }
+import ./helpers { grid, holding, hole, line, take_counts }
 
 test "a grid that's its own mask is transposed in place with one copy" {
   var machine = holding([grid([[1, hole], [3, 4]])])
@@ -17,6 +17,16 @@ test "one view in three registers is copied once" {
   machine.execute(:masked_combine(:add, 0, 1, 2, mask: 3, hole: hole))
   expect machine.cells() == [2, 6, 4, 8]
   expect machine.traffic == Traffic { reads: 16, writes: 8, temporary_writes: 4, inner_loops: 3 }
+}
+
+test "two copies serve three inputs, if the mask is the same view as the first" {
+  var machine = holding([grid([[10, 25], [hole, 47]])])
+  machine.execute(:transpose(1, 0, 0, 1))
+  machine.execute(:reverse(2, 0, axis: 1))
+  machine.execute(:transpose(3, 0, 0, 1))
+  machine.execute(:masked_combine(:add, 0, 1, 2, mask: 3, hole: hole))
+  expect machine.read(0) == grid([[35, 25], [72, -9952]])
+  expect take_counts(edit machine) == (18, 11, 8)
 }
 
 test "a line's reverse is squared into it with one copy" {

@@ -20,6 +20,12 @@ pub fn holding(arrays: [Array]) -> Machine {
   machine
 }
 
+// The reads, the writes and the temporary writes since the last call.
+pub fn take_counts(edit machine: Machine) -> (Int, Int, Int) {
+  traffic = machine.take_traffic()
+  (traffic.reads, traffic.writes, traffic.temporary_writes)
+}
+
 pub fn trap_of(action: fn() fails Trap) -> Trap? {
   action() catch trap { return trap }
   none

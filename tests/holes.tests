@@ -1,7 +1,7 @@
 // Masked instructions, on small grids with holes.
 
 import fathom { Array, Axis, Instruction, Machine, Operator, Reduction, Traffic }
-import ./helpers { cell, grid, holding, hole, line }
+import ./helpers { cell, grid, holding, hole, line, take_counts }
 
 fn soundings() -> Array { grid([[510, hole, 640], [585, hole, hole]]) }
 
@@ -38,6 +38,19 @@ test "dividing by the number 0 traps, even if nothing is selected" {
   expect machine.execute(
     :masked_combine_value(:divide, 0, 0, 0, mask: 0, hole: hole)
   ) fails :division_by_zero
+}
+
+test "a mask is checked before any divisor" {
+  var machine = holding([line([8, 6]), line([2, 0]), line([1, 1, 1]), line([8, 6])])
+  before = machine
+  expect machine.execute(:masked_combine(:divide, 0, 0, 1, mask: 2, hole: 0)) fails :shape_mismatch
+  expect machine.execute(
+    :masked_combine(:divide, 0, 0, 1, mask: 3, hole: 0)
+  ) fails :division_by_zero
+  expect machine.execute(
+    :masked_combine_value(:divide, 0, 0, 0, mask: 4, hole: 0)
+  ) fails :empty_register
+  expect machine == before
 }
 
 test "both sources and the mask can each need a copy" {
@@ -96,6 +109,16 @@ test "each reduction of the columns leaves out the holes" {
   var machine = holding([soundings(), line([7, 7, 7])])
   machine.execute(:masked_reduce(reduction, 1, 0, [0], mask: 0, hole: hole, empty: empty))
   expect machine.read(1).values == expected
+}
+
+test "a masked count takes one temporary array, and a masked minimum takes two" {
+  var machine = holding([soundings(), line([7, 7, 7])])
+  machine.execute(:masked_reduce(:count, 1, 0, [0], mask: 0, hole: hole, empty: 0))
+  expect machine.read(1).values == [2, 0, 1]
+  expect take_counts(edit machine) == (14, 11, 6)
+  machine.execute(:masked_reduce(:min, 1, 0, [0], mask: 0, hole: hole, empty: hole))
+  expect machine.read(1).values == [510, hole, 640]
+  expect take_counts(edit machine) == (20, 17, 12)
 }
 
 test "the rows' means can replace a row, and the mask has the source's shape" {

@@ -1,10 +1,10 @@
-// Code of many instructions, or with a very long list, whole and damaged.
+// Code of no instructions or of many, or with a very long list, whole and damaged.
 
-import fathom { Axis, Instruction, Machine, Trapped }
+import fathom { Axis, Instruction, Machine, Malformed, Trap, Trapped }
 import random
 import sim
 import tasks
-import ./helpers { cell, grid, holding }
+import ./helpers { cell, grid, holding, line }
 
 fn column_and_cell() -> Machine { holding([grid([[5], [6]]), cell(0)]) }
 
@@ -74,4 +74,25 @@ test "code with lists of any length ends just as its decoded instructions do" (s
       expect outcome_of(() => ran.run(code)) == expected and ran == stepped
     }
   }
+}
+
+test "the last of twelve axes decides how a reduction traps" {
+  (last, trap) = each((u8(0), Trap.repeated_axis), (u8(1), Trap.no_such_axis))
+  var machine = holding([line([5]), cell(0)])
+  code = fathom.encode([:fill(0, 9), :reduce(:sum, 1, 0, List.filled(11, u8(0)) + [last])])
+  var found: Trapped? = none
+  machine.run(code) catch Trapped(trapped) { found = trapped }
+  expect found == Trapped { position: 1, trap }
+  expect machine.read(0).values == [9]
+}
+
+test "code with no bytes changes nothing, and nor does code with an overlong number" {
+  var machine = holding([line([5])])
+  before = machine
+  machine.run([])
+  expect machine == before
+
+  code = concat([[0x10, 0, 9, 0x10, 0], [0xff; 10], [1]])
+  expect machine.run(code) fails Malformed.number_too_large(3)
+  expect machine == before
 }

@@ -1,7 +1,7 @@
 // Means, of ordinary readings and of those whose sum doesn't fit in a cell.
 
 import fathom { Array, Instruction, Reduction, Traffic }
-import ./helpers { cell, grid, holding, hole, line }
+import ./helpers { cell, grid, holding, hole, line, take_counts }
 
 const most = Int.max_value()
 const least = Int.min_value()
@@ -66,6 +66,29 @@ test "the means of huge columns can replace the first row" {
   machine.execute(:pick(1, 0, axis: 0, position: 0))
   machine.execute(:masked_reduce(:mean, 1, 0, [0], mask: 0, hole: hole, empty: hole))
   expect machine.cells() == [most - 1, hole, 570] + rest
+}
+
+test "a plain mean of huge columns replaces the first row, and its temporary arrays stay hidden" {
+  var machine = holding([grid([[most, 10], [most - 2, 21]])])
+  machine.execute(:pick(1, 0, axis: 0, position: 0))
+  machine.execute(:reduce(:mean, 1, 0, [0]))
+  expect machine.read(1).values == [most - 1, 15]
+  expect take_counts(edit machine) == (32, 28, 26)
+  machine.load(2, line([7]))
+  expect machine.cells() == [most - 1, 15, most - 2, 21, 7]
+}
+
+test "a plain mean of huge readings has temporary arrays, even if nothing overlaps" {
+  var machine = holding([line([most, most]), cell(0)])
+  machine.execute(:reduce(:mean, 1, 0, [0]))
+  expect machine.traffic.temporary_writes == 10
+}
+
+test "a masked mean that starts again still leaves out the holes" {
+  var machine = holding([line([least, hole, least + 3]), cell(0)])
+  machine.execute(:masked_reduce(:mean, 1, 0, [0], mask: 0, hole: hole, empty: hole))
+  expect machine.read(1).values == [least + 2]
+  expect take_counts(edit machine) == (22, 15, 14)
 }
 
 fn traffic_of(instruction: Instruction, values: [Int]) -> Traffic {
