@@ -9,6 +9,12 @@ import leb128
 import ./instruction { Instruction, Operator, Reduction }
 import ./view { Axis, max_rank }
 
+// How much of an instruction's lists to keep. Every item is read and checked either way.
+type Lists = whole | cut_short
+
+// A list this long is too long for any view, so the items after these can be dropped.
+const short_list_size = max_rank + 1
+
 // Each case has the offset of the instruction that couldn't be decoded.
 pub type Malformed = truncated(Size) | unknown_code(Size) | number_too_large(Size)
 
@@ -89,7 +95,7 @@ pub fn decode(code: [u8]) -> List<Instruction> fails Malformed {
   while offset < code.size {
     decreases code.size - offset
 
-    (instruction, end) = instruction_at(code, offset, most_items: code.size)
+    (instruction, end) = instruction_at(code, offset, lists: :whole)
     program.push(instruction)
     offset = end
   }
@@ -121,18 +127,17 @@ pub fn runnable_at(code: [u8], offset: Size) -> (Instruction, Size) fails Malfor
   claim terminates
   claim if succeeds { offset < result.1 <= code.size }
 
-  instruction_at(code, offset, most_items: max_rank + 1)
+  instruction_at(code, offset, lists: :cut_short)
 }
 
-fn instruction_at(code: [u8], offset: Size, most_items: Size) -> (Instruction, Size)
-    fails Malformed {
+fn instruction_at(code: [u8], offset: Size, lists: Lists) -> (Instruction, Size) fails Malformed {
   require offset <= code.size
   claim never panics
   claim terminates
   claim if succeeds { offset < result.1 <= code.size }
 
   var input = cursor.new(code[offset..])
-  next = next_instruction(edit input, most_items) catch error {
+  next = next_instruction(edit input, lists) catch error {
     fail match error.kind {
       :truncated => Malformed.truncated(offset)
       :too_large => Malformed.number_too_large(offset)
@@ -143,9 +148,9 @@ fn instruction_at(code: [u8], offset: Size, most_items: Size) -> (Instruction, S
 }
 
 // Returns none for an unknown opcode, operator or reduction.
-fn next_instruction(edit input: Cursor, most_items: Size) -> Instruction? {
+fn next_instruction(edit input: Cursor, lists: Lists) -> Instruction? {
   match input.u8() {
-    0x01 => :describe(input.u8(), input.signed_varint(), next_axes(edit input, most_items))
+    0x01 => :describe(input.u8(), input.signed_varint(), next_list(edit input, lists, next_axis))
     0x02 => :slice(
       input.u8(),
       input.u8(),
@@ -159,7 +164,7 @@ fn next_instruction(edit input: Cursor, most_items: Size) -> Instruction? {
     0x05 => :pick(input.u8(), input.u8(), input.u8(), input.signed_varint())
     0x06 => :broadcast(input.u8(), input.u8(), input.u8(), input.signed_varint())
     0x07 => :window(input.u8(), input.u8(), input.u8(), input.signed_varint())
-    0x08 => :regroup(input.u8(), input.u8(), next_counts(edit input, most_items))
+    0x08 => :regroup(input.u8(), input.u8(), next_list(edit input, lists, next_count))
     0x10 => :fill(input.u8(), input.signed_varint())
     0x11 => :move(input.u8(), input.u8())
     0x12 => :combine(try Operator.all.get(input.u8()), input.u8(), input.u8(), input.u8())
@@ -173,7 +178,7 @@ fn next_instruction(edit input: Cursor, most_items: Size) -> Instruction? {
       try Reduction.all.get(input.u8()),
       input.u8(),
       input.u8(),
-      next_axis_numbers(edit input, most_items),
+      next_axis_numbers(edit input, lists),
     )
     0x20 => :masked_fill(input.u8(), input.signed_varint(), input.u8(), input.signed_varint())
     0x21 => :masked_move(input.u8(), input.u8(), input.u8(), input.signed_varint())
@@ -197,7 +202,7 @@ fn next_instruction(edit input: Cursor, most_items: Size) -> Instruction? {
       try Reduction.all.get(input.u8()),
       input.u8(),
       input.u8(),
-      next_axis_numbers(edit input, most_items),
+      next_axis_numbers(edit input, lists),
       input.u8(),
       input.signed_varint(),
       input.signed_varint(),
@@ -206,42 +211,47 @@ fn next_instruction(edit input: Cursor, most_items: Size) -> Instruction? {
   }
 }
 
-// These lists grow only as their items are read, so a false length can't fill the host's memory.
-// Any items after the first `most_items` are checked, and then dropped.
-fn next_axes(edit input: Cursor, most_items: Size) -> List<Axis> {
-  var axes = List<Axis>()
+// The list grows only as its items are read, so a false length can't fill the host's memory.
+fn next_list<T: Plain, E>(
+  edit input: Cursor,
+  lists: Lists,
+  next_item: fn(edit Cursor) -> T fails E,
+) -> List<T> {
+  var items = List<T>()
   for _ in 0..input.varint() {
-    axis = Axis { count: input.signed_varint(), stride: input.signed_varint() }
-    if axes.size < most_items { axes.push(axis) }
+    item = next_item(edit input)
+    if lists is :whole or items.size < short_list_size { items.push(item) }
   }
 
-  axes
+  items
 }
 
-fn next_counts(edit input: Cursor, most_items: Size) -> List<Int> {
-  var counts = List<Int>()
-  for _ in 0..input.varint() {
-    count = input.signed_varint()
-    if counts.size < most_items { counts.push(count) }
-  }
-
-  counts
+fn next_axis(edit input: Cursor) -> Axis {
+  Axis { count: input.signed_varint(), stride: input.signed_varint() }
 }
+
+fn next_count(edit input: Cursor) -> Int { input.signed_varint() }
 
 // The greatest of those that are dropped stands in for them all, since it decides whether the
 // reduction traps for an axis that isn't there, or for one that's listed twice.
-fn next_axis_numbers(edit input: Cursor, most_items: Size) -> List<u8> {
+fn next_axis_numbers(edit input: Cursor, lists: Lists) -> List<u8> {
   axes = input.length_prefixed()
-  var kept = copy axes.first_items(most_items)
+  if lists is :whole { return copy axes }
+  var kept = copy axes.first_items(short_list_size)
   if axes[kept.size..].max() is some(greatest) { kept.push(greatest) }
   kept
 }
+
+// The most bytes that a List can hold, and so that any real code can have.
+const max_code_size = 1 << 48
 
 // Whether one instruction after another can be read, from this offset to the end.
 pub spec fn is_whole_from(code: [u8], offset: Int) -> Bool {
   decreases code.size - offset
 
-  if not (0 <= offset < code.size <= 1 << 48) { return true }
+  // A list in a proof may be any length, but `runnable_at` can only be given a real one.
+  if code.size > max_code_size { return true }
+  if not (0 <= offset < code.size) { return true }
   (_, end) = runnable_at(code, offset) catch _ { return false }
   is_whole_from(code, end)
 }
