@@ -9,10 +9,10 @@ import ./src/encoding
 import ./src/folding
 import ./src/formula { Formula }
 import ./src/instruction
-import ./src/kernel
 import ./src/memory { Memory }
 import ./src/overlap
 import ./src/shape { lists, product, reduces_to, without_axes }
+import ./src/traffic
 import ./src/trap
 import ./src/view { Index }
 
@@ -23,7 +23,7 @@ pub type Operator = instruction.Operator
 pub type Rank = view.Rank
 pub type Reduction = instruction.Reduction
 pub type Register = instruction.Register
-pub type Traffic = kernel.Traffic
+pub type Traffic = traffic.Traffic
 pub type Trap = trap.Trap
 pub type View = view.View
 
@@ -636,51 +636,41 @@ pub spec fn Machine.keeps_skipped(self, instruction: Instruction, before: Machin
 }
 
 // Whether the counts have gone up by an instruction's inputs and results, and by its temporary
-// arrays. Unless it's a masked reduction, it has those only if its destination's range of addresses
-// meets an input's.
+// arrays. It has those only if it's a masked reduction, if it's a mean with a huge input, or if its
+// destination's range of addresses meets an input's.
 pub spec fn Machine.has_counted(self, instruction: Instruction, before: Machine) -> Bool {
-  (now, was) = (@traffic, before.traffic)
-  spent = Spent {
-    reads: now.reads - was.reads,
-    writes: now.writes - was.writes,
-    temporary: now.temporary_writes - was.temporary_writes,
-  }
-
+  spent = @traffic.since(before.traffic) else return false
   size = @values(target(instruction)).size
   match instruction {
-    :fill(..) | :reduce(:count, ..) => spent.is_elementwise(inputs: 0, results: size, may_copy: 0)
+    :fill(..) => spent.counts(size, sources: 0)
     :move(to, from) | :combine_value(_, to, from, _) =>
-      spent.is_elementwise(size, size, @may_copy(to, [from]))
+      spent.counts_elementwise(size, size, @may_copy(to, [from]))
     :combine(operator, to, left, right) => {
       inputs = if operator is :divide { 3 * size } else { 2 * size }
-      spent.is_elementwise(inputs, size, @may_copy(to, [left, right]))
+      spent.counts_elementwise(inputs, size, @may_copy(to, [left, right]))
     }
     :reduce(reduction, to, from, _) if before.restarts(reduction, from, from, none, size) =>
-      spent.is_restarted_mean(@values(from).size, size, @ranges_meet(to, from))
-    :reduce(reduction, to, from, _) => {
-      // A mean reads and writes each of its sums once more, to divide it.
-      divisions = if reduction is :mean { size } else { 0 }
-      folding = Spent { ..spent, reads: spent.reads - divisions, writes: spent.writes - divisions }
-      folding.is_reduction(@values(from).size, size, @ranges_meet(to, from))
-    }
+      spent.counts_restarting(@values(from).size, size, @ranges_meet(to, from))
+    :reduce(reduction, to, from, _) =>
+      spent.counts_reducing(reduction, @values(from).size, size, @ranges_meet(to, from))
     :masked_fill(to, _, mask, hole) =>
-      spent.is_elementwise(size, before.selected(mask, hole), @may_copy(to, [mask]))
+      spent.counts_elementwise(size, before.selected(mask, hole), @may_copy(to, [mask]))
     :masked_move(to, from, mask, hole) | :masked_combine_value(_, to, from, _, mask, hole) => {
       selected = before.selected(mask, hole)
-      spent.is_elementwise(size + selected, selected, @may_copy(to, [from, mask]))
+      spent.counts_elementwise(size + selected, selected, @may_copy(to, [from, mask]))
     }
     :masked_combine(operator, to, left, right, mask, hole) => {
       selected = before.selected(mask, hole)
       inputs = if operator is :divide { 2 * size + 3 * selected } else { size + 2 * selected }
-      spent.is_elementwise(inputs, selected, @may_copy(to, [left, right, mask]))
+      spent.counts_elementwise(inputs, selected, @may_copy(to, [left, right, mask]))
     }
     :masked_reduce(reduction, _, from, _, mask, hole, _)
       if before.restarts(reduction, from, mask, hole, size) =>
-        spent.is_restarted_masked_mean(before.values(from).size, before.selected(mask, hole), size)
+        spent.counts_masked_restarting(before.values(from).size, before.selected(mask, hole), size)
     :masked_reduce(reduction, _, from, axes, mask, hole, _) => {
       (inputs, owners) = (before.values(from), before.owners(from, axes, mask, hole))
       owners.size == inputs.size
-        and spent.is_masked_reduction(
+        and spent.counts_masked_reducing(
           reduction,
           inputs.size,
           before.selected(mask, hole),
@@ -690,51 +680,6 @@ pub spec fn Machine.has_counted(self, instruction: Instruction, before: Machine)
     }
     else => true
   }
-}
-
-spec data Spent { reads: Int, writes: Int, temporary: Int }
-
-spec fn Spent.is_elementwise(self, inputs: Int, results: Int, may_copy: Int) -> Bool {
-  0 <= @temporary <= may_copy and @reads == inputs + @temporary and @writes == results + @temporary
-}
-
-// Each total is cleared, and then read and written at each update. Temporary ones are copied out.
-spec fn Spent.is_reduction(self, elements: Int, totals: Int, is_temporary: Bool) -> Bool {
-  copies = if is_temporary { totals } else { 0 }
-  updates = @writes - totals - copies
-  min(elements, 1) <= updates <= elements
-    and @reads == elements + updates + copies
-    and @temporary == if is_temporary { totals + updates } else { 0 }
-}
-
-// These are the README's counts. The `filled` totals are those that have a selected input.
-spec fn Spent.is_masked_reduction(
-  self,
-  reduction: Reduction,
-  elements: Int,
-  selected: Int,
-  totals: Int,
-  filled: Int,
-) -> Bool {
-  opaque
-
-  if elements == 0 {
-    return @is_elementwise(inputs: 0, results: totals, may_copy: 0)
-  }
-
-  (updates, finishing) = (
-    if reduction is :count { @temporary - totals } else { @temporary / 2 - totals },
-    totals + filled,
-  )
-  min(selected, 1) <= updates <= elements
-    and @writes == @temporary + finishing
-    and match reduction {
-      :count => @reads == elements + updates + finishing
-      :sum | :min | :max =>
-        @temporary % 2 == 0 and @reads == elements + selected + 2 * updates + finishing
-      :mean =>
-        @temporary % 2 == 0 and @reads == elements + selected + 2 * updates + finishing + filled
-    }
 }
 
 // Whether it's a mean with a selected input that's huge, as the README defines that.
@@ -749,44 +694,15 @@ spec fn Machine.restarts(
   folding.restarts(reduction, @values(from), @values(mask), hole, totals)
 }
 
-spec fn Spent.is_restarted_mean(self, elements: Int, totals: Int, is_temporary: Bool) -> Bool {
-  updates = @writes - 3 * elements - 6 * totals
-  1 <= updates <= elements
-    and @reads == 5 * elements + updates + 4 * totals
-    and @temporary == 3 * elements + 4 * totals + if is_temporary { totals + updates } else { 0 }
-}
-
-spec fn Spent.is_restarted_masked_mean(self, elements: Int, selected: Int, totals: Int) -> Bool {
-  updates = (@temporary - 3 * selected - 6 * totals) / 2
-  min(selected, 1) <= updates <= elements
-    and @temporary == 3 * selected + 2 * updates + 6 * totals
-    and @writes == @temporary + totals
-    and @reads == 2 * elements + 5 * selected + 2 * updates + 4 * totals
-}
-
 spec fn Machine.ranges_meet(self, a: Register, b: Register) -> Bool {
   @registers[a] is some(first) and @registers[b] is some(second) and first.meets(second)
 }
 
-// The most that the copies of up to three inputs can take.
+// The most that the copies of an instruction's inputs can take. An empty register has none.
 spec fn Machine.may_copy(self, to: Register, inputs: [Register]) -> Int {
-  @copy_limit(to, inputs, 0) + @copy_limit(to, inputs, 1) + @copy_limit(to, inputs, 2)
-}
-
-// An input has no copy unless its range of addresses meets the destination's, and it isn't the very
-// same view. Nor has it one if an earlier input shows the same cells in the same order.
-spec fn Machine.copy_limit(self, to: Register, inputs: [Register], k: Int) -> Int {
-  input = inputs.get(k) else return 0
-  is_first = every j in 0..k { @addresses(inputs[j]) != @addresses(input) }
-  if is_first and @ranges_meet(to, input) and @registers[to] != @registers[input] {
-    @values(to).size
-  } else {
-    0
-  }
-}
-
-spec fn Machine.addresses(self, register: Register) -> [Int] {
-  if @registers[register] is some(held) { held.addresses() } else { [] }
+  destination = @registers[to] else return 0
+  views = [destination] + inputs.map(input => @registers[input] else destination)
+  traffic.most_copied(views, views.size)
 }
 
 // How many elements a mask selects.

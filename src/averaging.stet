@@ -7,10 +7,10 @@
 part proofs/averaging
 
 import ./formula { count_selected, masks_at, one_more_mask }
-import ./kernel { Traffic }
 import ./nest { Loop, Nest, all_visits }
 import ./route { Point, point }
 import ./tallying { are_in_range, selected_inputs }
+import ./traffic { Traffic }
 import ./view { max_elements }
 
 // A sum is its high cell times this, plus its low cell.

@@ -6,7 +6,7 @@ part proofs/memory
 import ./averaging
 import ./formula { Formula, count_selected, masks_at, selected_in_both, selects }
 import ./instruction { Operator, Reduction }
-import ./kernel { Pass, Traffic }
+import ./kernel { Pass }
 import ./nest { Nest, all_visits, have_one_shape, nth, together }
 import ./overlap { Order }
 import ./route { Point, are_inside, point }
@@ -14,6 +14,7 @@ import ./folding {
   Fold, Limit, brings_huge, can_fold, exceeds, folded, has_folded, has_huge, identity, inputs,
   operator_of, restarts,
 }
+import ./traffic { Traffic, most_copied }
 import ./view { View }
 import ./shape
 import ./tallying
@@ -558,9 +559,7 @@ pub fn Memory.write<n>(edit self, views: [View; n], formula: Formula) -> Traffic
     nth(views, 3).values_in((old self).contents()),
     result.temporary_writes,
   )
-  claim 0
-    <= result.temporary_writes
-    <= copy_limit(views, 1, n) + copy_limit(views, 2, n) + copy_limit(views, 3, n)
+  claim 0 <= result.temporary_writes <= most_copied(views, n)
 
   var traffic = Traffic {}
   if views[0].size() == 0 { return traffic }
@@ -574,8 +573,7 @@ pub fn Memory.write<n>(edit self, views: [View; n], formula: Formula) -> Traffic
     invariant every j in k..n { operands[j] == views[j] }
     invariant every j in 1..k { order.suits(views[0], operands[j]) }
     invariant order is :any_order or nest.can_climb(views[0])
-    invariant traffic.writes
-      <= copy_limit(views, 1, k) + copy_limit(views, 2, k) + copy_limit(views, 3, k)
+    invariant traffic.writes <= most_copied(views, k)
 
     match overlap.safe_order(views[0], views[k]) {
       some(:any_order) => {}
@@ -760,17 +758,4 @@ pub spec fn selected_owners(to: View, from: View, masks: [Int], hole: Int?) -> [
 
 spec fn exchanged_visits(parts: [Nest<2>]) -> [Point] {
   all_visits(parts).map(visit => visit.exchanged())
-}
-
-// The most that the copy of view k can take, if it's among the first `count`. It has none if an
-// earlier source shows the same cells.
-pub spec fn copy_limit(views: [View], k: Int, count: Int) -> Int {
-  if 0 <= k < count <= views.size
-      and views[0].meets(views[k])
-      and views[0] != views[k]
-      and (every j in 1..k { views[j].addresses() != views[k].addresses() }) {
-    views[0].addresses().size
-  } else {
-    0
-  }
 }

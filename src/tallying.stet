@@ -8,9 +8,10 @@ part proofs/tallying
 import ./folding { Fold, Limit, exceeds, folded, identity, is_huge, operator_of }
 import ./formula { apply, count_selected, masks_at }
 import ./instruction { Operator }
-import ./kernel { Pass, Traffic }
+import ./kernel { Pass }
 import ./nest { Loop, Nest, all_visits }
 import ./route { Point, point }
+import ./traffic { Traffic }
 import ./view { max_elements }
 
 // Works out each total and its tally. With no fold there are only tallies, and no input is read.
