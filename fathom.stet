@@ -15,7 +15,7 @@ import ./src/formula { Formula }
 import ./src/instruction
 import ./src/memory { Memory }
 import ./src/overlap
-import ./src/shape { lists, product, reduces_to, without_axes }
+import ./src/shape { product, reduces_to }
 import ./src/traffic
 import ./src/trap
 import ./src/view { Index }
@@ -282,7 +282,7 @@ fn Machine.reduce(edit self, reduction: Reduction, to: Register, from: Register,
   claim if fails { identical(self, old self) } else { @has_reduced(instruction, old self) }
 
   (destination, source) = (@destination(to), @view(from))
-  totals = lined_up(destination, source, axes)
+  totals = view.lined_up(destination, source, axes)
   if reduction is :min | :max | :mean and source.size() == 0 and totals.size() > 0 {
     fail :nothing_to_reduce
   }
@@ -309,7 +309,7 @@ fn Machine.masked_reduce(
   claim if fails { identical(self, old self) } else { @has_reduced(instruction, old self) }
 
   (destination, source) = (@destination(to), @view(from))
-  totals = lined_up(destination, source, axes)
+  totals = view.lined_up(destination, source, axes)
   selector = @source(mask, from)
   proof shape.positions_are_kept(totals.counts(), source.counts(), axes)
   prove memory.selected_owners(totals, source, selector.values_in(@cells()), hole)
@@ -347,55 +347,4 @@ fn Machine.source(self, register: Register, like: Register) -> View fails Trap {
   source = @view(register)
   if not source.has_shape_of(@view(like)) { fail :shape_mismatch }
   source
-}
-
-// Checks a reduction's shapes, and gives its destination an axis of 1 for each that's reduced.
-fn lined_up(destination: View, source: View, axes: [u8]) -> View fails Trap {
-  claim never panics
-  claim succeeds == reduces_to(source.shape(), axes, destination.shape())
-  claim if succeeds {
-    result.rank == source.rank and every k in 0..view.max_rank {
-      result.counts()[k] == if lists(axes, k) { 1 } else { source.counts()[k] }
-    }
-  }
-
-  claim if succeeds {
-    result.addresses() == destination.addresses()
-      and result.bottom() == destination.bottom()
-      and result.top() == destination.top()
-      and result.lies_within(destination)
-  }
-
-  if axes.any(axis => axis >= source.rank) { fail :no_such_axis }
-  counts = source.shape()
-  var kept = List<Int>()
-  for k, count in counts {
-    invariant kept == without_axes(counts[..k], axes)
-
-    prove counts[..k + 1][..k] == counts[..k]
-    if not axes.has(u8(k)) { kept.push(count) }
-  }
-
-  proof shape.each_axis_takes_one(counts, axes)
-  if kept.size + axes.size != source.rank { fail :repeated_axis }
-  if kept != destination.shape() { fail :shape_mismatch }
-
-  var totals = destination
-  for k in 0..source.rank {
-    spec added = k - without_axes(counts[..k], axes).size
-
-    invariant totals.rank == kept.size + added, totals.rank >= k
-    invariant every j in 0..k {
-      totals.counts()[j] == if lists(axes, j) { 1 } else { counts[j] }
-    }
-
-    invariant every j in k..totals.rank { totals.counts()[j] == kept[j - added] }
-    invariant totals.addresses() == destination.addresses(), totals.lies_within(destination)
-
-    prove counts[..k + 1][..k] == counts[..k]
-    proof shape.kept_axes_grow(counts, axes, k + 1)
-    if axes.has(u8(k)) { totals = totals.broadcast(u8(k), 1) }
-  }
-
-  totals
 }

@@ -2,7 +2,7 @@
 
 part proofs/regroup, proofs/view
 
-import ./shape { bulk, index_at, is_index, position, product }
+import ./shape { bulk, index_at, is_index, lists, position, product, reduces_to, without_axes }
 import ./trap { Trap }
 
 pub const max_rank = 8
@@ -520,6 +520,57 @@ fn joined(outer: Axis, inner: Axis) -> Axis? {
   if inner.count == 1 { return outer }
   if outer.count > 1 and outer.stride != inner.count * inner.stride { return none }
   Axis { count: outer.count * inner.count, stride: inner.stride }
+}
+
+// Checks a reduction's shapes, and gives its destination an axis of 1 for each that's reduced.
+pub fn lined_up(destination: View, source: View, axes: [u8]) -> View fails Trap {
+  claim never panics
+  claim succeeds == reduces_to(source.shape(), axes, destination.shape())
+  claim if succeeds {
+    result.rank == source.rank and every k in 0..max_rank {
+      result.counts()[k] == if lists(axes, k) { 1 } else { source.counts()[k] }
+    }
+  }
+
+  claim if succeeds {
+    result.addresses() == destination.addresses()
+      and result.bottom() == destination.bottom()
+      and result.top() == destination.top()
+      and result.lies_within(destination)
+  }
+
+  if axes.any(axis => axis >= source.rank) { fail :no_such_axis }
+  counts = source.shape()
+  var kept = List<Int>()
+  for k, count in counts {
+    invariant kept == without_axes(counts[..k], axes)
+
+    prove counts[..k + 1][..k] == counts[..k]
+    if not axes.has(u8(k)) { kept.push(count) }
+  }
+
+  proof shape.each_axis_takes_one(counts, axes)
+  if kept.size + axes.size != source.rank { fail :repeated_axis }
+  if kept != destination.shape() { fail :shape_mismatch }
+
+  var totals = destination
+  for k in 0..source.rank {
+    spec added = k - without_axes(counts[..k], axes).size
+
+    invariant totals.rank == kept.size + added, totals.rank >= k
+    invariant every j in 0..k {
+      totals.counts()[j] == if lists(axes, j) { 1 } else { counts[j] }
+    }
+
+    invariant every j in k..totals.rank { totals.counts()[j] == kept[j - added] }
+    invariant totals.addresses() == destination.addresses(), totals.lies_within(destination)
+
+    prove counts[..k + 1][..k] == counts[..k]
+    proof shape.kept_axes_grow(counts, axes, k + 1)
+    if axes.has(u8(k)) { totals = totals.broadcast(u8(k), 1) }
+  }
+
+  totals
 }
 
 // Shortens each axis along which the view only repeats to one element.
