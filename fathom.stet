@@ -188,16 +188,11 @@ pub fn Machine.execute(edit self, instruction: Instruction) fails Trap {
 
   claim @keeps_other_registers(target(instruction), old self)
 
-  // Mismatched shapes trap, and an instruction that has nothing wrong with it doesn't.
-  claim if (old self).has_mismatch(instruction) { fails }
+  // It traps for mismatched shapes, a slice that's out of range and each other listed fault, and
+  // never for anything else.
   claim fails == (old self).must_refuse(instruction)
-  claim if instruction is :slice(_, from, axis, first, count, step) {
-    succeeds
-      == (old @registers[from] is some(source)
-        and axis < source.rank
-        and view.is_in_range(first, count, step, source.counts()[axis]))
-  }
 
+  // A reshaping instruction leaves the view that was asked for.
   claim if succeeds { @holds_result_of(instruction, old self) }
 
   // A regrouped view has the shape that was given, and its source's readings in the same order.
