@@ -1,7 +1,9 @@
 // The cells, and the operations on them. Nothing here can trap, so the machine checks first that
 // the shapes match, that the destination repeats no cell and that no selected divisor is zero.
+//
+// This file has the elementwise operations, and reducing.stet has the reductions.
 
-part proofs/memory
+part reducing, proofs/memory, proofs/reducing
 
 import ./averaging
 import ./formula { Formula, count_selected, masks_at, selected_in_both, selects }
@@ -110,418 +112,6 @@ fn Memory.gather_part(self, part: Nest<2>, edit values: [Int], wanted: ProofOnly
       values[at[0] + i * run.strides[0]] = @cells[at[1] + i * run.strides[1]]
     }
   })
-}
-
-// The views have one shape, except that `to` has a count of 1 on each axis that's reduced.
-pub fn Memory.reduce(edit self, reduction: Reduction, to: View, from: View) -> Traffic {
-  proved require to.is_inside(@size),
-    from.is_inside(@size),
-    to.broadcasts_to(from),
-    not to.has_repeats()
-  proved require reduction is :sum | :count or to.is_empty() or not from.is_empty()
-  spec values = from.values_in((old self).contents())
-  claim never panics except [Traffic.add]
-  claim @size == old @size, to.has_every_change((old self).contents(), @contents())
-  claim has_totals(reduction, to, @contents(), from, (old self).contents())
-  claim if restarts(reduction, values, values, none, to.addresses().size) {
-    result.counts_restarting(values.size, to.addresses().size, to.meets(from))
-  } else {
-    result.counts_reducing(reduction, values.size, to.addresses().size, to.meets(from))
-  }
-
-  if to.size() == 0 { return Traffic {} }
-
-  // Without a mask, every total has the same number of inputs.
-  count = from.size() / to.size()
-  spec before = @contents()
-  proof groups_have_one_size(to, from, before, count)
-  match reduction {
-    :sum | :min | :max => @fold(reduction, to, from, limit: none).traffic
-    :count => {
-      traffic = @write([to], Formula(:constant(count)))
-      proof is_filled(to, count, before, @contents())
-      traffic
-    }
-    :mean => {
-      pass = @fold(:sum, to, from, folding.limit_for(count))
-      var traffic = pass.traffic
-      if pass.met_huge {
-        traffic.add(@average(to, from, mask: from, hole: none, empty: 0))
-        return traffic
-      }
-
-      spec summed = @contents()
-      traffic.add(@write([to, to], Formula(:combined(:divide, count))))
-      proof sums_become_means(to, from, count, before, summed, @contents())
-      traffic
-    }
-  }
-}
-
-// If it meets a huge input, the totals are left unfinished, and the source is as it was.
-fn Memory.fold(edit self, reduction: Fold, to: View, from: View, limit: Limit?) -> Pass {
-  proved require to.is_inside(@size),
-    from.is_inside(@size),
-    to.broadcasts_to(from),
-    not to.has_repeats()
-  proved require reduction is :sum or (not from.is_empty() and limit is none)
-  spec values = from.values_in((old self).contents())
-  claim never panics except [Traffic.add]
-  claim @size == old @size, to.has_every_change((old self).contents(), @contents())
-  claim result.met_huge == has_huge(values, values, none, limit)
-  claim if result.met_huge {
-    from.values_in(@contents()) == values
-      and result.traffic.counts_stopping(values.size, to.addresses().size, to.meets(from))
-  } else {
-    has_totals(reduction, to, @contents(), from, (old self).contents())
-      and result.traffic.counts_reducing(
-        reduction,
-        values.size,
-        to.addresses().size,
-        to.meets(from),
-      )
-  }
-
-  spec before = @contents()
-  if from.size() == 0 {
-    traffic = @write([to], Formula(:constant(identity(reduction))))
-    proof is_filled(to, identity(reduction), before, @contents())
-    return Pass { traffic }
-  }
-
-  // Each total is written before its inputs are read, so no direction is safe if they overlap.
-  if overlap.are_apart(to, from) {
-    spec ready = @cells
-    pass = @fold_apart(reduction, to, from, limit)
-    prove from.values_in(ready) == from.values_in(before)
-    prove to.values_in(@cells) == to.values_in(@contents())
-    proof is_untouched(from, to, before, @contents())
-    return pass
-  }
-
-  totals = to.packed_at(@size)
-  @cells.grow_to(totals.highest() + 1, 0)
-  spec grown = @cells
-  proof {
-    view.packed_addresses(totals)
-    Order.any_order.suits_what_is_apart(to, totals)
-    prove from.values_in(grown) == from.values_in(before)
-  }
-
-  var pass = @fold_apart(reduction, totals, from, limit)
-  pass.traffic.temporary_writes = pass.traffic.writes
-  if pass.met_huge { return pass }
-
-  spec reduced = @cells
-  pass.traffic.add(@write_in_order([to, totals], :any_order, Formula(:same)))
-  proof is_copied(to, totals, reduced, @cells)
-  pass
-}
-
-// The same for views that are apart, and may be in temporary cells.
-fn Memory.fold_apart(edit self, reduction: Fold, totals: View, from: View, limit: Limit?) -> Pass {
-  proved require totals.is_inside(@cells.size), from.is_inside(@cells.size), not from.is_empty()
-  proved require totals.broadcasts_to(from), not totals.has_repeats()
-  proved require totals.top() < from.bottom() or from.top() < totals.bottom()
-  proved require reduction is :sum or limit is none
-  claim never panics except [Traffic.add]
-  claim result.met_huge
-    == has_huge(from.values_in(old @cells), from.values_in(old @cells), none, limit)
-  claim @size == old @size, totals.has_every_change(old @cells, @cells)
-  claim has_totals(reduction, totals, @cells, from, old @cells)
-  claim result.traffic.counts_reducing(
-    reduction,
-    from.addresses().size,
-    totals.addresses().size,
-    false,
-  )
-
-  spec before = @cells
-  var pass = Pass {
-    traffic: @write_in_order([totals], :any_order, Formula(:constant(identity(reduction)))),
-  }
-
-  // The source is the larger, so it chooses the order.
-  repeated = totals.broadcast_like(from)
-  parts = nest.in_memory_order([from, repeated]).tiled()
-  spec (cleared, visits) = (@cells, exchanged_visits(parts))
-  proof {
-    view.addresses_are_between_corners(totals)
-    view.addresses_are_between_corners(from)
-    prove from.values_in(cleared) == from.values_in(before)
-    walk_can_fold(from, repeated, visits, cleared.size)
-    huge_inputs_are_visited(from, repeated, visits, cleared, limit)
-  }
-
-  pass.add(accumulate_parts(edit @cells, parts, reduction, limit))
-  proof walk_has_totals(reduction, totals, repeated, from, visits, cleared, @cells)
-  pass
-}
-
-// Folds each part in turn. In these nests the source comes first, and then the totals.
-fn accumulate_parts(edit cells: [Int], parts: [Nest<2>], reduction: Fold, limit: Limit?) -> Pass {
-  spec visits = exchanged_visits(parts)
-  spec operator = operator_of(reduction)
-  proved require can_fold(visits, cells.size), reduction is :sum or limit is none
-  claim never panics except [Traffic.add]
-  claim has_folded(operator, old cells, cells, visits), result.traffic.counts_folding(visits.size)
-  claim result.met_huge == brings_huge(old cells, visits, limit)
-
-  spec before = cells
-  var pass = Pass {}
-  for k, part in parts {
-    // The totals and the counts hold just what the parts so far have brought them.
-    invariant has_folded(operator, before, cells, exchanged_visits(parts[..k]))
-    invariant pass.traffic.counts_folding(all_visits(parts[..k]).size)
-
-    walk = nest.exchanged(part)
-    spec (middle, done, next) =
-      (cells, all_visits(parts[..k]).size, all_visits(parts[..k + 1]).size)
-    proof {
-      nest.part_is_among(parts, k)
-      prove visits[..done] == exchanged_visits(parts[..k]) and visits[done..next] == walk.visits()
-      folding.brings_huge_on(operator, before, middle, visits, done, next, limit)
-    }
-
-    pass.add(kernel.accumulate(edit cells, walk, reduction, limit))
-    proof folding.has_folded_on(operator, before, middle, cells, visits, done, next)
-  }
-
-  pass
-}
-
-// Writes the means of inputs of any size, by way of three temporary arrays. If there's no hole, the
-// mask is ignored.
-fn Memory.average(edit self, to: View, from: View, mask: View, hole: Int?, empty: Int) -> Traffic {
-  proved require to.is_inside(@size), from.is_inside(@size), mask.is_inside(@size)
-  proved require to.broadcasts_to(from), have_one_shape([from, mask]), not to.has_repeats()
-  proved require not from.is_empty()
-  spec values = from.values_in((old self).contents())
-  spec masks = mask.values_in((old self).contents())
-  spec selected = count_selected(hole, masks)
-  spec totals = to.addresses().size
-  claim never panics except [Traffic.add]
-  claim @size == old @size, to.has_every_change((old self).contents(), @contents())
-  claim Reduction.mean.gives_each_or(
-    empty,
-    values,
-    selected_owners(to, from, masks, hole),
-    to.values_in(@contents()),
-  )
-  claim result.reads == (if hole is none { 0 } else { values.size }) + 4 * (selected + totals),
-    result.temporary_writes == 3 * selected + 4 * totals,
-    result.writes == result.temporary_writes + totals
-
-  spec before = @contents()
-  (highs, lows, end) = (@size + to.size(), @size + 2 * to.size(), @size + 3 * to.size())
-  @cells.grow_to(end, 0)
-  positions = to.packed_at(0)
-  views = [from, positions.broadcast_like(from), mask]
-  parts = nest.in_memory_order(views).tiled()
-  spec visits = all_visits(parts)
-  proof {
-    walk_can_tally(views, visits, @size, to.addresses().size)
-    masks_are_visited(views, hole, visits, before)
-  }
-
-  var traffic = averaging.average(
-    @cells[..@size],
-    edit @cells[@size..highs],
-    edit @cells[highs..lows],
-    edit @cells[lows..end],
-    parts,
-    hole,
-    empty,
-  )
-  traffic.temporary_writes = traffic.writes
-  means = to.packed_at(@size)
-  spec averaged = @cells
-  proof {
-    walk_has_means(positions, views, hole, empty, visits, before, averaged[@size..highs])
-    view.packed_addresses(means)
-    Order.any_order.suits_what_is_apart(to, means)
-    prove means.values_in(averaged) == averaged[@size..highs]
-  }
-
-  traffic.add(@write_in_order([to, means], :any_order, Formula(:same)))
-  proof is_copied(to, means, averaged, @cells)
-  prove to.values_in(@cells) == to.values_in(@contents())
-  traffic
-}
-
-// Like `reduce`, for the elements that a mask selects. A total that has none becomes `empty`.
-pub fn Memory.reduce_selected(
-  edit self,
-  reduction: Reduction,
-  to: View,
-  from: View,
-  mask: View,
-  hole: Int,
-  empty: Int,
-) -> Traffic {
-  proved require to.is_inside(@size), from.is_inside(@size), mask.is_inside(@size)
-  proved require to.broadcasts_to(from), have_one_shape([from, mask]), not to.has_repeats()
-  spec values = from.values_in((old self).contents())
-  spec masks = mask.values_in((old self).contents())
-  spec owners = selected_owners(to, from, masks, hole)
-  claim never panics except [Traffic.add]
-  claim @size == old @size, to.has_every_change((old self).contents(), @contents())
-  claim reduction.gives_each_or(empty, values, owners, to.values_in(@contents()))
-  claim if restarts(reduction, values, masks, hole, to.addresses().size) {
-    result.counts_masked_restarting(values.size, count_selected(hole, masks), to.addresses().size)
-  } else {
-    result.counts_masked_reducing(
-      reduction,
-      values.size,
-      count_selected(hole, masks),
-      to.addresses().size,
-      shape.count_groups(values, owners, to.addresses().size),
-    )
-  }
-
-  if from.size() == 0 {
-    traffic = @write([to], Formula(:constant(empty)))
-    return traffic
-  }
-
-  // The destination isn't touched until everything has been read, so it may overlap anything.
-  count = from.size() / to.size()
-  proof groups_have_one_size(to, from, @contents(), count)
-  limit = if reduction is :mean { folding.limit_for(count) } else { none }
-  pass = @tally(folding.fold_for(reduction), to, from, mask, hole, limit)
-  var traffic = Traffic { ..pass.traffic, temporary_writes: pass.traffic.writes }
-  if pass.met_huge {
-    traffic.add(@average(to, from, mask, hole, empty))
-    return traffic
-  }
-
-  spec (tallies, totals) = (@spare(0, to), @spare(1, to))
-  traffic.add(@write_totals(reduction, to, empty))
-  proof if reduction is :mean {
-    groups_are_small(
-      values,
-      shape.positions_in(to.counts(), from.counts()),
-      masks,
-      hole,
-      to.addresses().size,
-      count,
-    )
-  }
-
-  proof finished_totals_are_right(
-    reduction,
-    count,
-    empty,
-    values,
-    owners,
-    tallies,
-    totals,
-    to.values_in(@contents()),
-  )
-  traffic
-}
-
-// Makes two temporary arrays of the destination's size, for the tallies and then the totals.
-fn Memory.tally(
-  edit self,
-  fold: Fold?,
-  to: View,
-  from: View,
-  mask: View,
-  hole: Int,
-  limit: Limit?,
-) -> Pass {
-  proved require from.is_inside(@size), mask.is_inside(@size), not from.is_empty()
-  proved require to.broadcasts_to(from), have_one_shape([from, mask]), limit is none or fold == :sum
-  spec masks = mask.values_in((old self).contents())
-  claim never panics except [Traffic.add]
-  claim result.met_huge == has_huge(from.values_in((old self).contents()), masks, hole, limit)
-  claim @size == old @size, @contents() == (old self).contents(), @has_spares(to)
-  claim are_tallied(
-    fold,
-    from.values_in((old self).contents()),
-    selected_owners(to, from, masks, hole),
-    @spare(0, to),
-    @spare(1, to),
-  )
-  claim tallying.counts_tallying(
-    result.traffic,
-    fold is not none,
-    hole,
-    masks,
-    cleared: to.addresses().size,
-  )
-
-  spec before = @contents()
-  (middle, end) = (@size + to.size(), @size + 2 * to.size())
-  @cells.grow_to(end, 0)
-  positions = to.packed_at(0)
-  views = [from, positions.broadcast_like(from), mask]
-  parts = nest.in_memory_order(views).tiled()
-  spec visits = all_visits(parts)
-  proof {
-    walk_can_tally(views, visits, @size, to.addresses().size)
-    masks_are_visited(views, hole, visits, before)
-    huge_selections_are_visited(views, hole, visits, before, limit)
-  }
-
-  pass = tallying.tally(
-    @cells[..@size],
-    edit @cells[@size..middle],
-    edit @cells[middle..end],
-    parts,
-    fold,
-    hole,
-    limit,
-  )
-  proof walk_is_tallied(fold, positions, views, hole, visits, before, @spare(0, to), @spare(1, to))
-  pass
-}
-
-// Writes a masked reduction's results, from the two arrays that `tally` made.
-fn Memory.write_totals(edit self, reduction: Reduction, to: View, empty: Int) -> Traffic {
-  proved require to.is_inside(@size), not to.is_empty(), not to.has_repeats(), @has_spares(to)
-  spec size = to.addresses().size
-  spec filled = count_selected(0, (old self).spare(0, to))
-  claim never panics except [Traffic.add]
-  claim @size == old @size, to.has_every_change((old self).contents(), @contents())
-  claim are_finished(
-    reduction,
-    empty,
-    (old self).spare(0, to),
-    (old self).spare(1, to),
-    to.values_in(@contents()),
-  )
-  claim result.reads == size + (if reduction is :mean { 2 * filled } else { filled }),
-    result.writes == size + filled,
-    result.temporary_writes == 0
-
-  (tallies, totals) = (to.packed_at(@size), to.packed_at(@size + to.size()))
-  spec before = @cells
-  var traffic = @write_in_order([to], :any_order, Formula(:constant(empty)))
-  spec emptied = @cells
-  proof {
-    is_filled(to, empty, before, emptied)
-    spare_is_unchanged(tallies, to, before, emptied)
-    spare_is_unchanged(totals, to, before, emptied)
-    Order.any_order.suits_what_is_apart(to, tallies)
-    Order.any_order.suits_what_is_apart(to, totals)
-  }
-
-  // With a hole of 0, the tallies select the totals that have an input.
-  traffic.add(match reduction {
-    :sum | :min | :max =>
-      @write_in_order([to, totals, tallies], :any_order, Formula(:same, hole: 0))
-    :count => @write_in_order([to, tallies, tallies], :any_order, Formula(:same, hole: 0))
-    :mean => @write_in_order(
-      [to, totals, tallies, tallies],
-      :any_order,
-      Formula(:combined(:divide, none), hole: 0),
-    )
-  })
-
-  prove to.values_in(@cells) == to.values_in(@contents())
-  traffic
 }
 
 // Returns the traffic of reading the first view, or none if it has a zero. If there's a hole, the
@@ -732,30 +322,4 @@ pub spec fn has_results(views: [View], formula: Formula, before: [Int], after: [
         nth(views, 3).values_in(before)[p],
       )
     }
-}
-
-// Whether each element of `to` is the reduction of the elements of `from` that it's broadcast to.
-pub spec fn has_totals(
-  reduction: Reduction,
-  to: View,
-  after: [Int],
-  from: View,
-  before: [Int],
-) -> Bool {
-  to.is_inside(after.size)
-    and from.is_inside(before.size)
-    and reduction.gives_each(
-      from.values_in(before),
-      shape.positions_in(to.counts(), from.counts()),
-      to.values_in(after),
-    )
-}
-
-// The position in `to` of each element's total, or -1 if the element is skipped.
-pub spec fn selected_owners(to: View, from: View, masks: [Int], hole: Int?) -> [Int] {
-  shape.without_holes(shape.positions_in(to.counts(), from.counts()), masks, hole)
-}
-
-spec fn exchanged_visits(parts: [Nest<2>]) -> [Point] {
-  all_visits(parts).map(visit => visit.exchanged())
 }
