@@ -1,11 +1,12 @@
 // The loops of a mean whose sums may not fit in a cell. Each sum is kept in two, which hold any sum
 // of a view's elements.
 //
-// In each nest, the operands are the source, the position of each element's mean, and the mask. If
+// In each nest, the operands are the position of each element's mean, the source and the mask. If
 // there's no hole, the mask is ignored.
 
 part proofs/averaging
 
+import ./folding { Operands }
 import ./formula { count_selected, masks_at, one_more_mask }
 import ./nest { Loop, Nest, all_visits }
 import ./route { Point, point }
@@ -164,6 +165,7 @@ inline fn add_run(
   claim Sums { tallies, highs, lows }.has_gained(before, cells, visits, hole)
   claim result == count_selected(hole, masks_at(cells, visits))
 
+  (start, step) = (Operands(at), Operands(run.strides))
   prove visits[0] == point(at)
   var found = 0
   for i in 0..run.count {
@@ -175,9 +177,9 @@ inline fn add_run(
       and visits[i] == point(at).moved(point(run.strides), i)
     proof middle.has_room_left(before, cells, visits[..i], [visits[i]], hole)
 
-    if cells[at[2] + i * run.strides[2]] != hole {
-      t = at[1] + i * run.strides[1]
-      (high, low) = added(highs[t], lows[t], cells[at[0] + i * run.strides[0]])
+    if cells[start.mask + i * step.mask] != hole {
+      t = start.total + i * step.total
+      (high, low) = added(highs[t], lows[t], cells[start.input + i * step.input])
       highs[t] = high
       lows[t] = low
       tallies[t] += 1

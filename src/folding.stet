@@ -10,6 +10,14 @@ pub type Fold = Reduction where it is :sum | :min | :max
 // A mean sums its inputs in one cell, unless one of them is further from 0 than a limit.
 pub type Limit = Int where it >= 0
 
+// An address, or a stride, for each operand of a reduction's nest. Without a mask, `mask` is
+// unused.
+pub data Operands { total: Int, input: Int, mask: Int }
+
+pub inline fn Operands.new<n>(numbers: [Int; n]) -> Operands {
+  Operands { total: numbers[0], input: numbers[1], mask: numbers[n - 1] }
+}
+
 // The running total that a reduction needs, if any.
 pub fn fold_for(reduction: Reduction) -> Fold? {
   match reduction {

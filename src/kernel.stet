@@ -7,7 +7,9 @@ import ./instruction { Operator, Reduction }
 import ./nest { Loop, Nest }
 import ./route { Point, are_distinct, are_inside, point }
 import ./traffic { Traffic }
-import ./folding { Fold, Limit, brings_huge, can_fold, folded, has_folded, is_huge, operator_of }
+import ./folding {
+  Fold, Limit, Operands, brings_huge, can_fold, folded, has_folded, is_huge, operator_of,
+}
 
 // What a pass over a reduction's inputs cost, and whether any of them was beyond its limit.
 pub data Pass { traffic: Traffic = Traffic {}, met_huge: Bool = false }
@@ -93,7 +95,7 @@ pub simd fn accumulate(edit cells: [Int], walk: Nest<2>, reduction: Fold, limit:
 
 // Looks at the runs outside the loops too, since they may be very short.
 inline fn fold(edit cells: [Int], walk: Nest<2>, operator: Operator, limit: Limit?) -> Pass {
-  if walk.inner().strides[0] == 0 {
+  if Operands(walk.inner().strides).total == 0 {
     fold_runs(edit cells, walk, operator, limit, has_one_total: true)
   } else {
     fold_runs(edit cells, walk, operator, limit, has_one_total: false)
@@ -108,7 +110,7 @@ inline fn fold_runs(
   has_one_total: Bool,
 ) -> Pass {
   proved require operator is not :divide, can_fold(walk.visits(), cells.size)
-  proved require has_one_total == (walk.inner().strides[0] == 0)
+  proved require has_one_total == (Operands(walk.inner().strides).total == 0)
   claim never panics except [Traffic.add]
   claim has_folded(operator, old cells, cells, walk.visits())
   claim result.traffic.counts_folding(walk.visits().size)
@@ -153,10 +155,11 @@ inline fn has_huge_input(cells: [Int], at: [Int; 2], run: Loop<2>, limit: Limit?
   claim never panics
   claim result == brings_huge(cells, visits, limit)
 
+  (start, step) = (Operands(at), Operands(run.strides))
   prove are_inside([visits[0], visits[run.count - 1]], cells.size)
   var met_huge = false
-  if run.strides[1] == 1 {
-    for i, value in cells[at[1]..at[1] + run.count] {
+  if step.input == 1 {
+    for i, value in cells[start.input..start.input + run.count] {
       invariant met_huge == brings_huge(cells, visits[..i], limit)
 
       if is_huge(value, limit) { met_huge = true }
@@ -166,8 +169,8 @@ inline fn has_huge_input(cells: [Int], at: [Int; 2], run: Loop<2>, limit: Limit?
       invariant met_huge == brings_huge(cells, visits[..i], limit)
 
       prove visits[..i + 1] == visits[..i] + [visits[i]]
-        and visits[i].left == at[1] + i * run.strides[1]
-      if is_huge(cells[at[1] + i * run.strides[1]], limit) { met_huge = true }
+        and visits[i].left == start.input + i * step.input
+      if is_huge(cells[start.input + i * step.input], limit) { met_huge = true }
     }
   }
 
@@ -179,14 +182,15 @@ inline fn fold_into_each(edit cells: [Int], at: [Int; 2], run: Loop<2>, operator
   spec visits = run.visits_from(at)
   proved require operator is not :divide,
     run.count >= 1,
-    run.strides[0] != 0,
+    Operands(run.strides).total != 0,
     run.has_short_strides()
   proved require can_fold(visits, cells.size)
   claim never panics
   claim has_folded(operator, old cells, cells, visits)
 
-  starts = [at[0], at[0], at[1]]
-  update = Loop { count: run.count, strides: [run.strides[0], run.strides[0], run.strides[1]] }
+  (start, step) = (Operands(at), Operands(run.strides))
+  starts = [start.total, start.total, start.input]
+  update = Loop { count: run.count, strides: [step.total, step.total, step.input] }
   spec (before, updates) = (cells, update.visits_from(starts))
   proof {
     route.run_is_distinct(point(at), point(run.strides), run.count)
@@ -208,18 +212,19 @@ inline fn fold_into_one(
   spec visits = run.visits_from(at)
   proved require operator is not :divide,
     run.count >= 1,
-    run.strides[0] == 0,
+    Operands(run.strides).total == 0,
     can_fold(visits, cells.size)
   claim never panics
   claim has_folded(operator, old cells, cells, visits)
   claim result == brings_huge(old cells, visits, limit)
 
+  (start, step) = (Operands(at), Operands(run.strides))
   spec values = visits.map(visit => cells.get(visit.left) else 0)
   prove are_inside([visits[0], visits[run.count - 1]], cells.size)
-  var total = cells[at[0]], met_huge = false
-  if run.strides[1] == 1 {
-    for i, value in cells[at[1]..at[1] + run.count] {
-      invariant total == folded(operator, cells[at[0]], values[..i])
+  var total = cells[start.total], met_huge = false
+  if step.input == 1 {
+    for i, value in cells[start.input..start.input + run.count] {
+      invariant total == folded(operator, cells[start.total], values[..i])
       invariant met_huge == brings_huge(cells, visits[..i], limit)
 
       prove visits[..i + 1] == visits[..i] + [visits[i]]
@@ -229,20 +234,20 @@ inline fn fold_into_one(
     }
   } else {
     for i in 0..run.count {
-      invariant total == folded(operator, cells[at[0]], values[..i])
+      invariant total == folded(operator, cells[start.total], values[..i])
       invariant met_huge == brings_huge(cells, visits[..i], limit)
 
       prove visits[..i + 1] == visits[..i] + [visits[i]]
-      prove values[..i + 1][..i] == values[..i] and visits[i].left == at[1] + i * run.strides[1]
-      value = cells[at[1] + i * run.strides[1]]
+      prove values[..i + 1][..i] == values[..i] and visits[i].left == start.input + i * step.input
+      value = cells[start.input + i * step.input]
       total = apply(operator, total, value)
       if is_huge(value, limit) { met_huge = true }
     }
   }
 
   prove values[..run.count] == values
-  proof folding.one_total(operator, cells, visits, at[0], total)
-  cells[at[0]] = total
+  proof folding.one_total(operator, cells, visits, start.total, total)
+  cells[start.total] = total
   met_huge
 }
 

@@ -280,15 +280,53 @@ fn Nest.grouped(self, k: Size, first: Int, groups: Int, group_size: Int) -> Nest
   part
 }
 
-// The same loops, with the two operands exchanged.
-pub fn exchanged(nest: Nest<2>) -> Nest<2> {
+// Plans a reduction's tiled walk, over its totals, its source and any mask. The source is the
+// largest, so it's the one that chooses the order.
+pub fn in_source_order<n>(views: [View; n]) -> List<Nest<n>> {
+  proved require 2 <= n <= 3, have_one_shape(views), are_in_memory(views), not views[0].is_empty()
   claim never panics
-  claim result.visits() == nest.visits().map(visit => visit.exchanged())
+  claim is_permutation(all_visits(result), together(views))
 
-  loops = nest.loops.map(level => Loop { ..level, strides: [level.strides[1], level.strides[0]] })
-  proof route.route_exchanged(point(nest.starts), nest.levels(), levels_of(loops))
+  source_first = exchanged(views)
+  var parts = in_memory_order(source_first).tiled()
+  spec planned = parts
+  for k in 0..parts.size {
+    invariant parts.size == planned.size
+    invariant every j in 0..k {
+      parts[j].visits() == planned[j].visits().map(visit => visit.exchanged(n))
+    }
 
-  Nest { starts: [nest.starts[1], nest.starts[0]], loops }
+    invariant every j in k..parts.size { parts[j] == planned[j] }
+
+    parts[k].exchange()
+  }
+
+  proof {
+    parts_are_exchanged(parts, planned)
+    permutation_map(all_visits(planned), together(source_first), visit => visit.exchanged(n))
+    prove together(source_first).map(visit => visit.exchanged(n)) == together(views)
+  }
+
+  parts
+}
+
+// Exchanges the first two operands.
+fn Nest.exchange(edit self) {
+  proved require 2 <= n <= 3
+  claim never panics
+  claim @visits() == (old self).visits().map(visit => visit.exchanged(n))
+
+  spec before = self
+  @starts = exchanged(@starts)
+  for edit level in @loops { level.strides = exchanged(level.strides) }
+  proof route.route_exchanged(point(before.starts), before.levels(), @levels(), n)
+}
+
+fn exchanged<T: Plain, n>(operands: [T; n]) -> [T; n] {
+  var items = operands
+  items[0] = operands[1]
+  items[1] = operands[0]
+  items
 }
 
 // The innermost loop. One whole pass through it is called a run.

@@ -48,6 +48,12 @@ test "reordering, merging and tiling keep each element with its partner" (seed: 
   expect visits(nest) == forward.reversed()
 }
 
+test "a reduction's walk follows its source, and still has the total first" {
+  (totals, source) = (strided(100, [(2, 0), (3, 1)]), strided(5, [(2, -1), (3, 2)]))
+  expect in_source_order([totals, source]).flat_map(part => visits(part))
+    == [(100, 4), (100, 5), (101, 6), (101, 7), (102, 8), (102, 9)]
+}
+
 test "only a walk that cuts across a source's rows is tiled" {
   grid = view.packed(0, [4, 4])
   straight = in_memory_order([grid, grid.reverse(0)])

@@ -131,10 +131,9 @@ fn Memory.fold_apart(edit self, reduction: Fold, totals: View, from: View, limit
     traffic: @write_in_order([totals], :any_order, Formula(:constant(identity(reduction)))),
   }
 
-  // The source is the larger, so it chooses the order.
   repeated = totals.broadcast_like(from)
-  parts = nest.in_memory_order([from, repeated]).tiled()
-  spec (cleared, visits) = (@cells, exchanged_visits(parts))
+  parts = nest.in_source_order([repeated, from])
+  spec (cleared, visits) = (@cells, all_visits(parts))
   proof {
     view.addresses_are_between_corners(totals)
     view.addresses_are_between_corners(from)
@@ -148,9 +147,9 @@ fn Memory.fold_apart(edit self, reduction: Fold, totals: View, from: View, limit
   pass
 }
 
-// Folds each part in turn. In these nests the source comes first, and then the totals.
+// Folds each part in turn.
 fn accumulate_parts(edit cells: [Int], parts: [Nest<2>], reduction: Fold, limit: Limit?) -> Pass {
-  spec visits = exchanged_visits(parts)
+  spec visits = all_visits(parts)
   spec operator = operator_of(reduction)
   proved require can_fold(visits, cells.size), reduction is :sum or limit is none
   claim never panics except [Traffic.add]
@@ -161,19 +160,18 @@ fn accumulate_parts(edit cells: [Int], parts: [Nest<2>], reduction: Fold, limit:
   var pass = Pass {}
   for k, part in parts {
     // The totals and the counts hold just what the parts so far have brought them.
-    invariant has_folded(operator, before, cells, exchanged_visits(parts[..k]))
+    invariant has_folded(operator, before, cells, all_visits(parts[..k]))
     invariant pass.traffic.counts_folding(all_visits(parts[..k]).size)
 
-    walk = nest.exchanged(part)
     spec (middle, done, next) =
       (cells, all_visits(parts[..k]).size, all_visits(parts[..k + 1]).size)
     proof {
       nest.part_is_among(parts, k)
-      prove visits[..done] == exchanged_visits(parts[..k]) and visits[done..next] == walk.visits()
+      prove visits[..done] == all_visits(parts[..k]) and visits[done..next] == part.visits()
       folding.brings_huge_on(operator, before, middle, visits, done, next, limit)
     }
 
-    pass.add(kernel.accumulate(edit cells, walk, reduction, limit))
+    pass.add(kernel.accumulate(edit cells, part, reduction, limit))
     proof folding.has_folded_on(operator, before, middle, cells, visits, done, next)
   }
 
@@ -206,8 +204,8 @@ fn Memory.average(edit self, to: View, from: View, mask: View, hole: Int?, empty
   (highs, lows, end) = (@size + to.size(), @size + 2 * to.size(), @size + 3 * to.size())
   @cells.grow_to(end, 0)
   positions = to.packed_at(0)
-  views = [from, positions.broadcast_like(from), mask]
-  parts = nest.in_memory_order(views).tiled()
+  views = [positions.broadcast_like(from), from, mask]
+  parts = nest.in_source_order(views)
   spec visits = all_visits(parts)
   proof {
     walk_can_tally(views, visits, @size, to.addresses().size)
@@ -346,8 +344,8 @@ fn Memory.tally(
   (middle, end) = (@size + to.size(), @size + 2 * to.size())
   @cells.grow_to(end, 0)
   positions = to.packed_at(0)
-  views = [from, positions.broadcast_like(from), mask]
-  parts = nest.in_memory_order(views).tiled()
+  views = [positions.broadcast_like(from), from, mask]
+  parts = nest.in_source_order(views)
   spec visits = all_visits(parts)
   proof {
     walk_can_tally(views, visits, @size, to.addresses().size)
@@ -436,8 +434,4 @@ pub spec fn has_totals(
 // The position in `to` of each element's total, or -1 if the element is skipped.
 pub spec fn selected_owners(to: View, from: View, masks: [Int], hole: Int?) -> [Int] {
   shape.without_holes(shape.positions_in(to.counts(), from.counts()), masks, hole)
-}
-
-spec fn exchanged_visits(parts: [Nest<2>]) -> [Point] {
-  all_visits(parts).map(visit => visit.exchanged())
 }

@@ -6,7 +6,7 @@ import ./shape { index_at, is_index, position, product }
 import ./view { max_elements }
 
 // An address, or a stride, for each of four operands. With fewer, the last one is repeated, so a
-// mask that comes last is always in `mask`.
+// mask that comes last is always in `mask`. In a reduction, `to` is a total and `left` its input.
 pub spec data Point { to: Int, left: Int, right: Int, mask: Int }
 
 pub spec fn point(numbers: [Int]) -> Point {
@@ -34,7 +34,14 @@ pub spec fn Point.scaled(self, times: Int) -> Point {
   Point { to: times * @to, left: times * @left, right: times * @right, mask: times * @mask }
 }
 
-pub spec fn Point.exchanged(self) -> Point { Point { to: @left, left: @to, right: @to, mask: @to } }
+// With the first two of that many operands exchanged.
+pub spec fn Point.exchanged(self, operands: Int) -> Point {
+  if operands == 2 {
+    Point { to: @left, left: @to, right: @to, mask: @to }
+  } else {
+    Point { to: @left, left: @to, right: @right, mask: @mask }
+  }
+}
 
 // One loop of a nest.
 pub spec data Level { count: Int, stride: Point }

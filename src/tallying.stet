@@ -1,11 +1,11 @@
 // The loops of a masked reduction. Beside each running total it keeps a tally of that total's
 // selected inputs, since no value of the total itself could show that it has none.
 //
-// In each nest, the operands are the source, the position of each element's total, and the mask.
+// In each nest, the operands are the position of each element's total, the source and the mask.
 
 part proofs/tallying
 
-import ./folding { Fold, Limit, exceeds, folded, identity, is_huge, operator_of }
+import ./folding { Fold, Limit, Operands, exceeds, folded, identity, is_huge, operator_of }
 import ./formula { apply, count_selected, masks_at }
 import ./instruction { Operator }
 import ./kernel { Pass }
@@ -157,7 +157,7 @@ inline fn tally_runs(
       formula.selected_in_both(hole, cells, visits[..elements], run.visits_from(at))
     }
 
-    has_one_total = run.strides[1] == 0
+    has_one_total = Operands(run.strides).total == 0
     found = if has_one_total {
       tally_into_one(cells, edit tallies, edit totals, at, run, operator, hole, limit)
     } else {
@@ -197,7 +197,7 @@ inline fn tally_into_one(
   spec visits = run.visits_from(at)
   proved require operator != :divide,
     run.count >= 1,
-    run.strides[1] == 0,
+    Operands(run.strides).total == 0,
     Ledger { tallies, totals }.can_take(visits, cells.size)
   proved require limit is none or operator is not none
   claim never panics
@@ -206,14 +206,16 @@ inline fn tally_into_one(
   claim result.selected == count_selected(hole, masks_at(cells, visits))
   claim (result.huge > 0) == selects_huge(cells, visits, hole, limit)
 
+  (start, step) = (Operands(at), Operands(run.strides))
   spec before = Ledger { tallies, totals }
   prove visits[0] == point(at)
-  t = at[1]
+  t = start.total
   var found = 0, huge = 0, total = if operator is none { 0 } else { totals[t] }
-  if limit is not none and operator is some(op) and run.strides[0] == 1 and run.strides[2] == 1 {
+  if limit is not none and operator is some(op) and step.input == 1 and step.mask == 1 {
     // Without a guard on each index, there's time to look for huge inputs.
     prove visits[run.count - 1] == point(at).moved(point(run.strides), run.count - 1)
-    (values, masks) = (cells[at[0]..at[0] + run.count], cells[at[2]..at[2] + run.count])
+    (values, masks) =
+      (cells[start.input..start.input + run.count], cells[start.mask..start.mask + run.count])
     for i in 0..run.count {
       invariant before.updated(t, found, operator, total)
         == before.after(operator, cells, visits[..i], hole)
@@ -238,10 +240,10 @@ inline fn tally_into_one(
       prove visits[..i + 1] == visits[..i] + [visits[i]]
       prove visits[..i + 1][..i] == visits[..i]
         and visits[i] == point(at).moved(point(run.strides), i)
-      if cells[at[2] + i * run.strides[2]] == hole { continue }
+      if cells[start.mask + i * step.mask] == hole { continue }
       found += 1
       if operator is some(op) {
-        value = cells[at[0] + i * run.strides[0]]
+        value = cells[start.input + i * step.input]
         total = apply(op, total, value)
         huge += Int(is_huge(value, limit))
       }
@@ -275,6 +277,7 @@ inline fn tally_into_each(
   claim result.selected == count_selected(hole, masks_at(cells, visits))
   claim (result.huge > 0) == selects_huge(cells, visits, hole, limit)
 
+  (start, step) = (Operands(at), Operands(run.strides))
   spec before = Ledger { tallies, totals }
   prove visits[0] == point(at)
   var found = 0, huge = 0
@@ -285,12 +288,12 @@ inline fn tally_into_each(
     prove visits[..i + 1] == visits[..i] + [visits[i]]
     prove visits[..i + 1][..i] == visits[..i]
       and visits[i] == point(at).moved(point(run.strides), i)
-    if cells[at[2] + i * run.strides[2]] == hole { continue }
+    if cells[start.mask + i * step.mask] == hole { continue }
     found += 1
-    t = at[1] + i * run.strides[1]
+    t = start.total + i * step.total
     tallies[t] += 1
     if operator is some(op) {
-      value = cells[at[0] + i * run.strides[0]]
+      value = cells[start.input + i * step.input]
       totals[t] = apply(op, totals[t], value)
       huge += Int(is_huge(value, limit))
     }
@@ -303,20 +306,20 @@ inline fn tally_into_each(
 
 pub spec fn are_in_range(points: [Point], cells: Int, totals: Int) -> Bool {
   every each in points {
-    0 <= each.to < cells and 0 <= each.left < totals and 0 <= each.mask < cells
+    0 <= each.to < totals and 0 <= each.left < cells and 0 <= each.mask < cells
   }
 }
 
 // The selected elements that the points take to the total at this position, in order.
 pub spec fn selected_inputs(cells: [Int], points: [Point], hole: Int?, total: Int) -> [Int] {
   points
-    .filter(each => each.left == total and (cells.get(each.mask) else 0) != hole)
-    .map(each => cells.get(each.to) else 0)
+    .filter(each => each.to == total and (cells.get(each.mask) else 0) != hole)
+    .map(each => cells.get(each.left) else 0)
 }
 
 pub spec fn selects_huge(cells: [Int], points: [Point], hole: Int, limit: Int?) -> Bool {
   any each in points {
-    (cells.get(each.mask) else 0) != hole and exceeds(cells.get(each.to) else 0, limit)
+    (cells.get(each.mask) else 0) != hole and exceeds(cells.get(each.left) else 0, limit)
   }
 }
 

@@ -47,10 +47,10 @@ proof fn Sums.has_room_left(
 
 proof fn Sums.gains_one(self, before: Sums, cells: [Int], visit: Point, hole: Int?) {
   require before.can_take([visit], cells.size), @has_size(before.tallies.size)
-  require Int.min_value() <= cells[visit.to] <= Int.max_value()
+  require Int.min_value() <= cells[visit.left] <= Int.max_value()
   require every t in 0..@tallies.size {
-    if t == visit.left and cells[visit.mask] != hole {
-      @tallies[t] == before.tallies[t] + 1 and @sum(t) == before.sum(t) + cells[visit.to]
+    if t == visit.to and cells[visit.mask] != hole {
+      @tallies[t] == before.tallies[t] + 1 and @sum(t) == before.sum(t) + cells[visit.left]
     } else {
       @tallies[t] == before.tallies[t] and @sum(t) == before.sum(t)
     }

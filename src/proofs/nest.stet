@@ -65,6 +65,22 @@ pub proof fn part_is_among<n>(parts: [Nest<n>], k: Int) {
   claim every visit in parts[k].visits() { all_visits(parts).has(visit) }
 }
 
+proof fn parts_are_exchanged<n>(parts: [Nest<n>], others: [Nest<n>]) {
+  require parts.size == others.size
+  require every k in 0..parts.size {
+    parts[k].visits() == others[k].visits().map(visit => visit.exchanged(n))
+  }
+
+  claim all_visits(parts) == all_visits(others).map(visit => visit.exchanged(n))
+
+  if parts.size > 0 {
+    last = parts.size - 1
+    parts_are_exchanged(parts[..last], others[..last])
+    part_is_among(parts, last)
+    part_is_among(others, last)
+  }
+}
+
 pub proof fn destinations_are_the_first_view(views: [View], visits: [Point]) {
   require have_one_shape(views), is_permutation(visits, together(views))
   claim visits.size == views[0].addresses().size

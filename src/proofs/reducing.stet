@@ -2,17 +2,10 @@
 
 part of memory
 
-// Each element's total and its own address, in the order of the elements' indexes.
-spec fn contributions(from: View, repeated: View) -> [Point] {
-  require have_one_shape([from, repeated])
-
-  together([from, repeated]).map(visit => visit.exchanged())
-}
-
 proof fn walk_can_fold(from: View, repeated: View, visits: [Point], size: Int) {
   require have_one_shape([from, repeated]), from.is_inside(size), repeated.is_inside(size)
   require repeated.top() < from.bottom() or from.top() < repeated.bottom()
-  require is_permutation(visits, contributions(from, repeated))
+  require is_permutation(visits, together([repeated, from]))
   claim can_fold(visits, size), visits.size == from.addresses().size
 
   view.addresses_are_between_corners(repeated)
@@ -26,12 +19,12 @@ proof fn huge_inputs_are_visited(
   limit: Int?,
 ) {
   require have_one_shape([from, repeated]), from.is_inside(cells.size)
-  require is_permutation(visits, contributions(from, repeated))
+  require is_permutation(visits, together([repeated, from]))
 
   spec values = from.values_in(cells)
   claim brings_huge(cells, visits, limit) == has_huge(values, values, none, limit)
 
-  points = contributions(from, repeated)
+  points = together([repeated, from])
   prove every p in 0..values.size { cells.get(points[p].left) == values[p] }
 }
 
@@ -43,14 +36,14 @@ proof fn huge_selections_are_visited(
   limit: Int?,
 ) {
   require views.size == 3, have_one_shape(views), is_permutation(visits, together(views))
-  require views[0].is_inside(cells.size), views[2].is_inside(cells.size)
+  require views[1].is_inside(cells.size), views[2].is_inside(cells.size)
 
-  spec (values, masks) = (views[0].values_in(cells), views[2].values_in(cells))
+  spec (values, masks) = (views[1].values_in(cells), views[2].values_in(cells))
   claim tallying.selects_huge(cells, visits, hole, limit) == has_huge(values, masks, hole, limit)
 
   points = together(views)
   prove every p in 0..values.size {
-    cells.get(points[p].to) == values[p] and cells.get(points[p].mask) == masks[p]
+    cells.get(points[p].left) == values[p] and cells.get(points[p].mask) == masks[p]
   }
 
   prove tallying.selects_huge(cells, visits, hole, limit)
@@ -101,11 +94,11 @@ proof fn walk_has_totals(
   require not totals.has_repeats(),
     every each in totals.values_in(before) { each == identity(reduction) }
   require every cell in before { Int.min_value() <= cell <= Int.max_value() }
-  require is_permutation(visits, contributions(from, repeated))
+  require is_permutation(visits, together([repeated, from]))
   require has_folded(operator_of(reduction), before, after, visits)
   claim totals.has_every_change(before, after), has_totals(reduction, totals, after, from, before)
 
-  (points, values) = (contributions(from, repeated), from.values_in(before))
+  (points, values) = (together([repeated, from]), from.values_in(before))
   owners = shape.positions_in(totals.counts(), from.counts())
   unfold has_folded(operator_of(reduction), before, after, visits)
   prove every q in 0..points.size { totals.addresses().get(owners[q]) == points[q].to }
@@ -320,10 +313,10 @@ proof fn finished_totals_are_right(
 
 proof fn walk_can_tally(views: [View], visits: [Point], size: Int, totals: Int) {
   require views.size == 3, have_one_shape(views), is_permutation(visits, together(views))
-  require views[0].is_inside(size), views[1].is_inside(totals), views[2].is_inside(size)
+  require views[1].is_inside(size), views[0].is_inside(totals), views[2].is_inside(size)
   claim tallying.are_in_range(visits, size, totals)
 
-  view.addresses_are_between_corners(views[0])
+  view.addresses_are_between_corners(views[1])
 }
 
 proof fn selected_inputs_are_a_group(
@@ -336,8 +329,8 @@ proof fn selected_inputs_are_a_group(
 ) {
   require values.size == points.size, owners.size == points.size
   require every q in 0..points.size {
-    cells.get(points[q].to) == values[q]
-      and (points[q].left == owner and (cells.get(points[q].mask) else 0) != hole)
+    cells.get(points[q].left) == values[q]
+      and (points[q].to == owner and (cells.get(points[q].mask) else 0) != hole)
         == (owners[q] == owner)
   }
 
@@ -360,8 +353,8 @@ proof fn walk_is_tallied(
   totals: [Int],
 ) {
   require views.size == 3, have_one_shape(views), is_permutation(visits, together(views))
-  require views[0].is_inside(cells.size), views[2].is_inside(cells.size)
-  require positions.is_packed_at(0), views[1].repeats(positions), totals.size == tallies.size
+  require views[1].is_inside(cells.size), views[2].is_inside(cells.size)
+  require positions.is_packed_at(0), views[0].repeats(positions), totals.size == tallies.size
   require every cell in cells { Int.min_value() <= cell <= Int.max_value() }
   require every t in 0..tallies.size {
     tallying.is_tallied(
@@ -372,15 +365,15 @@ proof fn walk_is_tallied(
     )
   }
 
-  spec values = views[0].values_in(cells)
-  spec owners = selected_owners(positions, views[0], views[2].values_in(cells), hole)
+  spec values = views[1].values_in(cells)
+  spec owners = selected_owners(positions, views[1], views[2].values_in(cells), hole)
   claim are_tallied(fold, values, owners, tallies, totals)
 
   points = together(views)
   view.packed_addresses(positions)
   prove every q in 0..points.size {
-    points[q].left == shape.positions_in(positions.counts(), views[0].counts())[q]
-      and cells.get(points[q].to) == values[q]
+    points[q].to == shape.positions_in(positions.counts(), views[1].counts())[q]
+      and cells.get(points[q].left) == values[q]
       and cells.get(points[q].mask) == views[2].values_in(cells)[q]
   }
 
@@ -410,21 +403,21 @@ proof fn walk_has_means(
   means: [Int],
 ) {
   require views.size == 3, have_one_shape(views), is_permutation(visits, together(views))
-  require views[0].is_inside(cells.size), views[2].is_inside(cells.size)
-  require positions.is_packed_at(0), views[1].repeats(positions)
+  require views[1].is_inside(cells.size), views[2].is_inside(cells.size)
+  require positions.is_packed_at(0), views[0].repeats(positions)
   require every t in 0..means.size {
     means[t] == averaging.mean_or(empty, tallying.selected_inputs(cells, visits, hole, t))
   }
 
-  spec values = views[0].values_in(cells)
-  spec owners = selected_owners(positions, views[0], views[2].values_in(cells), hole)
+  spec values = views[1].values_in(cells)
+  spec owners = selected_owners(positions, views[1], views[2].values_in(cells), hole)
   claim Reduction.mean.gives_each_or(empty, values, owners, means)
 
   points = together(views)
   view.packed_addresses(positions)
   prove every q in 0..points.size {
-    points[q].left == shape.positions_in(positions.counts(), views[0].counts())[q]
-      and cells.get(points[q].to) == values[q]
+    points[q].to == shape.positions_in(positions.counts(), views[1].counts())[q]
+      and cells.get(points[q].left) == values[q]
       and cells.get(points[q].mask) == views[2].values_in(cells)[q]
   }
 

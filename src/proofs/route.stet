@@ -306,30 +306,31 @@ pub proof fn level_split(start: Point, levels: [Level], k: Int, side: Int) {
   permutation_size(rest, runs(shifted(others, stride, in_groups), stride, left_over))
 }
 
-proof fn runs_exchanged(starts: [Point], stride: Point, count: Int) {
-  claim runs(starts.map(each => each.exchanged()), stride.exchanged(), count)
-    == runs(starts, stride, count).map(each => each.exchanged())
+proof fn runs_exchanged(starts: [Point], stride: Point, count: Int, operands: Int) {
+  claim runs(starts.map(each => each.exchanged(operands)), stride.exchanged(operands), count)
+    == runs(starts, stride, count).map(each => each.exchanged(operands))
 
   if starts.size > 0 {
     last = starts.size - 1
-    runs_exchanged(starts[..last], stride, count)
-    prove run(starts[last].exchanged(), stride.exchanged(), count)
-      == run(starts[last], stride, count).map(each => each.exchanged())
+    runs_exchanged(starts[..last], stride, count, operands)
+    prove run(starts[last].exchanged(operands), stride.exchanged(operands), count)
+      == run(starts[last], stride, count).map(each => each.exchanged(operands))
   }
 }
 
-pub proof fn route_exchanged(start: Point, levels: [Level], others: [Level]) {
+pub proof fn route_exchanged(start: Point, levels: [Level], others: [Level], operands: Int) {
   require others.size == levels.size
   require every k in 0..levels.size {
-    others[k] == Level { count: levels[k].count, stride: levels[k].stride.exchanged() }
+    others[k] == Level { count: levels[k].count, stride: levels[k].stride.exchanged(operands) }
   }
 
-  claim route(start.exchanged(), others) == route(start, levels).map(each => each.exchanged())
+  claim route(start.exchanged(operands), others)
+    == route(start, levels).map(each => each.exchanged(operands))
 
   if levels.size > 0 {
     last = levels.size - 1
-    route_exchanged(start, levels[..last], others[..last])
-    runs_exchanged(route(start, levels[..last]), levels[last].stride, levels[last].count)
+    route_exchanged(start, levels[..last], others[..last], operands)
+    runs_exchanged(route(start, levels[..last]), levels[last].stride, levels[last].count, operands)
   }
 }
 

@@ -41,14 +41,14 @@ spec fn Ledger.after(
 
   if points.size == 0 { return self }
   last = points.size - 1
-  (earlier, t) = (@after(operator, cells, points[..last], hole), points[last].left)
+  (earlier, t) = (@after(operator, cells, points[..last], hole), points[last].to)
   if (cells.get(points[last].mask) else 0) == hole
       or not (0 <= t < min(@tallies.size, @totals.size)) {
     return earlier
   }
 
   total = if operator is some(op) {
-    op.applied(earlier.totals[t], cells.get(points[last].to) else 0)
+    op.applied(earlier.totals[t], cells.get(points[last].left) else 0)
   } else {
     0
   }
@@ -101,8 +101,8 @@ pub proof fn one_more_input(cells: [Int], points: [Point], hole: Int?, t: Int) {
   spec last = points.size - 1
   spec earlier = selected_inputs(cells, points[..last], hole, t)
   claim selected_inputs(cells, points, hole, t)
-    == if points[last].left == t and (cells.get(points[last].mask) else 0) != hole {
-      earlier + [cells.get(points[last].to) else 0]
+    == if points[last].to == t and (cells.get(points[last].mask) else 0) != hole {
+      earlier + [cells.get(points[last].left) else 0]
     } else {
       earlier
     }
