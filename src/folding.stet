@@ -1,14 +1,28 @@
-// How a reduction's running totals come to hold the right results.
+// The running totals that reductions keep, and how those come to hold the right results.
 
 import ./formula { Formula, selects }
 import ./instruction { Operator, Reduction, wrapped }
 import ./route { Point, are_distinct, are_inside }
+import ./traffic { Traffic }
 
-// A reduction that's just a running total.
-pub type Fold = Reduction where it is :sum | :min | :max
+// How a running total takes in its inputs.
+pub type Fold =
+  | sum
+  | min
+  | max
+  // A mean's sum, which watches for a huge input: one that's further from 0 than the threshold. If
+  // there's none, the sum hasn't wrapped.
+  | watched_sum(threshold: Threshold)
 
-// A mean sums its inputs in one cell, unless one of them is further from 0 than a limit.
-pub type Limit = Int where it >= 0
+pub type Threshold = Int where it >= 0
+
+// What a pass over a reduction's inputs cost, and whether any of them was huge.
+pub data Pass { traffic: Traffic = Traffic {}, met_huge: Bool = false }
+
+pub fn Pass.add(edit self, more: Pass) {
+  @traffic.add(more.traffic)
+  if more.met_huge { @met_huge = true }
+}
 
 // An address, or a stride, for each operand of a reduction's nest. Without a mask, `mask` is
 // unused.
@@ -18,66 +32,86 @@ pub inline fn Operands.new<n>(numbers: [Int; n]) -> Operands {
   Operands { total: numbers[0], input: numbers[1], mask: numbers[n - 1] }
 }
 
-// The running total that a reduction needs, if any.
-pub fn fold_for(reduction: Reduction) -> Fold? {
+// The running total that a reduction needs, if each has at most that many inputs. A count needs
+// none.
+pub fn fold_for(reduction: Reduction, inputs_each: Int) -> Fold? {
+  proved require inputs_each >= 1
+
   match reduction {
-    :sum | :mean => :sum
+    :sum => :sum
     :min => :min
     :max => :max
     :count => none
-  }
-}
-
-pub spec fn operator_of(reduction: Fold) -> Operator {
-  match reduction {
-    :sum => :add
-    :min => :min
-    :max => :max
-    else => never
+    :mean => :watched_sum(Int.max_value() / inputs_each)
   }
 }
 
 // What each total starts from.
-pub fn identity(reduction: Fold) -> Int {
-  match reduction {
-    :sum => 0
+pub fn Fold.identity(self) -> Int {
+  match self {
+    :sum | :watched_sum(_) => 0
     :min => Int.max_value()
     :max => Int.min_value()
-    else => never
   }
 }
 
-// The largest size of input for which a sum of this many is sure to fit in a cell.
-pub fn limit_for(inputs: Int) -> Limit {
-  proved require inputs >= 1
+pub inline fn Fold.operator(self) -> Operator {
+  claim result == operator_of(self)
 
-  Int.max_value() / inputs
+  match self {
+    :sum | :watched_sum(_) => :add
+    :min => :min
+    :max => :max
+  }
 }
 
-// With no limit, nothing is huge.
-pub inline fn is_huge(value: Int, limit: Limit?) -> Bool {
+// Only a watched sum finds anything huge.
+pub inline fn Fold.is_huge(self, value: Int) -> Bool {
   claim never panics
-  claim result == exceeds(value, limit)
+  claim result == exceeds(value, threshold_of(self))
 
   // One comparison is faster than two.
-  limit is some(most) and u64.wrap(value +% most) > 2 * u64(most)
+  self is :watched_sum(threshold) and u64.wrap(value +% threshold) > 2 * u64(threshold)
 }
 
-pub spec fn exceeds(value: Int, limit: Int?) -> Bool {
-  limit is some(most) and (value > most or value < -most)
+// The rest of this file is only for claims.
+
+// The reduction whose result a finished total is.
+pub spec fn reduction_of(fold: Fold) -> Reduction {
+  match fold {
+    :sum | :watched_sum(_) => :sum
+    :min => :min
+    :max => :max
+  }
+}
+
+pub spec fn operator_of(fold: Fold) -> Operator {
+  match fold {
+    :sum | :watched_sum(_) => :add
+    :min => :min
+    :max => :max
+  }
+}
+
+pub spec fn threshold_of(fold: Fold?) -> Int? {
+  if fold is some(:watched_sum(threshold)) { threshold } else { none }
+}
+
+pub spec fn exceeds(value: Int, threshold: Int?) -> Bool {
+  threshold is some(most) and (value > most or value < -most)
 }
 
 // Whether any of the points takes a huge element to its total.
-pub spec fn brings_huge(cells: [Int], points: [Point], limit: Int?) -> Bool {
-  any each in points { exceeds(cells.get(each.left) else 0, limit) }
+pub spec fn brings_huge(cells: [Int], points: [Point], threshold: Int?) -> Bool {
+  any each in points { exceeds(cells.get(each.left) else 0, threshold) }
 }
 
 // Whether any of the values is selected and huge. With no hole, the masks are ignored.
-pub spec fn has_huge(values: [Int], masks: [Int], hole: Int?, limit: Int?) -> Bool {
+pub spec fn has_huge(values: [Int], masks: [Int], hole: Int?, threshold: Int?) -> Bool {
   opaque
 
   any p in 0..values.size {
-    selects(hole, masks.get(p) else 0) and exceeds(values[p], limit)
+    selects(hole, masks.get(p) else 0) and exceeds(values[p], threshold)
   }
 }
 
@@ -143,19 +177,21 @@ pub proof fn inputs_in_any_order(cells: [Int], a: [Point], b: [Point], address: 
 
 // Folding the first points leaves the next ones their inputs.
 pub proof fn brings_huge_on(
-  operator: Operator,
+  fold: Fold,
   before: [Int],
   middle: [Int],
   points: [Point],
   done: Int,
   next: Int,
-  limit: Int?,
 ) {
+  spec threshold = threshold_of(fold)
+
   require 0 <= done <= next <= points.size, can_fold(points, before.size)
-  require has_folded(operator, before, middle, points[..done])
-  claim brings_huge(before, points[..next], limit)
-    == (brings_huge(before, points[..done], limit)
-      or brings_huge(middle, points[done..next], limit))
+  require has_folded(operator_of(fold), before, middle, points[..done])
+
+  claim brings_huge(before, points[..next], threshold)
+    == (brings_huge(before, points[..done], threshold)
+      or brings_huge(middle, points[done..next], threshold))
 }
 
 pub proof fn has_folded_on(
@@ -225,20 +261,20 @@ pub proof fn separate_totals(
   }
 }
 
-pub proof fn folding_reduces(reduction: Fold, values: [Int]) {
+pub proof fn folding_reduces(fold: Fold, values: [Int]) {
   require every value in values { Int.min_value() <= value <= Int.max_value() }
-  require reduction is :sum or values.size > 0
-  claim reduction.gives(values, folded(operator_of(reduction), identity(reduction), values))
+  require reduction_of(fold) is :sum or values.size > 0
+  claim reduction_of(fold).gives(values, folded(operator_of(fold), fold.identity(), values))
 
   if values.size > 0 {
     last = values.size - 1
-    if reduction is :sum or last > 0 { folding_reduces(reduction, values[..last]) }
+    if reduction_of(fold) is :sum or last > 0 { folding_reduces(fold, values[..last]) }
   }
 }
 
-pub proof fn order_is_nothing(reduction: Fold, a: [Int], b: [Int], total: Int) {
-  require is_permutation(a, b), reduction.gives(a, total)
-  claim reduction.gives(b, total)
+pub proof fn order_is_nothing(fold: Fold, a: [Int], b: [Int], total: Int) {
+  require is_permutation(a, b), reduction_of(fold).gives(a, total)
+  claim reduction_of(fold).gives(b, total)
 }
 
 pub proof fn sum_becomes_mean(values: [Int], most_inputs: Int, sum: Int) {
@@ -246,6 +282,6 @@ pub proof fn sum_becomes_mean(values: [Int], most_inputs: Int, sum: Int) {
   require every value in values { not exceeds(value, Int.max_value() / most_inputs) }
   claim Reduction.mean.gives(values, Operator.divide.applied(sum, values.size))
 
-  limit = Int.max_value() / most_inputs
-  prove -limit * values.size <= values.sum() <= limit * values.size
+  threshold = Int.max_value() / most_inputs
+  prove -threshold * values.size <= values.sum() <= threshold * values.size
 }

@@ -8,15 +8,7 @@ import ./nest { Loop, Nest }
 import ./route { Point, are_distinct, are_inside, point }
 import ./traffic { Traffic }
 import ./folding {
-  Fold, Limit, Operands, brings_huge, can_fold, folded, has_folded, is_huge, operator_of,
-}
-
-// What a pass over a reduction's inputs cost, and whether any of them was beyond its limit.
-pub data Pass { traffic: Traffic = Traffic {}, met_huge: Bool = false }
-
-pub fn Pass.add(edit self, more: Pass) {
-  @traffic.add(more.traffic)
-  if more.met_huge { @met_huge = true }
+  Fold, Operands, Pass, brings_huge, can_fold, folded, has_folded, operator_of, threshold_of,
 }
 
 const lanes = 8
@@ -77,69 +69,71 @@ inline fn arithmetic<n>(
 }
 
 // Folds each element of the second operand into the first, which repeats along the reduced axes.
-pub simd fn accumulate(edit cells: [Int], walk: Nest<2>, reduction: Fold, limit: Limit?) -> Pass {
-  proved require can_fold(walk.visits(), cells.size), reduction is :sum or limit is none
+pub simd fn accumulate(edit cells: [Int], walk: Nest<2>, fold: Fold) -> Pass {
+  proved require can_fold(walk.visits(), cells.size)
   claim never panics except [Traffic.add]
-  claim has_folded(operator_of(reduction), old cells, cells, walk.visits())
+  claim has_folded(operator_of(fold), old cells, cells, walk.visits())
   claim result.traffic.counts_folding(walk.visits().size)
-  claim result.met_huge == brings_huge(old cells, walk.visits(), limit)
+  claim result.met_huge == brings_huge(old cells, walk.visits(), threshold_of(fold))
 
-  match reduction {
-    :sum if limit is some(most) => fold(edit cells, walk, :add, most)
-    :sum => fold(edit cells, walk, :add, none)
-    :min => fold(edit cells, walk, :min, none)
-    :max => fold(edit cells, walk, :max, none)
-    else => never
+  // Choosing the fold outside the loops gives each one loops of its own.
+  match fold {
+    :sum => fold_walk(edit cells, walk, :sum)
+    :min => fold_walk(edit cells, walk, :min)
+    :max => fold_walk(edit cells, walk, :max)
+    :watched_sum(threshold) => fold_walk(edit cells, walk, :watched_sum(threshold))
   }
 }
 
 // Looks at the runs outside the loops too, since they may be very short.
-inline fn fold(edit cells: [Int], walk: Nest<2>, operator: Operator, limit: Limit?) -> Pass {
+inline fn fold_walk(edit cells: [Int], walk: Nest<2>, fold: Fold) -> Pass {
   if Operands(walk.inner().strides).total == 0 {
-    fold_runs(edit cells, walk, operator, limit, has_one_total: true)
+    fold_runs(edit cells, walk, fold, has_one_total: true)
   } else {
-    fold_runs(edit cells, walk, operator, limit, has_one_total: false)
+    fold_runs(edit cells, walk, fold, has_one_total: false)
   }
 }
 
-inline fn fold_runs(
-  edit cells: [Int],
-  walk: Nest<2>,
-  operator: Operator,
-  limit: Limit?,
-  has_one_total: Bool,
-) -> Pass {
-  proved require operator is not :divide, can_fold(walk.visits(), cells.size)
+inline fn fold_runs(edit cells: [Int], walk: Nest<2>, fold: Fold, has_one_total: Bool) -> Pass {
+  proved require can_fold(walk.visits(), cells.size)
   proved require has_one_total == (Operands(walk.inner().strides).total == 0)
   claim never panics except [Traffic.add]
-  claim has_folded(operator, old cells, cells, walk.visits())
+  claim has_folded(operator_of(fold), old cells, cells, walk.visits())
   claim result.traffic.counts_folding(walk.visits().size)
-  claim result.met_huge == brings_huge(old cells, walk.visits(), limit)
+  claim result.met_huge == brings_huge(old cells, walk.visits(), threshold_of(fold))
 
   run = walk.inner()
   spec (before, visits) = (cells, walk.visits())
   var traffic = Traffic {}, met_huge = false
   walk.each_run((number, at) => {
     // The totals hold just what the runs so far have brought them.
-    invariant has_folded(operator, before, cells, visits[..number * run.count])
+    invariant has_folded(operator_of(fold), before, cells, visits[..number * run.count])
 
     // No huge input in those runs has been missed.
-    invariant met_huge == brings_huge(before, visits[..number * run.count], limit)
+    invariant met_huge == brings_huge(before, visits[..number * run.count], threshold_of(fold))
 
     // The counts are those of the same runs.
     invariant 0 <= number * run.count <= visits.size, traffic.counts_folding(number * run.count)
 
     spec (middle, done) = (cells, number * run.count)
     proof walk.run_is_next(run, number, at)
-    proof folding.brings_huge_on(operator, before, middle, visits, done, done + run.count, limit)
+    proof folding.brings_huge_on(fold, before, middle, visits, done, done + run.count)
     if has_one_total {
-      if fold_into_one(edit cells, at, run, operator, limit) { met_huge = true }
+      if fold_into_one(edit cells, at, run, fold) { met_huge = true }
     } else {
-      if limit is not none and has_huge_input(cells, at, run, limit) { met_huge = true }
-      fold_into_each(edit cells, at, run, operator)
+      if fold is :watched_sum(_) and has_huge_input(cells, at, run, fold) { met_huge = true }
+      fold_into_each(edit cells, at, run, fold)
     }
 
-    proof folding.has_folded_on(operator, before, middle, cells, visits, done, done + run.count)
+    proof folding.has_folded_on(
+      operator_of(fold),
+      before,
+      middle,
+      cells,
+      visits,
+      done,
+      done + run.count,
+    )
     updates = if has_one_total { 1 } else { run.count }
     traffic.add(Traffic { reads: run.count + updates, writes: updates, inner_loops: 1 })
   })
@@ -149,28 +143,28 @@ inline fn fold_runs(
 
 // The processor looks at each input as it adds it, so this isn't counted. The host does it just
 // before, since the loops that write work a block at a time and return nothing.
-inline fn has_huge_input(cells: [Int], at: [Int; 2], run: Loop<2>, limit: Limit?) -> Bool {
+inline fn has_huge_input(cells: [Int], at: [Int; 2], run: Loop<2>, fold: Fold) -> Bool {
   spec visits = run.visits_from(at)
   proved require run.count >= 1, are_inside(visits, cells.size)
   claim never panics
-  claim result == brings_huge(cells, visits, limit)
+  claim result == brings_huge(cells, visits, threshold_of(fold))
 
   (start, step) = (Operands(at), Operands(run.strides))
   prove are_inside([visits[0], visits[run.count - 1]], cells.size)
   var met_huge = false
   if step.input == 1 {
     for i, value in cells[start.input..start.input + run.count] {
-      invariant met_huge == brings_huge(cells, visits[..i], limit)
+      invariant met_huge == brings_huge(cells, visits[..i], threshold_of(fold))
 
-      if is_huge(value, limit) { met_huge = true }
+      if fold.is_huge(value) { met_huge = true }
     }
   } else {
     for i in 0..run.count {
-      invariant met_huge == brings_huge(cells, visits[..i], limit)
+      invariant met_huge == brings_huge(cells, visits[..i], threshold_of(fold))
 
       prove visits[..i + 1] == visits[..i] + [visits[i]]
         and visits[i].left == start.input + i * step.input
-      if is_huge(cells[start.input + i * step.input], limit) { met_huge = true }
+      if fold.is_huge(cells[start.input + i * step.input]) { met_huge = true }
     }
   }
 
@@ -178,15 +172,12 @@ inline fn has_huge_input(cells: [Int], at: [Int; 2], run: Loop<2>, limit: Limit?
 }
 
 // Each element of the run has a total of its own, which is read as a left operand.
-inline fn fold_into_each(edit cells: [Int], at: [Int; 2], run: Loop<2>, operator: Operator) {
+inline fn fold_into_each(edit cells: [Int], at: [Int; 2], run: Loop<2>, fold: Fold) {
   spec visits = run.visits_from(at)
-  proved require operator is not :divide,
-    run.count >= 1,
-    Operands(run.strides).total != 0,
-    run.has_short_strides()
+  proved require run.count >= 1, Operands(run.strides).total != 0, run.has_short_strides()
   proved require can_fold(visits, cells.size)
   claim never panics
-  claim has_folded(operator, old cells, cells, visits)
+  claim has_folded(operator_of(fold), old cells, cells, visits)
 
   (start, step) = (Operands(at), Operands(run.strides))
   starts = [start.total, start.total, start.input]
@@ -196,27 +187,18 @@ inline fn fold_into_each(edit cells: [Int], at: [Int; 2], run: Loop<2>, operator
     route.run_is_distinct(point(at), point(run.strides), run.count)
   }
 
-  write_run(edit cells, starts, update, Formula(:combined(operator, none)))
-  proof folding.separate_totals(operator, before, cells, visits, updates)
+  write_run(edit cells, starts, update, Formula(:combined(fold.operator(), none)))
+  proof folding.separate_totals(operator_of(fold), before, cells, visits, updates)
 }
 
 // A whole run goes into one cell, so its total stays in the host's registers. Returns whether it
 // has a huge input.
-inline fn fold_into_one(
-  edit cells: [Int],
-  at: [Int; 2],
-  run: Loop<2>,
-  operator: Operator,
-  limit: Limit?,
-) -> Bool {
+inline fn fold_into_one(edit cells: [Int], at: [Int; 2], run: Loop<2>, fold: Fold) -> Bool {
   spec visits = run.visits_from(at)
-  proved require operator is not :divide,
-    run.count >= 1,
-    Operands(run.strides).total == 0,
-    can_fold(visits, cells.size)
+  proved require run.count >= 1, Operands(run.strides).total == 0, can_fold(visits, cells.size)
   claim never panics
-  claim has_folded(operator, old cells, cells, visits)
-  claim result == brings_huge(old cells, visits, limit)
+  claim has_folded(operator_of(fold), old cells, cells, visits)
+  claim result == brings_huge(old cells, visits, threshold_of(fold))
 
   (start, step) = (Operands(at), Operands(run.strides))
   spec values = visits.map(visit => cells.get(visit.left) else 0)
@@ -224,29 +206,29 @@ inline fn fold_into_one(
   var total = cells[start.total], met_huge = false
   if step.input == 1 {
     for i, value in cells[start.input..start.input + run.count] {
-      invariant total == folded(operator, cells[start.total], values[..i])
-      invariant met_huge == brings_huge(cells, visits[..i], limit)
+      invariant total == folded(operator_of(fold), cells[start.total], values[..i])
+      invariant met_huge == brings_huge(cells, visits[..i], threshold_of(fold))
 
       prove visits[..i + 1] == visits[..i] + [visits[i]]
       prove values[..i + 1][..i] == values[..i] and values[i] == value
-      total = apply(operator, total, value)
-      if is_huge(value, limit) { met_huge = true }
+      total = apply(fold.operator(), total, value)
+      if fold.is_huge(value) { met_huge = true }
     }
   } else {
     for i in 0..run.count {
-      invariant total == folded(operator, cells[start.total], values[..i])
-      invariant met_huge == brings_huge(cells, visits[..i], limit)
+      invariant total == folded(operator_of(fold), cells[start.total], values[..i])
+      invariant met_huge == brings_huge(cells, visits[..i], threshold_of(fold))
 
       prove visits[..i + 1] == visits[..i] + [visits[i]]
       prove values[..i + 1][..i] == values[..i] and visits[i].left == start.input + i * step.input
       value = cells[start.input + i * step.input]
-      total = apply(operator, total, value)
-      if is_huge(value, limit) { met_huge = true }
+      total = apply(fold.operator(), total, value)
+      if fold.is_huge(value) { met_huge = true }
     }
   }
 
   prove values[..run.count] == values
-  proof folding.one_total(operator, cells, visits, start.total, total)
+  proof folding.one_total(operator_of(fold), cells, visits, start.total, total)
   cells[start.total] = total
   met_huge
 }

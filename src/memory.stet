@@ -8,18 +8,18 @@ part reducing, proofs/memory, proofs/reducing
 import ./averaging
 import ./formula { Formula, count_selected, masks_at, selected_in_both, selects }
 import ./instruction { Operator, Reduction }
-import ./kernel { Pass }
+import ./kernel
 import ./nest { Nest, all_visits, have_one_shape, nth, together }
 import ./overlap { Order }
 import ./route { Point, are_inside, point }
 import ./folding {
-  Fold, Limit, brings_huge, can_fold, exceeds, folded, has_folded, has_huge, identity, inputs,
-  operator_of, restarts,
+  Fold, Pass, brings_huge, can_fold, exceeds, folded, has_folded, has_huge, inputs, operator_of,
+  reduction_of, restarts, threshold_of,
 }
-import ./traffic { Traffic, most_copied }
-import ./view { View }
 import ./shape
 import ./tallying
+import ./traffic { Traffic, most_copied }
+import ./view { View }
 
 // The cells from `size` on are room for temporary arrays, which is kept for the next instruction.
 pub type Memory { cells: List<Int>, pub readonly size: Size }

@@ -19,53 +19,53 @@ pub fn Memory.reduce(edit self, reduction: Reduction, to: View, from: View) -> T
     result.counts_reducing(reduction, values.size, to.addresses().size, to.meets(from))
   }
 
-  if to.size() == 0 { return Traffic {} }
+  spec before = @contents()
+  if from.size() == 0 {
+    traffic = @write([to], Formula(:constant(0)))
+    proof is_filled(to, 0, before, @contents())
+    return traffic
+  }
 
   // Without a mask, every total has the same number of inputs.
   count = from.size() / to.size()
-  spec before = @contents()
   proof groups_have_one_size(to, from, before, count)
-  match reduction {
-    :sum | :min | :max => @fold(reduction, to, from, limit: none).traffic
-    :count => {
-      traffic = @write([to], Formula(:constant(count)))
-      proof is_filled(to, count, before, @contents())
-      traffic
-    }
-    :mean => {
-      pass = @fold(:sum, to, from, folding.limit_for(count))
-      var traffic = pass.traffic
-      if pass.met_huge {
-        traffic.add(@average(to, from, mask: from, hole: none, empty: 0))
-        return traffic
-      }
-
-      spec summed = @contents()
-      traffic.add(@write([to, to], Formula(:combined(:divide, count))))
-      proof sums_become_means(to, from, count, before, summed, @contents())
-      traffic
-    }
+  fold = folding.fold_for(reduction, count) else {
+    traffic = @write([to], Formula(:constant(count)))
+    proof is_filled(to, count, before, @contents())
+    return traffic
   }
+
+  pass = @fold(fold, to, from)
+  var traffic = pass.traffic
+  if pass.met_huge {
+    traffic.add(@average(to, from, mask: from, hole: none, empty: 0))
+  } else if reduction is :mean {
+    spec summed = @contents()
+    traffic.add(@write([to, to], Formula(:combined(:divide, count))))
+    proof sums_become_means(to, from, count, before, summed, @contents())
+  }
+
+  traffic
 }
 
 // If it meets a huge input, the totals are left unfinished, and the source is as it was.
-fn Memory.fold(edit self, reduction: Fold, to: View, from: View, limit: Limit?) -> Pass {
+fn Memory.fold(edit self, fold: Fold, to: View, from: View) -> Pass {
   proved require to.is_inside(@size),
     from.is_inside(@size),
     to.broadcasts_to(from),
     not to.has_repeats()
-  proved require reduction is :sum or (not from.is_empty() and limit is none)
+  proved require not from.is_empty()
   spec values = from.values_in((old self).contents())
   claim never panics except [Traffic.add]
   claim @size == old @size, to.has_every_change((old self).contents(), @contents())
-  claim result.met_huge == has_huge(values, values, none, limit)
+  claim result.met_huge == has_huge(values, values, none, threshold_of(fold))
   claim if result.met_huge {
     from.values_in(@contents()) == values
       and result.traffic.counts_stopping(values.size, to.addresses().size, to.meets(from))
   } else {
-    has_totals(reduction, to, @contents(), from, (old self).contents())
+    has_totals(reduction_of(fold), to, @contents(), from, (old self).contents())
       and result.traffic.counts_reducing(
-        reduction,
+        reduction_of(fold),
         values.size,
         to.addresses().size,
         to.meets(from),
@@ -73,16 +73,11 @@ fn Memory.fold(edit self, reduction: Fold, to: View, from: View, limit: Limit?) 
   }
 
   spec before = @contents()
-  if from.size() == 0 {
-    traffic = @write([to], Formula(:constant(identity(reduction))))
-    proof is_filled(to, identity(reduction), before, @contents())
-    return Pass { traffic }
-  }
 
   // Each total is written before its inputs are read, so no direction is safe if they overlap.
   if overlap.are_apart(to, from) {
     spec ready = @cells
-    pass = @fold_apart(reduction, to, from, limit)
+    pass = @fold_apart(fold, to, from)
     prove from.values_in(ready) == from.values_in(before)
     prove to.values_in(@cells) == to.values_in(@contents())
     proof is_untouched(from, to, before, @contents())
@@ -98,7 +93,7 @@ fn Memory.fold(edit self, reduction: Fold, to: View, from: View, limit: Limit?) 
     prove from.values_in(grown) == from.values_in(before)
   }
 
-  var pass = @fold_apart(reduction, totals, from, limit)
+  var pass = @fold_apart(fold, totals, from)
   pass.traffic.temporary_writes = pass.traffic.writes
   if pass.met_huge { return pass }
 
@@ -109,18 +104,17 @@ fn Memory.fold(edit self, reduction: Fold, to: View, from: View, limit: Limit?) 
 }
 
 // The same for views that are apart, and may be in temporary cells.
-fn Memory.fold_apart(edit self, reduction: Fold, totals: View, from: View, limit: Limit?) -> Pass {
+fn Memory.fold_apart(edit self, fold: Fold, totals: View, from: View) -> Pass {
   proved require totals.is_inside(@cells.size), from.is_inside(@cells.size), not from.is_empty()
   proved require totals.broadcasts_to(from), not totals.has_repeats()
   proved require totals.top() < from.bottom() or from.top() < totals.bottom()
-  proved require reduction is :sum or limit is none
   claim never panics except [Traffic.add]
   claim result.met_huge
-    == has_huge(from.values_in(old @cells), from.values_in(old @cells), none, limit)
+    == has_huge(from.values_in(old @cells), from.values_in(old @cells), none, threshold_of(fold))
   claim @size == old @size, totals.has_every_change(old @cells, @cells)
-  claim has_totals(reduction, totals, @cells, from, old @cells)
+  claim has_totals(reduction_of(fold), totals, @cells, from, old @cells)
   claim result.traffic.counts_reducing(
-    reduction,
+    reduction_of(fold),
     from.addresses().size,
     totals.addresses().size,
     false,
@@ -128,7 +122,7 @@ fn Memory.fold_apart(edit self, reduction: Fold, totals: View, from: View, limit
 
   spec before = @cells
   var pass = Pass {
-    traffic: @write_in_order([totals], :any_order, Formula(:constant(identity(reduction)))),
+    traffic: @write_in_order([totals], :any_order, Formula(:constant(fold.identity()))),
   }
 
   repeated = totals.broadcast_like(from)
@@ -139,22 +133,22 @@ fn Memory.fold_apart(edit self, reduction: Fold, totals: View, from: View, limit
     view.addresses_are_between_corners(from)
     prove from.values_in(cleared) == from.values_in(before)
     walk_can_fold(from, repeated, visits, cleared.size)
-    huge_inputs_are_visited(from, repeated, visits, cleared, limit)
+    huge_inputs_are_visited(from, repeated, visits, cleared, threshold_of(fold))
   }
 
-  pass.add(accumulate_parts(edit @cells, parts, reduction, limit))
-  proof walk_has_totals(reduction, totals, repeated, from, visits, cleared, @cells)
+  pass.add(accumulate_parts(edit @cells, parts, fold))
+  proof walk_has_totals(fold, totals, repeated, from, visits, cleared, @cells)
   pass
 }
 
 // Folds each part in turn.
-fn accumulate_parts(edit cells: [Int], parts: [Nest<2>], reduction: Fold, limit: Limit?) -> Pass {
+fn accumulate_parts(edit cells: [Int], parts: [Nest<2>], fold: Fold) -> Pass {
   spec visits = all_visits(parts)
-  spec operator = operator_of(reduction)
-  proved require can_fold(visits, cells.size), reduction is :sum or limit is none
+  spec operator = operator_of(fold)
+  proved require can_fold(visits, cells.size)
   claim never panics except [Traffic.add]
   claim has_folded(operator, old cells, cells, visits), result.traffic.counts_folding(visits.size)
-  claim result.met_huge == brings_huge(old cells, visits, limit)
+  claim result.met_huge == brings_huge(old cells, visits, threshold_of(fold))
 
   spec before = cells
   var pass = Pass {}
@@ -168,10 +162,10 @@ fn accumulate_parts(edit cells: [Int], parts: [Nest<2>], reduction: Fold, limit:
     proof {
       nest.part_is_among(parts, k)
       prove visits[..done] == all_visits(parts[..k]) and visits[done..next] == part.visits()
-      folding.brings_huge_on(operator, before, middle, visits, done, next, limit)
+      folding.brings_huge_on(fold, before, middle, visits, done, next)
     }
 
-    pass.add(kernel.accumulate(edit cells, part, reduction, limit))
+    pass.add(kernel.accumulate(edit cells, part, fold))
     proof folding.has_folded_on(operator, before, middle, cells, visits, done, next)
   }
 
@@ -275,8 +269,7 @@ pub fn Memory.reduce_selected(
   // The destination isn't touched until everything has been read, so it may overlap anything.
   count = from.size() / to.size()
   proof groups_have_one_size(to, from, @contents(), count)
-  limit = if reduction is :mean { folding.limit_for(count) } else { none }
-  pass = @tally(folding.fold_for(reduction), to, from, mask, hole, limit)
+  pass = @tally(folding.fold_for(reduction, count), to, from, mask, hole)
   var traffic = Traffic { ..pass.traffic, temporary_writes: pass.traffic.writes }
   if pass.met_huge {
     traffic.add(@average(to, from, mask, hole, empty))
@@ -310,20 +303,13 @@ pub fn Memory.reduce_selected(
 }
 
 // Makes two temporary arrays of the destination's size, for the tallies and then the totals.
-fn Memory.tally(
-  edit self,
-  fold: Fold?,
-  to: View,
-  from: View,
-  mask: View,
-  hole: Int,
-  limit: Limit?,
-) -> Pass {
+fn Memory.tally(edit self, fold: Fold?, to: View, from: View, mask: View, hole: Int) -> Pass {
   proved require from.is_inside(@size), mask.is_inside(@size), not from.is_empty()
-  proved require to.broadcasts_to(from), have_one_shape([from, mask]), limit is none or fold == :sum
+  proved require to.broadcasts_to(from), have_one_shape([from, mask])
   spec masks = mask.values_in((old self).contents())
   claim never panics except [Traffic.add]
-  claim result.met_huge == has_huge(from.values_in((old self).contents()), masks, hole, limit)
+  claim result.met_huge
+    == has_huge(from.values_in((old self).contents()), masks, hole, threshold_of(fold))
   claim @size == old @size, @contents() == (old self).contents(), @has_spares(to)
   claim are_tallied(
     fold,
@@ -350,7 +336,7 @@ fn Memory.tally(
   proof {
     walk_can_tally(views, visits, @size, to.addresses().size)
     masks_are_visited(views, hole, visits, before)
-    huge_selections_are_visited(views, hole, visits, before, limit)
+    huge_selections_are_visited(views, hole, visits, before, threshold_of(fold))
   }
 
   pass = tallying.tally(
@@ -360,7 +346,6 @@ fn Memory.tally(
     parts,
     fold,
     hole,
-    limit,
   )
   proof walk_is_tallied(fold, positions, views, hole, visits, before, @spare(0, to), @spare(1, to))
   pass

@@ -5,10 +5,9 @@
 
 part proofs/tallying
 
-import ./folding { Fold, Limit, Operands, exceeds, folded, identity, is_huge, operator_of }
+import ./folding { Fold, Operands, Pass, exceeds, folded, operator_of, threshold_of }
 import ./formula { apply, count_selected, masks_at }
 import ./instruction { Operator }
-import ./kernel { Pass }
 import ./nest { Loop, Nest, all_visits }
 import ./route { Point, point }
 import ./traffic { Traffic }
@@ -22,15 +21,13 @@ pub fn tally(
   parts: [Nest<3>],
   fold: Fold?,
   hole: Int,
-  limit: Limit?,
 ) -> Pass {
   spec visits = all_visits(parts)
   proved require totals.size == tallies.size,
     are_in_range(visits, cells.size, tallies.size),
     visits.size <= max_elements
-  proved require limit is none or fold == :sum
   claim never panics except [Traffic.add]
-  claim result.met_huge == selects_huge(cells, visits, hole, limit)
+  claim result.met_huge == selects_huge(cells, visits, hole, threshold_of(fold))
   claim every t in 0..tallies.size {
     is_tallied(fold, selected_inputs(cells, visits, hole, t), tallies[t], totals[t])
   }
@@ -45,17 +42,16 @@ pub fn tally(
 
   tallies.fill(0)
   var pass = Pass { traffic: Traffic { writes: tallies.size, inner_loops: 1 } }
-  if fold is some(reduction) {
-    totals.fill(identity(reduction))
+  if fold is some(running) {
+    totals.fill(running.identity())
     pass.traffic.add(Traffic { writes: totals.size, inner_loops: 1 })
   }
 
-  spec (cleared, operator) = (Ledger { tallies, totals }, operator_for(fold))
+  spec cleared = Ledger { tallies, totals }
   for k, part in parts {
     // The tallies, the totals and the counts hold just what the parts so far have brought them.
-    invariant Ledger { tallies, totals }
-      == cleared.after(operator, cells, all_visits(parts[..k]), hole)
-    invariant pass.met_huge == selects_huge(cells, all_visits(parts[..k]), hole, limit)
+    invariant Ledger { tallies, totals } == cleared.after(fold, cells, all_visits(parts[..k]), hole)
+    invariant pass.met_huge == selects_huge(cells, all_visits(parts[..k]), hole, threshold_of(fold))
     invariant counts_tallying(
       pass.traffic,
       fold is not none,
@@ -66,23 +62,23 @@ pub fn tally(
 
     proof {
       nest.part_is_among(parts, k)
-      cleared.after_both(operator, cells, all_visits(parts[..k]), part.visits(), hole)
+      cleared.after_both(fold, cells, all_visits(parts[..k]), part.visits(), hole)
       formula.selected_in_both(hole, cells, all_visits(parts[..k]), part.visits())
     }
 
-    pass.add(tally_part(cells, edit tallies, edit totals, part, fold, hole, limit))
+    pass.add(tally_part(cells, edit tallies, edit totals, part, fold, hole))
   }
 
   prove every t in 0..tallies.size {
     is_tallied(fold, selected_inputs(cells, visits, hole, t), tallies[t], totals[t])
   } by {
-    cleared.has_inputs_after(operator, cells, visits, hole, t)
+    cleared.has_inputs_after(fold, cells, visits, hole, t)
   }
 
   pass
 }
 
-// Chooses the operator outside the loops, so that each gets loops of its own.
+// Chooses the fold outside the loops, so that each gets loops of its own.
 fn tally_part(
   cells: [Int],
   edit tallies: [Int],
@@ -90,14 +86,12 @@ fn tally_part(
   walk: Nest<3>,
   fold: Fold?,
   hole: Int,
-  limit: Limit?,
 ) -> Pass {
   proved require Ledger { tallies, totals }.can_take(walk.visits(), cells.size)
-  proved require limit is none or fold == :sum
   claim never panics
-  claim result.met_huge == selects_huge(cells, walk.visits(), hole, limit)
+  claim result.met_huge == selects_huge(cells, walk.visits(), hole, threshold_of(fold))
   claim Ledger { tallies, totals }
-    == (old Ledger { tallies, totals }).after(operator_for(fold), cells, walk.visits(), hole)
+    == (old Ledger { tallies, totals }).after(fold, cells, walk.visits(), hole)
   claim counts_tallying(
     result.traffic,
     fold is not none,
@@ -107,13 +101,12 @@ fn tally_part(
   )
 
   match fold {
-    none => tally_runs(cells, edit tallies, edit totals, walk, none, hole, none)
-    some(:sum) if limit is some(most) =>
-      tally_runs(cells, edit tallies, edit totals, walk, :add, hole, most)
-    some(:sum) => tally_runs(cells, edit tallies, edit totals, walk, :add, hole, none)
-    some(:min) => tally_runs(cells, edit tallies, edit totals, walk, :min, hole, none)
-    some(:max) => tally_runs(cells, edit tallies, edit totals, walk, :max, hole, none)
-    else => never
+    none => tally_runs(cells, edit tallies, edit totals, walk, none, hole)
+    some(:sum) => tally_runs(cells, edit tallies, edit totals, walk, :sum, hole)
+    some(:min) => tally_runs(cells, edit tallies, edit totals, walk, :min, hole)
+    some(:max) => tally_runs(cells, edit tallies, edit totals, walk, :max, hole)
+    some(:watched_sum(threshold)) =>
+      tally_runs(cells, edit tallies, edit totals, walk, :watched_sum(threshold), hole)
   }
 }
 
@@ -122,19 +115,17 @@ inline fn tally_runs(
   edit tallies: [Int],
   edit totals: [Int],
   walk: Nest<3>,
-  operator: Operator?,
+  fold: Fold?,
   hole: Int,
-  limit: Limit?,
 ) -> Pass {
-  proved require operator != :divide, Ledger { tallies, totals }.can_take(walk.visits(), cells.size)
-  proved require limit is none or operator is not none
+  proved require Ledger { tallies, totals }.can_take(walk.visits(), cells.size)
   claim never panics
-  claim result.met_huge == selects_huge(cells, walk.visits(), hole, limit)
+  claim result.met_huge == selects_huge(cells, walk.visits(), hole, threshold_of(fold))
   claim Ledger { tallies, totals }
-    == (old Ledger { tallies, totals }).after(operator, cells, walk.visits(), hole)
+    == (old Ledger { tallies, totals }).after(fold, cells, walk.visits(), hole)
   claim counts_tallying(
     result.traffic,
-    operator is not none,
+    fold is not none,
     hole,
     masks_at(cells, walk.visits()),
     cleared: 0,
@@ -146,22 +137,22 @@ inline fn tally_runs(
   walk.each_run((number, at) => {
     // The tallies, the totals and the counts hold just what the runs so far have brought them.
     invariant elements == number * run.count, 0 <= runs <= elements <= visits.size
-    invariant Ledger { tallies, totals } == before.after(operator, cells, visits[..elements], hole)
+    invariant Ledger { tallies, totals } == before.after(fold, cells, visits[..elements], hole)
     invariant selected == count_selected(hole, masks_at(cells, visits[..elements]))
-    invariant met_huge == selects_huge(cells, visits[..elements], hole, limit)
+    invariant met_huge == selects_huge(cells, visits[..elements], hole, threshold_of(fold))
     invariant min(selected, 1) <= updates <= elements
 
     proof {
       walk.run_is_next(run, number, at)
-      before.after_both(operator, cells, visits[..elements], run.visits_from(at), hole)
+      before.after_both(fold, cells, visits[..elements], run.visits_from(at), hole)
       formula.selected_in_both(hole, cells, visits[..elements], run.visits_from(at))
     }
 
     has_one_total = Operands(run.strides).total == 0
     found = if has_one_total {
-      tally_into_one(cells, edit tallies, edit totals, at, run, operator, hole, limit)
+      tally_into_one(cells, edit tallies, edit totals, at, run, fold, hole)
     } else {
-      tally_into_each(cells, edit tallies, edit totals, at, run, operator, hole, limit)
+      tally_into_each(cells, edit tallies, edit totals, at, run, fold, hole)
     }
 
     if found.huge > 0 { met_huge = true }
@@ -172,7 +163,7 @@ inline fn tally_runs(
   })
 
   prove visits[..elements] == visits
-  (inputs, writes) = if operator is none { (0, updates) } else { (selected, 2 * updates) }
+  (inputs, writes) = if fold is none { (0, updates) } else { (selected, 2 * updates) }
   Pass {
     traffic: Traffic { reads: elements + inputs + writes, writes, inner_loops: runs },
     met_huge,
@@ -190,68 +181,67 @@ inline fn tally_into_one(
   edit totals: [Int],
   at: [Int; 3],
   run: Loop<3>,
-  operator: Operator?,
+  fold: Fold?,
   hole: Int,
-  limit: Limit?,
 ) -> Found {
   spec visits = run.visits_from(at)
-  proved require operator != :divide,
-    run.count >= 1,
+  proved require run.count >= 1,
     Operands(run.strides).total == 0,
     Ledger { tallies, totals }.can_take(visits, cells.size)
-  proved require limit is none or operator is not none
   claim never panics
   claim Ledger { tallies, totals }
-    == (old Ledger { tallies, totals }).after(operator, cells, visits, hole)
+    == (old Ledger { tallies, totals }).after(fold, cells, visits, hole)
   claim result.selected == count_selected(hole, masks_at(cells, visits))
-  claim (result.huge > 0) == selects_huge(cells, visits, hole, limit)
+  claim (result.huge > 0) == selects_huge(cells, visits, hole, threshold_of(fold))
 
   (start, step) = (Operands(at), Operands(run.strides))
   spec before = Ledger { tallies, totals }
   prove visits[0] == point(at)
   t = start.total
-  var found = 0, huge = 0, total = if operator is none { 0 } else { totals[t] }
-  if limit is not none and operator is some(op) and step.input == 1 and step.mask == 1 {
+  var found = 0, huge = 0, total = if fold is none { 0 } else { totals[t] }
+  if fold is some(running) and running is :watched_sum(_) and step.input == 1 and step.mask == 1 {
     // Without a guard on each index, there's time to look for huge inputs.
     prove visits[run.count - 1] == point(at).moved(point(run.strides), run.count - 1)
     (values, masks) =
       (cells[start.input..start.input + run.count], cells[start.mask..start.mask + run.count])
     for i in 0..run.count {
-      invariant before.updated(t, found, operator, total)
-        == before.after(operator, cells, visits[..i], hole)
+      invariant before.updated(t, found, fold, total)
+        == before.after(fold, cells, visits[..i], hole)
       invariant found == count_selected(hole, masks_at(cells, visits[..i]))
-      invariant 0 <= huge <= i, (huge > 0) == selects_huge(cells, visits[..i], hole, limit)
+      invariant 0 <= huge <= i,
+        (huge > 0) == selects_huge(cells, visits[..i], hole, threshold_of(fold))
 
       prove visits[..i + 1][..i] == visits[..i]
         and visits[i] == point(at).moved(point(run.strides), i)
       if masks[i] == hole { continue }
       found += 1
-      total = apply(op, total, values[i])
-      huge += Int(is_huge(values[i], limit))
+      total = apply(running.operator(), total, values[i])
+      huge += Int(running.is_huge(values[i]))
     }
   } else {
     for i in 0..run.count {
       // Storing the tally and the total now would account for the run up to here.
-      invariant before.updated(t, found, operator, total)
-        == before.after(operator, cells, visits[..i], hole)
+      invariant before.updated(t, found, fold, total)
+        == before.after(fold, cells, visits[..i], hole)
       invariant found == count_selected(hole, masks_at(cells, visits[..i]))
-      invariant 0 <= huge <= i, (huge > 0) == selects_huge(cells, visits[..i], hole, limit)
+      invariant 0 <= huge <= i,
+        (huge > 0) == selects_huge(cells, visits[..i], hole, threshold_of(fold))
 
       prove visits[..i + 1] == visits[..i] + [visits[i]]
       prove visits[..i + 1][..i] == visits[..i]
         and visits[i] == point(at).moved(point(run.strides), i)
       if cells[start.mask + i * step.mask] == hole { continue }
       found += 1
-      if operator is some(op) {
+      if fold is some(running) {
         value = cells[start.input + i * step.input]
-        total = apply(op, total, value)
-        huge += Int(is_huge(value, limit))
+        total = apply(running.operator(), total, value)
+        huge += Int(running.is_huge(value))
       }
     }
   }
 
   tallies[t] += found
-  if operator is not none { totals[t] = total }
+  if fold is not none { totals[t] = total }
   Found { selected: found, huge }
 }
 
@@ -262,27 +252,23 @@ inline fn tally_into_each(
   edit totals: [Int],
   at: [Int; 3],
   run: Loop<3>,
-  operator: Operator?,
+  fold: Fold?,
   hole: Int,
-  limit: Limit?,
 ) -> Found {
   spec visits = run.visits_from(at)
-  proved require operator != :divide,
-    run.count >= 1,
-    Ledger { tallies, totals }.can_take(visits, cells.size)
-  proved require limit is none or operator is not none
+  proved require run.count >= 1, Ledger { tallies, totals }.can_take(visits, cells.size)
   claim never panics
   claim Ledger { tallies, totals }
-    == (old Ledger { tallies, totals }).after(operator, cells, visits, hole)
+    == (old Ledger { tallies, totals }).after(fold, cells, visits, hole)
   claim result.selected == count_selected(hole, masks_at(cells, visits))
-  claim (result.huge > 0) == selects_huge(cells, visits, hole, limit)
+  claim (result.huge > 0) == selects_huge(cells, visits, hole, threshold_of(fold))
 
   (start, step) = (Operands(at), Operands(run.strides))
   spec before = Ledger { tallies, totals }
   prove visits[0] == point(at)
   var found = 0, huge = 0
   for i in 0..run.count {
-    invariant Ledger { tallies, totals } == before.after(operator, cells, visits[..i], hole)
+    invariant Ledger { tallies, totals } == before.after(fold, cells, visits[..i], hole)
     invariant found == count_selected(hole, masks_at(cells, visits[..i]))
 
     prove visits[..i + 1] == visits[..i] + [visits[i]]
@@ -292,10 +278,10 @@ inline fn tally_into_each(
     found += 1
     t = start.total + i * step.total
     tallies[t] += 1
-    if operator is some(op) {
+    if fold is some(running) {
       value = cells[start.input + i * step.input]
-      totals[t] = apply(op, totals[t], value)
-      huge += Int(is_huge(value, limit))
+      totals[t] = apply(running.operator(), totals[t], value)
+      huge += Int(running.is_huge(value))
     }
   }
 
@@ -317,17 +303,17 @@ pub spec fn selected_inputs(cells: [Int], points: [Point], hole: Int?, total: In
     .map(each => cells.get(each.left) else 0)
 }
 
-pub spec fn selects_huge(cells: [Int], points: [Point], hole: Int, limit: Int?) -> Bool {
+pub spec fn selects_huge(cells: [Int], points: [Point], hole: Int, threshold: Int?) -> Bool {
   any each in points {
-    (cells.get(each.mask) else 0) != hole and exceeds(cells.get(each.left) else 0, limit)
+    (cells.get(each.mask) else 0) != hole and exceeds(cells.get(each.left) else 0, threshold)
   }
 }
 
 // Whether a tally has counted these inputs, and any total has had them folded into it.
 pub spec fn is_tallied(fold: Fold?, inputs: [Int], count: Int, total: Int) -> Bool {
   count == inputs.size
-    and if fold is some(reduction) {
-      total == folded(operator_of(reduction), identity(reduction), inputs)
+    and if fold is some(running) {
+      total == folded(operator_of(running), running.identity(), inputs)
     }
 }
 

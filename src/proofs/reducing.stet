@@ -16,13 +16,13 @@ proof fn huge_inputs_are_visited(
   repeated: View,
   visits: [Point],
   cells: [Int],
-  limit: Int?,
+  threshold: Int?,
 ) {
   require have_one_shape([from, repeated]), from.is_inside(cells.size)
   require is_permutation(visits, together([repeated, from]))
 
   spec values = from.values_in(cells)
-  claim brings_huge(cells, visits, limit) == has_huge(values, values, none, limit)
+  claim brings_huge(cells, visits, threshold) == has_huge(values, values, none, threshold)
 
   points = together([repeated, from])
   prove every p in 0..values.size { cells.get(points[p].left) == values[p] }
@@ -33,21 +33,22 @@ proof fn huge_selections_are_visited(
   hole: Int,
   visits: [Point],
   cells: [Int],
-  limit: Int?,
+  threshold: Int?,
 ) {
   require views.size == 3, have_one_shape(views), is_permutation(visits, together(views))
   require views[1].is_inside(cells.size), views[2].is_inside(cells.size)
 
   spec (values, masks) = (views[1].values_in(cells), views[2].values_in(cells))
-  claim tallying.selects_huge(cells, visits, hole, limit) == has_huge(values, masks, hole, limit)
+  claim tallying.selects_huge(cells, visits, hole, threshold)
+    == has_huge(values, masks, hole, threshold)
 
   points = together(views)
   prove every p in 0..values.size {
     cells.get(points[p].left) == values[p] and cells.get(points[p].mask) == masks[p]
   }
 
-  prove tallying.selects_huge(cells, visits, hole, limit)
-    == tallying.selects_huge(cells, points, hole, limit)
+  prove tallying.selects_huge(cells, visits, hole, threshold)
+    == tallying.selects_huge(cells, points, hole, threshold)
 }
 
 proof fn is_untouched(from: View, to: View, before: [Int], after: [Int]) {
@@ -81,7 +82,7 @@ proof fn inputs_are_a_group(
 }
 
 proof fn walk_has_totals(
-  reduction: Fold,
+  fold: Fold,
   totals: View,
   repeated: View,
   from: View,
@@ -92,15 +93,16 @@ proof fn walk_has_totals(
   require have_one_shape([from, repeated]), totals.broadcasts_to(from), repeated.repeats(totals)
   require totals.is_inside(before.size), from.is_inside(before.size), not from.is_empty()
   require not totals.has_repeats(),
-    every each in totals.values_in(before) { each == identity(reduction) }
+    every each in totals.values_in(before) { each == fold.identity() }
   require every cell in before { Int.min_value() <= cell <= Int.max_value() }
   require is_permutation(visits, together([repeated, from]))
-  require has_folded(operator_of(reduction), before, after, visits)
-  claim totals.has_every_change(before, after), has_totals(reduction, totals, after, from, before)
+  require has_folded(operator_of(fold), before, after, visits)
+  claim totals.has_every_change(before, after),
+    has_totals(reduction_of(fold), totals, after, from, before)
 
   (points, values) = (together([repeated, from]), from.values_in(before))
   owners = shape.positions_in(totals.counts(), from.counts())
-  unfold has_folded(operator_of(reduction), before, after, visits)
+  unfold has_folded(operator_of(fold), before, after, visits)
   prove every q in 0..points.size { totals.addresses().get(owners[q]) == points[q].to }
   prove every each in points { totals.addresses().has(each.to) }
   prove every each in visits { totals.addresses().has(each.to) }
@@ -111,7 +113,7 @@ proof fn walk_has_totals(
   }
 
   prove every p in 0..totals.addresses().size {
-    reduction.gives(shape.group(values, owners, p), totals.values_in(after)[p])
+    reduction_of(fold).gives(shape.group(values, owners, p), totals.values_in(after)[p])
   } by {
     address = totals.addresses()[p]
     prove before.get(address) == totals.values_in(before)[p]
@@ -119,9 +121,9 @@ proof fn walk_has_totals(
     shape.every_element_is_repeated(totals.counts(), from.counts(), p)
     inputs_are_a_group(before, points, address, values, owners, p)
     folding.inputs_in_any_order(before, visits, points, address)
-    folding.folding_reduces(reduction, inputs(before, visits, address))
+    folding.folding_reduces(fold, inputs(before, visits, address))
     folding.order_is_nothing(
-      reduction,
+      fold,
       inputs(before, visits, address),
       inputs(before, points, address),
       after[address],
@@ -156,18 +158,24 @@ spec fn are_small(group: [Int], count: Int) -> Bool {
     and every value in group { not exceeds(value, Int.max_value() / count) }
 }
 
-proof fn group_is_within(values: [Int], owners: [Int], all_owners: [Int], owner: Int, limit: Int) {
+proof fn group_is_within(
+  values: [Int],
+  owners: [Int],
+  all_owners: [Int],
+  owner: Int,
+  threshold: Int,
+) {
   require owners.size == values.size, all_owners.size == values.size
   require every q in 0..values.size {
-    if owners[q] == owner { all_owners[q] == owner and not exceeds(values[q], limit) }
+    if owners[q] == owner { all_owners[q] == owner and not exceeds(values[q], threshold) }
   }
 
   claim shape.group(values, owners, owner).size <= shape.group(values, all_owners, owner).size
-  claim every value in shape.group(values, owners, owner) { not exceeds(value, limit) }
+  claim every value in shape.group(values, owners, owner) { not exceeds(value, threshold) }
 
   if values.size > 0 {
     last = values.size - 1
-    group_is_within(values[..last], owners[..last], all_owners[..last], owner, limit)
+    group_is_within(values[..last], owners[..last], all_owners[..last], owner, threshold)
   }
 }
 
@@ -256,8 +264,8 @@ spec fn are_tallied(
 
   owners.size == values.size and totals.size == tallies.size and every t in 0..tallies.size {
     tallies[t] == shape.group(values, owners, t).size
-      and if fold is some(reduction) and tallies[t] > 0 {
-        reduction.gives(shape.group(values, owners, t), totals[t])
+      and if fold is some(running) and tallies[t] > 0 {
+        reduction_of(running).gives(shape.group(values, owners, t), totals[t])
       }
   }
 }
@@ -293,7 +301,8 @@ proof fn finished_totals_are_right(
   totals: [Int],
   results: [Int],
 ) {
-  require are_tallied(folding.fold_for(reduction), values, owners, tallies, totals)
+  require count >= 1,
+    are_tallied(folding.fold_for(reduction, count), values, owners, tallies, totals)
   require are_finished(reduction, empty, tallies, totals, results)
   require reduction is not :mean
     or every t in 0..tallies.size { are_small(shape.group(values, owners, t), count) }
@@ -379,16 +388,16 @@ proof fn walk_is_tallied(
 
   prove every t in 0..tallies.size {
     tallies[t] == shape.group(values, owners, t).size
-      and if fold is some(reduction) and tallies[t] > 0 {
-        reduction.gives(shape.group(values, owners, t), totals[t])
+      and if fold is some(running) and tallies[t] > 0 {
+        reduction_of(running).gives(shape.group(values, owners, t), totals[t])
       }
   } by {
     found = tallying.selected_inputs(cells, visits, hole, t)
     selected_inputs_are_a_group(cells, points, hole, values, owners, t)
     tallying.inputs_in_any_order(cells, visits, points, hole, t)
-    if fold is some(reduction) and tallies[t] > 0 {
-      folding.folding_reduces(reduction, found)
-      folding.order_is_nothing(reduction, found, shape.group(values, owners, t), totals[t])
+    if fold is some(running) and tallies[t] > 0 {
+      folding.folding_reduces(running, found)
+      folding.order_is_nothing(running, found, shape.group(values, owners, t), totals[t])
     }
   }
 }

@@ -4,10 +4,6 @@ part of tallying
 
 spec data Ledger { tallies: List<Int>, totals: List<Int> }
 
-spec fn operator_for(fold: Fold?) -> Operator? {
-  if fold is some(reduction) { operator_of(reduction) } else { none }
-}
-
 // Whether the points are in range, and too few to make a tally overflow.
 spec fn Ledger.can_take(self, points: [Point], cells: Int) -> Bool {
   @totals.size == @tallies.size
@@ -16,24 +12,18 @@ spec fn Ledger.can_take(self, points: [Point], cells: Int) -> Bool {
     and every t in 0..@tallies.size { 0 <= @tallies[t] <= max_elements - points.size }
 }
 
-// With more inputs in one tally, and a new value for its total if there's an operator.
-spec fn Ledger.updated(self, t: Int, found: Int, operator: Operator?, total: Int) -> Ledger {
+// With more inputs in one tally, and a new value for its total if there's a fold.
+spec fn Ledger.updated(self, t: Int, found: Int, fold: Fold?, total: Int) -> Ledger {
   require 0 <= t < @tallies.size, t < @totals.size
 
   Ledger {
     tallies: @tallies.with_item_at(t, @tallies[t] + found),
-    totals: if operator is none { @totals } else { @totals.with_item_at(t, total) },
+    totals: if fold is none { @totals } else { @totals.with_item_at(t, total) },
   }
 }
 
 // With each selected point taken in turn.
-spec fn Ledger.after(
-  self,
-  operator: Operator?,
-  cells: [Int],
-  points: [Point],
-  hole: Int,
-) -> Ledger {
+spec fn Ledger.after(self, fold: Fold?, cells: [Int], points: [Point], hole: Int) -> Ledger {
   claim result.tallies.size == @tallies.size and result.totals.size == @totals.size
   claim every t in 0..@tallies.size {
     @tallies[t] <= result.tallies[t] <= @tallies[t] + points.size
@@ -41,41 +31,33 @@ spec fn Ledger.after(
 
   if points.size == 0 { return self }
   last = points.size - 1
-  (earlier, t) = (@after(operator, cells, points[..last], hole), points[last].to)
+  (earlier, t) = (@after(fold, cells, points[..last], hole), points[last].to)
   if (cells.get(points[last].mask) else 0) == hole
       or not (0 <= t < min(@tallies.size, @totals.size)) {
     return earlier
   }
 
-  total = if operator is some(op) {
-    op.applied(earlier.totals[t], cells.get(points[last].left) else 0)
+  total = if fold is some(running) {
+    operator_of(running).applied(earlier.totals[t], cells.get(points[last].left) else 0)
   } else {
     0
   }
 
-  earlier.updated(t, 1, operator, total)
+  earlier.updated(t, 1, fold, total)
 }
 
-proof fn Ledger.after_both(
-  self,
-  operator: Operator?,
-  cells: [Int],
-  a: [Point],
-  b: [Point],
-  hole: Int,
-) {
-  claim @after(operator, cells, a + b, hole)
-    == @after(operator, cells, a, hole).after(operator, cells, b, hole)
+proof fn Ledger.after_both(self, fold: Fold?, cells: [Int], a: [Point], b: [Point], hole: Int) {
+  claim @after(fold, cells, a + b, hole) == @after(fold, cells, a, hole).after(fold, cells, b, hole)
 
   if b.size > 0 {
     last = b.size - 1
-    @after_both(operator, cells, a, b[..last], hole)
+    @after_both(fold, cells, a, b[..last], hole)
   }
 }
 
 proof fn Ledger.has_inputs_after(
   self,
-  operator: Operator?,
+  fold: Fold?,
   cells: [Int],
   points: [Point],
   hole: Int,
@@ -83,14 +65,15 @@ proof fn Ledger.has_inputs_after(
 ) {
   require 0 <= t < @tallies.size, @totals.size == @tallies.size
 
-  spec (now, inputs) =
-    (@after(operator, cells, points, hole), selected_inputs(cells, points, hole, t))
+  spec (now, inputs) = (@after(fold, cells, points, hole), selected_inputs(cells, points, hole, t))
   claim now.tallies[t] == @tallies[t] + inputs.size
-  claim if operator is some(op) { now.totals[t] == folded(op, @totals[t], inputs) }
+  claim if fold is some(running) {
+    now.totals[t] == folded(operator_of(running), @totals[t], inputs)
+  }
 
   if points.size > 0 {
     last = points.size - 1
-    @has_inputs_after(operator, cells, points[..last], hole, t)
+    @has_inputs_after(fold, cells, points[..last], hole, t)
     one_more_input(cells, points, hole, t)
   }
 }
