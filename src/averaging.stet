@@ -1,8 +1,8 @@
 // The loops of a mean whose sums may not fit in a cell. Each sum is kept in two, which hold any sum
 // of a view's elements.
 //
-// In each nest, the operands are the position of each element's mean, the source and the mask. If
-// there's no hole, the mask is ignored.
+// In each nest, the operands are the position of each element's mean and the source. If there's a
+// hole, a mask comes after those.
 
 part proofs/averaging
 
@@ -19,18 +19,18 @@ const radix: i128 = 1 << 64
 
 // Works out each mean, or `empty` if it has no selected input. Until the end, `means` holds
 // tallies.
-pub fn average(
+pub fn average<n>(
   cells: [Int],
   edit means: [Int],
   edit highs: [Int],
   edit lows: [Int],
-  parts: [Nest<3>],
+  parts: [Nest<n>],
   hole: Int?,
   empty: Int,
 ) -> Traffic {
   spec visits = all_visits(parts)
   spec selected = count_selected(hole, masks_at(cells, visits))
-  proved require highs.size == means.size, lows.size == means.size
+  proved require n == 2 + Int(hole is not none), highs.size == means.size, lows.size == means.size
   proved require are_in_range(visits, cells.size, means.size), visits.size <= max_elements
   claim never panics except [Traffic.add]
   claim every t in 0..means.size {
@@ -55,16 +55,18 @@ pub fn average(
 }
 
 // Counts and sums each mean's selected inputs.
-fn add_up(
+fn add_up<n>(
   cells: [Int],
   edit tallies: [Int],
   edit highs: [Int],
   edit lows: [Int],
-  parts: [Nest<3>],
+  parts: [Nest<n>],
   hole: Int?,
 ) -> Traffic {
   spec visits = all_visits(parts)
-  proved require highs.size == tallies.size, lows.size == tallies.size
+  proved require n == 2 + Int(hole is not none),
+    highs.size == tallies.size,
+    lows.size == tallies.size
   proved require are_in_range(visits, cells.size, tallies.size), visits.size <= max_elements
   claim never panics except [Traffic.add]
   claim every t in 0..tallies.size {
@@ -105,17 +107,18 @@ fn add_up(
   traffic
 }
 
-fn add_part(
+fn add_part<n>(
   cells: [Int],
   edit tallies: [Int],
   edit highs: [Int],
   edit lows: [Int],
-  walk: Nest<3>,
+  walk: Nest<n>,
   hole: Int?,
 ) -> Traffic {
   spec visits = walk.visits()
   spec before = old Sums { tallies, highs, lows }
-  proved require Sums { tallies, highs, lows }.can_take(visits, cells.size)
+  proved require n == 2 + Int(hole is not none),
+    Sums { tallies, highs, lows }.can_take(visits, cells.size)
   claim never panics
   claim Sums { tallies, highs, lows }.has_gained(before, cells, visits, hole)
   claim counts_adding(result, hole, masks_at(cells, visits), cleared: 0)
@@ -149,18 +152,19 @@ fn add_part(
 }
 
 // Returns how many elements are selected.
-inline fn add_run(
+inline fn add_run<n>(
   cells: [Int],
   edit tallies: [Int],
   edit highs: [Int],
   edit lows: [Int],
-  at: [Int; 3],
-  run: Loop<3>,
+  at: [Int; n],
+  run: Loop<n>,
   hole: Int?,
 ) -> Int {
   spec visits = run.visits_from(at)
   spec before = old Sums { tallies, highs, lows }
-  proved require run.count >= 1, Sums { tallies, highs, lows }.can_take(visits, cells.size)
+  proved require n == 2 + Int(hole is not none), run.count >= 1
+  proved require Sums { tallies, highs, lows }.can_take(visits, cells.size)
   claim never panics
   claim Sums { tallies, highs, lows }.has_gained(before, cells, visits, hole)
   claim result == count_selected(hole, masks_at(cells, visits))
@@ -177,7 +181,7 @@ inline fn add_run(
       and visits[i] == point(at).moved(point(run.strides), i)
     proof middle.has_room_left(before, cells, visits[..i], [visits[i]], hole)
 
-    if cells[start.mask + i * step.mask] != hole {
+    if n == 2 or cells[start.mask + i * step.mask] != hole {
       t = start.total + i * step.total
       (high, low) = added(highs[t], lows[t], cells[start.input + i * step.input])
       highs[t] = high

@@ -38,7 +38,7 @@ pub fn Memory.reduce(edit self, reduction: Reduction, to: View, from: View) -> T
   pass = @fold(fold, to, from)
   var traffic = pass.traffic
   if pass.met_huge {
-    traffic.add(@average(to, from, mask: from, hole: none, empty: 0))
+    traffic.add(@average([to, from], hole: none, empty: 0))
   } else if reduction is :mean {
     spec summed = @contents()
     traffic.add(@write([to, to], Formula(:combined(:divide, count))))
@@ -172,40 +172,30 @@ fn accumulate_parts(edit cells: [Int], parts: [Nest<2>], fold: Fold) -> Pass {
   pass
 }
 
-// Writes the means of inputs of any size, by way of three temporary arrays. If there's no hole, the
-// mask is ignored.
-fn Memory.average(edit self, to: View, from: View, mask: View, hole: Int?, empty: Int) -> Traffic {
-  proved require to.is_inside(@size), from.is_inside(@size), mask.is_inside(@size)
-  proved require to.broadcasts_to(from), have_one_shape([from, mask]), not to.has_repeats()
-  proved require not from.is_empty()
-  spec values = from.values_in((old self).contents())
-  spec masks = mask.values_in((old self).contents())
+// Writes the means of inputs of any size, by way of three temporary arrays.
+fn Memory.average<n>(edit self, views: [View; n], hole: Int?, empty: Int) -> Traffic {
+  proved require n == 2 + Int(hole is not none), can_reduce(views, @size), not views[1].is_empty()
+  spec values = views[1].values_in((old self).contents())
+  spec masks = views[n - 1].values_in((old self).contents())
   spec selected = count_selected(hole, masks)
-  spec totals = to.addresses().size
+  spec totals = views[0].addresses().size
   claim never panics except [Traffic.add]
-  claim @size == old @size, to.has_every_change((old self).contents(), @contents())
+  claim @size == old @size, views[0].has_every_change((old self).contents(), @contents())
   claim Reduction.mean.gives_each_or(
     empty,
     values,
-    selected_owners(to, from, masks, hole),
-    to.values_in(@contents()),
+    selected_owners(views[0], views[1], masks, hole),
+    views[0].values_in(@contents()),
   )
   claim result.reads == (if hole is none { 0 } else { values.size }) + 4 * (selected + totals),
     result.temporary_writes == 3 * selected + 4 * totals,
     result.writes == result.temporary_writes + totals
 
-  spec before = @contents()
+  to = views[0]
+  parts = @prepare_spares(views, count: 3)
   (highs, lows, end) = (@size + to.size(), @size + 2 * to.size(), @size + 3 * to.size())
-  @cells.grow_to(end, 0)
-  positions = to.packed_at(0)
-  views = [positions.broadcast_like(from), from, mask]
-  parts = nest.in_source_order(views)
-  spec visits = all_visits(parts)
-  proof {
-    walk_can_tally(views, visits, @size, to.addresses().size)
-    masks_are_visited(views, hole, visits, before)
-  }
-
+  spec (before, visits) = (@contents(), all_visits(parts))
+  proof selection_is_visited(views, hole, visits, before)
   var traffic = averaging.average(
     @cells[..@size],
     edit @cells[@size..highs],
@@ -219,7 +209,7 @@ fn Memory.average(edit self, to: View, from: View, mask: View, hole: Int?, empty
   means = to.packed_at(@size)
   spec averaged = @cells
   proof {
-    walk_has_means(positions, views, hole, empty, visits, before, averaged[@size..highs])
+    walk_has_means(views, hole, empty, visits, before, averaged[@size..highs])
     view.packed_addresses(means)
     Order.any_order.suits_what_is_apart(to, means)
     prove means.values_in(averaged) == averaged[@size..highs]
@@ -229,6 +219,31 @@ fn Memory.average(edit self, to: View, from: View, mask: View, hole: Int?, empty
   proof is_copied(to, means, averaged, @cells)
   prove to.values_in(@cells) == to.values_in(@contents())
   traffic
+}
+
+// Makes room after memory for some temporary arrays of the destination's size. Returns a walk that
+// takes each input to its total's position in such an array.
+fn Memory.prepare_spares<n>(edit self, views: [View; n], count: Int) -> List<Nest<n>> {
+  proved require can_reduce(views, @size), not views[1].is_empty(), 2 <= count <= 3
+  spec totals = views[0].addresses().size
+  claim never panics
+  claim @size == old @size,
+    @contents() == (old self).contents(),
+    @size + count * totals <= @cells.size
+  claim is_permutation(all_visits(result), placements(views))
+  claim tallying.are_in_range(all_visits(result), @size, totals)
+
+  @cells.grow_to(@size + count * views[0].size(), 0)
+  positions = views[0].packed_at(0)
+  var operands = views
+  operands[0] = positions.broadcast_like(views[1])
+  parts = nest.in_source_order(operands)
+  proof {
+    walk_can_tally(operands, all_visits(parts), @size, totals)
+    positions_are_placements(views, positions, operands)
+  }
+
+  parts
 }
 
 // Like `reduce`, for the elements that a mask selects. A total that has none becomes `empty`.
@@ -272,7 +287,7 @@ pub fn Memory.reduce_selected(
   pass = @tally(folding.fold_for(reduction, count), to, from, mask, hole)
   var traffic = Traffic { ..pass.traffic, temporary_writes: pass.traffic.writes }
   if pass.met_huge {
-    traffic.add(@average(to, from, mask, hole, empty))
+    traffic.add(@average([to, from, mask], hole, empty))
     return traffic
   }
 
@@ -304,8 +319,7 @@ pub fn Memory.reduce_selected(
 
 // Makes two temporary arrays of the destination's size, for the tallies and then the totals.
 fn Memory.tally(edit self, fold: Fold?, to: View, from: View, mask: View, hole: Int) -> Pass {
-  proved require from.is_inside(@size), mask.is_inside(@size), not from.is_empty()
-  proved require to.broadcasts_to(from), have_one_shape([from, mask])
+  proved require can_reduce([to, from, mask], @size), not from.is_empty()
   spec masks = mask.values_in((old self).contents())
   claim never panics except [Traffic.add]
   claim result.met_huge
@@ -326,16 +340,12 @@ fn Memory.tally(edit self, fold: Fold?, to: View, from: View, mask: View, hole: 
     cleared: to.addresses().size,
   )
 
-  spec before = @contents()
+  views = [to, from, mask]
+  parts = @prepare_spares(views, count: 2)
   (middle, end) = (@size + to.size(), @size + 2 * to.size())
-  @cells.grow_to(end, 0)
-  positions = to.packed_at(0)
-  views = [positions.broadcast_like(from), from, mask]
-  parts = nest.in_source_order(views)
-  spec visits = all_visits(parts)
+  spec (before, visits) = (@contents(), all_visits(parts))
   proof {
-    walk_can_tally(views, visits, @size, to.addresses().size)
-    masks_are_visited(views, hole, visits, before)
+    selection_is_visited(views, hole, visits, before)
     huge_selections_are_visited(views, hole, visits, before, threshold_of(fold))
   }
 
@@ -347,7 +357,7 @@ fn Memory.tally(edit self, fold: Fold?, to: View, from: View, mask: View, hole: 
     fold,
     hole,
   )
-  proof walk_is_tallied(fold, positions, views, hole, visits, before, @spare(0, to), @spare(1, to))
+  proof walk_is_tallied(fold, views, hole, visits, before, @spare(0, to), @spare(1, to))
   pass
 }
 
@@ -398,6 +408,42 @@ fn Memory.write_totals(edit self, reduction: Reduction, to: View, empty: Int) ->
 }
 
 // The claims above are written in these terms.
+
+// Whether the views are a reduction's destination, its source and any mask, in a memory of this
+// size.
+pub spec fn can_reduce(views: [View], size: Int) -> Bool {
+  2 <= views.size <= 3
+    and (every each in views { each.is_inside(size) })
+    and views[0].broadcasts_to(views[1])
+    and have_one_shape([views[1], nth(views, 3)])
+    and not views[0].has_repeats()
+}
+
+// For each of a source's elements in order, the position of its total, its own address and that of
+// its mask.
+spec fn placements(views: [View]) -> [Point] {
+  opaque
+
+  require views.size >= 2, have_one_shape([views[1], nth(views, 3)])
+  claim result.size == views[1].addresses().size
+  claim every p in 0..result.size { result[p] == placement(views, p) }
+
+  range_list(0, views[1].addresses().size).map(p => placement(views, p))
+}
+
+spec fn placement(views: [View], p: Int) -> Point {
+  require views.size >= 2,
+    have_one_shape([views[1], nth(views, 3)]),
+    0 <= p < views[1].addresses().size
+
+  mask = nth(views, 3).addresses()[p]
+  Point {
+    to: shape.positions_in(views[0].counts(), views[1].counts())[p],
+    left: views[1].addresses()[p],
+    right: mask,
+    mask,
+  }
+}
 
 // Whether each element of `to` is the reduction of the elements of `from` that it's broadcast to.
 pub spec fn has_totals(

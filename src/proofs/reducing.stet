@@ -28,29 +28,6 @@ proof fn huge_inputs_are_visited(
   prove every p in 0..values.size { cells.get(points[p].left) == values[p] }
 }
 
-proof fn huge_selections_are_visited(
-  views: [View],
-  hole: Int,
-  visits: [Point],
-  cells: [Int],
-  threshold: Int?,
-) {
-  require views.size == 3, have_one_shape(views), is_permutation(visits, together(views))
-  require views[1].is_inside(cells.size), views[2].is_inside(cells.size)
-
-  spec (values, masks) = (views[1].values_in(cells), views[2].values_in(cells))
-  claim tallying.selects_huge(cells, visits, hole, threshold)
-    == has_huge(values, masks, hole, threshold)
-
-  points = together(views)
-  prove every p in 0..values.size {
-    cells.get(points[p].left) == values[p] and cells.get(points[p].mask) == masks[p]
-  }
-
-  prove tallying.selects_huge(cells, visits, hole, threshold)
-    == tallying.selects_huge(cells, points, hole, threshold)
-}
-
 proof fn is_untouched(from: View, to: View, before: [Int], after: [Int]) {
   require from.is_inside(before.size), to.has_every_change(before, after)
   require to.top() < from.bottom() or from.top() < to.bottom()
@@ -321,11 +298,56 @@ proof fn finished_totals_are_right(
 }
 
 proof fn walk_can_tally(views: [View], visits: [Point], size: Int, totals: Int) {
-  require views.size == 3, have_one_shape(views), is_permutation(visits, together(views))
-  require views[1].is_inside(size), views[0].is_inside(totals), views[2].is_inside(size)
+  require 2 <= views.size <= 3, have_one_shape(views), is_permutation(visits, together(views))
+  require views[0].is_inside(totals), views[1].is_inside(size), nth(views, 3).is_inside(size)
   claim tallying.are_in_range(visits, size, totals)
 
+  view.addresses_are_between_corners(views[0])
   view.addresses_are_between_corners(views[1])
+  view.addresses_are_between_corners(nth(views, 3))
+}
+
+proof fn positions_are_placements(views: [View], positions: View, operands: [View]) {
+  require 2 <= views.size <= 3, operands.size == views.size, have_one_shape(operands)
+  require operands[1] == views[1], nth(operands, 3) == nth(views, 3)
+  require positions.is_packed_at(0),
+    positions.counts() == views[0].counts(),
+    operands[0].repeats(positions)
+  claim together(operands) == placements(views)
+
+  view.packed_addresses(positions)
+  prove every p in 0..placements(views).size { together(operands)[p] == placements(views)[p] }
+}
+
+proof fn selection_is_visited(views: [View], hole: Int?, visits: [Point], cells: [Int]) {
+  require can_reduce(views, cells.size), is_permutation(visits, placements(views))
+  claim visits.size == views[1].addresses().size
+  claim count_selected(hole, masks_at(cells, visits))
+    == count_selected(hole, nth(views, 3).values_in(cells))
+
+  prove masks_at(cells, placements(views)) == nth(views, 3).values_in(cells)
+}
+
+proof fn huge_selections_are_visited(
+  views: [View],
+  hole: Int,
+  visits: [Point],
+  cells: [Int],
+  threshold: Int?,
+) {
+  require can_reduce(views, cells.size), is_permutation(visits, placements(views))
+
+  spec (values, masks) = (views[1].values_in(cells), nth(views, 3).values_in(cells))
+  claim tallying.selects_huge(cells, visits, hole, threshold)
+    == has_huge(values, masks, hole, threshold)
+
+  points = placements(views)
+  prove every p in 0..values.size {
+    cells.get(points[p].left) == values[p] and cells.get(points[p].mask) == masks[p]
+  }
+
+  prove tallying.selects_huge(cells, visits, hole, threshold)
+    == tallying.selects_huge(cells, points, hole, threshold)
 }
 
 proof fn selected_inputs_are_a_group(
@@ -351,9 +373,29 @@ proof fn selected_inputs_are_a_group(
   }
 }
 
+// The walk brings each total just its own selected inputs, in some order.
+proof fn group_is_visited(views: [View], hole: Int?, visits: [Point], cells: [Int], t: Int) {
+  require can_reduce(views, cells.size), is_permutation(visits, placements(views)), t >= 0
+
+  spec (values, masks) = (views[1].values_in(cells), nth(views, 3).values_in(cells))
+  spec owners = selected_owners(views[0], views[1], masks, hole)
+  spec found = tallying.selected_inputs(cells, visits, hole, t)
+  claim is_permutation(found, shape.group(values, owners, t))
+  claim found.size == shape.group(values, owners, t).size
+
+  points = placements(views)
+  prove every q in 0..points.size {
+    points[q].to == shape.positions_in(views[0].counts(), views[1].counts())[q]
+      and cells.get(points[q].left) == values[q]
+      and cells.get(points[q].mask) == masks[q]
+  }
+
+  selected_inputs_are_a_group(cells, points, hole, values, owners, t)
+  tallying.inputs_in_any_order(cells, visits, points, hole, t)
+}
+
 proof fn walk_is_tallied(
   fold: Fold?,
-  positions: View,
   views: [View],
   hole: Int,
   visits: [Point],
@@ -361,9 +403,8 @@ proof fn walk_is_tallied(
   tallies: [Int],
   totals: [Int],
 ) {
-  require views.size == 3, have_one_shape(views), is_permutation(visits, together(views))
-  require views[1].is_inside(cells.size), views[2].is_inside(cells.size)
-  require positions.is_packed_at(0), views[0].repeats(positions), totals.size == tallies.size
+  require can_reduce(views, cells.size), is_permutation(visits, placements(views))
+  require totals.size == tallies.size
   require every cell in cells { Int.min_value() <= cell <= Int.max_value() }
   require every t in 0..tallies.size {
     tallying.is_tallied(
@@ -375,16 +416,8 @@ proof fn walk_is_tallied(
   }
 
   spec values = views[1].values_in(cells)
-  spec owners = selected_owners(positions, views[1], views[2].values_in(cells), hole)
+  spec owners = selected_owners(views[0], views[1], nth(views, 3).values_in(cells), hole)
   claim are_tallied(fold, values, owners, tallies, totals)
-
-  points = together(views)
-  view.packed_addresses(positions)
-  prove every q in 0..points.size {
-    points[q].to == shape.positions_in(positions.counts(), views[1].counts())[q]
-      and cells.get(points[q].left) == values[q]
-      and cells.get(points[q].mask) == views[2].values_in(cells)[q]
-  }
 
   prove every t in 0..tallies.size {
     tallies[t] == shape.group(values, owners, t).size
@@ -393,8 +426,7 @@ proof fn walk_is_tallied(
       }
   } by {
     found = tallying.selected_inputs(cells, visits, hole, t)
-    selected_inputs_are_a_group(cells, points, hole, values, owners, t)
-    tallying.inputs_in_any_order(cells, visits, points, hole, t)
+    group_is_visited(views, hole, visits, cells, t)
     if fold is some(running) and tallies[t] > 0 {
       folding.folding_reduces(running, found)
       folding.order_is_nothing(running, found, shape.group(values, owners, t), totals[t])
@@ -403,7 +435,6 @@ proof fn walk_is_tallied(
 }
 
 proof fn walk_has_means(
-  positions: View,
   views: [View],
   hole: Int?,
   empty: Int,
@@ -411,30 +442,19 @@ proof fn walk_has_means(
   cells: [Int],
   means: [Int],
 ) {
-  require views.size == 3, have_one_shape(views), is_permutation(visits, together(views))
-  require views[1].is_inside(cells.size), views[2].is_inside(cells.size)
-  require positions.is_packed_at(0), views[0].repeats(positions)
+  require can_reduce(views, cells.size), is_permutation(visits, placements(views))
   require every t in 0..means.size {
     means[t] == averaging.mean_or(empty, tallying.selected_inputs(cells, visits, hole, t))
   }
 
   spec values = views[1].values_in(cells)
-  spec owners = selected_owners(positions, views[1], views[2].values_in(cells), hole)
+  spec owners = selected_owners(views[0], views[1], nth(views, 3).values_in(cells), hole)
   claim Reduction.mean.gives_each_or(empty, values, owners, means)
-
-  points = together(views)
-  view.packed_addresses(positions)
-  prove every q in 0..points.size {
-    points[q].to == shape.positions_in(positions.counts(), views[1].counts())[q]
-      and cells.get(points[q].left) == values[q]
-      and cells.get(points[q].mask) == views[2].values_in(cells)[q]
-  }
 
   prove every t in 0..means.size {
     means[t] == averaging.mean_or(empty, shape.group(values, owners, t))
   } by {
-    selected_inputs_are_a_group(cells, points, hole, values, owners, t)
-    tallying.inputs_in_any_order(cells, visits, points, hole, t)
+    group_is_visited(views, hole, visits, cells, t)
     prove tallying.selected_inputs(cells, visits, hole, t).sum()
       == shape.group(values, owners, t).sum()
   }
