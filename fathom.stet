@@ -282,7 +282,7 @@ fn Machine.reduce(edit self, reduction: Reduction, to: Register, from: Register,
     fail :nothing_to_reduce
   }
 
-  @traffic.add(@memory.reduce(reduction, totals, source))
+  @traffic.add(@memory.reduce(reduction, [totals, source]))
   proof shape.positions_are_kept(totals.counts(), source.counts(), axes)
   prove totals.values_in(@cells()) == destination.values_in(@cells())
   prove @has_counted(instruction, old self)
@@ -310,7 +310,7 @@ fn Machine.masked_reduce(
   prove memory.selected_owners(totals, source, selector.values_in(@cells()), hole)
     == @owners(from, axes, mask, hole)
 
-  @traffic.add(@memory.reduce_selected(reduction, totals, source, selector, hole, empty))
+  @traffic.add(@memory.reduce(reduction, [totals, source, selector], hole, empty))
   prove totals.values_in(@cells()) == destination.values_in(@cells())
 }
 

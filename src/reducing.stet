@@ -1,60 +1,126 @@
 // Memory's reductions.
+//
+// Each makes one pass, with a running total in one cell for each result. That's `reduce_all`, or
+// with a mask `reduce_selected`. If a mean meets an input so large that its sum may have wrapped,
+// the pass leaves its inputs as they were, and `average` starts again with wider sums.
 
 part of memory
 
-// The views have one shape, except that `to` has a count of 1 on each axis that's reduced.
-pub fn Memory.reduce(edit self, reduction: Reduction, to: View, from: View) -> Traffic {
-  proved require to.is_inside(@size),
-    from.is_inside(@size),
-    to.broadcasts_to(from),
-    not to.has_repeats()
-  proved require reduction is :sum | :count or to.is_empty() or not from.is_empty()
+// Reduces the second view into the first. They have one shape, except that the first has a count of
+// 1 on each axis that's reduced. If there's a hole, the third view is a mask. A total that has no
+// input becomes `empty`, which without a mask is the 0 of a sum or a count.
+pub fn Memory.reduce<n>(
+  edit self,
+  reduction: Reduction,
+  views: [View; n],
+  hole: Int? = none,
+  empty: Int = 0,
+) -> Traffic {
+  proved require n == 2 + Int(hole is not none), can_reduce(views, @size)
+  proved require hole is not none
+    or (empty == 0
+      and (reduction is :sum | :count or views[0].is_empty() or not views[1].is_empty()))
+  spec values = views[1].values_in((old self).contents())
+  spec masks = views[n - 1].values_in((old self).contents())
+  spec owners = selected_owners(views[0], views[1], masks, hole)
+  spec selected = count_selected(hole, masks)
+  spec totals = views[0].addresses().size
+  spec has_restarted = restarts(reduction, values, masks, hole, totals)
+  claim never panics except [Traffic.add]
+  claim @size == old @size, views[0].has_every_change((old self).contents(), @contents())
+  claim if hole is none {
+    has_totals(reduction, views[0], @contents(), views[1], (old self).contents())
+  } else {
+    reduction.gives_each_or(empty, values, owners, views[0].values_in(@contents()))
+  }
+
+  claim if hole is none {
+    if has_restarted {
+      result.counts_restarting(values.size, totals, views[0].meets(views[1]))
+    } else {
+      result.counts_reducing(reduction, values.size, totals, views[0].meets(views[1]))
+    }
+  }
+
+  claim if hole is not none {
+    if has_restarted {
+      result.counts_masked_restarting(values.size, selected, totals)
+    } else {
+      filled = shape.count_groups(values, owners, totals)
+      result.counts_masked_reducing(reduction, values.size, selected, totals, filled)
+    }
+  }
+
+  (to, from) = (views[0], views[1])
+  spec before = @contents()
+  if from.size() == 0 {
+    traffic = @write([to], Formula(:constant(empty)))
+    proof is_filled(to, empty, before, @contents())
+    proof if to.addresses().size > 0 { groups_have_one_size(to, from, before, 0) }
+    return traffic
+  }
+
+  inputs_each = from.size() / to.size()
+  proof groups_have_one_size(to, from, before, inputs_each)
+  fold = folding.fold_for(reduction, inputs_each)
+  pass = match hole {
+    none => @reduce_all(reduction, fold, to, from, inputs_each)
+    some(skipped) => @reduce_selected(reduction, fold, to, from, views[n - 1], skipped, empty)
+  }
+
+  var traffic = pass.traffic
+  if pass.met_huge { traffic.add(@average(views, hole, empty)) }
+  traffic
+}
+
+// The pass of a reduction that has no mask.
+fn Memory.reduce_all(
+  edit self,
+  reduction: Reduction,
+  fold: Fold?,
+  to: View,
+  from: View,
+  inputs_each: Int,
+) -> Pass {
   spec values = from.values_in((old self).contents())
+  spec totals = to.addresses().size
+  proved require can_reduce([to, from], @size), not from.is_empty(), not to.is_empty()
+  proved require inputs_each == from.addresses().size / totals, inputs_each >= 1
+  proved require fold == folding.fold_for(reduction, inputs_each)
   claim never panics except [Traffic.add]
   claim @size == old @size, to.has_every_change((old self).contents(), @contents())
-  claim has_totals(reduction, to, @contents(), from, (old self).contents())
-  claim if restarts(reduction, values, values, none, to.addresses().size) {
-    result.counts_restarting(values.size, to.addresses().size, to.meets(from))
+  claim result.met_huge == restarts(reduction, values, values, none, totals)
+  claim if result.met_huge {
+    from.values_in(@contents()) == values
+      and result.traffic.counts_stopping(values.size, totals, to.meets(from))
   } else {
-    result.counts_reducing(reduction, values.size, to.addresses().size, to.meets(from))
+    has_totals(reduction, to, @contents(), from, (old self).contents())
+      and result.traffic.counts_reducing(reduction, values.size, totals, to.meets(from))
   }
 
   spec before = @contents()
-  if from.size() == 0 {
-    traffic = @write([to], Formula(:constant(0)))
-    proof is_filled(to, 0, before, @contents())
-    return traffic
+  proof groups_have_one_size(to, from, before, inputs_each)
+
+  // A count needs no running total, since every total has the same number of inputs.
+  running = fold else {
+    traffic = @write([to], Formula(:constant(inputs_each)))
+    proof is_filled(to, inputs_each, before, @contents())
+    return Pass { traffic }
   }
 
-  // Without a mask, every total has the same number of inputs.
-  count = from.size() / to.size()
-  proof groups_have_one_size(to, from, before, count)
-  fold = folding.fold_for(reduction, count) else {
-    traffic = @write([to], Formula(:constant(count)))
-    proof is_filled(to, count, before, @contents())
-    return traffic
-  }
-
-  pass = @fold(fold, to, from)
-  var traffic = pass.traffic
-  if pass.met_huge {
-    traffic.add(@average([to, from], hole: none, empty: 0))
-  } else if reduction is :mean {
+  var pass = @fold(running, to, from)
+  if reduction is :mean and not pass.met_huge {
     spec summed = @contents()
-    traffic.add(@write([to, to], Formula(:combined(:divide, count))))
-    proof sums_become_means(to, from, count, before, summed, @contents())
+    pass.traffic.add(@write([to, to], Formula(:combined(:divide, inputs_each))))
+    proof sums_become_means(to, from, inputs_each, before, summed, @contents())
   }
 
-  traffic
+  pass
 }
 
 // If it meets a huge input, the totals are left unfinished, and the source is as it was.
 fn Memory.fold(edit self, fold: Fold, to: View, from: View) -> Pass {
-  proved require to.is_inside(@size),
-    from.is_inside(@size),
-    to.broadcasts_to(from),
-    not to.has_repeats()
-  proved require not from.is_empty()
+  proved require can_reduce([to, from], @size), not from.is_empty()
   spec values = from.values_in((old self).contents())
   claim never panics except [Traffic.add]
   claim @size == old @size, to.has_every_change((old self).contents(), @contents())
@@ -172,149 +238,63 @@ fn accumulate_parts(edit cells: [Int], parts: [Nest<2>], fold: Fold) -> Pass {
   pass
 }
 
-// Writes the means of inputs of any size, by way of three temporary arrays.
-fn Memory.average<n>(edit self, views: [View; n], hole: Int?, empty: Int) -> Traffic {
-  proved require n == 2 + Int(hole is not none), can_reduce(views, @size), not views[1].is_empty()
-  spec values = views[1].values_in((old self).contents())
-  spec masks = views[n - 1].values_in((old self).contents())
-  spec selected = count_selected(hole, masks)
-  spec totals = views[0].addresses().size
-  claim never panics except [Traffic.add]
-  claim @size == old @size, views[0].has_every_change((old self).contents(), @contents())
-  claim Reduction.mean.gives_each_or(
-    empty,
-    values,
-    selected_owners(views[0], views[1], masks, hole),
-    views[0].values_in(@contents()),
-  )
-  claim result.reads == (if hole is none { 0 } else { values.size }) + 4 * (selected + totals),
-    result.temporary_writes == 3 * selected + 4 * totals,
-    result.writes == result.temporary_writes + totals
-
-  to = views[0]
-  parts = @prepare_spares(views, count: 3)
-  (highs, lows, end) = (@size + to.size(), @size + 2 * to.size(), @size + 3 * to.size())
-  spec (before, visits) = (@contents(), all_visits(parts))
-  proof selection_is_visited(views, hole, visits, before)
-  var traffic = averaging.average(
-    @cells[..@size],
-    edit @cells[@size..highs],
-    edit @cells[highs..lows],
-    edit @cells[lows..end],
-    parts,
-    hole,
-    empty,
-  )
-  traffic.temporary_writes = traffic.writes
-  means = to.packed_at(@size)
-  spec averaged = @cells
-  proof {
-    walk_has_means(views, hole, empty, visits, before, averaged[@size..highs])
-    view.packed_addresses(means)
-    Order.any_order.suits_what_is_apart(to, means)
-    prove means.values_in(averaged) == averaged[@size..highs]
-  }
-
-  traffic.add(@write_in_order([to, means], :any_order, Formula(:same)))
-  proof is_copied(to, means, averaged, @cells)
-  prove to.values_in(@cells) == to.values_in(@contents())
-  traffic
-}
-
-// Makes room after memory for some temporary arrays of the destination's size. Returns a walk that
-// takes each input to its total's position in such an array.
-fn Memory.prepare_spares<n>(edit self, views: [View; n], count: Int) -> List<Nest<n>> {
-  proved require can_reduce(views, @size), not views[1].is_empty(), 2 <= count <= 3
-  spec totals = views[0].addresses().size
-  claim never panics
-  claim @size == old @size,
-    @contents() == (old self).contents(),
-    @size + count * totals <= @cells.size
-  claim is_permutation(all_visits(result), placements(views))
-  claim tallying.are_in_range(all_visits(result), @size, totals)
-
-  @cells.grow_to(@size + count * views[0].size(), 0)
-  positions = views[0].packed_at(0)
-  var operands = views
-  operands[0] = positions.broadcast_like(views[1])
-  parts = nest.in_source_order(operands)
-  proof {
-    walk_can_tally(operands, all_visits(parts), @size, totals)
-    positions_are_placements(views, positions, operands)
-  }
-
-  parts
-}
-
-// Like `reduce`, for the elements that a mask selects. A total that has none becomes `empty`.
-pub fn Memory.reduce_selected(
+// The pass of a masked reduction. The destination isn't touched until everything has been read, so
+// it may overlap anything.
+fn Memory.reduce_selected(
   edit self,
   reduction: Reduction,
+  fold: Fold?,
   to: View,
   from: View,
   mask: View,
   hole: Int,
   empty: Int,
-) -> Traffic {
-  proved require to.is_inside(@size), from.is_inside(@size), mask.is_inside(@size)
-  proved require to.broadcasts_to(from), have_one_shape([from, mask]), not to.has_repeats()
+) -> Pass {
   spec values = from.values_in((old self).contents())
   spec masks = mask.values_in((old self).contents())
   spec owners = selected_owners(to, from, masks, hole)
+  spec size = to.addresses().size
+  spec inputs_each = from.addresses().size / max(size, 1)
+  proved require can_reduce([to, from, mask], @size), not from.is_empty(), not to.is_empty()
+  proved require inputs_each >= 1, fold == folding.fold_for(reduction, inputs_each)
   claim never panics except [Traffic.add]
   claim @size == old @size, to.has_every_change((old self).contents(), @contents())
-  claim reduction.gives_each_or(empty, values, owners, to.values_in(@contents()))
-  claim if restarts(reduction, values, masks, hole, to.addresses().size) {
-    result.counts_masked_restarting(values.size, count_selected(hole, masks), to.addresses().size)
+  claim result.met_huge == restarts(reduction, values, masks, hole, size)
+  claim if result.met_huge {
+    @contents() == (old self).contents()
+      and tallying.counts_tallying(result.traffic, true, hole, masks, cleared: size)
+      and result.traffic.temporary_writes == result.traffic.writes
   } else {
-    result.counts_masked_reducing(
-      reduction,
-      values.size,
-      count_selected(hole, masks),
-      to.addresses().size,
-      shape.count_groups(values, owners, to.addresses().size),
-    )
+    reduction.gives_each_or(empty, values, owners, to.values_in(@contents()))
+      and result.traffic.counts_masked_reducing(
+        reduction,
+        values.size,
+        count_selected(hole, masks),
+        size,
+        shape.count_groups(values, owners, size),
+      )
   }
 
-  if from.size() == 0 {
-    traffic = @write([to], Formula(:constant(empty)))
-    return traffic
-  }
-
-  // The destination isn't touched until everything has been read, so it may overlap anything.
-  count = from.size() / to.size()
-  proof groups_have_one_size(to, from, @contents(), count)
-  pass = @tally(folding.fold_for(reduction, count), to, from, mask, hole)
-  var traffic = Traffic { ..pass.traffic, temporary_writes: pass.traffic.writes }
-  if pass.met_huge {
-    traffic.add(@average([to, from, mask], hole, empty))
-    return traffic
-  }
+  proof groups_have_one_size(to, from, @contents(), inputs_each)
+  var pass = @tally(fold, to, from, mask, hole)
+  pass.traffic.temporary_writes = pass.traffic.writes
+  if pass.met_huge { return pass }
 
   spec (tallies, totals) = (@spare(0, to), @spare(1, to))
-  traffic.add(@write_totals(reduction, to, empty))
-  proof if reduction is :mean {
-    groups_are_small(
-      values,
-      shape.positions_in(to.counts(), from.counts()),
-      masks,
-      hole,
-      to.addresses().size,
-      count,
+  pass.traffic.add(@write_totals(reduction, to, empty))
+  proof {
+    if reduction is :mean {
+      positions = shape.positions_in(to.counts(), from.counts())
+      groups_are_small(values, positions, masks, hole, size, inputs_each)
+    }
+
+    results = to.values_in(@contents())
+    finished_totals_are_right(
+      reduction, inputs_each, empty, values, owners, tallies, totals, results,
     )
   }
 
-  proof finished_totals_are_right(
-    reduction,
-    count,
-    empty,
-    values,
-    owners,
-    tallies,
-    totals,
-    to.values_in(@contents()),
-  )
-  traffic
+  pass
 }
 
 // Makes two temporary arrays of the destination's size, for the tallies and then the totals.
@@ -405,6 +385,80 @@ fn Memory.write_totals(edit self, reduction: Reduction, to: View, empty: Int) ->
 
   prove to.values_in(@cells) == to.values_in(@contents())
   traffic
+}
+
+// Writes the means of inputs of any size, by way of three temporary arrays.
+fn Memory.average<n>(edit self, views: [View; n], hole: Int?, empty: Int) -> Traffic {
+  proved require n == 2 + Int(hole is not none), can_reduce(views, @size), not views[1].is_empty()
+  spec values = views[1].values_in((old self).contents())
+  spec masks = views[n - 1].values_in((old self).contents())
+  spec selected = count_selected(hole, masks)
+  spec totals = views[0].addresses().size
+  claim never panics except [Traffic.add]
+  claim @size == old @size, views[0].has_every_change((old self).contents(), @contents())
+  claim Reduction.mean.gives_each_or(
+    empty,
+    values,
+    selected_owners(views[0], views[1], masks, hole),
+    views[0].values_in(@contents()),
+  )
+  claim result.reads == (if hole is none { 0 } else { values.size }) + 4 * (selected + totals),
+    result.temporary_writes == 3 * selected + 4 * totals,
+    result.writes == result.temporary_writes + totals
+
+  to = views[0]
+  parts = @prepare_spares(views, count: 3)
+  (highs, lows, end) = (@size + to.size(), @size + 2 * to.size(), @size + 3 * to.size())
+  spec (before, visits) = (@contents(), all_visits(parts))
+  proof selection_is_visited(views, hole, visits, before)
+  var traffic = averaging.average(
+    @cells[..@size],
+    edit @cells[@size..highs],
+    edit @cells[highs..lows],
+    edit @cells[lows..end],
+    parts,
+    hole,
+    empty,
+  )
+  traffic.temporary_writes = traffic.writes
+  means = to.packed_at(@size)
+  spec averaged = @cells
+  proof {
+    walk_has_means(views, hole, empty, visits, before, averaged[@size..highs])
+    view.packed_addresses(means)
+    Order.any_order.suits_what_is_apart(to, means)
+    prove means.values_in(averaged) == averaged[@size..highs]
+  }
+
+  traffic.add(@write_in_order([to, means], :any_order, Formula(:same)))
+  proof is_copied(to, means, averaged, @cells)
+  prove to.values_in(@cells) == to.values_in(@contents())
+  traffic
+}
+
+// Makes room after memory for some temporary arrays of the destination's size. Returns a walk that
+// takes each input to its total's position in such an array.
+fn Memory.prepare_spares<n>(edit self, views: [View; n], count: Int) -> List<Nest<n>> {
+  proved require can_reduce(views, @size), not views[1].is_empty(), 2 <= count <= 3
+  spec totals = views[0].addresses().size
+  claim never panics
+  claim @size == old @size,
+    @contents() == (old self).contents(),
+    @size + count * totals <= @cells.size
+  claim is_permutation(all_visits(result), placements(views))
+  claim tallying.are_in_range(all_visits(result), @size, totals)
+
+  @cells.grow_to(@size + count * views[0].size(), 0)
+  positions = views[0].packed_at(0)
+  var operands = views
+  operands[0] = positions.broadcast_like(views[1])
+  parts = nest.in_source_order(operands)
+  proof {
+    walk_can_tally(operands, all_visits(parts), @size, totals)
+    positions_are_placements(views, positions, operands)
+  }
+
+  parts
 }
 
 // The claims above are written in these terms.
