@@ -242,7 +242,7 @@ pub fn Machine.execute(edit self, instruction: Instruction) fails Trap {
       if operator is :divide and value == 0 { fail :division_by_zero }
       @traffic.add(@memory.write([destination, first], Formula(:combined(operator, value))))
     }
-    :reduce(reduction, to, from, axes) => @reduce(reduction, to, from, axes)
+    :reduce(..) | :masked_reduce(..) => @reduce(instruction)
     :masked_fill(to, value, mask, hole) => {
       views = [@destination(to), @source(mask, to)]
       @traffic.add(@memory.write(views, Formula(:constant(value), hole)))
@@ -264,54 +264,35 @@ pub fn Machine.execute(edit self, instruction: Instruction) fails Trap {
       if operator is :divide and value == 0 { fail :division_by_zero }
       @traffic.add(@memory.write(views, Formula(:combined(operator, value), hole)))
     }
-    :masked_reduce(reduction, to, from, axes, mask, hole, empty) =>
-      @masked_reduce(reduction, to, from, axes, mask, hole, empty)
   }
 }
 
-fn Machine.reduce(edit self, reduction: Reduction, to: Register, from: Register, axes: List<u8>)
-    fails Trap {
-  spec instruction = Instruction.reduce(reduction, to, from, axes)
+fn Machine.reduce(edit self, instruction: Instruction) fails Trap {
+  proved require instruction is :reduce(..) | :masked_reduce(..)
   claim never panics except [Traffic.add]
   claim fails == (old self).must_refuse(instruction)
   claim if fails { identical(self, old self) } else { @has_reduced(instruction, old self) }
 
+  :reduce(reduction, to, from, axes) | :masked_reduce(reduction, to, from, axes, ..) =
+    instruction else never
   (destination, source) = (@destination(to), @view(from))
   totals = view.lined_up(destination, source, axes)
-  if reduction is :min | :max | :mean and source.size() == 0 and totals.size() > 0 {
-    fail :nothing_to_reduce
+  proof shape.positions_are_kept(totals.counts(), source.counts(), axes)
+  if instruction is :masked_reduce(_, _, _, _, mask, hole, empty) {
+    selector = @source(mask, from)
+    prove memory.selected_owners(totals, source, selector.values_in(@cells()), hole)
+      == @owners(from, axes, mask, hole)
+    @traffic.add(@memory.reduce(reduction, [totals, source, selector], hole, empty))
+  } else {
+    if reduction is :min | :max | :mean and source.size() == 0 and totals.size() > 0 {
+      fail :nothing_to_reduce
+    }
+
+    @traffic.add(@memory.reduce(reduction, [totals, source]))
   }
 
-  @traffic.add(@memory.reduce(reduction, [totals, source]))
-  proof shape.positions_are_kept(totals.counts(), source.counts(), axes)
   prove totals.values_in(@cells()) == destination.values_in(@cells())
   prove @has_counted(instruction, old self)
-}
-
-fn Machine.masked_reduce(
-  edit self,
-  reduction: Reduction,
-  to: Register,
-  from: Register,
-  axes: List<u8>,
-  mask: Register,
-  hole: Int,
-  empty: Int,
-) fails Trap {
-  spec instruction = Instruction.masked_reduce(reduction, to, from, axes, mask, hole, empty)
-  claim never panics except [Traffic.add]
-  claim fails == (old self).must_refuse(instruction)
-  claim if fails { identical(self, old self) } else { @has_reduced(instruction, old self) }
-
-  (destination, source) = (@destination(to), @view(from))
-  totals = view.lined_up(destination, source, axes)
-  selector = @source(mask, from)
-  proof shape.positions_are_kept(totals.counts(), source.counts(), axes)
-  prove memory.selected_owners(totals, source, selector.values_in(@cells()), hole)
-    == @owners(from, axes, mask, hole)
-
-  @traffic.add(@memory.reduce(reduction, [totals, source, selector], hole, empty))
-  prove totals.values_in(@cells()) == destination.values_in(@cells())
 }
 
 fn Machine.destination(self, register: Register) -> View fails Trap {
