@@ -148,11 +148,17 @@ inline fn tally_runs(
       formula.selected_in_both(hole, cells, visits[..elements], run.visits_from(at))
     }
 
-    has_one_total = Operands(run.strides).total == 0
-    found = if has_one_total {
-      tally_into_one(cells, edit tallies, edit totals, at, run, fold, hole)
-    } else {
+    step = Operands(run.strides)
+    has_one_total = step.total == 0
+    found = if not has_one_total {
       tally_into_each(cells, edit tallies, edit totals, at, run, fold, hole)
+    } else if fold is some(:watched_sum(_)) and step.input == 1 and step.mask == 1 {
+      // The two calls share one loop, but are compiled apart. This one has no guards to keep it
+      // from using vector instructions. A mean needs those, or its watch for huge inputs would make
+      // it over three times as slow.
+      tally_into_one(cells, edit tallies, edit totals, at, run, fold, hole, are_adjacent: true)
+    } else {
+      tally_into_one(cells, edit tallies, edit totals, at, run, fold, hole, are_adjacent: false)
     }
 
     if found.huge > 0 { met_huge = true }
@@ -174,6 +180,20 @@ inline fn tally_runs(
 // is faster than setting a flag, which takes a branch.
 data Found { selected: Int, huge: Int }
 
+// One operand's elements in a run.
+data Strip { cells: [Int], start: Int, step: Int }
+
+// Adjacent elements get a slice of their own, so that one guard here covers every index.
+inline fn Strip.new(cells: [Int], start: Int, step: Int, count: Int, are_adjacent: Bool) -> Strip {
+  if are_adjacent {
+    Strip { cells: cells[start..start + count], start: 0, step: 1 }
+  } else {
+    Strip { cells, start, step }
+  }
+}
+
+inline fn Strip.at(self, i: Int) -> Int { @cells[@start + i * @step] }
+
 // A whole run goes into one total, so that stays in the host's registers.
 inline fn tally_into_one(
   cells: [Int],
@@ -183,11 +203,14 @@ inline fn tally_into_one(
   run: Loop<3>,
   fold: Fold?,
   hole: Int,
+  are_adjacent: Bool,
 ) -> Found {
   spec visits = run.visits_from(at)
   proved require run.count >= 1,
     Operands(run.strides).total == 0,
     Ledger { tallies, totals }.can_take(visits, cells.size)
+  proved require not are_adjacent
+    or (Operands(run.strides).input == 1 and Operands(run.strides).mask == 1)
   claim never panics
   claim Ledger { tallies, totals }
     == (old Ledger { tallies, totals }).after(fold, cells, visits, hole)
@@ -197,46 +220,27 @@ inline fn tally_into_one(
   (start, step) = (Operands(at), Operands(run.strides))
   spec before = Ledger { tallies, totals }
   prove visits[0] == point(at)
+  prove visits[run.count - 1] == point(at).moved(point(run.strides), run.count - 1)
+  inputs = Strip(cells, start.input, step.input, run.count, are_adjacent)
+  masks = Strip(cells, start.mask, step.mask, run.count, are_adjacent)
   t = start.total
   var found = 0, huge = 0, total = if fold is none { 0 } else { totals[t] }
-  if fold is some(running) and running is :watched_sum(_) and step.input == 1 and step.mask == 1 {
-    // Without a guard on each index, there's time to look for huge inputs.
-    prove visits[run.count - 1] == point(at).moved(point(run.strides), run.count - 1)
-    (values, masks) =
-      (cells[start.input..start.input + run.count], cells[start.mask..start.mask + run.count])
-    for i in 0..run.count {
-      invariant before.updated(t, found, fold, total)
-        == before.after(fold, cells, visits[..i], hole)
-      invariant found == count_selected(hole, masks_at(cells, visits[..i]))
-      invariant 0 <= huge <= i,
-        (huge > 0) == selects_huge(cells, visits[..i], hole, threshold_of(fold))
+  for i in 0..run.count {
+    // Storing the tally and the total now would account for the run up to here.
+    invariant before.updated(t, found, fold, total) == before.after(fold, cells, visits[..i], hole)
+    invariant found == count_selected(hole, masks_at(cells, visits[..i]))
+    invariant 0 <= huge <= i,
+      (huge > 0) == selects_huge(cells, visits[..i], hole, threshold_of(fold))
 
-      prove visits[..i + 1][..i] == visits[..i]
-        and visits[i] == point(at).moved(point(run.strides), i)
-      if masks[i] == hole { continue }
-      found += 1
-      total = apply(running.operator(), total, values[i])
-      huge += Int(running.is_huge(values[i]))
-    }
-  } else {
-    for i in 0..run.count {
-      // Storing the tally and the total now would account for the run up to here.
-      invariant before.updated(t, found, fold, total)
-        == before.after(fold, cells, visits[..i], hole)
-      invariant found == count_selected(hole, masks_at(cells, visits[..i]))
-      invariant 0 <= huge <= i,
-        (huge > 0) == selects_huge(cells, visits[..i], hole, threshold_of(fold))
-
-      prove visits[..i + 1] == visits[..i] + [visits[i]]
-      prove visits[..i + 1][..i] == visits[..i]
-        and visits[i] == point(at).moved(point(run.strides), i)
-      if cells[start.mask + i * step.mask] == hole { continue }
-      found += 1
-      if fold is some(running) {
-        value = cells[start.input + i * step.input]
-        total = apply(running.operator(), total, value)
-        huge += Int(running.is_huge(value))
-      }
+    prove visits[..i + 1] == visits[..i] + [visits[i]]
+    prove visits[..i + 1][..i] == visits[..i]
+      and visits[i] == point(at).moved(point(run.strides), i)
+    if masks.at(i) == hole { continue }
+    found += 1
+    if fold is some(running) {
+      value = inputs.at(i)
+      total = apply(running.operator(), total, value)
+      huge += Int(running.is_huge(value))
     }
   }
 
