@@ -282,13 +282,14 @@ fn Nest.grouped(self, k: Size, first: Int, groups: Int, group_size: Int) -> Nest
 
 // Plans a reduction's tiled walk, over its totals, its source and any mask. The source is the
 // largest, so it's the one that chooses the order.
-pub fn in_source_order<n>(views: [View; n]) -> List<Nest<n>> {
+pub fn in_source_order<n>(take views: [View; n]) -> List<Nest<n>> {
   proved require 2 <= n <= 3, have_one_shape(views), are_in_memory(views), not views[0].is_empty()
   claim never panics
-  claim is_permutation(all_visits(result), together(views))
+  claim is_permutation(all_visits(result), together(old views))
 
-  source_first = exchanged(views)
-  var parts = in_memory_order(source_first).tiled()
+  spec given = views
+  views.swap(0, 1)
+  var parts = in_memory_order(views).tiled()
   spec planned = parts
   for k in 0..parts.size {
     invariant parts.size == planned.size
@@ -303,8 +304,8 @@ pub fn in_source_order<n>(views: [View; n]) -> List<Nest<n>> {
 
   proof {
     parts_are_exchanged(parts, planned)
-    permutation_map(all_visits(planned), together(source_first), visit => visit.exchanged(n))
-    prove together(source_first).map(visit => visit.exchanged(n)) == together(views)
+    permutation_map(all_visits(planned), together(views), visit => visit.exchanged(n))
+    prove together(views).map(visit => visit.exchanged(n)) == together(given)
   }
 
   parts
@@ -317,16 +318,9 @@ fn Nest.exchange(edit self) {
   claim @visits() == (old self).visits().map(visit => visit.exchanged(n))
 
   spec before = self
-  @starts = exchanged(@starts)
-  for edit level in @loops { level.strides = exchanged(level.strides) }
+  @starts.swap(0, 1)
+  for edit level in @loops { level.strides.swap(0, 1) }
   proof route.route_exchanged(point(before.starts), before.levels(), @levels(), n)
-}
-
-fn exchanged<T: Plain, n>(operands: [T; n]) -> [T; n] {
-  var items = operands
-  items[0] = operands[1]
-  items[1] = operands[0]
-  items
 }
 
 // The innermost loop. One whole pass through it is called a run.

@@ -53,14 +53,15 @@ pub fn Memory.reduce<n>(
 
   (to, from) = (views[0], views[1])
   spec before = @contents()
-  if from.size() == 0 {
+  elements = from.size()
+  if elements == 0 {
     traffic = @write([to], Formula(:constant(empty)))
     proof is_filled(to, empty, before, @contents())
     proof if to.addresses().size > 0 { groups_have_one_size(to, from, before, 0) }
     return traffic
   }
 
-  inputs_each = from.size() / to.size()
+  inputs_each = elements / to.size()
   proof groups_have_one_size(to, from, before, inputs_each)
   fold = folding.fold_for(reduction, inputs_each)
   pass = match hole {
@@ -320,10 +321,10 @@ fn Memory.tally(edit self, fold: Fold?, to: View, from: View, mask: View, hole: 
     cleared: to.addresses().size,
   )
 
-  views = [to, from, mask]
-  parts = @prepare_spares(views, count: 2)
-  (middle, end) = (@size + to.size(), @size + 2 * to.size())
-  spec (before, visits) = (@contents(), all_visits(parts))
+  parts = @prepare_spares([to, from, mask], count: 2)
+  size = to.size()
+  (middle, end) = (@size + size, @size + 2 * size)
+  spec (views, before, visits) = ([to, from, mask], @contents(), all_visits(parts))
   proof {
     selection_is_visited(views, hole, visits, before)
     huge_selections_are_visited(views, hole, visits, before, threshold_of(fold))
@@ -408,7 +409,8 @@ fn Memory.average<n>(edit self, views: [View; n], hole: Int?, empty: Int) -> Tra
 
   to = views[0]
   parts = @prepare_spares(views, count: 3)
-  (highs, lows, end) = (@size + to.size(), @size + 2 * to.size(), @size + 3 * to.size())
+  size = to.size()
+  (highs, lows, end) = (@size + size, @size + 2 * size, @size + 3 * size)
   spec (before, visits) = (@contents(), all_visits(parts))
   proof selection_is_visited(views, hole, visits, before)
   var traffic = averaging.average(
@@ -438,24 +440,25 @@ fn Memory.average<n>(edit self, views: [View; n], hole: Int?, empty: Int) -> Tra
 
 // Makes room after memory for some temporary arrays of the destination's size. Returns a walk that
 // takes each input to its total's position in such an array.
-fn Memory.prepare_spares<n>(edit self, views: [View; n], count: Int) -> List<Nest<n>> {
+fn Memory.prepare_spares<n>(edit self, take views: [View; n], count: Int) -> List<Nest<n>> {
   proved require can_reduce(views, @size), not views[1].is_empty(), 2 <= count <= 3
-  spec totals = views[0].addresses().size
+  spec totals = (old views)[0].addresses().size
   claim never panics
   claim @size == old @size,
     @contents() == (old self).contents(),
     @size + count * totals <= @cells.size
-  claim is_permutation(all_visits(result), placements(views))
+  claim is_permutation(all_visits(result), placements(old views))
   claim tallying.are_in_range(all_visits(result), @size, totals)
 
   @cells.grow_to(@size + count * views[0].size(), 0)
   positions = views[0].packed_at(0)
-  var operands = views
-  operands[0] = positions.broadcast_like(views[1])
-  parts = nest.in_source_order(operands)
+  spec given = views
+  views[0] = positions.broadcast_like(views[1])
+  spec operands = views
+  parts = nest.in_source_order(views)
   proof {
     walk_can_tally(operands, all_visits(parts), @size, totals)
-    positions_are_placements(views, positions, operands)
+    positions_are_placements(given, positions, operands)
   }
 
   parts
