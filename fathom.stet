@@ -283,16 +283,17 @@ fn Machine.reduce(edit self, instruction: Instruction) fails Trap {
     prove memory.selected_owners(totals, source, selector.values_in(@cells()), hole)
       == @owners(from, axes, mask, hole)
     @traffic.add(@memory.reduce(reduction, [totals, source, selector], hole, empty))
+    prove @has_counted(instruction, old self)
   } else {
     if reduction is :min | :max | :mean and source.size() == 0 and totals.size() > 0 {
       fail :nothing_to_reduce
     }
 
     @traffic.add(@memory.reduce(reduction, [totals, source]))
+    prove @has_counted(instruction, old self)
   }
 
   prove totals.values_in(@cells()) == destination.values_in(@cells())
-  prove @has_counted(instruction, old self)
 }
 
 fn Machine.destination(self, register: Register) -> View fails Trap {
