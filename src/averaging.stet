@@ -7,7 +7,7 @@
 part proofs/averaging
 
 import ./folding { Operands }
-import ./formula { count_selected, masks_at, one_more_mask }
+import ./formula { count_selected, masks_at }
 import ./nest { Loop, Nest, all_visits }
 import ./route { Point, point }
 import ./tallying { are_in_range, selected_inputs }

@@ -1,7 +1,7 @@
 // The running totals that reductions keep, and how those come to hold the right results.
 
 import ./formula { Formula, selects }
-import ./instruction { Operator, Reduction, wrapped }
+import ./instruction { Operator, Reduction }
 import ./route { Point, are_distinct, are_inside }
 import ./traffic { Traffic }
 

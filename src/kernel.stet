@@ -1,15 +1,15 @@
 // The loops that read and write cells. In each nest, the first operand is the destination.
 
-import ./formula {
-  Formula, Operation, apply, count_selected, masks_at, one_more_mask, selected_in_both, selects,
-}
-import ./instruction { Operator, Reduction }
-import ./nest { Loop, Nest }
-import ./route { Point, are_distinct, are_inside, point }
-import ./traffic { Traffic }
 import ./folding {
   Fold, Operands, Pass, brings_huge, can_fold, folded, has_folded, operator_of, threshold_of,
 }
+import ./formula {
+  Formula, Operation, apply, count_selected, masks_at, one_more_mask, selected_in_both, selects,
+}
+import ./instruction { Operator }
+import ./nest { Loop, Nest }
+import ./route { are_inside, point }
+import ./traffic { Traffic }
 
 const lanes = 8
 

@@ -6,16 +6,16 @@
 part reducing, proofs/memory, proofs/reducing
 
 import ./averaging
+import ./folding {
+  Fold, Pass, brings_huge, can_fold, exceeds, has_folded, has_huge, inputs, operator_of,
+  reduction_of, restarts, threshold_of,
+}
 import ./formula { Formula, count_selected, masks_at, selected_in_both, selects }
 import ./instruction { Operator, Reduction }
 import ./kernel
 import ./nest { Nest, all_visits, have_one_shape, nth, together }
 import ./overlap { Order }
 import ./route { Point, are_inside, point }
-import ./folding {
-  Fold, Pass, brings_huge, can_fold, exceeds, folded, has_folded, has_huge, inputs, operator_of,
-  reduction_of, restarts, threshold_of,
-}
 import ./shape
 import ./tallying
 import ./traffic { Traffic, most_copied }

@@ -3,8 +3,8 @@
 part proofs/nest
 
 import ./route {
-  Level, Point, are_distinct, are_inside, are_realistic, climbs, counts_of, far_end, point, reached,
-  route, runs,
+  Level, Point, are_distinct, are_realistic, climbs, counts_of, far_end, point, reached, route,
+  runs,
 }
 import ./shape { index_at, is_index, position, product }
 import ./view { View, max_address, max_elements, max_rank }

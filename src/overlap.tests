@@ -1,5 +1,5 @@
 import random
-import ./samples { addresses, random_shape, strided, tangled_view, tidy_view }
+import ./samples { addresses, random_shape, strided, tangled_view }
 
 test "a shift runs away from its source, as memmove does" {
   grid = strided(10, [(3, 10), (4, 1)])

@@ -2,7 +2,7 @@
 
 part proofs/route
 
-import ./shape { index_at, is_index, position, product }
+import ./shape { is_index, position, product }
 import ./view { max_elements }
 
 // An address, or a stride, for each of four operands. With fewer, the last one is repeated, so a

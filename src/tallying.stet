@@ -7,7 +7,6 @@ part proofs/tallying
 
 import ./folding { Fold, Operands, Pass, exceeds, folded, operator_of, threshold_of }
 import ./formula { apply, count_selected, masks_at }
-import ./instruction { Operator }
 import ./nest { Loop, Nest, all_visits }
 import ./route { Point, point }
 import ./traffic { Traffic }
