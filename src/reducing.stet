@@ -440,7 +440,7 @@ fn Memory.average<n>(edit self, views: [View; n], hole: Int?, empty: Int) -> Tra
 
 // Makes room after memory for some temporary arrays of the destination's size. Returns a walk that
 // takes each input to its total's position in such an array.
-fn Memory.prepare_spares<n>(edit self, take views: [View; n], count: Int) -> List<Nest<n>> {
+inline fn Memory.prepare_spares<n>(edit self, take views: [View; n], count: Int) -> List<Nest<n>> {
   proved require can_reduce(views, @size), not views[1].is_empty(), 2 <= count <= 3
   spec totals = (old views)[0].addresses().size
   claim never panics

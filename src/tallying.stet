@@ -99,13 +99,15 @@ fn tally_part(
     cleared: 0,
   )
 
+  // The compiler only looks briefly for guards to remove, and gives up before the last arms. A
+  // watched sum has the most to gain, so it comes early.
   match fold {
     none => tally_runs(cells, edit tallies, edit totals, walk, none, hole)
+    some(:watched_sum(threshold)) =>
+      tally_runs(cells, edit tallies, edit totals, walk, :watched_sum(threshold), hole)
     some(:sum) => tally_runs(cells, edit tallies, edit totals, walk, :sum, hole)
     some(:min) => tally_runs(cells, edit tallies, edit totals, walk, :min, hole)
     some(:max) => tally_runs(cells, edit tallies, edit totals, walk, :max, hole)
-    some(:watched_sum(threshold)) =>
-      tally_runs(cells, edit tallies, edit totals, walk, :watched_sum(threshold), hole)
   }
 }
 
