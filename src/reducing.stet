@@ -119,7 +119,8 @@ fn Memory.reduce_all(
   pass
 }
 
-// If it meets a huge input, the totals are left unfinished, and the source is as it was.
+// Folds each input into its total. If it meets a huge one, the totals are left unfinished, and the
+// source is as it was.
 fn Memory.fold(edit self, fold: Fold, to: View, from: View) -> Pass {
   proved require can_reduce([to, from], @size), not from.is_empty()
   spec values = from.values_in((old self).contents())

@@ -1,6 +1,6 @@
 #!/usr/bin/env python3
 # Runs the README's examples as a user would, in a program that has added the package. Each has to
-# print what its comments say.
+# print what its comments say, or else what's in the text block that follows it.
 
 import pathlib
 import re
@@ -23,7 +23,14 @@ fn main() {
 """
 
 package = pathlib.Path.cwd()
-examples = re.findall(r"```stet\n(.*?)```", (package / "README.md").read_text(), re.S)
+readme = (package / "README.md").read_text()
+blocks = re.findall(r"```(\w+)\n(.*?)```", readme, re.S)
+examples = [code for language, code in blocks if language == "stet"]
+outputs = {
+    code: output.splitlines()
+    for (_, code), (language, output) in zip(blocks, blocks[1:])
+    if language == "text"
+}
 advice = [example for example in examples if "fn run_untrusted(" in example]
 assert len(advice) == 1, "the README has no example of running untrusted code"
 examples.append(advice[0].split("fn main()")[0] + SLOW_COMBINATIONS)
@@ -35,5 +42,5 @@ with tempfile.TemporaryDirectory() as folder:
         pathlib.Path(folder, "src/main.stet").write_text(example)
         subprocess.run(["stet", "build", "--dev", "-o", "example"], cwd=folder, check=True)
         printed = subprocess.check_output(["./example"], cwd=folder, text=True, timeout=30)
-        expected = re.findall(r"Console\.print\(.*\)  // (.*)", example)
+        expected = outputs.get(example) or re.findall(r"Console\.print\(.*\)  // (.*)", example)
         assert printed.splitlines() == expected, f"{example}\nprinted:\n{printed}"
