@@ -105,7 +105,6 @@ fn Memory.reduce_all(
   // A count needs no running total, since every total has the same number of inputs.
   running = fold else {
     traffic = @write([to], Formula(:constant(inputs_each)))
-    proof is_filled(to, inputs_each, before, @contents())
     return Pass { traffic }
   }
 
@@ -229,7 +228,6 @@ fn accumulate_parts(edit cells: [Int], parts: [Nest<2>], fold: Fold) -> Pass {
       (cells, all_visits(parts[..k]).size, all_visits(parts[..k + 1]).size)
     proof {
       nest.part_is_among(parts, k)
-      prove visits[..done] == all_visits(parts[..k]) and visits[done..next] == part.visits()
       folding.brings_huge_on(fold, before, middle, visits, done, next)
     }
 
@@ -435,7 +433,6 @@ fn Memory.average<n>(edit self, views: [View; n], hole: Int?, empty: Int) -> Tra
 
   traffic.add(@write_in_order([to, means], :any_order, Formula(:same)))
   proof is_copied(to, means, averaged, @cells)
-  prove to.values_in(@cells) == to.values_in(@contents())
   traffic
 }
 

@@ -221,7 +221,6 @@ inline fn tally_into_one(
   (start, step) = (Operands(at), Operands(run.strides))
   spec before = Ledger { tallies, totals }
   prove visits[0] == point(at)
-  prove visits[run.count - 1] == point(at).moved(point(run.strides), run.count - 1)
   inputs = Strip(cells, start.input, step.input, run.count, are_adjacent)
   masks = Strip(cells, start.mask, step.mask, run.count, are_adjacent)
   t = start.total

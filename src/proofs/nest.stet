@@ -76,8 +76,6 @@ proof fn parts_are_exchanged<n>(parts: [Nest<n>], others: [Nest<n>]) {
   if parts.size > 0 {
     last = parts.size - 1
     parts_are_exchanged(parts[..last], others[..last])
-    part_is_among(parts, last)
-    part_is_among(others, last)
   }
 }
 

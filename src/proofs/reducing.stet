@@ -82,10 +82,10 @@ proof fn walk_has_totals(
   unfold has_folded(operator_of(fold), before, after, visits)
   prove every q in 0..points.size { totals.addresses().get(owners[q]) == points[q].to }
   prove every each in points { totals.addresses().has(each.to) }
-  prove every each in visits { totals.addresses().has(each.to) }
   prove every address in 0..before.size {
     after[address] == before[address] or totals.addresses().has(address)
   } by {
+    // A cell that isn't a total has nothing folded into it.
     if not totals.addresses().has(address) { folding.no_inputs(before, visits, address) }
   }
 
@@ -94,7 +94,6 @@ proof fn walk_has_totals(
   } by {
     address = totals.addresses()[p]
     prove before.get(address) == totals.values_in(before)[p]
-    prove after.get(address) == totals.values_in(after)[p]
     shape.every_element_is_repeated(totals.counts(), from.counts(), p)
     inputs_are_a_group(before, points, address, values, owners, p)
     folding.inputs_in_any_order(before, visits, points, address)
@@ -303,8 +302,6 @@ proof fn walk_can_tally(views: [View], visits: [Point], size: Int, totals: Int) 
   claim tallying.are_in_range(visits, size, totals)
 
   view.addresses_are_between_corners(views[0])
-  view.addresses_are_between_corners(views[1])
-  view.addresses_are_between_corners(nth(views, 3))
 }
 
 proof fn positions_are_placements(views: [View], positions: View, operands: [View]) {
@@ -316,7 +313,6 @@ proof fn positions_are_placements(views: [View], positions: View, operands: [Vie
   claim together(operands) == placements(views)
 
   view.packed_addresses(positions)
-  prove every p in 0..placements(views).size { together(operands)[p] == placements(views)[p] }
 }
 
 proof fn selection_is_visited(views: [View], hole: Int?, visits: [Point], cells: [Int]) {
@@ -384,13 +380,9 @@ proof fn group_is_visited(views: [View], hole: Int?, visits: [Point], cells: [In
   claim found.size == shape.group(values, owners, t).size
 
   points = placements(views)
-  prove every q in 0..points.size {
-    points[q].to == shape.positions_in(views[0].counts(), views[1].counts())[q]
-      and cells.get(points[q].left) == values[q]
-      and cells.get(points[q].mask) == masks[q]
-  }
-
   selected_inputs_are_a_group(cells, points, hole, values, owners, t)
+
+  // The walk only puts those points in another order.
   tallying.inputs_in_any_order(cells, visits, points, hole, t)
 }
 
@@ -455,7 +447,5 @@ proof fn walk_has_means(
     means[t] == averaging.mean_or(empty, shape.group(values, owners, t))
   } by {
     group_is_visited(views, hole, visits, cells, t)
-    prove tallying.selected_inputs(cells, visits, hole, t).sum()
-      == shape.group(values, owners, t).sum()
   }
 }
