@@ -133,6 +133,8 @@ inline fn tally_runs(
   )
 
   run = walk.inner()
+  step = Operands(run.strides)
+  has_one_total = step.total == 0
   spec (before, visits) = (Ledger { tallies, totals }, walk.visits())
   var elements = 0, selected = 0, updates = 0, runs = 0, met_huge = false
   walk.each_run((number, at) => {
@@ -149,8 +151,6 @@ inline fn tally_runs(
       formula.selected_in_both(hole, cells, visits[..elements], run.visits_from(at))
     }
 
-    step = Operands(run.strides)
-    has_one_total = step.total == 0
     found = if not has_one_total {
       tally_into_each(cells, edit tallies, edit totals, at, run, fold, hole)
     } else if fold is some(:watched_sum(_)) and step.input == 1 and step.mask == 1 {
