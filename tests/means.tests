@@ -91,6 +91,42 @@ test "a masked mean that starts again still leaves out the holes" {
   expect take_counts(edit machine) == (22, 15, 14)
 }
 
+test "the flags beside the depths can be their mask" {
+  pairs: List<Int> = [510, 1, 730, 0, 640, 1, 585, 1, 690, 1, 720, 0]
+  var machine = holding([Array { shape: [2, 3, 2], values: pairs }, cell(0)])
+  machine.execute(:pick(2, 0, axis: 2, position: 0))
+  machine.execute(:pick(3, 0, axis: 2, position: 1))
+  machine.execute(:masked_reduce(:mean, 1, 2, [0, 1], mask: 3, hole: 0, empty: hole))
+  expect machine.read(1).values == [606]
+  expect take_counts(edit machine) == (15, 6, 4)
+}
+
+test "the row means of every other column leave out the holes, and the columns between" {
+  var machine =
+    holding([grid([[500, 1, hole, 2, 521, 3], [hole, 4, hole, 5, hole, 6]]), line([0, 0])])
+  machine.execute(:slice(0, 0, axis: 1, first: 0, count: 3, step: 2))
+  machine.execute(:masked_reduce(:mean, 1, 0, [1], mask: 0, hole: hole, empty: hole))
+  expect machine.read(1).values == [510, hole]
+  expect take_counts(edit machine) == (16, 11, 8)
+}
+
+test "one flag can leave a whole row out of a mean" {
+  var machine =
+    holding([grid([[500, 510, 520], [900, 910, 920], [600, 610, 621]]), cell(0), line([1, 0, 1])])
+  machine.execute(:broadcast(2, 2, axis: 1, count: 3))
+  machine.execute(:masked_reduce(:mean, 1, 0, [0, 1], mask: 2, hole: 0, empty: hole))
+  expect machine.read(1).values == [560]
+  expect take_counts(edit machine) == (24, 10, 8)
+}
+
+test "a masked mean of every other reading starts again if they're huge" {
+  var machine = holding([line([most, 0, hole, 0, most - 2, 0]), cell(0)])
+  machine.execute(:slice(0, 0, axis: 0, first: 0, count: 3, step: 2))
+  machine.execute(:masked_reduce(:mean, 1, 0, [0], mask: 0, hole: hole, empty: hole))
+  expect machine.read(1).values == [most - 1]
+  expect take_counts(edit machine) == (22, 15, 14)
+}
+
 fn traffic_of(instruction: Instruction, values: [Int]) -> Traffic {
   var machine = holding([line(values), cell(0)])
   machine.execute(instruction)
