@@ -35,6 +35,22 @@ fn jobs(side: Int) -> List<(Text, List<Instruction>)> {
     ("mean of huge readings", [:reduce(:mean, cell, times, [0, 1])]),
     ("masked add", [:masked_combine(:add, out, a, b, a, 0)]),
     ("masked mean of all", [:masked_reduce(:mean, cell, a, [0, 1], a, 0, 0)]),
+    (
+      "masked mean of pairs",
+      [
+        :slice(x, a, 1, 0, side / 2, 2),
+        :slice(y, a, 1, 1, side / 2, 2),
+        :masked_reduce(:mean, cell, x, [0, 1], y, 0, 0),
+      ],
+    ),
+    (
+      "mean of flagged rows",
+      [
+        :pick(x, b, 1, 0),
+        :broadcast(x, x, 1, side),
+        :masked_reduce(:mean, cell, a, [0, 1], x, 0, 0),
+      ],
+    ),
     ("masked column means", [:masked_reduce(:mean, line, a, [0], a, 0, 0)]),
     ("masked 4 x 4 bins", neighborhoods(:min, side, width: 4, step: 4, hole: 0)),
     ("masked 4 x 4 means", neighborhoods(:mean, side, width: 4, step: 4, hole: 0)),
