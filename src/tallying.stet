@@ -235,6 +235,11 @@ inline fn tally_into_one(
     prove visits[..i + 1] == visits[..i] + [visits[i]]
     prove visits[..i + 1][..i] == visits[..i]
       and visits[i] == point(at).moved(point(run.strides), i)
+
+    // This loads nothing. It makes the input's guard unconditional, so the compiler can test that
+    // before the loop, which frees the registers that a mean needs for its watch. Without those,
+    // the loop takes up to twice as long, depending on where its code lands.
+    if fold is some(:watched_sum(_)) { _ = inputs.at(i) }
     if masks.at(i) == hole { continue }
     found += 1
     if fold is some(running) {
