@@ -98,6 +98,7 @@ The tests run random instructions on this processor and on a plain one, which re
 - Axes are merged and transposes are tiled where they should be, which decides `inner_loops`.
 - What an instruction allocates depends on its number of elements, and not on how far apart they are.
 - `run` takes little memory, and a very long list traps there just as it does in `execute`.
+- A masked mean of a grid of ordinary readings takes at most 1.6 times as long as a masked sum, even if the grid or its mask is thinned, mirrored, transposed or broadcast.
 - The examples here print what they say, and a limit on `cpu` stops slow code.
 - `Machine.new` starts with the given cells, and `take_traffic` resets the counts.
 
@@ -313,3 +314,4 @@ Check a change with `stet prove --thorough`, and then `stet test --thorough --sc
 | fathom.tests, src/*.tests | Tests that can see the private names of the module beside them. |
 | tests/ | Tests that use the package as a caller does, with their helpers, the plain processor and the traffic formulas. The last two must never share code with what they check. |
 | test/ | Scripts that build and run whole programs, outside the tests' sandbox. They have a folder of their own because `stet test --scripts` only looks in one that's named test/. |
+| bench/ | main.stet times typical jobs, and masked_means.stet is what test/speed.sh runs. Time any change to a loop, since its speed can depend on where its code lands, even if its instructions are the same. |
